@@ -1,0 +1,31 @@
+// A river's trip. Places on it are measured in kilometers from the port, so downstream is less.
+import time { Date }
+
+// A form shows the message that follows each `where`.
+pub type Name = Text
+  where not it.is_blank() and it.char_count() <= 60, "Enter a name of up to 60 characters."
+
+pub type Km = Int where 0 <= it <= 7_000, "Enter a distance from 0 to 7,000 km."
+pub type Speed = Int where 5 <= it <= 1_000, "Enter a distance from 5 to 1,000 km."
+pub type SpareDays = Int where 0 <= it <= 60, "Enter a number of days from 0 to 60."
+
+// The range catches a year that's typed as 27, and leaves room to count days on from any of them.
+pub type Day = Date where 2000 <= it.year <= 2099, "Enter a date from 2000 to 2099."
+
+// The boat goes up to `turn_km`, and starts back from there on the morning of `leaves_on`.
+pub data Trip {
+  river: Name,
+  port: Name,
+  turn_km: Km,
+  leaves_on: Day,
+  km_per_day: Speed,
+  spare_days: SpareDays,
+}
+
+// How many whole days the boat sails before it reaches `km` on the way back.
+pub fn Trip.sailing_days(self, km: Km) -> Int { max(0, @turn_km - km) / @km_per_day }
+
+// The day on which the boat is at `km`, if it has used this many spare days by then.
+pub fn Trip.day_at(self, km: Km, days_used: Int) -> Date {
+  @leaves_on.plus_days(@sailing_days(km) + days_used) else panic("no trip lasts for centuries")
+}
