@@ -6,13 +6,14 @@ import ./river { River }
 import ./roles { Role }
 import ./state { State }
 
-// The only way to look inside a private row. Returns none if the user may not.
-pub fn open<T>(rank: Int, stored: Private<T>) -> read T? {
+// The only way to look inside a private row, whose owner is its river. Returns none if the user
+// may not.
+pub fn open<T>(db: State, user_id: Str, rank: Int, stored: Private<T>) -> read T? {
   from stored
 
-  claim (result is not none) == (rank >= Role.supervisor.rank())
+  claim (result is not none) == (rank >= 1 or db.postings.row(user_id) == stored.owner)
 
-  if rank < Role.supervisor.rank() { return none }
+  if rank < Role.supervisor.rank() and db.postings.get(user_id) != stored.owner { return none }
   stored.read(private_rows.read_as(stored.owner))
 }
 
@@ -20,7 +21,9 @@ pub fn open<T>(rank: Int, stored: Private<T>) -> read T? {
 pub fn rivers(db: State, user: User) -> List<(Text, River)> {
   var found = List<(Text, River)>()
   for row in db.rivers.all() {
-    if open(user.role, row.value()) is some(visible) { found.push((row.key(), visible)) }
+    if open(db, user.id, user.role, row.value()) is some(visible) {
+      found.push((row.key(), visible))
+    }
   }
 
   found

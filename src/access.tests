@@ -1,9 +1,11 @@
 import server/access_test { Customer }
 import server/scenarios { anonymous }
 import server/two_worlds
+import ../share/trip { Trip, purus }
 import ./account { joined, signed_in }
 import ./main { play }
 import ./people { invited }
+import ./rivers
 
 // This fails if a user can see or change what's another's, or use what's only for staff. It finds
 // each export by itself, so it covers those that are added later.
@@ -34,13 +36,15 @@ test "only a supervisor can tell what a member's email address is" with scenario
 // List what a lower role may use after `except`, so that a route that's added later is refused too.
 const only_for_admins = """
   /_calls/people/* except /_calls/people/list /_calls/people/invite /_calls/people/withdraw
-  /_calls/people/set_disabled
+  /_calls/people/set_disabled /_calls/people/set_river
   """
 
 // This is called for each of two users, on one server. If the test can't make an export work, it
 // prints a line to add here, and a release waits for that.
 fn set_up_users(name: Str) -> Customer {
-  (user, signed_out, admin) = (joined(name), joined("old-{name}"), signed_in("admin"))
+  (signed_out, admin) = (joined("old-{name}"), signed_in("admin"))
+  river_id = admin.send(Server.rivers.add(Trip { ..purus(), river: name }))
+  (user, _) = invited(name, :team, river_id)
   expect signed_out.post("/_calls/sign_out", "").status() == 204
   ((clerk, _), (leaver, leaver_id)) =
     (invited("clerk-{name}", :supervisor), invited("left-{name}", :supervisor))

@@ -15,6 +15,9 @@ pub type State {
   // By user id. Show these to others, and not email addresses.
   pub names: store.Table<Text, UserName> = store.Table(),
 
+  // The id of each team member's river, by user id.
+  pub postings: store.Table<Text, Text> = store.Table(),
+
   // By river id, which is also each row's owner.
   pub rivers: store.Table<Text, Private<River>> = store.Table(),
 }
@@ -40,11 +43,14 @@ pub State is saved_state.Stored {
   // This runs after every change, whichever mutation, job or sign-up made it. If a rule is broken,
   // nothing is saved.
   fn rules(before: State, after: State, edit tx: saved_state.Tx) {
-    State { names, rivers } = after
+    State { names, postings, rivers } = after
     is_supervisor = tx.role >= Role.supervisor.rank()
 
     only_own_name = names.all_changes(before.names, (member_id, _, _) => member_id == tx.user_id)
     tx.guard_rule("only a supervisor can set someone else's name", is_supervisor or only_own_name)
+
+    no_new_postings = postings.all_changes(before.postings, (_, _, _) => false)
+    tx.guard_rule("only a supervisor puts people on a river", is_supervisor or no_new_postings)
 
     no_river_changes = rivers.all_changes(before.rivers, (_, _, _) => false)
     tx.guard_rule("only a supervisor can change a river", is_supervisor or no_river_changes)

@@ -16,6 +16,11 @@ test "only a supervisor can set someone else's name" {
   expect is_allowed("sol", :supervisor, db => db.names.put("ana", "Ana"))
 }
 
+test "only a supervisor puts people on a river" {
+  expect is_allowed("sol", :supervisor, db => db.postings.put("ana", "purus"))
+  expect not is_allowed("ana", :team, db => db.postings.put("ana", "purus"))
+}
+
 test "only a supervisor can change a river" {
   row = Private("purus", River { trip: purus() })
   expect is_allowed("sol", :supervisor, db => db.rivers.put("purus", row))
