@@ -1,11 +1,13 @@
 import server/access_test { Customer }
 import server/scenarios { anonymous }
 import server/two_worlds
+import ../share/census { Place }
 import ../share/trip { Trip, purus }
 import ./account { joined, signed_in }
 import ./main { play }
 import ./people { invited }
 import ./rivers
+import ./setup
 
 // This fails if a user can see or change what's another's, or use what's only for staff. It finds
 // each export by itself, so it covers those that are added later.
@@ -44,6 +46,7 @@ const only_for_admins = """
 fn set_up_users(name: Str) -> Customer {
   (signed_out, admin) = (joined("old-{name}"), signed_in("admin"))
   river_id = admin.send(Server.rivers.add(Trip { ..purus(), river: name }))
+  admin.send(Server.setup.add_places(river_id, [Place { name, km: 50, households: 12 }]))
   (user, _) = invited(name, :team, river_id)
   expect signed_out.post("/_calls/sign_out", "").status() == 204
   ((clerk, _), (leaver, leaver_id)) =
@@ -51,7 +54,7 @@ fn set_up_users(name: Str) -> Customer {
   Customer {
     people: [user],
     staff: [copy admin, copy clerk],  // They may see every user's data.
-    staff_only: ["/_calls/people/*", "/_calls/rivers/add"],
+    staff_only: ["/_calls/people/*", "/_calls/rivers/add", "/_calls/setup/*"],
     refused: [(signed_out, "/_calls/account/me"), (clerk, only_for_admins)],
     leavers: [(leaver, admin.new_call(Server.people.set_disabled(leaver_id, true)))],
   }

@@ -1,6 +1,5 @@
-// The list of rivers, and what a supervisor does to set one up.
+// The list of rivers.
 import server/backend { Staff, Tx, User }
-import server/private_rows { Private }
 import ../share/trip { Trip }
 import ./access
 import ./river { River }
@@ -15,6 +14,6 @@ export query list(user: User, db: State) -> List<ListedRiver> {
 // Returns the new river's id.
 export mutation add(_: Staff, edit db: State, edit tx: Tx, trip: Trip) -> Text {
   id = tx.new_id()
-  db.rivers.insert(id, Private(id, River { trip }))
+  db.put_river(id, River { trip })
   id
 }

@@ -56,3 +56,7 @@ pub State is saved_state.Stored {
     tx.guard_rule("only a supervisor can change a river", is_supervisor or no_river_changes)
   }
 }
+
+pub fn State.put_river(edit self, id: Str, take changed: River) {
+  @rivers.put(id, Private(id, changed))
+}

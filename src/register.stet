@@ -1,0 +1,54 @@
+// How a supervisor changes a river's trip and its register of settlements.
+part of river
+
+// Each change saves the whole river, so its size needs a limit.
+const max_settlements = 500
+
+pub fn River.set_trip(edit self, take new_trip: Trip) {
+  if @settlements.first() is some(highest) and highest.place.km > new_trip.turn_km {
+    fail calls.invalid("The boat has to reach {highest.place.name}, at km {highest.place.km}.")
+  }
+
+  @trip = new_trip
+}
+
+pub fn River.add_settlement(edit self, id: Str, take place: Place) {
+  if @settlements.size >= max_settlements {
+    fail calls.invalid("A river can have up to {max_settlements} settlements.")
+  }
+
+  @check_place(id, place)
+  @insert(Settlement { id, place })
+}
+
+pub fn River.set_place(edit self, id: Str, take place: Place) {
+  at = @position(id)
+  @check_place(id, place)
+  if place.km == @settlements[at].place.km {
+    @settlements[at].place = place
+  } else {
+    @insert(Settlement { ..@settlements.remove(at), place })
+  }
+}
+
+pub fn River.remove_settlement(edit self, id: Str) { _ = @settlements.remove(@position(id)) }
+
+fn River.check_place(self, id: Str, place: Place) {
+  if place.km > @trip.turn_km {
+    fail calls.invalid("{place.name} is beyond km {@trip.turn_km}, where the boat turns back.")
+  }
+
+  // Many settlements share a saint's name, so a name alone doesn't make a duplicate.
+  name_key = unicode.name_key(place.name)
+  for other in @settlements {
+    if other.id == id or other.place.km != place.km { continue }
+    if unicode.name_key(other.place.name) == name_key {
+      fail calls.invalid("{other.place.name}, at km {place.km}, is already listed.")
+    }
+  }
+}
+
+fn River.insert(edit self, take settlement: Settlement) {
+  at = @settlements.find_where(it => it.place.km < settlement.place.km) else @settlements.size
+  @settlements.insert(at, settlement)
+}

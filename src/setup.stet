@@ -1,0 +1,84 @@
+// What a supervisor does to set a river up.
+import calls { Edit, Seen }
+import server/backend { Staff, Tx }
+import ../share/census { Place }
+import ../share/trip { Trip }
+import ./access
+import ./state { State }
+
+pub data Listing { key id: Text, place: Place }
+pub data Setup { trip: Trip, listings: List<Listing> }
+
+// The settlements are listed from the port upward.
+export query get(staff: Staff, db: State, river_id: Text) -> Setup {
+  saved = access.river(db, staff.id, staff.role, river_id)
+  listings = saved.settlements.reversed().map(it => Listing { id: it.id, place: it.place })
+  Setup { trip: saved.trip, listings }
+}
+
+export mutation set_trip(
+  _: Staff,
+  edit db: State,
+  edit tx: Tx,
+  river_id: Text,
+  change: Edit<Trip>,
+) -> Trip {
+  var saved = access.river_to_change(db, tx, river_id)
+  saved.set_trip(change.over(saved.trip))
+  db.put_river(river_id, saved)
+  saved.trip
+}
+
+// If one of them is refused, none is added.
+export mutation add_places(
+  _: Staff,
+  edit db: State,
+  edit tx: Tx,
+  river_id: Text,
+  places: List<Place>,
+) {
+  var saved = access.river_to_change(db, tx, river_id)
+  for place in places { saved.add_settlement(tx.new_id(), place) }
+  db.put_river(river_id, saved)
+}
+
+export mutation set_place(
+  _: Staff,
+  edit db: State,
+  edit tx: Tx,
+  river_id: Text,
+  id: Text,
+  change: Edit<Place>,
+) -> Place {
+  var saved = access.river_to_change(db, tx, river_id)
+  place = change.over(saved.settlements[saved.position(id)].place)
+  saved.set_place(id, place)
+  db.put_river(river_id, saved)
+  place
+}
+
+export mutation remove_place(
+  _: Staff,
+  edit db: State,
+  edit tx: Tx,
+  river_id: Text,
+  seen: Seen<Listing>,
+) {
+  var saved = access.river_to_change(db, tx, river_id)
+  id = seen.value.id
+  seen.check_unchanged(Listing { id, place: saved.settlements[saved.position(id)].place })
+  saved.remove_settlement(id)
+  db.put_river(river_id, saved)
+}
+
+// For a river that was added by mistake. One that has settlements is kept.
+export mutation remove_river(_: Staff, edit db: State, edit tx: Tx, river_id: Text) {
+  if not access.river_to_change(db, tx, river_id).settlements.is_empty() {
+    fail calls.invalid("A river can only be removed while it has no settlements.")
+  }
+
+  db.rivers.remove(river_id)
+  for person_id in db.postings.all().keys() {
+    if db.postings.get(person_id) == river_id { db.postings.remove(person_id) }
+  }
+}

@@ -1,0 +1,101 @@
+import server/scenarios { TestClient }
+import ../share/trip { purus }
+import ./account { signed_in }
+import ./main { play }
+import ./people { invited }
+import ./rivers
+
+with scenarios
+
+// The Purus of `purus()`, with an admin and with Ana on its team.
+pub data Crew { admin: TestClient, ana: TestClient, river_id: Text }
+
+// With no stops, the boat passes these on March 13, 12, 11 and 10.
+const places: List<Place> = [
+  Place { name: "Ariá", km: 50, households: 12 },
+  Place { name: "Bacuri", km: 150, households: 20 },
+  Place { name: "Cajual", km: 250, households: 30 },
+  Place { name: "Dourado", km: 380, households: 40 },
+]
+
+pub fn set_up_purus() -> Crew {
+  admin = signed_in("admin")
+  river_id = admin.send(Server.rivers.add(purus()))
+  admin.send(Server.setup.add_places(river_id, places))
+  Crew { ana: invited("ana", :team, river_id).0, admin, river_id }
+}
+
+pub fn Crew.listing(self, name: Str) -> Listing {
+  listings = @admin.send(Server.setup.get(@river_id)).listings
+  listings.first_where(it => it.place.name == name) else panic("it isn't listed")
+}
+
+pub fn Crew.set_place(self, name: Str, place: Place) {
+  saved = @listing(name)
+  _ = @admin.send(Server.setup.set_place(@river_id, saved.id, Edit.of(saved.place, place)))
+}
+
+pub fn Crew.set_trip(self, new_trip: Trip) {
+  saved = @admin.send(Server.setup.get(@river_id)).trip
+  _ = @admin.send(Server.setup.set_trip(@river_id, Edit.of(saved, new_trip)))
+}
+
+fn Crew.names(self) -> List<Text> {
+  @admin.send(Server.setup.get(@river_id)).listings.map(it => it.place.name)
+}
+
+test "settlements stay in the river's order as they're moved and removed" {
+  play(() => {
+    crew = set_up_purus()
+    crew.set_place("Ariá", Place { name: "Ariá", km: 300, households: 12 })
+    crew.admin.send(Server.setup.remove_place(crew.river_id, Seen.of(crew.listing("Bacuri"))))
+    expect crew.names() == ["Cajual", "Ariá", "Dourado"]
+  })
+}
+
+test "no settlement is beyond the boat's reach, or listed twice" {
+  play(() => {
+    crew = set_up_purus()
+    expect crew.set_place("Ariá", Place { name: "Ariá", km: 401, households: 12 }) fails e
+      and e.message == "Ariá is beyond km 400, where the boat turns back."
+    expect crew.set_trip(Trip { ..purus(), turn_km: 379 }) fails e
+      and e.message == "The boat has to reach Dourado, at km 380."
+
+    namesake = Place { name: "Ariá", km: 400, households: 5 }
+    again = Place { name: "ARIÁ", km: 50, households: 5 }
+    expect crew.admin.send(Server.setup.add_places(crew.river_id, [namesake, again])) fails e
+      and e.message == "Ariá, at km 50, is already listed."
+    crew.admin.send(Server.setup.add_places(crew.river_id, [namesake]))
+    expect crew.names() == ["Ariá", "Bacuri", "Cajual", "Dourado", "Ariá"]
+  })
+}
+
+test "a river is removed only while it's empty, and its team is then on none" {
+  play(() => {
+    crew = set_up_purus()
+    removing = Server.setup.remove_river(crew.river_id)
+    for name in crew.names() {
+      expect crew.admin.send(removing) fails e and e.message.contains("has no settlements")
+      crew.admin.send(Server.setup.remove_place(crew.river_id, Seen.of(crew.listing(name))))
+    }
+
+    crew.admin.send(removing)
+    expect crew.admin.send(Server.people.list()).all(person => person.river_id is none)
+  })
+}
+
+test "a team can't set up even its own river" {
+  play(() => {
+    crew = set_up_purus()
+    (id, aria) = (crew.river_id, crew.listing("Ariá"))
+    longer = Edit.of(purus(), purus(spare_days: 9))
+    smaller = Edit.of(aria.place, Place { ..aria.place, households: 1 })
+    expect crew.ana.send(Server.setup.set_trip(id, longer)) fails e and e.kind is :forbidden
+    expect crew.ana.send(Server.setup.set_place(id, aria.id, smaller)) fails e
+      and e.kind is :forbidden
+    expect crew.ana.send(Server.setup.remove_place(id, Seen.of(aria))) fails e
+      and e.kind is :forbidden
+    expect crew.ana.send(Server.setup.add_places(id, [])) fails e and e.kind is :forbidden
+    expect crew.ana.send(Server.setup.remove_river(id)) fails e and e.kind is :forbidden
+  })
+}
