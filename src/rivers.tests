@@ -18,7 +18,7 @@ test "a supervisor adds a river, and is told of a mistake first" with scenarios,
     expect tab.is_visible("Enter a number of days from 0 to 60.")
     tab.type("Spare days", "3")
     tab.click("Add the river")
-    expect tab.texts(css("li h2")) == ["Purus"]
+    expect tab.texts(css("h1")) == ["Purus"] and tab.value("Spare days") == "3"
   })
 }
 

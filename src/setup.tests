@@ -1,3 +1,4 @@
+import test_tabs { css }
 import server/scenarios { TestClient }
 import ../share/trip { purus }
 import ./account { signed_in }
@@ -97,5 +98,39 @@ test "a team can't set up even its own river" {
       and e.kind is :forbidden
     expect crew.ana.send(Server.setup.add_places(id, [])) fails e and e.kind is :forbidden
     expect crew.ana.send(Server.setup.remove_river(id)) fails e and e.kind is :forbidden
+  })
+}
+
+// ## Through the page
+
+test "a supervisor pastes settlements, corrects one and removes another" with test_tabs {
+  play(() => {
+    crew = set_up_purus()
+    tab = crew.admin.open_tab("/rivers/{crew.river_id}/setup")
+    tab.type("Settlements to add", "Estirão\t200\t9\nFlores")
+    tab.click("Add settlements")
+    expect tab.has_text(css("body"), "Line 2 should have a name")
+    tab.type("Settlements to add", "Estirão\t200\t9")
+    tab.click("Add settlements")
+
+    tab.click("Edit Bacuri")
+    tab.type("Households on the register", "21")
+    tab.click("Save the settlement")
+    tab.click("Remove Cajual")
+    tab.click("Remove")
+    expect tab.texts(css("tbody tr"))
+      == ["Ariá 50 12", "Bacuri 150 21", "Estirão 200 9", "Dourado 380 40"]
+  })
+}
+
+test "one supervisor's change to a trip doesn't undo another's" with test_tabs {
+  play(() => {
+    crew = set_up_purus()
+    tab = crew.admin.open_tab("/rivers/{crew.river_id}/setup")
+    tab.type("Spare days", "5")
+    crew.set_trip(purus(spare_days: 4))
+    tab.click("Save the trip")
+    expect tab.has_text(css("body"), "while you were editing")
+    expect crew.admin.send(Server.setup.get(crew.river_id)).trip.spare_days == 4
   })
 }

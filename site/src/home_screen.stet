@@ -1,6 +1,7 @@
 // The first screen, which lists the rivers.
 import editing { Draft }
 import icons { Icon }
+import router
 import widgets/dialog
 import ../../share/trip { Trip }
 import ../../src/account
@@ -35,8 +36,8 @@ view NewRiverDialog(on.close) {
       edits={edit @draft}
       key={1}
       on.submit={
-        _ = await Server.rivers.add(form)
-        await on.close()
+        id = await Server.rivers.add(form)
+        router.push("/rivers/{id}/setup")
       }
     >
       <TripFields draft={edit @draft}/>
