@@ -2,8 +2,9 @@ import server/access_test { Customer }
 import server/scenarios { anonymous }
 import server/two_worlds
 import ../share/census { Place }
-import ../share/trip { Trip, purus }
+import ../share/trip { Trip, march, purus }
 import ./account { joined, signed_in }
+import ./crew { Crew }
 import ./main { play }
 import ./people { invited }
 import ./rivers
@@ -48,6 +49,9 @@ fn set_up_users(name: Str) -> Customer {
   river_id = admin.send(Server.rivers.add(Trip { ..purus(), river: name }))
   admin.send(Server.setup.add_places(river_id, [Place { name, km: 50, households: 12 }]))
   (user, _) = invited(name, :team, river_id)
+  team = Crew { admin, ana: user, river_id }
+  team.set_place(name, Place { name, km: 60, households: 12 })
+  team.report(name, 7, 5, march(12))
   expect signed_out.post("/_calls/sign_out", "").status() == 204
   ((clerk, _), (leaver, leaver_id)) =
     (invited("clerk-{name}", :supervisor), invited("left-{name}", :supervisor))

@@ -24,6 +24,10 @@ pub fn River.add_settlement(edit self, id: Str, take place: Place) {
 pub fn River.set_place(edit self, id: Str, take place: Place) {
   at = @position(id)
   @check_place(id, place)
+  if not adds_up(place, @settlements[at].report) {
+    fail calls.invalid("Its report wouldn't add up to that total. Withdraw the report first.")
+  }
+
   if place.km == @settlements[at].place.km {
     @settlements[at].place = place
   } else {
@@ -31,7 +35,14 @@ pub fn River.set_place(edit self, id: Str, take place: Place) {
   }
 }
 
-pub fn River.remove_settlement(edit self, id: Str) { _ = @settlements.remove(@position(id)) }
+pub fn River.remove_settlement(edit self, id: Str) {
+  at = @position(id)
+  if @settlements[at].report is not none {
+    fail calls.invalid("{@settlements[at].place.name} has a report. Withdraw that first.")
+  }
+
+  _ = @settlements.remove(at)
+}
 
 fn River.check_place(self, id: Str, place: Place) {
   if place.km > @trip.turn_km {

@@ -1,45 +1,11 @@
 import test_tabs { css }
-import server/scenarios { TestClient }
+import server/scenarios
 import ../share/trip { purus }
-import ./account { signed_in }
+import ./crew { Crew, set_up_purus }
 import ./main { play }
-import ./people { invited }
-import ./rivers
+import ./people
 
 with scenarios
-
-// The Purus of `purus()`, with an admin and with Ana on its team.
-pub data Crew { admin: TestClient, ana: TestClient, river_id: Text }
-
-// With no stops, the boat passes these on March 13, 12, 11 and 10.
-const places: List<Place> = [
-  Place { name: "Ariá", km: 50, households: 12 },
-  Place { name: "Bacuri", km: 150, households: 20 },
-  Place { name: "Cajual", km: 250, households: 30 },
-  Place { name: "Dourado", km: 380, households: 40 },
-]
-
-pub fn set_up_purus() -> Crew {
-  admin = signed_in("admin")
-  river_id = admin.send(Server.rivers.add(purus()))
-  admin.send(Server.setup.add_places(river_id, places))
-  Crew { ana: invited("ana", :team, river_id).0, admin, river_id }
-}
-
-pub fn Crew.listing(self, name: Str) -> Listing {
-  listings = @admin.send(Server.setup.get(@river_id)).listings
-  listings.first_where(it => it.place.name == name) else panic("it isn't listed")
-}
-
-pub fn Crew.set_place(self, name: Str, place: Place) {
-  saved = @listing(name)
-  _ = @admin.send(Server.setup.set_place(@river_id, saved.id, Edit.of(saved.place, place)))
-}
-
-pub fn Crew.set_trip(self, new_trip: Trip) {
-  saved = @admin.send(Server.setup.get(@river_id)).trip
-  _ = @admin.send(Server.setup.set_trip(@river_id, Edit.of(saved, new_trip)))
-}
 
 fn Crew.names(self) -> List<Text> {
   @admin.send(Server.setup.get(@river_id)).listings.map(it => it.place.name)

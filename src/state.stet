@@ -52,8 +52,19 @@ pub State is saved_state.Stored {
     no_new_postings = postings.all_changes(before.postings, (_, _, _) => false)
     tx.guard_rule("only a supervisor puts people on a river", is_supervisor or no_new_postings)
 
-    no_river_changes = rivers.all_changes(before.rivers, (_, _, _) => false)
-    tx.guard_rule("only a supervisor can change a river", is_supervisor or no_river_changes)
+    only_own_river =
+      rivers.all_changes(before.rivers, (id, _, _) => before.postings.get(tx.user_id) == id)
+    tx.guard_rule("a team changes only its own river", is_supervisor or only_own_river)
+
+    only_fieldwork = rivers.all_changes(before.rivers, (id, old_row, new_row) => {
+      reader = private_rows.read_as(id)
+      (some(old_stored), some(new_stored)) = (old_row, new_row) else return false
+      old_stored.read(reader) is some(old_river)
+        and new_stored.read(reader) is some(new_river)
+        and new_river.is_fieldwork_on(old_river)
+    })
+
+    tx.guard_rule("a team changes nothing but reports", is_supervisor or only_fieldwork)
   }
 }
 

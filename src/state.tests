@@ -1,9 +1,16 @@
 // These tests break each rule in `State.rules` on purpose. The mutations never do, so nothing else
 // would notice if a rule were weakened or removed.
 import ../share/trip { purus }
+import ./river { reported_river, river_with }
 
+// Ana is on the Purus, Bia on the Juruá, and Caio on no river.
 fn is_allowed(user_id: Str, role: Role, make_edit: fn(edit State)) -> Bool {
-  before = State {}
+  var before = State {}
+  for (person, river_id) in [("ana", "purus"), ("bia", "jurua")] {
+    before.put_river(river_id, river_with([12]))
+    before.postings.put(person, river_id)
+  }
+
   var after = copy before, tx = saved_state.fake_tx(user_id, Moment.epoch(), role.rank())
   make_edit(edit after)
   saved_state.run_rules(before, after, edit tx)
@@ -17,12 +24,21 @@ test "only a supervisor can set someone else's name" {
 }
 
 test "only a supervisor puts people on a river" {
-  expect is_allowed("sol", :supervisor, db => db.postings.put("ana", "purus"))
-  expect not is_allowed("ana", :team, db => db.postings.put("ana", "purus"))
+  expect is_allowed("sol", :supervisor, db => db.postings.put("ana", "jurua"))
+  expect not is_allowed("ana", :team, db => db.postings.put("ana", "jurua"))
 }
 
-test "only a supervisor can change a river" {
-  row = Private("purus", River { trip: purus() })
-  expect is_allowed("sol", :supervisor, db => db.rivers.put("purus", row))
-  expect not is_allowed("ana", :team, db => db.rivers.put("purus", row))
+test "a team changes only its own river" {
+  reported = reported_river()
+  expect is_allowed("ana", :team, db => db.put_river("purus", reported))
+  expect is_allowed("bia", :supervisor, db => db.put_river("purus", reported))
+  expect not is_allowed(each("bia", "caio", ""), :team, db => db.put_river("purus", reported))
+}
+
+test "a team changes nothing but reports" {
+  longer = River { ..river_with([12]), trip: purus(spare_days: 9) }
+  changed = each(longer, river_with([13]), river_with([12, 12]), river_with([]))
+  expect is_allowed("sol", :supervisor, db => db.put_river("purus", changed))
+  expect not is_allowed("ana", :team, db => db.put_river("purus", changed))
+  expect not is_allowed("ana", :team, db => db.rivers.remove("purus"))
 }

@@ -1,0 +1,64 @@
+// Helpers for the scenes, which set a river up and call the server as its people would.
+import calls { Edit }
+import server/scenarios { TestClient }
+import ../share/census { Place, Tally }
+import ../share/dispatch { Dispatch, Entry }
+import ../share/trip { Day, Trip, purus }
+import ./account { signed_in }
+import ./board { BoardRow }
+import ./people { invited }
+import ./reports
+import ./rivers
+import ./setup { Listing }
+
+// The Purus of `purus()`, with an admin and with Ana on its team.
+pub data Crew { admin: TestClient, ana: TestClient, river_id: Text }
+
+// With no stops, the boat passes these on March 13, 12, 11 and 10.
+const places: List<Place> = [
+  Place { name: "Ariá", km: 50, households: 12 },
+  Place { name: "Bacuri", km: 150, households: 20 },
+  Place { name: "Cajual", km: 250, households: 30 },
+  Place { name: "Dourado", km: 380, households: 40 },
+]
+
+pub fn set_up_purus() -> Crew {
+  admin = signed_in("admin")
+  river_id = admin.send(Server.rivers.add(purus()))
+  admin.send(Server.setup.add_places(river_id, places))
+  Crew { ana: invited("ana", :team, river_id).0, admin, river_id }
+}
+
+pub fn Crew.listing(self, name: Str) -> Listing {
+  listings = @admin.send(Server.setup.get(@river_id)).listings
+  listings.first_where(it => it.place.name == name) else panic("it isn't listed")
+}
+
+pub fn Crew.set_place(self, name: Str, place: Place) {
+  saved = @listing(name)
+  _ = @admin.send(Server.setup.set_place(@river_id, saved.id, Edit.of(saved.place, place)))
+}
+
+pub fn Crew.set_trip(self, new_trip: Trip) {
+  saved = @admin.send(Server.setup.get(@river_id)).trip
+  _ = @admin.send(Server.setup.set_trip(@river_id, Edit.of(saved, new_trip)))
+}
+
+pub fn Crew.row(self, name: Str) -> BoardRow {
+  rows = @admin.send(Server.board.get(@river_id)).rows
+  rows.first_where(it => it.place.name == name) else panic("it isn't on the board")
+}
+
+pub fn Crew.dispatch(self, name: Str, entry: Entry) -> Dispatch {
+  row = @row(name)
+  id = "{(row.last_entry_id.to_int() else 0) + 1}"
+  Dispatch { id, follows: row.last_entry_id, river_id: @river_id, settlement_id: row.id, entry }
+}
+
+pub fn Crew.enter(self, name: Str, entry: Entry) {
+  @ana.send(Server.reports.file(@dispatch(name, entry)))
+}
+
+pub fn Crew.report(self, name: Str, counted: Int, absent: Int, home_on: Day? = none) {
+  @enter(name, :report(Tally { counted, absent, home_on }))
+}

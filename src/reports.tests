@@ -1,0 +1,86 @@
+import tasks
+import server/scenarios { anonymous, kill, start }
+import ../share/census { Tally }
+import ../share/dispatch { Entry }
+import ../share/trip { march, purus }
+import ./board
+import ./crew { set_up_purus }
+import ./main { play }
+import ./people { invited }
+import ./rivers
+
+with scenarios
+
+const all_home = Entry.report(Tally { counted: 12, absent: 0 })
+
+test "a report is saved only if it adds up to the settlement's total" {
+  play(() => {
+    crew = set_up_purus()
+    expect crew.report("Ariá", 7, 4) fails e
+      and e.message.starts_with("7 counted and 4 absent make 11, but Ariá has 12 households.")
+    expect crew.report("Ariá", 7, 6) fails e and e.kind is :invalid
+    expect crew.row("Ariá").tally is none
+
+    crew.report("Ariá", 7, 5, march(12))
+    expect crew.row("Ariá").tally == Tally { counted: 7, absent: 5, home_on: march(12) }
+    expect crew.row("Ariá").reported?.name == "ana"
+  })
+}
+
+test "only a river's own team and supervisors can see or change its reports" {
+  play(() => {
+    crew = set_up_purus()
+    other_id = crew.admin.send(Server.rivers.add(purus()))
+    (bia, caio) = (invited("bia", :team, other_id).0, invited("caio").0)
+    sent = crew.dispatch("Ariá", all_home)
+    for outsider in [copy bia, caio] {
+      expect outsider.send(Server.board.get(crew.river_id)) fails e and e.kind is :not_found
+      expect outsider.send(Server.reports.file(sent)) fails e and e.kind is :not_found
+    }
+
+    expect bia.send(Server.reports.file(Dispatch { ..sent, river_id: other_id })) fails e
+      and e.kind is :not_found
+    expect anonymous().send(Server.reports.file(sent)) fails e and e.kind is :signed_out
+    expect crew.row("Ariá").tally is none
+
+    invited("sol", :supervisor).0.send(Server.reports.file(sent))
+    expect crew.row("Ariá").reported?.name == "sol"
+  })
+}
+
+test "a report that arrives late doesn't undo a newer one" {
+  play(() => {
+    crew = set_up_purus()
+    late = Dispatch { ..crew.dispatch("Ariá", all_home), id: "late" }
+    crew.report("Ariá", 7, 5)
+    expect crew.ana.send(Server.reports.file(late)) fails e and e.code == "overtaken"
+    expect crew.row("Ariá").tally?.absent == 5
+  })
+}
+
+test "a report outlasts a restart, and may be sent again" {
+  play(() => {
+    crew = set_up_purus()
+    sent = crew.dispatch("Ariá", all_home)
+    crew.ana.send(Server.reports.file(sent))
+    saved = crew.row("Ariá")
+    kill()
+    start([])
+    crew.ana.send(Server.reports.file(sent))
+    expect crew.row("Ariá") == saved and saved.tally?.counted == 12
+  })
+}
+
+test "of reports sent at once, one is saved for each settlement" {
+  play(() => {
+    crew = set_up_purus()
+    first = crew.dispatch("Ariá", all_home)
+    elsewhere = crew.dispatch("Bacuri", :report(Tally { counted: 20, absent: 0 }))
+    sent = [elsewhere, Dispatch { ..first, id: "a" }, Dispatch { ..first, id: "b" }, first]
+    simulate(only: [], () => {
+      replies = tasks.map_index(4, i => crew.ana.post_call(Server.reports.file(sent[i])))
+      expect replies.count(reply => reply.status() == 200) == 2
+      expect crew.row("Ariá").tally?.counted == 12 and crew.row("Bacuri").tally?.counted == 20
+    })
+  })
+}
