@@ -9,7 +9,7 @@ pub type Km = Int where 0 <= it <= 7_000, "Enter a distance from 0 to 7,000 km."
 pub type Speed = Int where 5 <= it <= 1_000, "Enter a distance from 5 to 1,000 km."
 pub type SpareDays = Int where 0 <= it <= 60, "Enter a number of days from 0 to 60."
 
-// The range catches a year that's typed as 27, and leaves room to count days on from any of them.
+// The range catches a mistyped year, and leaves room to count days on from any date in it.
 pub type Day = Date where 2000 <= it.year <= 2099, "Enter a date from 2000 to 2099."
 
 // The boat goes up to `turn_km`, and starts back from there on the morning of `leaves_on`.

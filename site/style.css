@@ -32,3 +32,6 @@ fieldset[name=code] { display: contents }
 .river-nav a { padding-block: .6rem; border-bottom: 2px solid transparent; color: var(--muted-foreground); font-weight: 500; text-decoration: none; white-space: nowrap }
 .river-nav a[aria-current] { border-color: var(--primary); color: var(--foreground) }
 .top { align-items: start }
+.note { display: block; color: var(--muted-foreground); font-weight: 400 }
+.fields.pair { grid-template-columns: 1fr 1fr }
+.apart { margin-inline-end: auto }

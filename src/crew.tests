@@ -29,6 +29,8 @@ pub fn set_up_purus() -> Crew {
   Crew { ana: invited("ana", :team, river_id).0, admin, river_id }
 }
 
+pub fn Crew.address(self, screen: Str) -> Text { "/rivers/{@river_id}/{screen}" }
+
 pub fn Crew.listing(self, name: Str) -> Listing {
   listings = @admin.send(Server.setup.get(@river_id)).listings
   listings.first_where(it => it.place.name == name) else panic("it isn't listed")

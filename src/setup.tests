@@ -72,7 +72,7 @@ test "a team can't set up even its own river" {
 test "a supervisor pastes settlements, corrects one and removes another" with test_tabs {
   play(() => {
     crew = set_up_purus()
-    tab = crew.admin.open_tab("/rivers/{crew.river_id}/setup")
+    tab = crew.admin.open_tab(crew.address("setup"))
     tab.type("Settlements to add", "Estirão\t200\t9\nFlores")
     tab.click("Add settlements")
     expect tab.has_text(css("body"), "Line 2 should have a name")
@@ -92,7 +92,7 @@ test "a supervisor pastes settlements, corrects one and removes another" with te
 test "one supervisor's change to a trip doesn't undo another's" with test_tabs {
   play(() => {
     crew = set_up_purus()
-    tab = crew.admin.open_tab("/rivers/{crew.river_id}/setup")
+    tab = crew.admin.open_tab(crew.address("setup"))
     tab.type("Spare days", "5")
     crew.set_trip(purus(spare_days: 4))
     tab.click("Save the trip")

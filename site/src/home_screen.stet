@@ -22,7 +22,9 @@ view HomeScreen() at "/" in Shell {
     }
   </header>
   <ul class="list">
-    for river in @listed { <li><h2>{river.trip.river}</h2></li> }
+    for river in @listed {
+      <li><h2><a href="/rivers/{river.id}/board">{river.trip.river}</a></h2></li>
+    }
   </ul>
   if @is_adding { <NewRiverDialog on.close={@is_adding = false}/> }
 }

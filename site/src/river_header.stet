@@ -1,23 +1,29 @@
 import locale
 import ../../share/trip { Trip }
+import ../../src/account
 
 pub table Section | label: Str {
+  board           | "Board"
   setup           | "Setup"
 }
 
 // The top of each of a river's screens.
 pub view RiverHeader(id: Str, trip: Trip, current: Section) {
+  live me = Server.account.me()
+  live may_set_up = @me?.role is :supervisor | :admin
+  live spare_days = trip.spare_days.with_noun("spare day", "spare days")
+
   <title>"{trip.river}: {current.label}"</title>
   <header>
     <hgroup>
       <h1>{trip.river}</h1>
       <p>
-        "Starts back on {locale.date(trip.leaves_on)}, from km {trip.turn_km} to {trip.port}, with {trip.spare_days.with_noun("spare day", "spare days")}"
+        "Starts back on {locale.date(trip.leaves_on)}, from km {trip.turn_km} to {trip.port}, with {@spare_days}"
       </p>
     </hgroup>
   </header>
   <nav class="river-nav" aria-label="This river">
-    for section in Section.all {
+    for section in Section.all if @may_set_up or section is not :setup {
       <a href="/rivers/{id}/{section.name}" aria-current={if section == current { "page" }}>
         {section.label}
       </a>

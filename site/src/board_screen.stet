@@ -1,0 +1,108 @@
+// A river's progress board, from which its team reports.
+import fields
+import time { Date }
+import extra/data_table
+import widgets/relative_time { RelativeTime }
+import ../../src/board { BoardRow }
+import ./figures { StandingBadge, Totals, short_date }
+import ./layout { Shell }
+import ./report_dialog { ReportDialog }
+import ./river_header { RiverHeader }
+
+view BoardScreen(id: Text) at "/rivers/{id}/board" in Shell {
+  live shown = await Server.board.get(id)
+  var open_id: Text? = none
+
+  <RiverHeader id={id} trip={@shown.trip} current={:board}/>
+  <Totals rows={@shown.rows}/>
+  <SettlementTable rows={@shown.rows} on.open={@open_id = value}/>
+  if @shown.rows.first_where(row => row.id == @open_id) is some(row) {
+    <ReportDialog key={row.id} river_id={id} row={row} on.close={@open_id = none}/>
+  }
+}
+
+// What the table sorts, searches and filters by.
+data Line {
+  id: Text,
+  name: Text,
+  note: Text,
+  km: Int,
+  status: Text,
+  households: Int,
+  counted: Int?,
+  absent: Int?,
+  home_on: Date?,
+  reported_at: Moment?,
+}
+
+Line is fields.Fields
+
+fn line_for(row: BoardRow) -> Line {
+  Line {
+    id: row.id,
+    name: row.place.name,
+    note: row.tally?.note else "",
+    km: row.place.km,
+    status: row.standing.label,
+    households: row.place.households,
+    counted: row.tally.map(_ => row.progress.counted),
+    absent: row.tally.map(_ => row.progress.absent),
+    home_on: if row.progress.absent > 0 { row.tally?.home_on } else { none },
+    reported_at: row.reported?.at,
+  }
+}
+
+view SettlementTable(rows: List<BoardRow>, on.open: Text) {
+  live lines = rows.map(line_for)
+  live columns = [
+    data_table.column("name", "Settlement", cell_class: "wrap", also_shows: ["note"]),
+    data_table.column("km", "Km"),
+    data_table.column("status", "Status", filter: true),
+    data_table.column("households", "Households"),
+    data_table.column("counted", "Counted"),
+    data_table.column("absent", "Absent"),
+    data_table.column("home_on", "Expected home"),
+    data_table.column("reported_at", "Reported", cell_class: "wide-only"),
+    data_table.actions_column("Report", width: 104),
+  ]
+  live table = data_table.table(@lines, line => line.id, @columns, default_sort: "km")
+
+  <data_table.DataTable
+    table={@table}
+    label="Settlements"
+    empty="A supervisor has yet to list this river's settlements."
+  >
+    view cell(line, field) {
+      row = rows.first_where(it => it.id == line.id) else return
+      match field {
+        "name" => {
+          <strong>{line.name}</strong>
+          if not line.note.is_blank() { <small class="note">{line.note}</small> }
+        }
+        "status" => <StandingBadge standing={row.standing}/>
+        "home_on" => if row.progress.absent > 0 {
+          "{line.home_on.map(short_date) else "Not known"}"
+        }
+        "reported_at" => if row.reported is some(reported) {
+          <RelativeTime at={reported.at} is_past={true}/>
+          <small class="note">{reported.name}</small>
+        }
+        "actions" => <ReportButton row={row} on.open={on.open(row.id)}/>
+        else => "{@table.cell_text(line, field)}"
+      }
+    }
+  </data_table.DataTable>
+}
+
+view ReportButton(row: BoardRow, on.open) {
+  verb = if row.tally is none { "Report" } else { "Correct" }
+
+  <button
+    class="small"
+    class.ghost={row.tally is not none}
+    aria-label="{verb} {row.place.name}"
+    on.click={on.open()}
+  >
+    {verb}
+  </button>
+}

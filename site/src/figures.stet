@@ -1,0 +1,45 @@
+// The small parts that show how far the census has come.
+import locale
+import time { Date }
+import ../../share/progress { Standing }
+import ../../src/board { BoardRow }
+
+pub fn households(count: Int) -> Text { count.with_noun("household", "households") }
+pub fn days(count: Int) -> Text { count.with_noun("day", "days") }
+pub fn short_date(day: Date) -> Text { locale.date(day, :month_and_day) }
+
+table tone(standing: Standing) -> Literal {
+  :passed_over => "danger"
+  :not_reached => "muted"
+  :some_absent => "warning"
+  :all_counted => "success"
+}
+
+pub view StandingBadge(standing: Standing) {
+  <span class="badge {tone(standing)}">{standing.label}</span>
+}
+
+// The totals for these settlements, which may be on several rivers.
+pub view Totals(rows: List<BoardRow>) {
+  live sum = progress.total(rows.map(row => row.progress))
+  live with_absent = rows.count(row => row.progress.absent > 0)
+  live silent = rows.count(row => row.standing.has_no_report())
+
+  <dl class="stats">
+    <div>
+      <dt>"Counted"</dt>
+      <dd>{@sum.counted.with_commas()}</dd>
+      <dd>"{@sum.percent_counted()}% of {households(@sum.households())}"</dd>
+    </div>
+    <div>
+      <dt>"Still absent"</dt>
+      <dd>{@sum.absent.with_commas()}</dd>
+      <dd>"in {@with_absent.with_noun("settlement", "settlements")}"</dd>
+    </div>
+    <div>
+      <dt>"No report"</dt>
+      <dd>"{@silent} of {rows.size}"</dd>
+      <dd>"settlements, with {households(@sum.unreported)}"</dd>
+    </div>
+  </dl>
+}

@@ -1,0 +1,85 @@
+import test_tabs { BrowserTab, css }
+import server/scenarios
+import ../share/trip { march }
+import ./crew { set_up_purus }
+import ./main { play }
+
+with scenarios, test_tabs
+
+// What the table has in one column, from the top down. The first column is 1.
+pub fn column(tab: BrowserTab, number: Int) -> List<Text> {
+  tab.texts(css("tbody tr > :nth-child({number})"))
+}
+
+pub fn type_report(tab: BrowserTab, counted: Int, absent: Int) {
+  tab.type("Households counted", "{counted}")
+  tab.type("Households absent", "{absent}")
+}
+
+test "the board shows each settlement's figures, and their totals" {
+  play(() => {
+    crew = set_up_purus()
+    crew.report("Bacuri", 20, 0)
+    crew.report("Cajual", 23, 7, march(12))
+    tab = crew.ana.open_tab(crew.address("board"))
+    expect column(tab, 1) == ["Ariá", "Bacuri", "Cajual", "Dourado"]
+    expect column(tab, 3) == ["Passed, no report", "All counted", "Some absent", "No report yet"]
+    expect column(tab, 4) == ["12", "20", "30", "40"]
+    expect column(tab, 5) == ["", "20", "23", ""]
+    expect column(tab, 6) == ["", "0", "7", ""]
+    expect column(tab, 7) == ["", "", "Mar 12", ""]
+    expect tab.texts(css(".stats dd")) == [
+      "43",
+      "42% of 102 households",
+      "7",
+      "in 1 settlement",
+      "2 of 4",
+      "settlements, with 52 households",
+    ]
+    expect not tab.is_visible("Setup")
+  })
+}
+
+test "a team reports after a slip, and the supervisor's board follows" {
+  play(() => {
+    crew = set_up_purus()
+    (tab, office) =
+      (crew.ana.open_tab(crew.address("board")), crew.admin.open_tab(crew.address("board")))
+    tab.click("Report Ariá")
+    type_report(tab, 7, 4)
+    expect tab.is_visible("1 household still to account for.")
+    tab.click("Send report")
+    expect tab.has_text(
+      css("dialog"),
+      "7 counted and 4 absent make 11, but Ariá has 12 households.",
+    )
+
+    type_report(tab, 7, 5)
+    tab.type("All expected home by", "2207-03-12")
+    tab.click("Send report")
+    expect tab.is_visible("Enter a date from 2000 to 2099.") and crew.row("Ariá").tally is none
+
+    tab.type("All expected home by", "2027-03-12")
+    tab.click("Send report")
+    expect test_tabs.becomes_true(15s, () => column(office, 7)[0] == "Mar 12")
+    expect column(office, 6)[0] == "5" and not tab.is_visible("Send report")
+  })
+}
+
+test "a team corrects a report, and then withdraws it" {
+  play(() => {
+    crew = set_up_purus()
+    crew.report("Ariá", 7, 5, march(12))
+    tab = crew.ana.open_tab(crew.address("board"))
+    tab.click("Correct Ariá")
+    expect tab.value("Households absent") == "5"
+    tab.type("All expected home by", "")
+    tab.click("Send report")
+    expect column(tab, 7)[0] == "Not known"
+
+    tab.click("Correct Ariá")
+    tab.click("Withdraw")
+    tab.click("Withdraw it")
+    expect column(tab, 3)[0] == "No report yet"
+  })
+}
