@@ -18,7 +18,7 @@ pub fn days_after(stops: [Candidate], days_used: Int) -> Int {
 }
 
 // The candidates are in downstream order. `days_used` of the spare days are already gone.
-pub data Outlook { candidates: List<Candidate>, days_used: SpareDays, spare_days: SpareDays }
+pub data Outlook { candidates: List<Candidate>, days_used: Size, spare_days: SpareDays }
 
 pub fn Outlook.stops_at(self, ids: [Text]) -> List<Candidate> {
   @candidates.filter(candidate => ids.has(candidate.id))

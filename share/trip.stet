@@ -29,3 +29,12 @@ pub fn Trip.sailing_days(self, km: Km) -> Int { max(0, @turn_km - km) / @km_per_
 pub fn Trip.day_at(self, km: Km, days_used: Int) -> Date {
   @leaves_on.plus_days(@sailing_days(km) + days_used) else panic("no trip lasts for centuries")
 }
+
+// The spare days that the boat has used, if it's at `km` on that day. It's negative if the boat
+// can't be there so soon.
+pub fn Trip.days_used_by(self, km: Km, day: Date) -> Int {
+  time.days_between(@leaves_on, day) - @sailing_days(km)
+}
+
+// The date in Manaus, whose clocks are four hours behind UTC all year.
+pub fn local_day(now: Moment) -> Date { time.date(now - 4h) }

@@ -19,3 +19,8 @@ test "the boat passes a place on the day that it has sailed that far" {
   expect purus().day_at(0, 0) == march(14)
   expect purus().day_at(0, 3) == march(17)
 }
+
+test "the day changes at midnight in Manaus" {
+  expect local_day(march(10).start_of_day() + 3h + 59m) == march(9)
+  expect local_day(march(10).start_of_day() + 4h) == march(10)
+}

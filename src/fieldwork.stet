@@ -13,28 +13,40 @@ pub fn River.file(edit self, sent: Dispatch, stamp: Stamp) -> Bool {
   }
 
   changed = match sent.entry {
-    :report(tally) => saved.with_report(tally, stamp)
-    :withdrawal => saved.without_report()
+    :report(tally) => saved.with_report(Report { tally, stamp }, trip.local_day(stamp.at))
+    :withdrawal => saved.with_report(none, trip.local_day(stamp.at))
   }
 
+  @has_news = @has_news or changed.candidate(@trip) != saved.candidate(@trip)
   @settlements[at] = Settlement { ..changed, last_entry_id: sent.id }
   true
 }
 
-fn Settlement.with_report(self, tally: Tally, stamp: Stamp) -> Settlement {
-  tally.check_adds_up(@place)
-  Settlement { ..self, report: Report { tally, stamp } }
+// What a team reports outranks the plan, so a stop that no longer suits is called off. But one
+// whose day has come has used its spare days, so it stays.
+fn Settlement.with_report(self, report: Report?, today: Date) -> Settlement {
+  if report is some(given) { given.tally.check_adds_up(@place) }
+  if finds_families_home(@stop, report) { return Settlement { ..self, report } }
+  if @stop is some(stop) and stop.day <= today {
+    fail calls.invalid(
+      "It's too late to call off the stop at {@place.name}. Record the second visit instead, even if nobody was home."
+    )
+  }
+
+  Settlement { ..@without_stop(today), report }
 }
 
-fn Settlement.without_report(self) -> Settlement { Settlement { ..self, report: none } }
-
-// Whether a team may make this of the `earlier` river.
+// Whether a team may make this of the `earlier` river. It may lose a stop, but not gain or move
+// one.
 pub fn River.is_fieldwork_on(self, earlier: River) -> Bool {
   @trip == earlier.trip
+    and @approval == earlier.approval
     and @settlements.size == earlier.settlements.size
     and every i, settlement in @settlements { settlement.is_fieldwork_on(earlier.settlements[i]) }
 }
 
 fn Settlement.is_fieldwork_on(self, earlier: Settlement) -> Bool {
-  @id == earlier.id and @place == earlier.place
+  @id == earlier.id
+    and @place == earlier.place
+    and (@stop is none or @stop?.day == earlier.stop?.day)
 }

@@ -4,12 +4,14 @@ part of river
 // Each change saves the whole river, so its size needs a limit.
 const max_settlements = 500
 
-pub fn River.set_trip(edit self, take new_trip: Trip) {
+pub fn River.set_trip(edit self, take new_trip: Trip, today: Date) {
   if @settlements.first() is some(highest) and highest.place.km > new_trip.turn_km {
     fail calls.invalid("The boat has to reach {highest.place.name}, at km {highest.place.km}.")
   }
 
+  @settlements = refitted(@settlements, new_trip, today)
   @trip = new_trip
+  @has_news = true
 }
 
 pub fn River.add_settlement(edit self, id: Str, take place: Place) {
@@ -30,8 +32,11 @@ pub fn River.set_place(edit self, id: Str, take place: Place) {
 
   if place.km == @settlements[at].place.km {
     @settlements[at].place = place
-  } else {
+  } else if @settlements[at].stop is none {
     @insert(Settlement { ..@settlements.remove(at), place })
+    @has_news = true
+  } else {
+    fail calls.invalid("A settlement can't be moved while it has a second stop.")
   }
 }
 

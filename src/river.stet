@@ -2,11 +2,14 @@
 // on its type, which no mutation can skip.
 part fieldwork
 part register
+part stops
 
 import calls
+import time { Date }
 import unicode
-import ../share/census { Place, Tally }
+import ../share/census { Households, Place, Tally }
 import ../share/dispatch { Dispatch, EntryId }
+import ../share/planner { Candidate, Outlook }
 import ../share/trip { Trip }
 
 // Who did something, and when.
@@ -14,23 +17,64 @@ pub data Stamp { user_id: Text, at: Moment }
 
 pub data Report { tally: Tally, stamp: Stamp }
 
-pub data Settlement { id: Text, place: Place, report: Report? = none, last_entry_id: EntryId = "" }
-  where adds_up(place, report)
+// A second stop that a supervisor has approved.
+pub data Stop { day: Date }
+
+pub data Settlement {
+  id: Text,
+  place: Place,
+  report: Report? = none,
+  stop: Stop? = none,
+  called_off_on: Date? = none,  // The boat may have been waiting here for a stop until then.
+  last_entry_id: EntryId = "",
+} where adds_up(place, report) and finds_families_home(stop, report)
+
+// The settlements are in the order that the boat passes them on its way back.
+pub data River {
+  trip: Trip,
+  settlements: List<Settlement> = [],
+  approval: Stamp? = none,
+  // Something that bears on the stops has changed since they were approved.
+  has_news: Bool = false,
+} where is_downstream(trip, settlements) and stops_fit(trip, settlements)
 
 fn adds_up(place: Place, report: Report?) -> Bool {
   tally = report?.tally else return true
   tally.counted + tally.absent == place.households
 }
 
-// The settlements are in the order that the boat passes them on its way back.
-pub data River { trip: Trip, settlements: List<Settlement> = [] }
-  where is_downstream(trip, settlements)
+fn finds_families_home(stop: Stop?, report: Report?) -> Bool {
+  day = stop?.day else return true
+  tally = report?.tally else return false
+  tally.absent > 0 and tally.home_on is some(home_on) and home_on <= day
+}
 
-fn is_downstream(trip: Trip, settlements: [Settlement]) -> Bool {
+fn is_downstream(route: Trip, settlements: [Settlement]) -> Bool {
   every i, upper in settlements {
-    upper.place.km <= trip.turn_km
+    upper.place.km <= route.turn_km
       and every j in i + 1..settlements.size { settlements[j].place.km <= upper.place.km }
   }
+}
+
+// Each stop has a spare day to itself, and one further down has a later one.
+fn stops_fit(route: Trip, settlements: [Settlement]) -> Bool {
+  every i, upper in settlements {
+    match upper.days_before_stop(route) {
+      none => true
+      some(before) => 0 <= before < route.spare_days
+        and every j in i + 1..settlements.size { settlements[j].stops_after(route, before) }
+    }
+  }
+}
+
+fn Settlement.stops_after(self, route: Trip, days_used: Int) -> Bool {
+  before = @days_before_stop(route) else return true
+  before > days_used
+}
+
+// The spare days that are gone when the stop here begins, or none if there's no stop.
+fn Settlement.days_before_stop(self, route: Trip) -> Int? {
+  route.days_used_by(@place.km, try @stop?.day)
 }
 
 pub fn River.position(self, id: Str) -> Size {

@@ -1,7 +1,9 @@
 import ../share/dispatch { Entry }
 import ../share/trip { Day, march, purus }
 
-pub const stamp = Stamp { user_id: "ana", at: Moment.epoch() }
+pub fn on(day: Int) -> Stamp {
+  Stamp { user_id: "ana", at: march(day).start_of_day() + 12h }
+}
 
 // Has a settlement every 50 km from km 400 down, with these totals. Their ids are "0", "1" and so
 // on.
@@ -14,15 +16,15 @@ pub fn river_with(totals: [Int]) -> River {
   made
 }
 
-fn River.enter(edit self, id: Str, entry: Entry) {
+fn River.enter(edit self, id: Str, entry: Entry, today: Int = 1) {
   follows = @settlements[@position(id)].last_entry_id
   next_id = "{(follows.to_int() else 0) + 1}"
-  _ = @file(Dispatch { id: next_id, follows, river_id: "", settlement_id: id, entry }, stamp)
+  _ = @file(Dispatch { id: next_id, follows, river_id: "", settlement_id: id, entry }, on(today))
 }
 
-fn River.report(edit self, id: Str, absent: Int, home_on: Day?) {
+fn River.report(edit self, id: Str, absent: Int, home_on: Day?, today: Int = 1) {
   counted = @settlements[@position(id)].place.households - absent
-  @enter(id, :report(Tally { counted, absent, home_on }))
+  @enter(id, :report(Tally { counted, absent, home_on }), today)
 }
 
 // `river_with([12])`, once it has a report.
@@ -43,4 +45,88 @@ test "a settlement with a report keeps its total, and isn't removed" {
   reported.enter("0", :withdrawal)
   reported.set_place("0", Place { ..place, households: 13 })
   reported.remove_settlement("0")
+}
+
+// ## Stops
+
+// With no stops, the boat passes these on March 10, 10, 11, 11 and 12. It has three spare days.
+fn five_reported() -> River {
+  var made = river_with([20, 20, 20, 20, 20])
+  made.report("0", 2, march(5))
+  made.report("1", 3, march(12))
+  made.report("2", 4, march(11))
+  made.report("3", 0, march(11))
+  made.report("4", 6, march(14))
+  made
+}
+
+// The day in March of each settlement's stop, or 0.
+fn River.stop_days(self) -> List<Int> { @settlements.map(it => Int(it.stop?.day.day else 0)) }
+
+fn River.candidate_ids(self, today: Int) -> List<Text> {
+  @outlook(march(today)).candidates.map(it => it.id)
+}
+
+test "each stop is on the first day that the boat is there and the families are home" {
+  var made = five_reported()
+  made.approve(["4", "0", "2"], on(1))
+  expect made.stop_days() == [10, 0, 12, 0, 14]
+  made.approve(["1"], on(1))
+  expect made.stop_days() == [0, 12, 0, 0, 0]
+}
+
+test "stops that need too many days are refused" {
+  var made = five_reported()
+  expect made.approve(["1", "2"], on(1)) fails e and e.message.contains("don't fit")
+  expect made.approve(each(["3"], ["nowhere"]), on(1)) fails e
+    and e.message.contains("has to be ahead")
+  expect made == five_reported()
+}
+
+test "there's no stop for families who are home too late, or nobody knows when" {
+  var made = five_reported()
+  made.report("4", 6, each(some(march(15)), Date.of(2099, 12, 31), none))
+  expect made.candidate_ids(1) == ["0", "1", "2"]
+}
+
+test "a report of a later return calls that stop off, and leaves the others" {
+  var made = five_reported()
+  made.approve(["0", "2", "4"], on(1))
+  made.report("2", 5, march(12))
+  expect made.stop_days() == [10, 0, 12, 0, 14]
+  made.report("2", 5, march(13))
+  expect made.stop_days() == [10, 0, 0, 0, 14] and made.has_news
+  made.enter("4", :withdrawal)
+  expect made.stop_days() == [10, 0, 0, 0, 0]
+}
+
+test "a changed trip keeps the stops that still fit" {
+  var made = five_reported()
+  made.approve(["0", "2", "4"], on(1))
+  made.set_trip(purus(spare_days: 2), march(1))
+  expect made.stop_days() == [10, 0, 12, 0, 0]
+  made.set_trip(Trip { ..made.trip, leaves_on: march(11) }, march(1))
+  expect made.stop_days() == [0, 0, 12, 0, 0]
+  expect made.set_place("2", Place { name: "Vila 2", km: 10, households: 20 }) fails _
+}
+
+test "once the boat is under way, what's behind it stays as it was" {
+  var made = five_reported()
+  made.approve(["0"], on(1))
+  expect made.candidate_ids(10) == ["0", "1", "2", "4"]
+  expect made.candidate_ids(11) == ["1", "2", "4"]
+  expect made.candidate_ids(12) == ["2", "4"]
+  expect made.candidate_ids(14) == []
+  expect made.approve(["1"], on(12)) fails _
+  expect made.report("0", 0, none, today: 10) fails e and e.message.contains("too late")
+  made.approve(["2"], on(12))
+  expect made.stop_days() == [10, 0, 12, 0, 0]
+}
+
+test "days of waiting stay used if the stop is called off" {
+  var made = five_reported()
+  made.approve(["1"], on(1))
+  if each(true, false) { made.report("1", 3, none, today: 11) } else { made.approve([], on(11)) }
+  made.approve(["2"], on(12))
+  expect made.stop_days() == [0, 0, 12, 0, 0] and made.outlook(march(12)).days_used == 1
 }

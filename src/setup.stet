@@ -24,7 +24,7 @@ export mutation set_trip(
   change: Edit<Trip>,
 ) -> Trip {
   var saved = access.river_to_change(db, tx, river_id)
-  saved.set_trip(change.over(saved.trip))
+  saved.set_trip(change.over(saved.trip), trip.local_day(tx.now))
   db.put_river(river_id, saved)
   saved.trip
 }

@@ -1,7 +1,7 @@
 // These tests break each rule in `State.rules` on purpose. The mutations never do, so nothing else
 // would notice if a rule were weakened or removed.
 import ../share/trip { purus }
-import ./river { reported_river, river_with }
+import ./river { on, reported_river, river_with }
 
 // Ana is on the Purus, Bia on the Juruá, and Caio on no river.
 fn is_allowed(user_id: Str, role: Role, make_edit: fn(edit State)) -> Bool {
@@ -41,4 +41,15 @@ test "a team changes nothing but reports" {
   expect is_allowed("sol", :supervisor, db => db.put_river("purus", changed))
   expect not is_allowed("ana", :team, db => db.put_river("purus", changed))
   expect not is_allowed("ana", :team, db => db.rivers.remove("purus"))
+}
+
+test "a team can't approve a stop, even with no word of who did" {
+  var approved = reported_river()
+  approved.approve(["0"], on(1))
+  expect is_allowed("sol", :supervisor, db => db.put_river("purus", approved))
+  expect not is_allowed("ana", :team, db => db.put_river("purus", approved))
+  expect not is_allowed("ana", :team, db => db.put_river("purus", River {
+    ..approved,
+    approval: none,
+  }))
 }

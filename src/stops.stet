@@ -1,0 +1,97 @@
+// The second stops on a river's return trip: where there could be one, and approving them.
+part of river
+
+// Where the timetable puts the boat on a given day. It has left the settlements before `next`.
+pub data Boat { next: Size, days_used: Size }
+
+pub fn River.boat(self, today: Date) -> Boat {
+  var boat = Boat { next: 0, days_used: 0 }, used: Size = 0
+  for i, settlement in @settlements {
+    used = max(used, settlement.days_gone(@trip))
+    if settlement.is_left_behind(@trip, used, today) {
+      boat = Boat { next: i + 1, days_used: used }
+    }
+  }
+
+  // If it's waiting at the next one, the days that it has waited are gone too.
+  upcoming = @settlements.get(boat.next) else return boat
+  Boat { ..boat, days_used: max(boat.days_used, @trip.days_used_by(upcoming.place.km, today)) }
+}
+
+// The spare days that are sure to be gone when the boat leaves here.
+fn Settlement.days_gone(self, route: Trip) -> Int {
+  if @stop is some(stop) { return route.days_used_by(@place.km, stop.day) + 1 }
+  if @called_off_on is some(day) { route.days_used_by(@place.km, day) } else { 0 }
+}
+
+fn Settlement.is_left_behind(self, route: Trip, days_used: Int, today: Date) -> Bool {
+  match @stop {
+    some(stop) => stop.day < today
+    none => route.days_used_by(@place.km, today) > days_used
+  }
+}
+
+pub fn River.outlook(self, today: Date) -> Outlook {
+  boat = @boat(today)
+  Outlook {
+    candidates: @settlements[boat.next..].filter_map(it => it.candidate(@trip)),
+    days_used: boat.days_used,
+    spare_days: @trip.spare_days,
+  }
+}
+
+// Returns none unless someone is absent, and is home while the boat could still be here.
+fn Settlement.candidate(self, route: Trip) -> Candidate? {
+  tally = try @report?.tally
+  ready_after = max(0, route.days_used_by(@place.km, try tally.home_on))
+  if ready_after >= route.spare_days { return none }
+  Candidate { id: @id, absent: try Households.of(tally.absent), ready_after }
+}
+
+// Replaces the stops that are still ahead with stops at `ids`, each on the first day that it can
+// be.
+pub fn River.approve(edit self, ids: [Text], stamp: Stamp) {
+  today = trip.local_day(stamp.at)
+  outlook = @outlook(today)
+  if outlook.stops_at(ids).size != ids.size {
+    fail calls.invalid("A stop has to be ahead of the boat, where families will be home in time.")
+  }
+
+  var planned = copy @settlements, used: Int = outlook.days_used
+  for i in @boat(today).next..planned.size {
+    settlement = @settlements[i]
+    if ids.has(settlement.id) and settlement.candidate(@trip) is some(candidate) {
+      used = candidate.days_after(used)
+      if used > @trip.spare_days {
+        fail calls.invalid("Those stops don't fit within the spare days.")
+      }
+
+      stop = Stop { day: @trip.day_at(settlement.place.km, used - 1) }
+      planned[i] = Settlement { ..settlement, stop, called_off_on: none }
+    } else {
+      planned[i] = settlement.without_stop(today)
+    }
+  }
+
+  self = River { trip: @trip, settlements: planned, approval: stamp, has_news: false }
+}
+
+fn Settlement.without_stop(self, today: Date) -> Settlement {
+  stop = @stop else return self
+  Settlement { ..self, stop: none, called_off_on: if stop.day < today { stop.day } else { today } }
+}
+
+// The settlements, less any stops that a changed trip has no room for.
+fn refitted(settlements: [Settlement], route: Trip, today: Date) -> List<Settlement> {
+  var kept = List<Settlement>(), used = 0
+  for settlement in settlements {
+    if settlement.days_before_stop(route) is some(before) and used <= before < route.spare_days {
+      used = before + 1
+      kept.push(settlement)
+    } else {
+      kept.push(settlement.without_stop(today))
+    }
+  }
+
+  kept
+}
