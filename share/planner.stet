@@ -17,6 +17,8 @@ pub fn days_after(stops: [Candidate], days_used: Int) -> Int {
   used
 }
 
+pub fn households(stops: [Candidate]) -> Int { stops.sum(stop => Int(stop.absent)) }
+
 // The candidates are in downstream order. `days_used` of the spare days are already gone.
 pub data Outlook { candidates: List<Candidate>, days_used: Size, spare_days: SpareDays }
 

@@ -5,6 +5,7 @@ pub table Standing | label: Str {
   passed_over      | "Passed, no report"
   not_reached      | "No report yet"
   some_absent      | "Some absent"
+  stop_approved    | "Stop approved"
   all_counted      | "All counted"
 }
 

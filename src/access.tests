@@ -58,7 +58,9 @@ fn set_up_users(name: Str) -> Customer {
   Customer {
     people: [user],
     staff: [copy admin, copy clerk],  // They may see every user's data.
-    staff_only: ["/_calls/people/*", "/_calls/rivers/add", "/_calls/setup/*"],
+    staff_only: [
+      "/_calls/people/*", "/_calls/rivers/add", "/_calls/setup/*", "/_calls/return_trip/*",
+    ],
     refused: [(signed_out, "/_calls/account/me"), (clerk, only_for_admins)],
     leavers: [(leaver, admin.new_call(Server.people.set_disabled(leaver_id, true)))],
   }

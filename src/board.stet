@@ -1,11 +1,13 @@
 // A river's progress board.
-import server/backend { User }
+import time { Date }
+import server/backend { Now, User }
 import ../share/census { Place, Tally }
 import ../share/dispatch { EntryId }
 import ../share/progress { Progress, Standing }
 import ../share/trip { Trip }
 import ./access
 import ./account
+import ./return_trip { Plan }
 import ./river { River, Settlement, Stamp }
 import ./state { State }
 
@@ -18,36 +20,63 @@ pub data BoardRow {
   progress: Progress,
   tally: Tally?,
   reported: Byline?,
+  stop_day: Date?,
+  was_called_off: Bool,
+  is_behind: Bool,  // The boat has left it on the way back.
   last_entry_id: EntryId,
 }
 
-// The rows go from the port upward.
-pub data Board { key id: Text, trip: Trip, rows: List<BoardRow> }
-
-export query get(user: User, db: State, id: Text) -> Board {
-  board_for(db, id, access.river(db, user.id, user.role, id))
+pub data Board {
+  key id: Text,
+  trip: Trip,
+  today: Date,
+  rows: List<BoardRow>,  // from the port upward
+  plan: Plan,
+  approved: Byline?,
 }
 
-fn board_for(db: State, id: Str, saved: River) -> Board {
-  km_reached = saved.settlements.first_where(it => it.report is not none)?.place.km else 0
-  rows = saved.settlements.reversed().map(settlement => BoardRow {
-    id: settlement.id,
-    place: settlement.place,
-    standing: standing_of(settlement, km_reached),
-    progress: progress_of(settlement),
-    tally: settlement.report?.tally,
-    reported: settlement.report.map(it => byline(db, it.stamp)),
-    last_entry_id: settlement.last_entry_id,
-  })
+export query get(user: User, db: State, now: Now, id: Text) -> Board {
+  board_for(db, id, access.river(db, user.id, user.role, id), trip.local_day(now))
+}
 
-  Board { id, trip: saved.trip, rows }
+fn board_for(db: State, id: Str, saved: River, today: Date) -> Board {
+  Board {
+    id,
+    trip: saved.trip,
+    today,
+    rows: rows_for(db, saved, today),
+    plan: return_trip.plan_for(saved, today),
+    approved: saved.approval.map(stamp => byline(db, stamp)),
+  }
+}
+
+fn rows_for(db: State, saved: River, today: Date) -> List<BoardRow> {
+  km_reached = saved.settlements.first_where(it => it.report is not none)?.place.km else 0
+  boat = saved.boat(today)
+  var rows = List<BoardRow>()
+  for i, settlement in reverse saved.settlements {
+    rows.push(BoardRow {
+      id: settlement.id,
+      place: settlement.place,
+      standing: standing_of(settlement, km_reached),
+      progress: progress_of(settlement),
+      tally: settlement.report?.tally,
+      reported: settlement.report.map(it => byline(db, it.stamp)),
+      stop_day: settlement.stop?.day,
+      was_called_off: settlement.called_off_on is not none,
+      is_behind: i < boat.next,
+      last_entry_id: settlement.last_entry_id,
+    })
+  }
+
+  rows
 }
 
 fn standing_of(settlement: Settlement, km_reached: Int) -> Standing {
   match settlement.report?.tally.absent {
     none => if settlement.place.km < km_reached { :passed_over } else { :not_reached }
     0 => :all_counted
-    else => :some_absent
+    else => if settlement.stop is none { :some_absent } else { :stop_approved }
   }
 }
 

@@ -1,13 +1,14 @@
 // Helpers for the scenes, which set a river up and call the server as its people would.
-import calls { Edit }
+import calls { Edit, ExportCall, Seen }
 import server/scenarios { TestClient }
 import ../share/census { Place, Tally }
 import ../share/dispatch { Dispatch, Entry }
-import ../share/trip { Day, Trip, purus }
+import ../share/trip { Day, Trip, march, purus }
 import ./account { signed_in }
-import ./board { BoardRow }
+import ./board { Board, BoardRow }
 import ./people { invited }
 import ./reports
+import ./return_trip
 import ./rivers
 import ./setup { Listing }
 
@@ -46,8 +47,10 @@ pub fn Crew.set_trip(self, new_trip: Trip) {
   _ = @admin.send(Server.setup.set_trip(@river_id, Edit.of(saved, new_trip)))
 }
 
+pub fn Crew.board(self) -> Board { @admin.send(Server.board.get(@river_id)) }
+
 pub fn Crew.row(self, name: Str) -> BoardRow {
-  rows = @admin.send(Server.board.get(@river_id)).rows
+  rows = @board().rows
   rows.first_where(it => it.place.name == name) else panic("it isn't on the board")
 }
 
@@ -63,4 +66,23 @@ pub fn Crew.enter(self, name: Str, entry: Entry) {
 
 pub fn Crew.report(self, name: Str, counted: Int, absent: Int, home_on: Day? = none) {
   @enter(name, :report(Tally { counted, absent, home_on }))
+}
+
+// The best use of three days catches 17: Dourado on March 10, Cajual on the 12th and Bacuri on the
+// 14th. That leaves no day for Ariá.
+pub fn report_all(take crew: Crew) -> Crew {
+  crew.report("Ariá", 7, 5, march(15))
+  crew.report("Bacuri", 12, 8, march(14))
+  crew.report("Cajual", 23, 7, march(12))
+  crew.report("Dourado", 38, 2, march(4))
+  crew
+}
+
+// The call that would approve these stops, from a screen that's up to date now.
+pub fn Crew.approval(self, names: [Str]) -> ExportCall<()> {
+  Server.return_trip.approve(
+    @river_id,
+    Seen.of(@board().plan.basis),
+    names.map(name => @row(name).id),
+  )
 }

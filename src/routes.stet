@@ -7,6 +7,7 @@ import ./board
 import ./people
 import ./reports
 import ./reset
+import ./return_trip
 import ./rivers
 import ./setup
 import ./state { database }
@@ -25,6 +26,7 @@ pub fn add(edit router: backend.Router) {
   people.add_routes(edit router)
   reports.add_routes(edit router)
   reset.add_routes(edit router)
+  return_trip.add_routes(edit router)
   rivers.add_routes(edit router)
   setup.add_routes(edit router)
   backend.add_sign_out(edit router, database)

@@ -9,10 +9,11 @@ pub fn days(count: Int) -> Text { count.with_noun("day", "days") }
 pub fn short_date(day: Date) -> Text { locale.date(day, :month_and_day) }
 
 table tone(standing: Standing) -> Literal {
-  :passed_over => "danger"
-  :not_reached => "muted"
-  :some_absent => "warning"
-  :all_counted => "success"
+  :passed_over   => "danger"
+  :not_reached   => "muted"
+  :some_absent   => "warning"
+  :stop_approved => "primary"
+  :all_counted   => "success"
 }
 
 pub view StandingBadge(standing: Standing) {
