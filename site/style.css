@@ -2,7 +2,14 @@
 
 @palette { color: #0b6b62; gray: warm }
 
-:root { --font-heading: "Iowan Old Style", "Palatino Linotype", Palatino, Georgia, serif }
+:root {
+  --font-heading: "Iowan Old Style", "Palatino Linotype", Palatino, Georgia, serif;
+  --water: light-dark(#b9dce0, #1f4750);
+  --counted: light-dark(#3f9a6b, #4fb47f);
+  --absent: light-dark(#eaa22c, #e8a93f);
+  --silent: light-dark(#c8443a, #ee7b70);
+  --unknown: light-dark(#cfcac0, #57534c);
+}
 
 /* The frame */
 .me { display: flex; align-items: center; gap: .5rem; color: inherit; text-decoration: none }
@@ -35,3 +42,32 @@ fieldset[name=code] { display: contents }
 .note { display: block; color: var(--muted-foreground); font-weight: 400 }
 .fields.pair { grid-template-columns: 1fr 1fr }
 .apart { margin-inline-end: auto }
+
+/* A settlement's dot on the river */
+.node { display: block; box-sizing: border-box; width: 1.1rem; height: 1.1rem; border: 3px solid var(--background); border-radius: 50%; print-color-adjust: exact }
+.node-all_counted { background: var(--counted) }
+.node-some_absent { background: var(--absent) }
+.node-stop_approved { background: var(--primary) }
+.node-not_reached { border-color: var(--unknown); background: var(--background) }
+.node-passed_over { border-color: var(--silent); background: var(--background) }
+
+/* The return trip */
+.return-trip { display: grid; gap: 1.5rem 3rem; align-items: start }
+@media screen and (width > 52rem) {
+  .return-trip { grid-template-columns: 21rem minmax(0, 44rem) }
+  .plan { position: sticky; top: 5rem }
+}
+@media print { .plan button { display: none } }
+.catch { color: var(--muted-foreground) }
+.catch strong { font: 600 2.6rem / 1 var(--font-heading); color: var(--foreground) }
+.spare-days { display: flex; flex-wrap: wrap; gap: 4px }
+.spare-days span { flex: 1 0 .9rem; max-width: 3rem; height: 1.6rem; border-radius: 4px }
+.day-stop { background: var(--primary) }
+.day-wait { background: repeating-linear-gradient(135deg, var(--absent) 0 4px, color-mix(in oklab, var(--absent) 45%, transparent) 4px 8px) }
+.day-free { box-shadow: inset 0 0 0 2px var(--unknown) }
+.spare-days .over { background: var(--silent) }
+.facts { display: grid; gap: .35rem; margin: 0; font-size: .9rem }
+.facts > div { display: flex; justify-content: space-between; gap: 1rem }
+.facts dt { display: flex; align-items: center; gap: .5rem; color: var(--muted-foreground) }
+.facts dd { margin: 0; font-weight: 550 }
+.facts i { width: .8rem; height: .8rem; border-radius: 3px }

@@ -1,4 +1,5 @@
 import tasks
+import test_tabs { css }
 import server/scenarios { wait }
 import ../share/trip { march }
 import ./crew { Crew, report_all, set_up_purus }
@@ -56,5 +57,67 @@ test "of two approvals at once, one is told of the other" {
       expect replies.count(status => status == 200) == 1
       expect crew.stop_days() == if replies[0] == 200 { [0, 0, 12, 0] } else { [0, 0, 0, 10] }
     })
+  })
+}
+
+// ## Through the page
+
+test "a supervisor reads the suggestion and approves it, and the team sees it" with test_tabs {
+  play(() => {
+    crew = report_all(set_up_purus())
+    (office, boat) =
+      (crew.admin.open_tab(crew.address("downriver")), crew.ana.open_tab(crew.address("downriver")))
+    expect boat.is_visible("No stops ahead") and boat.count(css("input")) == 0
+    expect not boat.is_visible("Approve these stops")
+    expect office.is_visible("Suggested stops")
+    expect office.texts(css(".catch")) == ["17 of 22 households still absent, in 3 stops"]
+    expect office.texts(css(".when span"))
+      == ["Mar 10", "Mar 10", "Mar 12", "Mar 14", "Mar 16", "Mar 17"]
+    expect office.texts(css(".facts dd")) == ["3 days", "0 days", "0 days", "Mar 17"]
+
+    office.click("Approve these stops")
+    expect office.is_visible("Approved stops") and crew.stop_days() == [0, 14, 12, 10]
+    wait(15s)
+    expect boat.texts(css(".stop h3")) == ["Dourado km 380", "Cajual km 250", "Bacuri km 150"]
+    expect boat.texts(css(".stop .when span")) == ["Mar 10", "Mar 12", "Mar 14"]
+  })
+}
+
+test "a supervisor tries other stops, and can't approve too many" with test_tabs {
+  play(() => {
+    crew = report_all(set_up_purus())
+    tab = crew.admin.open_tab(crew.address("downriver"))
+    tab.click("Stop at Ariá")
+    expect tab.is_visible("That's 1 day more than the boat can spare.")
+    expect tab.is_disabled("Approve these stops") and tab.count(css(".over")) == 1
+    expect crew.admin.send(crew.approval(["Ariá", "Bacuri", "Cajual", "Dourado"])) fails e
+      and e.kind is :invalid
+
+    for name in ["Dourado", "Bacuri"] { tab.click("Stop at {name}") }
+    expect tab.texts(css(".catch")) == ["12 of 22 households still absent, in 2 stops"]
+    expect tab.texts(css(".facts dd")) == ["2 days", "1 day", "0 days", "Mar 17"]
+    expect tab.texts(css(".remark")) == ["Wait here 1 day first."]
+    expect tab.texts(css(".stop .when span")) == ["Mar 12", "Mar 15"]
+    tab.click("Approve these stops")
+    expect crew.stop_days() == [15, 0, 12, 0] and tab.is_visible("Approved stops")
+  })
+}
+
+test "a supervisor is stopped once if a report changes the suggestion under them" with test_tabs {
+  play(() => {
+    crew = report_all(set_up_purus())
+    crew.admin.send(crew.approval(["Dourado", "Cajual", "Bacuri"]))
+    crew.report("Bacuri", 12, 8, march(25))
+    tab = crew.admin.open_tab(crew.address("downriver"))
+    expect tab.is_visible("8 absent, home by Mar 25, too late for this trip")
+    expect tab.is_visible("A stop here was called off.")
+    expect tab.texts(css(".catch")) == ["14 of 22 households still absent, in 3 stops"]
+
+    crew.report("Ariá", 8, 4, march(15))
+    wait(15s)
+    tab.click("Approve these stops")
+    expect tab.has_text(css("body"), "changed since") and crew.stop_days() == [0, 0, 12, 10]
+    tab.click("Approve these stops")
+    expect crew.stop_days() == [15, 0, 12, 10]
   })
 }

@@ -8,6 +8,7 @@ import ./board_screen
 import ./home_screen
 import ./people_screen
 import ./reset_screens
+import ./return_screen
 import ./setup_screen
 import ./sign_in { SignInForm }
 

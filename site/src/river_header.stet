@@ -4,6 +4,7 @@ import ../../src/account
 
 pub table Section | label: Str {
   board           | "Board"
+  downriver       | "Return trip"
   setup           | "Setup"
 }
 

@@ -1,0 +1,68 @@
+// Lays the return trip out by date, with the approved stops or with ones that are being tried.
+import time { Date }
+import ../../share/planner { Candidate }
+import ../../src/board { Board, BoardRow }
+
+// One settlement on the way down. `arrives_on` is none once the boat has left it.
+pub data Leg {
+  key id: Text,
+  row: BoardRow,
+  candidate: Candidate?,
+  arrives_on: Date?,
+  stop_day: Date?,
+}
+
+pub fn Leg.days_waited(self) -> Int {
+  (some(arrival), some(stop)) = (@arrives_on, @stop_day) else return 0
+  time.days_between(arrival, stop)
+}
+
+pub type DayUse = stop | wait | free
+
+// `days` has each spare day, and more if the stops run over.
+pub data Itinerary { legs: List<Leg>, days: List<DayUse>, days_used: Int, ends_on: Date }
+
+pub fn Itinerary.stops_ahead(self) -> List<Leg> {
+  @legs.filter(leg => leg.stop_day is not none and not leg.row.is_behind)
+}
+
+// With no `proposal`, the stops are the approved ones.
+pub fn lay_out(shown: Board, proposal: List<Text>?) -> Itinerary {
+  (trip, outlook) = (shown.trip, shown.plan.basis.outlook)
+  var legs = List<Leg>(), used: Int = outlook.days_used
+  for row in reverse shown.rows {
+    candidate = outlook.candidates.first_where(it => it.id == row.id)
+    var leg = Leg { id: row.id, row, candidate, arrives_on: none, stop_day: row.stop_day }
+    if not row.is_behind {
+      leg.arrives_on = trip.day_at(row.place.km, used)
+      if proposal is some(ids) {
+        chosen = if ids.has(row.id) { candidate } else { none }
+        leg.stop_day = chosen.map(it => trip.day_at(row.place.km, it.days_after(used) - 1))
+      }
+
+      if leg.stop_day is some(day) { used = trip.days_used_by(row.place.km, day) + 1 }
+    }
+
+    legs.push(leg)
+  }
+
+  Itinerary {
+    days: day_uses(shown, legs, used),
+    legs,
+    days_used: used,
+    ends_on: trip.day_at(0, used),
+  }
+}
+
+fn day_uses(shown: Board, legs: [Leg], days_used: Int) -> List<DayUse> {
+  stop_days = legs.filter_map(leg => shown.trip.days_used_by(leg.row.place.km, try leg.stop_day))
+  List.filled_by(max(days_used, shown.trip.spare_days), day => {
+    if stop_days.has(day) {
+      DayUse.stop
+    } else if day < days_used {
+      DayUse.wait
+    } else {
+      DayUse.free
+    }
+  })
+}

@@ -1,0 +1,151 @@
+// The return trip. A supervisor tries stops here and approves them, and a team reads where to stop.
+import calls
+import icons { Icon }
+import locale
+import widgets/toasts
+import ../../src/account
+import ../../src/board { Board }
+import ../../src/return_trip
+import ./figures { days, households, short_date }
+import ./itinerary { Itinerary }
+import ./layout { Shell }
+import ./river_header { RiverHeader }
+import ./timeline { Timeline }
+
+view ReturnScreen(id: Text) at "/rivers/{id}/downriver" in Shell {
+  live shown = await Server.board.get(id)
+  live me = await Server.account.me()
+  live may_approve = @me.role is not :team
+
+  // The stops that the supervisor has ticked. Until they do, a plan that awaits approval opens on
+  // the suggestion, and any other on the approved stops.
+  var ticked: List<Text>? = none
+  live offered = if @may_approve and @shown.plan.awaits_approval {
+    @shown.plan.suggested_ids
+  } else {
+    none
+  }
+
+  live proposal = if @ticked is none { @offered } else { @ticked }
+  live laid_out = itinerary.lay_out(@shown, @proposal)
+
+  fn tick(settlement_id: Text, is_ticked: Bool) {
+    var ids = @laid_out.stops_ahead().map(leg => leg.id).filter(other => other != settlement_id)
+    if is_ticked { ids.push(settlement_id) }
+    @ticked = ids
+  }
+
+  <RiverHeader id={id} trip={@shown.trip} current={:downriver}/>
+  <div class="return-trip">
+    <aside class="card stack plan" aria-label="The plan">
+      <Summary shown={@shown} laid_out={@laid_out} is_proposal={@proposal is not none}/>
+      if @may_approve {
+        <Decision
+          shown={@shown}
+          laid_out={@laid_out}
+          is_proposal={@proposal is not none}
+          ticked={edit @ticked}
+        />
+      } else if @shown.plan.awaits_approval {
+        <p class="alert warning">
+          "A supervisor has yet to look at the latest reports, so these stops may change."
+        </p>
+      }
+      if @proposal is none and @shown.approved is some(approved) {
+        <small class="muted">
+          "Approved by {approved.name} on {locale.moment_date(approved.at)}."
+        </small>
+        <button class="ghost small" on.click={Window.print()}>
+          <Icon name={icons.printer}/>"Print for the boat"
+        </button>
+      }
+    </aside>
+    <Timeline
+      shown={@shown}
+      laid_out={@laid_out}
+      may_tick={@may_approve}
+      on.tick={tick(value.0, value.1)}
+    />
+  </div>
+}
+
+fn is_suggestion(shown: Board, laid_out: Itinerary) -> Bool {
+  laid_out.stops_ahead().map(leg => leg.id) == shown.plan.suggested_ids
+}
+
+view Summary(shown: Board, laid_out: Itinerary, is_proposal: Bool) {
+  live stops = laid_out.stops_ahead()
+  live caught = @stops.sum(leg => leg.row.progress.absent)
+  live absent = shown.rows.sum(row => row.progress.absent)
+  live spare_days = shown.trip.spare_days
+
+  <h2>
+    if not is_proposal {
+      "Approved stops"
+    } else if is_suggestion(shown, laid_out) {
+      "Suggested stops"
+    } else {
+      "Your choice of stops"
+    }
+  </h2>
+  if @stops.is_empty() {
+    <p class="catch">"No stops ahead"</p>
+  } else {
+    <p class="catch">
+      <strong>"{@caught}"</strong>
+      " of {households(@absent)} still absent, in {@stops.size.with_noun("stop", "stops")}"
+    </p>
+  }
+  <div class="spare-days" aria-hidden="true">
+    for i, use in laid_out.days key i {
+      <span class="day-{use.name}" class.over={i >= @spare_days}></span>
+    }
+  </div>
+  <dl class="facts">
+    <div>
+      <dt><i class="day-stop"></i>"Stopping"</dt>
+      <dd>{days(laid_out.days.count(it => it is :stop))}</dd>
+    </div>
+    <div>
+      <dt><i class="day-wait"></i>"Waiting"</dt>
+      <dd>{days(laid_out.days.count(it => it is :wait))}</dd>
+    </div>
+    <div>
+      <dt><i class="day-free"></i>"Still spare"</dt>
+      <dd>{days(laid_out.days.count(it => it is :free))}</dd>
+    </div>
+    <div><dt>"Back at {shown.trip.port}"</dt><dd>{short_date(laid_out.ends_on)}</dd></div>
+  </dl>
+}
+
+view Decision(shown: Board, laid_out: Itinerary, is_proposal: Bool, edit ticked: List<Text>?) {
+  live decision = calls.deciding_on(shown.plan.basis)
+  live stop_ids = laid_out.stops_ahead().map(leg => leg.id)
+  live days_over = laid_out.days_used - shown.trip.spare_days
+  live runs_over = @days_over > 0 and not @stop_ids.is_empty()
+
+  if @runs_over {
+    <p role="alert" class="alert danger">
+      "That's {days(@days_over)} more than the boat can spare."
+    </p>
+  }
+  if is_proposal {
+    <button
+      class="primary"
+      disabled={@runs_over}
+      on.click={
+        await Server.return_trip.approve(shown.id, @decision.seen, @stop_ids)
+        @ticked = none
+        toasts.show("Approved. The team will see it when they next connect.", kind: :success)
+      }
+    >
+      if @stop_ids.is_empty() { "Approve with no stops" } else { "Approve these stops" }
+    </button>
+  }
+  if not is_suggestion(shown, laid_out) {
+    <button on.click={@ticked = shown.plan.suggested_ids}>"Use the suggestion"</button>
+  }
+  if is_proposal and not shown.plan.basis.booked.is_empty() and not shown.plan.awaits_approval {
+    <button class="ghost" on.click={@ticked = none}>"Keep the approved stops"</button>
+  }
+}

@@ -1,0 +1,27 @@
+.timeline { margin: 0; padding: 0; list-style: none }
+li { display: grid; grid-template-columns: 3.6rem 2.25rem 1fr; align-items: center; position: relative }
+
+/* The river runs behind the settlements' dots. */
+li::before { content: ""; position: absolute; inset-block: 0; inset-inline-start: calc(3.6rem + 1.125rem - 5px); width: 10px; background: var(--water) }
+li:first-child::before { top: 50% }
+li:last-child::before { bottom: 50% }
+
+.node { position: relative; justify-self: center }
+.terminus .node { border-radius: 4px; background: var(--foreground) }
+.stop .node { width: 1.5rem; height: 1.5rem; background: var(--primary) }
+
+.when { display: grid; text-align: end; line-height: 1.2; color: var(--muted-foreground); font-size: .875rem }
+.stop .when span, .terminus .when span { color: var(--foreground); font-weight: 650 }
+
+.what { display: flex; gap: 1rem; align-items: center; justify-content: space-between; margin-block: .2rem; padding: .5rem .9rem; border: 1px solid transparent; border-radius: var(--radius) }
+.stop .what { padding-block: .75rem; border-color: color-mix(in oklab, var(--primary) 35%, transparent); background: color-mix(in oklab, var(--primary) 7%, var(--card)) }
+.behind:not(.stop) h3 { color: var(--muted-foreground) }
+
+h3 { margin: 0; font: 600 1rem var(--font-sans) }
+h3 small { color: var(--muted-foreground); font-weight: 400; white-space: nowrap }
+p { margin: 0; font-size: .875rem }
+.finding { color: var(--muted-foreground) }
+.remark { font-weight: 550 }
+.tick { display: flex; gap: .5rem; align-items: center; padding-block: .5rem; cursor: pointer }
+
+@media print { li { break-inside: avoid } }

@@ -1,0 +1,79 @@
+// The return trip as a list, from where the boat turns down to its port.
+import locale
+import time { Date }
+import ../../src/board { Board }
+import ./figures { days, short_date }
+import ./itinerary { Itinerary, Leg }
+
+// `on.tick` gets a settlement's id, and whether to stop there.
+pub view Timeline(shown: Board, laid_out: Itinerary, may_tick: Bool, on.tick: (Text, Bool)) {
+  <ol class="timeline" aria-label="The way down">
+    <Terminus day={shown.trip.leaves_on} name="Turn back" km={shown.trip.turn_km}/>
+    for leg in laid_out.legs {
+      <li class="leg" class.stop={leg.stop_day is not none} class.behind={leg.row.is_behind}>
+        <When day={if leg.stop_day is none { leg.arrives_on } else { leg.stop_day }}/>
+        <span class="node node-{leg.row.standing.name}"></span>
+        <div class="what">
+          <div>
+            <h3>"{leg.row.place.name} "<small>"km {leg.row.place.km}"</small></h3>
+            <p class="finding">{finding(leg)}</p>
+            if remark(leg) is some(text) { <p class="remark">{text}</p> }
+          </div>
+          if may_tick and leg.candidate is not none {
+            <label class="tick">
+              <input
+                type="checkbox"
+                aria-label="Stop at {leg.row.place.name}"
+                checked={leg.stop_day is not none}
+                on.change={on.tick((leg.id, checked))}
+              />
+              "Stop"
+            </label>
+          } else if leg.stop_day is not none {
+            <span class="badge primary">"Stop"</span>
+          }
+        </div>
+      </li>
+    }
+    <Terminus day={laid_out.ends_on} name={shown.trip.port} km={0}/>
+  </ol>
+}
+
+view Terminus(day: Date, name: Str, km: Int) {
+  <li class="terminus">
+    <When day={day}/>
+    <span class="node"></span>
+    <div class="what"><h3>"{name} "<small>"km {km}"</small></h3></div>
+  </li>
+}
+
+view When(day: Date?) {
+  <div class="when">
+    if day is some(known) {
+      <span>{short_date(known)}</span>
+      <small>{locale.date(known, :short_weekday)}</small>
+    }
+  </div>
+}
+
+// What the team found on the way up, and so whether a stop could help.
+fn finding(leg: Leg) -> Text {
+  tally = leg.row.tally else return "No report"
+  if tally.absent == 0 { return "All counted" }
+  home_on = tally.home_on else return "{tally.absent} absent, and nobody knows until when"
+  is_too_late = leg.candidate is none and not leg.row.is_behind
+  "{tally.absent} absent, home by {short_date(home_on)}{if is_too_late { ", too late for this trip" } else { "" }}"
+}
+
+// What the stop costs, and how it differs from what was approved.
+fn remark(leg: Leg) -> Text? {
+  var parts = List<Text>()
+  if leg.days_waited() > 0 { parts.push("Wait here {days(leg.days_waited())} first.") }
+  if leg.row.stop_day is some(approved) and leg.stop_day != approved {
+    change = if leg.stop_day is none { "call off" } else { "move" }
+    parts.push("This would {change} the stop approved for {short_date(approved)}.")
+  }
+
+  if leg.row.was_called_off and leg.stop_day is none { parts.push("A stop here was called off.") }
+  if parts.is_empty() { none } else { parts.join(" ") }
+}
