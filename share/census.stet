@@ -1,6 +1,7 @@
 // What's known of a settlement.
 import calls
 import json { Json }
+import time { Date }
 import ./trip { Day, Km, Name }
 
 pub type Households = Int where 1 <= it <= 9_999, "Enter a number from 1 to 9,999."
@@ -25,5 +26,16 @@ pub fn Tally.check_adds_up(self, place: Place) {
     fail calls.invalid(
       "{@counted} counted and {@absent} absent make {sum}, but {place.name} has {place.households.with_noun("household", "households")}. If that total is wrong, ask a supervisor to correct it."
     )
+  }
+}
+
+// Whether a stop on that day would find anyone who was missed.
+pub fn Tally.is_home_by(self, day: Date) -> Bool {
+  @absent > 0 and @home_on is some(home_on) and home_on <= day
+}
+
+pub fn Tally.check_could_find(self, found: Count) {
+  if found > @absent {
+    fail calls.invalid("That's more than the {@absent} that were missed here.")
   }
 }

@@ -1,8 +1,9 @@
 // What a team sends from the field. It may arrive late, or more than once.
 import json { Json }
-import ./census { Tally }
+import ./census { Count, Tally }
 
-pub type Entry = report(Tally) | withdrawal
+// A second visit says how many of the absent households it counted.
+pub type Entry = report(Tally) | withdrawal | second_visit(Count)
 
 pub Entry is Json
 

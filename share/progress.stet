@@ -6,6 +6,7 @@ pub table Standing | label: Str {
   not_reached      | "No report yet"
   some_absent      | "Some absent"
   stop_approved    | "Stop approved"
+  revisited        | "Visited again"
   all_counted      | "All counted"
 }
 

@@ -45,7 +45,7 @@ fieldset[name=code] { display: contents }
 
 /* A settlement's dot on the river */
 .node { display: block; box-sizing: border-box; width: 1.1rem; height: 1.1rem; border: 3px solid var(--background); border-radius: 50%; print-color-adjust: exact }
-.node-all_counted { background: var(--counted) }
+.node-all_counted, .node-revisited { background: var(--counted) }
 .node-some_absent { background: var(--absent) }
 .node-stop_approved { background: var(--primary) }
 .node-not_reached { border-color: var(--unknown); background: var(--background) }

@@ -1,7 +1,7 @@
 // A river's progress board.
 import time { Date }
 import server/backend { Now, User }
-import ../share/census { Place, Tally }
+import ../share/census { Count, Place, Tally }
 import ../share/dispatch { EntryId }
 import ../share/progress { Progress, Standing }
 import ../share/trip { Trip }
@@ -21,6 +21,7 @@ pub data BoardRow {
   tally: Tally?,
   reported: Byline?,
   stop_day: Date?,
+  found: Count?,
   was_called_off: Bool,
   is_behind: Bool,  // The boat has left it on the way back.
   last_entry_id: EntryId,
@@ -63,6 +64,7 @@ fn rows_for(db: State, saved: River, today: Date) -> List<BoardRow> {
       tally: settlement.report?.tally,
       reported: settlement.report.map(it => byline(db, it.stamp)),
       stop_day: settlement.stop?.day,
+      found: settlement.stop?.found,
       was_called_off: settlement.called_off_on is not none,
       is_behind: i < boat.next,
       last_entry_id: settlement.last_entry_id,
@@ -76,7 +78,8 @@ fn standing_of(settlement: Settlement, km_reached: Int) -> Standing {
   match settlement.report?.tally.absent {
     none => if settlement.place.km < km_reached { :passed_over } else { :not_reached }
     0 => :all_counted
-    else => if settlement.stop is none { :some_absent } else { :stop_approved }
+    _ if settlement.stop is none => :some_absent
+    else => if settlement.stop?.found is none { :stop_approved } else { :revisited }
   }
 }
 
@@ -85,7 +88,8 @@ fn progress_of(settlement: Settlement) -> Progress {
   claim result.counted + result.absent + result.unreported == settlement.place.households
 
   tally = settlement.report?.tally else return Progress { unreported: settlement.place.households }
-  Progress { counted: tally.counted, absent: tally.absent }
+  found = settlement.stop?.found else 0
+  Progress { counted: tally.counted + found, absent: tally.absent - found }
 }
 
 fn byline(db: State, stamp: Stamp) -> Byline {

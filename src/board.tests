@@ -33,6 +33,8 @@ test "the board shows each settlement's figures, and their totals" {
       "42% of 102 households",
       "7",
       "in 1 settlement",
+      "0",
+      "at 0 of 0 approved stops",
       "2 of 4",
       "settlements, with 52 households",
     ]

@@ -12,9 +12,11 @@ pub fn River.file(edit self, sent: Dispatch, stamp: Stamp) -> Bool {
       .with_code(dispatch.overtaken)
   }
 
+  today = trip.local_day(stamp.at)
   changed = match sent.entry {
-    :report(tally) => saved.with_report(Report { tally, stamp }, trip.local_day(stamp.at))
-    :withdrawal => saved.with_report(none, trip.local_day(stamp.at))
+    :report(tally) => saved.with_report(Report { tally, stamp }, today)
+    :withdrawal => saved.with_report(none, today)
+    :second_visit(found) => saved.with_visit(found, today)
   }
 
   @has_news = @has_news or changed.candidate(@trip) != saved.candidate(@trip)
@@ -26,7 +28,11 @@ pub fn River.file(edit self, sent: Dispatch, stamp: Stamp) -> Bool {
 // whose day has come has used its spare days, so it stays.
 fn Settlement.with_report(self, report: Report?, today: Date) -> Settlement {
   if report is some(given) { given.tally.check_adds_up(@place) }
-  if finds_families_home(@stop, report) { return Settlement { ..self, report } }
+  if suits(@stop, report) { return Settlement { ..self, report } }
+  if @stop?.found is not none {
+    fail calls.invalid("That doesn't agree with the second visit that's recorded at {@place.name}.")
+  }
+
   if @stop is some(stop) and stop.day <= today {
     fail calls.invalid(
       "It's too late to call off the stop at {@place.name}. Record the second visit instead, even if nobody was home."
@@ -34,6 +40,19 @@ fn Settlement.with_report(self, report: Report?, today: Date) -> Settlement {
   }
 
   Settlement { ..@without_stop(today), report }
+}
+
+fn Settlement.with_visit(self, found: Count, today: Date) -> Settlement {
+  (some(stop), some(report)) = (@stop, @report)
+    else fail calls.invalid("No stop is approved at {@place.name}. Correct its report instead.")
+  if today < stop.day {
+    fail calls.invalid(
+      "The stop at {@place.name} isn't due yet. If you were there early, correct its report instead."
+    )
+  }
+
+  report.tally.check_could_find(found)
+  Settlement { ..self, stop: Stop { day: stop.day, found } }
 }
 
 // Whether a team may make this of the `earlier` river. It may lose a stop, but not gain or move

@@ -2,6 +2,7 @@ import tasks
 import test_tabs { css }
 import server/scenarios { wait }
 import ../share/trip { march }
+import ./board { column }
 import ./crew { Crew, report_all, set_up_purus }
 import ./main { play }
 
@@ -119,5 +120,41 @@ test "a supervisor is stopped once if a report changes the suggestion under them
     expect tab.has_text(css("body"), "changed since") and crew.stop_days() == [0, 0, 12, 10]
     tab.click("Approve these stops")
     expect crew.stop_days() == [15, 0, 12, 10]
+  })
+}
+
+test "a team records its second visit on the day, and the totals follow" with test_tabs {
+  play(() => {
+    crew = report_all(set_up_purus())
+    crew.admin.send(crew.approval(["Dourado", "Cajual"]))
+    wait(11 * 24h)
+    tab = crew.ana.open_tab(crew.address("downriver"))
+    tab.click("Record visit Cajual")
+    tab.type("How many of those did you count?", "8")
+    tab.click("Send")
+    expect tab.is_visible("That's more than the 7 that were missed here.")
+    tab.type("How many of those did you count?", "6")
+    tab.click("Send")
+    expect tab.is_visible("Counted 6 of the 7 absent")
+
+    tab.click("Board")
+    expect column(tab, 3) == ["Some absent", "Some absent", "Visited again", "Stop approved"]
+    expect column(tab, 5) == ["7", "12", "29", "38"] and column(tab, 6) == ["5", "8", "1", "2"]
+    expect tab.texts(css(".stats dd"))[..6]
+      == ["86", "84% of 102 households", "16", "in 4 settlements", "6", "at 1 of 2 approved stops"]
+  })
+}
+
+test "a team is warned before its report calls a stop off" with test_tabs {
+  play(() => {
+    crew = report_all(set_up_purus())
+    crew.admin.send(crew.approval(["Cajual"]))
+    tab = crew.ana.open_tab(crew.address("board"))
+    tab.click("Correct Cajual")
+    expect tab.count(css("dialog .alert")) == 0
+    tab.type("All expected home by", "2027-03-13")
+    expect tab.has_text(css("dialog .alert"), "approved here for Mar 12")
+    tab.click("Send report")
+    expect crew.stop_days() == [0, 0, 0, 0]
   })
 }

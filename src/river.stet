@@ -7,7 +7,7 @@ part stops
 import calls
 import time { Date }
 import unicode
-import ../share/census { Households, Place, Tally }
+import ../share/census { Count, Households, Place, Tally }
 import ../share/dispatch { Dispatch, EntryId }
 import ../share/planner { Candidate, Outlook }
 import ../share/trip { Trip }
@@ -17,8 +17,9 @@ pub data Stamp { user_id: Text, at: Moment }
 
 pub data Report { tally: Tally, stamp: Stamp }
 
-// A second stop that a supervisor has approved.
-pub data Stop { day: Date }
+// A second stop that a supervisor has approved. Once the team has been there, `found` is how many
+// of the absent households it counted.
+pub data Stop { day: Date, found: Count? = none }
 
 pub data Settlement {
   id: Text,
@@ -27,7 +28,7 @@ pub data Settlement {
   stop: Stop? = none,
   called_off_on: Date? = none,  // The boat may have been waiting here for a stop until then.
   last_entry_id: EntryId = "",
-} where adds_up(place, report) and finds_families_home(stop, report)
+} where adds_up(place, report) and suits(stop, report)
 
 // The settlements are in the order that the boat passes them on its way back.
 pub data River {
@@ -43,10 +44,10 @@ fn adds_up(place: Place, report: Report?) -> Bool {
   tally.counted + tally.absent == place.households
 }
 
-fn finds_families_home(stop: Stop?, report: Report?) -> Bool {
-  day = stop?.day else return true
+fn suits(stop: Stop?, report: Report?) -> Bool {
+  planned = stop else return true
   tally = report?.tally else return false
-  tally.absent > 0 and tally.home_on is some(home_on) and home_on <= day
+  tally.is_home_by(planned.day) and (planned.found else 0) <= tally.absent
 }
 
 fn is_downstream(route: Trip, settlements: [Settlement]) -> Bool {

@@ -130,3 +130,24 @@ test "days of waiting stay used if the stop is called off" {
   made.approve(["2"], on(12))
   expect made.stop_days() == [0, 0, 12, 0, 0] and made.outlook(march(12)).days_used == 1
 }
+
+test "a second visit needs a stop whose day has come, and finds no more than were missed" {
+  var made = five_reported()
+  made.approve(["2"], on(1))
+  expect made.enter("0", :second_visit(1), today: 11) fails e and e.message.contains("No stop")
+  expect made.enter("2", :second_visit(1), today: 10) fails e and e.message.contains("isn't due")
+  expect made.enter("2", :second_visit(5), today: 11) fails e and e.message.contains("more than")
+  made.enter("2", :second_visit(4), today: 11)
+  expect made.settlements[2].stop == Stop { day: march(11), found: 4 }
+}
+
+test "a visit that's been made outlasts any change of plan" {
+  var made = five_reported()
+  made.approve(["2"], on(1))
+  made.enter("2", :second_visit(3), today: 11)
+  expect made.report("2", 2, march(11), today: 11) fails e and e.message.contains("doesn't agree")
+  expect made.enter("2", :withdrawal, today: 11) fails _
+  expect made.set_trip(purus(spare_days: 0), march(11)) fails e and e.message.contains("no room")
+  made.approve([], on(11))
+  expect made.settlements[2].stop?.found == 3 and made.candidate_ids(11) == ["4"]
+}

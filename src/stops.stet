@@ -26,7 +26,7 @@ fn Settlement.days_gone(self, route: Trip) -> Int {
 
 fn Settlement.is_left_behind(self, route: Trip, days_used: Int, today: Date) -> Bool {
   match @stop {
-    some(stop) => stop.day < today
+    some(stop) => stop.day < today or stop.found is not none
     none => route.days_used_by(@place.km, today) > days_used
   }
 }
@@ -88,8 +88,12 @@ fn refitted(settlements: [Settlement], route: Trip, today: Date) -> List<Settlem
     if settlement.days_before_stop(route) is some(before) and used <= before < route.spare_days {
       used = before + 1
       kept.push(settlement)
-    } else {
+    } else if settlement.stop?.found is none {
       kept.push(settlement.without_stop(today))
+    } else {
+      fail calls.invalid(
+        "That trip has no room for the visit already made at {settlement.place.name}."
+      )
     }
   }
 

@@ -4,9 +4,9 @@ import time { Date }
 import extra/data_table
 import widgets/relative_time { RelativeTime }
 import ../../src/board { BoardRow }
+import ./entry_dialog { EntryButton, EntryDialog }
 import ./figures { StandingBadge, Totals, short_date }
 import ./layout { Shell }
-import ./report_dialog { ReportDialog }
 import ./river_header { RiverHeader }
 
 view BoardScreen(id: Text) at "/rivers/{id}/board" in Shell {
@@ -15,9 +15,15 @@ view BoardScreen(id: Text) at "/rivers/{id}/board" in Shell {
 
   <RiverHeader id={id} trip={@shown.trip} current={:board}/>
   <Totals rows={@shown.rows}/>
-  <SettlementTable rows={@shown.rows} on.open={@open_id = value}/>
+  <SettlementTable rows={@shown.rows} today={@shown.today} on.open={@open_id = value}/>
   if @shown.rows.first_where(row => row.id == @open_id) is some(row) {
-    <ReportDialog key={row.id} river_id={id} row={row} on.close={@open_id = none}/>
+    <EntryDialog
+      key={row.id}
+      river_id={id}
+      row={row}
+      today={@shown.today}
+      on.close={@open_id = none}
+    />
   }
 }
 
@@ -52,7 +58,7 @@ fn line_for(row: BoardRow) -> Line {
   }
 }
 
-view SettlementTable(rows: List<BoardRow>, on.open: Text) {
+view SettlementTable(rows: List<BoardRow>, today: Date, on.open: Text) {
   live lines = rows.map(line_for)
   live columns = [
     data_table.column("name", "Settlement", cell_class: "wrap", also_shows: ["note"]),
@@ -63,7 +69,7 @@ view SettlementTable(rows: List<BoardRow>, on.open: Text) {
     data_table.column("absent", "Absent"),
     data_table.column("home_on", "Expected home"),
     data_table.column("reported_at", "Reported", cell_class: "wide-only"),
-    data_table.actions_column("Report", width: 104),
+    data_table.actions_column("Report", width: 128),
   ]
   live table = data_table.table(@lines, line => line.id, @columns, default_sort: "km")
 
@@ -87,22 +93,9 @@ view SettlementTable(rows: List<BoardRow>, on.open: Text) {
           <RelativeTime at={reported.at} is_past={true}/>
           <small class="note">{reported.name}</small>
         }
-        "actions" => <ReportButton row={row} on.open={on.open(row.id)}/>
+        "actions" => <EntryButton row={row} today={today} on.click={on.open(row.id)}/>
         else => "{@table.cell_text(line, field)}"
       }
     }
   </data_table.DataTable>
-}
-
-view ReportButton(row: BoardRow, on.open) {
-  verb = if row.tally is none { "Report" } else { "Correct" }
-
-  <button
-    class="small"
-    class.ghost={row.tally is not none}
-    aria-label="{verb} {row.place.name}"
-    on.click={on.open()}
-  >
-    {verb}
-  </button>
 }

@@ -13,6 +13,7 @@ table tone(standing: Standing) -> Literal {
   :not_reached   => "muted"
   :some_absent   => "warning"
   :stop_approved => "primary"
+  :revisited     => "hue-2"
   :all_counted   => "success"
 }
 
@@ -24,6 +25,8 @@ pub view StandingBadge(standing: Standing) {
 pub view Totals(rows: List<BoardRow>) {
   live sum = progress.total(rows.map(row => row.progress))
   live with_absent = rows.count(row => row.progress.absent > 0)
+  live stops = rows.count(row => row.stop_day is not none)
+  live visits = rows.count(row => row.found is not none)
   live silent = rows.count(row => row.standing.has_no_report())
 
   <dl class="stats">
@@ -36,6 +39,11 @@ pub view Totals(rows: List<BoardRow>) {
       <dt>"Still absent"</dt>
       <dd>{@sum.absent.with_commas()}</dd>
       <dd>"in {@with_absent.with_noun("settlement", "settlements")}"</dd>
+    </div>
+    <div>
+      <dt>"Caught going down"</dt>
+      <dd>{rows.sum(row => Int(row.found else 0)).with_commas()}</dd>
+      <dd>"at {@visits} of {@stops.with_noun("approved stop", "approved stops")}"</dd>
     </div>
     <div>
       <dt>"No report"</dt>

@@ -6,6 +6,7 @@ import widgets/toasts
 import ../../src/account
 import ../../src/board { Board }
 import ../../src/return_trip
+import ./entry_dialog { EntryDialog }
 import ./figures { days, households, short_date }
 import ./itinerary { Itinerary }
 import ./layout { Shell }
@@ -28,6 +29,7 @@ view ReturnScreen(id: Text) at "/rivers/{id}/downriver" in Shell {
 
   live proposal = if @ticked is none { @offered } else { @ticked }
   live laid_out = itinerary.lay_out(@shown, @proposal)
+  var open_id: Text? = none
 
   fn tick(settlement_id: Text, is_ticked: Bool) {
     var ids = @laid_out.stops_ahead().map(leg => leg.id).filter(other => other != settlement_id)
@@ -65,8 +67,18 @@ view ReturnScreen(id: Text) at "/rivers/{id}/downriver" in Shell {
       laid_out={@laid_out}
       may_tick={@may_approve}
       on.tick={tick(value.0, value.1)}
+      on.open={@open_id = value}
     />
   </div>
+  if @shown.rows.first_where(row => row.id == @open_id) is some(row) {
+    <EntryDialog
+      key={row.id}
+      river_id={id}
+      row={row}
+      today={@shown.today}
+      on.close={@open_id = none}
+    />
+  }
 }
 
 fn is_suggestion(shown: Board, laid_out: Itinerary) -> Bool {

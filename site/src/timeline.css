@@ -14,6 +14,7 @@ li:last-child::before { bottom: 50% }
 .stop .when span, .terminus .when span { color: var(--foreground); font-weight: 650 }
 
 .what { display: flex; gap: 1rem; align-items: center; justify-content: space-between; margin-block: .2rem; padding: .5rem .9rem; border: 1px solid transparent; border-radius: var(--radius) }
+.what > div { flex: 1 }
 .stop .what { padding-block: .75rem; border-color: color-mix(in oklab, var(--primary) 35%, transparent); background: color-mix(in oklab, var(--primary) 7%, var(--card)) }
 .behind:not(.stop) h3 { color: var(--muted-foreground) }
 

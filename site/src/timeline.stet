@@ -2,11 +2,19 @@
 import locale
 import time { Date }
 import ../../src/board { Board }
+import ./entry_dialog { EntryButton, is_visit_due }
 import ./figures { days, short_date }
 import ./itinerary { Itinerary, Leg }
 
-// `on.tick` gets a settlement's id, and whether to stop there.
-pub view Timeline(shown: Board, laid_out: Itinerary, may_tick: Bool, on.tick: (Text, Bool)) {
+// `on.tick` gets a settlement's id, and whether to stop there. `on.open` gets the id of one whose
+// second visit is to be recorded.
+pub view Timeline(
+  shown: Board,
+  laid_out: Itinerary,
+  may_tick: Bool,
+  on.tick: (Text, Bool),
+  on.open: Text,
+) {
   <ol class="timeline" aria-label="The way down">
     <Terminus day={shown.trip.leaves_on} name="Turn back" km={shown.trip.turn_km}/>
     for leg in laid_out.legs {
@@ -19,6 +27,9 @@ pub view Timeline(shown: Board, laid_out: Itinerary, may_tick: Bool, on.tick: (T
             <p class="finding">{finding(leg)}</p>
             if remark(leg) is some(text) { <p class="remark">{text}</p> }
           </div>
+          if is_visit_due(leg.row, shown.today) {
+            <EntryButton row={leg.row} today={shown.today} on.click={on.open(leg.id)}/>
+          }
           if may_tick and leg.candidate is not none {
             <label class="tick">
               <input
@@ -29,7 +40,7 @@ pub view Timeline(shown: Board, laid_out: Itinerary, may_tick: Bool, on.tick: (T
               />
               "Stop"
             </label>
-          } else if leg.stop_day is not none {
+          } else if leg.stop_day is not none and not is_visit_due(leg.row, shown.today) {
             <span class="badge primary">"Stop"</span>
           }
         </div>
@@ -60,6 +71,7 @@ view When(day: Date?) {
 fn finding(leg: Leg) -> Text {
   tally = leg.row.tally else return "No report"
   if tally.absent == 0 { return "All counted" }
+  if leg.row.found is some(found) { return "Counted {found} of the {tally.absent} absent" }
   home_on = tally.home_on else return "{tally.absent} absent, and nobody knows until when"
   is_too_late = leg.candidate is none and not leg.row.is_behind
   "{tally.absent} absent, home by {short_date(home_on)}{if is_too_late { ", too late for this trip" } else { "" }}"

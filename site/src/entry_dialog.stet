@@ -1,0 +1,100 @@
+// The dialog in which a team reports on a settlement, or records its second visit there.
+import page
+import time { Date }
+import widgets/dialog
+import ../../share/census { Count }
+import ../../share/dispatch { Dispatch, Entry }
+import ../../share/trip
+import ../../src/board { BoardRow }
+import ../../src/reports
+import ./figures { households, short_date }
+import ./layout { Field }
+import ./report_form { ReportForm }
+
+// A board may be days old on a boat with no signal, so this goes by the device's date too.
+var device_day = trip.local_day(Clock.now())
+
+task follow_the_date {
+  loop {
+    await sleep(10m)
+    @device_day = trip.local_day(Clock.now())
+  }
+}
+
+pub fn is_visit_due(row: BoardRow, today: Date) -> Bool {
+  row.stop_day is some(day) and (day <= today or day <= @device_day)
+}
+
+pub view EntryButton(row: BoardRow, today: Date, ...button) {
+  is_due = is_visit_due(row, today)
+  is_done = if is_due { row.found is not none } else { row.tally is not none }
+  verb = if is_done { "Correct" } else if is_due { "Record visit" } else { "Report" }
+  <button class="small" class.ghost={is_done} aria-label="{verb} {row.place.name}" ...>
+    {verb}
+  </button>
+}
+
+pub view EntryDialog(river_id: Text, row: BoardRow, today: Date, on.close) {
+  // This stays as it was when the dialog opened, so an entry that comes in meanwhile isn't undone.
+  var opened = row
+  var is_visit = is_visit_due(row, today)
+
+  fn send(entry: Entry) {
+    sent = Dispatch {
+      id: page.uuid(),
+      follows: @opened.last_entry_id,
+      river_id,
+      settlement_id: row.id,
+      entry,
+    }
+
+    await Server.reports.file(sent)
+    await on.close()
+  }
+
+  <dialog.AlertDialog aria-label={row.place.name} on.close={on.close()}>
+    <hgroup>
+      <h2>{row.place.name}</h2>
+      <p>"Km {row.place.km}, with {households(row.place.households)} on the register"</p>
+    </hgroup>
+    if @is_visit {
+      <VisitForm
+        row={@opened}
+        on.send={await send(value)}
+        on.switch={@is_visit = false}
+        on.cancel={on.close()}
+      />
+    } else {
+      <ReportForm row={@opened} on.send={await send(value)} on.cancel={on.close()}/>
+    }
+  </dialog.AlertDialog>
+}
+
+view VisitForm(row: BoardRow, on.send: Entry, on.switch, on.cancel) {
+  tally = row.tally else return
+  day = row.stop_day else return
+
+  fn record(found: Count) {
+    row.tally?.check_could_find(found)
+    await on.send(:second_visit(found))
+  }
+
+  <form key={row.id} on.submit={await record(form)}>
+    <p>
+      "Second visit, on {short_date(day)}. On the way up, the team missed {households(tally.absent)} here."
+    </p>
+    <Field
+      label="How many of those did you count?"
+      name="found"
+      inputmode="numeric"
+      value={row.found}
+      required
+      autofocus
+    />
+    <footer>
+      <button type="button" class="ghost apart" on.click={on.switch()}>"Correct the report"</button>
+      <button type="button" on.click={on.cancel()}>"Cancel"</button>
+      <button class="primary">"Send"</button>
+    </footer>
+  </form>
+}
