@@ -71,3 +71,10 @@ fieldset[name=code] { display: contents }
 .facts dt { display: flex; align-items: center; gap: .5rem; color: var(--muted-foreground) }
 .facts dd { margin: 0; font-weight: 550 }
 .facts i { width: .8rem; height: .8rem; border-radius: 3px }
+
+/* Entries that haven't reached the server */
+.outbox { display: flex; gap: .75rem; align-items: start }
+.outbox > svg { flex: none; margin-top: .2rem }
+.outbox > div { display: grid; gap: .25rem }
+.outbox p { margin: 0 }
+.outbox .row { margin-top: .25rem }

@@ -7,6 +7,7 @@ import ../../src/board { BoardRow }
 import ./entry_dialog { EntryButton, EntryDialog }
 import ./figures { StandingBadge, Totals, short_date }
 import ./layout { Shell }
+import ./outbox
 import ./river_header { RiverHeader }
 
 view BoardScreen(id: Text) at "/rivers/{id}/board" in Shell {
@@ -85,6 +86,7 @@ view SettlementTable(rows: List<BoardRow>, today: Date, on.open: Text) {
           <strong>{line.name}</strong>
           if not line.note.is_blank() { <small class="note">{line.note}</small> }
         }
+        "status" if outbox.has_waiting(row) => <span class="badge">"Waiting to send"</span>
         "status" => <StandingBadge standing={row.standing}/>
         "home_on" => if row.progress.absent > 0 {
           "{line.home_on.map(short_date) else "Not known"}"

@@ -6,9 +6,9 @@ import ../../share/census { Count }
 import ../../share/dispatch { Dispatch, Entry }
 import ../../share/trip
 import ../../src/board { BoardRow }
-import ../../src/reports
 import ./figures { households, short_date }
 import ./layout { Field }
+import ./outbox
 import ./report_form { ReportForm }
 
 // A board may be days old on a boat with no signal, so this goes by the device's date too.
@@ -27,7 +27,8 @@ pub fn is_visit_due(row: BoardRow, today: Date) -> Bool {
 
 pub view EntryButton(row: BoardRow, today: Date, ...button) {
   is_due = is_visit_due(row, today)
-  is_done = if is_due { row.found is not none } else { row.tally is not none }
+  entered = outbox.as_entered(row)
+  is_done = if is_due { entered.found is not none } else { entered.tally is not none }
   verb = if is_done { "Correct" } else if is_due { "Record visit" } else { "Report" }
   <button class="small" class.ghost={is_done} aria-label="{verb} {row.place.name}" ...>
     {verb}
@@ -36,7 +37,7 @@ pub view EntryButton(row: BoardRow, today: Date, ...button) {
 
 pub view EntryDialog(river_id: Text, row: BoardRow, today: Date, on.close) {
   // This stays as it was when the dialog opened, so an entry that comes in meanwhile isn't undone.
-  var opened = row
+  var opened = outbox.as_entered(row)
   var is_visit = is_visit_due(row, today)
 
   fn send(entry: Entry) {
@@ -48,8 +49,8 @@ pub view EntryDialog(river_id: Text, row: BoardRow, today: Date, on.close) {
       entry,
     }
 
-    await Server.reports.file(sent)
-    await on.close()
+    outbox.post(sent, row.place.name)
+    on.close()
   }
 
   <dialog.AlertDialog aria-label={row.place.name} on.close={on.close()}>
@@ -60,12 +61,12 @@ pub view EntryDialog(river_id: Text, row: BoardRow, today: Date, on.close) {
     if @is_visit {
       <VisitForm
         row={@opened}
-        on.send={await send(value)}
+        on.send={send(value)}
         on.switch={@is_visit = false}
         on.cancel={on.close()}
       />
     } else {
-      <ReportForm row={@opened} on.send={await send(value)} on.cancel={on.close()}/>
+      <ReportForm row={@opened} on.send={send(value)} on.cancel={on.close()}/>
     }
   </dialog.AlertDialog>
 }

@@ -5,6 +5,7 @@ import router
 import widgets/dialog
 import widgets/toasts
 import ../../src/account
+import ./outbox_panel { OutboxPanel }
 import ./sign_in { SignInAgain }
 
 // Goes around every screen.
@@ -62,7 +63,10 @@ pub view Shell(children: view()) in Layout {
         <button class="ghost small" on.click={Server.sign_out("/")}>"Sign out"</button>
       </div>
     </header>
-    <main class="flow">children()</main>
+    <main class="flow">
+      <OutboxPanel/>
+      children()
+    </main>
   </div>
 }
 

@@ -1,0 +1,110 @@
+// Sends what's in the outbox, and shows whatever hasn't reached the server.
+import icons { Icon }
+import ../../share/census { Tally }
+import ../../share/dispatch { Dispatch, Entry }
+import ../../src/board { BoardRow }
+import ./figures { short_date }
+import ./outbox { Letter }
+
+pub view OutboxPanel() {
+  task deliver {
+    run while not outbox.waiting.is_empty()
+
+    await outbox.deliver_all()
+  }
+
+  if not outbox.waiting.is_empty() { <WaitingNotice/> }
+  for letter in outbox.refused { <RefusedLetter letter={letter}/> }
+}
+
+view WaitingNotice() {
+  // On a good connection the letter has gone before this would be read.
+  var is_slow = false
+
+  task notice_delay {
+    await sleep(2s)
+    @is_slow = true
+  }
+
+  if not @is_slow { return }
+  <div class="alert warning outbox" role="status">
+    <Icon name={icons.cloud_off}/>
+    <div>
+      <strong>
+        "{outbox.waiting.size.with_noun("entry", "entries")} waiting for a connection"
+      </strong>
+      for letter in outbox.waiting { <p>"{letter.place_name}: {describe(letter.sent.entry)}"</p> }
+      <small>
+        "They're kept on this device. Leave this page open, and they'll be sent when there's a signal."
+      </small>
+    </div>
+  </div>
+}
+
+view RefusedLetter(letter: Letter) {
+  refusal = letter.refusal else return
+
+  <div class="alert danger outbox" role="alert">
+    <Icon name={icons.triangle_alert}/>
+    <div>
+      <strong>"Your entry for {letter.place_name} wasn't saved"</strong>
+      <p>{refusal.message}</p>
+      <p>"Yours: {describe(letter.sent.entry)}"</p>
+      if refusal.is_overtaken {
+        <Overrule letter={letter}/>
+      } else {
+        <div class="row">
+          <button class="small" on.click={outbox.post(letter.sent, letter.place_name)}>
+            "Try again"
+          </button>
+          <button class="small" on.click={outbox.discard(letter.id)}>"Discard mine"</button>
+        </div>
+      }
+    </div>
+  </div>
+}
+
+// Shows the entry that got there first, and lets the person put theirs in its place.
+view Overrule(letter: Letter) {
+  live shown = Server.board.get(letter.sent.river_id)
+  live row = @shown?.rows.first_where(it => it.id == letter.sent.settlement_id)
+
+  if @row is some(row) { <p>"On the board: {describe_row(row)}"</p> }
+  <div class="row">
+    if @row is some(row) {
+      <button
+        class="small"
+        on.click={outbox.post(
+          Dispatch { ..letter.sent, follows: row.last_entry_id },
+          letter.place_name,
+        )}
+      >
+        "Send mine anyway"
+      </button>
+    }
+    <button class="small" on.click={outbox.discard(letter.id)}>"Discard mine"</button>
+  </div>
+}
+
+fn describe_row(row: BoardRow) -> Text {
+  tally = row.tally else return "no report"
+  found = row.found else return describe_tally(tally)
+  "{describe_tally(tally)}; {describe(:second_visit(found))}"
+}
+
+pub fn describe(entry: Entry) -> Text {
+  match entry {
+    :report(tally) => describe_tally(tally)
+    :withdrawal => "report withdrawn"
+    :second_visit(found) => "{found} counted on the second visit"
+  }
+}
+
+fn describe_tally(tally: Tally) -> Text {
+  figures = "{tally.counted} counted, {tally.absent} absent"
+  if tally.absent > 0 and tally.home_on is some(day) {
+    "{figures}, home by {short_date(day)}"
+  } else {
+    figures
+  }
+}

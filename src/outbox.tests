@@ -1,0 +1,101 @@
+// Scenes of a boat with a poor connection.
+import test_tabs { BrowserTab, css }
+import server/scenarios { kill, start, wait }
+import ./board { column, type_report }
+import ./crew { set_up_purus }
+import ./main { play }
+import ./people
+
+with scenarios, test_tabs
+
+fn enter(tab: BrowserTab, button: Str, counted: Int, absent: Int) {
+  tab.click(button)
+  type_report(tab, counted, absent)
+  tab.click("Send report")
+}
+
+test "reports that are written with no signal are sent when there's one" {
+  play(() => {
+    crew = set_up_purus()
+    tab = crew.ana.open_tab(crew.address("board"))
+    tab.set_network(:offline)
+    enter(tab, "Report Ariá", 7, 5)
+    wait(5m)
+    enter(tab, "Report Bacuri", 20, 0)
+    tab.click("Correct Ariá")
+    expect tab.value("Households absent") == "5"
+    type_report(tab, 8, 4)
+    tab.click("Send report")
+    expect tab.is_visible("3 entries waiting for a connection") and crew.row("Ariá").tally is none
+    expect column(tab, 3)[..3] == ["Waiting to send", "Waiting to send", "No report yet"]
+
+    tab.set_network(:ok)
+    wait(1m)
+    expect column(tab, 5) == ["8", "20", "", ""] and tab.count(css(".outbox")) == 0
+  })
+}
+
+test "a waiting report outlasts its tab, and a restart of the server" {
+  play(() => {
+    crew = set_up_purus()
+    tab = crew.ana.open_tab(crew.address("board"))
+    kill()
+    enter(tab, "Report Ariá", 7, 5)
+    tab.close()
+    start([])
+    _ = crew.ana.open_tab("/account")
+    wait(1m)
+    expect crew.row("Ariá").tally?.absent == 5
+  })
+}
+
+test "a report whose reply is lost isn't taken for someone else's" {
+  play(() => {
+    crew = set_up_purus()
+    (tab, other) = (crew.ana.open_tab(crew.address("board")), crew.ana.open_tab("/account"))
+    tab.set_network(each(:lost_request(1), :lost_reply(1), :lost_reply(30), :repeat(5s)))
+    enter(tab, "Report Ariá", 7, 5)
+    enter(tab, "Correct Ariá", 8, 4)
+    wait(10m)
+    expect crew.row("Ariá").tally?.absent == 4
+    expect tab.count(css(".outbox")) == 0 and other.count(css(".outbox")) == 0
+  })
+}
+
+test "a report that's overtaken is shown beside the other, for its writer to choose" {
+  play(() => {
+    crew = set_up_purus()
+    tab = crew.admin.open_tab(crew.address("board"))
+    tab.click("Report Ariá")
+    type_report(tab, 12, 0)
+    crew.report("Ariá", 7, 5)
+    wait(15s)
+    tab.click("Send report")
+    expect tab.is_visible("Yours: 12 counted, 0 absent")
+      and tab.is_visible("On the board: 7 counted, 5 absent")
+    expect crew.row("Ariá").tally?.absent == 5
+
+    (choice, absent) = each(("Send mine anyway", 0), ("Discard mine", 5))
+    tab.click(choice)
+    expect crew.row("Ariá").tally?.absent == absent and tab.count(css(".outbox")) == 0
+  })
+}
+
+test "someone who was taken off the river meanwhile is told, and keeps their figures" {
+  play(() => {
+    crew = set_up_purus()
+    tab = crew.ana.open_tab(crew.address("board"))
+    tab.set_network(:offline)
+    enter(tab, "Report Ariá", 7, 5)
+    ana = crew.admin.send(Server.people.list()).first_where(it => it.name == "ana") else never
+    crew.admin.send(Server.people.set_river(ana.id, none))
+    tab.set_network(:ok)
+    wait(1m)
+    tab.visit("/")
+    expect tab.has_text(css(".outbox"), "you aren't on its team") and crew.row("Ariá").tally is none
+
+    crew.admin.send(Server.people.set_river(ana.id, crew.river_id))
+    tab.click("Try again")
+    expect crew.row("Ariá").tally?.absent == 5
+  })
+}
