@@ -31,6 +31,8 @@ pub data Board {
   key id: Text,
   trip: Trip,
   today: Date,
+  team: List<Text>,
+  last_heard_at: Moment?,
   rows: List<BoardRow>,  // from the port upward
   plan: Plan,
   approved: Byline?,
@@ -40,15 +42,27 @@ export query get(user: User, db: State, now: Now, id: Text) -> Board {
   board_for(db, id, access.river(db, user.id, user.role, id), trip.local_day(now))
 }
 
+// The board of each river that the user may see.
+export query all(user: User, db: State, now: Now) -> List<Board> {
+  access.rivers(db, user).map(((id, saved)) => board_for(db, id, saved, trip.local_day(now)))
+}
+
 fn board_for(db: State, id: Str, saved: River, today: Date) -> Board {
   Board {
     id,
     trip: saved.trip,
     today,
+    team: team_names(db, id),
+    last_heard_at: saved.last_heard_at,
     rows: rows_for(db, saved, today),
     plan: return_trip.plan_for(saved, today),
     approved: saved.approval.map(stamp => byline(db, stamp)),
   }
+}
+
+fn team_names(db: State, river_id: Str) -> List<Text> {
+  members = db.postings.all().keys().filter(id => db.postings.get(id) == river_id)
+  members.map(id => account.name_of(db, id))
 }
 
 fn rows_for(db: State, saved: River, today: Date) -> List<BoardRow> {

@@ -19,6 +19,7 @@ pub fn River.file(edit self, sent: Dispatch, stamp: Stamp) -> Bool {
     :second_visit(found) => saved.with_visit(found, today)
   }
 
+  @last_heard_at = stamp.at
   @has_news = @has_news or changed.candidate(@trip) != saved.candidate(@trip)
   @settlements[at] = Settlement { ..changed, last_entry_id: sent.id }
   true

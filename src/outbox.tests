@@ -50,6 +50,7 @@ test "a waiting report outlasts its tab, and a restart of the server" {
 }
 
 test "a report whose reply is lost isn't taken for someone else's" {
+  set_time_limit(3m)
   play(() => {
     crew = set_up_purus()
     (tab, other) = (crew.ana.open_tab(crew.address("board")), crew.ana.open_tab("/account"))

@@ -34,6 +34,7 @@ pub data Settlement {
 pub data River {
   trip: Trip,
   settlements: List<Settlement> = [],
+  last_heard_at: Moment? = none,  // when the last entry came in
   approval: Stamp? = none,
   // Something that bears on the stops has changed since they were approved.
   has_news: Bool = false,

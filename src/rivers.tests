@@ -1,8 +1,12 @@
 import test_tabs { css }
 import server/scenarios
-import ../share/trip { purus }
+import ../share/census { Place }
+import ../share/trip { Trip, march, purus }
 import ./account { joined, signed_in }
+import ./board { column }
+import ./crew { Crew, set_up_purus }
 import ./main { play }
+import ./setup
 
 test "a supervisor adds a river, and is told of a mistake first" with scenarios, test_tabs {
   play(() => {
@@ -25,5 +29,56 @@ test "a supervisor adds a river, and is told of a mistake first" with scenarios,
 test "a team member can't add a river" with scenarios {
   play(() => {
     expect joined("ana").send(Server.rivers.add(purus())) fails e and e.kind is :forbidden
+  })
+}
+
+// On the Purus, Ariá was passed over and Dourado is yet to be reached. The Juruá hasn't begun.
+fn set_up_two_rivers() -> Crew {
+  crew = set_up_purus()
+  jurua = crew.admin.send(Server.rivers.add(Trip { ..purus(), river: "Juruá" }))
+  crew.admin.send(Server.setup.add_places(jurua, [Place { name: "Roque", km: 10, households: 98 }]))
+  crew.report("Bacuri", 20, 0)
+  crew.report("Cajual", 23, 7, march(12))
+  crew
+}
+
+test "a supervisor sees every river's progress, and what awaits approval"
+    with scenarios, test_tabs {
+  play(() => {
+    crew = set_up_two_rivers()
+    scenarios.wait(3h)
+    tab = crew.admin.open_tab("/")
+    expect tab.texts(css(".stats dd"))[..2] == ["43", "21% of 200 households"]
+    expect tab.texts(css(".card hgroup")) == ["Purus ana", "Juruá No team yet"]
+    expect tab.texts(css(".card dd")).chunks(5).list() == [
+      ["43 of 102 (42%)", "7 households", "2 settlements", "3 hours ago", "Mar 10"],
+      ["0 of 98 (0%)", "0 households", "1 settlement", "Never", "Mar 10"],
+    ]
+    expect tab.is_visible("1 return trip awaits approval.")
+
+    tab.click("Review 1 suggested stop")
+    tab.click("Approve these stops")
+    tab.click("Rivers")
+    expect tab.texts(css(".card .button")) == ["1 approved stop ahead", "No stops ahead"]
+  })
+}
+
+test "a supervisor sees the settlements with no report, passed ones first"
+    with scenarios, test_tabs {
+  play(() => {
+    tab = set_up_two_rivers().admin.open_tab("/no-report")
+    expect column(tab, 1) == ["Ariá", "Roque", "Dourado"]
+    expect column(tab, 3) == ["Passed, no report", "No report yet", "No report yet"]
+    expect column(tab, 5) == ["12", "98", "40"]
+    expect tab.is_visible("3 in all. Boats have already gone past 1 of them.")
+  })
+}
+
+test "a team member lands on their river's board, if they have one" with scenarios, test_tabs {
+  play(() => {
+    crew = set_up_two_rivers()
+    expect crew.ana.open_tab("/").address() == crew.address("board")
+    expect column(crew.ana.open_tab("/no-report"), 1) == ["Ariá", "Dourado"]
+    expect joined("caio").open_tab("/").has_text(css("main"), "You aren't on a river yet.")
   })
 }

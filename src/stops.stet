@@ -73,7 +73,7 @@ pub fn River.approve(edit self, ids: [Text], stamp: Stamp) {
     }
   }
 
-  self = River { trip: @trip, settlements: planned, approval: stamp, has_news: false }
+  self = River { ..self, settlements: planned, approval: stamp, has_news: false }
 }
 
 fn Settlement.without_stop(self, today: Date) -> Settlement {

@@ -1,38 +1,68 @@
-// The first screen, which lists the rivers.
+// The first screen. A supervisor sees every river here, and a team member goes on to their own.
 import editing { Draft }
 import icons { Icon }
 import router
 import widgets/dialog
 import ../../share/trip { Trip }
 import ../../src/account
+import ../../src/board { Board }
 import ../../src/rivers
+import ./figures { Totals }
 import ./layout { Shell }
+import ./river_card { RiverCard }
 import ./trip_fields { TripFields }
 
 view HomeScreen() at "/" in Shell {
   live me = await Server.account.me()
-  live listed = await Server.rivers.list()
+  live boards = await Server.board.all()
+
+  if @me.role is not :team {
+    <Overview boards={@boards}/>
+  } else if @boards.first() is some(own) {
+    <GoToBoard id={own.id}/>
+  } else {
+    <h1>"Welcome, {@me.name}"</h1>
+    <p class="empty">
+      "You aren't on a river yet. Its board will open here once a supervisor puts you on one."
+    </p>
+  }
+}
+
+view GoToBoard(id: Text) {
+  task go { router.replace("/rivers/{id}/board") }
+}
+
+view Overview(boards: List<Board>) {
+  live awaiting = boards.count(it => it.plan.awaits_approval)
   var is_adding = false
 
   <title>"Rivers"</title>
   <header>
-    <h1>"Rivers"</h1>
-    if @me.role is not :team {
-      <button on.click={@is_adding = true}><Icon name={icons.plus}/>"Add a river"</button>
-    }
+    <hgroup>
+      <h1>"Rivers"</h1>
+      if @awaiting > 0 {
+        <p>"{@awaiting.with_noun("return trip awaits", "return trips await")} approval."</p>
+      }
+    </hgroup>
+    <button on.click={@is_adding = true}><Icon name={icons.plus}/>"Add a river"</button>
   </header>
-  <ul class="list">
-    for river in @listed {
-      <li><h2><a href="/rivers/{river.id}/board">{river.trip.river}</a></h2></li>
-    }
-  </ul>
+  if boards.is_empty() {
+    <div class="empty">
+      <p>"There are no rivers yet. Add one, list its settlements, and then invite its team."</p>
+    </div>
+  } else {
+    <Totals rows={boards.flat_map(it => it.rows)}/>
+    <ul class="river-cards">
+      for shown in boards { <RiverCard shown={shown}/> }
+    </ul>
+  }
   if @is_adding { <NewRiverDialog on.close={@is_adding = false}/> }
 }
 
 view NewRiverDialog(on.close) {
   var draft = Draft<Trip>.blank()
 
-  <dialog.Dialog aria-label="New river" on.close={on.close()}>
+  <dialog.AlertDialog aria-label="New river" on.close={on.close()}>
     <h2>"New river"</h2>
     <form
       edits={edit @draft}
@@ -48,5 +78,5 @@ view NewRiverDialog(on.close) {
         <button class="primary">"Add the river"</button>
       </footer>
     </form>
-  </dialog.Dialog>
+  </dialog.AlertDialog>
 }

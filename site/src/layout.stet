@@ -51,6 +51,9 @@ pub view Shell(children: view()) in Layout {
           if @me.role is :team { "My river" } else { "Rivers" }
         </a>
         if @me.role is not :team {
+          <a href="/no-report" aria-current={if @section == "no-report" { "page" }}>
+            <Icon name={icons.radio}/>"No report"
+          </a>
           <a href="/people" aria-current={if @section == "people" { "page" }}>
             <Icon name={icons.users}/>"People"
           </a>
