@@ -8,6 +8,7 @@ import ./crew { Crew }
 import ./main { play }
 import ./people { invited }
 import ./rivers
+import ./sample
 import ./setup
 
 // This fails if a user can see or change what's another's, or use what's only for staff. It finds
@@ -33,6 +34,7 @@ test "only a supervisor can tell what a member's email address is" with scenario
       () => admin.post_call(Server.people.invite("Ann", "ann@example.com", :team)),
       () => admin.post_call(Server.people.invite("Ann", "amy@example.com", :team)),
     )
+    expect bo.send(Server.sample.load()) fails e and e.kind is :forbidden
   })
 }
 
@@ -59,7 +61,8 @@ fn set_up_users(name: Str) -> Customer {
     people: [user],
     staff: [copy admin, copy clerk],  // They may see every user's data.
     staff_only: [
-      "/_calls/people/*", "/_calls/rivers/add", "/_calls/setup/*", "/_calls/return_trip/*",
+      "/_calls/people/*", "/_calls/rivers/add", "/_calls/sample/*", "/_calls/setup/*",
+      "/_calls/return_trip/*",
     ],
     refused: [(signed_out, "/_calls/account/me"), (clerk, only_for_admins)],
     leavers: [(leaver, admin.new_call(Server.people.set_disabled(leaver_id, true)))],

@@ -60,6 +60,7 @@ fn Settlement.with_visit(self, found: Count, today: Date) -> Settlement {
 // one.
 pub fn River.is_fieldwork_on(self, earlier: River) -> Bool {
   @trip == earlier.trip
+    and @is_sample == earlier.is_sample
     and @approval == earlier.approval
     and @settlements.size == earlier.settlements.size
     and every i, settlement in @settlements { settlement.is_fieldwork_on(earlier.settlements[i]) }

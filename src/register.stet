@@ -49,6 +49,8 @@ pub fn River.remove_settlement(edit self, id: Str) {
   _ = @settlements.remove(at)
 }
 
+pub fn River.may_be_removed(self) -> Bool { @is_sample or @settlements.is_empty() }
+
 fn River.check_place(self, id: Str, place: Place) {
   if place.km > @trip.turn_km {
     fail calls.invalid("{place.name} is beyond km {@trip.turn_km}, where the boat turns back.")

@@ -38,6 +38,7 @@ pub data River {
   approval: Stamp? = none,
   // Something that bears on the stops has changed since they were approved.
   has_news: Bool = false,
+  is_sample: Bool = false,
 } where is_downstream(trip, settlements) and stops_fit(trip, settlements)
 
 fn adds_up(place: Place, report: Report?) -> Bool {

@@ -9,6 +9,7 @@ import ./reports
 import ./reset
 import ./return_trip
 import ./rivers
+import ./sample
 import ./setup
 import ./state { database }
 
@@ -28,6 +29,7 @@ pub fn add(edit router: backend.Router) {
   reset.add_routes(edit router)
   return_trip.add_routes(edit router)
   rivers.add_routes(edit router)
+  sample.add_routes(edit router)
   setup.add_routes(edit router)
   backend.add_sign_out(edit router, database)
   router.background(() => account_mail.send_codes(database))

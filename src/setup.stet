@@ -7,13 +7,13 @@ import ./access
 import ./state { State }
 
 pub data Listing { key id: Text, place: Place }
-pub data Setup { trip: Trip, listings: List<Listing> }
+pub data Setup { trip: Trip, listings: List<Listing>, may_remove: Bool }
 
 // The settlements are listed from the port upward.
 export query get(staff: Staff, db: State, river_id: Text) -> Setup {
   saved = access.river(db, staff.id, staff.role, river_id)
   listings = saved.settlements.reversed().map(it => Listing { id: it.id, place: it.place })
-  Setup { trip: saved.trip, listings }
+  Setup { trip: saved.trip, listings, may_remove: saved.may_be_removed() }
 }
 
 export mutation set_trip(
@@ -71,9 +71,9 @@ export mutation remove_place(
   db.put_river(river_id, saved)
 }
 
-// For a river that was added by mistake. One that has settlements is kept.
+// For a sample, or a river that was added by mistake.
 export mutation remove_river(_: Staff, edit db: State, edit tx: Tx, river_id: Text) {
-  if not access.river_to_change(db, tx, river_id).settlements.is_empty() {
+  if not access.river_to_change(db, tx, river_id).may_be_removed() {
     fail calls.invalid("A river can only be removed while it has no settlements.")
   }
 

@@ -7,6 +7,7 @@ import ../../share/trip { Trip }
 import ../../src/account
 import ../../src/board { Board }
 import ../../src/rivers
+import ../../src/sample
 import ./figures { Totals }
 import ./layout { Shell }
 import ./river_card { RiverCard }
@@ -49,6 +50,7 @@ view Overview(boards: List<Board>) {
   if boards.is_empty() {
     <div class="empty">
       <p>"There are no rivers yet. Add one, list its settlements, and then invite its team."</p>
+      <button on.click={await Server.sample.load()}>"Load sample rivers"</button>
     </div>
   } else {
     <Totals rows={boards.flat_map(it => it.rows)}/>

@@ -27,12 +27,18 @@ view SetupScreen(id: Text) at "/rivers/{id}/setup" in Shell {
     <div class="stack">
       <h2>"The trip"</h2>
       <TripForm river_id={id} trip={@saved.trip}/>
-      if @saved.listings.is_empty() {
+      if @saved.may_remove {
         <button
           class="ghost danger"
           on.click={
-            await Server.setup.remove_river(id)
-            router.replace("/")
+            if await dialog.confirm(
+              "Remove the {@saved.trip.river}?",
+              accept: "Remove",
+              is_destructive: true,
+            ) {
+              await Server.setup.remove_river(id)
+              router.replace("/")
+            }
           }
         >
           "Remove this river"
