@@ -85,3 +85,27 @@ test "a team corrects a report, and then withdraws it" {
     expect column(tab, 3)[0] == "No report yet"
   })
 }
+
+test "the drawing has a bar to scale for each settlement, and opens its form" {
+  play(() => {
+    crew = set_up_purus()
+    crew.report("Bacuri", 13, 7, march(12))
+    tab = crew.ana.open_tab(crew.address("board"))
+    expect tab.texts(css(".landing .name")) == ["Ariá", "Bacuri", "Cajual", "Dourado"]
+    expect tab.texts(css(".landing b")) == ["7"]
+
+    expect size_of(tab, "Bacuri", "bar") == "40%" and size_of(tab, "Dourado", "bar") == "80%"
+    expect ["counted", "absent", "unreported"].map(part => size_of(tab, "Bacuri", part))
+      == ["13", "7", "0"]
+    expect size_of(tab, "Ariá", "unreported") == "12"
+
+    tab.click("Open Cajual")
+    expect tab.is_visible("Km 250, with 30 households on the register")
+  })
+}
+
+// Each part of a bar has one style, which is its size.
+fn size_of(tab: BrowserTab, name: Str, part: Str) -> Text {
+  style = tab.attribute(css("[aria-label='Open {name}'] .{part}"), "style") else ""
+  (style.cut(':').1 else "").replace(";", "").trim()
+}

@@ -8,6 +8,7 @@ import ./entry_dialog { EntryButton, EntryDialog }
 import ./figures { StandingBadge, Totals, short_date }
 import ./layout { Shell }
 import ./outbox
+import ./river_chart { RiverChart }
 import ./river_header { RiverHeader }
 
 view BoardScreen(id: Text) at "/rivers/{id}/board" in Shell {
@@ -16,6 +17,9 @@ view BoardScreen(id: Text) at "/rivers/{id}/board" in Shell {
 
   <RiverHeader id={id} trip={@shown.trip} current={:board}/>
   <Totals rows={@shown.rows}/>
+  if not @shown.rows.is_empty() {
+    <RiverChart rows={@shown.rows} port={@shown.trip.port} on.open={@open_id = value}/>
+  }
   <SettlementTable rows={@shown.rows} today={@shown.today} on.open={@open_id = value}/>
   if @shown.rows.first_where(row => row.id == @open_id) is some(row) {
     <EntryDialog
