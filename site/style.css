@@ -14,13 +14,14 @@
 /* The frame */
 .me { display: flex; align-items: center; gap: .5rem; color: inherit; text-decoration: none }
 .fields { display: grid; gap: 1rem; grid-template-columns: repeat(auto-fit, minmax(9.5rem, 1fr)) }
+.refused { max-width: 36rem; margin: 4rem auto; padding-inline: 1rem }
 .short-form { max-width: 28rem }
 
 /* Signing in */
 .doorway { display: grid; min-height: 100dvh; grid-template-rows: auto 1fr }
 .doorway > aside { display: grid; gap: 1rem; align-content: center; padding: clamp(1.5rem, 5vw, 5rem); background: #0a3d39; color: #cfe8e1 }
 .doorway > aside svg { width: 3rem; height: 3rem; color: #f2b84b }
-.doorway > aside p { max-width: 28rem; font-size: 1.1rem }
+.doorway > aside p { margin: 0; max-width: 28rem; font-size: 1.1rem }
 .doorway > aside .motto { font: 600 clamp(1.8rem, 4vw, 3.2rem) / 1.1 var(--font-heading); color: white }
 @media (width > 52rem) {
   .doorway { grid-template: 1fr / 1fr 1fr }
@@ -34,13 +35,15 @@
 .sign-in-again::backdrop { background: var(--background) }
 fieldset[name=code] { display: contents }
 
-.river-cards { display: grid; gap: 1.25rem; grid-template-columns: repeat(auto-fill, minmax(min(19rem, 100%), 1fr)); padding: 0; list-style: none }
+.river-cards { display: grid; margin-top: 2rem; gap: 1.25rem; grid-template-columns: repeat(auto-fill, minmax(min(19rem, 100%), 1fr)); padding: 0; list-style: none }
 
 /* A river's screens */
-.river-nav { display: flex; gap: 1.5rem; border-bottom: 1px solid var(--border); overflow-x: auto }
+.river-nav { display: flex; margin-block: .5rem 1.75rem; gap: 1.5rem; border-bottom: 1px solid var(--border); overflow-x: auto }
 .river-nav a { padding-block: .6rem; border-bottom: 2px solid transparent; color: var(--muted-foreground); font-weight: 500; text-decoration: none; white-space: nowrap }
 .river-nav a[aria-current] { border-color: var(--primary); color: var(--foreground) }
-.top { align-items: start }
+.river-nav + .stats > div { padding-top: 0; border-top: 0 }
+.top { --gap: 2.5rem; --column-width: 21rem; align-items: start }
+.top > * { --gap: 1rem }
 .note { display: block; color: var(--muted-foreground); font-weight: 400 }
 .fields.pair { grid-template-columns: 1fr 1fr }
 .apart { margin-inline-end: auto }
@@ -49,7 +52,7 @@ fieldset[name=code] { display: contents }
 .node { display: block; box-sizing: border-box; width: 1.1rem; height: 1.1rem; border: 3px solid var(--background); border-radius: 50%; print-color-adjust: exact }
 .node-all_counted, .node-revisited { background: var(--counted) }
 .node-some_absent { background: var(--absent) }
-.node-stop_approved { background: var(--primary) }
+.node-stop_approved { border-color: var(--primary); background: var(--absent) }
 .node-not_reached { border-color: var(--unknown); background: var(--background) }
 .node-passed_over { border-color: var(--silent); background: var(--background) }
 
@@ -60,10 +63,11 @@ fieldset[name=code] { display: contents }
   .plan { position: sticky; top: 5rem }
 }
 @media print { .plan button { display: none } }
+.plan button { width: 100% }
 .catch { color: var(--muted-foreground) }
 .catch strong { font: 600 2.6rem / 1 var(--font-heading); color: var(--foreground) }
 .spare-days { display: flex; flex-wrap: wrap; gap: 4px }
-.spare-days span { flex: 1 0 .9rem; max-width: 3rem; height: 1.6rem; border-radius: 4px }
+.spare-days span { flex: 1 0 .9rem; height: 1.6rem; border-radius: 4px }
 .day-stop { background: var(--primary) }
 .day-wait { background: repeating-linear-gradient(135deg, var(--absent) 0 4px, color-mix(in oklab, var(--absent) 45%, transparent) 4px 8px) }
 .day-free { box-shadow: inset 0 0 0 2px var(--unknown) }

@@ -34,7 +34,7 @@ test "the board shows each settlement's figures, and their totals" {
       "7",
       "in 1 settlement",
       "0",
-      "at 0 of 0 approved stops",
+      "No stops approved yet",
       "2 of 4",
       "settlements, with 52 households",
     ]
@@ -73,13 +73,13 @@ test "a team corrects a report, and then withdraws it" {
     crew = set_up_purus()
     crew.report("Ariá", 7, 5, march(12))
     tab = crew.ana.open_tab(crew.address("board"))
-    tab.click("Correct Ariá")
+    tab.click("Edit Ariá")
     expect tab.value("Households absent") == "5"
     tab.type("All expected home by", "")
     tab.click("Send report")
     expect column(tab, 7)[0] == "Not known"
 
-    tab.click("Correct Ariá")
+    tab.click("Edit Ariá")
     tab.click("Withdraw")
     tab.click("Withdraw it")
     expect column(tab, 3)[0] == "No report yet"

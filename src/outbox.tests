@@ -22,7 +22,7 @@ test "reports that are written with no signal are sent when there's one" {
     enter(tab, "Report Ariá", 7, 5)
     wait(5m)
     enter(tab, "Report Bacuri", 20, 0)
-    tab.click("Correct Ariá")
+    tab.click("Edit Ariá")
     expect tab.value("Households absent") == "5"
     type_report(tab, 8, 4)
     tab.click("Send report")
@@ -56,7 +56,7 @@ test "a report whose reply is lost isn't taken for someone else's" {
     (tab, other) = (crew.ana.open_tab(crew.address("board")), crew.ana.open_tab("/account"))
     tab.set_network(each(:lost_request(1), :lost_reply(1), :lost_reply(30), :repeat(5s)))
     enter(tab, "Report Ariá", 7, 5)
-    enter(tab, "Correct Ariá", 8, 4)
+    enter(tab, "Edit Ariá", 8, 4)
     wait(10m)
     expect crew.row("Ariá").tally?.absent == 4
     expect tab.count(css(".outbox")) == 0 and other.count(css(".outbox")) == 0

@@ -71,7 +71,7 @@ test "a supervisor reads the suggestion and approves it, and the team sees it" w
     expect boat.is_visible("No stops ahead") and boat.count(css("input")) == 0
     expect not boat.is_visible("Approve these stops")
     expect office.is_visible("Suggested stops")
-    expect office.texts(css(".catch")) == ["17 of 22 households still absent, in 3 stops"]
+    expect office.texts(css(".catch")) == ["17 of the 22 still absent, in 3 stops"]
     expect office.texts(css(".when span"))
       == ["Mar 10", "Mar 10", "Mar 12", "Mar 14", "Mar 16", "Mar 17"]
     expect office.texts(css(".facts dd")) == ["3 days", "0 days", "0 days", "Mar 17"]
@@ -95,7 +95,7 @@ test "a supervisor tries other stops, and can't approve too many" with test_tabs
       and e.kind is :invalid
 
     for name in ["Dourado", "Bacuri"] { tab.click("Stop at {name}") }
-    expect tab.texts(css(".catch")) == ["12 of 22 households still absent, in 2 stops"]
+    expect tab.texts(css(".catch")) == ["12 of the 22 still absent, in 2 stops"]
     expect tab.texts(css(".facts dd")) == ["2 days", "1 day", "0 days", "Mar 17"]
     expect tab.texts(css(".remark")) == ["Wait here 1 day first."]
     expect tab.texts(css(".stop .when span")) == ["Mar 12", "Mar 15"]
@@ -110,9 +110,9 @@ test "a supervisor is stopped once if a report changes the suggestion under them
     crew.admin.send(crew.approval(["Dourado", "Cajual", "Bacuri"]))
     crew.report("Bacuri", 12, 8, march(25))
     tab = crew.admin.open_tab(crew.address("downriver"))
-    expect tab.is_visible("8 absent, home by Mar 25, too late for this trip")
+    expect tab.is_visible("8 absent, home by Mar 25. A stop here would have to be by Mar 14.")
     expect tab.is_visible("A stop here was called off.")
-    expect tab.texts(css(".catch")) == ["14 of 22 households still absent, in 3 stops"]
+    expect tab.texts(css(".catch")) == ["14 of the 22 still absent, in 3 stops"]
 
     crew.report("Ariá", 8, 4, march(15))
     wait(15s)
@@ -150,7 +150,7 @@ test "a team is warned before its report calls a stop off" with test_tabs {
     crew = report_all(set_up_purus())
     crew.admin.send(crew.approval(["Cajual"]))
     tab = crew.ana.open_tab(crew.address("board"))
-    tab.click("Correct Cajual")
+    tab.click("Edit Cajual")
     expect tab.count(css("dialog .alert")) == 0
     tab.type("All expected home by", "2027-03-13")
     expect tab.has_text(css("dialog .alert"), "approved here for Mar 12")

@@ -23,7 +23,7 @@ const purus: List<Sample> = [
   at(409, "São Sebastião", 15, :nothing),
   at(352, "Itaboca", 52, :away(7, 4, "In town for their pensions")),
   at(297, "Santa Luzia", 21, :away(6, 30, "Moved to dry land for the flood")),
-  at(236, "Arumã", 63, :away(11, 11, "At a wedding upriver")),
+  at(236, "Arumã", 63, :away(11, 10, "At a wedding upriver")),
   at(171, "Paricatuba", 24, :all_home),
   at(118, "Lago do Ayapuá", 38, :away(2, none, "Houses shut, and no word")),
   at(54, "Surara", 29, :away(4, 2, "")),

@@ -29,7 +29,7 @@ pub view EntryButton(row: BoardRow, today: Date, ...button) {
   is_due = is_visit_due(row, today)
   entered = outbox.as_entered(row)
   is_done = if is_due { entered.found is not none } else { entered.tally is not none }
-  verb = if is_done { "Correct" } else if is_due { "Record visit" } else { "Report" }
+  verb = if is_done { "Edit" } else if is_due { "Record visit" } else { "Report" }
   <button class="small" class.ghost={is_done} aria-label="{verb} {row.place.name}" ...>
     {verb}
   </button>

@@ -43,12 +43,18 @@ pub view Totals(rows: List<BoardRow>) {
     <div>
       <dt>"Caught going down"</dt>
       <dd>{rows.sum(row => Int(row.found else 0)).with_commas()}</dd>
-      <dd>"at {@visits} of {@stops.with_noun("approved stop", "approved stops")}"</dd>
+      <dd>
+        if @stops == 0 {
+          "No stops approved yet"
+        } else {
+          "at {@visits} of {@stops.with_noun("approved stop", "approved stops")}"
+        }
+      </dd>
     </div>
     <div>
       <dt>"No report"</dt>
       <dd>"{@silent} of {rows.size}"</dd>
-      <dd>"settlements, with {households(@sum.unreported)}"</dd>
+      <dd>if @silent == 0 { "Every settlement has one" } else { "settlements, with {households(@sum.unreported)}" }</dd>
     </div>
   </dl>
 }

@@ -9,7 +9,7 @@ import ./outbox_panel { OutboxPanel }
 import ./sign_in { SignInAgain }
 
 // Goes around every screen.
-view Layout(children: view()) {
+pub view Layout(children: view()) {
   <title>"Catch Them Going Downriver"</title>
   if Server.session_ended { <SignInAgain/> }
 
@@ -23,7 +23,9 @@ view Layout(children: view()) {
 }
 
 // Goes around the screens that a visitor can see.
-pub view Doorway(children: view()) in Layout {
+pub view Doorway(children: view()) in Layout { <Welcome>children()</Welcome> }
+
+pub view Welcome(children: view()) {
   <div class="doorway">
     <aside>
       <Icon name={icons.ship}/>
@@ -37,7 +39,6 @@ pub view Doorway(children: view()) in Layout {
 // Goes around the screens that need an account.
 pub view Shell(children: view()) in Layout {
   live me = await Server.account.me()
-  live section = router.segments().first() else "rivers"
 
   // Shows what other people have done meanwhile.
   task live { await Server.follow_changes() }
@@ -45,20 +46,7 @@ pub view Shell(children: view()) in Layout {
   <div class="shell">
     <header>
       <a class="brand" href="/"><Icon name={icons.ship}/>"Downriver"</a>
-      <nav>
-        <a href="/" aria-current={if @section == "rivers" { "page" }}>
-          <Icon name={icons.waves}/>
-          if @me.role is :team { "My river" } else { "Rivers" }
-        </a>
-        if @me.role is not :team {
-          <a href="/no-report" aria-current={if @section == "no-report" { "page" }}>
-            <Icon name={icons.radio}/>"No report"
-          </a>
-          <a href="/people" aria-current={if @section == "people" { "page" }}>
-            <Icon name={icons.users}/>"People"
-          </a>
-        }
-      </nav>
+      if @me.role is not :team { <SupervisorNav/> }
       <div class="row">
         <a class="me" href="/account" aria-label="Your account">
           <Avatar name={@me.name}/><span class="wide-only">{@me.name}</span>
@@ -71,6 +59,16 @@ pub view Shell(children: view()) in Layout {
       children()
     </main>
   </div>
+}
+
+view SupervisorNav() {
+  live section = router.segments().first() else "rivers"
+
+  <nav>
+    <a href="/" aria-current={if @section == "rivers" { "page" }}><Icon name={icons.waves}/>"Rivers"</a>
+    <a href="/no-report" aria-current={if @section == "no-report" { "page" }}><Icon name={icons.radio}/>"No report"</a>
+    <a href="/people" aria-current={if @section == "people" { "page" }}><Icon name={icons.users}/>"People"</a>
+  </nav>
 }
 
 // An input and its label. If what's typed is refused, Stet puts the reason after the label, inside

@@ -7,7 +7,7 @@ import ../../src/account
 import ../../src/board { Board }
 import ../../src/return_trip
 import ./entry_dialog { EntryDialog }
-import ./figures { days, households, short_date }
+import ./figures { days, short_date }
 import ./itinerary { Itinerary }
 import ./layout { Shell }
 import ./river_header { RiverHeader }
@@ -105,7 +105,7 @@ view Summary(shown: Board, laid_out: Itinerary, is_proposal: Bool) {
   } else {
     <p class="catch">
       <strong>"{@caught}"</strong>
-      " of {households(@absent)} still absent, in {@stops.size.with_noun("stop", "stops")}"
+      " of the {@absent} still absent, in {@stops.size.with_noun("stop", "stops")}"
     </p>
   }
   <div class="spare-days" aria-hidden="true">

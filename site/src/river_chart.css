@@ -1,4 +1,4 @@
-figure { margin-inline: 0; padding-inline: 0; overflow: hidden }
+figure { margin: 1.75rem 0; padding-inline: 0; overflow: hidden }
 figcaption { display: flex; flex-wrap: wrap; gap: .25rem 1rem; padding-inline: 1.25rem; color: var(--muted-foreground); font-size: .85rem }
 figcaption > :first-child { margin-inline-end: auto }
 .key { display: flex; gap: .4rem; align-items: center }
@@ -19,8 +19,8 @@ figcaption > :first-child { margin-inline-end: auto }
 
 .water { position: relative; display: grid; place-items: center; height: 2.75rem }
 .water svg { position: absolute; inset: 0; width: 100%; height: 100%; overflow: visible }
-.water path { fill: none; stroke: var(--water); stroke-width: 16px; vector-effect: non-scaling-stroke }
-.node { position: relative }
+.water path { fill: none; stroke: var(--water); stroke-width: 16px; stroke-linecap: round; vector-effect: non-scaling-stroke }
+.node { z-index: 1 }
 
 .name { padding-inline: .25rem; font-size: .8rem; font-weight: 550; line-height: 1.2; overflow-wrap: anywhere }
 small { color: var(--muted-foreground); font-size: .75rem }

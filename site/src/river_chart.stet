@@ -33,7 +33,9 @@ view Landing(row: BoardRow, tallest: Int, bends_up: Bool, on.open) {
     </span>
     <span class="water">
       <svg viewBox="0 0 100 40" preserveAspectRatio="none" aria-hidden="true">
-        <path d={if bends_up { "M0 30 C 40 30 60 10 100 10" } else { "M0 10 C 40 10 60 30 100 30" }}/>
+        <path
+          d={if bends_up { "M0 30 C 40 30 60 10 100 10" } else { "M0 10 C 40 10 60 30 100 30" }}
+        />
       </svg>
       <span class="node node-{row.standing.name}"></span>
     </span>

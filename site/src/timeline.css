@@ -8,7 +8,7 @@ li:last-child::before { bottom: 50% }
 
 .node { position: relative; justify-self: center }
 .terminus .node { border-radius: 4px; background: var(--foreground) }
-.stop .node { width: 1.5rem; height: 1.5rem; background: var(--primary) }
+.stop .node { width: 1.5rem; height: 1.5rem; border-color: var(--background); background: var(--primary) }
 
 .when { display: grid; text-align: end; line-height: 1.2; color: var(--muted-foreground); font-size: .875rem }
 .stop .when span, .terminus .when span { color: var(--foreground); font-weight: 650 }
@@ -23,6 +23,7 @@ h3 small { color: var(--muted-foreground); font-weight: 400; white-space: nowrap
 p { margin: 0; font-size: .875rem }
 .finding { color: var(--muted-foreground) }
 .remark { font-weight: 550 }
+.badge { background: var(--primary); color: var(--primary-foreground) }
 .tick { display: flex; gap: .5rem; align-items: center; padding-block: .5rem; cursor: pointer }
 
 @media print { li { break-inside: avoid } }

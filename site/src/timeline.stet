@@ -1,6 +1,7 @@
 // The return trip as a list, from where the boat turns down to its port.
 import locale
 import time { Date }
+import ../../share/trip { Trip }
 import ../../src/board { Board }
 import ./entry_dialog { EntryButton, is_visit_due }
 import ./figures { days, short_date }
@@ -24,7 +25,7 @@ pub view Timeline(
         <div class="what">
           <div>
             <h3>"{leg.row.place.name} "<small>"km {leg.row.place.km}"</small></h3>
-            <p class="finding">{finding(leg)}</p>
+            <p class="finding">{finding(leg, shown.trip)}</p>
             if remark(leg) is some(text) { <p class="remark">{text}</p> }
           </div>
           if is_visit_due(leg.row, shown.today) {
@@ -68,13 +69,15 @@ view When(day: Date?) {
 }
 
 // What the team found on the way up, and so whether a stop could help.
-fn finding(leg: Leg) -> Text {
+fn finding(leg: Leg, route: Trip) -> Text {
   tally = leg.row.tally else return "No report"
   if tally.absent == 0 { return "All counted" }
   if leg.row.found is some(found) { return "Counted {found} of the {tally.absent} absent" }
   home_on = tally.home_on else return "{tally.absent} absent, and nobody knows until when"
-  is_too_late = leg.candidate is none and not leg.row.is_behind
-  "{tally.absent} absent, home by {short_date(home_on)}{if is_too_late { ", too late for this trip" } else { "" }}"
+  away = "{tally.absent} absent, home by {short_date(home_on)}"
+  if leg.candidate is not none or leg.row.is_behind or route.spare_days == 0 { return away }
+  last_chance = route.day_at(leg.row.place.km, route.spare_days - 1)
+  "{away}. A stop here would have to be by {short_date(last_chance)}."
 }
 
 // What the stop costs, and how it differs from what was approved.
