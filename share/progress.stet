@@ -1,6 +1,7 @@
 // How far the census has come, at one settlement or at many.
 
-// `passed_over` has no report although a settlement further up has, so the boat has been past it.
+// `passed_over` has no report although the boat has been by: either a settlement further up has
+// one, or the boat has started back.
 pub table Standing | label: Str {
   passed_over      | "Passed, no report"
   not_reached      | "No report yet"

@@ -66,14 +66,15 @@ fn team_names(db: State, river_id: Str) -> List<Text> {
 }
 
 fn rows_for(db: State, saved: River, today: Date) -> List<BoardRow> {
-  km_reached = saved.settlements.first_where(it => it.report is not none)?.place.km else 0
+  highest_report = saved.settlements.first_where(it => it.report is not none)?.place.km else 0
   boat = saved.boat(today)
   var rows = List<BoardRow>()
   for i, settlement in reverse saved.settlements {
+    is_passed = settlement.place.km < highest_report or today >= saved.trip.leaves_on
     rows.push(BoardRow {
       id: settlement.id,
       place: settlement.place,
-      standing: standing_of(settlement, km_reached),
+      standing: standing_of(settlement, is_passed),
       progress: progress_of(settlement),
       tally: settlement.report?.tally,
       reported: settlement.report.map(it => byline(db, it.stamp)),
@@ -88,9 +89,9 @@ fn rows_for(db: State, saved: River, today: Date) -> List<BoardRow> {
   rows
 }
 
-fn standing_of(settlement: Settlement, km_reached: Int) -> Standing {
+fn standing_of(settlement: Settlement, is_passed: Bool) -> Standing {
   match settlement.report?.tally.absent {
-    none => if settlement.place.km < km_reached { :passed_over } else { :not_reached }
+    none => if is_passed { :passed_over } else { :not_reached }
     0 => :all_counted
     _ if settlement.stop is none => :some_absent
     else => if settlement.stop?.found is none { :stop_approved } else { :revisited }

@@ -109,3 +109,13 @@ fn size_of(tab: BrowserTab, name: Str, part: Str) -> Text {
   style = tab.attribute(css("[aria-label='Open {name}'] .{part}"), "style") else ""
   (style.cut(':').1 else "").replace(";", "").trim()
 }
+
+test "once the boat starts back, it has passed every settlement that has no report" {
+  play(() => {
+    crew = set_up_purus()
+    scenarios.wait(8 * 24h)
+    expect crew.row("Dourado").standing is :not_reached
+    scenarios.wait(24h)
+    expect crew.row("Dourado").standing is :passed_over
+  })
+}
