@@ -44,6 +44,8 @@ fieldset[name=code] { display: contents }
 .river-nav + .stats > div { padding-top: 0; border-top: 0 }
 .top { --gap: 2.5rem; --column-width: 21rem; align-items: start }
 .top > * { --gap: 1rem }
+.logbook { max-width: 48rem }
+.logbook svg { color: var(--primary-text) }
 .note { display: block; color: var(--muted-foreground); font-weight: 400 }
 .fields.pair { grid-template-columns: 1fr 1fr }
 .apart { margin-inline-end: auto }

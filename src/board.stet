@@ -107,6 +107,6 @@ fn progress_of(settlement: Settlement) -> Progress {
   Progress { counted: tally.counted + found, absent: tally.absent - found }
 }
 
-fn byline(db: State, stamp: Stamp) -> Byline {
+pub fn byline(db: State, stamp: Stamp) -> Byline {
   Byline { name: account.name_of(db, stamp.user_id), at: stamp.at }
 }

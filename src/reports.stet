@@ -2,12 +2,16 @@
 import server/backend { Tx }
 import ../share/dispatch { Dispatch }
 import ./access
+import ./logbook
 import ./river { Stamp }
 import ./state { State }
 
 export mutation file(edit db: State, edit tx: Tx, sent: Dispatch) {
-  var saved = access.river_to_change(db, tx, sent.river_id)
-  if saved.file(sent, Stamp { user_id: tx.user_id, at: tx.now }) {
-    db.put_river(sent.river_id, saved)
-  }
+  saved = access.river_to_change(db, tx, sent.river_id)
+  var changed = saved
+  is_new = changed.file(sent, Stamp { user_id: tx.user_id, at: tx.now })
+  if not is_new { return }
+
+  name = saved.settlements[saved.position(sent.settlement_id)].place.name
+  logbook.save(edit db, edit tx, sent.river_id, saved, changed, :entered(name, sent.entry))
 }

@@ -5,8 +5,9 @@ import server/backend { Staff, Tx }
 import ../share/planner { Outlook }
 import ../share/trip { Trip }
 import ./access
+import ./logbook
 import ./river { River, Stamp }
-import ./state { State }
+import ./state { DatedStop, State }
 
 pub data Booking { id: Text, day: Date }
 
@@ -42,11 +43,15 @@ export mutation approve(
   seen: Seen<Basis>,
   stop_ids: List<Text>,
 ) {
-  var saved = access.river_to_change(db, tx, river_id)
+  saved = access.river_to_change(db, tx, river_id)
   seen.check_unchanged(
     basis_for(saved, trip.local_day(tx.now)),
     message: "The trip has changed since you saw it. Look at the stops again before you approve them.",
   )
-  saved.approve(stop_ids, Stamp { user_id: tx.user_id, at: tx.now })
-  db.put_river(river_id, saved)
+
+  var changed = saved
+  changed.approve(stop_ids, Stamp { user_id: tx.user_id, at: tx.now })
+  stops =
+    changed.settlements.filter_map(it => DatedStop { name: it.place.name, day: try it.stop?.day })
+  logbook.save(edit db, edit tx, river_id, saved, changed, :approved(stops))
 }

@@ -4,6 +4,7 @@ import server/backend { Staff, Tx }
 import ../share/census { Place }
 import ../share/trip { Trip }
 import ./access
+import ./logbook
 import ./state { State }
 
 pub data Listing { key id: Text, place: Place }
@@ -23,10 +24,15 @@ export mutation set_trip(
   river_id: Text,
   change: Edit<Trip>,
 ) -> Trip {
-  var saved = access.river_to_change(db, tx, river_id)
-  saved.set_trip(change.over(saved.trip), trip.local_day(tx.now))
-  db.put_river(river_id, saved)
-  saved.trip
+  saved = access.river_to_change(db, tx, river_id)
+  new_trip = change.over(saved.trip)
+  if new_trip != saved.trip {
+    var changed = saved
+    changed.set_trip(new_trip, trip.local_day(tx.now))
+    logbook.save(edit db, edit tx, river_id, saved, changed, :trip_changed(new_trip))
+  }
+
+  new_trip
 }
 
 // If one of them is refused, none is added.
@@ -78,6 +84,7 @@ export mutation remove_river(_: Staff, edit db: State, edit tx: Tx, river_id: Te
   }
 
   db.rivers.remove(river_id)
+  for key in db.logbook.all().under(river_id).keys() { db.logbook.remove(key) }
   for person_id in db.postings.all().keys() {
     if db.postings.get(person_id) == river_id { db.postings.remove(person_id) }
   }

@@ -1,15 +1,29 @@
 // What the server saves, and who may change it. Rows are held in memory, and each change is synced
 // to a log on disk before the reply is sent.
+import time { Date }
 import server/members
 import server/private_rows { Private }
 import server/saved_state
 import server/store
-import ./river { River }
+import ../share/dispatch { Entry }
+import ../share/trip { Trip }
+import ./river { River, Stamp }
 import ./roles { Role }
 
 // A form shows the message that follows each `where`.
 pub type UserName = Text
   where not it.is_blank() and it.char_count() <= 100, "Enter a name of up to 100 characters."
+
+pub data DatedStop { name: Text, day: Date }
+
+// An event has its settlement's name, so that it still reads well if the settlement is removed.
+pub type Event =
+  | entered(place_name: Text, entry: Entry)
+  | approved(List<DatedStop>)
+  | called_off(DatedStop)
+  | trip_changed(Trip)
+
+pub data LogLine { event: Event, stamp: Stamp }
 
 pub type State {
   // By user id. Show these to others, and not email addresses.
@@ -20,6 +34,9 @@ pub type State {
 
   // By river id, which is also each row's owner.
   pub rivers: store.Table<Text, Private<River>> = store.Table(),
+
+  // By river id and then in the order that they were written. Each row's owner is its river.
+  pub logbook: store.Table<(Text, Text), Private<LogLine>> = store.Table(),
 }
 
 pub State is store.Tables
@@ -43,7 +60,7 @@ pub State is saved_state.Stored {
   // This runs after every change, whichever mutation, job or sign-up made it. If a rule is broken,
   // nothing is saved.
   fn rules(before: State, after: State, edit tx: saved_state.Tx) {
-    State { names, postings, rivers } = after
+    State { names, postings, rivers, logbook } = after
     is_supervisor = tx.role >= Role.supervisor.rank()
 
     only_own_name = names.all_changes(before.names, (member_id, _, _) => member_id == tx.user_id)
@@ -65,6 +82,12 @@ pub State is saved_state.Stored {
     })
 
     tx.guard_rule("a team changes nothing but reports", is_supervisor or only_fieldwork)
+
+    only_added_to = logbook.all_changes(
+      before.logbook,
+      (key, old_line, _) => old_line is none or not rivers.has(key.0),
+    )
+    tx.guard_rule("a logbook is only added to, for as long as its river is there", only_added_to)
   }
 }
 

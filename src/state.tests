@@ -9,12 +9,17 @@ fn is_allowed(user_id: Str, role: Role, make_edit: fn(edit State)) -> Bool {
   for (person, river_id) in [("ana", "purus"), ("bia", "jurua")] {
     before.put_river(river_id, river_with([12]))
     before.postings.put(person, river_id)
+    before.logbook.put((river_id, "1"), log_line(river_id))
   }
 
   var after = copy before, tx = saved_state.fake_tx(user_id, Moment.epoch(), role.rank())
   make_edit(edit after)
   saved_state.run_rules(before, after, edit tx)
   tx.broken_rule is none
+}
+
+fn log_line(river_id: Str) -> Private<LogLine> {
+  Private(river_id, LogLine { event: :approved([]), stamp: on(1) })
 }
 
 test "only a supervisor can set someone else's name" {
@@ -52,4 +57,10 @@ test "a team can't approve a stop, even with no word of who did" {
     ..approved,
     approval: none,
   }))
+}
+
+test "a logbook is only added to" {
+  expect is_allowed("ana", :team, db => db.logbook.put(("purus", "2"), log_line("purus")))
+  expect not is_allowed("sol", :admin, db => db.logbook.put(("purus", "1"), log_line("jurua")))
+  expect not is_allowed("sol", :admin, db => db.logbook.remove(("purus", "1")))
 }

@@ -6,6 +6,7 @@ import ./layout { Layout, Welcome }
 import ./account_screen
 import ./board_screen
 import ./home_screen
+import ./logbook_screen
 import ./no_report_screen
 import ./people_screen
 import ./reset_screens

@@ -1,12 +1,31 @@
-// The small parts that show how far the census has come.
+// The words and the small parts that show how far the census has come.
 import locale
 import time { Date }
+import ../../share/census { Tally }
+import ../../share/dispatch { Entry }
 import ../../share/progress { Standing }
 import ../../src/board { BoardRow }
 
 pub fn households(count: Int) -> Text { count.with_noun("household", "households") }
 pub fn days(count: Int) -> Text { count.with_noun("day", "days") }
 pub fn short_date(day: Date) -> Text { locale.date(day, :month_and_day) }
+
+pub fn describe(entry: Entry) -> Text {
+  match entry {
+    :report(tally) => describe_tally(tally)
+    :withdrawal => "report withdrawn"
+    :second_visit(found) => "{found} counted on the second visit"
+  }
+}
+
+fn describe_tally(tally: Tally) -> Text {
+  figures = "{tally.counted} counted, {tally.absent} absent"
+  if tally.absent > 0 and tally.home_on is some(day) {
+    "{figures}, home by {short_date(day)}"
+  } else {
+    figures
+  }
+}
 
 table tone(standing: Standing) -> Literal {
   :passed_over   => "danger"
@@ -54,7 +73,13 @@ pub view Totals(rows: List<BoardRow>) {
     <div>
       <dt>"No report"</dt>
       <dd>"{@silent} of {rows.size}"</dd>
-      <dd>if @silent == 0 { "Every settlement has one" } else { "settlements, with {households(@sum.unreported)}" }</dd>
+      <dd>
+        if @silent == 0 {
+          "Every settlement has one"
+        } else {
+          "settlements, with {households(@sum.unreported)}"
+        }
+      </dd>
     </div>
   </dl>
 }

@@ -65,9 +65,15 @@ view SupervisorNav() {
   live section = router.segments().first() else "rivers"
 
   <nav>
-    <a href="/" aria-current={if @section == "rivers" { "page" }}><Icon name={icons.waves}/>"Rivers"</a>
-    <a href="/no-report" aria-current={if @section == "no-report" { "page" }}><Icon name={icons.radio}/>"No report"</a>
-    <a href="/people" aria-current={if @section == "people" { "page" }}><Icon name={icons.users}/>"People"</a>
+    <a href="/" aria-current={if @section == "rivers" { "page" }}>
+      <Icon name={icons.waves}/>"Rivers"
+    </a>
+    <a href="/no-report" aria-current={if @section == "no-report" { "page" }}>
+      <Icon name={icons.radio}/>"No report"
+    </a>
+    <a href="/people" aria-current={if @section == "people" { "page" }}>
+      <Icon name={icons.users}/>"People"
+    </a>
   </nav>
 }
 

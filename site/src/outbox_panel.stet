@@ -1,9 +1,8 @@
 // Sends what's in the outbox, and shows whatever hasn't reached the server.
 import icons { Icon }
-import ../../share/census { Tally }
-import ../../share/dispatch { Dispatch, Entry }
+import ../../share/dispatch { Dispatch }
 import ../../src/board { BoardRow }
-import ./figures { short_date }
+import ./figures { describe }
 import ./outbox { Letter }
 
 pub view OutboxPanel() {
@@ -88,23 +87,6 @@ view Overrule(letter: Letter) {
 
 fn describe_row(row: BoardRow) -> Text {
   tally = row.tally else return "no report"
-  found = row.found else return describe_tally(tally)
-  "{describe_tally(tally)}; {describe(:second_visit(found))}"
-}
-
-pub fn describe(entry: Entry) -> Text {
-  match entry {
-    :report(tally) => describe_tally(tally)
-    :withdrawal => "report withdrawn"
-    :second_visit(found) => "{found} counted on the second visit"
-  }
-}
-
-fn describe_tally(tally: Tally) -> Text {
-  figures = "{tally.counted} counted, {tally.absent} absent"
-  if tally.absent > 0 and tally.home_on is some(day) {
-    "{figures}, home by {short_date(day)}"
-  } else {
-    figures
-  }
+  found = row.found else return describe(:report(tally))
+  "{describe(:report(tally))}; {describe(:second_visit(found))}"
 }

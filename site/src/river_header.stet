@@ -5,6 +5,7 @@ import ../../src/account
 pub table Section | label: Str {
   board           | "Board"
   downriver       | "Return trip"
+  logbook         | "Logbook"
   setup           | "Setup"
 }
 

@@ -1,0 +1,55 @@
+// A river's logbook, which keeps what each entry and each decision replaced.
+import server/backend { Tx, User }
+import server/private_rows { Private }
+import ./access
+import ./board { Byline }
+import ./river { River, Stamp }
+import ./state { LogLine, State }
+
+pub type Event = state.Event
+
+// Saves the river, and logs the event along with any stop that it has called off.
+pub fn save(
+  edit db: State,
+  edit tx: Tx,
+  river_id: Str,
+  earlier: River,
+  take changed: River,
+  take event: Event,
+) {
+  write(edit db, edit tx, river_id, event)
+  for settlement in earlier.settlements {
+    stop = settlement.stop else continue
+    if changed.settlements.any(it => it.id == settlement.id and it.stop is none) {
+      write(edit db, edit tx, river_id, :called_off(state.DatedStop {
+        name: settlement.place.name,
+        day: stop.day,
+      }))
+    }
+  }
+
+  db.put_river(river_id, changed)
+}
+
+fn write(edit db: State, edit tx: Tx, river_id: Str, take event: Event) {
+  line = LogLine { event, stamp: Stamp { user_id: tx.user_id, at: tx.now } }
+  db.logbook.insert((river_id, tx.new_id()), Private(river_id, line))
+}
+
+pub data Line { key id: Text, event: Event, by: Byline }
+
+// `next` is the cursor for the page of older lines, if there is one.
+pub data LogPage { lines: List<Line>, next: Text? }
+
+const page_size = 50
+
+// The newest lines come first, and the first cursor is "".
+export query page(user: User, db: State, river_id: Text, cursor: Text) -> LogPage {
+  _ = access.river(db, user.id, user.role, river_id)
+  found = db.logbook.all().under(river_id).reversed().page(cursor, page_size, (key, stored) => {
+    line = try access.open(db, user.id, user.role, stored)
+    Line { id: key.1, event: line.event, by: board.byline(db, line.stamp) }
+  })
+
+  LogPage { lines: found.items, next: found.next }
+}
