@@ -58,20 +58,27 @@ pub State is saved_state.Stored {
   staff_role = Role.supervisor.rank()  // The lowest rank for an export that takes `Staff`.
 
   // This runs after every change, whichever mutation, job or sign-up made it. If a rule is broken,
-  // nothing is saved.
+  // nothing is saved. Each is also proved for every mutation. The rules of the census itself are
+  // on the types in river.stet.
   fn rules(before: State, after: State, edit tx: saved_state.Tx) {
     State { names, postings, rivers, logbook } = after
     is_supervisor = tx.role >= Role.supervisor.rank()
 
     only_own_name = names.all_changes(before.names, (member_id, _, _) => member_id == tx.user_id)
-    tx.guard_rule("only a supervisor can set someone else's name", is_supervisor or only_own_name)
+    kept_names =
+      tx.keeps_rule("only a supervisor can set someone else's name", is_supervisor or only_own_name)
+    proved require kept_names
 
     no_new_postings = postings.all_changes(before.postings, (_, _, _) => false)
-    tx.guard_rule("only a supervisor puts people on a river", is_supervisor or no_new_postings)
+    kept_postings =
+      tx.keeps_rule("only a supervisor puts people on a river", is_supervisor or no_new_postings)
+    proved require kept_postings
 
     only_own_river =
       rivers.all_changes(before.rivers, (id, _, _) => before.postings.get(tx.user_id) == id)
-    tx.guard_rule("a team changes only its own river", is_supervisor or only_own_river)
+    kept_own_river =
+      tx.keeps_rule("a team changes only its own river", is_supervisor or only_own_river)
+    proved require kept_own_river
 
     only_fieldwork = rivers.all_changes(before.rivers, (id, old_row, new_row) => {
       reader = private_rows.read_as(id)
@@ -81,13 +88,17 @@ pub State is saved_state.Stored {
         and new_river.is_fieldwork_on(old_river)
     })
 
-    tx.guard_rule("a team changes nothing but reports", is_supervisor or only_fieldwork)
+    kept_fieldwork =
+      tx.keeps_rule("a team changes nothing but reports", is_supervisor or only_fieldwork)
+    proved require kept_fieldwork
 
     only_added_to = logbook.all_changes(
       before.logbook,
       (key, old_line, _) => old_line is none or not rivers.has(key.0),
     )
-    tx.guard_rule("a logbook is only added to, for as long as its river is there", only_added_to)
+    kept_logbook =
+      tx.keeps_rule("a logbook is only added to, for as long as its river is there", only_added_to)
+    proved require kept_logbook
   }
 }
 
