@@ -80,6 +80,7 @@ view VisitForm(row: BoardRow, on.send: Entry, on.switch, on.cancel) {
     await on.send(:second_visit(found))
   }
 
+  // allow(unchecked-edit): the server refuses a dispatch if another entry has come in meanwhile.
   <form key={row.id} on.submit={await record(form)}>
     <p>
       "Second visit, on {short_date(day)}. On the way up, the team missed {households(tally.absent)} here."

@@ -47,8 +47,10 @@ pub fn as_entered(take row: BoardRow) -> BoardRow {
   row
 }
 
-// Returns once nothing is waiting. A letter may be sent twice, which the server allows for.
-pub fn deliver_all() {
+// Runs until nothing is waiting. A letter may be sent twice, which the server allows for.
+pub action deliver_all() {
+  skip if running
+
   while @waiting.first() is some(letter) { await deliver(copy letter.sent) }
 }
 

@@ -7,9 +7,9 @@ import ./outbox { Letter }
 
 pub view OutboxPanel() {
   task deliver {
-    run while not outbox.waiting.is_empty()
+    restart on outbox.waiting
 
-    await outbox.deliver_all()
+    outbox.deliver_all()
   }
 
   if not outbox.waiting.is_empty() { <WaitingNotice/> }
