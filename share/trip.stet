@@ -27,6 +27,8 @@ pub fn Trip.sailing_days(self, km: Km) -> Int { max(0, @turn_km - km) / @km_per_
 
 // The day on which the boat is at `km`, if it has used this many spare days by then.
 pub fn Trip.day_at(self, km: Km, days_used: Int) -> Date {
+  claim @days_used_by(km, result) == days_used
+
   @leaves_on.plus_days(@sailing_days(km) + days_used) else panic("no trip lasts for centuries")
 }
 

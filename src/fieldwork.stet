@@ -3,6 +3,11 @@ part of river
 
 // Returns false if the river already has this entry.
 pub fn River.file(edit self, sent: Dispatch, stamp: Stamp) -> Bool {
+  claim @is_fieldwork_on(old self)
+  claim every i, settlement in @settlements {
+    settlement.id == sent.settlement_id or settlement == (old @settlements)[i]
+  }
+
   at = @position(sent.settlement_id)
   saved = @settlements[at]
   if sent.id.is_empty() { fail calls.invalid("That entry has no id.") }
@@ -28,6 +33,14 @@ pub fn River.file(edit self, sent: Dispatch, stamp: Stamp) -> Bool {
 // What a team reports outranks the plan, so a stop that no longer suits is called off. But one
 // whose day has come has used its spare days, so it stays.
 fn Settlement.with_report(self, report: Report?, today: Date) -> Settlement {
+  claim if succeeds { result.report == report }
+
+  // A report that adds up is always taken, until the day of a stop there has come.
+  claim if adds_up(@place, report)
+      and (@stop is none or (@stop is some(stop) and stop.found is none and today < stop.day)) {
+    succeeds
+  }
+
   if report is some(given) { given.tally.check_adds_up(@place) }
   if suits(@stop, report) { return Settlement { ..self, report } }
   if @stop?.found is not none {

@@ -67,6 +67,8 @@ fn River.check_place(self, id: Str, place: Place) {
 }
 
 fn River.insert(edit self, take settlement: Settlement) {
+  require settlement.stop is none and settlement.place.km <= @trip.turn_km
+
   at = @settlements.find_where(it => it.place.km < settlement.place.km) else @settlements.size
   @settlements.insert(at, settlement)
 }

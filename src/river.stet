@@ -1,6 +1,9 @@
 // All that's saved about one river. It's a single row, so that the census's rules can be conditions
 // on its type, which no mutation can skip.
+must only panic explicitly
+
 part fieldwork
+part promises
 part register
 part stops
 

@@ -5,8 +5,19 @@ part of river
 pub data Boat { next: Size, days_used: Size }
 
 pub fn River.boat(self, today: Date) -> Boat {
+  claim result.next <= @settlements.size
+  claim stops_end_by(@trip, @settlements[..result.next], result.days_used)
+  claim every i in result.next..@settlements.size {
+    @settlements[i].stop?.found is none
+      and @trip.days_used_by(@settlements[i].place.km, today) <= result.days_used
+  }
+
   var boat = Boat { next: 0, days_used: 0 }, used: Size = 0
   for i, settlement in @settlements {
+    invariant boat.next <= i and stops_end_by(@trip, @settlements[..i], used)
+    invariant stops_end_by(@trip, @settlements[..boat.next], boat.days_used)
+    invariant every k in boat.next..i { @settlements[k].stop?.found is none }
+
     used = max(used, settlement.days_gone(@trip))
     if settlement.is_left_behind(@trip, used, today) {
       boat = Boat { next: i + 1, days_used: used }
@@ -51,14 +62,43 @@ fn Settlement.candidate(self, route: Trip) -> Candidate? {
 // Replaces the stops that are still ahead with stops at `ids`, each on the first day that it can
 // be.
 pub fn River.approve(edit self, ids: [Text], stamp: Stamp) {
+  spec earlier = old @settlements
+  claim @settlements.size == earlier.size and @trip == old @trip
+
+  // Approving changes no report, and loses no visit that a team has made.
+  claim every i, settlement in @settlements {
+    settlement.report == earlier[i].report and settlement.stop?.found == earlier[i].stop?.found
+  }
+
+  // It makes no stop but those that were asked for, and none on a day that has gone.
+  claim every i, settlement in @settlements {
+    if settlement.stop is some(stop) and stop != earlier[i].stop {
+      ids.has(settlement.id) and stop.day >= trip.local_day(stamp.at)
+    }
+  }
+
   today = trip.local_day(stamp.at)
-  outlook = @outlook(today)
-  if outlook.stops_at(ids).size != ids.size {
+  if @outlook(today).stops_at(ids).size != ids.size {
     fail calls.invalid("A stop has to be ahead of the boat, where families will be home in time.")
   }
 
-  var planned = copy @settlements, used: Int = outlook.days_used
-  for i in @boat(today).next..planned.size {
+  self = River { ..self, settlements: @replanned(ids, today), approval: stamp, has_news: false }
+}
+
+fn River.replanned(self, ids: [Text], today: Date) -> List<Settlement> {
+  claim if succeeds {
+    result.size == @settlements.size
+      and stops_fit(@trip, result)
+      and every i, planned in result { planned.is_replanned(@settlements[i], ids, today) }
+  }
+
+  boat = @boat(today)
+  var planned = copy @settlements[..boat.next], used: Int = boat.days_used
+  for i in boat.next..@settlements.size {
+    invariant planned.size == i and used >= boat.days_used
+    invariant stops_fit(@trip, planned) and stops_end_by(@trip, planned, used)
+    invariant every k in 0..i { planned[k].is_replanned(@settlements[k], ids, today) }
+
     settlement = @settlements[i]
     if ids.has(settlement.id) and settlement.candidate(@trip) is some(candidate) {
       used = candidate.days_after(used)
@@ -67,13 +107,29 @@ pub fn River.approve(edit self, ids: [Text], stamp: Stamp) {
       }
 
       stop = Stop { day: @trip.day_at(settlement.place.km, used - 1) }
-      planned[i] = Settlement { ..settlement, stop, called_off_on: none }
+      planned.push(Settlement { ..settlement, stop, called_off_on: none })
     } else {
-      planned[i] = settlement.without_stop(today)
+      planned.push(settlement.without_stop(today))
     }
   }
 
-  self = River { ..self, settlements: planned, approval: stamp, has_news: false }
+  planned
+}
+
+spec fn Settlement.is_replanned(self, earlier: Settlement, ids: [Text], today: Date) -> Bool {
+  @place == earlier.place
+    and @report == earlier.report
+    and @stop?.found == earlier.stop?.found
+    and (@stop == earlier.stop
+      or @stop is none
+      or (ids.has(@id) and @stop is some(stop) and stop.day >= today))
+}
+
+// Whether all of these stops are over once that many spare days are gone.
+spec fn stops_end_by(route: Trip, settlements: [Settlement], days_used: Int) -> Bool {
+  every settlement in settlements {
+    if settlement.days_before_stop(route) is some(before) { before < days_used }
+  }
 }
 
 fn Settlement.without_stop(self, today: Date) -> Settlement {
@@ -83,8 +139,20 @@ fn Settlement.without_stop(self, today: Date) -> Settlement {
 
 // The settlements, less any stops that a changed trip has no room for.
 fn refitted(settlements: [Settlement], route: Trip, today: Date) -> List<Settlement> {
+  claim if succeeds {
+    result.size == settlements.size
+      and stops_fit(route, result)
+      and every i, settlement in result { settlement.place == settlements[i].place }
+  }
+
   var kept = List<Settlement>(), used = 0
-  for settlement in settlements {
+  for i, settlement in settlements {
+    invariant kept.size == i
+      and used >= 0
+      and stops_fit(route, kept)
+      and stops_end_by(route, kept, used)
+    invariant every k in 0..i { kept[k].place == settlements[k].place }
+
     if settlement.days_before_stop(route) is some(before) and used <= before < route.spare_days {
       used = before + 1
       kept.push(settlement)
