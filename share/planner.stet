@@ -1,5 +1,7 @@
 // Chooses where to stop on the way back. It counts in spare days, and knows nothing of dates: each
 // stop uses one, and so does each day of waiting for families to come home.
+part planner_proof
+
 import ./census { Households }
 import ./trip { SpareDays }
 
@@ -9,13 +11,6 @@ pub data Candidate { key id: Text, absent: Households, ready_after: SpareDays }
 
 // The spare days that are gone when the boat leaves, if it had used `days_used` when it came.
 pub fn Candidate.days_after(self, days_used: Int) -> Int { max(days_used, @ready_after) + 1 }
-
-// The spare days that are gone after all of these stops, made in order and as early as they can be.
-pub fn days_after(stops: [Candidate], days_used: Int) -> Int {
-  var used = days_used
-  for stop in stops { used = stop.days_after(used) }
-  used
-}
 
 pub fn households(stops: [Candidate]) -> Int { stops.sum(stop => Int(stop.absent)) }
 
@@ -37,9 +32,15 @@ fn Score.beats(self, other: Score) -> Bool {
 // stops, and then to fewer days. Taking the largest settlements first wouldn't do, since a long
 // wait at one can cost several others.
 pub fn Outlook.suggestion(self) -> List<Candidate> {
+  claim result == best_stops(@candidates, @days_used, @spare_days)
+
   best = best_scores(@candidates, @spare_days)
   var stops = List<Candidate>(), used: Int = @days_used
   for i, candidate in @candidates {
+    invariant used >= 0
+    invariant stops + best_stops(@candidates[i..], used, @spare_days)
+      == best_stops(@candidates, @days_used, @spare_days)
+
     if used <= @spare_days and best[i][used] != best[i + 1][used] {
       stops.push(candidate)
       used = candidate.days_after(used)
@@ -51,13 +52,37 @@ pub fn Outlook.suggestion(self) -> List<Candidate> {
 
 // `result[i][used]` is the best that can be done from candidate i on, with `used` days gone.
 fn best_scores(candidates: [Candidate], spare_days: SpareDays) -> List<List<Score>> {
+  claim result.size == candidates.size + 1
+  claim every i, scores in result { are_best(scores, candidates[i..], spare_days) }
+
   at_port = List.filled_by(spare_days + 1, used => Score { households: 0, stops: 0, days: used })
   var best = List.filled(candidates.size + 1, at_port)
-  for i, candidate in reverse candidates {
-    best[i] = List.filled_by(spare_days + 1, used => best_from(candidate, used, best[i + 1]))
+  for i in reverse 0..candidates.size {
+    invariant best.size == candidates.size + 1
+    invariant every k in i + 1..best.size { are_best(best[k], candidates[k..], spare_days) }
+
+    best[i] = scores_from(candidates[i..], best[i + 1], spare_days)
   }
 
   best
+}
+
+// Works the first candidate's scores out from the next one's.
+fn scores_from(candidates: [Candidate], below: [Score], spare_days: SpareDays) -> List<Score> {
+  proved require candidates.size > 0 and are_best(below, candidates[1..], spare_days)
+  claim are_best(result, candidates, spare_days)
+
+  var scores = List<Score>()
+  for used in 0..=spare_days {
+    invariant scores.size == used
+    invariant every k, score in scores { is_best(score, candidates, k, spare_days) }
+
+    score = best_from(candidates[0], used, below)
+    prove is_best(score, candidates, used, spare_days)
+    scores.push(score)
+  }
+
+  scores
 }
 
 // The better of stopping and sailing on, given the best that can be done further down.
