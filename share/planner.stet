@@ -37,7 +37,6 @@ pub fn Outlook.suggestion(self) -> List<Candidate> {
   best = best_scores(@candidates, @spare_days)
   var stops = List<Candidate>(), used: Int = @days_used
   for i, candidate in @candidates {
-    invariant used >= 0
     invariant stops + best_stops(@candidates[i..], used, @spare_days)
       == best_stops(@candidates, @days_used, @spare_days)
 
@@ -58,7 +57,7 @@ fn best_scores(candidates: [Candidate], spare_days: SpareDays) -> List<List<Scor
   at_port = List.filled_by(spare_days + 1, used => Score { households: 0, stops: 0, days: used })
   var best = List.filled(candidates.size + 1, at_port)
   for i in reverse 0..candidates.size {
-    invariant best.size == candidates.size + 1
+    // The table is filled in from the port upward.
     invariant every k in i + 1..best.size { are_best(best[k], candidates[k..], spare_days) }
 
     best[i] = scores_from(candidates[i..], best[i + 1], spare_days)

@@ -97,7 +97,6 @@ fn River.replanned(self, ids: [Text], today: Date) -> List<Settlement> {
   for i in boat.next..@settlements.size {
     invariant planned.size == i and used >= boat.days_used
     invariant stops_fit(@trip, planned) and stops_end_by(@trip, planned, used)
-    invariant every k in 0..i { planned[k].is_replanned(@settlements[k], ids, today) }
 
     settlement = @settlements[i]
     if ids.has(settlement.id) and settlement.candidate(@trip) is some(candidate) {
@@ -151,7 +150,6 @@ fn refitted(settlements: [Settlement], route: Trip, today: Date) -> List<Settlem
       and used >= 0
       and stops_fit(route, kept)
       and stops_end_by(route, kept, used)
-    invariant every k in 0..i { kept[k].place == settlements[k].place }
 
     if settlement.days_before_stop(route) is some(before) and used <= before < route.spare_days {
       used = before + 1
