@@ -33,7 +33,7 @@ pub fn River.set_place(edit self, id: Str, take place: Place) {
   if place.km == @settlements[at].place.km {
     @settlements[at].place = place
   } else if @settlements[at].stop is none {
-    @insert(Settlement { ..@settlements.remove(at), place })
+    @insert(Settlement { ..@settlements.remove(at), place, called_off_on: none })
     @has_news = true
   } else {
     fail calls.invalid("A settlement can't be moved while it has a second stop.")

@@ -32,7 +32,10 @@ pub fn River.boat(self, today: Date) -> Boat {
 // The spare days that are sure to be gone when the boat leaves here.
 fn Settlement.days_gone(self, route: Trip) -> Int {
   if @stop is some(stop) { return route.days_used_by(@place.km, stop.day) + 1 }
-  if @called_off_on is some(day) { route.days_used_by(@place.km, day) } else { 0 }
+  day = @called_off_on else return 0
+
+  // The trip may have been changed since, but the boat never waits longer than it can spare.
+  min(route.days_used_by(@place.km, day), route.spare_days)
 }
 
 fn Settlement.is_left_behind(self, route: Trip, days_used: Int, today: Date) -> Bool {
