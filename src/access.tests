@@ -1,12 +1,14 @@
 import server/access_test { Customer }
+import server/request_search
 import server/scenarios { anonymous }
 import server/two_worlds
-import ../share/census { Place }
+import ../share/census { Place, Tally }
 import ../share/trip { Trip, march, purus }
 import ./account { joined, signed_in }
-import ./crew { Crew }
+import ./crew { Crew, set_up_purus }
 import ./main { play }
 import ./people { invited }
+import ./reports
 import ./rivers
 import ./sample
 import ./setup
@@ -36,6 +38,27 @@ test "only a supervisor can tell what a member's email address is" with scenario
     )
     expect bo.send(Server.sample.load()) fails e and e.kind is :forbidden
   })
+}
+
+test "another river's team can't tell who is away, or until when" with scenarios {
+  set_time_limit(5m)
+  two_worlds.run(play, worlds => {
+    team = set_up_purus()
+    (bia, _) = invited("bia", :team, team.admin.send(Server.rivers.add(purus())))
+    report = team.dispatch("Ariá", :report(Tally { counted: 7, absent: 5, home_on: march(12) }))
+    _ = worlds.secretly(
+      owner: team.ana,
+      outsiders: [bia, anonymous()],
+      () => team.ana.post_call(Server.reports.file(report)),
+    )
+    expect bia.send(Server.reports.file(report)) fails e and e.kind is :not_found
+    expect bia.send(Server.sample.load()) fails e and e.kind is :forbidden
+  })
+}
+
+test "no request breaks a rule or gets a 500" (seed: request_search.Seed) with scenarios {
+  set_time_limit(10m)
+  request_search.run(play, seed, set_up_users)
 }
 
 // List what a lower role may use after `except`, so that a route that's added later is refused too.

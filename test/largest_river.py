@@ -1,0 +1,70 @@
+#!/usr/bin/env python3
+"""Takes the largest river that the built server allows from set-up to approval, and prints how long
+the slowest calls took."""
+import datetime
+import json
+import os
+import subprocess
+import sys
+import tempfile
+import time
+import urllib.request
+
+SETTLEMENTS, SPARE_DAYS = 500, 60
+LOGIN = {"email": "admin@example.com", "password": "a-long-password"}
+
+address = os.environ["URL"]
+browser = urllib.request.build_opener(urllib.request.ProxyHandler({}), urllib.request.HTTPCookieProcessor())
+slowest = {}
+
+
+def call(name, **arguments):
+    headers = {"content-type": "application/json", "origin": address}
+    request = urllib.request.Request(f"{address}/_calls/{name}", json.dumps(arguments).encode(), headers)
+    started = time.monotonic()
+    reply = browser.open(request, timeout=30).read()
+    slowest[name] = max(slowest.get(name, 0), time.monotonic() - started)
+    return json.loads(reply or "null")
+
+
+def wait_for_server():
+    for _ in range(300):
+        try:
+            return browser.open(f"{address}/healthz", timeout=5)
+        except OSError:
+            time.sleep(0.1)
+    sys.exit("the server didn't start")
+
+
+def run():
+    call("account/sign_in", **LOGIN)
+    day = str(datetime.date.today() + datetime.timedelta(days=30))
+    trip = dict(river="Amazonas", port="Belém", turn_km=7000, leaves_on=day, km_per_day=100, spare_days=SPARE_DAYS)
+    river = call("rivers/add", trip=trip)
+    places = [dict(name=f"Vila {i}", km=14 * i, households=999) for i in range(SETTLEMENTS)]
+    call("setup/add_places", river_id=river, places=places)
+
+    # Everyone is home already, so the best stops are simply the ones with the most absent.
+    absent = {row["id"]: 1 + i * 37 % SETTLEMENTS for i, row in enumerate(call("board/get", id=river)["rows"])}
+    for id, count in absent.items():
+        entry = {"report": dict(counted=999 - count, absent=count, home_on=day)}
+        call("reports/file", sent=dict(id="1", follows="", river_id=river, settlement_id=id, entry=entry))
+
+    plan = call("board/get", id=river)["plan"]
+    call("return_trip/approve", river_id=river, seen=plan["basis"], stop_ids=plan["suggested_ids"])
+    stops = {row["id"] for row in call("board/get", id=river)["rows"] if row.get("stop_day")}
+    assert stops == set(sorted(absent, key=absent.get)[-SPARE_DAYS:])
+
+
+with tempfile.TemporaryDirectory() as folder:
+    settings = dict(DATA=f"{folder}/data", ADMIN_EMAIL=LOGIN["email"], ADMIN_PASSWORD=LOGIN["password"])
+    server = subprocess.Popen([os.environ["PROGRAM"]], env=os.environ | settings, stderr=subprocess.DEVNULL)
+    try:
+        wait_for_server()
+        run()
+    finally:
+        server.terminate()
+        server.wait()
+
+for name, seconds in slowest.items():
+    print(f"{name}: {seconds * 1000:.0f} ms")
