@@ -84,3 +84,12 @@ test "a team member sees just the river that they've been put on" with scenarios
     expect ana.send(Server.rivers.list()).is_empty()
   })
 }
+
+test "someone who is disabled comes off their river" with scenarios {
+  play(() => {
+    admin = signed_in("admin")
+    (_, ana_id) = invited("ana", :team, admin.send(Server.rivers.add(purus())))
+    admin.send(Server.people.set_disabled(ana_id, true))
+    expect admin.send(Server.people.list()).all(person => person.river_id is none)
+  })
+}
