@@ -61,6 +61,7 @@ view TripForm(river_id: Text, trip: Trip) {
     }
   >
     <TripFields draft={edit @draft}/>
+    <small class="muted">"An approved stop that no longer fits the trip is called off."</small>
     <footer><button>"Save the trip"</button></footer>
   </form>
 }
