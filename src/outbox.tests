@@ -1,8 +1,9 @@
 // Scenes of a boat with a poor connection.
 import test_tabs { BrowserTab, css }
 import server/scenarios { kill, start, wait }
+import ../share/census { Place }
 import ./board { column, type_report }
-import ./crew { set_up_purus }
+import ./crew { report_all, set_up_purus }
 import ./main { play }
 import ./people
 
@@ -98,5 +99,44 @@ test "someone who was taken off the river meanwhile is told, and keeps their fig
     crew.admin.send(Server.people.set_river(ana.id, crew.river_id))
     tab.click("Try again")
     expect crew.row("Ariá").tally?.absent == 5
+  })
+}
+
+test "a correction isn't blamed on someone else when the report before it is refused" {
+  play(() => {
+    crew = set_up_purus()
+    tab = crew.ana.open_tab(crew.address("board"))
+    tab.set_network(:offline)
+    enter(tab, "Report Ariá", 7, 5)
+    enter(tab, "Edit Ariá", 8, 4)
+    crew.set_place("Ariá", Place { name: "Ariá", km: 50, households: 13 })
+    tab.set_network(:ok)
+    wait(1m)
+    expect tab.texts(css(".outbox")).map(it => it.contains("Ariá has 13 households"))
+      == [true, true]
+
+    enter(tab, "Report Ariá", 9, 4)
+    expect crew.row("Ariá").tally?.counted == 9 and tab.count(css(".outbox")) == 0
+  })
+}
+
+test "a team that lost its signal yesterday can record today's visit" {
+  set_time_limit(3m)
+  play(() => {
+    crew = report_all(set_up_purus())
+    crew.admin.send(crew.approval(["Dourado"]))
+
+    // It's then half past eleven on the night of March 9, in Manaus.
+    wait(8 * 24h + 18h + 30m)
+    tab = crew.ana.open_tab(crew.address("board"))
+    tab.set_network(:offline)
+    expect tab.is_enabled("Edit Dourado")
+    wait(45m)
+    tab.click("Record visit Dourado")
+    tab.type("How many of those did you count?", "2")
+    tab.click("Send")
+    tab.set_network(:ok)
+    wait(1m)
+    expect crew.row("Dourado").found == 2
   })
 }

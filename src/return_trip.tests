@@ -158,3 +158,33 @@ test "a team is warned before its report calls a stop off" with test_tabs {
     expect crew.stop_days() == [0, 0, 0, 0]
   })
 }
+
+test "part way down, a supervisor replans only what's ahead of the boat" with test_tabs {
+  play(() => {
+    crew = report_all(set_up_purus())
+    crew.admin.send(crew.approval(["Dourado", "Cajual", "Bacuri"]))
+    wait(10 * 24h)
+    tab = crew.admin.open_tab(crew.address("downriver"))
+    expect tab.texts(css(".behind h3")) == ["Dourado km 380"] and tab.count(css(".tick")) == 3
+    expect tab.texts(css(".catch")) == ["15 of the 22 still absent, in 2 stops"]
+
+    tab.click("Stop at Cajual")
+    expect tab.texts(css(".remark"))
+      == ["This would call off the stop approved for Mar 12.", "Wait here 1 day first."]
+    tab.click("Keep the approved stops")
+    expect tab.is_checked("Stop at Cajual") and tab.count(css(".remark")) == 0
+
+    tab.click("Stop at Cajual")
+    tab.click("Approve these stops")
+    expect crew.stop_days() == [0, 14, 0, 10]
+  })
+}
+
+test "a plan awaits approval until it has it, whatever else is reported" {
+  play(() => {
+    crew = set_up_purus()
+    crew.report("Cajual", 23, 7, march(12))
+    crew.report("Dourado", 40, 0)
+    expect crew.board().plan.awaits_approval
+  })
+}

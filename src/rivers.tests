@@ -54,6 +54,8 @@ test "a supervisor sees every river's progress, and what awaits approval"
       ["43 of 102 (42%)", "7 households", "2 settlements", "3 hours ago", "Mar 10"],
       ["0 of 98 (0%)", "0 households", "1 settlement", "Never", "Mar 10"],
     ]
+    expect tab.attribute(css(".course .node-passed_over"), "title") == "Ariá"
+    expect tab.attribute(css(".course .node-some_absent"), "title") == "Cajual"
     expect tab.is_visible("1 return trip awaits approval.")
 
     tab.click("Review 1 suggested stop")
