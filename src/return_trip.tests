@@ -188,3 +188,15 @@ test "a plan awaits approval until it has it, whatever else is reported" {
     expect crew.board().plan.awaits_approval
   })
 }
+
+test "a supervisor can turn a new suggestion down" with test_tabs {
+  play(() => {
+    crew = report_all(set_up_purus())
+    crew.admin.send(crew.approval(["Cajual"]))
+    crew.report("Dourado", 37, 3, march(4))
+    tab = crew.admin.open_tab(crew.address("downriver"))
+    tab.click("Keep the approved stops")
+    tab.click("Approve these stops")
+    expect crew.stop_days() == [0, 0, 12, 0] and not crew.board().plan.awaits_approval
+  })
+}

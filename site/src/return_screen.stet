@@ -133,8 +133,12 @@ view Summary(shown: Board, laid_out: Itinerary, is_proposal: Bool) {
 view Decision(shown: Board, laid_out: Itinerary, is_proposal: Bool, edit ticked: List<Text>?) {
   live decision = calls.deciding_on(shown.plan.basis)
   live stop_ids = laid_out.stops_ahead().map(leg => leg.id)
+  live booked_ids = shown.plan.basis.booked.map(it => it.id)
   live days_over = laid_out.days_used - shown.trip.spare_days
   live runs_over = @days_over > 0 and not @stop_ids.is_empty()
+
+  // If there's news, they have to be approved again to say that it has been seen.
+  fn go_back_to_approved() { @ticked = if shown.plan.awaits_approval { @booked_ids } else { none } }
 
   if @runs_over {
     <p role="alert" class="alert danger">
@@ -157,7 +161,7 @@ view Decision(shown: Board, laid_out: Itinerary, is_proposal: Bool, edit ticked:
   if not is_suggestion(shown, laid_out) {
     <button on.click={@ticked = shown.plan.suggested_ids}>"Use the suggestion"</button>
   }
-  if is_proposal and not shown.plan.basis.booked.is_empty() and not shown.plan.awaits_approval {
-    <button class="ghost" on.click={@ticked = none}>"Keep the approved stops"</button>
+  if @stop_ids != @booked_ids and not @booked_ids.is_empty() {
+    <button class="ghost" on.click={go_back_to_approved()}>"Keep the approved stops"</button>
   }
 }
