@@ -75,6 +75,7 @@ test "a report that's overtaken is shown beside the other, for its writer to cho
     tab.click("Send report")
     expect tab.is_visible("Yours: 12 counted, 0 absent")
       and tab.is_visible("On the board: 7 counted, 5 absent")
+    expect tab.is_visible("An entry wasn't saved. The top of the page says why.")
     expect crew.row("Ariá").tally?.absent == 5
 
     (choice, absent) = each(("Send mine anyway", 0), ("Discard mine", 5))

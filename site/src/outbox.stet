@@ -3,6 +3,7 @@
 import calls { CallError }
 import json { Json }
 import storage
+import widgets/toasts
 import ../../share/dispatch { Dispatch }
 import ../../src/board { BoardRow }
 import ../../src/reports
@@ -60,6 +61,7 @@ fn deliver(sent: Dispatch) {
       await sleep(10s)
     } else {
       set_aside(sent, error)
+      toasts.show("An entry wasn't saved. The top of the page says why.", kind: :error)
     }
 
     return

@@ -16,7 +16,8 @@ li:last-child::before { bottom: 50% }
 .what { display: flex; gap: 1rem; align-items: center; justify-content: space-between; margin-block: .2rem; padding: .5rem .9rem; border: 1px solid transparent; border-radius: var(--radius) }
 .what > div { flex: 1 }
 .stop .what { padding-block: .75rem; border-color: color-mix(in oklab, var(--primary) 35%, transparent); background: color-mix(in oklab, var(--primary) 7%, var(--card)) }
-.behind:not(.stop) h3 { color: var(--muted-foreground) }
+.behind h3 { color: var(--muted-foreground) }
+.behind.stop .what { border-color: var(--border); background: none }
 
 h3 { margin: 0; font: 600 1rem var(--font-sans) }
 h3 small { color: var(--muted-foreground); font-weight: 400; white-space: nowrap }
