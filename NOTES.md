@@ -5,6 +5,7 @@
 - **How long is a stop?** The brief doesn't say. Here it takes one spare day, however many households there are, and each day that the boat waits for families takes another.
 - **What if the families come home on different days?** A report has one date, by which they should all be home. If nobody knows it, that settlement can't have a stop.
 - **What if a team finds more households than the total?** The report is refused until a supervisor has corrected the total.
+- **Should the page be in Portuguese?** It's in English, like the brief.
 
 ## Rules that always hold
 1. Return stops run in downstream order.
@@ -27,3 +28,26 @@
 | Give roles | | | Yes |
 
 Nobody can join without an invitation. A team member is on one river at a time, or on none.
+
+## Other rules
+**Reports**
+- A settlement has one report, which can be corrected or withdrawn. The logbook keeps the earlier figures.
+- An entry is refused if another for that settlement has come in that its writer hadn't seen. They're shown both, and choose.
+- A settlement with no report is marked as passed once one further up has a report, or the boat has started back.
+
+**The return trip**
+- Days change at midnight in Manaus.
+- The boat passes a settlement on the day that it has sailed that far, plus any spare days that it has used. Its position comes from that timetable, so if it starts back late, a supervisor changes the trip.
+- A stop is approved for the first day that it can be, and only at a settlement that has a report and is still ahead of the boat.
+- An approval is refused if the trip, the stops or the households that could be caught have changed since the supervisor saw them.
+- A plan awaits approval when something has changed since the last one, and the suggestion would catch more households than the approved stops.
+- If a new report no longer suits an approved stop, that stop is called off, and the others keep their days. From the stop's own day, such a report is refused, and the team records the second visit instead.
+- A changed trip calls off the stops that no longer fit. It's refused if one of those has a recorded visit.
+- Days that the boat has spent waiting stay used if the stop is called off.
+- A second visit can be recorded from the stop's day on, and counts at most the households that were absent.
+
+**Setting up**
+- A river has up to 500 settlements and 60 spare days. No settlement is beyond where the boat turns back, and no two have both the same name and the same km.
+- While a settlement has a report, it can't be removed or given another total. While it has a stop, it can't be moved.
+- A river can be removed only if it's a sample or has no settlements. The samples can be loaded only while there are no rivers.
+- Someone who is disabled comes off their river.
