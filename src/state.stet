@@ -74,8 +74,9 @@ pub State is saved_state.Stored {
       tx.keeps_rule("only a supervisor puts people on a river", is_supervisor or no_new_postings)
     proved require kept_postings
 
-    only_own_river =
-      rivers.all_changes(before.rivers, (id, _, _) => before.postings.get(tx.user_id) == id)
+    own_river = before.postings.get(tx.user_id)
+    only_own_river = rivers.all_changes(before.rivers, (id, _, _) => own_river == id)
+      and logbook.all_changes(before.logbook, (key, _, _) => own_river == key.0)
     kept_own_river =
       tx.keeps_rule("a team changes only its own river", is_supervisor or only_own_river)
     proved require kept_own_river

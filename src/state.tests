@@ -38,6 +38,7 @@ test "a team changes only its own river" {
   expect is_allowed("ana", :team, db => db.put_river("purus", reported))
   expect is_allowed("bia", :supervisor, db => db.put_river("purus", reported))
   expect not is_allowed(each("bia", "caio", ""), :team, db => db.put_river("purus", reported))
+  expect not is_allowed("bia", :team, db => db.logbook.put(("purus", "2"), log_line("purus")))
 }
 
 test "a team changes nothing but reports" {
