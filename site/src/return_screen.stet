@@ -138,7 +138,9 @@ view Decision(shown: Board, laid_out: Itinerary, is_proposal: Bool, edit ticked:
   live runs_over = @days_over > 0 and not @stop_ids.is_empty()
 
   // If there's news, they have to be approved again to say that it has been seen.
-  fn go_back_to_approved() { @ticked = if shown.plan.awaits_approval { @booked_ids } else { none } }
+  fn go_back_to_approved() {
+    @ticked = if shown.plan.awaits_approval { @booked_ids } else { none }
+  }
 
   if @runs_over {
     <p role="alert" class="alert danger">
