@@ -1,3 +1,4 @@
+import calls { Seen }
 import server/access_test { Customer }
 import server/request_search
 import server/scenarios { anonymous }
@@ -7,7 +8,7 @@ import ../share/trip { Trip, march, purus }
 import ./account { joined, signed_in }
 import ./crew { Crew, set_up_purus }
 import ./main { play }
-import ./people { invited }
+import ./people { awaited, invited }
 import ./reports
 import ./rivers
 import ./sample
@@ -58,7 +59,17 @@ test "another river's team can't tell who is away, or until when" with scenarios
 
 test "no request breaks a rule or gets a 500" (seed: request_search.Seed) with scenarios {
   set_time_limit(10m)
-  request_search.run(play, seed, set_up_users)
+  request_search.run(play, seed, set_up_with_a_stop)
+}
+
+// The search seldom makes an approval up by itself. The access test does, and can then try it as
+// every user.
+fn set_up_with_a_stop(name: Str) -> Customer {
+  customer = set_up_users(name)
+  (ana, admin) = (customer.people[0], customer.staff[0])
+  team = Crew { admin, ana, river_id: ana.send(Server.rivers.list())[0].id }
+  admin.send(team.approval([name]))
+  customer
 }
 
 // List what a lower role may use after `except`, so that a route that's added later is refused too.
@@ -80,6 +91,14 @@ fn set_up_users(name: Str) -> Customer {
   expect signed_out.post("/_calls/sign_out", "").status() == 204
   ((clerk, _), (leaver, leaver_id)) =
     (invited("clerk-{name}", :supervisor), invited("left-{name}", :supervisor))
+
+  // These work only once, so they come last, when everyone is there to try them first. One
+  // invitation and one settlement are left for the search to remove.
+  spares = [10, 20].map(km => Place { name: "{name} {km}", km, households: 3 })
+  admin.send(Server.setup.add_places(river_id, spares))
+  admin.send(Server.setup.remove_place(river_id, Seen.of(team.listing(spares[0].name))))
+  _ = awaited("awaited-{name}", :team, river_id)
+  admin.send(Server.people.withdraw(awaited("dropped-{name}", :team, river_id)))
   Customer {
     people: [user],
     staff: [copy admin, copy clerk],  // They may see every user's data.

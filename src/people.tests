@@ -1,7 +1,10 @@
+import tasks
 import test_tabs { css }
 import server/scenarios { TestClient, anonymous, checkpoint }
 import ../share/trip { Trip, purus }
 import ./account { mailed_code, signed_in }
+import ./board
+import ./crew { set_up_purus }
 import ./main { play }
 import ./people
 import ./reset
@@ -14,6 +17,13 @@ pub fn invited(name: Str, role: Role = :team, river_id: Text? = none) -> (TestCl
   admin.send(Server.people.invite(name, "{name}@example.com", role, river_id))
   anonymous().send(Server.reset.set_password(mailed_code(name, since), "a-password"))
   (signed_in(name), id_of(admin, name))
+}
+
+// Returns the id of someone who has been invited and hasn't accepted.
+pub fn awaited(name: Str, role: Role = :team, river_id: Text? = none) -> Text {
+  admin = signed_in("admin")
+  admin.send(Server.people.invite(name, "{name}@example.com", role, river_id))
+  id_of(admin, name)
 }
 
 fn id_of(staff: TestClient, name: Str) -> Text {
@@ -91,5 +101,62 @@ test "someone who is disabled comes off their river" with scenarios {
     (_, ana_id) = invited("ana", :team, admin.send(Server.rivers.add(purus())))
     admin.send(Server.people.set_disabled(ana_id, true))
     expect admin.send(Server.people.list()).all(person => person.river_id is none)
+  })
+}
+
+// ## Withdrawing an invitation
+
+test "a withdrawn invitation ends its link, leaves the team and frees its address"
+    with scenarios, test_tabs {
+  play(() => {
+    (crew, (sol, _), since) = (set_up_purus(), invited("sol", :supervisor), checkpoint())
+    bo_id = awaited("bo", :team, crew.river_id)
+    accepting = Server.reset.set_password(mailed_code("bo", since), "a-password")
+    expect crew.board().team == ["ana", "bo"]
+
+    office = sol.open_tab("/people")
+    office.click("Change bo@example.com")
+    office.click("Withdraw the invitation")
+    expect not office.is_visible("bo@example.com") and crew.board().team == ["ana"]
+    expect anonymous().send(accepting) fails _
+    expect sol.send(Server.people.set_river(bo_id, crew.river_id)) fails e and e.kind is :not_found
+
+    // Invited afresh, he doesn't get his old river back.
+    expect invited("bo").0.send(Server.rivers.list()).is_empty()
+  })
+}
+
+test "only an open invitation is withdrawn, and only by someone of a higher rank" with scenarios {
+  play(() => {
+    (crew, (sol, _)) = (set_up_purus(), invited("sol", :supervisor))
+    (bo_id, cy_id) = (awaited("bo"), awaited("cy", :supervisor))
+    everyone = sol.send(Server.people.list())
+    expect crew.ana.send(Server.people.withdraw(bo_id)) fails e and e.kind is :forbidden
+    expect sol.send(Server.people.withdraw(cy_id)) fails e and e.kind is :forbidden
+    expect sol.send(Server.people.withdraw(id_of(sol, "ana"))) fails e and e.code == "in_use"
+    expect sol.send(Server.people.list()) == everyone
+
+    crew.admin.send(Server.people.withdraw(cy_id))
+    expect sol.send(Server.people.list()) == everyone.filter(person => person.id != cy_id)
+  })
+}
+
+test "an invitation that's accepted as it's withdrawn has just one outcome" with scenarios {
+  play(() => {
+    (admin, since) = (signed_in("admin"), checkpoint())
+    river_id = admin.send(Server.rivers.add(purus()))
+    withdrawing = Server.people.withdraw(awaited("bo", :team, river_id))
+    accepting = Server.reset.set_password(mailed_code("bo", since), "a-password")
+    simulate(only: [], () => {
+      were_saved = tasks.map_index(2, i => {
+        reply = if i == 0 { anonymous().post_call(accepting) } else { admin.post_call(withdrawing) }
+        reply.status() == 200
+      })
+
+      has_joined = were_saved[0]
+      expect were_saved[1] != has_joined
+      expect admin.send(Server.people.list()).any(it => it.email == "bo@example.com") == has_joined
+      expect admin.send(Server.board.get(river_id)).team.has("bo") == has_joined
+    })
   })
 }
