@@ -19,7 +19,11 @@ import ./state { database }
 
 // Only access.open and the rules can look inside a saved river. This doesn't cover a copy of what's
 // in one.
-claim never uses private_rows.read_as except [access.open, state.State.rules]
+claim never uses private_rows.read_as except [
+  access.open,
+  state.State.rules,
+  state.State.invariants,
+]
 
 fn main() {
   system.private_file_modes()  // so that this machine's other users can't read what it saves

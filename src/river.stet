@@ -83,6 +83,26 @@ fn Settlement.days_before_stop(self, route: Trip) -> Int? {
   route.days_used_by(@place.km, try @stop?.day)
 }
 
+// An entry or an approval names its settlement by id, and mustn't land on another.
+// `State.invariants` checks this of every saved river.
+pub fn River.has_distinct_ids(self) -> Bool {
+  claim if result { ids_differ(@settlements) }
+
+  var seen = Set<Text>()
+  for settlement in @settlements {
+    if seen.has(settlement.id) { return false }
+    seen.add(settlement.id)
+  }
+
+  true
+}
+
+pub spec fn ids_differ(settlements: [Settlement]) -> Bool {
+  every i, upper in settlements {
+    every j in i + 1..settlements.size { settlements[j].id != upper.id }
+  }
+}
+
 pub fn River.position(self, id: Str) -> Size {
   claim if succeeds { result < @settlements.size and @settlements[result].id == id }
 

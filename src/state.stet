@@ -101,6 +101,17 @@ pub State is saved_state.Stored {
       tx.keeps_rule("a logbook is only added to, for as long as its river is there", only_added_to)
     proved require kept_logbook
   }
+
+  // This runs after every change too, and on all the rows when a new release starts. It's checked
+  // and not proved, since a proof doesn't know that a new id is unused.
+  fn invariants(before: State, after: State, edit checks: saved_state.Checks) {
+    ids_differ = after.rivers.all_changes(before.rivers, (_, _, new_row) => {
+      stored = new_row else return true
+      stored.read(private_rows.read_as(stored.owner)) is some(saved) and saved.has_distinct_ids()
+    })
+
+    checks.guard_rule("no two of a river's settlements have the same id", ids_differ)
+  }
 }
 
 pub fn State.put_river(edit self, id: Str, take changed: River) {

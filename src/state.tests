@@ -1,7 +1,7 @@
 // These tests break each rule in `State.rules` on purpose. The mutations never do, so nothing else
 // would notice if a rule were weakened or removed.
 import ../share/trip { purus }
-import ./river { on, reported_river, river_with }
+import ./river { Settlement, on, reported_river, river_with }
 
 // Ana is on the Purus, Bia on the Juruá, and Caio on no river.
 fn is_allowed(user_id: Str, role: Role, make_edit: fn(edit State)) -> Bool {
@@ -64,4 +64,13 @@ test "a logbook is only added to" {
   expect is_allowed("ana", :team, db => db.logbook.put(("purus", "2"), log_line("purus")))
   expect not is_allowed("sol", :admin, db => db.logbook.put(("purus", "1"), log_line("jurua")))
   expect not is_allowed("sol", :admin, db => db.logbook.remove(("purus", "1")))
+}
+
+test "no two of a river's settlements have the same id" {
+  twins = river_with([12, 12, 12]).settlements.map(it => Settlement { ..it, id: "0" })
+  expect is_allowed("sol", :admin, db => db.put_river("purus", river_with([12, 12, 12])))
+  expect not is_allowed("sol", :admin, db => db.put_river("purus", River {
+    trip: purus(),
+    settlements: twins,
+  }))
 }
