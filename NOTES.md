@@ -43,11 +43,11 @@ Nobody can join without an invitation. A team member is on one river at a time, 
 - A plan awaits approval when something has changed since the last one, and the suggestion would catch more households than the approved stops.
 - If a new report no longer suits an approved stop, that stop is called off, and the others keep their days. From the stop's own day, such a report is refused, and the team records the second visit instead.
 - A changed trip calls off the stops that no longer fit. It's refused if one of those has a recorded visit.
-- Days that the boat has spent waiting stay used if the stop is called off.
+- Days that the boat has spent waiting stay used if the stop is called off. Only a changed trip can alter them, since it redraws the timetable from the start.
 - A second visit can be recorded from the stop's day on, and counts at most the households that were absent.
 
 **Setting up**
 - A river has up to 500 settlements and 60 spare days. No settlement is beyond where the boat turns back, and no two have both the same name and the same km.
-- While a settlement has a report, it can't be removed or given another total. While it has a stop, it can't be moved.
+- While a settlement has a report, it can't be removed or given another total. While it has a stop, it can't be moved. If the boat has waited there for a stop that was called off, it can't be moved or removed.
 - A river can be removed only if it's a sample or has no settlements. The samples can be loaded only while there are no rivers.
 - Someone who is disabled comes off their river.

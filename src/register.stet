@@ -33,6 +33,7 @@ pub fn River.set_place(edit self, id: Str, take place: Place) {
   if place.km == @settlements[at].place.km {
     @settlements[at].place = place
   } else if @settlements[at].stop is none {
+    @check_not_waited_at(at)
     @insert(Settlement { ..@settlements.remove(at), place, called_off_on: none })
     @has_news = true
   } else {
@@ -46,7 +47,21 @@ pub fn River.remove_settlement(edit self, id: Str) {
     fail calls.invalid("{@settlements[at].place.name} has a report. Withdraw that first.")
   }
 
+  @check_not_waited_at(at)
   _ = @settlements.remove(at)
+}
+
+// If the boat waited for a stop that was then called off, only that settlement records those days.
+// Without it they'd be spare again, and stops would be approved for days that the boat can't make.
+fn River.check_not_waited_at(self, at: Size) {
+  require at < @settlements.size
+
+  gone = @settlements[at].days_gone(@trip)
+  if gone > 0 and @settlements[..at].all(upper => upper.days_gone(@trip) < gone) {
+    fail calls.invalid(
+      "The boat's timetable has it waiting at {@settlements[at].place.name}, so that can't be moved or removed."
+    )
+  }
 }
 
 pub fn River.may_be_removed(self) -> Bool { @is_sample or @settlements.is_empty() }

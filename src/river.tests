@@ -131,6 +131,25 @@ test "days of waiting stay used if the stop is called off" {
   expect made.stop_days() == [0, 0, 12, 0, 0] and made.outlook(march(12)).days_used == 1
 }
 
+test "days of waiting aren't lost by moving or removing the settlement" {
+  var made = five_reported()
+  made.approve(["1"], on(1))
+  made.enter("1", :withdrawal, today: 11)
+  moved = Place { name: "Vila 1", km: 340, households: 20 }
+  expect made.set_place("1", moved) fails e and e.message.contains("waiting at Vila 1")
+  expect made.remove_settlement("1") fails e and e.message.contains("waiting at Vila 1")
+  made.set_place("1", Place { ..moved, name: "Vila Nova", km: 350 })
+  expect made.outlook(march(12)).days_used == 1
+}
+
+test "a settlement can go if its stop was called off before the boat had waited for it" {
+  var made = five_reported()
+  made.approve(["0", "1"], on(1))
+  made.enter("1", :withdrawal, today: each(1, 10, 11))
+  made.remove_settlement("1")
+  expect made.outlook(march(12)).days_used == 1
+}
+
 test "a second visit needs a stop whose day has come, and finds no more than were missed" {
   var made = five_reported()
   made.approve(["2"], on(1))

@@ -1,7 +1,8 @@
 // Plays out random voyages, in which reports, approvals and changes of plan come in any order.
 import ../share/trip { march }
 
-type Spot = Int where 0 <= it <= 4
+// A voyage starts with settlements 0 to 4.
+type Spot = Int where 0 <= it <= 5
 type Few = Int where 0 <= it <= 5
 
 type Step =
@@ -12,7 +13,12 @@ type Step =
   | approve_suggestion
   | next_day
   | change_trip(leaves_in: Few, spare_days: Few)
+  | change_course(speed: Few, turns_at: Few)
   | move(at: Spot, km: Spot)
+  | add(at: Spot, km: Spot)
+  | remove(at: Spot)
+
+fn vila(at: Spot, km: Spot) -> Place { Place { name: "Vila {at}", km: 100 * km, households: 9 } }
 
 fn take_step(edit voyage: River, step: Step, today: Int) {
   match step {
@@ -26,8 +32,15 @@ fn take_step(edit voyage: River, step: Step, today: Int) {
       Trip { ..voyage.trip, leaves_on: march(8 + leaves_in), spare_days },
       march(today),
     )
-    :move(at, km) =>
-      voyage.set_place("{at}", Place { name: "Vila {at}", km: 100 * km, households: 9 })
+    :change_course(speed, turns_at) => voyage.set_trip(
+      Trip { ..voyage.trip, km_per_day: 40 + 40 * speed, turn_km: 350 + 50 * turns_at },
+      march(today),
+    )
+    :move(at, km) => voyage.set_place("{at}", vila(at, km))
+    :add(at, km) => if not voyage.settlements.any(it => it.id == "{at}") {
+      voyage.add_settlement("{at}", vila(at, km))
+    }
+    :remove(at) => voyage.remove_settlement("{at}")
   }
 }
 
@@ -40,10 +53,17 @@ fn booked_ids(voyage: River, today: Int) -> List<Text> {
   ahead.filter(it => it.stop is not none).map(it => it.id)
 }
 
-test "the suggestion can always be approved, and the boat never goes back" (steps: List<Step>) {
-  var voyage = river_with([9, 9, 9, 9, 9]), today = 9
-  for at in 0..5 { voyage.report("{at}", at + 1, march(10 + at), today) }
+// The boat is about to start back, and every settlement has a report.
+fn setting_out() -> River {
+  var voyage = river_with([9, 9, 9, 9, 9])
+  for at in 0..5 { voyage.report("{at}", at + 1, march(10 + at), 9) }
 
+  voyage
+}
+
+// Takes the steps from that day in March on, and checks the river after each.
+fn sail(take voyage: River, first_day: Int, steps: [Step]) {
+  var today = first_day
   for step in steps {
     (earlier, boat_was) = (copy voyage, voyage.boat(march(today)))
     if step is :next_day { today = min(today + 1, 31) }
@@ -51,13 +71,68 @@ test "the suggestion can always be approved, and the boat never goes back" (step
 
     boat = voyage.boat(march(today))
     expect boat.days_used <= voyage.trip.spare_days
-    if step is not :change_trip(_, _) | :move(_, _) {
-      expect boat.next >= boat_was.next and boat.days_used >= boat_was.days_used
+
+    // Only a changed trip, which redraws the timetable, gives days back or turns the boat round.
+    if voyage.trip == earlier.trip {
+      expect boat.days_used >= boat_was.days_used
+      for left in earlier.settlements[..boat_was.next] {
+        expect not voyage.settlements[boat.next..].any(
+          it => it.id == left.id and it.place == left.place
+        )
+      }
     }
+
+    for settlement in earlier.settlements { expect_kept(settlement, voyage, step) }
 
     var approved = copy voyage
     approved.approve(suggested_ids(voyage, today), on(today))
     expect booked_ids(approved, today) == suggested_ids(voyage, today)
+  }
+}
+
+// A report changes only by an entry for its settlement, and a recorded visit is never lost.
+fn expect_kept(earlier: Settlement, voyage: River, step: Step) {
+  now = voyage.settlements.first_where(it => it.id == earlier.id)
+  entered_at = match step {
+    :report(at, _, _) | :withdraw(at) | :visit(at, _) => "{at}"
+    else => ""
+  }
+
+  if entered_at != earlier.id {
+    expect now?.report == earlier.report and now?.stop?.found == earlier.stop?.found
+  }
+
+  if earlier.stop?.found is not none {
+    expect now?.stop?.found is not none and now?.stop?.day == earlier.stop?.day
+  }
+}
+
+test "the suggestion can always be approved, and the boat never goes back" (steps: List<Step>) {
+  sail(setting_out(), 9, steps)
+}
+
+// Random steps seldom get as far as a boat that's waiting for its families.
+test "so too from part way down" (stops: List<Spot>, days_out: Few, steps: List<Step>) {
+  var voyage = setting_out()
+  voyage.approve(stops.map(at => "{at}"), on(9)) catch _ { voyage.approve(["2"], on(9)) }
+  sail(voyage, 10 + days_out, steps)
+}
+
+test "so too for any three steps, while the boat waits for a stop or makes it" {
+  steps: List<Step> = [
+    :report(2, 1, 4), :withdraw(2), :visit(2, 1), :approve([]), :approve_suggestion, :next_day,
+    :change_trip(3, 2), :change_course(0, 1), :change_course(4, 2), :move(2, 1), :move(0, 0),
+    :add(5, 3), :remove(2),
+  ]
+
+  var voyage = setting_out()
+  voyage.report("2", 3, march(13), 9)
+  voyage.approve(["2"], on(9))
+  today = each(12, 13)
+  for first in steps {
+    for second in steps {
+      for third in steps { sail(voyage, today, [first, second, third]) }
+    }
   }
 }
 
