@@ -3,9 +3,33 @@ part of river
 
 // Returns false if the river already has this entry.
 pub fn River.file(edit self, sent: Dispatch, stamp: Stamp) -> Bool {
-  claim @is_fieldwork_on(old self)
+  claim @is_fieldwork_on(old self, trip.local_day(stamp.at))
   claim every i, settlement in @settlements {
     settlement.id == sent.settlement_id or settlement == (old @settlements)[i]
+  }
+
+  // A new entry is saved as it was sent, and only over the last one that its writer had seen.
+  claim if succeeds and result {
+    any i, settlement in @settlements {
+      settlement.shows(sent) and (old @settlements)[i].last_entry_id == sent.follows
+    }
+  }
+
+  claim if fails or not result { self == old self }
+
+  // A report that adds up is taken, unless it's overtaken or the day of a stop there has come.
+  claim if ids_differ(old @settlements)
+      and not sent.id.is_empty()
+      and sent.entry is :report(tally) {
+    every settlement in old @settlements {
+      if settlement.id == sent.settlement_id
+          and settlement.last_entry_id == sent.follows
+          and tally.counted + tally.absent == settlement.place.households
+          and settlement.stop?.found is none
+          and (if settlement.stop is some(stop) { trip.local_day(stamp.at) < stop.day }) {
+        succeeds and result == (sent.id != sent.follows)
+      }
+    }
   }
 
   at = @position(sent.settlement_id)
@@ -28,6 +52,14 @@ pub fn River.file(edit self, sent: Dispatch, stamp: Stamp) -> Bool {
   @has_news = @has_news or changed.candidate(@trip) != saved.candidate(@trip)
   @settlements[at] = Settlement { ..changed, last_entry_id: sent.id }
   true
+}
+
+spec fn Settlement.shows(self, sent: Dispatch) -> Bool {
+  @id == sent.settlement_id and @last_entry_id == sent.id and match sent.entry {
+    :report(tally) => @report?.tally == tally
+    :withdrawal => @report is none
+    :second_visit(found) => @stop?.found == found
+  }
 }
 
 // What a team reports outranks the plan, so a stop that no longer suits is called off. But one
@@ -69,18 +101,42 @@ fn Settlement.with_visit(self, found: Count, today: Date) -> Settlement {
   Settlement { ..self, stop: Stop { day: stop.day, found } }
 }
 
-// Whether a team may make this of the `earlier` river. It may lose a stop, but not gain or move
-// one.
-pub fn River.is_fieldwork_on(self, earlier: River) -> Bool {
+// Whether a team may make this of the `earlier` river on that day. `State.rules` holds every
+// mutation to it.
+pub fn River.is_fieldwork_on(self, earlier: River, today: Date) -> Bool {
   @trip == earlier.trip
     and @is_sample == earlier.is_sample
     and @approval == earlier.approval
+    and (@has_news or not earlier.has_news)
     and @settlements.size == earlier.settlements.size
-    and every i, settlement in @settlements { settlement.is_fieldwork_on(earlier.settlements[i]) }
+    and every i, settlement in @settlements {
+      settlement.is_fieldwork_on(earlier.settlements[i], today)
+    }
 }
 
-fn Settlement.is_fieldwork_on(self, earlier: Settlement) -> Bool {
-  @id == earlier.id
-    and @place == earlier.place
-    and (@stop is none or @stop?.day == earlier.stop?.day)
+fn Settlement.is_fieldwork_on(self, earlier: Settlement, today: Date) -> Bool {
+  if @id != earlier.id or @place != earlier.place { return false }
+  match (earlier.stop, @stop) {
+    (none, none) => @called_off_on == earlier.called_off_on
+    (none, some(_)) => false
+
+    // A visit can be recorded or corrected from the stop's day on, but never taken back.
+    (some(was), some(stop)) => stop.day == was.day
+      and (stop.found == was.found or (stop.found is not none and stop.day <= today))
+      and @called_off_on == earlier.called_off_on
+
+    // A stop goes only before its day, and only if the report now has nobody to find on that day.
+    (some(was), none) => was.found is none
+      and today < was.day
+      and not @has_someone_to_find_on(was.day)
+      and @called_off_on == today
+  }
+}
+
+// This doesn't call `suits`, or a slip there would change the rule along with the code.
+fn Settlement.has_someone_to_find_on(self, day: Date) -> Bool {
+  @report is some(report)
+    and report.tally.absent > 0
+    and report.tally.home_on is some(home_on)
+    and home_on <= day
 }

@@ -86,7 +86,7 @@ pub State is saved_state.Stored {
       (some(old_stored), some(new_stored)) = (old_row, new_row) else return false
       old_stored.read(reader) is some(old_river)
         and new_stored.read(reader) is some(new_river)
-        and new_river.is_fieldwork_on(old_river)
+        and new_river.is_fieldwork_on(old_river, trip.local_day(tx.now))
     })
 
     kept_fieldwork =

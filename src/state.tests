@@ -1,18 +1,30 @@
 // These tests break each rule in `State.rules` on purpose. The mutations never do, so nothing else
 // would notice if a rule were weakened or removed.
-import ../share/trip { purus }
-import ./river { Settlement, on, reported_river, river_with }
+import ../share/census { Tally }
+import ../share/trip { march, purus }
+import ./river { Report, Settlement, Stop, on, reported_river, river_with }
 
 // Ana is on the Purus, Bia on the Juruá, and Caio on no river.
 fn is_allowed(user_id: Str, role: Role, make_edit: fn(edit State)) -> Bool {
+  is_allowed_from(river_with([12]), 1, user_id, role, make_edit)
+}
+
+// Both rivers are `saved` at first, and `today` is a day in March.
+fn is_allowed_from(
+  saved: River,
+  today: Int,
+  user_id: Str,
+  role: Role,
+  make_edit: fn(edit State),
+) -> Bool {
   var before = State {}
   for (person, river_id) in [("ana", "purus"), ("bia", "jurua")] {
-    before.put_river(river_id, river_with([12]))
+    before.put_river(river_id, saved)
     before.postings.put(person, river_id)
     before.logbook.put((river_id, "1"), log_line(river_id))
   }
 
-  var after = copy before, tx = saved_state.fake_tx(user_id, Moment.epoch(), role.rank())
+  var after = copy before, tx = saved_state.fake_tx(user_id, on(today).at, role.rank())
   make_edit(edit after)
   saved_state.run_rules(before, after, edit tx)
   tx.broken_rule is none
@@ -58,6 +70,58 @@ test "a team can't approve a stop, even with no word of who did" {
     ..approved,
     approval: none,
   }))
+}
+
+// Five households are home on March 10, when there's a stop for them.
+fn with_stop(found: Int? = none) -> Settlement {
+  Settlement { ..reported_river().settlements[0], stop: Stop { day: march(10), found } }
+}
+
+fn report_of(absent: Int, home_on: Int) -> Report {
+  Report { tally: Tally { counted: 12 - absent, absent, home_on: march(home_on) }, stamp: on(1) }
+}
+
+fn team_may_change(earlier: Settlement, changed: Settlement, today: Int) -> Bool {
+  saved = River { trip: purus(), settlements: [earlier] }
+  is_allowed_from(saved, today, "ana", :team, db => {
+    db.put_river("purus", River { ..saved, settlements: [changed] })
+  })
+}
+
+test "a team drops a stop only before its day, and only if the report no longer suits it" {
+  dropped = Settlement { ..with_stop(), stop: none, called_off_on: march(9) }
+  expect not team_may_change(with_stop(), dropped, 9)
+  expect not team_may_change(with_stop(), Settlement { ..dropped, report: report_of(1, 8) }, 9)
+
+  unsuited = Settlement {
+    ..dropped,
+    report: each(some(report_of(5, 11)), some(report_of(0, 10)), none),
+  }
+
+  expect team_may_change(with_stop(), unsuited, 9)
+  expect not team_may_change(with_stop(found: 2), unsuited, 9)
+  expect not team_may_change(with_stop(), Settlement { ..unsuited, called_off_on: march(10) }, 10)
+  expect not team_may_change(with_stop(), Settlement { ..unsuited, called_off_on: none }, 9)
+}
+
+test "a team records a visit from the stop's day on, and can't take it back or move the stop" {
+  expect team_may_change(with_stop(), with_stop(found: 2), 10)
+  expect team_may_change(with_stop(found: 2), with_stop(found: 0), 11)
+  expect not team_may_change(with_stop(), with_stop(found: 2), 9)
+  expect not team_may_change(with_stop(found: 2), with_stop(), 11)
+  expect not team_may_change(
+    with_stop(),
+    Settlement { ..with_stop(), stop: Stop { day: march(11) } },
+    9,
+  )
+}
+
+test "a team can't change the days that the boat has waited, or hide news from a supervisor" {
+  settlement = each(with_stop(), reported_river().settlements[0])
+  expect not team_may_change(settlement, Settlement { ..settlement, called_off_on: march(11) }, 11)
+  expect not is_allowed_from(reported_river(), 1, "ana", :team, db => {
+    db.put_river("purus", River { ..reported_river(), has_news: false })
+  })
 }
 
 test "a logbook is only added to" {
