@@ -1,20 +1,21 @@
-// How a supervisor changes a river's trip and its register of settlements.
+// How a supervisor changes a river's register of settlements.
 part of river
 
 // Each change saves the whole river, so its size needs a limit.
 const max_settlements = 500
 
-pub fn River.set_trip(edit self, take new_trip: Trip, today: Date) {
-  if @settlements.first() is some(highest) and highest.place.km > new_trip.turn_km {
-    fail calls.invalid("The boat has to reach {highest.place.name}, at km {highest.place.km}.")
+// Whether every report is still there, along with any stop and visit.
+spec fn keeps_fieldwork(earlier: [Settlement], later: [Settlement]) -> Bool {
+  every was in earlier {
+    was.report is none or any now in later {
+      now.id == was.id and now.report == was.report and now.stop == was.stop
+    }
   }
-
-  @settlements = refitted(@settlements, new_trip, today)
-  @trip = new_trip
-  @has_news = true
 }
 
 pub fn River.add_settlement(edit self, id: Str, take place: Place) {
+  claim keeps_fieldwork(old @settlements, @settlements)
+
   if @settlements.size >= max_settlements {
     fail calls.invalid("A river can have up to {max_settlements} settlements.")
   }
@@ -24,6 +25,8 @@ pub fn River.add_settlement(edit self, id: Str, take place: Place) {
 }
 
 pub fn River.set_place(edit self, id: Str, take place: Place) {
+  claim keeps_fieldwork(old @settlements, @settlements)
+
   at = @position(id)
   @check_place(id, place)
   if not adds_up(place, @settlements[at].report) {
@@ -42,6 +45,8 @@ pub fn River.set_place(edit self, id: Str, take place: Place) {
 }
 
 pub fn River.remove_settlement(edit self, id: Str) {
+  claim keeps_fieldwork(old @settlements, @settlements)
+
   at = @position(id)
   if @settlements[at].report is not none {
     fail calls.invalid("{@settlements[at].place.name} has a report. Withdraw that first.")

@@ -6,6 +6,7 @@ part fieldwork
 part promises
 part register
 part stops
+part trip_change
 
 import calls
 import time { Date }

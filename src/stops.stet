@@ -138,33 +138,3 @@ fn Settlement.without_stop(self, today: Date) -> Settlement {
   stop = @stop else return self
   Settlement { ..self, stop: none, called_off_on: if stop.day < today { stop.day } else { today } }
 }
-
-// The settlements, less any stops that a changed trip has no room for.
-fn refitted(settlements: [Settlement], route: Trip, today: Date) -> List<Settlement> {
-  claim if succeeds {
-    result.size == settlements.size
-      and stops_fit(route, result)
-      and every i, settlement in result { settlement.place == settlements[i].place }
-  }
-
-  var kept = List<Settlement>(), used = 0
-  for i, settlement in settlements {
-    invariant kept.size == i
-      and used >= 0
-      and stops_fit(route, kept)
-      and stops_end_by(route, kept, used)
-
-    if settlement.days_before_stop(route) is some(before) and used <= before < route.spare_days {
-      used = before + 1
-      kept.push(settlement)
-    } else if settlement.stop?.found is none {
-      kept.push(settlement.without_stop(today))
-    } else {
-      fail calls.invalid(
-        "That trip has no room for the visit already made at {settlement.place.name}."
-      )
-    }
-  }
-
-  kept
-}

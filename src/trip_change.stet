@@ -1,0 +1,123 @@
+// How a supervisor changes a river's trip, and what becomes of its stops.
+part of river
+
+pub fn River.set_trip(edit self, take new_trip: Trip, today: Date) {
+  spec earlier = old @settlements
+  spec route = old new_trip
+
+  // It's refused only if the boat wouldn't reach a settlement, or a recorded visit wouldn't fit.
+  claim succeeds
+    == ((every settlement in earlier { settlement.place.km <= route.turn_km })
+      and visits_still_fit(earlier, route))
+  claim if fails { self == old self } else { @trip == route and @has_news }
+
+  // It calls off just the stops that no longer fit.
+  claim @settlements.size == earlier.size
+  claim if succeeds {
+    every i, settlement in @settlements { is_refitted(settlement, earlier, i, route, today) }
+  }
+
+  // Whatever "fit" means, no report or visit is lost, and a plan that still works is left alone.
+  claim every i, settlement in @settlements {
+    settlement.report == earlier[i].report and settlement.stop?.found == earlier[i].stop?.found
+  }
+
+  claim if stops_fit(route, earlier) { @settlements == earlier }
+
+  if @settlements.first() is some(highest) and highest.place.km > new_trip.turn_km {
+    fail calls.invalid("The boat has to reach {highest.place.name}, at km {highest.place.km}.")
+  }
+
+  @settlements = refitted(@settlements, new_trip, today)
+  @trip = new_trip
+  @has_news = true
+}
+
+// The settlements, less any stops that a changed trip has no room for.
+fn refitted(settlements: [Settlement], route: Trip, today: Date) -> List<Settlement> {
+  claim succeeds == visits_still_fit(settlements, route)
+  claim if succeeds {
+    result.size == settlements.size
+      and stops_fit(route, result)
+      and every i, settlement in result { is_refitted(settlement, settlements, i, route, today) }
+  }
+
+  var kept = List<Settlement>(), used = 0
+  for i, settlement in settlements {
+    invariant kept.size == i
+      and used >= 0
+      and stops_fit(route, kept)
+      and stops_end_by(route, kept, used)
+    invariant every k in 0..i { is_refitted(kept[k], settlements, k, route, today) }
+
+    // `used` is the day after the latest of the stops so far that are on a spare day.
+    invariant every k in 0..i {
+      if settlements[k].is_on_a_spare_day(route)
+          and settlements[k].days_before_stop(route) is some(before) {
+        before < used
+      }
+    }
+
+    invariant used == 0 or any k in 0..i {
+      settlements[k].is_on_a_spare_day(route) and settlements[k].days_before_stop(route) == used - 1
+    }
+
+    if settlement.days_before_stop(route) is some(before) and used <= before < route.spare_days {
+      used = before + 1
+      kept.push(settlement)
+    } else if settlement.stop?.found is none {
+      kept.push(settlement.without_stop(today))
+    } else {
+      fail calls.invalid(
+        "That trip has no room for the visit already made at {settlement.place.name}."
+      )
+    }
+  }
+
+  kept
+}
+
+// Whether that trip has the stop on one of its spare days.
+spec fn Settlement.is_on_a_spare_day(self, route: Trip) -> Bool {
+  @days_before_stop(route) is some(before) and 0 <= before < route.spare_days
+}
+
+// Whether a stop is on a spare day of that trip, and on a later one than any such stop further up.
+spec fn still_fits(settlements: [Settlement], at: Int, route: Trip) -> Bool {
+  require 0 <= at < settlements.size
+
+  settlements[at].is_on_a_spare_day(route) and every i in 0..at {
+    if settlements[i].is_on_a_spare_day(route)
+        and settlements[i].days_before_stop(route) is some(before) {
+      settlements[at].stops_after(route, before)
+    }
+  }
+}
+
+// Whether `kept` is the settlement at `at` with nothing changed, but for calling off a stop that no
+// longer fits.
+spec fn is_refitted(
+  kept: Settlement,
+  settlements: [Settlement],
+  at: Int,
+  route: Trip,
+  today: Date,
+) -> Bool {
+  require 0 <= at < settlements.size
+
+  earlier = settlements[at]
+  stop = earlier.stop else return kept == earlier
+  if still_fits(settlements, at, route) { return kept == earlier }
+  stop.found is none
+    and kept == Settlement {
+      ..earlier,
+      stop: none,
+      called_off_on: if stop.day < today { stop.day } else { today },
+    }
+}
+
+spec fn visits_still_fit(settlements: [Settlement], route: Trip) -> Bool {
+  every i, settlement in settlements {
+    settlement.stop?.found is none or still_fits(settlements, i, route)
+  }
+}
