@@ -39,7 +39,7 @@ Nobody can join without an invitation. A team member is on one river at a time, 
 - Days change at midnight in Manaus.
 - The boat passes a settlement on the day that it has sailed that far, plus any spare days that it has used. Its position comes from that timetable, so if it starts back late, a supervisor changes the trip.
 - A stop is approved for the first day that it can be, and only at a settlement that has a report and is still ahead of the boat.
-- An approval is refused if the trip, the stops or the households that could be caught have changed since the supervisor saw them.
+- An approval is refused if the trip, the stops, or the households that could be caught or where they live have changed since the supervisor saw them.
 - A plan awaits approval when something has changed since the last one, and the suggestion would catch more households than the approved stops.
 - If a new report no longer suits an approved stop, that stop is called off, and the others keep their days. From the stop's own day, such a report is refused, and the team records the second visit instead.
 - A changed trip calls off the stops that no longer fit. It's refused if one of those has a recorded visit.

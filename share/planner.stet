@@ -3,11 +3,12 @@
 part planner_proof
 
 import ./census { Households }
-import ./trip { SpareDays }
+import ./trip { Km, SpareDays }
 
 // A settlement that the boat could stop at. Its families are home once the boat has used
-// `ready_after` spare days, whether on stops further up or by waiting.
-pub data Candidate { key id: Text, absent: Households, ready_after: SpareDays }
+// `ready_after` spare days, whether on stops further up or by waiting. The planner has no use for
+// `km`, but a stop's date depends on it, so an approval has to notice if it has changed.
+pub data Candidate { key id: Text, km: Km, absent: Households, ready_after: SpareDays }
 
 // The spare days that are gone when the boat leaves, if it had used `days_used` when it came.
 pub fn Candidate.days_after(self, days_used: Int) -> Int { max(days_used, @ready_after) + 1 }

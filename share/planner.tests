@@ -2,7 +2,7 @@
 fn outlook_for(settlements: [(Int, Int)], spare_days: Int, days_used: Int = 0) -> Outlook {
   var candidates = List<Candidate>()
   for i, (absent, ready_after) in settlements {
-    candidates.push(Candidate { id: "{i}", absent, ready_after })
+    candidates.push(Candidate { id: "{i}", km: 0, absent, ready_after })
   }
 
   Outlook { candidates, days_used, spare_days }

@@ -1,6 +1,7 @@
 import tasks
 import test_tabs { css }
 import server/scenarios { wait }
+import ../share/census { Place }
 import ../share/trip { march }
 import ./board { column }
 import ./crew { Crew, report_all, set_up_purus }
@@ -28,6 +29,17 @@ test "stops aren't approved on a report that has changed, or after the boat has 
     if each(true, false) { crew.report("Dourado", 38, 2, march(12)) } else { wait(240h) }
     expect crew.admin.send(approving) fails e and e.code == "changed_elsewhere"
     expect crew.stop_days() == [0, 0, 0, 0]
+  })
+}
+
+test "a stop isn't approved for another day than was shown, if its settlement has moved" {
+  play(() => {
+    crew = report_all(set_up_purus())
+    approving = crew.approval(["Dourado"])  // for March 10
+    crew.set_place("Dourado", Place { name: "Dourado", km: 290, households: 40 })
+    expect crew.admin.send(approving) fails e and e.code == "changed_elsewhere"
+    crew.admin.send(crew.approval(["Dourado"]))
+    expect crew.stop_days() == [0, 0, 0, 11]
   })
 }
 

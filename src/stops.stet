@@ -59,7 +59,7 @@ fn Settlement.candidate(self, route: Trip) -> Candidate? {
   tally = try @report?.tally
   ready_after = max(0, route.days_used_by(@place.km, try tally.home_on))
   if ready_after >= route.spare_days { return none }
-  Candidate { id: @id, absent: try Households.of(tally.absent), ready_after }
+  Candidate { id: @id, km: @place.km, absent: try Households.of(tally.absent), ready_after }
 }
 
 // Replaces the stops that are still ahead with stops at `ids`, each on the first day that it can
