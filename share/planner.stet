@@ -22,6 +22,18 @@ pub fn Outlook.stops_at(self, ids: [Text]) -> List<Candidate> {
   @candidates.filter(candidate => ids.has(candidate.id))
 }
 
+// Whether each id is a candidate's, and none comes twice.
+pub fn Outlook.offers(self, ids: [Text]) -> Bool {
+  every i, id in ids {
+    not ids[..i].has(id) and @candidates.any(candidate => candidate.id == id)
+  }
+}
+
+// Whether stops at `ids` can be approved.
+pub spec fn Outlook.allows(self, ids: [Text]) -> Bool {
+  @offers(ids) and fits(@stops_at(ids), @days_used, @spare_days)
+}
+
 // How good a set of stops is.
 data Score { households: Int, stops: Int, days: Int }
 

@@ -20,17 +20,25 @@ spec fn is_choice(stops: [Candidate], candidates: [Candidate]) -> Bool {
     or (stops[0] == candidates[0] and is_choice(stops[1..], candidates[1..]))
 }
 
-spec fn fits(stops: [Candidate], used: Int, spare_days: Int) -> Bool {
+pub spec fn fits(stops: [Candidate], used: Int, spare_days: Int) -> Bool {
   stops.is_empty() or days_gone(stops, used) <= spare_days
 }
 
 // The spare days that are gone after the last stop. The boat waits at each until its families are
 // home, and then spends a day there.
-spec fn days_gone(stops: [Candidate], used: Int) -> Int {
+pub spec fn days_gone(stops: [Candidate], used: Int) -> Int {
   claim result >= used
 
   stop = stops.first() else return used
   days_gone(stops[1..], max(used, stop.ready_after) + 1)
+}
+
+pub proof fn days_gone_add_up(upper: [Candidate], lower: [Candidate], used: Int) {
+  claim days_gone(upper + lower, used) == days_gone(lower, days_gone(upper, used))
+
+  if upper.first() is some(stop) {
+    days_gone_add_up(upper[1..], lower, max(used, stop.ready_after) + 1)
+  }
 }
 
 // More households rank higher, then fewer stops, and then fewer days.

@@ -80,6 +80,8 @@ test "stops that need too many days are refused" {
   expect made.approve(["1", "2"], on(1)) fails e and e.message.contains("don't fit")
   expect made.approve(each(["3"], ["nowhere"]), on(1)) fails e
     and e.message.contains("has to be ahead")
+  expect made.approve(["0", each("3", "nowhere", "0")], on(1)) fails e
+    and e.message.contains("has to be ahead")
   expect made == five_reported()
 }
 

@@ -46,6 +46,13 @@ fn Settlement.is_left_behind(self, route: Trip, days_used: Int, today: Date) -> 
 }
 
 pub fn River.outlook(self, today: Date) -> Outlook {
+  // Each candidate is a settlement that's still ahead of the boat.
+  claim every candidate in result.candidates {
+    any i in @boat(today).next..@settlements.size {
+      @settlements[i].id == candidate.id and @settlements[i].candidate(@trip) == candidate
+    }
+  }
+
   boat = @boat(today)
   Outlook {
     candidates: @settlements[boat.next..].filter_map(it => it.candidate(@trip)),
@@ -66,7 +73,30 @@ fn Settlement.candidate(self, route: Trip) -> Candidate? {
 // be.
 pub fn River.approve(edit self, ids: [Text], stamp: Stamp) {
   spec earlier = old @settlements
+  spec approved_on = trip.local_day(stamp.at)
+  spec boat = (old self).boat(approved_on)
   claim @settlements.size == earlier.size and @trip == old @trip
+
+  // It's refused only if the stops aren't candidates or don't fit, and then nothing changes.
+  claim succeeds == (old self).outlook(approved_on).allows(ids)
+  claim if fails { self == old self }
+
+  // It makes every stop that was asked for.
+  claim if succeeds {
+    every id in ids { has_stop_at(@settlements, id, boat) }
+  }
+
+  // What's behind the boat stays as it was, and each stop ahead is on the first day that it can be.
+  claim if succeeds {
+    every i, settlement in @settlements {
+      if i < boat.next {
+        settlement == earlier[i]
+      } else {
+        settlement.stop is none
+          or (ids.has(settlement.id) and is_on_first_day(@settlements, i, @trip, boat))
+      }
+    }
+  }
 
   // Approving changes no report, and loses no visit that a team has made.
   claim every i, settlement in @settlements {
@@ -81,18 +111,68 @@ pub fn River.approve(edit self, ids: [Text], stamp: Stamp) {
   }
 
   today = trip.local_day(stamp.at)
-  if @outlook(today).stops_at(ids).size != ids.size {
+  if not @outlook(today).offers(ids) {
     fail calls.invalid("A stop has to be ahead of the boat, where families will be home in time.")
   }
 
-  self = River { ..self, settlements: @replanned(ids, today), approval: stamp, has_news: false }
+  planned = @replanned(ids, today)
+  prove every id in ids { has_stop_at(planned, id, boat) } by {
+    prove @outlook(today).candidates.any(candidate => candidate.id == id)
+    prove any i in boat.next..@settlements.size {
+      @settlements[i].id == id and @settlements[i].candidate(@trip) is not none
+    }
+  }
+
+  self = River { ..self, settlements: planned, approval: stamp, has_news: false }
+}
+
+spec fn has_stop_at(settlements: [Settlement], id: Text, boat: Boat) -> Bool {
+  any i in boat.next..settlements.size {
+    settlements[i].id == id and settlements[i].stop is not none
+  }
+}
+
+// Whether the stop at `at` couldn't be a day sooner: its families come home that day, or the boat
+// sails straight to it, from where it is now or from a stop further up.
+spec fn is_on_first_day(settlements: [Settlement], at: Int, route: Trip, boat: Boat) -> Bool {
+  require 0 <= at < settlements.size
+
+  before = settlements[at].days_before_stop(route) else return false
+  before >= boat.days_used
+    and (settlements[at].stop?.day == settlements[at].report?.tally.home_on
+      or before == boat.days_used
+      or any i in 0..at { settlements[i].days_before_stop(route) == before - 1 })
+}
+
+spec fn chosen(settlements: [Settlement], route: Trip, ids: [Text]) -> [Candidate] {
+  settlements.filter_map(it => it.candidate(route)).filter(candidate => ids.has(candidate.id))
 }
 
 fn River.replanned(self, ids: [Text], today: Date) -> List<Settlement> {
+  spec start = @boat(today)
+  claim succeeds == planner.fits(
+    chosen(@settlements[start.next..], @trip, ids),
+    start.days_used,
+    @trip.spare_days,
+  )
   claim if succeeds {
     result.size == @settlements.size
       and stops_fit(@trip, result)
       and every i, planned in result { planned.is_replanned(@settlements[i], ids, today) }
+  }
+
+  claim if succeeds {
+    every i in 0..start.next { result[i] == @settlements[i] }
+  }
+
+  claim if succeeds {
+    every i in start.next..result.size {
+      if ids.has(@settlements[i].id) and @settlements[i].candidate(@trip) is not none {
+        is_on_first_day(result, i, @trip, start)
+      } else {
+        result[i].stop is none
+      }
+    }
   }
 
   boat = @boat(today)
@@ -100,17 +180,37 @@ fn River.replanned(self, ids: [Text], today: Date) -> List<Settlement> {
   for i in boat.next..@settlements.size {
     invariant planned.size == i and used >= boat.days_used
     invariant stops_fit(@trip, planned) and stops_end_by(@trip, planned, used)
+    invariant used
+      == planner.days_gone(chosen(@settlements[boat.next..i], @trip, ids), boat.days_used)
+    invariant chosen(@settlements[boat.next..i], @trip, ids).is_empty() or used <= @trip.spare_days
+    invariant used == boat.days_used
+      or any k in 0..i { planned[k].days_before_stop(@trip) == used - 1 }
+    invariant every k in 0..boat.next { planned[k] == @settlements[k] }
+    invariant every k in boat.next..i {
+      if ids.has(@settlements[k].id) and @settlements[k].candidate(@trip) is not none {
+        is_on_first_day(planned, k, @trip, boat)
+      } else {
+        planned[k].stop is none
+      }
+    }
 
     settlement = @settlements[i]
+    spec so_far = chosen(@settlements[boat.next..i], @trip, ids)
     if ids.has(settlement.id) and settlement.candidate(@trip) is some(candidate) {
+      prove chosen(@settlements[boat.next..i + 1], @trip, ids) == so_far + [candidate]
+      proof planner.days_gone_add_up(so_far, [candidate], boat.days_used)
       used = candidate.days_after(used)
       if used > @trip.spare_days {
+        spec rest = chosen(@settlements[i + 1..], @trip, ids)
+        prove chosen(@settlements[boat.next..], @trip, ids) == so_far + [candidate] + rest
+        proof planner.days_gone_add_up(so_far + [candidate], rest, boat.days_used)
         fail calls.invalid("Those stops don't fit within the spare days.")
       }
 
       stop = Stop { day: @trip.day_at(settlement.place.km, used - 1) }
       planned.push(Settlement { ..settlement, stop, called_off_on: none })
     } else {
+      prove chosen(@settlements[boat.next..i + 1], @trip, ids) == so_far
       planned.push(settlement.without_stop(today))
     }
   }
@@ -119,7 +219,8 @@ fn River.replanned(self, ids: [Text], today: Date) -> List<Settlement> {
 }
 
 spec fn Settlement.is_replanned(self, earlier: Settlement, ids: [Text], today: Date) -> Bool {
-  @place == earlier.place
+  @id == earlier.id
+    and @place == earlier.place
     and @report == earlier.report
     and @stop?.found == earlier.stop?.found
     and (@stop == earlier.stop
