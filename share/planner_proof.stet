@@ -13,11 +13,50 @@ pub proof fn suggestion_is_best(outlook: Outlook, rival: [Candidate]) {
 }
 
 // Whether the stops are some of the candidates, in the same order and with none used twice.
-spec fn is_choice(stops: [Candidate], candidates: [Candidate]) -> Bool {
+pub spec fn is_choice(stops: [Candidate], candidates: [Candidate]) -> Bool {
   if stops.is_empty() { return true }
   if candidates.is_empty() { return false }
   is_choice(stops, candidates[1..])
     or (stops[0] == candidates[0] and is_choice(stops[1..], candidates[1..]))
+}
+
+pub spec fn ids_differ(stops: [Candidate]) -> Bool {
+  every i, upper in stops {
+    every j in i + 1..stops.size { stops[j].id != upper.id }
+  }
+}
+
+// If the candidates' ids differ, a choice of stops can be found again from its ids.
+pub proof fn choice_is_named(stops: [Candidate], candidates: [Candidate], ids: [Text]) {
+  require is_choice(stops, candidates) and ids_differ(candidates)
+  require every candidate in candidates {
+    ids.has(candidate.id) == stops.any(stop => stop.id == candidate.id)
+  }
+
+  claim candidates.filter(candidate => ids.has(candidate.id)) == stops
+  claim ids_differ(stops) and every stop in stops { candidates.has(stop) }
+
+  choice_is_among(stops, candidates)
+  if candidates.is_empty() { return }
+  if is_choice(stops, candidates[1..]) {
+    choice_is_among(stops, candidates[1..])
+    choice_is_named(stops, candidates[1..], ids)
+  } else {
+    choice_is_among(stops[1..], candidates[1..])
+    choice_is_named(stops[1..], candidates[1..], ids)
+  }
+}
+
+proof fn choice_is_among(stops: [Candidate], candidates: [Candidate]) {
+  require is_choice(stops, candidates)
+  claim every stop in stops { candidates.has(stop) }
+  decreases candidates.size
+
+  if stops.is_empty() { return }
+  choice_is_among(
+    if is_choice(stops, candidates[1..]) { stops } else { stops[1..] },
+    candidates[1..],
+  )
 }
 
 pub spec fn fits(stops: [Candidate], used: Int, spare_days: Int) -> Bool {

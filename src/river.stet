@@ -2,6 +2,7 @@
 // on its type, which no mutation can skip.
 must only panic explicitly
 
+part best_plan
 part fieldwork
 part promises
 part register

@@ -12,11 +12,33 @@ pub fn River.boat(self, today: Date) -> Boat {
       and @trip.days_used_by(@settlements[i].place.km, today) <= result.days_used
   }
 
+  // It's never put further down than it can be, which would hide a candidate.
+  claim result.next == 0 or has_left(@settlements, result.next - 1, @trip, today)
+  claim if today <= @trip.leaves_on and @settlements.all(it => it.stop?.found is none) {
+    result == Boat { next: 0, days_used: 0 }
+  }
+
+  // The days used are just those of the stops and waits behind it, and of any wait where it is.
+  claim result.days_used <= @trip.spare_days
+  claim every i in 0..result.next { @settlements[i].days_gone(@trip) <= result.days_used }
+  claim result.days_used == 0
+    or (any i in 0..result.next { @settlements[i].days_gone(@trip) == result.days_used })
+    or (@settlements.get(result.next) is some(here)
+      and @trip.days_used_by(here.place.km, today) == result.days_used)
+
   var boat = Boat { next: 0, days_used: 0 }, used: Size = 0
   for i, settlement in @settlements {
     invariant boat.next <= i and stops_end_by(@trip, @settlements[..i], used)
     invariant stops_end_by(@trip, @settlements[..boat.next], boat.days_used)
     invariant every k in boat.next..i { @settlements[k].stop?.found is none }
+    invariant boat.next == 0 or has_left(@settlements, boat.next - 1, @trip, today)
+    invariant boat.days_used <= used <= @trip.spare_days
+    invariant boat.next == i or @trip.days_used_by(@settlements[boat.next].place.km, today) <= used
+    invariant every k in 0..i { @settlements[k].days_gone(@trip) <= used }
+    invariant every k in 0..boat.next { @settlements[k].days_gone(@trip) <= boat.days_used }
+    invariant used == 0 or any k in 0..i { @settlements[k].days_gone(@trip) == used }
+    invariant boat.days_used == 0
+      or any k in 0..boat.next { @settlements[k].days_gone(@trip) == boat.days_used }
 
     used = max(used, settlement.days_gone(@trip))
     if settlement.is_left_behind(@trip, used, today) {
@@ -27,6 +49,15 @@ pub fn River.boat(self, today: Date) -> Boat {
   // If it's waiting at the next one, the days that it has waited are gone too.
   upcoming = @settlements.get(boat.next) else return boat
   Boat { ..boat, days_used: max(boat.days_used, @trip.days_used_by(upcoming.place.km, today)) }
+}
+
+// Whether its stop is over, or the boat has had time to sail past it after every stop and wait.
+spec fn has_left(settlements: [Settlement], at: Int, route: Trip, today: Date) -> Bool {
+  require 0 <= at < settlements.size
+
+  if settlements[at].stop is some(stop) { return stop.day < today or stop.found is not none }
+  days_over = route.days_used_by(settlements[at].place.km, today)
+  days_over > 0 and every i in 0..=at { settlements[i].days_gone(route) < days_over }
 }
 
 // The spare days that are sure to be gone when the boat leaves here.
