@@ -28,8 +28,14 @@ pub fn Trip.sailing_days(self, km: Km) -> Int { max(0, @turn_km - km) / @km_per_
 // The day on which the boat is at `km`, if it has used this many spare days by then.
 pub fn Trip.day_at(self, km: Km, days_used: Int) -> Date {
   claim @days_used_by(km, result) == days_used
+  claim result == @date_at(km, days_used)
 
   @leaves_on.plus_days(@sailing_days(km) + days_used) else panic("no trip lasts for centuries")
+}
+
+// `day_at` for proofs, whose numbers have no limit.
+pub spec fn Trip.date_at(self, km: Km, days_used: Int) -> Date {
+  time.date_of_epoch_day(time.epoch_day(@leaves_on) + @sailing_days(km) + days_used)
 }
 
 // The spare days that the boat has used, if it's at `km` on that day. It's negative if the boat

@@ -116,7 +116,7 @@ proof fn plan_is_a_choice(
   require is_possible(plan, ahead, route, days_used) and 0 <= used <= days_used
 
   spec stops = stops_of(plan, ahead, route)
-  claim planner.is_choice(stops, ahead.filter_map(it => it.candidate(route)))
+  claim planner.is_choice(stops, candidates_in(ahead, route))
   claim planner.fits(stops, used, route.spare_days)
   claim stops.sum(stop => Int(stop.absent)) == households_caught(plan, ahead)
   claim stops.size == plan.count(day => day is not none)
@@ -147,7 +147,7 @@ proof fn plan_is_chosen(plan: [Date?], ahead: [Settlement], route: Trip, ids: [T
 proof fn candidates_differ(settlements: [Settlement], route: Trip) {
   require ids_differ(settlements)
 
-  spec candidates = settlements.filter_map(it => it.candidate(route))
+  spec candidates = candidates_in(settlements, route)
   claim planner.ids_differ(candidates)
   claim every candidate in candidates { settlements.any(it => it.id == candidate.id) }
 

@@ -17,6 +17,10 @@ pub fn save(
   take changed: River,
   take event: Event,
 ) {
+  claim db.rivers.row(river_id) == Private(river_id, old changed)
+  claim identical(db.postings, (old db).postings)
+  claim tx.user_id == (old tx).user_id and tx.role == (old tx).role and tx.now == (old tx).now
+
   write(edit db, edit tx, river_id, event)
   for settlement in earlier.settlements {
     stop = settlement.stop else continue

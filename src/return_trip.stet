@@ -2,24 +2,22 @@
 import calls { Seen }
 import time { Date }
 import server/backend { Staff, Tx }
-import ../share/planner { Outlook }
-import ../share/trip { Trip }
+import ../share/basis { Basis }
+import ../share/planner
+import ../share/trip
 import ./access
 import ./logbook
 import ./river { River, Stamp }
 import ./state { DatedStop, State }
 
-pub data Booking { id: Text, day: Date }
-
-// All that a supervisor's choice of stops depends on. `booked` has the approved stops that are
-// still ahead of the boat.
-pub data Basis { trip: Trip, outlook: Outlook, booked: List<Booking> }
-
 // A plan awaits approval when there's news since the last one, and the suggestion would catch more.
 pub data Plan { basis: Basis, suggested_ids: List<Text>, awaits_approval: Bool }
 
 pub fn plan_for(saved: River, today: Date) -> Plan {
-  basis = basis_for(saved, today)
+  claim result.basis == saved.basis(today)
+  claim result.suggested_ids == saved.outlook(today).suggestion().map(it => it.id)
+
+  basis = saved.basis(today)
   suggested = basis.outlook.suggestion()
   booked = basis.outlook.stops_at(basis.booked.map(it => it.id))
   Plan {
@@ -27,12 +25,6 @@ pub fn plan_for(saved: River, today: Date) -> Plan {
     suggested_ids: suggested.map(it => it.id),
     awaits_approval: saved.has_news and planner.households(suggested) > planner.households(booked),
   }
-}
-
-fn basis_for(saved: River, today: Date) -> Basis {
-  ahead = saved.settlements[saved.boat(today).next..]
-  booked = ahead.filter_map(it => Booking { id: it.id, day: try it.stop?.day })
-  Basis { trip: saved.trip, outlook: saved.outlook(today), booked }
 }
 
 export mutation approve(
@@ -43,9 +35,18 @@ export mutation approve(
   seen: Seen<Basis>,
   stop_ids: List<Text>,
 ) {
+  // The stops that are saved ahead of the boat have the dates that the supervisor was shown,
+  // whatever has happened since.
+  claim if succeeds {
+    boat = access.river_to_change(old db, old tx, river_id).boat(trip.local_day(tx.now))
+    approved = access.river_to_change(db, tx, river_id)
+    boat.next <= approved.settlements.size
+      and river.booked(approved.settlements[boat.next..]) == seen.value.timetable_for(stop_ids)
+  }
+
   saved = access.river_to_change(db, tx, river_id)
   seen.check_unchanged(
-    basis_for(saved, trip.local_day(tx.now)),
+    saved.basis(trip.local_day(tx.now)),
     message: "The trip has changed since you saw it. Look at the stops again before you approve them.",
   )
 

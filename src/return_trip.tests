@@ -2,7 +2,7 @@ import tasks
 import test_tabs { css }
 import server/scenarios { wait }
 import ../share/census { Place }
-import ../share/trip { march }
+import ../share/trip { Trip, march, purus }
 import ./board { column }
 import ./crew { Crew, report_all, set_up_purus }
 import ./main { play }
@@ -113,6 +113,59 @@ test "a supervisor tries other stops, and can't approve too many" with test_tabs
     expect tab.texts(css(".stop .when span")) == ["Mar 12", "Mar 15"]
     tab.click("Approve these stops")
     expect crew.stop_days() == [15, 0, 12, 0] and tab.is_visible("Approved stops")
+  })
+}
+
+type Few = Int where 0 <= it <= 5
+
+// What's reported at a settlement, and whether the supervisor presses its box.
+data Finding { absent: Few, home_in: Few, is_pressed: Bool }
+
+// The proofs cover the dates that the page works out, but not what it draws or what it sends.
+test "the dates on a supervisor's screen are those that get approved" (
+  findings: (Finding, Finding, Finding, Finding),
+  speed: Few,
+  spare_days: Few,
+  days_out: Few,
+  was_approved: Bool,
+) with test_tabs {
+  play(() => {
+    crew = set_up_purus()
+    crew.set_trip(Trip { ..purus(spare_days + 1), km_per_day: 50 + 30 * speed })
+    drawn = [findings.0, findings.1, findings.2, findings.3]
+    places = crew.board().rows.reversed().map(row => row.place)
+    for i, place in places {
+      absent = drawn[i].absent + 1
+      crew.report(place.name, place.households - absent, absent, march(9 + i + drawn[i].home_in))
+    }
+
+    if was_approved {
+      plan = crew.board().plan
+      crew.admin.send(
+        Server.return_trip.approve(crew.river_id, Seen.of(plan.basis), plan.suggested_ids)
+      )
+    }
+
+    wait((8 + days_out) * 24h)
+    tab = crew.admin.open_tab(crew.address("downriver"))
+    for i, place in places {
+      box = "Stop at {place.name}"
+      if drawn[i].is_pressed and tab.is_visible(box) { tab.click(box) }
+    }
+
+    (names, dates) = (tab.texts(css(".stop h3")), tab.texts(css(".stop .when span")))
+    if tab.count(css(".alert.danger")) > 0 {
+      // The server agrees that they run over.
+      ticked = places
+        .map(it => it.name[..])
+        .filter(name => tab.is_visible("Stop at {name}") and tab.is_checked("Stop at {name}"))
+      expect crew.admin.send(crew.approval(ticked)) fails e and e.message.contains("don't fit")
+    } else {
+      if tab.count(css(".plan button.primary")) > 0 { tab.click(css(".plan button.primary")) }
+      stops = crew.board().rows.reversed().filter(row => row.stop_day is not none)
+      expect names == stops.map(row => "{row.place.name} km {row.place.km}")
+      expect dates == stops.map(row => "Mar {row.stop_day?.day else 0}")
+    }
   })
 }
 

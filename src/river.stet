@@ -7,11 +7,13 @@ part fieldwork
 part promises
 part register
 part stops
+part stops_proof
 part trip_change
 
 import calls
 import time { Date }
 import unicode
+import ../share/basis { Basis, Booking }
 import ../share/census { Count, Households, Place, Tally }
 import ../share/dispatch { Dispatch, EntryId }
 import ../share/planner { Candidate, Outlook }

@@ -86,10 +86,22 @@ pub fn River.outlook(self, today: Date) -> Outlook {
 
   boat = @boat(today)
   Outlook {
-    candidates: @settlements[boat.next..].filter_map(it => it.candidate(@trip)),
+    candidates: candidates_in(@settlements[boat.next..], @trip),
     days_used: boat.days_used,
     spare_days: @trip.spare_days,
   }
+}
+
+pub fn River.basis(self, today: Date) -> Basis {
+  Basis { trip: @trip, outlook: @outlook(today), booked: booked(@settlements[@boat(today).next..]) }
+}
+
+pub fn booked(settlements: [Settlement]) -> List<Booking> {
+  settlements.filter_map(it => Booking { id: it.id, day: try it.stop?.day })
+}
+
+fn candidates_in(settlements: [Settlement], route: Trip) -> List<Candidate> {
+  settlements.filter_map(it => it.candidate(route))
 }
 
 // Returns none unless someone is absent, and is home while the boat could still be here.
@@ -129,6 +141,11 @@ pub fn River.approve(edit self, ids: [Text], stamp: Stamp) {
     }
   }
 
+  // Those are the days that the page works out.
+  claim if succeeds {
+    booked(@settlements[boat.next..]) == (old self).basis(approved_on).timetable_for(ids)
+  }
+
   // Approving changes no report, and loses no visit that a team has made.
   claim every i, settlement in @settlements {
     settlement.report == earlier[i].report and settlement.stop?.found == earlier[i].stop?.found
@@ -147,6 +164,7 @@ pub fn River.approve(edit self, ids: [Text], stamp: Stamp) {
   }
 
   planned = @replanned(ids, today)
+  prove @basis(today).outlook.stops_at(ids) == chosen(@settlements[boat.next..], @trip, ids)
   prove every id in ids { has_stop_at(planned, id, boat) } by {
     prove @outlook(today).candidates.any(candidate => candidate.id == id)
     prove any i in boat.next..@settlements.size {
@@ -175,88 +193,45 @@ spec fn is_on_first_day(settlements: [Settlement], at: Int, route: Trip, boat: B
       or any i in 0..at { settlements[i].days_before_stop(route) == before - 1 })
 }
 
-spec fn chosen(settlements: [Settlement], route: Trip, ids: [Text]) -> [Candidate] {
-  settlements.filter_map(it => it.candidate(route)).filter(candidate => ids.has(candidate.id))
-}
-
 fn River.replanned(self, ids: [Text], today: Date) -> List<Settlement> {
   spec start = @boat(today)
-  claim succeeds == planner.fits(
-    chosen(@settlements[start.next..], @trip, ids),
-    start.days_used,
-    @trip.spare_days,
-  )
+  spec stops = chosen(@settlements[start.next..], @trip, ids)
+  claim succeeds == planner.fits(stops, start.days_used, @trip.spare_days)
   claim if succeeds {
     result.size == @settlements.size
       and stops_fit(@trip, result)
+      and booked(result[start.next..]) == basis.timetable(@trip, stops, start.days_used)
       and every i, planned in result { planned.is_replanned(@settlements[i], ids, today) }
   }
 
-  claim if succeeds {
-    every i in 0..start.next { result[i] == @settlements[i] }
-  }
-
-  claim if succeeds {
-    every i in start.next..result.size {
-      if ids.has(@settlements[i].id) and @settlements[i].candidate(@trip) is not none {
-        is_on_first_day(result, i, @trip, start)
-      } else {
-        result[i].stop is none
-      }
-    }
-  }
+  claim if succeeds { @has_stops_as_asked(result, ids, start) }
 
   boat = @boat(today)
   var planned = copy @settlements[..boat.next], used: Int = boat.days_used
   for i in boat.next..@settlements.size {
     invariant planned.size == i and used >= boat.days_used
     invariant stops_fit(@trip, planned) and stops_end_by(@trip, planned, used)
-    invariant used
-      == planner.days_gone(chosen(@settlements[boat.next..i], @trip, ids), boat.days_used)
-    invariant chosen(@settlements[boat.next..i], @trip, ids).is_empty() or used <= @trip.spare_days
+    invariant @has_stops_as_asked(planned, ids, boat)
+    invariant @follows_timetable(planned, ids, boat, used)
     invariant used == boat.days_used
       or any k in 0..i { planned[k].days_before_stop(@trip) == used - 1 }
-    invariant every k in 0..boat.next { planned[k] == @settlements[k] }
-    invariant every k in boat.next..i {
-      if ids.has(@settlements[k].id) and @settlements[k].candidate(@trip) is not none {
-        is_on_first_day(planned, k, @trip, boat)
-      } else {
-        planned[k].stop is none
-      }
-    }
 
     settlement = @settlements[i]
-    spec so_far = chosen(@settlements[boat.next..i], @trip, ids)
+    proof @timetable_goes_on(planned, ids, boat, used)
     if ids.has(settlement.id) and settlement.candidate(@trip) is some(candidate) {
-      prove chosen(@settlements[boat.next..i + 1], @trip, ids) == so_far + [candidate]
-      proof planner.days_gone_add_up(so_far, [candidate], boat.days_used)
       used = candidate.days_after(used)
       if used > @trip.spare_days {
-        spec rest = chosen(@settlements[i + 1..], @trip, ids)
-        prove chosen(@settlements[boat.next..], @trip, ids) == so_far + [candidate] + rest
-        proof planner.days_gone_add_up(so_far + [candidate], rest, boat.days_used)
         fail calls.invalid("Those stops don't fit within the spare days.")
       }
 
       stop = Stop { day: @trip.day_at(settlement.place.km, used - 1) }
       planned.push(Settlement { ..settlement, stop, called_off_on: none })
     } else {
-      prove chosen(@settlements[boat.next..i + 1], @trip, ids) == so_far
       planned.push(settlement.without_stop(today))
     }
   }
 
   planned
-}
-
-spec fn Settlement.is_replanned(self, earlier: Settlement, ids: [Text], today: Date) -> Bool {
-  @id == earlier.id
-    and @place == earlier.place
-    and @report == earlier.report
-    and @stop?.found == earlier.stop?.found
-    and (@stop == earlier.stop
-      or @stop is none
-      or (ids.has(@id) and @stop is some(stop) and stop.day >= today))
 }
 
 // Whether all of these stops are over once that many spare days are gone.

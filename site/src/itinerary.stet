@@ -1,5 +1,6 @@
 // Lays the return trip out by date, with the approved stops or with ones that are being tried.
 import time { Date }
+import ../../share/basis
 import ../../share/planner { Candidate }
 import ../../src/board { Board, BoardRow }
 
@@ -28,16 +29,28 @@ pub fn Itinerary.stops_ahead(self) -> List<Leg> {
 
 // With no `proposal`, the stops are the approved ones.
 pub fn lay_out(shown: Board, proposal: List<Text>?) -> Itinerary {
+  // Each settlement has a leg. Ahead of the boat, a proposal's dates are those that approving it
+  // would give, and the other dates are those that were approved.
+  claim result.legs.map(leg => leg.row) == shown.rows.reversed()
+  claim every leg in result.legs {
+    leg.id == leg.row.id
+      and leg.stop_day == match proposal {
+        some(ids) if not leg.row.is_behind =>
+          shown.plan.basis.bookings_at(ids).first_where(it => it.id == leg.id)?.day
+        else => leg.row.stop_day
+      }
+  }
+
   (trip, outlook) = (shown.trip, shown.plan.basis.outlook)
+  proposed = proposal.map(ids => shown.plan.basis.bookings_at(ids))
   var legs = List<Leg>(), used: Int = outlook.days_used
   for row in reverse shown.rows {
     candidate = outlook.candidates.first_where(it => it.id == row.id)
     var leg = Leg { id: row.id, row, candidate, arrives_on: none, stop_day: row.stop_day }
     if not row.is_behind {
       leg.arrives_on = trip.day_at(row.place.km, used)
-      if proposal is some(ids) {
-        chosen = if ids.has(row.id) { candidate } else { none }
-        leg.stop_day = chosen.map(it => trip.day_at(row.place.km, it.days_after(used) - 1))
+      if proposed is some(bookings) {
+        leg.stop_day = bookings.first_where(it => it.id == row.id)?.day
       }
 
       if leg.stop_day is some(day) { used = trip.days_used_by(row.place.km, day) + 1 }
