@@ -39,7 +39,7 @@ pub data Board {
 }
 
 export query get(user: User, db: State, now: Now, id: Text) -> Board {
-  board_for(db, id, access.river(db, user.id, user.role, id), trip.local_day(now))
+  board_for(db, id, access.river(db, user, id), trip.local_day(now))
 }
 
 // The board of each river that the user may see.

@@ -49,9 +49,18 @@ const page_size = 50
 
 // The newest lines come first, and the first cursor is "".
 export query page(user: User, db: State, river_id: Text, cursor: Text) -> LogPage {
-  _ = access.river(db, user.id, user.role, river_id)
+  // Each line is from that river's own logbook, which the user may see.
+  claim if succeeds { access.may_see(db, user.id, user.role, river_id) }
+  claim if succeeds {
+    every line in result.lines {
+      db.logbook.row((river_id, line.id)) is some(stored)
+        and access.open(db, user, stored)?.event == line.event
+    }
+  }
+
+  _ = access.river(db, user, river_id)
   found = db.logbook.all().under(river_id).reversed().page(cursor, page_size, (key, stored) => {
-    line = try access.open(db, user.id, user.role, stored)
+    line = try access.open(db, user, stored)
     Line { id: key.1, event: line.event, by: board.byline(db, line.stamp) }
   })
 

@@ -14,13 +14,16 @@ import server/private_rows
 import server/saved_state
 import ./access
 import ./people
+import ./privacy
 import ./routes
 import ./state { database }
 
-// Only access.open and the rules can look inside a saved river. This doesn't cover a copy of what's
-// in one.
+// Only the rules can look inside a saved river without asking as the caller. This doesn't cover a
+// copy of what's in one.
 claim never uses private_rows.read_as except [
   access.open,
+  access.river,
+  access.river_to_change,
   state.State.rules,
   state.State.invariants,
 ]

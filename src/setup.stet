@@ -1,6 +1,6 @@
 // What a supervisor does to set a river up.
 import calls { Edit, Seen }
-import server/backend { Staff, Tx }
+import server/backend { Staff, Tx, User }
 import ../share/census { Place }
 import ../share/trip { Trip }
 import ./access
@@ -12,7 +12,7 @@ pub data Setup { trip: Trip, listings: List<Listing>, may_remove: Bool }
 
 // The settlements are listed from the port upward.
 export query get(staff: Staff, db: State, river_id: Text) -> Setup {
-  saved = access.river(db, staff.id, staff.role, river_id)
+  saved = access.river(db, User.of_staff(staff), river_id)
   listings = saved.settlements.reversed().map(it => Listing { id: it.id, place: it.place })
   Setup { trip: saved.trip, listings, may_remove: saved.may_be_removed() }
 }
