@@ -1,12 +1,12 @@
 import calls { Seen }
 import server/access_test { Customer }
 import server/request_search
-import server/scenarios { anonymous }
+import server/scenarios { anonymous, wait }
 import server/two_worlds
 import ../share/census { Place, Tally }
 import ../share/trip { Trip, march, purus }
 import ./account { joined, signed_in }
-import ./crew { Crew, set_up_purus }
+import ./crew { Crew, report_all, set_up_purus, set_up_river }
 import ./main { play }
 import ./people { awaited, invited }
 import ./reports
@@ -57,18 +57,45 @@ test "another river's team can't tell who is away, or until when" with scenarios
   })
 }
 
-test "no request breaks a rule or gets a 500" (seed: request_search.Seed) with scenarios {
-  set_time_limit(10m)
-  request_search.run(play, seed, set_up_with_a_stop)
+// Bia's river is as busy as Ana's, so that anything mixed up between the two would show.
+test "another river's team can't tell where the boat stops, or what it finds" with scenarios {
+  set_time_limit(5m)
+  two_worlds.run(play, worlds => {
+    (purus_team, jurua_team) =
+      (report_all(set_up_purus()), report_all(set_up_river("Juruá", "bia")))
+    jurua_team.admin.send(jurua_team.approval(["Dourado", "Cajual"]))
+    wait(9 * 24h)  // until the boats start back, past Dourado
+
+    (bia, caio) = (jurua_team.ana, invited("caio").0)
+    visit = purus_team.dispatch("Dourado", :second_visit(1))
+    _ = worlds.secretly(owner: purus_team.ana, outsiders: [bia, caio, anonymous()], () => {
+      purus_team.admin.send(purus_team.approval(["Dourado", "Cajual", "Bacuri"]))
+      purus_team.set_trip(purus(spare_days: 2))  // This calls off the stop at Bacuri.
+      reply = purus_team.ana.post_call(Server.reports.file(visit))
+      expect reply.status() == 200
+      reply
+    })
+
+    // A refusal mustn't say whether an entry would have been taken.
+    expect bia.send(Server.reports.file(visit)) fails e and e.kind is :not_found
+    expect bia.send(Server.sample.load()) fails e and e.kind is :forbidden
+    jurua_team.enter("Dourado", :second_visit(2))
+  })
 }
 
-// The search seldom makes an approval up by itself. The access test does, and can then try it as
-// every user.
-fn set_up_with_a_stop(name: Str) -> Customer {
+test "no request breaks a rule or gets a 500" (seed: request_search.Seed) with scenarios {
+  set_time_limit(10m)
+  request_search.run(play, seed, set_up_for_search)
+}
+
+// The search seldom makes up an approval or a promotion by itself. The access test does, and can
+// then try them as every user.
+fn set_up_for_search(name: Str) -> Customer {
   customer = set_up_users(name)
   (ana, admin) = (customer.people[0], customer.staff[0])
   team = Crew { admin, ana, river_id: ana.send(Server.rivers.list())[0].id }
   admin.send(team.approval([name]))
+  admin.send(Server.people.set_role(awaited("promoted-{name}"), :supervisor))
   customer
 }
 

@@ -23,11 +23,14 @@ const places: List<Place> = [
   Place { name: "Dourado", km: 380, households: 40 },
 ]
 
-pub fn set_up_purus() -> Crew {
+pub fn set_up_purus() -> Crew { set_up_river("Purus", "ana") }
+
+// The same trip and settlements under another name, with someone else as its `ana`.
+pub fn set_up_river(river: Str, member: Str) -> Crew {
   admin = signed_in("admin")
-  river_id = admin.send(Server.rivers.add(purus()))
+  river_id = admin.send(Server.rivers.add(Trip { ..purus(), river }))
   admin.send(Server.setup.add_places(river_id, places))
-  Crew { ana: invited("ana", :team, river_id).0, admin, river_id }
+  Crew { ana: invited(member, :team, river_id).0, admin, river_id }
 }
 
 pub fn Crew.address(self, screen: Str) -> Text { "/rivers/{@river_id}/{screen}" }
