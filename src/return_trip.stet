@@ -35,6 +35,13 @@ export mutation approve(
   seen: Seen<Basis>,
   stop_ids: List<Text>,
 ) {
+  // It's taken just when the supervisor's screen was up to date, and the stops are allowed.
+  claim if access.river_to_change(old db, old tx, river_id) returns earlier {
+    succeeds
+      == (seen.value == earlier.basis(trip.local_day(tx.now))
+        and seen.value.outlook.allows(stop_ids))
+  }
+
   // The stops that are saved ahead of the boat have the dates that the supervisor was shown,
   // whatever has happened since.
   claim if succeeds {
