@@ -5,6 +5,7 @@
 - **How long is a stop?** The brief doesn't say. Here it takes one spare day, however many households there are, and each day that the boat waits for families takes another.
 - **What if the families come home on different days?** A report has one date, by which they should all be home. If nobody knows it, that settlement can't have a stop.
 - **What if a team finds more households than the total?** The report is refused until a supervisor has corrected the total.
+- **Should a changed trip keep the days that the boat has already waited?** Here it redraws the whole timetable from the start, so a new speed or turning point also applies to the part that has been sailed.
 - **Should the page be in Portuguese?** It's in English, like the brief.
 
 ## Rules that always hold
@@ -15,6 +16,8 @@
 5. A team can change only its own river's reports.
 6. A team sees only its own river, since a report says which houses are empty and until when.
 7. Only a supervisor approves stops, or changes a river's trip, its settlements or its team.
+8. Stops are approved for the dates that the supervisor was shown.
+9. A recorded second visit is never lost, unless its river is a sample that's removed.
 
 ## Who may do what
 | | Team | Supervisor | Admin |
@@ -27,7 +30,7 @@
 | Invite or disable a team member, and put them on a river | | Yes | Yes |
 | Give roles | | | Yes |
 
-Nobody can join without an invitation. A team member is on one river at a time, or on none.
+Nobody can join without an invitation. An invitation can be withdrawn until it's accepted, which ends its link. A team member is on one river at a time, or on none.
 
 ## Other rules
 **Reports**
@@ -42,7 +45,7 @@ Nobody can join without an invitation. A team member is on one river at a time, 
 - An approval is refused if the trip, the stops, or the households that could be caught or where they live have changed since the supervisor saw them.
 - A plan awaits approval when something has changed since the last one, and the suggestion would catch more households than the approved stops.
 - If a new report no longer suits an approved stop, that stop is called off, and the others keep their days. From the stop's own day, such a report is refused, and the team records the second visit instead.
-- A changed trip calls off the stops that no longer fit. It's refused if one of those has a recorded visit.
+- A changed trip calls off the stops that no longer fit. Of two that now clash, the one further up is kept. It's refused if a stop that would go has a recorded visit.
 - Days that the boat has spent waiting stay used if the stop is called off. Only a changed trip can alter them, since it redraws the timetable from the start.
 - A second visit can be recorded from the stop's day on, and counts at most the households that were absent.
 

@@ -9,28 +9,51 @@ Reports can be written with no signal. They wait on the device, and are sent whe
 Open http://127.0.0.1:8081, sign in, and add a river or load the samples. Invite teams and supervisors on the People screen. `stet run` prints their mail, and needs Node 22.15 or later. NOTES.md has the rules, and who may do what.
 
 ## What's proved
-`stet prove` shows these for every input. They're about the server, and nothing about the page is proved.
+`stet prove` shows these for every input. They take the word of Stet's libraries, such as its store and its sign-in, and say nothing of a call that panics.
 
-| Rule | Where |
-|-|-|
-| Approved stops run in downstream order, on different days | src/promises.stet |
-| At the trip's speed, the boat can reach each stop on its day and still be home within the spare days | src/promises.stet |
-| Each stop is where someone was reported absent, and isn't before they're expected home | src/promises.stet |
-| A report's counted and absent households add up to the settlement's total | src/promises.stet |
-| A team changes only its own river. There it can't change the trip or the register, or add or move a stop | src/state.stet |
-| Only a supervisor or an admin puts people on a river, and no line of a river's logbook is changed or removed while the river is there | src/state.stet |
-| A saved river or logbook line opens only for that river's team, a supervisor or an admin. That each query asks as its real caller is only tested | src/access.stet |
-| Approving makes no stop that wasn't asked for, or on a day that has gone. That it makes all those that were asked for is only tested | src/stops.stet |
-| Of the settlements that the planner is given, no choice of stops that fits catches more households than its suggestion, or as many in fewer stops. Finding those settlements, and where the boat is, is only tested | share/planner_proof.stet |
+**Of every saved river.** These follow from conditions on its type, so no mutation can skip them. They're in src/promises.stet.
+- Approved stops run in downstream order, on different days.
+- At the trip's speed, the boat can reach each stop on its day and still be home within the spare days.
+- Each stop is where someone was reported absent, and isn't before they're expected home.
+- A report's counted and absent households add up to the settlement's total.
 
-The first four are conditions on the saved river's type, so no mutation can skip them.
+**Of every mutation,** including one that's added later. These are in src/state.stet.
+- A team changes only its own river. There it can't change the trip or the register, or add or move a stop.
+- A team drops a stop only before its day, and only if the report then has nobody to find on that day. It records a visit only from the stop's day on, and can correct one but not take it back.
+- Only a supervisor or an admin puts people on a river.
+- No line of a river's logbook is changed or removed while the river is there. That the right lines are added is only tested.
+
+**Of particular functions.** Where a row is about a change to a river, it's only tested that the mutation passes the request on and saves the result, except for approving.
+
+| What's proved | Where it stops | File |
+|-|-|-|
+| Every settlement ahead of the boat that could have a stop is offered. No possible plan catches more households than the suggestion, or as many in fewer stops | It starts from the boat's position, below. When a plan awaits approval is only tested | src/best_plan.stet |
+| The stops of any possible plan can be approved, and so can the suggestion | For the suggestion, settlements' ids have to differ, which is checked at run time | src/best_plan.stet |
+| An approval is taken just when the supervisor's screen was up to date, and its stops are on offer and fit. It makes all of them and no others, each on its first possible day, and changes nothing behind the boat | That a team member gets a polite refusal is only tested | src/return_trip.stet, src/stops.stet |
+| The dates that the page works out for a proposal are those that get approved | Drawing them, and sending the ticked stops, is only tested. Nothing else about the page is proved | site/src/itinerary.stet, share/basis.stet |
+| The boat is put past a settlement only once the timetable or a recorded visit has it there, and has used only the days of its stops and waits | How long it waited for a stop that was called off, and that it never goes back, is only tested | src/stops.stet |
+| A changed trip calls off just the stops that no longer fit. It's refused only if it leaves out a settlement or a recorded visit, and it loses no report or visit | Of two stops that clash, the one further up is kept | src/trip_change.stet |
+| Adding, changing or removing a settlement loses no report, stop or visit | When those are refused is only tested | src/register.stet |
+| An entry is saved as it was sent, and only over the last one that its writer had seen. A report that adds up is taken, unless it's overtaken or the day of a stop there has come | That a withdrawal or a visit is taken is only tested. Ids have to differ here too | src/fieldwork.stet |
+| An export can open a saved river or logbook line only as its real caller, who has to be on that river's team, a supervisor or an admin | It doesn't cover a row's key, or a count of rows | src/access.stet, src/main.stet |
+| Whatever another river holds, and whether it exists, a team gets the same boards, list of rivers and logbook, and the same refusals of those. A logbook's page has only that river's lines | A new query needs a proof of its own. Replies to mutations, and how a logbook is split into pages, are only tested. How long a reply takes isn't covered | src/privacy.stet, src/logbook.stet |
+
+## What's checked at run time
+No two of a river's settlements have the same id. That's checked after every change, and on all the rows when a new release starts.
 
 ## What's only tested
-`stet test --thorough --scripts` covers the figures, lists and drawings on the screens, the outbox through lost replies and restarts, people acting at once, random voyages, and that one river's team learns nothing of another's reports. test/largest_river.py runs the largest river through the built server.
+`stet test --thorough --scripts` covers:
+- The figures, lists and drawings on the screens, and that the day changes at midnight in Manaus.
+- The outbox, through lost replies and restarts, and people acting at once.
+- Invitations, withdrawing them, roles and disabling people.
+- Random voyages, in which the trip's dates, speed and turning point change, and settlements are added, moved and removed.
+- That no route tells one river's team of another's reports, stops or second visits.
+- That no request in a generated search breaks a rule. The search never gets a join, a new password or the samples to save. Joining is switched off, and scenes cover the other two.
+- The largest river, which test/largest_river.py runs through the built server.
 
 ## The code
 - src/ is the server. Start at river.stet, which has the saved river and its rules, and then state.stet and access.stet.
-- share/ has what the page uses too, such as the planner.
+- share/ has what the page uses too, such as the planner and a proposal's dates.
 - site/ is the page, which starts in site/src/app.stet.
 
 The page uses Stet's look, data table, dialogs, menus, toasts and icons. It leaves out extra/sortable, since the river sets the order of the stops, and widgets/tabs, since a river's tabs are links to screens. The river's drawing scrolls, which keeps its names readable, so it doesn't use extra/zoomable. A plain select picks among the few rivers, in place of a combobox. The return trip is a timeline, and the logbook a list of sentences, so neither is a data table.
