@@ -32,6 +32,7 @@ pub fn river(db: State, user: User, id: Str) -> River {
 
 pub fn river_to_change(db: State, tx: Tx, id: Str) -> River {
   claim succeeds == (may_see(db, tx.user_id, tx.role, id) and db.rivers.row(id)?.owner == id)
+  claim if succeeds { db.rivers.row(id) == Private(id, result) }
 
   river_as(db, tx.user_id, tx.role, id)
 }

@@ -61,5 +61,7 @@ export mutation approve(
   changed.approve(stop_ids, Stamp { user_id: tx.user_id, at: tx.now })
   stops =
     changed.settlements.filter_map(it => DatedStop { name: it.place.name, day: try it.stop?.day })
+  spec to_save = changed
   logbook.save(edit db, edit tx, river_id, saved, changed, :approved(stops))
+  prove access.river_to_change(db, tx, river_id) == to_save
 }
