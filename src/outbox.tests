@@ -3,7 +3,7 @@ import test_tabs { BrowserTab, css }
 import server/scenarios { kill, start, wait }
 import ../share/census { Place }
 import ./board { column, type_report }
-import ./crew { report_all, set_up_purus }
+import ./crew { Crew, report_all, set_up_purus }
 import ./main { play }
 import ./people
 
@@ -13,6 +13,12 @@ fn enter(tab: BrowserTab, button: Str, counted: Int, absent: Int) {
   tab.click(button)
   type_report(tab, counted, absent)
   tab.click("Send report")
+}
+
+// Puts Ana on the river's team, or takes her off it.
+fn Crew.set_ana_aboard(self, is_aboard: Bool) {
+  ana = @admin.send(Server.people.list()).first_where(it => it.name == "ana") else never
+  @admin.send(Server.people.set_river(ana.id, if is_aboard { @river_id } else { none }))
 }
 
 test "reports that are written with no signal are sent when there's one" {
@@ -90,14 +96,13 @@ test "someone who was taken off the river meanwhile is told, and keeps their fig
     tab = crew.ana.open_tab(crew.address("board"))
     tab.set_network(:offline)
     enter(tab, "Report Ariá", 7, 5)
-    ana = crew.admin.send(Server.people.list()).first_where(it => it.name == "ana") else never
-    crew.admin.send(Server.people.set_river(ana.id, none))
+    crew.set_ana_aboard(false)
     tab.set_network(:ok)
     wait(1m)
     tab.visit("/")
     expect tab.has_text(css(".outbox"), "you aren't on its team") and crew.row("Ariá").tally is none
 
-    crew.admin.send(Server.people.set_river(ana.id, crew.river_id))
+    crew.set_ana_aboard(true)
     tab.click("Try again")
     expect crew.row("Ariá").tally?.absent == 5
   })
@@ -118,6 +123,25 @@ test "a correction isn't blamed on someone else when the report before it is ref
 
     enter(tab, "Report Ariá", 9, 4)
     expect crew.row("Ariá").tally?.counted == 9 and tab.count(css(".outbox")) == 0
+  })
+}
+
+test "sending a refused report again doesn't throw away its correction" {
+  play(() => {
+    crew = set_up_purus()
+    tab = crew.ana.open_tab(crew.address("board"))
+    tab.set_network(:offline)
+    enter(tab, "Report Ariá", 7, 5)
+    enter(tab, "Edit Ariá", 8, 4)
+    crew.set_ana_aboard(false)
+    tab.set_network(:ok)
+    wait(1m)
+    crew.set_ana_aboard(true)
+
+    tab.click(css(".outbox:first-of-type button", text: "Try again"))
+    expect crew.row("Ariá").tally?.absent == 5 and tab.is_visible("Yours: 8 counted, 4 absent")
+    tab.click("Try again")
+    expect crew.row("Ariá").tally?.absent == 4 and tab.count(css(".outbox")) == 0
   })
 }
 
