@@ -2,6 +2,7 @@
 import test_tabs { BrowserTab, css }
 import server/scenarios { kill, start, wait }
 import ../share/census { Place }
+import ../share/trip { march }
 import ./board { column, type_report }
 import ./crew { Crew, report_all, set_up_purus }
 import ./main { play }
@@ -142,6 +143,71 @@ test "sending a refused report again doesn't throw away its correction" {
     expect crew.row("Ariá").tally?.absent == 5 and tab.is_visible("Yours: 8 counted, 4 absent")
     tab.click("Try again")
     expect crew.row("Ariá").tally?.absent == 4 and tab.count(css(".outbox")) == 0
+  })
+}
+
+type Few = Int where 0 <= it <= 2
+type Kind = report | visit
+type Move = write(Kind) | send_again(Few) | discard(Few)
+
+// Writes an entry for Dourado that has `number` in its figures, and returns how the page words it.
+fn write(tab: BrowserTab, kind: Kind, number: Int) -> Text {
+  tab.click("Open Dourado")
+  if kind is :visit {
+    tab.type("How many of those did you count?", "{number}")
+    tab.click("Send")
+    return "{number} counted on the second visit"
+  }
+
+  enter(tab, "Correct the report", number, 40 - number)
+  "{number} counted, {40 - number} absent, home by Mar 4"
+}
+
+test "an entry is saved or stays on the screen, until its writer discards it or writes it anew" (
+  kinds: (Kind, Kind, Kind),
+  is_overtaken: Bool,
+  moves: (Move, Move, Move),
+) {
+  play(() => {
+    crew = set_up_purus()
+    crew.report("Dourado", 20, 20, march(4))
+    crew.admin.send(crew.approval(["Dourado"]))
+    wait(9 * 24h)
+    tab = crew.ana.open_tab(crew.address("board"))
+    tab.set_network(:offline)
+    var owed = List<(Kind, Text)>()
+    for i, kind in [kinds.0, kinds.1, kinds.2] { owed.push((kind, write(tab, kind, i))) }
+
+    // Either way, all three are refused.
+    if is_overtaken { crew.report("Dourado", 19, 21, march(4)) } else { crew.set_ana_aboard(false) }
+    tab.set_network(:ok)
+    wait(1m)
+    crew.set_ana_aboard(true)
+    tab.reload()
+
+    for i, move in [moves.0, moves.1, moves.2] {
+      shown = tab.texts(css(".outbox"))
+      match move {
+        :write(kind) => {
+          owed.retain(it => it.0 != kind)
+          owed.push((kind, write(tab, kind, 3 + i)))
+        }
+        :send_again(at) if at < shown.size =>
+          tab.click(css(".outbox:nth-of-type({at + 1}) button:first-child"))
+        :discard(at) if at < shown.size => {
+          owed.retain(it => not shown[at].contains("Yours: {it.1}"))
+          tab.click(css(".outbox:nth-of-type({at + 1}) button:last-child"))
+        }
+        else => {}
+      }
+
+      wait(5s)
+    }
+
+    tab.click("Logbook")
+    for (_, wording) in owed {
+      expect tab.is_visible("Yours: {wording}") or tab.is_visible("Dourado: {wording}")
+    }
   })
 }
 
