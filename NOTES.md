@@ -36,6 +36,7 @@ Nobody can join without an invitation. An invitation can be withdrawn until it's
 **Reports**
 - A settlement has one report, which can be corrected or withdrawn. The logbook keeps the earlier figures.
 - An entry is refused if another for that settlement has come in that its writer hadn't seen. They're shown both, and choose.
+- A refused entry stays on its writer's device until they send it again, discard it, or write that settlement's report or visit anew.
 - A settlement with no report is marked as passed once one further up has a report, or the boat has started back.
 
 **The return trip**

@@ -4,7 +4,7 @@ import calls { CallError }
 import json { Json }
 import storage
 import widgets/toasts
-import ../../share/dispatch { Dispatch }
+import ../../share/dispatch { Dispatch, EntryId }
 import ../../src/board { BoardRow }
 import ../../src/reports
 
@@ -21,11 +21,33 @@ live stored = storage.slot("outbox", List<Letter>(), area: :unsent)
 pub live waiting = @stored.value.filter(letter => letter.refusal is none)
 pub live refused = @stored.value.filter(letter => letter.refusal is not none)
 
-// This replaces any letter about the same settlement that was refused.
+// A new report takes the place of one that was refused, and so does a new count of a visit.
 pub fn post(sent: Dispatch, place_name: Str) {
   @stored.change(letters => {
-    letters.retain(it => it.refusal is none or it.sent.settlement_id != sent.settlement_id)
+    letters.retain(it => it.refusal is none or not replaces(sent, it.sent))
     letters.push(Letter { id: sent.id, sent, place_name })
+  })
+}
+
+fn replaces(later: Dispatch, earlier: Dispatch) -> Bool {
+  later.settlement_id == earlier.settlement_id
+    and (later.entry is :second_visit(_)) == (earlier.entry is :second_visit(_))
+}
+
+// Has a refused letter wait its turn again, to go on top of the entry `follows`.
+pub fn send_again(id: Str, follows: EntryId) {
+  @stored.change(letters => {
+    at = letters.find_where(it => it.id == id) else return
+    letters[at].refusal = none
+    letters[at].sent.follows = follows
+
+    // This undoes what `set_aside` did to the letters that were written on top of it.
+    resent = copy letters[at].sent
+    for edit later in letters[at + 1..] {
+      if later.sent.settlement_id == resent.settlement_id and later.sent.follows == follows {
+        later.sent.follows = resent.id
+      }
+    }
   })
 }
 

@@ -1,6 +1,5 @@
 // Sends what's in the outbox, and shows whatever hasn't reached the server.
 import icons { Icon }
-import ../../share/dispatch { Dispatch }
 import ../../src/board { BoardRow }
 import ./figures { describe }
 import ./outbox { Letter }
@@ -53,7 +52,7 @@ view RefusedLetter(letter: Letter) {
         <Overrule letter={letter}/>
       } else {
         <div class="row">
-          <button class="small" on.click={outbox.post(letter.sent, letter.place_name)}>
+          <button class="small" on.click={outbox.send_again(letter.id, letter.sent.follows)}>
             "Try again"
           </button>
           <button class="small" on.click={outbox.discard(letter.id)}>"Discard mine"</button>
@@ -71,13 +70,7 @@ view Overrule(letter: Letter) {
   if @row is some(row) { <p>"On the board: {describe_row(row)}"</p> }
   <div class="row">
     if @row is some(row) {
-      <button
-        class="small"
-        on.click={outbox.post(
-          Dispatch { ..letter.sent, follows: row.last_entry_id },
-          letter.place_name,
-        )}
-      >
+      <button class="small" on.click={outbox.send_again(letter.id, row.last_entry_id)}>
         "Send mine anyway"
       </button>
     }
