@@ -43,6 +43,24 @@ test "a stop isn't approved for another day than was shown, if its settlement ha
   })
 }
 
+test "the spare day of a stop that's being made isn't given to another" {
+  play(() => {
+    crew = set_up_purus()
+    crew.set_trip(purus(spare_days: 1))
+    crew.report("Dourado", 38, 2, march(4))
+    crew.admin.send(crew.approval(["Dourado"]))
+
+    // It's then five in the afternoon at Dourado, on the day of its stop.
+    wait(9 * 24h + 12h)
+    crew.report("Bacuri", 12, 8, march(4))
+    expect crew.board().plan.suggested_ids.is_empty() and not crew.board().plan.awaits_approval
+    expect crew.admin.send(crew.approval(["Bacuri"])) fails e and e.message.contains("don't fit")
+    crew.admin.send(crew.approval([]))
+    crew.enter("Dourado", :second_visit(2))
+    expect crew.stop_days() == [0, 0, 0, 10]
+  })
+}
+
 test "an approval that races a report never leaves a stop before the families are home" {
   play(() => {
     crew = report_all(set_up_purus())
