@@ -15,6 +15,7 @@ spec fn keeps_fieldwork(earlier: [Settlement], later: [Settlement]) -> Bool {
 
 pub fn River.add_settlement(edit self, id: Str, take place: Place) {
   claim keeps_fieldwork(old @settlements, @settlements)
+  claim every today: Date { @keeps_made_stops(old self, today) }
 
   if @settlements.size >= max_settlements {
     fail calls.invalid("A river can have up to {max_settlements} settlements.")
@@ -26,6 +27,7 @@ pub fn River.add_settlement(edit self, id: Str, take place: Place) {
 
 pub fn River.set_place(edit self, id: Str, take place: Place) {
   claim keeps_fieldwork(old @settlements, @settlements)
+  claim every today: Date { @keeps_made_stops(old self, today) }
 
   at = @position(id)
   @check_place(id, place)
@@ -46,6 +48,7 @@ pub fn River.set_place(edit self, id: Str, take place: Place) {
 
 pub fn River.remove_settlement(edit self, id: Str) {
   claim keeps_fieldwork(old @settlements, @settlements)
+  claim every today: Date { @keeps_made_stops(old self, today) }
 
   at = @position(id)
   if @settlements[at].report is not none {

@@ -1,5 +1,6 @@
 // The list of rivers.
 import server/backend { Staff, Tx, User }
+import server/private_rows { Private }
 import ../share/trip { Trip }
 import ./access
 import ./river { River }
@@ -14,6 +15,6 @@ export query list(user: User, db: State) -> List<ListedRiver> {
 // Returns the new river's id.
 export mutation add(_: Staff, edit db: State, edit tx: Tx, trip: Trip) -> Text {
   id = tx.new_id()
-  db.put_river(id, River { trip })
+  db.rivers.insert(id, Private(id, River { trip }))
   id
 }

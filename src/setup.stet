@@ -44,7 +44,13 @@ export mutation add_places(
   places: List<Place>,
 ) {
   var saved = access.river_to_change(db, tx, river_id)
-  for place in places { saved.add_settlement(tx.new_id(), place) }
+  spec earlier = saved
+  for place in places {
+    invariant saved.trip == earlier.trip and saved.keeps_made_stops(earlier, trip.local_day(tx.now))
+
+    saved.add_settlement(tx.new_id(), place)
+  }
+
   db.put_river(river_id, saved)
 }
 

@@ -93,6 +93,19 @@ pub State is saved_state.Stored {
       tx.keeps_rule("a team changes nothing but reports", is_supervisor or only_fieldwork)
     proved require kept_fieldwork
 
+    // This one binds supervisors too.
+    made_stops_stay = rivers.all_changes(before.rivers, (id, old_row, new_row) => {
+      reader = private_rows.read_as(id)
+      old_stored = old_row else return true
+      old_river = old_stored.read(reader) else return true
+      new_stored = new_row else return old_river.is_sample or old_river.settlements.is_empty()
+      new_stored.read(reader) is some(new_river)
+        and new_river.keeps_made_stops(old_river, trip.local_day(tx.now))
+    })
+
+    kept_made_stops = tx.keeps_rule("a stop that has been made stays", made_stops_stay)
+    proved require kept_made_stops
+
     only_added_to = logbook.all_changes(
       before.logbook,
       (key, old_line, _) => old_line is none or not rivers.has(key.0),

@@ -124,6 +124,34 @@ test "a team can't change the days that the boat has waited, or hide news from a
   })
 }
 
+test "not even an admin drops a stop whose day has come, or a recorded visit" {
+  (due, visited) = (only(with_stop()), only(with_stop(found: 2)))
+  (dropped, redrawn) = (reported_river(), River { ..reported_river(), trip: purus(spare_days: 0) })
+  expect admin_may_change(due, dropped, 9) and admin_may_change(due, redrawn, 10)
+  expect not admin_may_change(due, dropped, each(10, 11))
+  expect not admin_may_change(
+    due,
+    only(Settlement { ..with_stop(), stop: Stop { day: march(11) } }),
+    10,
+  )
+  expect not admin_may_change(visited, each(due, dropped, redrawn), 10)
+
+  is_sample = each(true, false)
+  expect is_allowed_from(
+    River { ..visited, is_sample },
+    10,
+    "sol",
+    :admin,
+    db => db.rivers.remove("purus"),
+  ) == is_sample
+}
+
+fn only(settlement: Settlement) -> River { River { trip: purus(), settlements: [settlement] } }
+
+fn admin_may_change(saved: River, changed: River, today: Int) -> Bool {
+  is_allowed_from(saved, today, "sol", :admin, db => db.put_river("purus", changed))
+}
+
 test "a logbook is only added to" {
   expect is_allowed("ana", :team, db => db.logbook.put(("purus", "2"), log_line("purus")))
   expect not is_allowed("sol", :admin, db => db.logbook.put(("purus", "1"), log_line("jurua")))

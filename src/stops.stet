@@ -146,7 +146,8 @@ pub fn River.approve(edit self, ids: [Text], stamp: Stamp) {
     booked(@settlements[boat.next..]) == (old self).basis(approved_on).timetable_for(ids)
   }
 
-  // Approving changes no report, and loses no visit that a team has made.
+  // Approving changes no report, and loses no stop or visit that a team has made.
+  claim @keeps_made_stops(old self, approved_on)
   claim every i, settlement in @settlements {
     settlement.report == earlier[i].report and settlement.stop?.found == earlier[i].stop?.found
   }
@@ -232,6 +233,21 @@ fn River.replanned(self, ids: [Text], today: Date) -> List<Settlement> {
   }
 
   planned
+}
+
+// Whether the `earlier` river's recorded visits are still here, and so are its stops whose day has
+// come. A changed trip may call the latter off, since that's how a late start is entered.
+// `State.rules` holds every mutation to it.
+pub fn River.keeps_made_stops(self, earlier: River, today: Date) -> Bool {
+  earlier.settlements.all(was => {
+    stop = was.stop else return true
+    may_go = stop.found is none and (today < stop.day or @trip != earlier.trip)
+    may_go or @settlements.any(now => now.id == was.id and now.still_has(stop))
+  })
+}
+
+fn Settlement.still_has(self, made: Stop) -> Bool {
+  @stop is some(stop) and stop.day == made.day and (made.found is none or stop.found is not none)
 }
 
 // Whether all of these stops are over once that many spare days are gone.

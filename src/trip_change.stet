@@ -22,6 +22,7 @@ pub fn River.set_trip(edit self, take new_trip: Trip, today: Date) {
     settlement.report == earlier[i].report and settlement.stop?.found == earlier[i].stop?.found
   }
 
+  claim @keeps_made_stops(old self, today)
   claim if stops_fit(route, earlier) { @settlements == earlier }
 
   if @settlements.first() is some(highest) and highest.place.km > new_trip.turn_km {
