@@ -6,6 +6,7 @@
 - **What if the families come home on different days?** A report has one date, by which they should all be home. If nobody knows it, that settlement can't have a stop.
 - **What if a team finds more households than the total?** The report is refused until a supervisor has corrected the total.
 - **Should a changed trip keep the days that the boat has already waited?** Here it redraws the whole timetable from the start, so a new speed or turning point also applies to the part that has been sailed.
+- **Should a supervisor be able to call a stop off on its own day?** Here they can't, since the team may be making it out of signal, and its spare day would be spent twice. So the day is lost even if the team radios that morning that nobody is home.
 - **Should the page be in Portuguese?** It's in English, like the brief.
 
 ## Rules that always hold
@@ -18,6 +19,7 @@
 7. Only a supervisor approves stops, or changes a river's trip, its settlements or its team.
 8. Stops are approved for the dates that the supervisor was shown.
 9. A recorded second visit is never lost, unless its river is a sample that's removed.
+10. A stop whose day has come has used its spare day. Only a changed trip can call it off.
 
 ## Who may do what
 | | Team | Supervisor | Admin |

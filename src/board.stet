@@ -23,7 +23,7 @@ pub data BoardRow {
   stop_day: Date?,
   found: Count?,
   was_called_off: Bool,
-  is_behind: Bool,  // The boat has left it on the way back.
+  is_behind: Bool,  // The boat has left it on the way back, or is making its stop there today.
   last_entry_id: EntryId,
 }
 

@@ -263,6 +263,21 @@ test "part way down, a supervisor replans only what's ahead of the boat" with te
   })
 }
 
+test "a stop for today is shown as today's, and can't be unticked once it's approved"
+    with test_tabs {
+  play(() => {
+    crew = report_all(set_up_purus())
+    wait(9 * 24h)
+    tab = crew.admin.open_tab(crew.address("downriver"))
+    expect tab.texts(css(".remark"))
+      == ["That's today, so once it's approved it can't be called off."]
+    tab.click("Approve these stops")
+    expect tab.texts(css(".remark")) == ["This is today's stop."] and tab.count(css(".behind")) == 0
+    expect tab.texts(css(".catch")) == ["17 of the 22 still absent, in 3 stops"]
+    expect not tab.is_visible("Stop at Dourado") and crew.stop_days() == [0, 14, 12, 10]
+  })
+}
+
 test "a plan awaits approval until it has it, whatever else is reported" {
   play(() => {
     crew = set_up_purus()

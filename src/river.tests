@@ -115,7 +115,8 @@ test "a changed trip keeps the stops that still fit" {
 test "once the boat is under way, what's behind it stays as it was" {
   var made = five_reported()
   made.approve(["0"], on(1))
-  expect made.candidate_ids(10) == ["0", "1", "2", "4"]
+  expect made.candidate_ids(9) == ["0", "1", "2", "4"]
+  expect made.candidate_ids(10) == ["1", "2", "4"]
   expect made.candidate_ids(11) == ["1", "2", "4"]
   expect made.candidate_ids(12) == ["2", "4"]
   expect made.candidate_ids(14) == []
@@ -129,8 +130,9 @@ test "days of waiting stay used if the stop is called off" {
   var made = five_reported()
   made.approve(["1"], on(1))
   if each(true, false) { made.report("1", 3, none, today: 11) } else { made.approve([], on(11)) }
+  expect made.outlook(march(12)).days_used == 1
   made.approve(["2"], on(12))
-  expect made.stop_days() == [0, 0, 12, 0, 0] and made.outlook(march(12)).days_used == 1
+  expect made.stop_days() == [0, 0, 12, 0, 0]
 }
 
 test "days of waiting aren't lost by moving or removing the settlement" {

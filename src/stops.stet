@@ -1,20 +1,21 @@
 // The second stops on a river's return trip: where there could be one, and approving them.
 part of river
 
-// Where the timetable puts the boat on a given day. It has left the settlements before `next`.
+// Where the timetable puts the boat on a given day. The settlements before `next` are past planning
+// for: it has left them, or is making its stop at the last of them.
 pub data Boat { next: Size, days_used: Size }
 
 pub fn River.boat(self, today: Date) -> Boat {
   claim result.next <= @settlements.size
   claim stops_end_by(@trip, @settlements[..result.next], result.days_used)
   claim every i in result.next..@settlements.size {
-    @settlements[i].stop?.found is none
+    @settlements[i].has_no_stop_by(today)
       and @trip.days_used_by(@settlements[i].place.km, today) <= result.days_used
   }
 
   // It's never put further down than it can be, which would hide a candidate.
   claim result.next == 0 or has_left(@settlements, result.next - 1, @trip, today)
-  claim if today <= @trip.leaves_on and @settlements.all(it => it.stop?.found is none) {
+  claim if today < @trip.leaves_on and @settlements.all(it => it.stop?.found is none) {
     result == Boat { next: 0, days_used: 0 }
   }
 
@@ -30,7 +31,7 @@ pub fn River.boat(self, today: Date) -> Boat {
   for i, settlement in @settlements {
     invariant boat.next <= i and stops_end_by(@trip, @settlements[..i], used)
     invariant stops_end_by(@trip, @settlements[..boat.next], boat.days_used)
-    invariant every k in boat.next..i { @settlements[k].stop?.found is none }
+    invariant every k in boat.next..i { @settlements[k].has_no_stop_by(today) }
     invariant boat.next == 0 or has_left(@settlements, boat.next - 1, @trip, today)
     invariant boat.days_used <= used <= @trip.spare_days
     invariant boat.next == i or @trip.days_used_by(@settlements[boat.next].place.km, today) <= used
@@ -51,11 +52,16 @@ pub fn River.boat(self, today: Date) -> Boat {
   Boat { ..boat, days_used: max(boat.days_used, @trip.days_used_by(upcoming.place.km, today)) }
 }
 
-// Whether its stop is over, or the boat has had time to sail past it after every stop and wait.
+spec fn Settlement.has_no_stop_by(self, today: Date) -> Bool {
+  if @stop is some(stop) { today < stop.day and stop.found is none }
+}
+
+// Whether its stop's day has come, or the boat has had time to sail past it after every stop and
+// wait.
 spec fn has_left(settlements: [Settlement], at: Int, route: Trip, today: Date) -> Bool {
   require 0 <= at < settlements.size
 
-  if settlements[at].stop is some(stop) { return stop.day < today or stop.found is not none }
+  if settlements[at].stop is some(stop) { return stop.day <= today or stop.found is not none }
   days_over = route.days_used_by(settlements[at].place.km, today)
   days_over > 0 and every i in 0..=at { settlements[i].days_gone(route) < days_over }
 }
@@ -69,9 +75,10 @@ fn Settlement.days_gone(self, route: Trip) -> Int {
   min(route.days_used_by(@place.km, day), route.spare_days)
 }
 
+// A stop uses its spare day as soon as that day begins, since the team may be out of signal.
 fn Settlement.is_left_behind(self, route: Trip, days_used: Int, today: Date) -> Bool {
   match @stop {
-    some(stop) => stop.day < today or stop.found is not none
+    some(stop) => stop.day <= today or stop.found is not none
     none => route.days_used_by(@place.km, today) > days_used
   }
 }

@@ -48,11 +48,6 @@ fn suggested_ids(voyage: River, today: Int) -> List<Text> {
   voyage.outlook(march(today)).suggestion().map(it => it.id)
 }
 
-fn booked_ids(voyage: River, today: Int) -> List<Text> {
-  ahead = voyage.settlements[voyage.boat(march(today)).next..]
-  ahead.filter(it => it.stop is not none).map(it => it.id)
-}
-
 // The boat is about to start back, and every settlement has a report.
 fn setting_out() -> River {
   var voyage = river_with([9, 9, 9, 9, 9])
@@ -86,7 +81,8 @@ fn sail(take voyage: River, first_day: Int, steps: [Step]) {
 
     var approved = copy voyage
     approved.approve(suggested_ids(voyage, today), on(today))
-    expect booked_ids(approved, today) == suggested_ids(voyage, today)
+    expect booked(approved.settlements[boat.next..]).map(it => it.id)
+      == suggested_ids(voyage, today)
   }
 }
 

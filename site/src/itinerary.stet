@@ -4,13 +4,15 @@ import ../../share/basis
 import ../../share/planner { Candidate }
 import ../../src/board { Board, BoardRow }
 
-// One settlement on the way down. `arrives_on` is none once the boat has left it.
+// One settlement on the way down. `arrives_on` is none once it's behind the boat. `is_under_way`
+// says that its stop is today, and that the visit has yet to be recorded.
 pub data Leg {
   key id: Text,
   row: BoardRow,
   candidate: Candidate?,
   arrives_on: Date?,
   stop_day: Date?,
+  is_under_way: Bool,
 }
 
 pub fn Leg.days_waited(self) -> Int {
@@ -46,7 +48,16 @@ pub fn lay_out(shown: Board, proposal: List<Text>?) -> Itinerary {
   var legs = List<Leg>(), used: Int = outlook.days_used
   for row in reverse shown.rows {
     candidate = outlook.candidates.first_where(it => it.id == row.id)
-    var leg = Leg { id: row.id, row, candidate, arrives_on: none, stop_day: row.stop_day }
+    is_under_way = row.stop_day == shown.today and row.found is none
+    var leg = Leg {
+      id: row.id,
+      row,
+      candidate,
+      arrives_on: none,
+      stop_day: row.stop_day,
+      is_under_way,
+    }
+
     if not row.is_behind {
       leg.arrives_on = trip.day_at(row.place.km, used)
       if proposed is some(bookings) {

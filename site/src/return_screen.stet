@@ -86,7 +86,7 @@ fn is_suggestion(shown: Board, laid_out: Itinerary) -> Bool {
 }
 
 view Summary(shown: Board, laid_out: Itinerary, is_proposal: Bool) {
-  live stops = laid_out.stops_ahead()
+  live stops = laid_out.legs.filter(leg => leg.is_under_way) + laid_out.stops_ahead()
   live caught = @stops.sum(leg => leg.row.progress.absent)
   live absent = shown.rows.sum(row => row.progress.absent)
   live spare_days = shown.trip.spare_days

@@ -19,14 +19,18 @@ pub view Timeline(
   <ol class="timeline" aria-label="The way down">
     <Terminus day={shown.trip.leaves_on} name="Turn back" km={shown.trip.turn_km}/>
     for leg in laid_out.legs {
-      <li class="leg" class.stop={leg.stop_day is not none} class.behind={leg.row.is_behind}>
+      <li
+        class="leg"
+        class.stop={leg.stop_day is not none}
+        class.behind={leg.row.is_behind and not leg.is_under_way}
+      >
         <When day={if leg.stop_day is none { leg.arrives_on } else { leg.stop_day }}/>
         <span class="node node-{leg.row.standing.name}"></span>
         <div class="what">
           <div>
             <h3>"{leg.row.place.name} "<small>"km {leg.row.place.km}"</small></h3>
             <p class="finding">{finding(leg, shown.trip)}</p>
-            if remark(leg) is some(text) { <p class="remark">{text}</p> }
+            if remark(leg, shown.today) is some(text) { <p class="remark">{text}</p> }
           </div>
           if is_visit_due(leg.row, shown.today) {
             <EntryButton row={leg.row} today={shown.today} on.click={on.open(leg.id)}/>
@@ -81,12 +85,18 @@ fn finding(leg: Leg, route: Trip) -> Text {
 }
 
 // What the stop costs, and how it differs from what was approved.
-fn remark(leg: Leg) -> Text? {
+fn remark(leg: Leg, today: Date) -> Text? {
   var parts = List<Text>()
   if leg.days_waited() > 0 { parts.push("Wait here {days(leg.days_waited())} first.") }
   if leg.row.stop_day is some(approved) and leg.stop_day != approved {
     change = if leg.stop_day is none { "call off" } else { "move" }
     parts.push("This would {change} the stop approved for {short_date(approved)}.")
+  }
+
+  if leg.is_under_way {
+    parts.push("This is today's stop.")
+  } else if leg.stop_day == today and not leg.row.is_behind {
+    parts.push("That's today, so once it's approved it can't be called off.")
   }
 
   if leg.row.was_called_off and leg.stop_day is none { parts.push("A stop here was called off.") }
