@@ -135,6 +135,21 @@ test "days of waiting stay used if the stop is called off" {
   expect made.stop_days() == [0, 0, 12, 0, 0]
 }
 
+test "a slower boat keeps no stop that it can't reach after the days that it has waited" {
+  var made = five_reported()
+  made.report("4", 6, march(1))
+  made.set_trip(purus(spare_days: 4), march(1))
+  made.approve(["1", "4"], on(1))
+  made.approve(["4"], on(11))
+  expect made.stop_days() == [0, 0, 0, 0, 13]
+
+  // It waited at km 350 until March 11, and km 200 is now three days further on.
+  made.set_trip(Trip { ..made.trip, km_per_day: 60 }, march(11))
+  expect made.stop_days() == [0, 0, 0, 0, 0]
+  made.approve(["4"], on(11))
+  expect made.stop_days() == [0, 0, 0, 0, 14]
+}
+
 test "days of waiting aren't lost by moving or removing the settlement" {
   var made = five_reported()
   made.approve(["1"], on(1))
