@@ -67,6 +67,12 @@ fn sail(take voyage: River, first_day: Int, steps: [Step]) {
     boat = voyage.boat(march(today))
     expect boat.days_used <= voyage.trip.spare_days
 
+    // Sailing on from where it is, the boat is in time for each stop ahead.
+    for settlement in voyage.settlements[boat.next..] {
+      stop = settlement.stop else continue
+      expect voyage.trip.day_at(settlement.place.km, boat.days_used) <= stop.day
+    }
+
     // Only a changed trip, which redraws the timetable, gives days back or turns the boat round.
     if voyage.trip == earlier.trip {
       expect boat.days_used >= boat_was.days_used
@@ -128,6 +134,21 @@ test "so too for any three steps, while the boat waits for a stop or makes it" {
   for first in steps {
     for second in steps {
       for third in steps { sail(voyage, today, [first, second, third]) }
+    }
+  }
+}
+
+test "so too for any change of trip, while the boat waits or once it has given up waiting" {
+  var voyage = setting_out()
+  voyage.set_trip(Trip { ..voyage.trip, spare_days: 5 }, march(9))
+  voyage.report("0", 2, march(13), 9)
+  voyage.approve(["0", "4"], on(9))
+  today = each(11, 12)
+  if each(true, false) { voyage.approve(["4"], on(today)) }
+  for a in 0..=5 {
+    for b in 0..=5 {
+      sail(voyage, today, [:change_course(a, b), :next_day])
+      sail(voyage, today, [:change_trip(a, b), :next_day])
     }
   }
 }

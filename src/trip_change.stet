@@ -25,6 +25,15 @@ pub fn River.set_trip(edit self, take new_trip: Trip, today: Date) {
   claim @keeps_made_stops(old self, today)
   claim if stops_fit(route, earlier) { @settlements == earlier }
 
+  // The boat can get to each stop that it has yet to make, after every stop and wait further up.
+  claim if succeeds {
+    every i, settlement in @settlements {
+      if settlement.has_no_stop_by(today) and settlement.days_before_stop(route) is some(before) {
+        every upper in @settlements[..i] { upper.days_gone(route) <= before }
+      }
+    }
+  }
+
   if @settlements.first() is some(highest) and highest.place.km > new_trip.turn_km {
     fail calls.invalid("The boat has to reach {highest.place.name}, at km {highest.place.km}.")
   }
