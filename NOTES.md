@@ -48,7 +48,7 @@ Nobody can join without an invitation. An invitation can be withdrawn until it's
 - An approval is refused if the trip, the stops, or the households that could be caught or where they live have changed since the supervisor saw them.
 - A plan awaits approval when something has changed since the last one, and the suggestion would catch more households than the approved stops.
 - If a new report no longer suits an approved stop, that stop is called off, and the others keep their days. From the stop's own day, such a report is refused, and the team records the second visit instead.
-- A changed trip calls off the stops that no longer fit. Of two that now clash, the one further up is kept. It's refused if a stop that would go has a recorded visit.
+- A changed trip calls off the stops that no longer fit, including any that the boat can't now reach in time after the days that it has waited. Of two that now clash, the one further up is kept. It's refused if a stop that would go has a recorded visit.
 - Days that the boat has spent waiting stay used if the stop is called off. Only a changed trip can alter them, since it redraws the timetable from the start.
 - A second visit can be recorded from the stop's day on, and counts at most the households that were absent.
 

@@ -52,8 +52,10 @@ pub fn River.boat(self, today: Date) -> Boat {
   Boat { ..boat, days_used: max(boat.days_used, @trip.days_used_by(upcoming.place.km, today)) }
 }
 
-spec fn Settlement.has_no_stop_by(self, today: Date) -> Bool {
-  if @stop is some(stop) { today < stop.day and stop.found is none }
+// Whether its stop, if it has one, is still to come.
+fn Settlement.has_no_stop_by(self, today: Date) -> Bool {
+  stop = @stop else return true
+  today < stop.day and stop.found is none
 }
 
 // Whether its stop's day has come, or the boat has had time to sail past it after every stop and

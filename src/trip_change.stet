@@ -23,16 +23,11 @@ pub fn River.set_trip(edit self, take new_trip: Trip, today: Date) {
   }
 
   claim @keeps_made_stops(old self, today)
-  claim if stops_fit(route, earlier) { @settlements == earlier }
-
-  // The boat can get to each stop that it has yet to make, after every stop and wait further up.
-  claim if succeeds {
-    every i, settlement in @settlements {
-      if settlement.has_no_stop_by(today) and settlement.days_before_stop(route) is some(before) {
-        every upper in @settlements[..i] { upper.days_gone(route) <= before }
-      }
-    }
+  claim if stops_fit(route, earlier) and are_in_reach(earlier, route, today) {
+    @settlements == earlier
   }
+
+  claim if succeeds { are_in_reach(@settlements, route, today) }
 
   if @settlements.first() is some(highest) and highest.place.km > new_trip.turn_km {
     fail calls.invalid("The boat has to reach {highest.place.name}, at km {highest.place.km}.")
@@ -41,6 +36,16 @@ pub fn River.set_trip(edit self, take new_trip: Trip, today: Date) {
   @settlements = refitted(@settlements, new_trip, today)
   @trip = new_trip
   @has_news = true
+}
+
+// Whether the boat can get to each stop that it has yet to make, after every stop and wait further
+// up.
+spec fn are_in_reach(settlements: [Settlement], route: Trip, today: Date) -> Bool {
+  every i, settlement in settlements {
+    if settlement.has_no_stop_by(today) and settlement.days_before_stop(route) is some(before) {
+      every k in 0..i { settlements[k].days_gone(route) <= before }
+    }
+  }
 }
 
 // The settlements, less any stops that a changed trip has no room for.
@@ -52,7 +57,7 @@ fn refitted(settlements: [Settlement], route: Trip, today: Date) -> List<Settlem
       and every i, settlement in result { is_refitted(settlement, settlements, i, route, today) }
   }
 
-  var kept = List<Settlement>(), used = 0
+  var kept = List<Settlement>(), used = 0, waited = 0
   for i, settlement in settlements {
     invariant kept.size == i
       and used >= 0
@@ -72,9 +77,13 @@ fn refitted(settlements: [Settlement], route: Trip, today: Date) -> List<Settlem
       settlements[k].is_on_a_spare_day(route) and settlements[k].days_before_stop(route) == used - 1
     }
 
+    invariant every k in 0..i { settlements[k].days_waited(route, today) <= waited }
+    invariant waited == 0 or any k in 0..i { settlements[k].days_waited(route, today) == waited }
+
     if settlement.days_before_stop(route) is some(before) and used <= before < route.spare_days {
       used = before + 1
-      kept.push(settlement)
+      is_out_of_reach = before < waited and settlement.has_no_stop_by(today)
+      kept.push(if is_out_of_reach { settlement.without_stop(today) } else { settlement })
     } else if settlement.stop?.found is none {
       kept.push(settlement.without_stop(today))
     } else {
@@ -82,9 +91,16 @@ fn refitted(settlements: [Settlement], route: Trip, today: Date) -> List<Settlem
         "That trip has no room for the visit already made at {settlement.place.name}."
       )
     }
+
+    waited = max(waited, settlement.days_waited(route, today))
   }
 
   kept
+}
+
+// The spare days that are gone by waiting here, which stay gone even if its stop is called off.
+fn Settlement.days_waited(self, route: Trip, today: Date) -> Int {
+  @without_stop(today).days_gone(route)
 }
 
 // Whether that trip has the stop on one of its spare days.
@@ -117,7 +133,11 @@ spec fn is_refitted(
 
   earlier = settlements[at]
   stop = earlier.stop else return kept == earlier
-  if still_fits(settlements, at, route) { return kept == earlier }
+  is_in_time = stop.day <= today or stop.found is not none or every i in 0..at {
+    settlements[i].days_waited(route, today) <= route.days_used_by(earlier.place.km, stop.day)
+  }
+
+  if still_fits(settlements, at, route) and is_in_time { return kept == earlier }
   stop.found is none
     and kept == Settlement {
       ..earlier,
