@@ -211,6 +211,17 @@ test "an entry is saved or stays on the screen, until its writer discards it or 
   })
 }
 
+test "a team with no signal that presses the app's name can still report" {
+  play(() => {
+    crew = set_up_purus()
+    tab = crew.ana.open_tab(crew.address("board"))
+    tab.set_network(:offline)
+    tab.click("Downriver")
+    wait(10m)
+    expect tab.is_visible("Report Ariá")
+  })
+}
+
 test "a team that lost its signal yesterday can record today's visit" {
   set_time_limit(3m)
   play(() => {
