@@ -222,6 +222,44 @@ test "a team with no signal that presses the app's name can still report" {
   })
 }
 
+type Link = Int where 0 <= it <= 9
+type Wander = follow(Link) | go_back | linger
+
+test "wherever a team goes with no signal, it can get back to its board and report" (
+  first: Few,
+  route: (Wander, Wander, Wander, Wander),
+) {
+  play(() => {
+    crew = set_up_purus()
+    tab = crew.ana.open_tab(["/", "/account", crew.address("logbook")][first])
+    tab.set_network(:offline)
+    var depth = 0
+    for step in [route.0, route.1, route.2, route.3] {
+      match step {
+        :follow(number) => {
+          (links, from) = (tab.texts(css("a")), tab.address())
+          tab.click(css("a", text: links[number % links.size]))
+          wait(1m)
+          if tab.address() != from { depth += 1 }
+        }
+        :go_back if depth > 0 => {
+          tab.back()
+          wait(1m)
+          depth -= 1
+        }
+        else => wait(10m)
+      }
+    }
+
+    tab.click("Downriver")
+    wait(1m)
+    enter(tab, "Report Ariá", 7, 5)
+    tab.set_network(:ok)
+    wait(1m)
+    expect crew.row("Ariá").tally?.absent == 5
+  })
+}
+
 test "a team that lost its signal yesterday can record today's visit" {
   set_time_limit(3m)
   play(() => {
