@@ -2,7 +2,7 @@
 
 A progress board for census boats. On the way upriver, a team reports each settlement's counted and absent households, and when the absent should be home. The app lays out the return trip and suggests where to stop again in the spare days. A supervisor approves the stops, and sees the settlements that have no report. The team then records what each second visit found.
 
-Reports can be written with no signal. They wait on the device, and are sent when there's a connection. The page itself needs a connection to load, so a team should leave it open.
+Reports can be written with no signal. They wait on the device, and are sent when there's a connection. The page itself needs a connection to load, so a team should leave it open. From any screen, the app's name leads back to their board.
 
     ADMIN_EMAIL=you@example.com ADMIN_PASSWORD=a-long-password stet run --watch
 

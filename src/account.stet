@@ -10,10 +10,12 @@ pub type UserName = state.UserName
 
 pub fn name_of(db: State, user_id: Str) -> Text { db.names.get(user_id) else "" }
 
-pub data Me { name: Text, role: Role }
+// Only a team member has a `river_id`.
+pub data Me { name: Text, role: Role, river_id: Text? }
 
 export query me(user: User, db: State) -> Me {
-  Me { name: name_of(db, user.id), role: roles.with_rank(user.role) }
+  role = roles.with_rank(user.role)
+  Me { name: name_of(db, user.id), role, river_id: if role is :team { db.postings.get(user.id) } else { none } }
 }
 
 // The page calls this twice: the first call mails a code, and the second brings it. Without that, a

@@ -5,6 +5,7 @@ import router
 import widgets/dialog
 import widgets/toasts
 import ../../src/account
+import ../../src/board
 import ./outbox_panel { OutboxPanel }
 import ./sign_in { SignInAgain }
 
@@ -45,7 +46,12 @@ pub view Shell(children: view()) in Layout {
 
   <div class="shell">
     <header>
-      <a class="brand" href="/"><Icon name={icons.ship}/>"Downriver"</a>
+      if @me.river_id is some(id) {
+        <HoldBoard id={id}/>
+        <Brand href="/rivers/{id}/board"/>
+      } else {
+        <Brand href="/"/>
+      }
       if @me.role is not :team { <SupervisorNav/> }
       <div class="row">
         <a class="me" href="/account" aria-label="Your account">
@@ -59,6 +65,14 @@ pub view Shell(children: view()) in Layout {
       children()
     </main>
   </div>
+}
+
+view Brand(...a) {<a class="brand" ...><Icon name={icons.ship}/>"Downriver"</a>}
+
+// With no signal, a screen opens only if the page is already holding its queries' results. So a
+// team's board is held on every screen.
+view HoldBoard(id: Text) {
+  live _board = Server.board.get(id)
 }
 
 view SupervisorNav() {
