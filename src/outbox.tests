@@ -260,16 +260,33 @@ test "wherever a team goes with no signal, it can get back to its board and repo
   })
 }
 
+// Ana's board loses its signal at half past eleven on March 9, the night before Dourado's stop.
+fn on_the_eve_of_a_stop() -> (Crew, BrowserTab) {
+  crew = report_all(set_up_purus())
+  crew.admin.send(crew.approval(["Dourado"]))
+  wait(8 * 24h + 18h + 30m)
+  tab = crew.ana.open_tab(crew.address("board"))
+  tab.set_network(:offline)
+  (crew, tab)
+}
+
+test "a report that's withdrawn with no signal can be written again on its stop's day" {
+  set_time_limit(3m)
+  play(() => {
+    (crew, tab) = on_the_eve_of_a_stop()
+    for button in ["Edit Dourado", "Withdraw", "Withdraw it"] { tab.click(button) }
+    wait(45m)
+    tab.click("Open Dourado")
+    expect tab.is_visible("Send report")
+    tab.click("Cancel")
+    expect tab.is_visible("Report Dourado") and crew.row("Dourado").tally is not none
+  })
+}
+
 test "a team that lost its signal yesterday can record today's visit" {
   set_time_limit(3m)
   play(() => {
-    crew = report_all(set_up_purus())
-    crew.admin.send(crew.approval(["Dourado"]))
-
-    // It's then half past eleven on the night of March 9, in Manaus.
-    wait(8 * 24h + 18h + 30m)
-    tab = crew.ana.open_tab(crew.address("board"))
-    tab.set_network(:offline)
+    (crew, tab) = on_the_eve_of_a_stop()
     expect tab.is_enabled("Edit Dourado")
     wait(45m)
     tab.click("Record visit Dourado")
