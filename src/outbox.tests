@@ -283,6 +283,44 @@ test "a report that's withdrawn with no signal can be written again on its stop'
   })
 }
 
+type Act = correct | count_everyone | withdraw | record_visit | cancel
+
+test "whatever is waiting to be sent, a settlement's dialog has a form and a way out" {
+  set_time_limit(3m)
+  play(() => {
+    crew = report_all(set_up_purus())
+    crew.admin.send(crew.approval(["Dourado"]))
+    wait(each(8, 9) * 24h)  // until the eve of its stop, or the day
+    tab = crew.ana.open_tab(crew.address("board"))
+    tab.set_network(:offline)
+    for act in [Act.all[each(0..4)], Act.all[each(0..4)], Act.cancel] {
+      tab.click("Open Dourado")
+      expect tab.is_visible("Cancel")
+      is_visit = tab.is_visible("Correct the report")
+      if is_visit and act is not :record_visit { tab.click("Correct the report") }
+
+      match act {
+        :correct | :count_everyone => {
+          absent = if act is :correct { 3 } else { 0 }
+          type_report(tab, 40 - absent, absent)
+          tab.click("Send report")
+        }
+        :withdraw if tab.count(css("dialog .danger.apart")) > 0 => {
+          tab.click("Withdraw")
+          tab.click("Withdraw it")
+        }
+        :record_visit if is_visit => {
+          tab.type("How many of those did you count?", "0")
+          tab.click("Send")
+        }
+        else => tab.click("Cancel")
+      }
+
+      expect tab.count(css("dialog")) == 0
+    }
+  })
+}
+
 test "a team that lost its signal yesterday can record today's visit" {
   set_time_limit(3m)
   play(() => {
