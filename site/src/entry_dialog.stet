@@ -21,8 +21,11 @@ task follow_the_date {
   }
 }
 
+// A visit counts against the report, so none is due while a withdrawal is waiting to be sent.
 pub fn is_visit_due(row: BoardRow, today: Date) -> Bool {
-  row.stop_day is some(day) and (day <= today or day <= @device_day)
+  row.stop_day is some(day)
+    and (day <= today or day <= @device_day)
+    and outbox.as_entered(row).tally is not none
 }
 
 pub view EntryButton(row: BoardRow, today: Date, ...button) {
