@@ -68,6 +68,21 @@ test "a team reports after a slip, and the supervisor's board follows" {
   })
 }
 
+test "a mistyped date doesn't block a report from out of sight" {
+  play(() => {
+    crew = set_up_purus()
+    tab = crew.ana.open_tab(crew.address("board"))
+    tab.click("Report Ariá")
+    tab.type("All expected home by", "2207-03-12")
+    type_report(tab, 12, 0)
+    tab.click("Send report")
+    expect tab.count(css("dialog input[type=date]")) == 1
+    tab.type("All expected home by", "")
+    tab.click("Send report")
+    expect crew.row("Ariá").tally?.counted == 12
+  })
+}
+
 test "a team corrects a report, and then withdraws it" {
   play(() => {
     crew = set_up_purus()
