@@ -83,6 +83,25 @@ test "a mistyped date doesn't block a report from out of sight" {
   })
 }
 
+test "a report's form sends just what it shows, and is refused only for what it shows" {
+  play(() => {
+    crew = set_up_purus()
+    if each(true, false) { crew.report("Ariá", 7, 5, march(11)) }
+    tab = crew.ana.open_tab(crew.address("board"))
+    tab.click("Open Ariá")
+    tab.type("All expected home by", each("", "2027-03-12", "2207-03-12"))
+    absent = each(0, 4)
+    type_report(tab, 12 - absent, absent)
+    field = css("dialog input[type=date]")
+    shown = if tab.count(field) == 0 { none } else { time.Date.parse(tab.value(field)) }
+
+    tab.click("Send report")
+    is_saved = crew.row("Ariá").tally?.absent == absent
+    expect is_saved == (shown?.year != 2207)
+    if is_saved { expect crew.row("Ariá").tally?.home_on == shown }
+  })
+}
+
 test "a team corrects a report, and then withdraws it" {
   play(() => {
     crew = set_up_purus()
