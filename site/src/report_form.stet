@@ -36,12 +36,12 @@ pub view ReportForm(row: BoardRow, on.send: Entry, on.cancel) {
       <Field label="Households absent" inputmode="numeric" value={edit @draft.absent} required/>
     </div>
     <Balance missing={row.place.households - @accounted_for}/>
-    if @draft.absent.value() != 0 {
-      <div>
-        <Field label="All expected home by" type="date" value={edit @draft.home_on}/>
-        <small class="muted">"Leave it blank if nobody knows. A second stop needs a date."</small>
-      </div>
-    }
+    <div>
+      <Field label="All expected home by" type="date" value={edit @draft.home_on}/>
+      <small class="muted">
+        "Leave it blank if nobody is absent, or nobody knows. A second stop needs a date."
+      </small>
+    </div>
     <Field label="Note" placeholder="Away at the fishing lakes" value={edit @draft.note}/>
     if row.stop_day is some(day)
         and not row.is_behind
