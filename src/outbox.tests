@@ -1,7 +1,7 @@
 // Scenes of a boat with a poor connection.
 import test_tabs { BrowserTab, css }
 import server/scenarios { kill, start, wait }
-import ../share/census { Place }
+import ../share/census { Place, Tally }
 import ../share/trip { march }
 import ./board { column, type_report }
 import ./crew { Crew, report_all, set_up_purus }
@@ -88,6 +88,20 @@ test "a report that's overtaken is shown beside the other, for its writer to cho
     (choice, absent) = each(("Send mine anyway", 0), ("Discard mine", 5))
     tab.click(choice)
     expect crew.row("Ariá").tally?.absent == absent and tab.count(css(".outbox")) == 0
+  })
+}
+
+test "the writer of an overtaken report is shown the note that theirs would replace" {
+  play(() => {
+    crew = set_up_purus()
+    tab = crew.admin.open_tab(crew.address("board"))
+    tab.click("Report Ariá")
+    type_report(tab, 7, 5)
+    tab.type("Note", "At the lakes")
+    crew.enter("Ariá", :report(Tally { counted: 7, absent: 5, note: "Ask for Dona Rosa" }))
+    tab.click("Send report")
+    expect tab.has_text(css(".outbox"), "At the lakes")
+    expect tab.has_text(css(".outbox"), "Ask for Dona Rosa")
   })
 }
 

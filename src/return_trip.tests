@@ -278,6 +278,22 @@ test "a stop for today is shown as today's, and can't be unticked once it's appr
   })
 }
 
+test "a return date in another year says so" with test_tabs {
+  play(() => {
+    crew = set_up_purus()
+    crew.report("Cajual", 23, 7, Date.of(2026, 3, 25))
+    crew.report("Bacuri", 12, 8, Date.of(2028, 3, 12))
+    tab = crew.admin.open_tab(crew.address("downriver"))
+    expect tab.texts(css(".finding"))[1..3] == [
+      "7 absent, home by Mar 25, 2026",
+      "8 absent, home by Mar 12, 2028. A stop here would have to be by Mar 14.",
+    ]
+
+    tab.click("Board")
+    expect column(tab, 7) == ["", "Mar 12, 2028", "Mar 25, 2026", ""]
+  })
+}
+
 test "a plan awaits approval until it has it, whatever else is reported" {
   play(() => {
     crew = set_up_purus()
