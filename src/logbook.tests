@@ -1,5 +1,7 @@
 import test_tabs { css }
+import time { Date }
 import server/scenarios
+import ../share/census { Tally }
 import ../share/trip { march, purus }
 import ./account { joined }
 import ./crew { set_up_purus }
@@ -31,6 +33,23 @@ test "the logbook has each entry and decision, and the stops that they called of
     expect tab.texts(css(".logbook small")).map(it => Text(it.cut(',').0))[1..3] == ["ana", "Admin"]
     expect joined("caio").send(Server.logbook.page(crew.river_id, "")) fails e
       and e.kind is :not_found
+  })
+}
+
+// The outbox words an entry as the logbook does.
+test "reports that differ in any part don't read the same" {
+  play(() => {
+    crew = set_up_purus()
+    for absent in [5, 6] {
+      for home_on in [none, Date.of(2026, 3, 12), march(12), march(13), Date.of(2028, 3, 12)] {
+        for note in ["", "At the lakes", "In town"] {
+          crew.enter("Ariá", :report(Tally { counted: 12 - absent, absent, home_on, note }))
+        }
+      }
+    }
+
+    lines = crew.ana.open_tab(crew.address("logbook")).texts(css(".logbook span"))
+    expect lines.size == 30 and Set.of(lines).size == 30
   })
 }
 
