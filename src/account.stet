@@ -15,7 +15,11 @@ pub data Me { name: Text, role: Role, river_id: Text? }
 
 export query me(user: User, db: State) -> Me {
   role = roles.with_rank(user.role)
-  Me { name: name_of(db, user.id), role, river_id: if role is :team { db.postings.get(user.id) } else { none } }
+  Me {
+    name: name_of(db, user.id),
+    role,
+    river_id: if role is :team { db.postings.get(user.id) } else { none },
+  }
 }
 
 // The page calls this twice: the first call mails a code, and the second brings it. Without that, a

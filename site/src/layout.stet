@@ -71,9 +71,7 @@ view Brand(...a) {<a class="brand" ...><Icon name={icons.ship}/>"Downriver"</a>}
 
 // With no signal, a screen opens only if the page is already holding its queries' results. So a
 // team's board is held on every screen.
-view HoldBoard(id: Text) {
-  live _board = Server.board.get(id)
-}
+view HoldBoard(id: Text) { live _board = Server.board.get(id) }
 
 view SupervisorNav() {
   live section = router.segments().first() else "rivers"
