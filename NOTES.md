@@ -36,7 +36,8 @@ Nobody can join without an invitation. An invitation can be withdrawn until it's
 
 ## Other rules
 **Reports**
-- A settlement has one report, which can be corrected or withdrawn. The logbook keeps the earlier figures.
+- A settlement has one report, which can be corrected or withdrawn. The logbook keeps the earlier figures and notes.
+- A date is shown with its year unless it's this year's. Any return date from 2000 to 2099 is taken, even one that has gone, since a report may arrive late.
 - An entry is refused if another for that settlement has come in that its writer hadn't seen. They're shown both, and choose.
 - A refused entry stays on its writer's device until they send it again, discard it, or write that settlement's report or visit anew.
 - A settlement with no report is marked as passed once one further up has a report, or the boat has started back.

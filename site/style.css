@@ -44,7 +44,7 @@ fieldset[name=code] { display: contents }
 .river-nav + .stats > div { padding-top: 0; border-top: 0 }
 .top { --gap: 2.5rem; --column-width: 21rem; align-items: start }
 .top > * { --gap: 1rem }
-.logbook { max-width: 48rem }
+.logbook { max-width: 48rem; overflow-wrap: anywhere }
 .logbook svg { color: var(--primary-text) }
 .note { display: block; color: var(--muted-foreground); font-weight: 400 }
 .fields.pair { grid-template-columns: 1fr 1fr }
@@ -84,5 +84,5 @@ fieldset[name=code] { display: contents }
 .outbox { display: flex; gap: .75rem; align-items: start }
 .outbox > svg { flex: none; margin-top: .2rem }
 .outbox > div { display: grid; gap: .25rem }
-.outbox p { margin: 0 }
+.outbox p { margin: 0; overflow-wrap: anywhere }
 .outbox .row { margin-top: .25rem }

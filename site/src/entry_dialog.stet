@@ -4,27 +4,18 @@ import time { Date }
 import widgets/dialog
 import ../../share/census { Count }
 import ../../share/dispatch { Dispatch, Entry }
-import ../../share/trip
 import ../../src/board { BoardRow }
+import ./device_date
 import ./figures { households, short_date }
 import ./layout { Field }
 import ./outbox
 import ./report_form { ReportForm }
 
-// A board may be days old on a boat with no signal, so this goes by the device's date too.
-var device_day = trip.local_day(Clock.now())
-
-task follow_the_date {
-  loop {
-    await sleep(10m)
-    @device_day = trip.local_day(Clock.now())
-  }
-}
-
-// A visit counts against the report, so none is due while a withdrawal is waiting to be sent.
+// A board may be days old on a boat with no signal, so this goes by the device's date too. A visit
+// counts against the report, so none is due while a withdrawal is waiting to be sent.
 pub fn is_visit_due(row: BoardRow, today: Date) -> Bool {
   row.stop_day is some(day)
-    and (day <= today or day <= @device_day)
+    and (day <= today or day <= device_date.today)
     and outbox.as_entered(row).tally is not none
 }
 

@@ -5,10 +5,15 @@ import ../../share/census { Tally }
 import ../../share/dispatch { Entry }
 import ../../share/progress { Standing }
 import ../../src/board { BoardRow }
+import ./device_date
 
 pub fn households(count: Int) -> Text { count.with_noun("household", "households") }
 pub fn days(count: Int) -> Text { count.with_noun("day", "days") }
-pub fn short_date(day: Date) -> Text { locale.date(day, :month_and_day) }
+
+// Any year but this one is spelled out, so that a mistyped one shows.
+pub fn short_date(day: Date) -> Text {
+  locale.date(day, if day.year == device_date.today.year { :month_and_day } else { :medium })
+}
 
 pub fn describe(entry: Entry) -> Text {
   match entry {
@@ -19,12 +24,10 @@ pub fn describe(entry: Entry) -> Text {
 }
 
 fn describe_tally(tally: Tally) -> Text {
-  figures = "{tally.counted} counted, {tally.absent} absent"
-  if tally.absent > 0 and tally.home_on is some(day) {
-    "{figures}, home by {short_date(day)}"
-  } else {
-    figures
-  }
+  var wording: Text = "{tally.counted} counted, {tally.absent} absent"
+  if tally.absent > 0 and tally.home_on is some(day) { wording.add(", home by {short_date(day)}") }
+  if not tally.note.is_blank() { wording.add(" ({tally.note})") }
+  wording
 }
 
 table tone(standing: Standing) -> Literal {
