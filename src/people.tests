@@ -104,6 +104,20 @@ test "someone who is disabled comes off their river" with scenarios {
   })
 }
 
+test "a supervisor can't put themselves on a river, or someone who is disabled"
+    with scenarios, test_tabs {
+  play(() => {
+    (crew, (sol, sol_id), (_, bo_id)) = (set_up_purus(), invited("sol", :supervisor), invited("bo"))
+    sol.send(Server.people.set_disabled(bo_id, true))
+    expect sol.send(Server.people.set_river(sol_id, crew.river_id)) fails e and e.kind is :forbidden
+    expect sol.send(Server.people.set_river(bo_id, crew.river_id)) fails e and e.kind is :invalid
+    expect crew.board().team == ["ana"]
+    office = sol.open_tab("/people")
+    office.click("Change bo@example.com")
+    expect office.texts(test_tabs.role(:menuitem)) == ["Enable"]
+  })
+}
+
 // ## Withdrawing an invitation
 
 test "a withdrawn invitation ends its link, leaves the team and frees its address"
