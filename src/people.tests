@@ -118,6 +118,36 @@ test "a supervisor can't put themselves on a river, or someone who is disabled"
   })
 }
 
+test "staff change just those of a lower rank, or other admins if they're one" with scenarios {
+  play(() => {
+    crew = set_up_purus()
+    ranks = [
+      ("al", Role.team),
+      ("sol", Role.supervisor),
+      ("sue", Role.supervisor),
+      ("ada", Role.admin),
+    ]
+    everyone = ranks.map(((name, role)) => invited(name, role))
+    (caller, may_change) = each((1, ["al", "ana"]), (3, ["Admin", "al", "ana", "sol", "sue"]))
+    staff = everyone[caller].0
+    for person in staff.send(Server.people.list()) {
+      is_allowed = may_change.has(person.name)
+      expect person.may_change == is_allowed
+      for call in [
+        Server.people.set_river(person.id, crew.river_id),
+        Server.people.set_river(person.id, none),
+        Server.people.set_disabled(person.id, true),
+      ] {
+        expect staff.post_call(call).status() == if is_allowed { 200 } else { 403 }
+      }
+
+      _ = staff.post_call(Server.people.set_river(person.id, crew.river_id))
+    }
+
+    expect staff.send(Server.board.get(crew.river_id)).team.is_empty()
+  })
+}
+
 // ## Withdrawing an invitation
 
 test "a withdrawn invitation ends its link, leaves the team and frees its address"
