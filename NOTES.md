@@ -57,4 +57,4 @@ Nobody can join without an invitation. An invitation can be withdrawn until it's
 - A river has up to 500 settlements and 60 spare days. No settlement is beyond where the boat turns back, and no two have both the same name and the same km.
 - While a settlement has a report, it can't be removed or given another total. While it has a stop, it can't be moved. If the boat has waited there for a stop that was called off, it can't be moved or removed.
 - A river can be removed only if it's a sample or has no settlements. The samples can be loaded only while there are no rivers.
-- Someone who is disabled comes off their river.
+- Someone who is disabled comes off their river, and can't be put on one. Nobody changes their own river, and a supervisor changes only a team member's.

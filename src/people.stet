@@ -47,9 +47,13 @@ export query list(staff: Staff) -> List<Person> {
     river_id: database.state().postings.get(member.id),
     is_invited: member.invited,
     is_disabled: member.disabled,
-    may_change: member.role < staff.role
-      or (member.role == staff.role and staff.role >= Role.admin.rank() and member.id != staff.id),
+    may_change: may_change(staff, member),
   })
+}
+
+fn may_change(staff: Staff, member: members.Member) -> Bool {
+  member.role < staff.role
+    or (member.role == staff.role and staff.role >= Role.admin.rank() and member.id != staff.id)
 }
 
 // Adds a member, and mails them a link. Until they've used it, inviting them again sends a new one.
@@ -79,9 +83,11 @@ Invitation is backend.Change {
 }
 
 // Puts someone on a river's team, or with none takes them off it.
-export mutation set_river(_: Staff, edit db: State, id: Text, river_id: Text?) {
-  if not db.names.has(id) {
-    fail calls.not_found("That person's invitation was withdrawn.")
+export mutation set_river(staff: Staff, edit db: State, edit tx: Tx, id: Text, river_id: Text?) {
+  member = tx.members.get(id) else fail calls.not_found("That person's invitation was withdrawn.")
+  if not may_change(staff, member) { fail calls.forbidden("You aren't allowed to do that.") }
+  if member.disabled and river_id is not none {
+    fail calls.invalid("That person is disabled. Enable them first.")
   }
 
   post(edit db, id, river_id)

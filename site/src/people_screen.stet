@@ -80,7 +80,7 @@ view PersonMenu(person: Person, listed: [ListedRiver], is_admin: Bool) {
   if not person.may_change { return }
   <menus.Menu class="ghost icon small" aria-label="Change {person.email}">
     view label() { <Icon name={icons.ellipsis}/> }
-    for river in listed if person.role is :team {
+    for river in listed if person.role is :team and not person.is_disabled {
       is_theirs = river.id == person.river_id
       <menus.MenuItem
         on.click={await Server.people.set_river(person.id, if is_theirs { none } else { river.id })}
