@@ -253,20 +253,21 @@ test "wherever a team goes with no signal, it can get back to its board and repo
         :follow(number) => {
           (links, from) = (tab.texts(css("a")), tab.address())
           tab.click(css("a", text: links[number % links.size]))
-          wait(1m)
+          wait(10s)
           if tab.address() != from { depth += 1 }
         }
         :go_back if depth > 0 => {
           tab.back()
-          wait(1m)
+          wait(10s)
           depth -= 1
         }
-        else => wait(10m)
+        :go_back => {}
+        :linger => wait(6m)  // Back keeps a screen's results for five minutes.
       }
     }
 
     tab.click("Downriver")
-    wait(1m)
+    wait(10s)
     enter(tab, "Report Ariá", 7, 5)
     tab.set_network(:ok)
     wait(1m)
