@@ -4,9 +4,13 @@
 - **What does "the most households per stop" mean?** Read as an average, it would always pick one stop and leave the other spare days unused. So the suggestion is the set of stops that catches the most households in all. Of two that catch as many, it's the one with fewer stops, and then the one that uses fewer days.
 - **How long is a stop?** The brief doesn't say. Here it takes one spare day, however many households there are, and each day that the boat waits for families takes another.
 - **What if the families come home on different days?** A report has one date, by which they should all be home. If nobody knows it, that settlement can't have a stop.
-- **What if a team finds more households than the total?** The report is refused until a supervisor has corrected the total.
-- **Should a changed trip keep the days that the boat has already waited?** Here it redraws the whole timetable from the start, so a new speed or turning point also applies to the part that has been sailed.
+- **What if a team finds more households than the total?** The report is refused until a supervisor has corrected the total, so with no signal it can't be written down. The old report has to be withdrawn first, which can't be done once a stop's day has come, so a total that's found wrong on the second visit stays wrong. The alternative is to let a supervisor correct the total and the report together.
+- **What should a changed trip do once the boat is on its way back?** Settle this before the app is used on a river. It redraws the whole timetable from the start, which is right for a late start and wrong for a boat that has slowed down. The boat is then put back upriver, a stop that was made but isn't yet recorded is called off, its day is spare again, and it's suggested afresh. If that visit is recorded, the new speed is refused. The app can't tell the two cases apart. The alternative is for the supervisor to say where the boat is, and for the change to apply from there.
 - **Should a supervisor be able to call a stop off on its own day?** Here they can't, since the team may be making it out of signal, and its spare day would be spent twice. So the day is lost even if the team radios that morning that nobody is home.
+- **Should a report that arrives late count from when it was written?** Here it counts from when it arrives. So one that says the families will be home later is refused if the stop's day has come meanwhile, and only its writer sees it. The alternative is to trust the device's clock.
+- **Should a sample river be usable for real work?** Nothing marks it as a sample, its figures count in the totals, and removing it deletes any real reports and visits with it. The alternative is to label it, or to refuse to remove one that has had an entry.
+- **Should the page open with no signal?** Here it doesn't. If a phone closes the tab, waiting entries are kept, but no more can be written until there's a connection. The alternative is to keep the board on the device, where it would show which houses are empty to whoever has the phone.
+- **Should there be a limit on one person's entries?** There's none. Each adds a logbook line for good and saves its whole river, which is about 1 MB at the largest, so a misused account could fill the server.
 - **Should the page be in Portuguese?** It's in English, like the brief.
 
 ## Rules that always hold

@@ -13,7 +13,7 @@ Open http://127.0.0.1:8081, sign in, and add a river or load the samples. Invite
 
 **Of every saved river.** These follow from conditions on its type, so no mutation can skip them. They're in src/promises.stet.
 - Approved stops run in downstream order, on different days.
-- At the trip's speed, the boat can reach each stop on its day and still be home within the spare days. This leaves out days spent waiting for a stop that was called off, which the table below covers.
+- At the trip's speed, the boat can reach each stop on its day and still be home within the spare days. This leaves out days spent waiting for a stop that was called off, which the table below covers for an approval and a changed trip.
 - Each stop is where someone was reported absent, and isn't before they're expected home.
 - A report's counted and absent households add up to the settlement's total.
 
@@ -33,7 +33,7 @@ Open http://127.0.0.1:8081, sign in, and add a river or load the samples. Invite
 | An approval is taken just when the supervisor's screen was up to date, and its stops are on offer and fit. It makes all of them and no others, each on its first possible day, and changes nothing behind the boat | That a team member gets a polite refusal is only tested | src/return_trip.stet, src/stops.stet |
 | The dates that the page works out for a proposal are those that get approved | Drawing them, and sending the ticked stops, is only tested. Nothing else about the page is proved | site/src/itinerary.stet, share/basis.stet |
 | The boat is put past a settlement only once the timetable or a recorded visit has it there, and has used only the days of its stops and waits | How long it waited for a stop that was called off, and that it never goes back, is only tested | src/stops.stet |
-| A changed trip calls off just the stops that no longer fit, and the boat can reach those still to come, after the days that it has waited. It's refused only if it leaves out a settlement or a recorded visit, and it loses no report or visit | Of two stops that clash, the one further up is kept | src/trip_change.stet |
+| A changed trip calls off just the stops that no longer fit, and the boat can reach those still to come, after the days that it has waited. It's refused only if it leaves out a settlement or a recorded visit, and it loses no report or visit | Of two stops that clash, the one further up is kept. The new trip also applies to what has been sailed, which is an open question in NOTES.md | src/trip_change.stet |
 | Adding, changing or removing a settlement loses no report, stop or visit | When those are refused is only tested | src/register.stet |
 | An entry is saved as it was sent, and only over the last one that its writer had seen. A report that adds up is taken, unless it's overtaken or the day of a stop there has come | That a withdrawal or a visit is taken is only tested. Ids have to differ here too | src/fieldwork.stet |
 | An export can open a saved river or logbook line only as its real caller, who has to be on that river's team, a supervisor or an admin | It doesn't cover a row's key, or a count of rows | src/access.stet, src/main.stet |
@@ -45,9 +45,10 @@ No two of a river's settlements have the same id. That's checked after every cha
 ## What's only tested
 `stet test --thorough --scripts` covers:
 - The figures, lists and drawings on the screens, and that the day changes at midnight in Manaus.
-- The outbox, through lost replies and restarts, and people acting at once.
-- Invitations, withdrawing them, roles and disabling people.
-- Random voyages, in which the trip's dates, speed and turning point change, and settlements are added, moved and removed.
+- The outbox, through lost replies, refusals and restarts, and people acting at once.
+- That a team with no signal can get back to its board and write a report.
+- Invitations, withdrawing them, roles, disabling people, and whose river a supervisor may change.
+- Random voyages, in which the trip's dates, speed and turning point change, and settlements are added, moved and removed. After each step, the boat is in time for every stop ahead.
 - That no route tells one river's team of another's reports, stops or second visits.
 - That no request in a generated search breaks a rule. The search never gets a join, a new password or the samples to save. Joining is switched off, and scenes cover the other two.
 - The largest river, which test/largest_river.py runs through the built server.
