@@ -33,7 +33,7 @@ Open http://127.0.0.1:8081, sign in, and add a river or load the samples. Invite
 | An approval is taken just when the supervisor's screen was up to date, and its stops are on offer and fit. It makes all of them and no others, each on its first possible day, and changes nothing behind the boat | That a team member gets a polite refusal is only tested | src/return_trip.stet, src/stops.stet |
 | The dates that the page works out for a proposal are those that get approved | Drawing them, and sending the ticked stops, is only tested. Nothing else about the page is proved | site/src/itinerary.stet, share/basis.stet |
 | The boat is put past a settlement only once the timetable or a recorded visit has it there, and has used only the days of its stops and waits | How long it waited for a stop that was called off, and that it never goes back, is only tested | src/stops.stet |
-| A changed trip calls off just the stops that no longer fit, and the boat can reach those still to come, after the days that it has waited. It's refused only if it leaves out a settlement or a recorded visit, and it loses no report or visit | Of two stops that clash, the one further up is kept. The new trip also applies to what has been sailed, which is an open question in NOTES.md | src/trip_change.stet |
+| A changed trip calls off just the stops that no longer fit, and the boat can reach those still to come, after the days that it has waited. It's refused only if it leaves out a settlement or a recorded visit, and it loses no report or visit | Of two stops that clash, the one further up is kept. How long the boat waited is only tested. The new trip also applies to what has been sailed, which is an open question in NOTES.md | src/trip_change.stet |
 | Adding, changing or removing a settlement loses no report, stop or visit | When those are refused is only tested | src/register.stet |
 | An entry is saved as it was sent, and only over the last one that its writer had seen. A report that adds up is taken, unless it's overtaken or the day of a stop there has come | That a withdrawal or a visit is taken is only tested. Ids have to differ here too | src/fieldwork.stet |
 | An export can open a saved river or logbook line only as its real caller, who has to be on that river's team, a supervisor or an admin | It doesn't cover a row's key, or a count of rows | src/access.stet, src/main.stet |
