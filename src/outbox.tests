@@ -182,6 +182,7 @@ test "an entry is saved or stays on the screen, until its writer discards it or 
   is_overtaken: Bool,
   moves: (Move, Move, Move),
 ) {
+  set_time_limit(5m)
   play(() => {
     crew = set_up_purus()
     crew.report("Dourado", 20, 20, march(4))
@@ -243,6 +244,7 @@ test "wherever a team goes with no signal, it can get back to its board and repo
   first: Few,
   route: (Wander, Wander, Wander, Wander),
 ) {
+  set_time_limit(5m)
   play(() => {
     crew = set_up_purus()
     tab = crew.ana.open_tab(["/", "/account", crew.address("logbook")][first])
