@@ -1,3 +1,4 @@
+import calls { Edit }
 import tasks
 import test_tabs { css }
 import server/scenarios { wait }
@@ -6,6 +7,7 @@ import ../share/trip { Trip, march, purus }
 import ./board { column }
 import ./crew { Crew, report_all, set_up_purus }
 import ./main { play }
+import ./setup
 
 with scenarios
 
@@ -58,6 +60,19 @@ test "the spare day of a stop that's being made isn't given to another" {
     crew.admin.send(crew.approval([]))
     crew.enter("Dourado", :second_visit(2))
     expect crew.stop_days() == [0, 0, 0, 10]
+  })
+}
+
+test "a change of speed doesn't undo a stop that the boat has made" {
+  play(() => {
+    crew = report_all(set_up_purus())
+    crew.admin.send(crew.approval(["Dourado", "Cajual", "Bacuri"]))
+    wait(12 * 24h)  // until March 13, the day after Cajual
+    slowing =
+      Server.setup.set_trip(crew.river_id, Edit.of(purus(), Trip { ..purus(), km_per_day: 50 }))
+    _ = crew.admin.post_call(slowing)
+    expect crew.row("Cajual").stop_day == march(12)
+    expect not crew.board().plan.suggested_ids.has(crew.row("Cajual").id)
   })
 }
 
