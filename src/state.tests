@@ -127,8 +127,8 @@ test "a team can't change the days that the boat has waited, or hide news from a
 test "not even an admin drops a stop whose day has come, or a recorded visit" {
   (due, visited) = (only(with_stop()), only(with_stop(found: 2)))
   (dropped, redrawn) = (reported_river(), River { ..reported_river(), trip: purus(spare_days: 0) })
-  expect admin_may_change(due, dropped, 9) and admin_may_change(due, redrawn, 10)
-  expect not admin_may_change(due, dropped, each(10, 11))
+  expect admin_may_change(due, each(dropped, redrawn), 9)
+  expect not admin_may_change(due, each(dropped, redrawn), each(10, 11))
   expect not admin_may_change(
     due,
     only(Settlement { ..with_stop(), stop: Stop { day: march(11) } }),

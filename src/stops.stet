@@ -245,12 +245,11 @@ fn River.replanned(self, ids: [Text], today: Date) -> List<Settlement> {
 }
 
 // Whether the `earlier` river's recorded visits are still here, and so are its stops whose day has
-// come. A changed trip may call the latter off, since that's how a late start is entered.
-// `State.rules` holds every mutation to it.
+// come. `State.rules` holds every mutation to it.
 pub fn River.keeps_made_stops(self, earlier: River, today: Date) -> Bool {
   earlier.settlements.all(was => {
     stop = was.stop else return true
-    may_go = stop.found is none and (today < stop.day or @trip != earlier.trip)
+    may_go = stop.found is none and today < stop.day
     may_go or @settlements.any(now => now.id == was.id and now.still_has(stop))
   })
 }

@@ -73,8 +73,8 @@ fn sail(take voyage: River, first_day: Int, steps: [Step]) {
       expect voyage.trip.day_at(settlement.place.km, boat.days_used) <= stop.day
     }
 
-    // Only a changed trip, which redraws the timetable, gives days back or turns the boat round.
-    if voyage.trip == earlier.trip {
+    // Only a trip that's changed before the first stop gives days back or turns the boat round.
+    if voyage.trip == earlier.trip or earlier.settlements.any(it => is_due(it, today)) {
       expect boat.days_used >= boat_was.days_used
       for left in earlier.settlements[..boat_was.next] {
         expect not voyage.settlements[boat.next..].any(
@@ -83,7 +83,7 @@ fn sail(take voyage: River, first_day: Int, steps: [Step]) {
       }
     }
 
-    for settlement in earlier.settlements { expect_kept(settlement, voyage, step) }
+    for settlement in earlier.settlements { expect_kept(settlement, voyage, step, today) }
 
     var approved = copy voyage
     approved.approve(suggested_ids(voyage, today), on(today))
@@ -92,8 +92,12 @@ fn sail(take voyage: River, first_day: Int, steps: [Step]) {
   }
 }
 
-// A report changes only by an entry for its settlement, and a recorded visit is never lost.
-fn expect_kept(earlier: Settlement, voyage: River, step: Step) {
+fn is_due(settlement: Settlement, today: Int) -> Bool {
+  settlement.stop is some(stop) and stop.day <= march(today)
+}
+
+// A report changes only by an entry for its settlement, and a stop that's been made is never lost.
+fn expect_kept(earlier: Settlement, voyage: River, step: Step, today: Int) {
   now = voyage.settlements.first_where(it => it.id == earlier.id)
   entered_at = match step {
     :report(at, _, _) | :withdraw(at) | :visit(at, _) => "{at}"
@@ -104,9 +108,8 @@ fn expect_kept(earlier: Settlement, voyage: River, step: Step) {
     expect now?.report == earlier.report and now?.stop?.found == earlier.stop?.found
   }
 
-  if earlier.stop?.found is not none {
-    expect now?.stop?.found is not none and now?.stop?.day == earlier.stop?.day
-  }
+  if is_due(earlier, today) { expect now?.stop?.day == earlier.stop?.day }
+  if earlier.stop?.found is not none { expect now?.stop?.found is not none }
 }
 
 test "the suggestion can always be approved, and the boat never goes back" (steps: List<Step>) {
