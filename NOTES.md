@@ -23,7 +23,7 @@
 7. Only a supervisor approves stops, or changes a river's trip, its settlements or its team.
 8. Stops are approved for the dates that the supervisor was shown.
 9. A recorded second visit is never lost, unless its river is a sample that's removed.
-10. A stop whose day has come has used its spare day. Only a changed trip can call it off.
+10. A stop whose day has come stays made, and its spare day is never spent twice.
 
 ## Who may do what
 | | Team | Supervisor | Admin |
@@ -53,7 +53,8 @@ Nobody can join without an invitation. An invitation can be withdrawn until it's
 - An approval is refused if the trip, the stops, or the households that could be caught or where they live have changed since the supervisor saw them.
 - A plan awaits approval when something has changed since the last one, and the suggestion would catch more households than the approved stops.
 - If a new report no longer suits an approved stop, that stop is called off, and the others keep their days. From the stop's own day, such a report is refused, and the team records the second visit instead.
-- A changed trip calls off the stops that no longer fit, including any that the boat can't now reach in time after the days that it has waited. Of two that now clash, the one further up is kept. It's refused if a stop that would go has a recorded visit.
+- A changed trip calls off the stops that no longer fit, including any that the boat can't now reach in time after the days that it has waited. Of two that now clash, the one further up is kept.
+- Once a stop's day has come, the trip's start, speed and turning point can't be changed. Its names can, and so can its spare days, but not to fewer than are used.
 - Days that the boat has spent waiting stay used if the stop is called off. Only a changed trip can alter them, since it redraws the timetable from the start.
 - A second visit can be recorded from the stop's day on, and counts at most the households that were absent.
 

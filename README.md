@@ -20,7 +20,7 @@ Open http://127.0.0.1:8081, sign in, and add a river or load the samples. Invite
 **Of every mutation,** including one that's added later. These are in src/state.stet.
 - A team changes only its own river. There it can't change the trip or the register, or add or move a stop.
 - A team drops a stop only before its day, and only if the report then has nobody to find on that day. It records a visit only from the stop's day on, and can correct one but not take it back.
-- Nobody, whatever their role, drops a recorded visit, or a stop whose day has come. The exceptions are removing a sample river, and for a stop with no recorded visit, changing the trip.
+- Nobody, whatever their role, drops a recorded visit, or a stop whose day has come. The exception is removing a sample river.
 - Only a supervisor or an admin puts people on a river.
 - No line of a river's logbook is changed or removed while the river is there. That the right lines are added is only tested.
 

@@ -70,7 +70,7 @@ test "a change of speed doesn't undo a stop that the boat has made" {
     wait(12 * 24h)  // until March 13, the day after Cajual
     slowing =
       Server.setup.set_trip(crew.river_id, Edit.of(purus(), Trip { ..purus(), km_per_day: 50 }))
-    _ = crew.admin.post_call(slowing)
+    expect crew.admin.send(slowing) fails e and e.kind is :invalid
     expect crew.row("Cajual").stop_day == march(12)
     expect not crew.board().plan.suggested_ids.has(crew.row("Cajual").id)
   })

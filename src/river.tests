@@ -112,6 +112,22 @@ test "a changed trip keeps the stops that still fit" {
   expect made.set_place("2", Place { name: "Vila 2", km: 10, households: 20 }) fails _
 }
 
+test "once a stop's day has come, only the trip's names and its unused spare days can change" {
+  var made = five_reported()
+  made.approve(["0", "2", "4"], on(1))
+  redrawn = each(
+    Trip { ..purus(), leaves_on: march(9) },
+    Trip { ..purus(), km_per_day: 101 },
+    Trip { ..purus(), turn_km: 401 },
+  )
+
+  expect made.set_trip(redrawn, march(10)) fails e and e.message.contains("on its way back")
+  expect made.set_trip(purus(spare_days: 1), march(12)) fails e
+    and e.message == "The boat has already used 2 spare days."
+  made.set_trip(Trip { ..purus(spare_days: 2), river: "Rio Purus", port: "Manaus" }, march(12))
+  expect made.stop_days() == [10, 0, 12, 0, 0]
+}
+
 test "once the boat is under way, what's behind it stays as it was" {
   var made = five_reported()
   made.approve(["0"], on(1))
@@ -185,7 +201,8 @@ test "a visit that's been made outlasts any change of plan" {
   made.enter("2", :second_visit(3), today: 11)
   expect made.report("2", 2, march(11), today: 11) fails e and e.message.contains("doesn't agree")
   expect made.enter("2", :withdrawal, today: 11) fails _
-  expect made.set_trip(purus(spare_days: 0), march(11)) fails e and e.message.contains("no room")
+  expect made.set_trip(purus(spare_days: 0), march(11)) fails e
+    and e.message.contains("already used 1 spare day")
   made.approve([], on(11))
   expect made.settlements[2].stop?.found == 3 and made.candidate_ids(11) == ["4"]
 }

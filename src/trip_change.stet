@@ -5,10 +5,19 @@ pub fn River.set_trip(edit self, take new_trip: Trip, today: Date) {
   spec earlier = old @settlements
   spec route = old new_trip
 
-  // It's refused only if the boat wouldn't reach a settlement, or a recorded visit wouldn't fit.
+  // It's refused only if the boat wouldn't reach a settlement, or if it's too late to redraw the
+  // timetable and this would, or would leave fewer spare days than are used.
   claim succeeds
     == ((every settlement in earlier { settlement.place.km <= route.turn_km })
-      and visits_still_fit(earlier, route))
+      and if (old self).is_past_redrawing(today) {
+        route == Trip {
+          ..old @trip,
+          river: route.river,
+          port: route.port,
+          spare_days: route.spare_days,
+        } and route.spare_days >= (old self).boat(today).days_used
+      })
+
   claim if fails { self == old self } else { @trip == route and @has_news }
 
   // It calls off just the stops that no longer fit.
@@ -29,6 +38,7 @@ pub fn River.set_trip(edit self, take new_trip: Trip, today: Date) {
 
   claim if succeeds { are_in_reach(@settlements, route, today) }
 
+  if @is_past_redrawing(today) { @check_keeps_what_is_sailed(new_trip, today) }
   if @settlements.first() is some(highest) and highest.place.km > new_trip.turn_km {
     fail calls.invalid("The boat has to reach {highest.place.name}, at km {highest.place.km}.")
   }
@@ -36,6 +46,26 @@ pub fn River.set_trip(edit self, take new_trip: Trip, today: Date) {
   @settlements = refitted(@settlements, new_trip, today)
   @trip = new_trip
   @has_news = true
+}
+
+// A changed trip redraws the timetable from the turning point, which would undo a stop that's made.
+fn River.is_past_redrawing(self, today: Date) -> Bool {
+  @settlements.any(it => not it.has_no_stop_by(today))
+}
+
+fn River.check_keeps_what_is_sailed(self, new_trip: Trip, today: Date) {
+  if new_trip.leaves_on != @trip.leaves_on
+      or new_trip.km_per_day != @trip.km_per_day
+      or new_trip.turn_km != @trip.turn_km {
+    fail calls.invalid(
+      "The boat is on its way back, so its start, speed and turning point can't be changed."
+    )
+  }
+
+  used = @boat(today).days_used
+  if new_trip.spare_days < used {
+    fail calls.invalid("The boat has already used {used.with_noun("spare day", "spare days")}.")
+  }
 }
 
 // Whether the boat can get to each stop that it has yet to make, after every stop and wait further
