@@ -32,7 +32,7 @@ pub fn River.file(edit self, sent: Dispatch, stamp: Stamp) -> Bool {
     }
   }
 
-  at = @position(sent.settlement_id)
+  at = @index_of(sent.settlement_id)
   saved = @settlements[at]
   if sent.id.is_empty() { fail calls.invalid("That entry has no id.") }
   if sent.id == saved.last_entry_id { return false }

@@ -29,7 +29,7 @@ pub fn River.set_place(edit self, id: Str, take place: Place) {
   claim keeps_fieldwork(old @settlements, @settlements)
   claim every today: Date { @keeps_made_stops(old self, today) }
 
-  at = @position(id)
+  at = @index_of(id)
   @check_place(id, place)
   if not adds_up(place, @settlements[at].report) {
     fail calls.invalid("Its report wouldn't add up to that total. Withdraw the report first.")
@@ -50,7 +50,7 @@ pub fn River.remove_settlement(edit self, id: Str) {
   claim keeps_fieldwork(old @settlements, @settlements)
   claim every today: Date { @keeps_made_stops(old self, today) }
 
-  at = @position(id)
+  at = @index_of(id)
   if @settlements[at].report is not none {
     fail calls.invalid("{@settlements[at].place.name} has a report. Withdraw that first.")
   }

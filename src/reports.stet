@@ -12,6 +12,6 @@ export mutation file(edit db: State, edit tx: Tx, sent: Dispatch) {
   is_new = changed.file(sent, Stamp { user_id: tx.user_id, at: tx.now })
   if not is_new { return }
 
-  name = saved.settlements[saved.position(sent.settlement_id)].place.name
+  name = saved.settlements[saved.index_of(sent.settlement_id)].place.name
   logbook.save(edit db, edit tx, sent.river_id, saved, changed, :entered(name, sent.entry))
 }

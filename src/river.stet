@@ -107,7 +107,7 @@ pub spec fn ids_differ(settlements: [Settlement]) -> Bool {
   }
 }
 
-pub fn River.position(self, id: Str) -> Size {
+pub fn River.index_of(self, id: Str) -> Size {
   claim if succeeds { result < @settlements.size and @settlements[result].id == id }
 
   @settlements.find_where(it => it.id == id)

@@ -17,13 +17,13 @@ pub fn river_with(totals: [Int]) -> River {
 }
 
 fn River.enter(edit self, id: Str, entry: Entry, today: Int = 1) {
-  follows = @settlements[@position(id)].last_entry_id
+  follows = @settlements[@index_of(id)].last_entry_id
   next_id = "{(follows.to_int() else 0) + 1}"
   _ = @file(Dispatch { id: next_id, follows, river_id: "", settlement_id: id, entry }, on(today))
 }
 
 fn River.report(edit self, id: Str, absent: Int, home_on: Day?, today: Int = 1) {
-  counted = @settlements[@position(id)].place.households - absent
+  counted = @settlements[@index_of(id)].place.households - absent
   @enter(id, :report(Tally { counted, absent, home_on }), today)
 }
 

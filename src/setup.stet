@@ -63,7 +63,7 @@ export mutation set_place(
   change: Edit<Place>,
 ) -> Place {
   var saved = access.river_to_change(db, tx, river_id)
-  place = change.over(saved.settlements[saved.position(id)].place)
+  place = change.over(saved.settlements[saved.index_of(id)].place)
   saved.set_place(id, place)
   db.put_river(river_id, saved)
   place
@@ -78,7 +78,7 @@ export mutation remove_place(
 ) {
   var saved = access.river_to_change(db, tx, river_id)
   id = seen.value.id
-  seen.check_unchanged(Listing { id, place: saved.settlements[saved.position(id)].place })
+  seen.check_unchanged(Listing { id, place: saved.settlements[saved.index_of(id)].place })
   saved.remove_settlement(id)
   db.put_river(river_id, saved)
 }
