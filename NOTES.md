@@ -5,7 +5,6 @@
 - **How long is a stop?** The brief doesn't say. Here it takes one spare day, however many households there are, and each day that the boat waits for families takes another.
 - **What if the families come home on different days?** A report has one date, by which they should all be home. If nobody knows it, that settlement can't have a stop.
 - **What if a team finds more households than the total?** The report is refused until a supervisor has corrected the total, so with no signal it can't be written down. The old report has to be withdrawn first, which can't be done once a stop's day has come, so a total that's found wrong on the second visit stays wrong. The alternative is to let a supervisor correct the total and the report together.
-- **What should a changed trip do once the boat is on its way back?** Settle this before the app is used on a river. It redraws the whole timetable from the start, which is right for a late start and wrong for a boat that has slowed down. The boat is then put back upriver, a stop that was made but isn't yet recorded is called off, its day is spare again, and it's suggested afresh. If that visit is recorded, the new speed is refused. The app can't tell the two cases apart. The alternative is for the supervisor to say where the boat is, and for the change to apply from there.
 - **Should a supervisor be able to call a stop off on its own day?** Here they can't, since the team may be making it out of signal, and its spare day would be spent twice. So the day is lost even if the team radios that morning that nobody is home.
 - **Should a report that arrives late count from when it was written?** Here it counts from when it arrives. So one that says the families will be home later is refused if the stop's day has come meanwhile, and only its writer sees it. The alternative is to trust the device's clock.
 - **Should a sample river be usable for real work?** Nothing marks it as a sample, its figures count in the totals, and removing it deletes any real reports and visits with it. The alternative is to label it, or to refuse to remove one that has had an entry.
@@ -20,10 +19,11 @@
 4. A report's counted and absent households add up to the settlement's total.
 5. A team can change only its own river's reports.
 6. A team sees only its own river, since a report says which houses are empty and until when.
-7. Only a supervisor approves stops, or changes a river's trip, its settlements or its team.
+7. Only a supervisor approves stops, gives a position, or changes a river's trip, its settlements or its team.
 8. Stops are approved for the dates that the supervisor was shown.
 9. A recorded second visit is never lost, unless its river is a sample that's removed.
-10. A stop whose day has come stays made, and its spare day is never spent twice.
+10. A stop whose day has come stays made, and its spare day is never spent twice. Only a position upriver of it can say that it wasn't made, and never once its visit is recorded.
+11. From wherever the boat is, it can reach every approved stop ahead on its day, in downstream order, within the spare days left.
 
 ## Who may do what
 | | Team | Supervisor | Admin |
@@ -31,7 +31,7 @@
 | See a river's board, return trip and logbook | Their own | All | All |
 | Report, correct or withdraw a report, and record a second visit | Their own | All, as for a report by radio | All |
 | See every river's settlements that have no report | | Yes | Yes |
-| Approve stops | | Yes | Yes |
+| Approve stops, and give the boat's position | | Yes | Yes |
 | Set up rivers and settlements | | Yes | Yes |
 | Invite or disable a team member, and put them on a river | | Yes | Yes |
 | Give roles | | | Yes |
@@ -48,15 +48,23 @@ Nobody can join without an invitation. An invitation can be withdrawn until it's
 
 **The return trip**
 - Days change at midnight in Manaus.
-- The boat passes a settlement on the day that it has sailed that far, plus any spare days that it has used. Its position comes from that timetable, so if it starts back late, a supervisor changes the trip.
+- The boat passes a settlement on the day that it has sailed that far, plus any spare days that it has used. That timetable runs from the turning point, or from the last position.
 - A stop is approved for the first day that it can be, and only at a settlement that has a report and is still ahead of the boat.
-- An approval is refused if the trip, the stops, or the households that could be caught or where they live have changed since the supervisor saw them.
+- An approval is refused if the trip, the position, the stops, or the households that could be caught or where they live have changed since the supervisor saw them.
 - A plan awaits approval when something has changed since the last one, and the suggestion would catch more households than the approved stops.
 - If a new report no longer suits an approved stop, that stop is called off, and the others keep their days. From the stop's own day, such a report is refused, and the team records the second visit instead.
 - A changed trip calls off the stops that no longer fit, including any that the boat can't now reach in time after the days that it has waited. Of two that now clash, the one further up is kept.
-- Once a stop's day has come, the trip's start, speed and turning point can't be changed. Its names can, and so can its spare days, but not to fewer than are used.
-- Days that the boat has spent waiting stay used if the stop is called off. Only a changed trip can alter them, since it redraws the timetable from the start.
+- Once a stop's day has come or a position has been given, the trip's start, speed and turning point can't be changed. Its names can, and so can its spare days, but not to fewer than are used. Until then, a changed trip redraws the timetable from the start.
+- Days that the boat has spent waiting stay used if the stop is called off. Only a redrawn timetable, or a position further up, can alter them.
 - A second visit can be recorded from the stop's day on, and counts at most the households that were absent.
+
+**The boat's position**
+- From the day that the boat is due to start back, a supervisor can give the km where it's moored tonight, from 0 to the turning point, the day that it sails on, which is tomorrow or later, and its speed from there.
+- The timetable runs on from that km and day. Settlements above that km are behind the boat. Lost days move the arrival, and use no spare day.
+- At or above that km, a stop whose day has come stays, recorded or not. Its spare day stays used, as do the days that the timetable had the boat waiting there, up to and including today.
+- Below that km, such a stop is called off, and its day and any waiting are spare again. If it has a recorded visit, the position is refused, naming the settlement.
+- A stop still to come is called off if the boat is past it, or if it no longer fits. The others keep their dates.
+- A later position replaces the last from there on, and may be further up.
 
 **Setting up**
 - A river has up to 500 settlements and 60 spare days. No settlement is beyond where the boat turns back, and no two have both the same name and the same km.

@@ -2,13 +2,13 @@
 // those dates, and the server is proved to approve the same ones.
 import time { Date }
 import ./planner { Candidate, Outlook }
-import ./trip { Trip }
+import ./trip { Mooring, Trip }
 
 pub data Booking { id: Text, day: Date }
 
-// All that a supervisor's choice of stops depends on. `booked` has the approved stops that are
-// still ahead of the boat.
-pub data Basis { trip: Trip, outlook: Outlook, booked: List<Booking> }
+// All that a supervisor's choice of stops depends on. `trip` runs on from the mooring, if there is
+// one, and `booked` has the approved stops that are still ahead of the boat.
+pub data Basis { trip: Trip, mooring: Mooring?, outlook: Outlook, booked: List<Booking> }
 
 // The stops that approving `ids` would make. It goes on past the spare days, so that the page can
 // show how far over they run.

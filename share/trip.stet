@@ -22,6 +22,27 @@ pub data Trip {
   spare_days: SpareDays,
 }
 
+// Where the boat is moored tonight on its way back, and when and how fast it sails on.
+pub data Position { km: Km, sails_on: Day, km_per_day: Speed }
+
+// A position, with the day that it was given and the spare days that were used by that night.
+pub data Mooring { position: Position, day: Date, days_used: SpareDays }
+
+// The rest of the trip, as if the boat turned back at its mooring with the spare days that it had
+// left. Whatever is counted in spare days of this trip leaves out those that were used before it.
+pub fn Trip.onward_from(self, mooring: Mooring?) -> Trip {
+  require (mooring?.days_used else 0) <= @spare_days
+
+  last = mooring else return self
+  Trip {
+    ..self,
+    turn_km: last.position.km,
+    leaves_on: last.position.sails_on,
+    km_per_day: last.position.km_per_day,
+    spare_days: @spare_days - last.days_used,
+  }
+}
+
 // How many whole days the boat sails before it reaches `km` on the way back.
 pub fn Trip.sailing_days(self, km: Km) -> Int { max(0, @turn_km - km) / @km_per_day }
 

@@ -37,7 +37,7 @@ pub proof fn no_candidate_is_missed(saved: River, today: Date, i: Size, day: Dat
   require saved.boat(today).next <= i < saved.settlements.size
 
   spec settlement = saved.settlements[i]
-  claim if could_stop(settlement, day, saved.trip, 0) {
+  claim if could_stop(settlement, day, saved.route(), 0) {
     any candidate in saved.outlook(today).candidates {
       candidate.id == settlement.id and candidate.absent == settlement.report?.tally.absent
     }
@@ -49,15 +49,15 @@ pub proof fn no_plan_beats_the_suggestion(saved: River, today: Date, plan: [Date
   spec ahead = saved.settlements[boat.next..]
   spec suggested = saved.outlook(today).suggestion()
   spec suggestion_catches = suggested.sum(stop => Int(stop.absent))
-  claim if is_possible(plan, ahead, saved.trip, boat.days_used) {
+  claim if is_possible(plan, ahead, saved.route(), boat.days_used) {
     households_caught(plan, ahead) < suggestion_catches
       or (households_caught(plan, ahead) == suggestion_catches
         and plan.count(day => day is not none) >= suggested.size)
   }
 
-  if is_possible(plan, ahead, saved.trip, boat.days_used) {
-    plan_is_a_choice(plan, ahead, saved.trip, boat.days_used, boat.days_used)
-    planner.suggestion_is_best(saved.outlook(today), stops_of(plan, ahead, saved.trip))
+  if is_possible(plan, ahead, saved.route(), boat.days_used) {
+    plan_is_a_choice(plan, ahead, saved.route(), boat.days_used, boat.days_used)
+    planner.suggestion_is_best(saved.outlook(today), stops_of(plan, ahead, saved.route()))
   }
 }
 
@@ -69,7 +69,7 @@ pub proof fn suggestion_is_allowed(saved: River, today: Date) {
   spec ids = outlook.suggestion().map(stop => stop.id)
   claim outlook.allows(ids) and outlook.stops_at(ids) == outlook.suggestion()
 
-  candidates_differ(saved.settlements[saved.boat(today).next..], saved.trip)
+  candidates_differ(saved.settlements[saved.boat(today).next..], saved.route())
   planner.suggestion_is_best(outlook, [])
   planner.choice_is_named(outlook.suggestion(), outlook.candidates, ids)
 }
@@ -79,7 +79,7 @@ pub proof fn possible_stops_are_allowed(saved: River, today: Date, plan: [Date?]
   spec boat = saved.boat(today)
   spec ahead = saved.settlements[boat.next..]
 
-  require is_possible(plan, ahead, saved.trip, boat.days_used)
+  require is_possible(plan, ahead, saved.route(), boat.days_used)
   require plan.size == ahead.size
     and every i, settlement in ahead { ids.has(settlement.id) == (plan[i] is not none) }
   require every i, id in ids {
@@ -88,8 +88,8 @@ pub proof fn possible_stops_are_allowed(saved: River, today: Date, plan: [Date?]
 
   claim saved.outlook(today).allows(ids)
 
-  plan_is_a_choice(plan, ahead, saved.trip, boat.days_used, boat.days_used)
-  plan_is_chosen(plan, ahead, saved.trip, ids)
+  plan_is_a_choice(plan, ahead, saved.route(), boat.days_used, boat.days_used)
+  plan_is_chosen(plan, ahead, saved.route(), ids)
 }
 
 // ## Lemmas

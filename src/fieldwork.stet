@@ -49,7 +49,7 @@ pub fn River.file(edit self, sent: Dispatch, stamp: Stamp) -> Bool {
   }
 
   @last_heard_at = stamp.at
-  @has_news = @has_news or changed.candidate(@trip) != saved.candidate(@trip)
+  @has_news = @has_news or changed.candidate(@route()) != saved.candidate(@route())
   @settlements[at] = Settlement { ..changed, last_entry_id: sent.id }
   true
 }
@@ -105,6 +105,7 @@ fn Settlement.with_visit(self, found: Count, today: Date) -> Settlement {
 // mutation to it.
 pub fn River.is_fieldwork_on(self, earlier: River, today: Date) -> Bool {
   @trip == earlier.trip
+    and @mooring == earlier.mooring
     and @is_sample == earlier.is_sample
     and @approval == earlier.approval
     and (@has_news or not earlier.has_news)
@@ -116,6 +117,7 @@ pub fn River.is_fieldwork_on(self, earlier: River, today: Date) -> Bool {
 
 fn Settlement.is_fieldwork_on(self, earlier: Settlement, today: Date) -> Bool {
   if @id != earlier.id or @place != earlier.place { return false }
+  if @days_confirmed != earlier.days_confirmed { return false }
   match (earlier.stop, @stop) {
     (none, none) => @called_off_on == earlier.called_off_on
     (none, some(_)) => false

@@ -39,7 +39,7 @@ pub fn River.set_place(edit self, id: Str, take place: Place) {
     @settlements[at].place = place
   } else if @settlements[at].stop is none {
     @check_not_waited_at(at)
-    @insert(Settlement { ..@settlements.remove(at), place, called_off_on: none })
+    @insert(Settlement { ..@settlements.remove(at), place, called_off_on: none, days_confirmed: 0 })
     @has_news = true
   } else {
     fail calls.invalid("A settlement can't be moved while it has a second stop.")
@@ -64,8 +64,10 @@ pub fn River.remove_settlement(edit self, id: Str) {
 fn River.check_not_waited_at(self, at: Size) {
   require at < @settlements.size
 
-  gone = @settlements[at].days_gone(@trip)
-  if gone > 0 and @settlements[..at].all(upper => upper.days_gone(@trip) < gone) {
+  (route, above) = (@route(), @settlements[..at])
+  (gone, confirmed) = (@settlements[at].days_gone(route), @settlements[at].days_confirmed)
+  if (gone > 0 and above.all(upper => upper.days_gone(route) < gone))
+      or (confirmed > 0 and above.all(upper => upper.days_confirmed < confirmed)) {
     fail calls.invalid(
       "The boat's timetable has it waiting at {@settlements[at].place.name}, so that can't be moved or removed."
     )
@@ -90,7 +92,9 @@ fn River.check_place(self, id: Str, place: Place) {
 }
 
 fn River.insert(edit self, take settlement: Settlement) {
-  require settlement.stop is none and settlement.place.km <= @trip.turn_km
+  require settlement.stop is none
+    and settlement.days_confirmed == 0
+    and settlement.place.km <= @trip.turn_km
 
   at = @settlements.find_where(it => it.place.km < settlement.place.km) else @settlements.size
   @settlements.insert(at, settlement)

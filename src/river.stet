@@ -4,6 +4,7 @@ must only panic explicitly
 
 part best_plan
 part fieldwork
+part position
 part promises
 part register
 part stops
@@ -17,7 +18,7 @@ import ../share/basis { Basis, Booking }
 import ../share/census { Count, Households, Place, Tally }
 import ../share/dispatch { Dispatch, EntryId }
 import ../share/planner { Candidate, Outlook }
-import ../share/trip { Trip }
+import ../share/trip { Mooring, Position, SpareDays, Trip }
 
 // Who did something, and when.
 pub data Stamp { user_id: Text, at: Moment }
@@ -35,6 +36,9 @@ pub data Settlement {
   stop: Stop? = none,
   called_off_on: Date? = none,  // The boat may have been waiting here for a stop until then.
   last_entry_id: EntryId = "",
+  // The spare days that were gone after the boat's stop or wait here, as of its last position. A
+  // position replaces the timetable, which can then no longer tell.
+  days_confirmed: SpareDays = 0,
 } where adds_up(place, report) and suits(stop, report)
 
 // The settlements are in the order that the boat passes them on its way back.
@@ -46,7 +50,15 @@ pub data River {
   // Something that bears on the stops has changed since they were approved.
   has_news: Bool = false,
   is_sample: Bool = false,
-} where is_downstream(trip, settlements) and stops_fit(trip, settlements)
+  mooring: Mooring? = none,  // the last position that a supervisor gave
+}
+  where is_downstream(trip, settlements)
+    and (mooring?.days_used else 0) <= trip.spare_days
+    and stops_fit(trip.onward_from(mooring), settlements)
+    and days_stay_used(trip, mooring, settlements)
+
+// The trip that the timetable now follows.
+pub fn River.route(self) -> Trip { @trip.onward_from(@mooring) }
 
 fn adds_up(place: Place, report: Report?) -> Bool {
   tally = report?.tally else return true
@@ -66,16 +78,42 @@ fn is_downstream(route: Trip, settlements: [Settlement]) -> Bool {
   }
 }
 
-// Each stop has a spare day to itself, and one further down has a later one.
+// Each stop has a spare day to itself, and one further down has a later one. A stop from before the
+// route began is at or above its start, and `days_stay_used` has its spare day.
 fn stops_fit(route: Trip, settlements: [Settlement]) -> Bool {
   every i, upper in settlements {
     match upper.days_before_stop(route) {
       none => true
-      some(before) => 0 <= before < route.spare_days
+      some(before) => before < route.spare_days
+        and (if before < 0 {
+          upper.place.km >= route.turn_km
+        } else {
+          upper.place.km <= route.turn_km
+        })
         and every j in i + 1..settlements.size { settlements[j].stops_after(route, before) }
     }
   }
 }
+
+// Each stop from before the mooring was made, on a day of its own among those that it has as used.
+fn days_stay_used(whole: Trip, mooring: Mooring?, settlements: [Settlement]) -> Bool {
+  last = mooring else return settlements.all(
+    it => it.days_confirmed == 0 and not it.stops_before(whole.leaves_on)
+  )
+  sails_on = last.position.sails_on
+  every i, upper in settlements {
+    upper.days_confirmed <= last.days_used
+      and (not upper.stops_before(sails_on)
+        or (not upper.has_no_stop_by(last.day)
+          and upper.days_confirmed > 0
+          and every j in i + 1..settlements.size {
+            not settlements[j].stops_before(sails_on)
+              or settlements[j].days_confirmed > upper.days_confirmed
+          }))
+  }
+}
+
+fn Settlement.stops_before(self, day: Date) -> Bool { @stop is some(stop) and stop.day < day }
 
 fn Settlement.stops_after(self, route: Trip, days_used: Int) -> Bool {
   before = @days_before_stop(route) else return true

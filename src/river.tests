@@ -67,6 +67,10 @@ fn River.candidate_ids(self, today: Int) -> List<Text> {
   @outlook(march(today)).candidates.map(it => it.id)
 }
 
+fn suggested_ids(voyage: River, today: Int) -> List<Text> {
+  voyage.outlook(march(today)).suggestion().map(it => it.id)
+}
+
 test "each stop is on the first day that the boat is there and the families are home" {
   var made = five_reported()
   made.approve(["4", "0", "2"], on(1))

@@ -1,7 +1,7 @@
 // These tests break each rule in `State.rules` on purpose. The mutations never do, so nothing else
 // would notice if a rule were weakened or removed.
 import ../share/census { Tally }
-import ../share/trip { march, purus }
+import ../share/trip { Mooring, Position, march, purus }
 import ./river { Report, Settlement, Stop, on, reported_river, river_with }
 
 // Ana is on the Purus, Bia on the Juruá, and Caio on no river.
@@ -144,6 +144,25 @@ test "not even an admin drops a stop whose day has come, or a recorded visit" {
     :admin,
     db => db.rivers.remove("purus"),
   ) == is_sample
+}
+
+// The boat is moored at `km` on March 10, with its stop at km 400 gone.
+fn moored_at(km: Int) -> River {
+  position = Position { km, sails_on: march(11), km_per_day: 100 }
+  River { ..reported_river(), mooring: Mooring { position, day: march(10), days_used: 0 } }
+}
+
+test "only a new position upriver of a stop says that it wasn't made, and not once it's recorded" {
+  (due, visited) = (only(with_stop()), only(with_stop(found: 2)))
+  expect admin_may_change(due, moored_at(401), 10)
+  expect not admin_may_change(due, moored_at(each(400, 399)), 10)
+  expect not admin_may_change(visited, moored_at(401), 10)
+}
+
+test "only a supervisor gives a position" {
+  (saved, moored) = (reported_river(), moored_at(300))
+  expect is_allowed_from(saved, 10, "sol", :supervisor, db => db.put_river("purus", moored))
+  expect not is_allowed_from(saved, 10, "ana", :team, db => db.put_river("purus", moored))
 }
 
 fn only(settlement: Settlement) -> River { River { trip: purus(), settlements: [settlement] } }

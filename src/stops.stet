@@ -2,54 +2,67 @@
 part of river
 
 // Where the timetable puts the boat on a given day. The settlements before `next` are past planning
-// for: it has left them, or is making its stop at the last of them.
+// for: it has left them, or is making its stop at the last of them. `days_used` counts from the
+// start of the river's route.
 pub data Boat { next: Size, days_used: Size }
 
 pub fn River.boat(self, today: Date) -> Boat {
   claim result.next <= @settlements.size
-  claim stops_end_by(@trip, @settlements[..result.next], result.days_used)
+  claim stops_end_by(@route(), @settlements[..result.next], result.days_used)
   claim every i in result.next..@settlements.size {
     @settlements[i].has_no_stop_by(today)
-      and @trip.days_used_by(@settlements[i].place.km, today) <= result.days_used
+      and @settlements[i].place.km <= @route().turn_km
+      and @route().days_used_by(@settlements[i].place.km, today) <= result.days_used
   }
 
   // It's never put further down than it can be, which would hide a candidate.
-  claim result.next == 0 or has_left(@settlements, result.next - 1, @trip, today)
-  claim if today < @trip.leaves_on and @settlements.all(it => it.stop?.found is none) {
+  claim result.next == 0 or has_left(@settlements, result.next - 1, @route(), today)
+  claim if @mooring is none
+      and today < @trip.leaves_on
+      and @settlements.all(it => it.stop?.found is none) {
     result == Boat { next: 0, days_used: 0 }
   }
 
   // The days used are just those of the stops and waits behind it, and of any wait where it is.
-  claim result.days_used <= @trip.spare_days
-  claim every i in 0..result.next { @settlements[i].days_gone(@trip) <= result.days_used }
+  claim result.days_used <= @route().spare_days
+  claim every i in 0..result.next { @settlements[i].days_gone(@route()) <= result.days_used }
   claim result.days_used == 0
-    or (any i in 0..result.next { @settlements[i].days_gone(@trip) == result.days_used })
+    or (any i in 0..result.next { @settlements[i].days_gone(@route()) == result.days_used })
     or (@settlements.get(result.next) is some(here)
-      and @trip.days_used_by(here.place.km, today) == result.days_used)
+      and @route().days_used_by(here.place.km, today) == result.days_used)
 
   var boat = Boat { next: 0, days_used: 0 }, used: Size = 0
   for i, settlement in @settlements {
-    invariant boat.next <= i and stops_end_by(@trip, @settlements[..i], used)
-    invariant stops_end_by(@trip, @settlements[..boat.next], boat.days_used)
-    invariant every k in boat.next..i { @settlements[k].has_no_stop_by(today) }
-    invariant boat.next == 0 or has_left(@settlements, boat.next - 1, @trip, today)
-    invariant boat.days_used <= used <= @trip.spare_days
-    invariant boat.next == i or @trip.days_used_by(@settlements[boat.next].place.km, today) <= used
-    invariant every k in 0..i { @settlements[k].days_gone(@trip) <= used }
-    invariant every k in 0..boat.next { @settlements[k].days_gone(@trip) <= boat.days_used }
-    invariant used == 0 or any k in 0..i { @settlements[k].days_gone(@trip) == used }
-    invariant boat.days_used == 0
-      or any k in 0..boat.next { @settlements[k].days_gone(@trip) == boat.days_used }
+    invariant boat.next <= i and stops_end_by(@route(), @settlements[..i], used)
+    invariant stops_end_by(@route(), @settlements[..boat.next], boat.days_used)
+    invariant every k in boat.next..i {
+      @settlements[k].has_no_stop_by(today) and @settlements[k].place.km <= @route().turn_km
+    }
 
-    used = max(used, settlement.days_gone(@trip))
-    if settlement.is_left_behind(@trip, used, today) {
+    invariant boat.next == 0 or has_left(@settlements, boat.next - 1, @route(), today)
+    invariant boat.days_used <= used <= @route().spare_days
+    invariant boat.next == i
+      or @route().days_used_by(@settlements[boat.next].place.km, today) <= used
+    invariant every k in 0..i { @settlements[k].days_gone(@route()) <= used }
+    invariant every k in 0..boat.next { @settlements[k].days_gone(@route()) <= boat.days_used }
+    invariant used == 0 or any k in 0..i { @settlements[k].days_gone(@route()) == used }
+    invariant boat.days_used == 0
+      or any k in 0..boat.next { @settlements[k].days_gone(@route()) == boat.days_used }
+
+    used = max(used, settlement.days_gone(@route()))
+    if settlement.is_left_behind(@route(), used, today) {
       boat = Boat { next: i + 1, days_used: used }
     }
   }
 
   // If it's waiting at the next one, the days that it has waited are gone too.
   upcoming = @settlements.get(boat.next) else return boat
-  Boat { ..boat, days_used: max(boat.days_used, @trip.days_used_by(upcoming.place.km, today)) }
+  Boat { ..boat, days_used: max(boat.days_used, @route().days_used_by(upcoming.place.km, today)) }
+}
+
+// The spare days that are gone on the whole trip.
+pub fn River.days_used(self, today: Date) -> Int {
+  (@mooring?.days_used else 0) + @boat(today).days_used
 }
 
 // Whether its stop, if it has one, is still to come.
@@ -58,11 +71,12 @@ fn Settlement.has_no_stop_by(self, today: Date) -> Bool {
   today < stop.day and stop.found is none
 }
 
-// Whether its stop's day has come, or the boat has had time to sail past it after every stop and
-// wait.
+// Whether it's above the boat's last position, its stop's day has come, or the boat has had time to
+// sail past it after every stop and wait.
 spec fn has_left(settlements: [Settlement], at: Int, route: Trip, today: Date) -> Bool {
   require 0 <= at < settlements.size
 
+  if settlements[at].place.km > route.turn_km { return true }
   if settlements[at].stop is some(stop) { return stop.day <= today or stop.found is not none }
   days_over = route.days_used_by(settlements[at].place.km, today)
   days_over > 0 and every i in 0..=at { settlements[i].days_gone(route) < days_over }
@@ -79,6 +93,7 @@ fn Settlement.days_gone(self, route: Trip) -> Int {
 
 // A stop uses its spare day as soon as that day begins, since the team may be out of signal.
 fn Settlement.is_left_behind(self, route: Trip, days_used: Int, today: Date) -> Bool {
+  if @place.km > route.turn_km { return true }
   match @stop {
     some(stop) => stop.day <= today or stop.found is not none
     none => route.days_used_by(@place.km, today) > days_used
@@ -89,20 +104,25 @@ pub fn River.outlook(self, today: Date) -> Outlook {
   // Each candidate is a settlement that's still ahead of the boat.
   claim every candidate in result.candidates {
     any i in @boat(today).next..@settlements.size {
-      @settlements[i].id == candidate.id and @settlements[i].candidate(@trip) == candidate
+      @settlements[i].id == candidate.id and @settlements[i].candidate(@route()) == candidate
     }
   }
 
   boat = @boat(today)
   Outlook {
-    candidates: candidates_in(@settlements[boat.next..], @trip),
+    candidates: candidates_in(@settlements[boat.next..], @route()),
     days_used: boat.days_used,
-    spare_days: @trip.spare_days,
+    spare_days: @route().spare_days,
   }
 }
 
 pub fn River.basis(self, today: Date) -> Basis {
-  Basis { trip: @trip, outlook: @outlook(today), booked: booked(@settlements[@boat(today).next..]) }
+  Basis {
+    trip: @route(),
+    mooring: @mooring,
+    outlook: @outlook(today),
+    booked: booked(@settlements[@boat(today).next..]),
+  }
 }
 
 pub fn booked(settlements: [Settlement]) -> List<Booking> {
@@ -127,7 +147,7 @@ pub fn River.approve(edit self, ids: [Text], stamp: Stamp) {
   spec earlier = old @settlements
   spec approved_on = trip.local_day(stamp.at)
   spec boat = (old self).boat(approved_on)
-  claim @settlements.size == earlier.size and @trip == old @trip
+  claim @settlements.size == earlier.size and @trip == old @trip and @mooring == old @mooring
 
   // It's refused only if the stops aren't candidates or don't fit, and then nothing changes.
   claim succeeds == (old self).outlook(approved_on).allows(ids)
@@ -145,7 +165,7 @@ pub fn River.approve(edit self, ids: [Text], stamp: Stamp) {
         settlement == earlier[i]
       } else {
         settlement.stop is none
-          or (ids.has(settlement.id) and is_on_first_day(@settlements, i, @trip, boat))
+          or (ids.has(settlement.id) and is_on_first_day(@settlements, i, @route(), boat))
       }
     }
   }
@@ -174,11 +194,11 @@ pub fn River.approve(edit self, ids: [Text], stamp: Stamp) {
   }
 
   planned = @replanned(ids, today)
-  prove @basis(today).outlook.stops_at(ids) == chosen(@settlements[boat.next..], @trip, ids)
+  prove @basis(today).outlook.stops_at(ids) == chosen(@settlements[boat.next..], @route(), ids)
   prove every id in ids { has_stop_at(planned, id, boat) } by {
     prove @outlook(today).candidates.any(candidate => candidate.id == id)
     prove any i in boat.next..@settlements.size {
-      @settlements[i].id == id and @settlements[i].candidate(@trip) is not none
+      @settlements[i].id == id and @settlements[i].candidate(@route()) is not none
     }
   }
 
@@ -205,12 +225,12 @@ spec fn is_on_first_day(settlements: [Settlement], at: Int, route: Trip, boat: B
 
 fn River.replanned(self, ids: [Text], today: Date) -> List<Settlement> {
   spec start = @boat(today)
-  spec stops = chosen(@settlements[start.next..], @trip, ids)
-  claim succeeds == planner.fits(stops, start.days_used, @trip.spare_days)
+  spec stops = chosen(@settlements[start.next..], @route(), ids)
+  claim succeeds == planner.fits(stops, start.days_used, @route().spare_days)
   claim if succeeds {
     result.size == @settlements.size
-      and stops_fit(@trip, result)
-      and booked(result[start.next..]) == basis.timetable(@trip, stops, start.days_used)
+      and stops_fit(@route(), result)
+      and booked(result[start.next..]) == basis.timetable(@route(), stops, start.days_used)
       and every i, planned in result { planned.is_replanned(@settlements[i], ids, today) }
   }
 
@@ -220,21 +240,21 @@ fn River.replanned(self, ids: [Text], today: Date) -> List<Settlement> {
   var planned = copy @settlements[..boat.next], used: Int = boat.days_used
   for i in boat.next..@settlements.size {
     invariant planned.size == i and used >= boat.days_used
-    invariant stops_fit(@trip, planned) and stops_end_by(@trip, planned, used)
+    invariant stops_fit(@route(), planned) and stops_end_by(@route(), planned, used)
     invariant @has_stops_as_asked(planned, ids, boat)
     invariant @follows_timetable(planned, ids, boat, used)
     invariant used == boat.days_used
-      or any k in 0..i { planned[k].days_before_stop(@trip) == used - 1 }
+      or any k in 0..i { planned[k].days_before_stop(@route()) == used - 1 }
 
     settlement = @settlements[i]
     proof @timetable_goes_on(planned, ids, boat, used)
-    if ids.has(settlement.id) and settlement.candidate(@trip) is some(candidate) {
+    if ids.has(settlement.id) and settlement.candidate(@route()) is some(candidate) {
       used = candidate.days_after(used)
-      if used > @trip.spare_days {
+      if used > @route().spare_days {
         fail calls.invalid("Those stops don't fit within the spare days.")
       }
 
-      stop = Stop { day: @trip.day_at(settlement.place.km, used - 1) }
+      stop = Stop { day: @route().day_at(settlement.place.km, used - 1) }
       planned.push(Settlement { ..settlement, stop, called_off_on: none })
     } else {
       planned.push(settlement.without_stop(today))
@@ -245,11 +265,13 @@ fn River.replanned(self, ids: [Text], today: Date) -> List<Settlement> {
 }
 
 // Whether the `earlier` river's recorded visits are still here, and so are its stops whose day has
-// come. `State.rules` holds every mutation to it.
+// come, unless a new position is upriver of them. `State.rules` holds every mutation to it.
 pub fn River.keeps_made_stops(self, earlier: River, today: Date) -> Bool {
   earlier.settlements.all(was => {
     stop = was.stop else return true
-    may_go = stop.found is none and today < stop.day
+    never_got_there =
+      @mooring != earlier.mooring and @mooring is some(last) and last.position.km > was.place.km
+    may_go = stop.found is none and (today < stop.day or never_got_there)
     may_go or @settlements.any(now => now.id == was.id and now.still_has(stop))
   })
 }

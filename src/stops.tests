@@ -44,10 +44,6 @@ fn take_step(edit voyage: River, step: Step, today: Int) {
   }
 }
 
-fn suggested_ids(voyage: River, today: Int) -> List<Text> {
-  voyage.outlook(march(today)).suggestion().map(it => it.id)
-}
-
 // The boat is about to start back, and every settlement has a report.
 fn setting_out() -> River {
   var voyage = river_with([9, 9, 9, 9, 9])

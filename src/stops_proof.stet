@@ -19,8 +19,8 @@ spec fn River.has_stops_as_asked(self, planned: [Settlement], ids: [Text], boat:
   planned.size <= @settlements.size and every i, settlement in planned {
     if i < boat.next {
       settlement == @settlements[i]
-    } else if ids.has(@settlements[i].id) and @settlements[i].candidate(@trip) is not none {
-      is_on_first_day(planned, i, @trip, boat)
+    } else if ids.has(@settlements[i].id) and @settlements[i].candidate(@route()) is not none {
+      is_on_first_day(planned, i, @route(), boat)
     } else {
       settlement.stop is none
     }
@@ -38,10 +38,10 @@ spec fn River.follows_timetable(
   opaque
 
   if not (boat.next <= planned.size <= @settlements.size) { return false }
-  stops = chosen(@settlements[boat.next..planned.size], @trip, ids)
+  stops = chosen(@settlements[boat.next..planned.size], @route(), ids)
   used == planner.days_gone(stops, boat.days_used)
-    and planner.fits(stops, boat.days_used, @trip.spare_days)
-    and booked(planned[boat.next..]) == basis.timetable(@trip, stops, boat.days_used)
+    and planner.fits(stops, boat.days_used, @route().spare_days)
+    and booked(planned[boat.next..]) == basis.timetable(@route(), stops, boat.days_used)
 }
 
 // What the next settlement has to be for that to stay true, and when no plan can fit.
@@ -50,17 +50,17 @@ proof fn River.timetable_goes_on(self, planned: [Settlement], ids: [Text], boat:
     and @follows_timetable(planned, ids, boat, used)
 
   spec here = @settlements[planned.size]
-  claim if ids.has(here.id) and here.candidate(@trip) is some(candidate) {
+  claim if ids.has(here.id) and here.candidate(@route()) is some(candidate) {
     after = max(used, candidate.ready_after) + 1
-    if after > @trip.spare_days {
+    if after > @route().spare_days {
       not planner.fits(
-        chosen(@settlements[boat.next..], @trip, ids),
+        chosen(@settlements[boat.next..], @route(), ids),
         boat.days_used,
-        @trip.spare_days,
+        @route().spare_days,
       )
     } else {
       every next: Settlement {
-        if next.id == here.id and next.stop?.day == @trip.date_at(here.place.km, after - 1) {
+        if next.id == here.id and next.stop?.day == @route().date_at(here.place.km, after - 1) {
           @follows_timetable(planned + [next], ids, boat, after)
         }
       }
@@ -72,8 +72,8 @@ proof fn River.timetable_goes_on(self, planned: [Settlement], ids: [Text], boat:
   }
 
   (upper, lower) = (@settlements[boat.next..planned.size], @settlements[planned.size + 1..])
-  chosen_add_up(upper, [here], @trip, ids, boat.days_used)
-  chosen_add_up(upper + [here], lower, @trip, ids, boat.days_used)
+  chosen_add_up(upper, [here], @route(), ids, boat.days_used)
+  chosen_add_up(upper + [here], lower, @route(), ids, boat.days_used)
   prove @settlements[boat.next..] == upper + [here] + lower
   prove @settlements[boat.next..planned.size + 1] == upper + [here]
   prove every next: Settlement {

@@ -15,7 +15,7 @@ pub fn River.set_trip(edit self, take new_trip: Trip, today: Date) {
           river: route.river,
           port: route.port,
           spare_days: route.spare_days,
-        } and route.spare_days >= (old self).boat(today).days_used
+        } and route.spare_days >= (old self).days_used(today)
       })
 
   claim if fails { self == old self } else { @trip == route and @has_news }
@@ -43,14 +43,14 @@ pub fn River.set_trip(edit self, take new_trip: Trip, today: Date) {
     fail calls.invalid("The boat has to reach {highest.place.name}, at km {highest.place.km}.")
   }
 
-  @settlements = refitted(@settlements, new_trip, today)
-  @trip = new_trip
-  @has_news = true
+  settlements = refitted(@settlements, new_trip.onward_from(@mooring), today)
+  self = River { ..self, trip: new_trip, settlements, has_news: true }
 }
 
-// A changed trip redraws the timetable from the turning point, which would undo a stop that's made.
+// A changed trip redraws the timetable from the turning point, which would undo a stop that's made,
+// or a position.
 fn River.is_past_redrawing(self, today: Date) -> Bool {
-  @settlements.any(it => not it.has_no_stop_by(today))
+  @mooring is not none or @settlements.any(it => not it.has_no_stop_by(today))
 }
 
 fn River.check_keeps_what_is_sailed(self, new_trip: Trip, today: Date) {
@@ -58,11 +58,11 @@ fn River.check_keeps_what_is_sailed(self, new_trip: Trip, today: Date) {
       or new_trip.km_per_day != @trip.km_per_day
       or new_trip.turn_km != @trip.turn_km {
     fail calls.invalid(
-      "The boat is on its way back, so its start, speed and turning point can't be changed."
+      "The boat is on its way back, so its start, speed and turning point can't be changed. Give its position on the Return trip screen instead."
     )
   }
 
-  used = @boat(today).days_used
+  used = @days_used(today)
   if new_trip.spare_days < used {
     fail calls.invalid("The boat has already used {used.with_noun("spare day", "spare days")}.")
   }
@@ -78,7 +78,7 @@ spec fn are_in_reach(settlements: [Settlement], route: Trip, today: Date) -> Boo
   }
 }
 
-// The settlements, less any stops that a changed trip has no room for.
+// The settlements, less any stops that a changed trip or a position has no room for.
 fn refitted(settlements: [Settlement], route: Trip, today: Date) -> List<Settlement> {
   claim succeeds == visits_still_fit(settlements, route)
   claim if succeeds {
@@ -110,7 +110,11 @@ fn refitted(settlements: [Settlement], route: Trip, today: Date) -> List<Settlem
     invariant every k in 0..i { settlements[k].days_waited(route, today) <= waited }
     invariant waited == 0 or any k in 0..i { settlements[k].days_waited(route, today) == waited }
 
-    if settlement.days_before_stop(route) is some(before) and used <= before < route.spare_days {
+    if settlement.was_made_before(route, today) {
+      kept.push(settlement)
+    } else if settlement.place.km <= route.turn_km
+        and settlement.days_before_stop(route) is some(before)
+        and used <= before < route.spare_days {
       used = before + 1
       is_out_of_reach = before < waited and settlement.has_no_stop_by(today)
       kept.push(if is_out_of_reach { settlement.without_stop(today) } else { settlement })
@@ -118,7 +122,7 @@ fn refitted(settlements: [Settlement], route: Trip, today: Date) -> List<Settlem
       kept.push(settlement.without_stop(today))
     } else {
       fail calls.invalid(
-        "That trip has no room for the visit already made at {settlement.place.name}."
+        "The boat has already been to {settlement.place.name}, at km {settlement.place.km}, where a second visit is recorded."
       )
     }
 
@@ -126,6 +130,11 @@ fn refitted(settlements: [Settlement], route: Trip, today: Date) -> List<Settlem
   }
 
   kept
+}
+
+// Whether the boat made a stop here on its way to where that route starts.
+fn Settlement.was_made_before(self, route: Trip, today: Date) -> Bool {
+  @place.km >= route.turn_km and @stops_before(route.leaves_on) and not @has_no_stop_by(today)
 }
 
 // The spare days that are gone by waiting here, which stay gone even if its stop is called off.
