@@ -4,15 +4,18 @@ import server/request_search
 import server/scenarios { anonymous, wait }
 import server/two_worlds
 import ../share/census { Place, Tally }
-import ../share/trip { Trip, march, purus }
+import ../share/trip { Position, Trip, march, purus }
 import ./account { joined, signed_in }
 import ./crew { Crew, report_all, set_up_purus, set_up_river }
 import ./main { play }
 import ./people { awaited, invited }
 import ./reports
+import ./return_trip
 import ./rivers
 import ./sample
 import ./setup
+
+const moored = Position { km: 300, sails_on: march(20), km_per_day: 100 }
 
 // This fails if a user can see or change what's another's, or use what's only for staff. It finds
 // each export by itself, so it covers those that are added later.
@@ -38,6 +41,7 @@ test "only a supervisor can tell what a member's email address is" with scenario
       () => admin.post_call(Server.people.invite("Ann", "amy@example.com", :team)),
     )
     expect bo.send(Server.sample.load()) fails e and e.kind is :forbidden
+    expect bo.send(Server.return_trip.set_position("", moored, [])) fails e and e.kind is :forbidden
   })
 }
 
@@ -71,6 +75,7 @@ test "another river's team can't tell where the boat stops, or what it finds" wi
     _ = worlds.secretly(owner: purus_team.ana, outsiders: [bia, caio, anonymous()], () => {
       purus_team.admin.send(purus_team.approval(["Dourado", "Cajual", "Bacuri"]))
       purus_team.set_trip(purus(spare_days: 2))  // This calls off the stop at Bacuri.
+      purus_team.admin.send(purus_team.positioning(300, march(11)))
       reply = purus_team.ana.post_call(Server.reports.file(visit))
       expect reply.status() == 200
       reply
@@ -115,6 +120,8 @@ fn set_up_users(name: Str) -> Customer {
   team = Crew { admin, ana: user, river_id }
   team.set_place(name, Place { name, km: 60, households: 12 })
   team.report(name, 7, 5, march(12))
+  sailing = admin.send(Server.rivers.add(Trip { ..purus(), river: name, leaves_on: march(1) }))
+  admin.send(Server.return_trip.set_position(sailing, moored, []))
   expect signed_out.post("/_calls/sign_out", "").status() == 204
   ((clerk, _), (leaver, leaver_id)) =
     (invited("clerk-{name}", :supervisor), invited("left-{name}", :supervisor))

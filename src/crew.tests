@@ -3,7 +3,7 @@ import calls { Edit, ExportCall, Seen }
 import server/scenarios { TestClient }
 import ../share/census { Place, Tally }
 import ../share/dispatch { Dispatch, Entry }
-import ../share/trip { Day, Trip, march, purus }
+import ../share/trip { Day, Position, Trip, march, purus }
 import ./account { signed_in }
 import ./board { Board, BoardRow }
 import ./people { invited }
@@ -88,4 +88,11 @@ pub fn Crew.approval(self, names: [Str]) -> ExportCall<()> {
     Seen.of(@board().plan.basis),
     names.map(name => @row(name).id),
   )
+}
+
+// The call that would give this position, once its warning has been read.
+pub fn Crew.positioning(self, km: Int, sails_on: Day, km_per_day: Int = 100) -> ExportCall<()> {
+  position = Position { km, sails_on, km_per_day }
+  warned_of = @admin.send(Server.return_trip.try_position(@river_id, position))
+  Server.return_trip.set_position(@river_id, position, warned_of)
 }

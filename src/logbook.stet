@@ -4,7 +4,7 @@ import server/private_rows { Private }
 import ./access
 import ./board { Byline }
 import ./river { River, Stamp }
-import ./state { LogLine, State }
+import ./state { DatedStop, LogLine, State }
 
 pub type Event = state.Event
 
@@ -22,17 +22,17 @@ pub fn save(
   claim tx.user_id == (old tx).user_id and tx.role == (old tx).role and tx.now == (old tx).now
 
   write(edit db, edit tx, river_id, event)
-  for settlement in earlier.settlements {
-    stop = settlement.stop else continue
-    if changed.settlements.any(it => it.id == settlement.id and it.stop is none) {
-      write(edit db, edit tx, river_id, :called_off(state.DatedStop {
-        name: settlement.place.name,
-        day: stop.day,
-      }))
-    }
-  }
+  for stop in called_off(earlier, changed) { write(edit db, edit tx, river_id, :called_off(stop)) }
 
   db.put_river(river_id, changed)
+}
+
+pub fn called_off(earlier: River, changed: River) -> List<DatedStop> {
+  earlier.settlements.filter_map(was => {
+    stop = try was.stop
+    if not changed.settlements.any(it => it.id == was.id and it.stop is none) { return none }
+    DatedStop { name: was.place.name, day: stop.day }
+  })
 }
 
 fn write(edit db: State, edit tx: Tx, river_id: Str, take event: Event) {

@@ -6,6 +6,7 @@ import ../share/trip { march, purus }
 import ./account { joined }
 import ./crew { set_up_purus }
 import ./main { play }
+import ./return_trip { under_way }
 
 with scenarios, test_tabs
 
@@ -33,6 +34,17 @@ test "the logbook has each entry and decision, and the stops that they called of
     expect tab.texts(css(".logbook small")).map(it => Text(it.cut(',').0))[1..3] == ["ana", "Admin"]
     expect joined("caio").send(Server.logbook.page(crew.river_id, "")) fails e
       and e.kind is :not_found
+  })
+}
+
+test "the logbook has each position, and the stops that it called off" {
+  play(() => {
+    crew = under_way(13)
+    crew.admin.send(crew.positioning(200, march(14), km_per_day: 50))
+    expect crew.ana.open_tab(crew.address("logbook")).texts(css(".logbook span"))[..2] == [
+      "The stop at Bacuri on Mar 14 was called off",
+      "The boat is moored at km 200, and sails on Mar 14 at 50 km a day",
+    ]
   })
 }
 

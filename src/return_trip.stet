@@ -1,10 +1,10 @@
-// The plan for a river's return trip, and its approval.
+// The plan for a river's return trip, its approval, and the boat's position.
 import calls { Seen }
 import time { Date }
-import server/backend { Staff, Tx }
+import server/backend { Now, Staff, Tx, User }
 import ../share/basis { Basis }
 import ../share/planner
-import ../share/trip
+import ../share/trip { Position }
 import ./access
 import ./logbook
 import ./river { River, Stamp }
@@ -64,4 +64,39 @@ export mutation approve(
   spec to_save = changed
   logbook.save(edit db, edit tx, river_id, saved, changed, :approved(stops))
   prove access.river_to_change(db, tx, river_id) == to_save
+}
+
+// The stops that this position would call off. It's refused whenever the position would be.
+export query try_position(
+  staff: Staff,
+  db: State,
+  now: Now,
+  river_id: Text,
+  position: Position,
+) -> List<DatedStop> {
+  saved = access.river(db, User.of_staff(staff), river_id)
+  var changed = copy saved
+  changed.set_position(position, trip.local_day(now))
+  logbook.called_off(saved, changed)
+}
+
+// `warned_of` has the stops that the supervisor was told it would call off.
+export mutation set_position(
+  _: Staff,
+  edit db: State,
+  edit tx: Tx,
+  river_id: Text,
+  position: Position,
+  warned_of: List<DatedStop>,
+) {
+  saved = access.river_to_change(db, tx, river_id)
+  var changed = saved
+  changed.set_position(position, trip.local_day(tx.now))
+  if logbook.called_off(saved, changed) != warned_of {
+    fail calls.invalid(
+      "The stops have changed meanwhile. Save again to see which would be called off."
+    )
+  }
+
+  logbook.save(edit db, edit tx, river_id, saved, changed, :position_given(position))
 }

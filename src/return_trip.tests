@@ -3,11 +3,12 @@ import tasks
 import test_tabs { css }
 import server/scenarios { wait }
 import ../share/census { Place }
-import ../share/trip { Trip, march, purus }
+import ../share/trip { Position, Trip, march, purus }
 import ./board { column }
 import ./crew { Crew, report_all, set_up_purus }
 import ./main { play }
 import ./setup
+import ./reports
 
 with scenarios
 
@@ -65,9 +66,7 @@ test "the spare day of a stop that's being made isn't given to another" {
 
 test "a change of speed doesn't undo a stop that the boat has made" {
   play(() => {
-    crew = report_all(set_up_purus())
-    crew.admin.send(crew.approval(["Dourado", "Cajual", "Bacuri"]))
-    wait(12 * 24h)  // until March 13, the day after Cajual
+    crew = under_way(13)
     slowing =
       Server.setup.set_trip(crew.river_id, Edit.of(purus(), Trip { ..purus(), km_per_day: 50 }))
     expect crew.admin.send(slowing) fails e and e.kind is :invalid
@@ -102,6 +101,81 @@ test "of two approvals at once, one is told of the other" {
       replies = tasks.map_index(2, i => crew.admin.post_call(choices[i]).status())
       expect replies.count(status => status == 200) == 1
       expect crew.stop_days() == if replies[0] == 200 { [0, 0, 12, 0] } else { [0, 0, 0, 10] }
+    })
+  })
+}
+
+// ## The boat's position
+
+// The stops are approved for March 10, 12 and 14, and it's now that day in March.
+pub fn under_way(today: Int) -> Crew {
+  crew = report_all(set_up_purus())
+  crew.admin.send(crew.approval(["Dourado", "Cajual", "Bacuri"]))
+  wait((today - 1) * 24h)
+  crew
+}
+
+test "only a supervisor gives a position, or tries one" {
+  play(() => {
+    crew = under_way(13)
+    (earlier, slowing) = (crew.board(), crew.positioning(200, march(14), km_per_day: 50))
+    position = Position { km: 200, sails_on: march(14), km_per_day: 50 }
+    expect crew.ana.send(slowing) fails e and e.kind is :forbidden
+    expect crew.ana.send(Server.return_trip.try_position(crew.river_id, position)) fails e
+      and e.kind is :forbidden
+    expect crew.board() == earlier
+
+    crew.admin.send(slowing)
+    expect crew.stop_days() == [0, 0, 12, 10]
+    crew.enter("Cajual", :second_visit(6))
+  })
+}
+
+test "an approval from before a position is refused, even if the boat is on time" {
+  play(() => {
+    crew = under_way(13)
+    approving = crew.approval(["Bacuri"])
+    crew.admin.send(crew.positioning(200, march(14), km_per_day: each(50, 100)))
+    earlier = crew.board()
+    expect crew.admin.send(approving) fails e and e.code == "changed_elsewhere"
+    expect crew.board() == earlier
+  })
+}
+
+test "after a position, a plan awaits approval if the suggestion would catch more" {
+  play(() => {
+    crew = under_way(12)
+    crew.admin.send(crew.positioning(250, march(13)))
+    expect crew.stop_days() == [0, 14, 12, 10] and not crew.board().plan.awaits_approval
+    crew.admin.send(crew.positioning(300, march(13)))
+    expect crew.stop_days() == [0, 14, 0, 10] and crew.board().plan.awaits_approval
+    crew.admin.send(crew.approval(["Cajual", "Bacuri"]))
+    expect crew.stop_days() == [0, 15, 13, 10]
+  })
+}
+
+test "a position calls off no stop that the supervisor wasn't warned of" {
+  play(() => {
+    crew = under_way(13)
+    passing = crew.positioning(40, march(14))
+    crew.admin.send(crew.approval(["Ariá"]))
+    expect crew.admin.send(passing) fails e and e.message.contains("changed meanwhile")
+    expect crew.stop_days() == [15, 0, 12, 10] and crew.board().plan.basis.mooring is none
+  })
+}
+
+test "of a visit and a position upriver of it at once, just one is taken" {
+  play(() => {
+    crew = under_way(12)
+    racing = [
+      crew.positioning(300, march(13)),
+      Server.reports.file(crew.dispatch("Cajual", :second_visit(6))),
+    ]
+    simulate(only: [], () => {
+      replies = tasks.map_index(2, i => crew.admin.post_call(racing[i]).status())
+      expect replies.count(status => status == 200) == 1
+      expect crew.stop_days() == [0, 14, if replies[0] == 200 { 0 } else { 12 }, 10]
+      expect (crew.row("Cajual").found == 6) == (replies[1] == 200)
     })
   })
 }

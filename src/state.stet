@@ -6,7 +6,7 @@ import server/private_rows { Private }
 import server/saved_state
 import server/store
 import ../share/dispatch { Entry }
-import ../share/trip { Trip }
+import ../share/trip { Position, Trip }
 import ./river { River, Stamp }
 import ./roles { Role }
 
@@ -22,6 +22,7 @@ pub type Event =
   | approved(List<DatedStop>)
   | called_off(DatedStop)
   | trip_changed(Trip)
+  | position_given(Position)
 
 pub data LogLine { event: Event, stamp: Stamp }
 

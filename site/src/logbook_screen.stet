@@ -45,6 +45,7 @@ view EventIcon(event: Event) {
     :approved(_) => <Icon name={icons.anchor}/>
     :called_off(_) => <Icon name={icons.ban}/>
     :trip_changed(_) => <Icon name={icons.ship}/>
+    :position_given(_) => <Icon name={icons.map_pin}/>
   }
 }
 
@@ -56,5 +57,6 @@ fn wording(event: Event) -> Text {
       "Approved stops: {stops.map(it => "{it.name} on {short_date(it.day)}").join(", ")}"
     :called_off(stop) => "The stop at {stop.name} on {short_date(stop.day)} was called off"
     :trip_changed(trip) => "The boat starts back from km {trip.turn_km} on {short_date(trip.leaves_on)}, at {trip.km_per_day} km a day, with {days(trip.spare_days)} to spare"
+    :position_given(position) => "The boat is moored at km {position.km}, and sails on {short_date(position.sails_on)} at {position.km_per_day} km a day"
   }
 }
