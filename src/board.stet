@@ -23,7 +23,8 @@ pub data BoardRow {
   stop_day: Date?,
   found: Count?,
   was_called_off: Bool,
-  is_behind: Bool,  // The boat has left it on the way back, or is making its stop there today.
+  days_confirmed: Int,  // the spare days that were gone after its stop, as of the last position
+  is_behind: Bool,      // The boat has left it on the way back, or is making its stop there today.
   last_entry_id: EntryId,
 }
 
@@ -81,6 +82,7 @@ fn rows_for(db: State, saved: River, today: Date) -> List<BoardRow> {
       stop_day: settlement.stop?.day,
       found: settlement.stop?.found,
       was_called_off: settlement.called_off_on is not none,
+      days_confirmed: settlement.days_confirmed,
       is_behind: i < boat.next,
       last_entry_id: settlement.last_entry_id,
     })

@@ -367,6 +367,40 @@ test "a stop for today is shown as today's, and can't be unticked once it's appr
   })
 }
 
+test "a team sees the position on its return trip, and the timetable runs on from it"
+    with test_tabs {
+  play(() => {
+    crew = under_way(13)
+    crew.admin.send(crew.positioning(200, march(14), km_per_day: 50))
+    crew.admin.send(crew.approval(["Bacuri"]))
+    tab = crew.ana.open_tab(crew.address("downriver"))
+    expect tab.texts(css(".timeline h3")) == [
+      "Turn back km 400", "Dourado km 380", "Cajual km 250", "Moored km 200", "Bacuri km 150",
+      "Ariá km 50", "Beruri km 0",
+    ]
+    expect tab.texts(css(".when span"))
+      == ["Mar 10", "Mar 10", "Mar 12", "Mar 13", "Mar 15", "Mar 18", "Mar 19"]
+    expect tab.texts(css(".moored p"))
+      == ["Sails on Mar 14 at 50 km a day, with 2 of 3 spare days used."]
+    expect tab.texts(css(".facts dd")) == ["3 days", "0 days", "0 days", "Mar 19"]
+    expect tab.is_visible("Record visit Cajual")
+  })
+}
+
+test "the return trip counts the days waited before a position, wherever that is" with test_tabs {
+  play(() => {
+    crew = report_all(set_up_purus())
+    crew.admin.send(crew.approval(["Bacuri"]))
+    wait(13 * 24h)
+    (km, place) = each((150, 4), (0, 5))
+    crew.admin.send(crew.positioning(km, march(16)))
+    tab = crew.ana.open_tab(crew.address("downriver"))
+    expect tab.texts(css(".timeline h3"))[place] == "Moored km {km}"
+    expect tab.texts(css(".facts dd")) == ["1 day", "2 days", "0 days", "Mar {16 + km / 100}"]
+    expect tab.count(css(".spare-days .day-stop:last-child")) == 1
+  })
+}
+
 test "a return date in another year says so" with test_tabs {
   play(() => {
     crew = set_up_purus()

@@ -43,7 +43,7 @@ pub fn lay_out(shown: Board, proposal: List<Text>?) -> Itinerary {
       }
   }
 
-  (trip, outlook) = (shown.trip, shown.plan.basis.outlook)
+  (trip, outlook) = (shown.plan.basis.trip, shown.plan.basis.outlook)
   proposed = proposal.map(ids => shown.plan.basis.bookings_at(ids))
   var legs = List<Leg>(), used: Int = outlook.days_used
   for row in reverse shown.rows {
@@ -70,16 +70,25 @@ pub fn lay_out(shown: Board, proposal: List<Text>?) -> Itinerary {
     legs.push(leg)
   }
 
+  days_used = days_before_mooring(shown) + used
   Itinerary {
-    days: day_uses(shown, legs, used),
+    days: day_uses(shown, legs, days_used),
     legs,
-    days_used: used,
+    days_used,
     ends_on: trip.day_at(0, used),
   }
 }
 
+fn days_before_mooring(shown: Board) -> Int { shown.plan.basis.mooring?.days_used else 0 }
+
+// Which of the whole trip's spare days its stop takes, counting from 0.
+fn Leg.spare_day(self, shown: Board) -> Int? {
+  onward = shown.plan.basis.trip.days_used_by(@row.place.km, try @stop_day)
+  if onward < 0 { @row.days_confirmed - 1 } else { days_before_mooring(shown) + onward }
+}
+
 fn day_uses(shown: Board, legs: [Leg], days_used: Int) -> List<DayUse> {
-  stop_days = legs.filter_map(leg => shown.trip.days_used_by(leg.row.place.km, try leg.stop_day))
+  stop_days = legs.filter_map(leg => leg.spare_day(shown))
   List.filled_by(max(days_used, shown.trip.spare_days), day => {
     if stop_days.has(day) {
       DayUse.stop

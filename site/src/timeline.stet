@@ -1,7 +1,7 @@
 // The return trip as a list, from where the boat turns down to its port.
 import locale
 import time { Date }
-import ../../share/trip { Trip }
+import ../../share/trip { Mooring, Trip }
 import ../../src/board { Board }
 import ./entry_dialog { EntryButton, is_visit_due }
 import ./figures { days, short_date }
@@ -16,9 +16,12 @@ pub view Timeline(
   on.tick: (Text, Bool),
   on.open: Text,
 ) {
+  live legs_above = legs_above_mooring(laid_out.legs, shown.plan.basis.trip)
+
   <ol class="timeline" aria-label="The way down">
     <Terminus day={shown.trip.leaves_on} name="Turn back" km={shown.trip.turn_km}/>
-    for leg in laid_out.legs {
+    for i, leg in laid_out.legs {
+      if i == @legs_above { <Moored shown={shown}/> }
       <li
         class="leg"
         class.stop={leg.stop_day is not none}
@@ -29,7 +32,7 @@ pub view Timeline(
         <div class="what">
           <div>
             <h3>"{leg.row.place.name} "<small>"km {leg.row.place.km}"</small></h3>
-            <p class="finding">{finding(leg, shown.trip)}</p>
+            <p class="finding">{finding(leg, shown.plan.basis.trip)}</p>
             if remark(leg, shown.today) is some(text) { <p class="remark">{text}</p> }
           </div>
           if is_visit_due(leg.row, shown.today) {
@@ -51,6 +54,7 @@ pub view Timeline(
         </div>
       </li>
     }
+    if laid_out.legs.size == @legs_above { <Moored shown={shown}/> }
     <Terminus day={laid_out.ends_on} name={shown.trip.port} km={0}/>
   </ol>
 }
@@ -60,6 +64,32 @@ view Terminus(day: Date, name: Str, km: Int) {
     <When day={day}/>
     <span class="node"></span>
     <div class="what"><h3>"{name} "<small>"km {km}"</small></h3></div>
+  </li>
+}
+
+// A stop that was made at the mooring's own km comes before it.
+fn legs_above_mooring(legs: [Leg], onward: Trip) -> Int {
+  last = legs.find_last_where(leg => {
+    leg.row.place.km > onward.turn_km or (leg.stop_day is some(day) and day < onward.leaves_on)
+  })
+
+  last.map(at => at + 1) else 0
+}
+
+view Moored(shown: Board) {
+  Mooring { position, day, days_used } = shown.plan.basis.mooring else return
+
+  <li class="terminus moored">
+    <When day={day}/>
+    <span class="node"></span>
+    <div class="what">
+      <div>
+        <h3>"Moored "<small>"km {position.km}"</small></h3>
+        <p>
+          "Sails on {short_date(position.sails_on)} at {position.km_per_day} km a day, with {days_used} of {shown.trip.spare_days.with_noun("spare day", "spare days")} used."
+        </p>
+      </div>
+    </div>
   </li>
 }
 
