@@ -235,6 +235,7 @@ test "the dates on a supervisor's screen are those that get approved" (
   spare_days: Few,
   days_out: Few,
   was_approved: Bool,
+  moored_at: Few?,
 ) with test_tabs {
   play(() => {
     crew = set_up_purus()
@@ -254,6 +255,10 @@ test "the dates on a supervisor's screen are those that get approved" (
     }
 
     wait((8 + days_out) * 24h)
+    if moored_at is some(mark) and days_out > 0 {
+      crew.admin.send(crew.positioning(150 + 50 * mark, march(10 + days_out)))
+    }
+
     tab = crew.admin.open_tab(crew.address("downriver"))
     for i, place in places {
       box = "Stop at {place.name}"
@@ -364,6 +369,69 @@ test "a stop for today is shown as today's, and can't be unticked once it's appr
     expect tab.texts(css(".remark")) == ["This is today's stop."] and tab.count(css(".behind")) == 0
     expect tab.texts(css(".catch")) == ["17 of the 22 still absent, in 3 stops"]
     expect not tab.is_visible("Stop at Dourado") and crew.stop_days() == [0, 14, 12, 10]
+  })
+}
+
+test "a supervisor is warned of what a position calls off, gives it, and approves anew"
+    with test_tabs {
+  play(() => {
+    crew = under_way(13)
+    tab = crew.admin.open_tab(crew.address("downriver"))
+    tab.click("Give the boat's position")
+    expect tab.value("Sails on") == "2027-03-14" and tab.value("Km a day from there") == "100"
+    tab.type("Moored tonight at km", "200")
+    tab.type("Km a day from there", "50")
+    tab.click("Save the position")
+    expect tab.is_visible("This position calls off Bacuri on Mar 14.")
+    tab.click("Go back")
+    expect crew.stop_days() == [0, 14, 12, 10] and tab.value("Moored tonight at km") == "200"
+
+    tab.click("Save the position")
+    tab.click("Save and call off")
+    expect crew.stop_days() == [0, 0, 12, 10] and tab.is_visible("Suggested stops")
+    expect tab.texts(css(".stop .when span")) == ["Mar 10", "Mar 12", "Mar 15"]
+    tab.click("Approve these stops")
+    expect crew.stop_days() == [0, 15, 12, 10]
+
+    // The next one starts from the new speed, and needs no warning.
+    tab.click("Give the boat's position")
+    expect tab.value("Km a day from there") == "50" and tab.value("Moored tonight at km") == ""
+    tab.type("Moored tonight at km", "210")
+    tab.click("Save the position")
+    expect tab.is_visible("Moored km 210") and crew.stop_days() == [0, 15, 12, 10]
+  })
+}
+
+test "a supervisor is told why a position is refused" with test_tabs {
+  play(() => {
+    crew = under_way(13)
+    crew.enter("Cajual", :second_visit(6))
+    (earlier, tab) = (crew.board(), crew.admin.open_tab(crew.address("downriver")))
+    (km, sails_on, reason) = each(
+      ("401", "2027-03-14", "That's beyond km 400, where the boat turns back."),
+      ("200", "2027-03-13", "Enter tomorrow's date, or a later one."),
+      (
+        "300",
+        "2027-03-14",
+        "The boat has already been to Cajual, at km 250, where a second visit is recorded.",
+      ),
+    )
+    tab.click("Give the boat's position")
+    tab.type("Moored tonight at km", km)
+    tab.type("Sails on", sails_on)
+    tab.click("Save the position")
+    expect tab.has_text(css("dialog"), reason) and crew.board() == earlier
+  })
+}
+
+test "only a supervisor is offered a position, from the day that the boat starts back"
+    with test_tabs {
+  play(() => {
+    today = each(9, 10)
+    crew = under_way(today)
+    offer = "Give the boat's position"
+    expect crew.admin.open_tab(crew.address("downriver")).is_visible(offer) == (today == 10)
+    expect not crew.ana.open_tab(crew.address("downriver")).is_visible(offer)
   })
 }
 

@@ -10,6 +10,7 @@ import ./entry_dialog { EntryDialog }
 import ./figures { days, short_date }
 import ./itinerary { Itinerary }
 import ./layout { Shell }
+import ./position_dialog { PositionDialog }
 import ./river_header { RiverHeader }
 import ./timeline { Timeline }
 
@@ -30,6 +31,7 @@ view ReturnScreen(id: Text) at "/rivers/{id}/downriver" in Shell {
   live proposal = if @ticked is none { @offered } else { @ticked }
   live laid_out = itinerary.lay_out(@shown, @proposal)
   var open_id: Text? = none
+  var is_giving_position = false
 
   fn tick(settlement_id: Text, is_ticked: Bool) {
     var ids = @laid_out.stops_ahead().map(leg => leg.id).filter(other => other != settlement_id)
@@ -53,6 +55,11 @@ view ReturnScreen(id: Text) at "/rivers/{id}/downriver" in Shell {
           "A supervisor has yet to look at the latest reports, so these stops may change."
         </p>
       }
+      if @may_approve and @shown.today >= @shown.trip.leaves_on {
+        <button on.click={@is_giving_position = true}>
+          <Icon name={icons.map_pin}/>"Give the boat's position"
+        </button>
+      }
       if @proposal is none and @shown.approved is some(approved) {
         <small class="muted">
           "Approved by {approved.name} on {locale.moment_date(approved.at)}."
@@ -70,6 +77,16 @@ view ReturnScreen(id: Text) at "/rivers/{id}/downriver" in Shell {
       on.open={@open_id = value}
     />
   </div>
+  if @is_giving_position {
+    <PositionDialog
+      shown={@shown}
+      on.save={
+        @is_giving_position = false
+        @ticked = none
+      }
+      on.close={@is_giving_position = false}
+    />
+  }
   if @shown.rows.first_where(row => row.id == @open_id) is some(row) {
     <EntryDialog
       key={row.id}

@@ -61,7 +61,9 @@ view TripForm(river_id: Text, trip: Trip) {
     }
   >
     <TripFields draft={edit @draft}/>
-    <small class="muted">"An approved stop that no longer fits the trip is called off."</small>
+    <small class="muted">
+      "An approved stop that no longer fits the trip is called off. If the boat starts late or changes speed on the way back, give its position on the Return trip screen."
+    </small>
     <footer><button>"Save the trip"</button></footer>
   </form>
 }
