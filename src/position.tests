@@ -129,3 +129,86 @@ test "a settlement where the boat waited before its position can't be moved or r
   voyage.moor(50, today: 14)
   expect voyage.days_used(march(14)) == 2
 }
+
+// ## Against a boat that's sailed a day at a time
+
+// It knows nothing of timetables. `spent_at` has the km of each spare day that it has used.
+type Launch { km: Int = 400, km_per_day: Int = 100, sails_on: Int = 10, spent_at: List<Int> = [] }
+
+// April 1 is day 32.
+fn Settlement.stop_day(self) -> Int? { time.days_between(march(1), try @stop?.day) + 1 }
+
+// The day goes on the next stop if the boat gets that far, or else on sailing.
+fn Launch.spend_day(edit self, today: Int, settlements: [Settlement]) {
+  if today < @sails_on { return }
+  next = settlements.first_where(it => it.stop_day() is some(day) and day >= today)
+  if next is some(ahead) and @km - ahead.place.km < @km_per_day {
+    @spent_at.push(ahead.place.km)
+  } else {
+    @km -= @km_per_day
+  }
+}
+
+fn Launch.moor(edit self, position: Position) {
+  (@km, @km_per_day, @sails_on) = (position.km, position.km_per_day, position.sails_on.day)
+  @spent_at.retain(km => km >= position.km)
+}
+
+// The settlements that keep their stop: it was made, or the boat can be there that day after making
+// the others further up.
+fn Launch.keeps(self, settlements: [Settlement], today: Int, spare_days: Int) -> List<Text> {
+  var kept = List<Settlement>()
+  for settlement in settlements {
+    day = settlement.stop_day() else continue
+    km = settlement.place.km
+    var trial = copy self
+    for later in today + 1..day { trial.spend_day(later, kept + [settlement]) }
+
+    is_there = trial.sails_on <= day and km <= @km and trial.km - km < @km_per_day
+    if (day <= today and km >= @km) or (is_there and trial.spent_at.size < spare_days) {
+      kept.push(settlement)
+    }
+  }
+
+  kept.map(it => it.id)
+}
+
+type Mark = Int where 0 <= it <= 8
+type Several = Int where 0 <= it <= 3
+
+// A position, and whether the suggestion is approved after it.
+data Order { km: Mark, lost_days: Several, speed: Several, is_replanned: Bool }
+
+// There are up to two orders on each evening from March 10, for twelve days.
+test "positions keep the stops, and use the days, that a real boat would" (
+  first_plan: Several,
+  evenings: [(Order?, Order?); 12],
+) {
+  plans: List<List<Text>> = [
+    ["Dourado", "Cajual", "Bacuri"],
+    ["Bacuri"],
+    ["Cajual", "Ariá"],
+    ["Dourado", "Ariá"],
+  ]
+  var voyage = purus_stopping_at(plans[first_plan]), launch = Launch {}
+  voyage.set_trip(purus(spare_days: 6), march(1))
+  for i, (first, second) in evenings {
+    today = 10 + i
+    launch.spend_day(today, voyage.settlements)
+    for given in [first, second] {
+      order = given else continue
+      position = Position {
+        km: 50 * order.km,
+        sails_on: march(today + 1 + order.lost_days),
+        km_per_day: 40 + 30 * order.speed,
+      }
+
+      launch.moor(position)
+      kept = launch.keeps(voyage.settlements, today, 6)
+      voyage.set_position(position, march(today))
+      expect booked(voyage.settlements).map(it => it.id) == kept
+      expect voyage.days_used(march(today)) == launch.spent_at.size
+      if order.is_replanned { voyage.approve(suggested_ids(voyage, today), on(today)) }
+    }
+  }
+}

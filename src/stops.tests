@@ -14,6 +14,7 @@ type Step =
   | next_day
   | change_trip(leaves_in: Few, spare_days: Few)
   | change_course(speed: Few, turns_at: Few)
+  | moor(km: Few, lost_days: Few, speed: Few)
   | move(at: Spot, km: Spot)
   | add(at: Spot, km: Spot)
   | remove(at: Spot)
@@ -36,6 +37,14 @@ fn take_step(edit voyage: River, step: Step, today: Int) {
       Trip { ..voyage.trip, km_per_day: 40 + 40 * speed, turn_km: 350 + 50 * turns_at },
       march(today),
     )
+    :moor(km, lost_days, speed) => voyage.set_position(
+      Position {
+        km: 150 + 50 * km,
+        sails_on: march(today).plus_days(1 + lost_days / 3) else march(1),
+        km_per_day: 40 + 30 * speed,
+      },
+      march(today),
+    )
     :move(at, km) => voyage.set_place("{at}", vila(at, km))
     :add(at, km) => if not voyage.settlements.any(it => it.id == "{at}") {
       voyage.add_settlement("{at}", vila(at, km))
@@ -56,22 +65,26 @@ fn setting_out() -> River {
 fn sail(take voyage: River, first_day: Int, steps: [Step]) {
   var today = first_day
   for step in steps {
-    (earlier, boat_was) = (copy voyage, voyage.boat(march(today)))
+    earlier = copy voyage
+    (boat_was, used_was) = (earlier.boat(march(today)), earlier.days_used(march(today)))
     if step is :next_day { today = min(today + 1, 31) }
     take_step(edit voyage, step, today) catch _ { expect voyage == earlier }
 
     boat = voyage.boat(march(today))
-    expect boat.days_used <= voyage.trip.spare_days
+    used = voyage.days_used(march(today))
+    expect voyage.settlements.count(it => is_due(it, today)) <= used <= voyage.trip.spare_days
 
     // Sailing on from where it is, the boat is in time for each stop ahead.
     for settlement in voyage.settlements[boat.next..] {
       stop = settlement.stop else continue
-      expect voyage.trip.day_at(settlement.place.km, boat.days_used) <= stop.day
+      expect voyage.route().day_at(settlement.place.km, boat.days_used) <= stop.day
     }
 
-    // Only a trip that's changed before the first stop gives days back or turns the boat round.
-    if voyage.trip == earlier.trip or earlier.settlements.any(it => is_due(it, today)) {
-      expect boat.days_used >= boat_was.days_used
+    // Only a position, or a trip that's changed before the first stop or position, gives days back
+    // or turns the boat round.
+    is_under_way = earlier.mooring is not none or earlier.settlements.any(it => is_due(it, today))
+    if step is not :moor(_, _, _) and (voyage.trip == earlier.trip or is_under_way) {
+      expect used >= used_was
       for left in earlier.settlements[..boat_was.next] {
         expect not voyage.settlements[boat.next..].any(
           it => it.id == left.id and it.place == left.place
@@ -92,7 +105,8 @@ fn is_due(settlement: Settlement, today: Int) -> Bool {
   settlement.stop is some(stop) and stop.day <= march(today)
 }
 
-// A report changes only by an entry for its settlement, and a stop that's been made is never lost.
+// A report changes only by an entry for its settlement. A stop whose day has come goes only by a
+// position upriver of it, and a recorded visit never does.
 fn expect_kept(earlier: Settlement, voyage: River, step: Step, today: Int) {
   now = voyage.settlements.first_where(it => it.id == earlier.id)
   entered_at = match step {
@@ -104,8 +118,11 @@ fn expect_kept(earlier: Settlement, voyage: River, step: Step, today: Int) {
     expect now?.report == earlier.report and now?.stop?.found == earlier.stop?.found
   }
 
-  if is_due(earlier, today) { expect now?.stop?.day == earlier.stop?.day }
-  if earlier.stop?.found is not none { expect now?.stop?.found is not none }
+  never_got_there = step is :moor(_, _, _) and earlier.place.km < voyage.route().turn_km
+  if is_due(earlier, today) and not never_got_there { expect now?.stop?.day == earlier.stop?.day }
+  if earlier.stop?.found is not none {
+    expect now?.stop?.found is not none and now?.stop?.day == earlier.stop?.day
+  }
 }
 
 test "the suggestion can always be approved, and the boat never goes back" (steps: List<Step>) {
@@ -123,7 +140,7 @@ test "so too for any three steps, while the boat waits for a stop or makes it" {
   steps: List<Step> = [
     :report(2, 1, 4), :withdraw(2), :visit(2, 1), :approve([]), :approve_suggestion, :next_day,
     :change_trip(3, 2), :change_course(0, 1), :change_course(4, 2), :move(2, 1), :move(0, 0),
-    :add(5, 3), :remove(2),
+    :add(5, 3), :remove(2), :moor(3, 0, 2), :moor(1, 0, 2), :moor(4, 3, 0),
   ]
 
   var voyage = setting_out()

@@ -32,6 +32,7 @@ pub view PositionDialog(shown: Board, on.save, on.close) {
       <h2>"The boat's position"</h2>
       <p>"The timetable runs on from here. Lost days move the arrival, and use no spare day."</p>
     </hgroup>
+    // allow(unchecked-edit): a position is a new sighting, which replaces the last one whole.
     <form key={shown.id} on.submit={await save(form)}>
       <Field label="Moored tonight at km" name="km" inputmode="numeric" required autofocus/>
       <div class="fields">
