@@ -2,13 +2,65 @@
 part of river
 
 pub fn River.set_position(edit self, position: Position, today: Date) {
+  spec earlier = old @settlements
+  spec is_valid =
+    (old @trip).leaves_on <= today < position.sails_on and position.km <= (old @trip).turn_km
+
+  // A valid one is taken unless it's upriver of a recorded visit, or the clock has gone back past
+  // one.
+  claim if succeeds {
+    is_valid and every was in earlier { was.stop?.found is none or was.place.km >= position.km }
+  }
+
+  claim if is_valid and every was in earlier {
+    if was.stop is some(stop) and stop.found is not none {
+      was.place.km >= position.km and stop.day <= today
+    }
+  } {
+    succeeds
+  }
+
+  claim if fails {
+    self == old self
+  } else {
+    @mooring?.position == position and @mooring?.day == today and @has_news
+  }
+
+  // It changes no report or visit, and adds or moves no stop.
+  claim @trip == old @trip and @settlements.size == earlier.size
+  claim every i, settlement in @settlements {
+    settlement.id == earlier[i].id
+      and settlement.place == earlier[i].place
+      and settlement.report == earlier[i].report
+      and settlement.stop?.found == earlier[i].stop?.found
+      and (settlement.stop is none or settlement.stop == earlier[i].stop)
+  }
+
+  // A stop whose day has come stays just if the boat got that far.
+  claim @keeps_made_stops(old self, today)
+  claim if succeeds {
+    every i, was in earlier {
+      if was.stop is some(stop) and stop.day <= today {
+        (@settlements[i].stop is not none) == (was.place.km >= position.km)
+      }
+    }
+  }
+
+  // One that's still to come stays only if it fits, and then the boat can reach it.
+  claim if succeeds { are_in_reach(@settlements, @route(), today) }
+  claim if succeeds {
+    every i, was in earlier {
+      if was.has_no_stop_by(today) and every other in earlier {
+        if other.called_off_on is some(day) { day <= today }
+      } {
+        (@settlements[i].stop is not none) == still_fits(earlier, i, @route())
+      }
+    }
+  }
+
   @check_position(position, today)
 
-  sailed = @settlements.map(it => Settlement {
-    ..it,
-    days_confirmed: if it.place.km >= position.km { @days_by_tonight(it, today) } else { 0 },
-  })
-
+  sailed = @confirmed_down_to(position.km, today)
   days_used = sailed.map(it => it.days_confirmed).max() else 0
   mooring = Mooring { position, day: today, days_used }
   settlements = refitted(sailed, @trip.onward_from(mooring), today)
@@ -29,6 +81,45 @@ fn River.check_position(self, position: Position, today: Date) {
   if position.sails_on <= today {
     fail calls.invalid("Enter tomorrow's date, or a later one.", field: "sails_on")
   }
+
+  if @settlements.last_where(it => it.stop?.found is not none and it.place.km < position.km)
+      is some(visited) {
+    fail calls.invalid(
+      "The boat has already been to {visited.place.name}, at km {visited.place.km}, where a second visit is recorded."
+    )
+  }
+}
+
+// The settlements, with the boat's stops and waits confirmed at or above `km`, and undone below it.
+fn River.confirmed_down_to(self, km: Km, today: Date) -> List<Settlement> {
+  claim result.size == @settlements.size
+  claim every i, settlement in result {
+    settlement == Settlement { ..@settlements[i], days_confirmed: settlement.days_confirmed }
+      and settlement.days_confirmed <= @trip.spare_days
+  }
+
+  // Each stop that was made there has a day of its own.
+  claim every i, upper in result {
+    if upper.place.km >= km and not upper.has_no_stop_by(today) {
+      upper.days_confirmed > 0 and every j in i + 1..result.size {
+        if result[j].place.km >= km and not result[j].has_no_stop_by(today) {
+          result[j].days_confirmed > upper.days_confirmed
+        }
+      }
+    }
+  }
+
+  var confirmed = List<Settlement>()
+  for i, settlement in @settlements {
+    invariant every k, done in confirmed {
+      done.place.km < km or done.days_confirmed == @days_by_tonight(@settlements[k], today)
+    }
+
+    days_confirmed = if settlement.place.km >= km { @days_by_tonight(settlement, today) } else { 0 }
+    confirmed.push(Settlement { ..settlement, days_confirmed })
+  }
+
+  confirmed
 }
 
 // The spare days of the whole trip that are gone by tonight, after the boat's stop or wait there.

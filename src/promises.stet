@@ -12,36 +12,79 @@ pub proof fn stops_run_downstream(saved: River, i: Size, j: Size) {
   }
 }
 
-// The boat can be at each stop on its day, and after that day's work can still be home on time.
+// From the turning point or its last position, the boat can be at each stop on its day, and after
+// that day's work can still be home within the spare days that it had left. Any other stop was made
+// on the way to that position.
 pub proof fn stops_fit_the_spare_days(saved: River, i: Size) {
   require i < saved.settlements.size
 
-  spec route = saved.trip
-  spec sailed = (route.turn_km - saved.settlements[i].place.km) / route.km_per_day
-  spec whole_way = route.turn_km / route.km_per_day
+  spec km = saved.settlements[i].place.km
+  spec start = match saved.mooring {
+    some(last) => last.position
+    none => Position {
+      km: saved.trip.turn_km,
+      sails_on: saved.trip.leaves_on,
+      km_per_day: saved.trip.km_per_day,
+    }
+  }
+
+  spec days_left = saved.trip.spare_days - (saved.mooring?.days_used else 0)
+  spec sailed = (start.km - km) / start.km_per_day
+  spec whole_way = start.km / start.km_per_day
   claim if saved.settlements[i].stop is some(stop) {
-    days_out = time.days_between(route.leaves_on, stop.day)
-    sailed <= days_out and days_out + 1 + (whole_way - sailed) <= whole_way + route.spare_days
+    days_out = time.days_between(start.sails_on, stop.day)
+    (km <= start.km
+        and sailed <= days_out
+        and days_out + 1 + (whole_way - sailed) <= whole_way + days_left)
+      or (saved.mooring is some(last)
+        and km >= start.km
+        and (stop.day <= last.day or stop.found is not none))
   }
 }
 
+// No spare day is spent twice, whatever positions have been given.
 pub proof fn stops_are_no_more_than_the_spare_days(saved: River) {
   claim saved.settlements.count(it => it.stop is not none) <= saved.trip.spare_days
 
-  count_stops(saved.trip, saved.settlements, saved.trip.spare_days)
+  count_stops(saved, saved.settlements.size, saved.trip.spare_days)
 }
 
-proof fn count_stops(route: Trip, settlements: [Settlement], days_used: Int) {
-  require days_used >= 0
-    and stops_fit(route, settlements)
-    and stops_end_by(route, settlements, days_used)
-  claim settlements.count(it => it.stop is not none) <= days_used
+// Each stop that the boat has made is among the days that it has used.
+pub proof fn made_stops_have_used_their_days(saved: River, today: Date) {
+  spec boat = saved.boat(today)
+  claim saved.settlements.count(it => it.stop is some(stop) and stop.day <= today)
+    <= saved.days_used(today)
 
-  if settlements.last() is some(last) {
+  count_stops(saved, boat.next, saved.days_used(today))
+  prove saved.settlements == saved.settlements[..boat.next] + saved.settlements[boat.next..]
+}
+
+// How many of the whole trip's spare days are gone after the stop at `at`, or 0 if it has none.
+spec fn days_after_stop(saved: River, at: Int) -> Int {
+  require 0 <= at < saved.settlements.size
+
+  before = saved.settlements[at].days_before_stop(saved.route()) else return 0
+  if before < 0 {
+    saved.settlements[at].days_confirmed
+  } else {
+    (saved.mooring?.days_used else 0) + before + 1
+  }
+}
+
+proof fn count_stops(saved: River, end: Int, days_used: Int) {
+  require 0 <= end <= saved.settlements.size and days_used >= 0
+  require every i in 0..end { days_after_stop(saved, i) <= days_used }
+  claim saved.settlements[..end].count(it => it.stop is not none) <= days_used
+
+  if end > 0 {
     count_stops(
-      route,
-      settlements[..settlements.size - 1],
-      last.days_before_stop(route) else days_used,
+      saved,
+      end - 1,
+      if saved.settlements[end - 1].stop is none {
+        days_used
+      } else {
+        days_after_stop(saved, end - 1) - 1
+      },
     )
   }
 }

@@ -13,5 +13,7 @@ export mutation file(edit db: State, edit tx: Tx, sent: Dispatch) {
   if not is_new { return }
 
   name = saved.settlements[saved.index_of(sent.settlement_id)].place.name
+  spec to_save = changed
   logbook.save(edit db, edit tx, sent.river_id, saved, changed, :entered(name, sent.entry))
+  prove access.river_to_change(db, tx, sent.river_id) == to_save
 }

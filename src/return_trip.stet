@@ -98,5 +98,7 @@ export mutation set_position(
     )
   }
 
+  spec to_save = changed
   logbook.save(edit db, edit tx, river_id, saved, changed, :position_given(position))
+  prove access.river_to_change(db, tx, river_id) == to_save
 }

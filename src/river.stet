@@ -18,7 +18,7 @@ import ../share/basis { Basis, Booking }
 import ../share/census { Count, Households, Place, Tally }
 import ../share/dispatch { Dispatch, EntryId }
 import ../share/planner { Candidate, Outlook }
-import ../share/trip { Mooring, Position, SpareDays, Trip }
+import ../share/trip { Km, Mooring, Position, SpareDays, Trip }
 
 // Who did something, and when.
 pub data Stamp { user_id: Text, at: Moment }

@@ -29,7 +29,9 @@ export mutation set_trip(
   if new_trip != saved.trip {
     var changed = saved
     changed.set_trip(new_trip, trip.local_day(tx.now))
+    spec to_save = changed
     logbook.save(edit db, edit tx, river_id, saved, changed, :trip_changed(new_trip))
+    prove access.river_to_change(db, tx, river_id) == to_save
   }
 
   new_trip

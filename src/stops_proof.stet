@@ -9,6 +9,7 @@ spec fn Settlement.is_replanned(self, earlier: Settlement, ids: [Text], today: D
   @id == earlier.id
     and @place == earlier.place
     and @report == earlier.report
+    and @days_confirmed == earlier.days_confirmed
     and @stop?.found == earlier.stop?.found
     and (@stop == earlier.stop
       or @stop is none

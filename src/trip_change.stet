@@ -3,27 +3,31 @@ part of river
 
 pub fn River.set_trip(edit self, take new_trip: Trip, today: Date) {
   spec earlier = old @settlements
-  spec route = old new_trip
+  spec asked = old new_trip
 
   // It's refused only if the boat wouldn't reach a settlement, or if it's too late to redraw the
   // timetable and this would, or would leave fewer spare days than are used.
   claim succeeds
-    == ((every settlement in earlier { settlement.place.km <= route.turn_km })
+    == ((every settlement in earlier { settlement.place.km <= asked.turn_km })
       and if (old self).is_past_redrawing(today) {
-        route == Trip {
+        asked == Trip {
           ..old @trip,
-          river: route.river,
-          port: route.port,
-          spare_days: route.spare_days,
-        } and route.spare_days >= (old self).days_used(today)
+          river: asked.river,
+          port: asked.port,
+          spare_days: asked.spare_days,
+        } and asked.spare_days >= (old self).days_used(today)
       })
 
-  claim if fails { self == old self } else { @trip == route and @has_news }
+  claim if fails {
+    self == old self
+  } else {
+    @trip == asked and @mooring == old @mooring and @has_news
+  }
 
   // It calls off just the stops that no longer fit.
   claim @settlements.size == earlier.size
   claim if succeeds {
-    every i, settlement in @settlements { is_refitted(settlement, earlier, i, route, today) }
+    every i, settlement in @settlements { is_refitted(settlement, earlier, i, @route(), today) }
   }
 
   // Whatever "fit" means, no report or visit is lost, and a plan that still works is left alone.
@@ -32,11 +36,14 @@ pub fn River.set_trip(edit self, take new_trip: Trip, today: Date) {
   }
 
   claim @keeps_made_stops(old self, today)
-  claim if stops_fit(route, earlier) and are_in_reach(earlier, route, today) {
+  claim if stops_fit(@route(), earlier)
+      and are_in_reach(earlier, @route(), today)
+      and days_stay_used(@trip, @mooring, earlier)
+      and (if @mooring is some(last) { last.day <= today }) {
     @settlements == earlier
   }
 
-  claim if succeeds { are_in_reach(@settlements, route, today) }
+  claim if succeeds { are_in_reach(@settlements, @route(), today) }
 
   if @is_past_redrawing(today) { @check_keeps_what_is_sailed(new_trip, today) }
   if @settlements.first() is some(highest) and highest.place.km > new_trip.turn_km {
@@ -44,6 +51,7 @@ pub fn River.set_trip(edit self, take new_trip: Trip, today: Date) {
   }
 
   settlements = refitted(@settlements, new_trip.onward_from(@mooring), today)
+  prove every i, was in earlier { was.has_no_stop_by(today) or settlements[i] == was }
   self = River { ..self, trip: new_trip, settlements, has_news: true }
 }
 
@@ -80,7 +88,9 @@ spec fn are_in_reach(settlements: [Settlement], route: Trip, today: Date) -> Boo
 
 // The settlements, less any stops that a changed trip or a position has no room for.
 fn refitted(settlements: [Settlement], route: Trip, today: Date) -> List<Settlement> {
-  claim succeeds == visits_still_fit(settlements, route)
+  proved require are_in_order(settlements)
+  claim succeeds == visits_still_fit(settlements, route, today)
+  claim if succeeds { are_in_reach(result, route, today) }
   claim if succeeds {
     result.size == settlements.size
       and stops_fit(route, result)
@@ -122,7 +132,7 @@ fn refitted(settlements: [Settlement], route: Trip, today: Date) -> List<Settlem
       kept.push(settlement.without_stop(today))
     } else {
       fail calls.invalid(
-        "The boat has already been to {settlement.place.name}, at km {settlement.place.km}, where a second visit is recorded."
+        "That trip has no room for the visit already made at {settlement.place.name}."
       )
     }
 
@@ -130,6 +140,17 @@ fn refitted(settlements: [Settlement], route: Trip, today: Date) -> List<Settlem
   }
 
   kept
+}
+
+spec fn are_in_order(settlements: [Settlement]) -> Bool {
+  every i, upper in settlements {
+    every j in i + 1..settlements.size {
+      settlements[j].place.km <= upper.place.km
+        and if (upper.stop, settlements[j].stop) is (some(first), some(then)) {
+          first.day < then.day
+        }
+    }
+  }
 }
 
 // Whether the boat made a stop here on its way to where that route starts.
@@ -144,7 +165,9 @@ fn Settlement.days_waited(self, route: Trip, today: Date) -> Int {
 
 // Whether that trip has the stop on one of its spare days.
 spec fn Settlement.is_on_a_spare_day(self, route: Trip) -> Bool {
-  @days_before_stop(route) is some(before) and 0 <= before < route.spare_days
+  @place.km <= route.turn_km
+    and @days_before_stop(route) is some(before)
+    and 0 <= before < route.spare_days
 }
 
 // Whether a stop is on a spare day of that trip, and on a later one than any such stop further up.
@@ -172,6 +195,7 @@ spec fn is_refitted(
 
   earlier = settlements[at]
   stop = earlier.stop else return kept == earlier
+  if earlier.was_made_before(route, today) { return kept == earlier }
   is_in_time = stop.day <= today or stop.found is not none or every i in 0..at {
     settlements[i].days_waited(route, today) <= route.days_used_by(earlier.place.km, stop.day)
   }
@@ -185,8 +209,10 @@ spec fn is_refitted(
     }
 }
 
-spec fn visits_still_fit(settlements: [Settlement], route: Trip) -> Bool {
+spec fn visits_still_fit(settlements: [Settlement], route: Trip, today: Date) -> Bool {
   every i, settlement in settlements {
-    settlement.stop?.found is none or still_fits(settlements, i, route)
+    settlement.stop?.found is none
+      or settlement.was_made_before(route, today)
+      or still_fits(settlements, i, route)
   }
 }
