@@ -1,9 +1,11 @@
-import test_tabs { css }
+import test_tabs { BrowserTab, css }
 import server/scenarios
 import ../share/census { Place }
 import ./account { joined, signed_in }
 import ./board { column }
+import ./crew { report_all, set_up_purus }
 import ./main { play }
+import ./people { invited }
 import ./rivers
 import ./setup
 
@@ -53,5 +55,55 @@ test "removing a sample warns that its reports and visits go too" {
     }
 
     expect tab.has_text(css("dialog"), "Its reports and visits go too")
+  })
+}
+
+// All that the two screens about every river show, apart from each river's own card.
+fn overall_figures(tab: BrowserTab) -> List<Text> {
+  tab.visit("/")
+  figures = tab.texts(css("main > :not(.river-cards)"))
+  tab.visit("/no-report")
+  figures + tab.texts(css("main"))
+}
+
+test "once there's a real river, the overall figures are what they'd be with no samples" {
+  play(() => {
+    admin = signed_in("admin")
+    admin.send(Server.sample.load())
+    samples = admin.send(Server.rivers.list())
+    match each(0, 1, 2) {
+      0 => _ = admin.send(Server.rivers.add(trip.purus()))
+      1 => _ = set_up_purus()
+      else => _ = report_all(set_up_purus())
+    }
+
+    tab = admin.open_tab("/")
+    with_samples = overall_figures(tab)
+    for listed in samples { admin.send(Server.setup.remove_river(listed.id)) }
+
+    expect overall_figures(tab) == with_samples
+  })
+}
+
+test "wherever a screen names a sample, it says that it's one, and it says so of no real river" {
+  play(() => {
+    admin = signed_in("admin")
+    admin.send(Server.sample.load())
+    sample_id = admin.send(Server.rivers.list())[0].id
+    _ = invited("bia", :team, sample_id)
+    tab = admin.open_tab("/")
+    sections = ["board", "downriver", "logbook", "setup"]
+    for address in ["/", "/no-report", "/people"] + sections.map(it => "/rivers/{sample_id}/{it}") {
+      tab.visit(address)
+      after_names =
+        tab.screen().split_text("Rio Purus").list().map(it => it.first_bytes(12).lower_ascii())
+      expect after_names.size > 1 and after_names[1..].all(it => it.contains("sample"))
+    }
+
+    real = set_up_purus()
+    for section in sections {
+      tab.visit(real.address(section))
+      expect not tab.screen().lower_ascii().contains("sample")
+    }
   })
 }
