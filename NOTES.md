@@ -7,7 +7,6 @@
 - **What if a team finds more households than the total?** The report is refused until a supervisor has corrected the total, so with no signal it can't be written down. The old report has to be withdrawn first, which can't be done once a stop's day has come, so a total that's found wrong on the second visit stays wrong. The alternative is to let a supervisor correct the total and the report together.
 - **Should a supervisor be able to call a stop off on its own day?** Here they can't, since the team may be making it out of signal, and its spare day would be spent twice. So the day is lost even if the team radios that morning that nobody is home.
 - **Should a report that arrives late count from when it was written?** Here it counts from when it arrives. So one that says the families will be home later is refused if the stop's day has come meanwhile, and only its writer sees it. The alternative is to trust the device's clock.
-- **Should a sample river be usable for real work?** Nothing marks it as a sample, its figures count in the totals, and removing it deletes any real reports and visits with it. The alternative is to label it, or to refuse to remove one that has had an entry.
 - **Should the page open with no signal?** Here it doesn't. If a phone closes the tab, waiting entries are kept, but no more can be written until there's a connection. The alternative is to keep the board on the device, where it would show which houses are empty to whoever has the phone.
 - **Should there be a limit on one person's entries?** There's none. Each adds a logbook line for good and saves its whole river, which is about 1 MB at the largest, so a misused account could fill the server.
 - **Should the page be in Portuguese?** It's in English, like the brief.
@@ -70,4 +69,6 @@ Nobody can join without an invitation. An invitation can be withdrawn until it's
 - A river has up to 500 settlements and 60 spare days. No settlement is beyond where the boat turns back, and no two have both the same name and the same km.
 - While a settlement has a report, it can't be removed or given another total. While it has a stop, it can't be moved. If the boat has waited there for a stop that was called off, it can't be moved or removed.
 - A river can be removed only if it's a sample or has no settlements. The samples can be loaded only while there are no rivers.
+- A sample is marked as one wherever it's listed, and on its own screens. Removing it deletes its reports and visits, and the page says so first.
+- Once there's a real river, even one with no settlements, samples are left out of the overall totals, the count of trips that await approval, and the list of settlements with no report.
 - Someone who is disabled comes off their river, and can't be put on one. Nobody changes their own river, and a supervisor changes only a team member's.

@@ -48,6 +48,7 @@ fieldset[name=code] { display: contents }
 .logbook svg { color: var(--primary-text) }
 .note { display: block; color: var(--muted-foreground); font-weight: 400 }
 .fields.pair { grid-template-columns: 1fr 1fr }
+.badge.sample { font-family: var(--font-sans); letter-spacing: normal; vertical-align: middle }
 .apart { margin-inline-end: auto }
 
 /* A settlement's dot on the river */

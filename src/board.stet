@@ -31,6 +31,7 @@ pub data BoardRow {
 pub data Board {
   key id: Text,
   trip: Trip,
+  is_sample: Bool,
   today: Date,
   team: List<Text>,
   last_heard_at: Moment?,
@@ -52,6 +53,7 @@ fn board_for(db: State, id: Str, saved: River, today: Date) -> Board {
   Board {
     id,
     trip: saved.trip,
+    is_sample: saved.is_sample,
     today,
     team: team_names(db, id),
     last_heard_at: saved.last_heard_at,

@@ -6,10 +6,11 @@ import ./access
 import ./river { River }
 import ./state { State }
 
-pub data ListedRiver { key id: Text, trip: Trip }
+pub data ListedRiver { key id: Text, trip: Trip, is_sample: Bool }
 
 export query list(user: User, db: State) -> List<ListedRiver> {
-  access.rivers(db, user).map(((id, saved)) => ListedRiver { id, trip: saved.trip })
+  access.rivers(db, user)
+    .map(((id, saved)) => ListedRiver { id, trip: saved.trip, is_sample: saved.is_sample })
 }
 
 // Returns the new river's id.

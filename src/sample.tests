@@ -17,7 +17,7 @@ test "a supervisor loads the samples once, and can remove them" {
     expect joined("ana").send(Server.sample.load()) fails e and e.kind is :forbidden
     tab = admin.open_tab("/")
     tab.click("Load sample rivers")
-    expect tab.texts(css(".card h2")) == ["Rio Purus", "Rio Juruá", "Rio Negro"]
+    expect tab.texts(css(".card h2 a")) == ["Rio Purus", "Rio Juruá", "Rio Negro"]
     expect admin.send(Server.sample.load()) fails e and e.kind is :invalid
 
     for name in ["Rio Purus", "Rio Juruá", "Rio Negro"] {
@@ -95,8 +95,8 @@ test "wherever a screen names a sample, it says that it's one, and it says so of
     sections = ["board", "downriver", "logbook", "setup"]
     for address in ["/", "/no-report", "/people"] + sections.map(it => "/rivers/{sample_id}/{it}") {
       tab.visit(address)
-      after_names =
-        tab.screen().split_text("Rio Purus").list().map(it => it.first_bytes(12).lower_ascii())
+      shown = tab.screen().replace(`"Rio Purus"`, "")  // The field that edits a name has just that.
+      after_names = shown.split_text("Rio Purus").list().map(it => it.first_bytes(12).lower_ascii())
       expect after_names.size > 1 and after_names[1..].all(it => it.contains("sample"))
     }
 

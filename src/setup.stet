@@ -8,13 +8,18 @@ import ./logbook
 import ./state { State }
 
 pub data Listing { key id: Text, place: Place }
-pub data Setup { trip: Trip, listings: List<Listing>, may_remove: Bool }
+pub data Setup { trip: Trip, is_sample: Bool, listings: List<Listing>, may_remove: Bool }
 
 // The settlements are listed from the port upward.
 export query get(staff: Staff, db: State, river_id: Text) -> Setup {
   saved = access.river(db, User.of_staff(staff), river_id)
   listings = saved.settlements.reversed().map(it => Listing { id: it.id, place: it.place })
-  Setup { trip: saved.trip, listings, may_remove: saved.may_be_removed() }
+  Setup {
+    trip: saved.trip,
+    is_sample: saved.is_sample,
+    listings,
+    may_remove: saved.may_be_removed(),
+  }
 }
 
 export mutation set_trip(

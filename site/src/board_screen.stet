@@ -15,7 +15,7 @@ view BoardScreen(id: Text) at "/rivers/{id}/board" in Shell {
   live shown = await Server.board.get(id)
   var open_id: Text? = none
 
-  <RiverHeader id={id} trip={@shown.trip} current={:board}/>
+  <RiverHeader id={id} trip={@shown.trip} is_sample={@shown.is_sample} current={:board}/>
   <Totals rows={@shown.rows}/>
   if not @shown.rows.is_empty() {
     <RiverChart rows={@shown.rows} port={@shown.trip.port} on.open={@open_id = value}/>

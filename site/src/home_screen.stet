@@ -11,6 +11,7 @@ import ../../src/sample
 import ./figures { Totals }
 import ./layout { Shell }
 import ./river_card { RiverCard }
+import ./samples
 import ./trip_fields { TripFields }
 
 view HomeScreen() at "/" in Shell {
@@ -34,7 +35,8 @@ view GoToBoard(id: Text) {
 }
 
 view Overview(boards: List<Board>) {
-  live awaiting = boards.count(it => it.plan.awaits_approval)
+  live counted = samples.counted(boards)
+  live awaiting = @counted.count(it => it.plan.awaits_approval)
   var is_adding = false
 
   <title>"Rivers"</title>
@@ -53,7 +55,7 @@ view Overview(boards: List<Board>) {
       <button on.click={await Server.sample.load()}>"Load sample rivers"</button>
     </div>
   } else {
-    <Totals rows={boards.flat_map(it => it.rows)}/>
+    <Totals rows={@counted.flat_map(it => it.rows)}/>
     <ul class="river-cards">
       for shown in boards { <RiverCard shown={shown}/> }
     </ul>

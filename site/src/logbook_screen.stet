@@ -13,7 +13,7 @@ view LogbookScreen(id: Text, before: Text = "") at "/rivers/{id}/logbook" in She
   // This isn't awaited, so that a team with no signal can still get back to its board.
   live page = Server.logbook.page(id, before)
 
-  <RiverHeader id={id} trip={@shown.trip} current={:logbook}/>
+  <RiverHeader id={id} trip={@shown.trip} is_sample={@shown.is_sample} current={:logbook}/>
 
   found = @page else return
 

@@ -6,6 +6,7 @@ import ../../share/progress { Standing }
 import ../../src/board { Board }
 import ./figures { StandingBadge }
 import ./layout { Shell }
+import ./samples
 
 data Line {
   id: Text,
@@ -24,7 +25,7 @@ fn lines_for(shown: Board) -> List<Line> {
   shown.rows.filter(row => row.standing.has_no_report()).map(row => Line {
     id: row.id,
     name: row.place.name,
-    river: shown.trip.river,
+    river: samples.river_name(shown.trip, shown.is_sample),
     river_id: shown.id,
     km: row.place.km,
     households: row.place.households,
@@ -35,7 +36,7 @@ fn lines_for(shown: Board) -> List<Line> {
 
 view NoReportScreen() at "/no-report" in Shell {
   live boards = await Server.board.all()
-  live lines = @boards.flat_map(lines_for)
+  live lines = samples.counted(@boards).flat_map(lines_for)
   live passed = @lines.count(line => line.standing is :passed_over)
   live columns = [
     data_table.column("name", "Settlement"),

@@ -11,6 +11,7 @@ import ../../src/people { Person }
 import ../../src/rivers { ListedRiver }
 import ../../src/roles { Role }
 import ./layout { Field, Shell }
+import ./samples
 
 table role_name(role: Role) -> Str {
   :team       => "Team member"
@@ -22,8 +23,10 @@ data PersonRow { id: Text, name: Text, email: Text, role: Text, river: Text }
 
 PersonRow is fields.Fields
 
+fn name_of(river: ListedRiver) -> Text { samples.river_name(river.trip, river.is_sample) }
+
 fn row_for(person: Person, listed: [ListedRiver]) -> PersonRow {
-  own_river = listed.first_where(it => it.id == person.river_id)?.trip.river else "No river yet"
+  own_river = listed.first_where(it => it.id == person.river_id).map(name_of) else "No river yet"
   PersonRow {
     id: person.id,
     name: person.name,
@@ -85,7 +88,7 @@ view PersonMenu(person: Person, listed: [ListedRiver], is_admin: Bool) {
       <menus.MenuItem
         on.click={await Server.people.set_river(person.id, if is_theirs { none } else { river.id })}
       >
-        if is_theirs { "Take off the {river.trip.river}" } else { "Move to the {river.trip.river}" }
+        if is_theirs { "Take off the {name_of(river)}" } else { "Move to the {name_of(river)}" }
       </menus.MenuItem>
     }
     for role in Role.all if is_admin and role != person.role {
@@ -129,7 +132,7 @@ view InviteDialog(listed: [ListedRiver], is_admin: Bool, on.close) {
           "Their river"
           <select name="river_id">
             <option value="">"None yet"</option>
-            for river in listed { <option value={river.id}>{river.trip.river}</option> }
+            for river in listed { <option value={river.id}>{name_of(river)}</option> }
           </select>
         </label>
       </div>

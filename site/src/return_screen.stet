@@ -39,7 +39,7 @@ view ReturnScreen(id: Text) at "/rivers/{id}/downriver" in Shell {
     @ticked = ids
   }
 
-  <RiverHeader id={id} trip={@shown.trip} current={:downriver}/>
+  <RiverHeader id={id} trip={@shown.trip} is_sample={@shown.is_sample} current={:downriver}/>
   <div class="return-trip">
     <aside class="card stack plan" aria-label="The plan">
       <Summary shown={@shown} laid_out={@laid_out} is_proposal={@proposal is not none}/>

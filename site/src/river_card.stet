@@ -4,6 +4,7 @@ import widgets/relative_time { RelativeTime }
 import ../../share/progress
 import ../../src/board { Board }
 import ./figures { households, short_date }
+import ./samples { SampleBadge }
 
 pub view RiverCard(shown: Board) {
   live sum = progress.total(shown.rows.map(row => row.progress))
@@ -11,7 +12,10 @@ pub view RiverCard(shown: Board) {
 
   <li class="card stack">
     <hgroup>
-      <h2><a href="/rivers/{shown.id}/board">{shown.trip.river}</a></h2>
+      <h2>
+        <a href="/rivers/{shown.id}/board">{shown.trip.river}</a>
+        <SampleBadge is_sample={shown.is_sample}/>
+      </h2>
       <p>
         if shown.team.is_empty() { "No team yet" } else { "{locale.list(shown.team)}" }
       </p>

@@ -1,6 +1,7 @@
 import locale
 import ../../share/trip { Trip }
 import ../../src/account
+import ./samples { SampleBadge, river_name }
 
 pub table Section | label: Str {
   board           | "Board"
@@ -10,15 +11,15 @@ pub table Section | label: Str {
 }
 
 // The top of each of a river's screens.
-pub view RiverHeader(id: Str, trip: Trip, current: Section) {
+pub view RiverHeader(id: Str, trip: Trip, is_sample: Bool, current: Section) {
   live me = Server.account.me()
   live may_set_up = @me?.role is :supervisor | :admin
   live spare_days = trip.spare_days.with_noun("spare day", "spare days")
 
-  <title>"{trip.river}: {current.label}"</title>
+  <title>"{river_name(trip, is_sample)}: {current.label}"</title>
   <header>
     <hgroup>
-      <h1>{trip.river}</h1>
+      <h1>{trip.river}<SampleBadge is_sample={is_sample}/></h1>
       <p>
         "Starts back on {locale.date(trip.leaves_on)}, from km {trip.turn_km} to {trip.port}, with {@spare_days}"
       </p>

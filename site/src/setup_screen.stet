@@ -17,7 +17,7 @@ import ./trip_fields { TripFields }
 view SetupScreen(id: Text) at "/rivers/{id}/setup" in Shell {
   live saved = await Server.setup.get(id)
 
-  <RiverHeader id={id} trip={@saved.trip} current={:setup}/>
+  <RiverHeader id={id} trip={@saved.trip} is_sample={@saved.is_sample} current={:setup}/>
   <div class="columns top">
     <div class="wide stack">
       <h2>"Settlements"</h2>
@@ -33,6 +33,11 @@ view SetupScreen(id: Text) at "/rivers/{id}/setup" in Shell {
           on.click={
             if await dialog.confirm(
               "Remove the {@saved.trip.river}?",
+              detail: if @saved.is_sample {
+                "It's a sample. Its reports and visits go too, including any real ones."
+              } else {
+                ""
+              },
               accept: "Remove",
               is_destructive: true,
             ) {
