@@ -1,6 +1,6 @@
 #!/usr/bin/env python3
-"""Takes the largest river that the built server allows from set-up to approval, and prints how long
-the slowest calls took."""
+"""Takes the largest river that the built server allows from set-up to approval and positions, and
+prints how long the slowest calls took."""
 import datetime
 import json
 import os
@@ -36,6 +36,19 @@ def wait_for_server():
     sys.exit("the server didn't start")
 
 
+def approve_suggestion(river):
+    plan = call("board/get", id=river)["plan"]
+    call("return_trip/approve", river_id=river, seen=plan["basis"], stop_ids=plan["suggested_ids"])
+    return {row["id"] for row in call("board/get", id=river)["rows"] if row.get("stop_day")}
+
+
+def moor(river, km, sails_on):
+    position = dict(km=km, sails_on=sails_on, km_per_day=100)
+    called_off = call("return_trip/try_position", river_id=river, position=position)
+    call("return_trip/set_position", river_id=river, position=position, warned_of=called_off)
+    return called_off
+
+
 def run():
     call("account/sign_in", **LOGIN)
     day = str(datetime.date.today() + datetime.timedelta(days=30))
@@ -50,10 +63,15 @@ def run():
         entry = {"report": dict(counted=999 - count, absent=count, home_on=day)}
         call("reports/file", sent=dict(id="1", follows="", river_id=river, settlement_id=id, entry=entry))
 
-    plan = call("board/get", id=river)["plan"]
-    call("return_trip/approve", river_id=river, seen=plan["basis"], stop_ids=plan["suggested_ids"])
-    stops = {row["id"] for row in call("board/get", id=river)["rows"] if row.get("stop_day")}
-    assert stops == set(sorted(absent, key=absent.get)[-SPARE_DAYS:])
+    best = set(sorted(absent, key=absent.get)[-SPARE_DAYS:])
+    assert approve_suggestion(river) == best
+
+    # The boat was due to start back yesterday, but it's held up until that same day.
+    due = str(datetime.date.today() - datetime.timedelta(days=1))
+    call("setup/set_trip", river_id=river, change=dict(was=trip, now=trip | dict(leaves_on=due)))
+    assert moor(river, 7000, day) == []
+    assert approve_suggestion(river) == best
+    assert len(moor(river, 0, day)) == SPARE_DAYS
 
 
 with tempfile.TemporaryDirectory() as folder:
