@@ -1,15 +1,7 @@
 # Notes
 
 ## Open questions
-- **What does "the most households per stop" mean?** Read as an average, it would always pick one stop and leave the other spare days unused. So the suggestion is the set of stops that catches the most households in all. Of two that catch as many, it's the one with fewer stops, and then the one that uses fewer days.
-- **How long is a stop?** The brief doesn't say. Here it takes one spare day, however many households there are, and each day that the boat waits for families takes another.
-- **What if the families come home on different days?** A report has one date, by which they should all be home. If nobody knows it, that settlement can't have a stop.
-- **What if a team finds more households than the total?** The report is refused until a supervisor has corrected the total, so with no signal it can't be written down. The old report has to be withdrawn first, which can't be done once a stop's day has come, so a total that's found wrong on the second visit stays wrong. The alternative is to let a supervisor correct the total and the report together.
-- **Should a supervisor be able to call a stop off on its own day?** Here they can't, since the team may be making it out of signal, and its spare day would be spent twice. So the day is lost even if the team radios that morning that nobody is home.
-- **Should a report that arrives late count from when it was written?** Here it counts from when it arrives. So one that says the families will be home later is refused if the stop's day has come meanwhile, and only its writer sees it. The alternative is to trust the device's clock.
-- **Should the page open with no signal?** Here it doesn't. If a phone closes the tab, waiting entries are kept, but no more can be written until there's a connection. The alternative is to keep the board on the device, where it would show which houses are empty to whoever has the phone.
-- **Should there be a limit on one person's entries?** There's none. Each adds a logbook line for good and saves its whole river, which is about 1 MB at the largest, so a misused account could fill the server.
-- **Should the page be in Portuguese?** It's in English, like the brief.
+- **Should correcting a position bring back what the slip called off?** Here it doesn't, and the page's warning is the only guard. If km 300 is saved for km 200, a stop that was made at km 250 but isn't yet recorded is called off. After the correction its day is still spare, and the team has to correct its report in place of recording the visit. The alternative is an undo for the last position.
 
 ## Rules that always hold
 1. Return stops run in downstream order.
@@ -40,6 +32,10 @@ Nobody can join without an invitation. An invitation can be withdrawn until it's
 ## Other rules
 **Reports**
 - A settlement has one report, which can be corrected or withdrawn. The logbook keeps the earlier figures and notes.
+- A report has one date, by which all of its absent should be home. If nobody knows it, that settlement can't have a stop.
+- If a team finds more households than the total, its report is refused until a supervisor has corrected that. Any earlier report has to be withdrawn first, so the total can't be corrected once a stop's day has come.
+- An entry counts from when it arrives, and not from when it was written. If it's refused, only its writer sees it.
+- There's no limit on how many entries a person sends.
 - A date is shown with its year unless it's this year's. Any return date from 2000 to 2099 is taken, even one that has gone, since a report may arrive late.
 - An entry is refused if another for that settlement has come in that its writer hadn't seen. They're shown both, and choose.
 - A refused entry stays on its writer's device until they send it again, discard it, or write that settlement's report or visit anew.
@@ -47,10 +43,13 @@ Nobody can join without an invitation. An invitation can be withdrawn until it's
 
 **The return trip**
 - Days change at midnight in Manaus.
+- A stop takes one spare day, however many households there are. Each day that the boat waits for families takes another.
+- The suggestion is the set of stops that catches the most households in all. Of two that catch as many, it's the one with fewer stops, and then the one that uses fewer days.
 - The boat passes a settlement on the day that it has sailed that far, plus any spare days that it has used. That timetable runs from the turning point, or from the last position.
 - A stop is approved for the first day that it can be, and only at a settlement that has a report and is still ahead of the boat.
 - An approval is refused if the trip, the position, the stops, or the households that could be caught or where they live have changed since the supervisor saw them.
 - A plan awaits approval when something has changed since the last one, and the suggestion would catch more households than the approved stops.
+- A stop can't be called off on its own day, since the team may be making it out of signal. The one exception is a position that says the boat never got there.
 - If a new report no longer suits an approved stop, that stop is called off, and the others keep their days. From the stop's own day, such a report is refused, and the team records the second visit instead.
 - A changed trip calls off the stops that no longer fit, including any that the boat can't now reach in time after the days that it has waited. Of two that now clash, the one further up is kept.
 - Once a stop's day has come or a position has been given, the trip's start, speed and turning point can't be changed. Its names can, and so can its spare days, but not to fewer than are used. Until then, a changed trip redraws the timetable from the start.
@@ -63,7 +62,13 @@ Nobody can join without an invitation. An invitation can be withdrawn until it's
 - At or above that km, a stop whose day has come stays, recorded or not. Its spare day stays used, as do the days that the timetable had the boat waiting there, up to and including today.
 - Below that km, such a stop is called off, and its day and any waiting are spare again. If it has a recorded visit, the position is refused, naming the settlement.
 - A stop still to come is called off if the boat is past it, or if it no longer fits. The others keep their dates.
-- A later position replaces the last from there on, and may be further up.
+- A later position replaces the last from there on, and may be further up. It brings back no stop that was called off.
+- The page names the stops that a position would call off, and asks first. If they've changed by the time that it's saved, it's refused.
+- A position counts as a change for an approval, whether that's awaited or out of date. The return trip shows the last one, and the logbook all of them.
+
+**The page**
+- It's in English.
+- It needs a connection to load, and keeps no board on the device. If a phone closes the tab, waiting entries are kept, but no more can be written until there's a connection.
 
 **Setting up**
 - A river has up to 500 settlements and 60 spare days. No settlement is beyond where the boat turns back, and no two have both the same name and the same km.

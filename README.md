@@ -2,6 +2,8 @@
 
 A progress board for census boats. On the way upriver, a team reports each settlement's counted and absent households, and when the absent should be home. The app lays out the return trip and suggests where to stop again in the spare days. A supervisor approves the stops, and sees the settlements that have no report. The team then records what each second visit found.
 
+If the boat starts back late, or is slower or faster than planned, a supervisor gives its position on the Return trip screen, and the timetable runs on from there. Changing the trip's start, speed or turning point redraws the whole timetable from the start, including any days already sailed or waited. So that's allowed only until a stop's day has come or a position has been given.
+
 Reports can be written with no signal. They wait on the device, and are sent when there's a connection. The page itself needs a connection to load, so a team should leave it open. From any screen, the app's name leads back to their board.
 
     ADMIN_EMAIL=you@example.com ADMIN_PASSWORD=a-long-password stet run --watch
@@ -13,14 +15,15 @@ Open http://127.0.0.1:8081, sign in, and add a river or load the samples. Invite
 
 **Of every saved river.** These follow from conditions on its type, so no mutation can skip them. They're in src/promises.stet.
 - Approved stops run in downstream order, on different days.
-- At the trip's speed, the boat can reach each stop on its day and still be home within the spare days. This leaves out days spent waiting for a stop that was called off, which the table below covers for an approval and a changed trip.
+- From the turning point or its last position, the boat can reach each stop ahead on its day and still be home within the spare days left. This leaves out days spent waiting since then for a stop that was called off, which the table below covers for an approval, a changed trip and a position.
+- There are never more stops than spare days, and the days counted as used are at least as many as the stops whose day has come, whatever positions have been given.
 - Each stop is where someone was reported absent, and isn't before they're expected home.
 - A report's counted and absent households add up to the settlement's total.
 
 **Of every mutation,** including one that's added later. These are in src/state.stet.
-- A team changes only its own river. There it can't change the trip or the register, or add or move a stop.
+- A team changes only its own river. There it can't change the trip or the register, give a position, or add or move a stop.
 - A team drops a stop only before its day, and only if the report then has nobody to find on that day. It records a visit only from the stop's day on, and can correct one but not take it back.
-- Nobody, whatever their role, drops a recorded visit, or a stop whose day has come. The exception is removing a sample river.
+- Nobody, whatever their role, drops a recorded visit, or a stop whose day has come. The exceptions are removing a sample river, and for a stop with no recorded visit, a new position upriver of it.
 - Only a supervisor or an admin puts people on a river.
 - No line of a river's logbook is changed or removed while the river is there. That the right lines are added is only tested.
 
@@ -28,12 +31,13 @@ Open http://127.0.0.1:8081, sign in, and add a river or load the samples. Invite
 
 | What's proved | Where it stops | File |
 |-|-|-|
-| Every settlement ahead of the boat that could have a stop is offered. No possible plan catches more households than the suggestion, or as many in fewer stops | It starts from the boat's position, below. When a plan awaits approval is only tested | src/best_plan.stet |
+| Every settlement ahead of the boat that could have a stop is offered. No possible plan catches more households than the suggestion, or as many in fewer stops | It starts from where the boat is put, below. When a plan awaits approval is only tested | src/best_plan.stet |
 | The stops of any possible plan can be approved, and so can the suggestion | For the suggestion, settlements' ids have to differ, which is checked at run time | src/best_plan.stet |
 | An approval is taken just when the supervisor's screen was up to date, and its stops are on offer and fit. It makes all of them and no others, each on its first possible day, and changes nothing behind the boat | That a team member gets a polite refusal is only tested | src/return_trip.stet, src/stops.stet |
 | The dates that the page works out for a proposal are those that get approved | Drawing them, and sending the ticked stops, is only tested. Nothing else about the page is proved | site/src/itinerary.stet, share/basis.stet |
-| The boat is put past a settlement only once the timetable or a recorded visit has it there, and has used only the days of its stops and waits | How long it waited for a stop that was called off, and that it never goes back, is only tested | src/stops.stet |
-| A changed trip calls off just the stops that no longer fit, and the boat can reach those still to come, after the days that it has waited. It's refused only if it leaves out a settlement or a recorded visit, and it loses no report or visit | Of two stops that clash, the one further up is kept. How long the boat waited is only tested. The new trip also applies to what has been sailed, which is an open question in NOTES.md | src/trip_change.stet |
+| The boat is put past a settlement only once the timetable, a position or a recorded visit has it there. Since its last position, it has used only the days of its stops and waits | How long it waited for a stop that was called off, and that it never goes back, is only tested | src/stops.stet |
+| A changed trip calls off just the stops that no longer fit, and the boat can reach those still to come, after the days that it has waited. It's refused just if it leaves out a settlement, or if, once a stop's day has come or there's a position, it changes the start, speed or turning point, or has fewer spare days than are used. It loses no report or visit | Of two stops that clash, the one further up is kept. How long the boat waited is only tested | src/trip_change.stet |
+| A position is refused just if it's too early, is beyond the turning point, sails before tomorrow, or is upriver of a recorded visit. A stop whose day has come stays just if it's at or above the position. One still to come stays just if it fits from there, and the boat can reach it. No stop is moved, and no report or visit is lost | When it's taken, and which stops to come are kept, assume that the server's clock hasn't gone back a day. Exactly how many days stay used, and the warning of what's called off, are only tested | src/position.stet |
 | Adding, changing or removing a settlement loses no report, stop or visit | When those are refused is only tested | src/register.stet |
 | An entry is saved as it was sent, and only over the last one that its writer had seen. A report that adds up is taken, unless it's overtaken or the day of a stop there has come | That a withdrawal or a visit is taken is only tested. Ids have to differ here too | src/fieldwork.stet |
 | An export can open a saved river or logbook line only as its real caller, who has to be on that river's team, a supervisor or an admin | It doesn't cover a row's key, or a count of rows | src/access.stet, src/main.stet |
@@ -48,7 +52,9 @@ No two of a river's settlements have the same id. That's checked after every cha
 - The outbox, through lost replies, refusals and restarts, and people acting at once.
 - That a team with no signal can get back to its board and write a report.
 - Invitations, withdrawing them, roles, disabling people, and whose river a supervisor may change.
-- Random voyages, in which the trip's dates, speed and turning point change, and settlements are added, moved and removed. After each step, the boat is in time for every stop ahead.
+- Random voyages, in which the trip's dates, speed and turning point change, positions are given, and settlements are added, moved and removed. After each step, the boat is in time for every stop ahead.
+- That positions keep the stops, and use the days, of a model boat that's sailed a day at a time.
+- That samples are marked, and change no overall figure once there's a real river.
 - That no route tells one river's team of another's reports, stops or second visits.
 - That no request in a generated search breaks a rule. The search never gets a join, a new password or the samples to save. Joining is switched off, and scenes cover the other two.
 - The largest river, which test/largest_river.py runs through the built server.
