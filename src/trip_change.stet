@@ -4,12 +4,15 @@ part of river
 pub fn River.set_trip(edit self, take new_trip: Trip, today: Date) {
   spec earlier = old @settlements
   spec asked = old new_trip
+  spec is_too_late = (old self).mooring is not none or any was in earlier {
+    was.stop is some(stop) and (stop.day <= today or stop.found is not none)
+  }
 
   // It's refused only if the boat wouldn't reach a settlement, or if it's too late to redraw the
   // timetable and this would, or would leave fewer spare days than are used.
   claim succeeds
     == ((every settlement in earlier { settlement.place.km <= asked.turn_km })
-      and if (old self).is_past_redrawing(today) {
+      and if is_too_late {
         asked == Trip {
           ..old @trip,
           river: asked.river,
