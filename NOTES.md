@@ -1,20 +1,21 @@
 # Notes
 
 ## Open questions
-- **Should correcting a position bring back what the slip called off?** Here it doesn't, and the page's warning is the only guard. If km 300 is saved for km 200, a stop that was made at km 250 but isn't yet recorded is called off. After the correction its day is still spare, and the team has to correct its report in place of recording the visit. The alternative is an undo for the last position.
+- **Should a supervisor be able to approve a stop again for a later day than it needs?** Here they can't, since a stop falls on the first day that it can with its group home. If Cajual is approved for March 13 and its families turn out to be home on the 11th, any new approval moves it, even after "Keep the approved stops", and the page says so first. Leaving the plan unapproved keeps the 13th, but it goes on awaiting approval.
 
 ## Rules that always hold
 1. Return stops run in downstream order.
 2. Return stops fit within the spare days.
-3. No stop falls before its families are expected home.
-4. A report's counted and absent households add up to the settlement's total.
+3. No household is counted as caught by a stop that falls before it's expected home, or if nobody knows when that is. Every stop catches someone.
+4. A report's groups add up to its absent, and those and the counted to the settlement's total.
 5. A team can change only its own river's reports.
 6. A team sees only its own river, since a report says which houses are empty and until when.
 7. Only a supervisor approves stops, gives a position, or changes a river's trip, its settlements or its team.
-8. Stops are approved for the dates that the supervisor was shown.
+8. Stops are approved for the dates and numbers that the supervisor was shown.
 9. A recorded second visit is never lost, unless its river is a sample that's removed.
 10. A stop whose day has come stays made, and its spare day is never spent twice. Only a position upriver of it can say that it wasn't made, and never once its visit is recorded.
 11. From wherever the boat is, it can reach every approved stop ahead on its day, in downstream order, within the spare days left.
+12. No possible choice of stops and days catches more households than the suggestion.
 
 ## Who may do what
 | | Team | Supervisor | Admin |
@@ -32,7 +33,10 @@ Nobody can join without an invitation. An invitation can be withdrawn until it's
 ## Other rules
 **Reports**
 - A settlement has one report, which can be corrected or withdrawn. The logbook keeps the earlier figures and notes.
-- A report has one date, by which all of its absent should be home. If nobody knows it, that settlement can't have a stop.
+- A report splits its absent into groups. Each has at least one household, and the date that they're expected home, or none if nobody knows. With nobody absent there are no groups, so no date is kept.
+- Groups with the same date, or with none, are joined, and a report can have up to 10 after that. They're shown by date, unknown last.
+- The form asks for one date until the team splits the absent, and then says whether the groups add up as they're typed, even with no signal.
+- A report from before there were groups, whether saved or waiting on a device, is one group.
 - If a team finds more households than the total, its report is refused until a supervisor has corrected that. Any earlier report has to be withdrawn first, so the total can't be corrected once a stop's day has come.
 - An entry counts from when it arrives, and not from when it was written. If it's refused, only its writer sees it.
 - There's no limit on how many entries a person sends.
@@ -43,18 +47,21 @@ Nobody can join without an invitation. An invitation can be withdrawn until it's
 
 **The return trip**
 - Days change at midnight in Manaus.
-- A stop takes one spare day, however many households there are. Each day that the boat waits for families takes another.
-- The suggestion is the set of stops that catches the most households in all. Of two that catch as many, it's the one with fewer stops, and then the one that uses fewer days.
+- A stop catches the households expected home by its day, and has to catch at least one. It shows that, as in "7 of 9", and the plan's total counts only those.
+- A settlement has one stop at most, which takes one spare day, however many households there are. Each day that the boat waits for families takes another.
+- The suggestion chooses where to stop and how long to wait, to catch the most households in all. Of two plans that catch as many, it's the one with fewer stops, and then the one that uses fewer days. Each stop is on the first day that catches as many.
 - The boat passes a settlement on the day that it has sailed that far, plus any spare days that it has used. That timetable runs from the turning point, or from the last position.
-- A stop is approved for the first day that it can be, and only at a settlement that has a report and is still ahead of the boat.
-- An approval is refused if the trip, the position, the stops, or the households that could be caught or where they live have changed since the supervisor saw them.
-- A plan awaits approval when something has changed since the last one, and the suggestion would catch more households than the approved stops.
+- A supervisor chooses which group a stop waits for, starting with the earliest. A group with no date, or home too late for the spare days, isn't offered.
+- Changing one stop keeps what the others wait for. A suggested or approved stop waits for the last group that it catches. If a report takes a chosen group away, the stop waits for the one before, or else for the earliest.
+- A stop is approved for the first day that it can be with its group home, and only at a settlement that has a report and is still ahead of the boat.
+- An approval is refused if the trip, the position, the stops, or a group that could be caught has changed since the supervisor saw them. So it is if that group's settlement has moved, or has another number absent.
+- A plan awaits approval when something has changed since the last one, and the suggestion catches more households than the approved stops do on their days, or as many in fewer spare days.
 - A stop can't be called off on its own day, since the team may be making it out of signal. The one exception is a position that says the boat never got there.
-- If a new report no longer suits an approved stop, that stop is called off, and the others keep their days. From the stop's own day, such a report is refused, and the team records the second visit instead.
+- A corrected report leaves an approved stop on its day while it still catches someone, and the form warns if fewer would be home by then. If nobody would, that stop is called off, and the others keep their days. From the stop's own day, such a report is refused, and the team records the second visit instead.
 - A changed trip calls off the stops that no longer fit, including any that the boat can't now reach in time after the days that it has waited. Of two that now clash, the one further up is kept.
 - Once a stop's day has come or a position has been given, the trip's start, speed and turning point can't be changed. Its names can, and so can its spare days, but not to fewer than are used. Until then, a changed trip redraws the timetable from the start.
 - Days that the boat has spent waiting stay used if the stop is called off. Only a redrawn timetable, or a position further up, can alter them.
-- A second visit can be recorded from the stop's day on, and counts at most the households that were absent.
+- A second visit can be recorded from the stop's day on, and counts up to all of the households that were absent, since families come home early.
 
 **The boat's position**
 - From the day that the boat is due to start back, a supervisor can give the km where it's moored tonight, from 0 to the turning point, the day that it sails on, which is tomorrow or later, and its speed from there.
@@ -62,12 +69,14 @@ Nobody can join without an invitation. An invitation can be withdrawn until it's
 - At or above that km, a stop whose day has come stays, recorded or not. Its spare day stays used, as do the days that the timetable had the boat waiting there, up to and including today.
 - Below that km, such a stop is called off, and its day and any waiting are spare again. If it has a recorded visit, the position is refused, naming the settlement.
 - A stop still to come is called off if the boat is past it, or if it no longer fits. The others keep their dates.
-- A later position replaces the last from there on, and may be further up. It brings back no stop that was called off.
+- A later position replaces the last from there on, and may be further up. It brings back no stop that was called off, even if it corrects a slip.
 - The page names the stops that a position would call off, and asks first. If they've changed by the time that it's saved, it's refused.
 - A position counts as a change for an approval, whether that's awaited or out of date. The return trip shows the last one, and the logbook all of them.
 
 **The page**
 - It's in English.
+- While an entry is waiting to be sent, the page says so in view, however far it's scrolled.
+- In the river's drawing, the number over a bar says that it's the absent.
 - It needs a connection to load, and keeps no board on the device. If a phone closes the tab, waiting entries are kept, but no more can be written until there's a connection.
 
 **Setting up**
