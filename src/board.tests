@@ -126,7 +126,7 @@ test "the drawing has a bar to scale for each settlement, and opens its form" {
     crew.report("Bacuri", 13, 7, march(12))
     tab = crew.ana.open_tab(crew.address("board"))
     expect tab.texts(css(".landing .name")) == ["Ariá", "Bacuri", "Cajual", "Dourado"]
-    expect tab.texts(css(".landing b")) == ["7"]
+    expect tab.texts(css(".landing .count")) == ["7 absent"]
 
     expect size_of(tab, "Bacuri", "bar") == "40%" and size_of(tab, "Dourado", "bar") == "80%"
     expect ["counted", "absent", "unreported"].map(part => size_of(tab, "Bacuri", part))

@@ -14,7 +14,8 @@ figcaption > :first-child { margin-inline-end: auto }
 .landing:hover { background: var(--muted) }
 
 .plot { display: flex; flex-direction: column; align-items: center; justify-content: end; height: 8rem }
-.plot b { font-size: .85rem }
+.count { color: var(--muted-foreground); font-size: .75rem; white-space: nowrap }
+.count b { color: var(--foreground); font-size: .85rem }
 .bar { display: flex; flex: none; flex-direction: column; width: 1.9rem; min-height: 4px; border-radius: 5px 5px 2px 2px; overflow: hidden }
 
 .water { position: relative; display: grid; place-items: center; height: 2.75rem }

@@ -24,7 +24,7 @@ view Landing(row: BoardRow, tallest: Int, bends_up: Bool, on.open) {
 
   <button class="plain landing" aria-label="Open {row.place.name}" on.click={on.open()}>
     <span class="plot">
-      if @share.absent > 0 { <b>"{@share.absent}"</b> }
+      if @share.absent > 0 { <span class="count"><b>"{@share.absent}"</b>" absent"</span> }
       <span class="bar" style.height="{row.place.households * 80 / tallest}%">
         <i class="unreported" style.flex-grow="{@share.unreported}"></i>
         <i class="absent" style.flex-grow="{@share.absent}"></i>
