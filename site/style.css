@@ -82,6 +82,8 @@ fieldset[name=code] { display: contents }
 .facts i { width: .8rem; height: .8rem; border-radius: 3px }
 
 /* Entries that haven't reached the server */
+.unsent { position: sticky; top: 4.25rem; z-index: 5; display: flex; gap: .75rem; align-items: center; background: color-mix(in oklab, var(--absent) 22%, var(--background)); box-shadow: 0 2px 8px #0003 }
+.outbox.waiting { margin-block: .75rem 1.5rem; padding-inline: 1rem }
 .outbox { display: flex; gap: .75rem; align-items: start }
 .outbox > svg { flex: none; margin-top: .2rem }
 .outbox > div { display: grid; gap: .25rem }

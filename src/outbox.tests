@@ -43,6 +43,29 @@ test "reports that are written with no signal are sent when there's one" {
   })
 }
 
+test "on a phone that's scrolled down, a report that's only waiting says so in view" {
+  set_time_limit(3m)
+  play(() => {
+    crew = set_up_purus()
+    tab = crew.ana.open_tab(crew.address("board"))
+    tab.resize(390, 700)
+    tab.set_network(:offline)
+    enter(tab, "Report Dourado", 38, 2)
+    expect tab.is_visible("1 entry waiting for a connection")
+    (tabs, bar, notice) = (
+      tab.bounding_box(css(".river-nav")),
+      tab.bounding_box(css(".shell > header")),
+      tab.bounding_box(css(".unsent")),
+    )
+    expect tabs.y < 0.0
+    expect notice.y >= max(0.0, bar.y + bar.height) and notice.y + notice.height < 200.0
+
+    tab.set_network(:ok)
+    wait(1m)
+    expect tab.count(css(".unsent")) == 0 and crew.row("Dourado").tally?.absent == 2
+  })
+}
+
 test "a waiting report outlasts its tab, and a restart of the server" {
   play(() => {
     crew = set_up_purus()

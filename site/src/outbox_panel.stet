@@ -17,7 +17,7 @@ pub view OutboxPanel() {
 
 view WaitingNotice() {
   // On a good connection the letter has gone before this would be read.
-  var is_slow = false
+  var is_slow = not Window.is_online()
 
   task notice_delay {
     await sleep(2s)
@@ -25,12 +25,14 @@ view WaitingNotice() {
   }
 
   if not @is_slow { return }
-  <div class="alert warning outbox" role="status">
+
+  // This line stays in view as the page scrolls. The list would cover too much of a phone.
+  <p class="alert warning unsent" role="status">
     <Icon name={icons.cloud_off}/>
+    <strong>"{outbox.waiting.size.with_noun("entry", "entries")} waiting for a connection"</strong>
+  </p>
+  <div class="outbox waiting">
     <div>
-      <strong>
-        "{outbox.waiting.size.with_noun("entry", "entries")} waiting for a connection"
-      </strong>
       for letter in outbox.waiting { <p>"{letter.place_name}: {describe(letter.sent.entry)}"</p> }
       <small>
         "They're kept on this device. Leave this page open, and they'll be sent when there's a signal."
