@@ -3,7 +3,7 @@ import server/access_test { Customer }
 import server/request_search
 import server/scenarios { anonymous, wait }
 import server/two_worlds
-import ../share/census { Place, Tally }
+import ../share/census { Place, tally_of }
 import ../share/trip { Position, Trip, march, purus }
 import ./account { joined, signed_in }
 import ./crew { Crew, report_all, set_up_purus, set_up_river }
@@ -50,7 +50,7 @@ test "another river's team can't tell who is away, or until when" with scenarios
   two_worlds.run(play, worlds => {
     team = set_up_purus()
     (bia, _) = invited("bia", :team, team.admin.send(Server.rivers.add(purus())))
-    report = team.dispatch("Ariá", :report(Tally { counted: 7, absent: 5, home_on: march(12) }))
+    report = team.dispatch("Ariá", :report(tally_of(7, 5, march(12))))
     _ = worlds.secretly(
       owner: team.ana,
       outsiders: [bia, anonymous()],

@@ -15,7 +15,7 @@ spec fn is_possible(plan: [Date?], ahead: [Settlement], route: Trip, days_used: 
 spec fn could_stop(settlement: Settlement, day: Date, route: Trip, days_used: Int) -> Bool {
   settlement.report is some(report)
     and report.tally.absent > 0
-    and report.tally.home_on is some(home_on)
+    and report.tally.home_on() is some(home_on)
     and time.days_between(home_on, day) >= 0
     and days_used <= spare_day(settlement, day, route) < route.spare_days
 }

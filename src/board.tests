@@ -1,5 +1,6 @@
 import test_tabs { BrowserTab, css }
 import server/scenarios
+import ../share/census { tally_of }
 import ../share/trip { march }
 import ./crew { set_up_purus }
 import ./main { play }
@@ -98,7 +99,9 @@ test "a report's form sends just what it shows, and is refused only for what it 
     tab.click("Send report")
     is_saved = crew.row("Ariá").tally?.absent == absent
     expect is_saved == (shown?.year != 2207)
-    if is_saved { expect crew.row("Ariá").tally?.home_on == shown }
+    if is_saved {
+      expect crew.row("Ariá").tally == tally_of(12 - absent, absent, shown)
+    }
   })
 }
 

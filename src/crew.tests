@@ -1,7 +1,7 @@
 // Helpers for the scenes, which set a river up and call the server as its people would.
 import calls { Edit, ExportCall, Seen }
 import server/scenarios { TestClient }
-import ../share/census { Place, Tally }
+import ../share/census { Place, Tally, groups_of, tally_of }
 import ../share/dispatch { Dispatch, Entry }
 import ../share/trip { Day, Position, Trip, march, purus }
 import ./account { signed_in }
@@ -68,7 +68,11 @@ pub fn Crew.enter(self, name: Str, entry: Entry) {
 }
 
 pub fn Crew.report(self, name: Str, counted: Int, absent: Int, home_on: Day? = none) {
-  @enter(name, :report(Tally { counted, absent, home_on }))
+  @enter(name, :report(tally_of(counted, absent, home_on)))
+}
+
+pub fn Crew.report_groups(self, name: Str, counted: Int, absent: Int, groups: [(Int, Int)]) {
+  @enter(name, :report(Tally { counted, absent, groups: groups_of(groups) }))
 }
 
 // The best use of three days catches 17: Dourado on March 10, Cajual on the 12th and Bacuri on the

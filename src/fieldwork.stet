@@ -25,6 +25,7 @@ pub fn River.file(edit self, sent: Dispatch, stamp: Stamp) -> Bool {
       if settlement.id == sent.settlement_id
           and settlement.last_entry_id == sent.follows
           and tally.counted + tally.absent == settlement.place.households
+          and census.households_in(tally.groups) == tally.absent
           and settlement.stop?.found is none
           and (if settlement.stop is some(stop) { trip.local_day(stamp.at) < stop.day }) {
         succeeds and result == (sent.id != sent.follows)
@@ -139,6 +140,6 @@ fn Settlement.is_fieldwork_on(self, earlier: Settlement, today: Date) -> Bool {
 fn Settlement.has_someone_to_find_on(self, day: Date) -> Bool {
   @report is some(report)
     and report.tally.absent > 0
-    and report.tally.home_on is some(home_on)
+    and report.tally.home_on() is some(home_on)
     and home_on <= day
 }

@@ -1,7 +1,7 @@
 import test_tabs { css }
 import time { Date }
 import server/scenarios
-import ../share/census { Tally }
+import ../share/census { tally_of }
 import ../share/trip { march, purus }
 import ./account { joined }
 import ./crew { set_up_purus }
@@ -55,7 +55,7 @@ test "reports that differ in any part don't read the same" {
     for absent in [5, 6] {
       for home_on in [none, Date.of(2026, 3, 12), march(12), march(13), Date.of(2028, 3, 12)] {
         for note in ["", "At the lakes", "In town"] {
-          crew.enter("Ariá", :report(Tally { counted: 12 - absent, absent, home_on, note }))
+          crew.enter("Ariá", :report(tally_of(12 - absent, absent, home_on, note)))
         }
       }
     }

@@ -1,7 +1,8 @@
 // Scenes of a boat with a poor connection.
+import json
 import test_tabs { BrowserTab, css }
 import server/scenarios { kill, start, wait }
-import ../share/census { Place, Tally }
+import ../share/census { Place, tally_of }
 import ../share/trip { march }
 import ./board { column, type_report }
 import ./crew { Crew, report_all, set_up_purus }
@@ -80,6 +81,30 @@ test "a waiting report outlasts its tab, and a restart of the server" {
   })
 }
 
+test "a report that was left waiting before there were groups arrives as one group" {
+  play(() => {
+    crew = set_up_purus()
+    (report, expected) = each(
+      (
+        `{"counted":7,"absent":5,"home_on":"2027-03-15","note":"Hi"}`,
+        tally_of(7, 5, march(15), "Hi"),
+      ),
+      (`{"counted":7,"absent":5,"note":""}`, tally_of(7, 5)),
+      (`{"counted":12,"absent":0,"home_on":"2027-03-15","note":""}`, tally_of(12, 0)),
+    )
+    letters = json.fill(
+      `[{"id":"1","place_name":"Ariá","sent":{"id":"1","follows":"","river_id":?,"settlement_id":?,"entry":{"report":"REPORT"}}}]`,
+      crew.river_id,
+      crew.row("Ariá").id,
+    )
+    tab = crew.ana.open_tab(crew.address("board"))
+    tab.store(:unsent, "outbox", letters.replace(`"REPORT"`, report), is_heard: false)
+    tab.reload()
+    wait(1m)
+    expect crew.row("Ariá").tally == expected and tab.count(css(".outbox")) == 0
+  })
+}
+
 test "a report whose reply is lost isn't taken for someone else's" {
   set_time_limit(3m)
   play(() => {
@@ -121,7 +146,7 @@ test "the writer of an overtaken report is shown the note that theirs would repl
     tab.click("Report Ariá")
     type_report(tab, 7, 5)
     tab.type("Note", "At the lakes")
-    crew.enter("Ariá", :report(Tally { counted: 7, absent: 5, note: "Ask for Dona Rosa" }))
+    crew.enter("Ariá", :report(tally_of(7, 5, note: "Ask for Dona Rosa")))
     tab.click("Send report")
     expect tab.has_text(css(".outbox"), "At the lakes")
     expect tab.has_text(css(".outbox"), "Ask for Dona Rosa")

@@ -94,7 +94,7 @@ pub proof fn stops_find_families_home(settlement: Settlement) {
   claim if settlement.stop is some(stop) {
     settlement.report is some(report)
       and report.tally.absent > 0
-      and report.tally.home_on is some(home_on)
+      and report.tally.home_on() is some(home_on)
       and time.days_between(home_on, stop.day) >= 0
   }
 }

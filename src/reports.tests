@@ -1,6 +1,6 @@
 import tasks
 import server/scenarios { anonymous, kill, start }
-import ../share/census { Tally }
+import ../share/census { groups_of, tally_of }
 import ../share/dispatch { Entry }
 import ../share/trip { march, purus }
 import ./board
@@ -11,7 +11,7 @@ import ./rivers
 
 with scenarios
 
-const all_home = Entry.report(Tally { counted: 12, absent: 0 })
+const all_home = Entry.report(tally_of(12, 0))
 
 test "a report is saved only if it adds up to the settlement's total" {
   play(() => {
@@ -22,8 +22,24 @@ test "a report is saved only if it adds up to the settlement's total" {
     expect crew.row("Ariá").tally is none
 
     crew.report("Ariá", 7, 5, march(12))
-    expect crew.row("Ariá").tally == Tally { counted: 7, absent: 5, home_on: march(12) }
+    expect crew.row("Ariá").tally == tally_of(7, 5, march(12))
     expect crew.row("Ariá").reported?.name == "ana"
+  })
+}
+
+test "a report is saved only if its groups add up to the absent" {
+  play(() => {
+    crew = set_up_purus()
+    earlier = crew.board()
+    expect crew.report_groups("Cajual", 20, 10, [(4, 11), (5, 13)]) fails e
+      and e.message == "The groups add up to 9, and not to the 10 absent."
+    expect crew.report_groups("Cajual", 20, 10, [(5, 11), (6, 13)]) fails e and e.kind is :invalid
+    expect crew.report_groups("Cajual", 20, 10, []) fails e and e.kind is :invalid
+    expect crew.report_groups("Cajual", 30, 0, [(1, 11)]) fails e and e.kind is :invalid
+    expect crew.board() == earlier
+
+    crew.report_groups("Cajual", 20, 10, [(4, 11), (6, 13)])
+    expect crew.row("Cajual").tally?.groups == groups_of([(4, 11), (6, 13)])
   })
 }
 
@@ -75,7 +91,7 @@ test "of reports sent at once, one is saved for each settlement" {
   play(() => {
     crew = set_up_purus()
     first = crew.dispatch("Ariá", all_home)
-    elsewhere = crew.dispatch("Bacuri", :report(Tally { counted: 20, absent: 0 }))
+    elsewhere = crew.dispatch("Bacuri", :report(tally_of(20, 0)))
     sent = [elsewhere, Dispatch { ..first, id: "a" }, Dispatch { ..first, id: "b" }, first]
     simulate(only: [], () => {
       replies = tasks.map_index(4, i => crew.ana.post_call(Server.reports.file(sent[i])))

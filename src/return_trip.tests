@@ -2,7 +2,7 @@ import calls { Edit }
 import tasks
 import test_tabs { css }
 import server/scenarios { wait }
-import ../share/census { Place }
+import ../share/census { Place, tally_of }
 import ../share/trip { Position, Trip, march, purus }
 import ./board { column }
 import ./crew { Crew, report_all, set_up_purus }
@@ -88,7 +88,8 @@ test "an approval that races a report never leaves a stop before the families ar
         }
       })
 
-      expect crew.row("Cajual").tally?.home_on == march(13) and crew.stop_days() == [0, 0, 0, 0]
+      expect crew.row("Cajual").tally == tally_of(23, 7, march(13))
+        and crew.stop_days() == [0, 0, 0, 0]
     })
   })
 }

@@ -63,6 +63,7 @@ pub fn River.route(self) -> Trip { @trip.onward_from(@mooring) }
 fn adds_up(place: Place, report: Report?) -> Bool {
   tally = report?.tally else return true
   tally.counted + tally.absent == place.households
+    and census.households_in(tally.groups) == tally.absent
 }
 
 fn suits(stop: Stop?, report: Report?) -> Bool {

@@ -1,3 +1,4 @@
+import ../share/census { tally_of }
 import ../share/dispatch { Entry }
 import ../share/trip { Day, march, purus }
 
@@ -24,7 +25,7 @@ fn River.enter(edit self, id: Str, entry: Entry, today: Int = 1) {
 
 fn River.report(edit self, id: Str, absent: Int, home_on: Day?, today: Int = 1) {
   counted = @settlements[@index_of(id)].place.households - absent
-  @enter(id, :report(Tally { counted, absent, home_on }), today)
+  @enter(id, :report(tally_of(counted, absent, home_on)), today)
 }
 
 // `river_with([12])`, once it has a report.

@@ -94,11 +94,11 @@ fn river_of(take route: Trip, samples: [Sample], stamp: Stamp) -> River {
 fn tally_of(sample: Sample, stamp: Stamp) -> Tally? {
   match sample.finding {
     :nothing => none
-    :all_home => Tally { counted: sample.households, absent: 0 }
+    :all_home => Tally { counted: sample.households, absent: 0, groups: [] }
     :away(absent, home_in, note) => Tally {
       counted: sample.households - absent,
       absent,
-      home_on: home_in.map(days => days_after(stamp, days)),
+      groups: census.one_group(absent, home_in.map(days => days_after(stamp, days))),
       note,
     }
   }

@@ -1,6 +1,6 @@
 // These tests break each rule in `State.rules` on purpose. The mutations never do, so nothing else
 // would notice if a rule were weakened or removed.
-import ../share/census { Tally }
+import ../share/census { tally_of }
 import ../share/trip { Mooring, Position, march, purus }
 import ./river { Report, Settlement, Stop, on, reported_river, river_with }
 
@@ -78,7 +78,7 @@ fn with_stop(found: Int? = none) -> Settlement {
 }
 
 fn report_of(absent: Int, home_on: Int) -> Report {
-  Report { tally: Tally { counted: 12 - absent, absent, home_on: march(home_on) }, stamp: on(1) }
+  Report { tally: tally_of(12 - absent, absent, march(home_on)), stamp: on(1) }
 }
 
 fn team_may_change(earlier: Settlement, changed: Settlement, today: Int) -> Bool {

@@ -136,7 +136,7 @@ fn candidates_in(settlements: [Settlement], route: Trip) -> List<Candidate> {
 // Returns none unless someone is absent, and is home while the boat could still be here.
 fn Settlement.candidate(self, route: Trip) -> Candidate? {
   tally = try @report?.tally
-  ready_after = max(0, route.days_used_by(@place.km, try tally.home_on))
+  ready_after = max(0, route.days_used_by(@place.km, try tally.home_on()))
   if ready_after >= route.spare_days { return none }
   Candidate { id: @id, km: @place.km, absent: try Households.of(tally.absent), ready_after }
 }
@@ -218,7 +218,7 @@ spec fn is_on_first_day(settlements: [Settlement], at: Int, route: Trip, boat: B
 
   before = settlements[at].days_before_stop(route) else return false
   before >= boat.days_used
-    and (settlements[at].stop?.day == settlements[at].report?.tally.home_on
+    and (settlements[at].stop?.day == settlements[at].report?.tally.home_on()
       or before == boat.days_used
       or any i in 0..at { settlements[i].days_before_stop(route) == before - 1 })
 }

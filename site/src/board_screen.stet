@@ -58,7 +58,7 @@ fn line_for(row: BoardRow) -> Line {
     households: row.place.households,
     counted: row.tally.map(_ => row.progress.counted),
     absent: row.tally.map(_ => row.progress.absent),
-    home_on: if row.progress.absent > 0 { row.tally?.home_on } else { none },
+    home_on: if row.progress.absent > 0 { row.tally?.home_on() } else { none },
     reported_at: row.reported?.at,
   }
 }

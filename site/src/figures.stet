@@ -25,7 +25,10 @@ pub fn describe(entry: Entry) -> Text {
 
 fn describe_tally(tally: Tally) -> Text {
   var wording: Text = "{tally.counted} counted, {tally.absent} absent"
-  if tally.absent > 0 and tally.home_on is some(day) { wording.add(", home by {short_date(day)}") }
+  if tally.absent > 0 and tally.home_on() is some(day) {
+    wording.add(", home by {short_date(day)}")
+  }
+
   if not tally.note.is_blank() { wording.add(" ({tally.note})") }
   wording
 }

@@ -14,7 +14,9 @@ pub data Refusal { message: Text, is_overtaken: Bool }
 pub data Letter { key id: Text, sent: Dispatch, place_name: Text, refusal: Refusal? = none }
 
 pub Refusal is Json
-pub Letter is Json
+
+// A letter may outlast the release that wrote it, so this records the versions of what's in it.
+pub Letter is Json { is_saved = true }
 
 live stored = storage.slot("outbox", List<Letter>(), area: :unsent)
 

@@ -1,18 +1,36 @@
 // The form in which a team reports on a settlement, or corrects its report.
 import editing { Draft }
 import widgets/dialog
-import ../../share/census { Tally }
+import ../../share/census { Count, Note, Tally }
 import ../../share/dispatch { Entry }
+import ../../share/trip { Day }
 import ../../src/board { BoardRow }
 import ./figures { households, short_date }
 import ./layout { Field }
 
+// A report as the form has it.
+data Typed { counted: Count, absent: Count, home_on: Day? = none, note: Note = "" }
+
+fn typed_from(tally: Tally) -> Typed {
+  Typed { counted: tally.counted, absent: tally.absent, home_on: tally.home_on(), note: tally.note }
+}
+
+fn Typed.tally(self) -> Tally {
+  Tally {
+    counted: @counted,
+    absent: @absent,
+    groups: census.one_group(@absent, @home_on),
+    note: @note,
+  }
+}
+
 pub view ReportForm(row: BoardRow, on.send: Entry, on.cancel) {
-  var draft =
-    Draft<Tally>.blank().preset((edit new) => if row.tally is some(tally) { new.set(tally) })
+  var draft = Draft<Typed>.blank()
+    .preset((edit new) => if row.tally is some(tally) { new.set(typed_from(tally)) })
   live accounted_for = (@draft.counted.value() else 0) + (@draft.absent.value() else 0)
 
-  fn report(tally: Tally) {
+  fn report(typed: Typed) {
+    tally = typed.tally()
     tally.check_adds_up(row.place)
     await on.send(:report(tally))
   }
@@ -46,7 +64,7 @@ pub view ReportForm(row: BoardRow, on.send: Entry, on.cancel) {
     if row.stop_day is some(day)
         and not row.is_behind
         and @draft.value() is some(typed)
-        and not typed.is_home_by(day) {
+        and not typed.tally().is_home_by(day) {
       <p class="alert warning">
         "The stop that's approved here for {short_date(day)} wouldn't suit this report, and can't go ahead with it."
       </p>

@@ -107,7 +107,7 @@ fn finding(leg: Leg, route: Trip) -> Text {
   tally = leg.row.tally else return "No report"
   if tally.absent == 0 { return "All counted" }
   if leg.row.found is some(found) { return "Counted {found} of the {tally.absent} absent" }
-  home_on = tally.home_on else return "{tally.absent} absent, and nobody knows until when"
+  home_on = tally.home_on() else return "{tally.absent} absent, and nobody knows until when"
   away = "{tally.absent} absent, home by {short_date(home_on)}"
   if leg.candidate is not none or leg.row.is_behind or route.spare_days == 0 { return away }
   last_chance = route.day_at(leg.row.place.km, route.spare_days - 1)
