@@ -23,16 +23,21 @@ pub data Tally { counted: Count, absent: Count, groups: List<Group>, note: Note 
 pub Tally is Json, Bytes {
   version = 2
 
-  fn upgrade(take old: TallyV1) -> Tally {
-    groups = one_group(old.absent, old.home_on)
-    Tally { counted: old.counted, absent: old.absent, groups, note: old.note }
-  }
+  fn upgrade(take old: TallyV1) -> Tally { old.as_one_group() }
 }
 
 // A tally as it was saved, or left waiting on a device, before there were groups.
-data TallyV1 { counted: Count, absent: Count, home_on: Day? = none, note: Note = "" }
+pub data TallyV1 { counted: Count, absent: Count, home_on: Day? = none, note: Note = "" }
 
 pub TallyV1 is Json, Bytes
+
+pub fn TallyV1.as_one_group(self) -> Tally {
+  claim result.counted == @counted and result.absent == @absent and result.note == @note
+  claim households_in(result.groups) == @absent
+  claim result.groups.size <= 1 and every group in result.groups { group.home_on == @home_on }
+
+  Tally { counted: @counted, absent: @absent, groups: one_group(@absent, @home_on), note: @note }
+}
 
 // The groups of a report that has one date for all of its absent.
 pub fn one_group(absent: Count, home_on: Day?) -> List<Group> {

@@ -3,7 +3,7 @@ import server/access_test { Customer }
 import server/request_search
 import server/scenarios { anonymous, wait }
 import server/two_worlds
-import ../share/census { Place, tally_of }
+import ../share/census { Place, TallyV1, tally_of }
 import ../share/trip { Position, Trip, march, purus }
 import ./account { joined, signed_in }
 import ./crew { Crew, report_all, set_up_purus, set_up_river }
@@ -54,9 +54,9 @@ test "another river's team can't tell who is away, or until when" with scenarios
     _ = worlds.secretly(
       owner: team.ana,
       outsiders: [bia, anonymous()],
-      () => team.ana.post_call(Server.reports.file(report)),
+      () => team.ana.post_call(Server.reports.submit(report)),
     )
-    expect bia.send(Server.reports.file(report)) fails e and e.kind is :not_found
+    expect bia.send(Server.reports.submit(report)) fails e and e.kind is :not_found
     expect bia.send(Server.sample.load()) fails e and e.kind is :forbidden
   })
 }
@@ -76,13 +76,13 @@ test "another river's team can't tell where the boat stops, or what it finds" wi
       purus_team.admin.send(purus_team.approval(["Dourado", "Cajual", "Bacuri"]))
       purus_team.set_trip(purus(spare_days: 2))  // This calls off the stop at Bacuri.
       purus_team.admin.send(purus_team.positioning(300, march(11)))
-      reply = purus_team.ana.post_call(Server.reports.file(visit))
+      reply = purus_team.ana.post_call(Server.reports.submit(visit))
       expect reply.status() == 200
       reply
     })
 
     // A refusal mustn't say whether an entry would have been taken.
-    expect bia.send(Server.reports.file(visit)) fails e and e.kind is :not_found
+    expect bia.send(Server.reports.submit(visit)) fails e and e.kind is :not_found
     expect bia.send(Server.sample.load()) fails e and e.kind is :forbidden
     jurua_team.enter("Dourado", :second_visit(2))
   })
@@ -119,6 +119,16 @@ fn set_up_users(name: Str) -> Customer {
   (user, _) = invited(name, :team, river_id)
   team = Crew { admin, ana: user, river_id }
   team.set_place(name, Place { name, km: 60, households: 12 })
+  entry = reports.EntryV1.report(TallyV1 { counted: 6, absent: 6, home_on: march(11) })
+  settlement_id = team.row(name).id
+  user.send(Server.reports.file(reports.DispatchV1 {
+    id: "1",
+    follows: "",
+    river_id,
+    settlement_id,
+    entry,
+  }))
+
   team.report(name, 7, 5, march(12))
   sailing = admin.send(Server.rivers.add(Trip { ..purus(), river: name, leaves_on: march(1) }))
   admin.send(Server.return_trip.set_position(sailing, moored, []))

@@ -64,7 +64,7 @@ pub fn Crew.dispatch(self, name: Str, entry: Entry) -> Dispatch {
 }
 
 pub fn Crew.enter(self, name: Str, entry: Entry) {
-  @ana.send(Server.reports.file(@dispatch(name, entry)))
+  @ana.send(Server.reports.submit(@dispatch(name, entry)))
 }
 
 pub fn Crew.report(self, name: Str, counted: Int, absent: Int, home_on: Day? = none) {

@@ -1,12 +1,40 @@
 // Takes in what a team sends from the field.
 import server/backend { Tx }
-import ../share/dispatch { Dispatch }
+import ../share/census { Count, TallyV1 }
+import ../share/dispatch { Dispatch, Entry, EntryId }
 import ./access
 import ./logbook
 import ./river { Stamp }
 import ./state { State }
 
-export mutation file(edit db: State, edit tx: Tx, sent: Dispatch) {
+export mutation submit(edit db: State, edit tx: Tx, sent: Dispatch) {
+  take_in(edit db, edit tx, sent)
+}
+
+pub type EntryV1 = report(TallyV1) | withdrawal | second_visit(Count)
+
+pub data DispatchV1 {
+  id: EntryId,
+  follows: EntryId,
+  river_id: Text,
+  settlement_id: Text,
+  entry: EntryV1,
+}
+
+// A page from before there were groups calls this. A boat leaves its page open, and it would set a
+// waiting entry aside as refused if any name here changed.
+export mutation file(edit db: State, edit tx: Tx, sent: DispatchV1) {
+  DispatchV1 { id, follows, river_id, settlement_id, entry } = sent
+  upgraded: Entry = match entry {
+    :report(tally) => :report(tally.as_one_group())
+    :withdrawal => :withdrawal
+    :second_visit(found) => :second_visit(found)
+  }
+
+  take_in(edit db, edit tx, Dispatch { id, follows, river_id, settlement_id, entry: upgraded })
+}
+
+fn take_in(edit db: State, edit tx: Tx, sent: Dispatch) {
   saved = access.river_to_change(db, tx, sent.river_id)
   var changed = saved
   is_new = changed.file(sent, Stamp { user_id: tx.user_id, at: tx.now })

@@ -1,7 +1,6 @@
 import tasks
-import server/scenarios { anonymous, kill, start }
+import server/scenarios { anonymous, kill, start, wait }
 import ../share/census { groups_of, tally_of }
-import ../share/dispatch { Entry }
 import ../share/trip { march, purus }
 import ./board
 import ./crew { set_up_purus }
@@ -51,15 +50,15 @@ test "only a river's own team and supervisors can see or change its reports" {
     sent = crew.dispatch("Ariá", all_home)
     for outsider in [copy bia, caio] {
       expect outsider.send(Server.board.get(crew.river_id)) fails e and e.kind is :not_found
-      expect outsider.send(Server.reports.file(sent)) fails e and e.kind is :not_found
+      expect outsider.send(Server.reports.submit(sent)) fails e and e.kind is :not_found
     }
 
-    expect bia.send(Server.reports.file(Dispatch { ..sent, river_id: other_id })) fails e
+    expect bia.send(Server.reports.submit(Dispatch { ..sent, river_id: other_id })) fails e
       and e.kind is :not_found
-    expect anonymous().send(Server.reports.file(sent)) fails e and e.kind is :signed_out
+    expect anonymous().send(Server.reports.submit(sent)) fails e and e.kind is :signed_out
     expect crew.row("Ariá").tally is none
 
-    invited("sol", :supervisor).0.send(Server.reports.file(sent))
+    invited("sol", :supervisor).0.send(Server.reports.submit(sent))
     expect crew.row("Ariá").reported?.name == "sol"
   })
 }
@@ -69,7 +68,7 @@ test "a report that arrives late doesn't undo a newer one" {
     crew = set_up_purus()
     late = Dispatch { ..crew.dispatch("Ariá", all_home), id: "late" }
     crew.report("Ariá", 7, 5)
-    expect crew.ana.send(Server.reports.file(late)) fails e and e.code == "overtaken"
+    expect crew.ana.send(Server.reports.submit(late)) fails e and e.code == "overtaken"
     expect crew.row("Ariá").tally?.absent == 5
   })
 }
@@ -78,12 +77,41 @@ test "a report outlasts a restart, and may be sent again" {
   play(() => {
     crew = set_up_purus()
     sent = crew.dispatch("Ariá", all_home)
-    crew.ana.send(Server.reports.file(sent))
+    crew.ana.send(Server.reports.submit(sent))
     saved = crew.row("Ariá")
     kill()
     start([])
-    crew.ana.send(Server.reports.file(sent))
+    crew.ana.send(Server.reports.submit(sent))
     expect crew.row("Ariá") == saved and saved.tally?.counted == 12
+  })
+}
+
+test "a page that has been open since before there were groups can still send its entries" {
+  play(() => {
+    crew = set_up_purus()
+    report = EntryV1.report(TallyV1 { counted: 7, absent: 5, home_on: march(15), note: "Hi" })
+    sent = DispatchV1 {
+      id: "1",
+      follows: "",
+      river_id: crew.river_id,
+      settlement_id: crew.row("Ariá").id,
+      entry: report,
+    }
+
+    expect invited("caio").0.send(Server.reports.file(sent)) fails e and e.kind is :not_found
+    crew.ana.send(Server.reports.file(sent))
+    expect crew.row("Ariá").tally == tally_of(7, 5, march(15), "Hi")
+
+    next = DispatchV1 { ..sent, id: "2", follows: "1", entry: :withdrawal }
+    if each(true, false) {
+      crew.ana.send(Server.reports.file(next))
+      expect crew.row("Ariá").tally is none
+    } else {
+      crew.admin.send(crew.approval(["Ariá"]))
+      wait(14 * 24h)
+      crew.ana.send(Server.reports.file(DispatchV1 { ..next, entry: :second_visit(3) }))
+      expect crew.row("Ariá").found == 3
+    }
   })
 }
 
@@ -94,7 +122,7 @@ test "of reports sent at once, one is saved for each settlement" {
     elsewhere = crew.dispatch("Bacuri", :report(tally_of(20, 0)))
     sent = [elsewhere, Dispatch { ..first, id: "a" }, Dispatch { ..first, id: "b" }, first]
     simulate(only: [], () => {
-      replies = tasks.map_index(4, i => crew.ana.post_call(Server.reports.file(sent[i])))
+      replies = tasks.map_index(4, i => crew.ana.post_call(Server.reports.submit(sent[i])))
       expect replies.count(reply => reply.status() == 200) == 2
       expect crew.row("Ariá").tally?.counted == 12 and crew.row("Bacuri").tally?.counted == 20
     })

@@ -170,7 +170,7 @@ test "of a visit and a position upriver of it at once, just one is taken" {
     crew = under_way(12)
     racing = [
       crew.positioning(300, march(13)),
-      Server.reports.file(crew.dispatch("Cajual", :second_visit(6))),
+      Server.reports.submit(crew.dispatch("Cajual", :second_visit(6))),
     ]
     simulate(only: [], () => {
       replies = tasks.map_index(2, i => crew.admin.post_call(racing[i]).status())

@@ -61,7 +61,7 @@ def run():
     absent = {row["id"]: 1 + i * 37 % SETTLEMENTS for i, row in enumerate(call("board/get", id=river)["rows"])}
     for id, count in absent.items():
         entry = {"report": dict(counted=999 - count, absent=count, groups=[dict(households=count, home_on=day)])}
-        call("reports/file", sent=dict(id="1", follows="", river_id=river, settlement_id=id, entry=entry))
+        call("reports/submit", sent=dict(id="1", follows="", river_id=river, settlement_id=id, entry=entry))
 
     best = set(sorted(absent, key=absent.get)[-SPARE_DAYS:])
     assert approve_suggestion(river) == best

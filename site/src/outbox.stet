@@ -80,7 +80,7 @@ pub action deliver_all() {
 }
 
 fn deliver(sent: Dispatch) {
-  await Server.reports.file(sent) catch error {
+  await Server.reports.submit(sent) catch error {
     if error.kind is :unreachable | :uncertain | :signed_out {
       await sleep(10s)
     } else {
