@@ -49,7 +49,7 @@ pub fn households_in(groups: [Group]) -> Int { groups.sum(group => Int(group.hou
 
 // The page asks this too, so that a team hears of a slip while it's still at the settlement.
 pub fn Tally.check_adds_up(self, place: Place) {
-  claim succeeds == (@counted + @absent == place.households and households_in(@groups) == @absent)
+  claim succeeds == (@counted + @absent == place.households)
 
   sum = @counted + @absent
   if sum != place.households {
@@ -57,11 +57,63 @@ pub fn Tally.check_adds_up(self, place: Place) {
       "{@counted} counted and {@absent} absent make {sum}, but {place.name} has {place.households.with_noun("household", "households")}. If that total is wrong, ask a supervisor to correct it."
     )
   }
+}
+
+// Whether the groups add up, are few enough, and are by date with one for each, unknown last.
+pub fn Tally.is_joined(self) -> Bool {
+  households_in(@groups) == @absent and @groups.size <= max_groups and are_by_date(@groups)
+}
+
+fn are_by_date(groups: [Group]) -> Bool {
+  every i, first in groups {
+    every j in i + 1..groups.size { first.comes_before(groups[j]) }
+  }
+}
+
+fn Group.comes_before(self, other: Group) -> Bool {
+  day = @home_on else return false
+  other_day = other.home_on else return true
+  day < other_day
+}
+
+// The report as it's kept, with the groups that share a date joined. The page asks this too.
+pub fn Tally.joined(self) -> Tally {
+  claim if succeeds {
+    result.is_joined() and result == Tally { ..self, groups: result.groups }
+  }
+
+  // No household changes its date.
+  claim if succeeds {
+    every home_on: Day? {
+      expected_on(result.groups, home_on) == expected_on(@groups, home_on)
+    }
+  }
+
+  claim if succeeds { households_in(@groups) == @absent }
+  claim if households_in(@groups) == @absent and @groups.size <= max_groups { succeeds }
 
   grouped = households_in(@groups)
   if grouped != @absent {
     fail calls.invalid("The groups add up to {grouped}, and not to the {@absent} absent.")
   }
+
+  var groups = List<Group>()
+  for group in @groups {
+    at = groups.find_where(it => not it.comes_before(group)) else groups.size
+    if at < groups.size and groups[at].home_on == group.home_on {
+      groups[at].households += group.households
+    } else if groups.size < max_groups {
+      groups.insert(at, group)
+    } else {
+      fail calls.invalid("A report can have up to {max_groups} groups with different dates.")
+    }
+  }
+
+  Tally { ..self, groups }
+}
+
+spec fn expected_on(groups: [Group], home_on: Day?) -> Int {
+  groups.sum(group => if group.home_on == home_on { Int(group.households) } else { 0 })
 }
 
 // The day by which the absent should all be back, or none if nobody knows.

@@ -47,6 +47,8 @@ fieldset[name=code] { display: contents }
 .logbook { max-width: 48rem; overflow-wrap: anywhere }
 .logbook svg { color: var(--primary-text) }
 .note { display: block; color: var(--muted-foreground); font-weight: 400 }
+.groups { margin: 0; padding: 0; list-style: none }
+.groups li { margin: 0 }
 .fields.pair { grid-template-columns: 1fr 1fr }
 .badge.sample { font-family: var(--font-sans); letter-spacing: normal; vertical-align: middle }
 .apart { margin-inline-end: auto }

@@ -43,6 +43,24 @@ test "the board shows each settlement's figures, and their totals" {
   })
 }
 
+test "a report's groups are joined, and shown by date on each screen" {
+  play(() => {
+    crew = set_up_purus()
+    crew.report_groups("Bacuri", 11, 9, [(1, 0), (4, 13), (1, 40), (3, 13)])
+    crew.report_groups("Cajual", 20, 10, [(4, 12), (6, 12)])
+    tab = crew.ana.open_tab(crew.address("board"))
+    expect tab.texts(css(".groups li")) == ["7 home by Mar 13", "1 home by Apr 9", "1 not known"]
+    expect column(tab, 7)[2] == "Mar 12"
+
+    groups = "9 absent: 7 home by Mar 13, 1 home by Apr 9, 1 not known"
+    tab.click("Return trip")
+    expect tab.texts(css(".finding"))[2].starts_with(groups)
+    tab.click("Logbook")
+    expect tab.texts(css(".logbook span"))
+      == ["Cajual: 20 counted, 10 absent, home by Mar 12", "Bacuri: 11 counted, {groups}"]
+  })
+}
+
 test "a team reports after a slip, and the supervisor's board follows" {
   play(() => {
     crew = set_up_purus()

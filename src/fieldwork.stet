@@ -8,7 +8,8 @@ pub fn River.file(edit self, sent: Dispatch, stamp: Stamp) -> Bool {
     settlement.id == sent.settlement_id or settlement == (old @settlements)[i]
   }
 
-  // A new entry is saved as it was sent, and only over the last one that its writer had seen.
+  // A new entry is saved as it was sent, but for joining its groups, and only over the last one
+  // that its writer had seen.
   claim if succeeds and result {
     any i, settlement in @settlements {
       settlement.shows(sent) and (old @settlements)[i].last_entry_id == sent.follows
@@ -26,6 +27,7 @@ pub fn River.file(edit self, sent: Dispatch, stamp: Stamp) -> Bool {
           and settlement.last_entry_id == sent.follows
           and tally.counted + tally.absent == settlement.place.households
           and census.households_in(tally.groups) == tally.absent
+          and tally.groups.size <= census.max_groups
           and settlement.stop?.found is none
           and (if settlement.stop is some(stop) { trip.local_day(stamp.at) < stop.day }) {
         succeeds and result == (sent.id != sent.follows)
@@ -44,7 +46,7 @@ pub fn River.file(edit self, sent: Dispatch, stamp: Stamp) -> Bool {
 
   today = trip.local_day(stamp.at)
   changed = match sent.entry {
-    :report(tally) => saved.with_report(Report { tally, stamp }, today)
+    :report(tally) => saved.with_report(Report { tally: tally.joined(), stamp }, today)
     :withdrawal => saved.with_report(none, today)
     :second_visit(found) => saved.with_visit(found, today)
   }
@@ -57,7 +59,7 @@ pub fn River.file(edit self, sent: Dispatch, stamp: Stamp) -> Bool {
 
 spec fn Settlement.shows(self, sent: Dispatch) -> Bool {
   @id == sent.settlement_id and @last_entry_id == sent.id and match sent.entry {
-    :report(tally) => @report?.tally == tally
+    :report(tally) => tally.joined() returns joined and @report?.tally == joined
     :withdrawal => @report is none
     :second_visit(found) => @stop?.found == found
   }

@@ -41,7 +41,8 @@ fn take_in(edit db: State, edit tx: Tx, sent: Dispatch) {
   if not is_new { return }
 
   name = saved.settlements[saved.index_of(sent.settlement_id)].place.name
+  entry = if sent.entry is :report(tally) { Entry.report(tally.joined()) } else { sent.entry }
   spec to_save = changed
-  logbook.save(edit db, edit tx, sent.river_id, saved, changed, :entered(name, sent.entry))
+  logbook.save(edit db, edit tx, sent.river_id, saved, changed, :entered(name, entry))
   prove access.river_to_change(db, tx, sent.river_id) == to_save
 }

@@ -1,3 +1,4 @@
+import json
 import tasks
 import server/scenarios { anonymous, kill, start, wait }
 import ../share/census { groups_of, tally_of }
@@ -26,7 +27,7 @@ test "a report is saved only if it adds up to the settlement's total" {
   })
 }
 
-test "a report is saved only if its groups add up to the absent" {
+test "a report is saved only if it has up to ten groups, which have households and add up" {
   play(() => {
     crew = set_up_purus()
     earlier = crew.board()
@@ -35,6 +36,14 @@ test "a report is saved only if its groups add up to the absent" {
     expect crew.report_groups("Cajual", 20, 10, [(5, 11), (6, 13)]) fails e and e.kind is :invalid
     expect crew.report_groups("Cajual", 20, 10, []) fails e and e.kind is :invalid
     expect crew.report_groups("Cajual", 30, 0, [(1, 11)]) fails e and e.kind is :invalid
+    expect crew.report_groups("Cajual", 19, 11, List.filled_by(11, i => (1, 10 + i))) fails e
+      and e.message == "A report can have up to 10 groups with different dates."
+
+    // No Group can be empty, so this one is made in the request's text.
+    sent = json.encode(crew.dispatch("Cajual", :report(tally_of(20, 10))))
+    emptied = sent.replace(`{"households":10}`, `{"households":10},{"households":0}`)
+    reply = crew.ana.post("/_calls/reports/submit", `{"sent":SENT}`.replace("SENT", emptied))
+    expect reply.status() == 400 and reply.body.contains("from 1 to 9,999")
     expect crew.board() == earlier
 
     crew.report_groups("Cajual", 20, 10, [(4, 11), (6, 13)])

@@ -23,7 +23,7 @@ import ../share/trip { Km, Mooring, Position, SpareDays, Trip }
 // Who did something, and when.
 pub data Stamp { user_id: Text, at: Moment }
 
-pub data Report { tally: Tally, stamp: Stamp }
+pub data Report { tally: Tally, stamp: Stamp } where tally.is_joined()
 
 // A second stop that a supervisor has approved. Once the team has been there, `found` is how many
 // of the absent households it counted.
@@ -63,7 +63,6 @@ pub fn River.route(self) -> Trip { @trip.onward_from(@mooring) }
 fn adds_up(place: Place, report: Report?) -> Bool {
   tally = report?.tally else return true
   tally.counted + tally.absent == place.households
-    and census.households_in(tally.groups) == tally.absent
 }
 
 fn suits(stop: Stop?, report: Report?) -> Bool {

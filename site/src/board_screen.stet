@@ -5,7 +5,7 @@ import extra/data_table
 import widgets/relative_time { RelativeTime }
 import ../../src/board { BoardRow }
 import ./entry_dialog { EntryButton, EntryDialog }
-import ./figures { StandingBadge, Totals, short_date }
+import ./figures { StandingBadge, Totals, describe_group, short_date }
 import ./layout { Shell }
 import ./outbox
 import ./river_chart { RiverChart }
@@ -42,7 +42,7 @@ data Line {
   households: Int,
   counted: Int?,
   absent: Int?,
-  home_on: Date?,
+  home_on: Date?,  // of the first group
   reported_at: Moment?,
 }
 
@@ -58,7 +58,7 @@ fn line_for(row: BoardRow) -> Line {
     households: row.place.households,
     counted: row.tally.map(_ => row.progress.counted),
     absent: row.tally.map(_ => row.progress.absent),
-    home_on: if row.progress.absent > 0 { row.tally?.home_on() } else { none },
+    home_on: if row.progress.absent > 0 { row.tally?.groups.first()?.home_on } else { none },
     reported_at: row.reported?.at,
   }
 }
@@ -92,9 +92,7 @@ view SettlementTable(rows: List<BoardRow>, today: Date, on.open: Text) {
         }
         "status" if outbox.has_waiting(row) => <span class="badge">"Waiting to send"</span>
         "status" => <StandingBadge standing={row.standing}/>
-        "home_on" => if row.progress.absent > 0 {
-          "{line.home_on.map(short_date) else "Not known"}"
-        }
+        "home_on" => if row.progress.absent > 0 { <ExpectedHome row={row}/> }
         "reported_at" => if row.reported is some(reported) {
           <RelativeTime at={reported.at} is_past={true}/>
           <small class="note">{reported.name}</small>
@@ -104,4 +102,18 @@ view SettlementTable(rows: List<BoardRow>, today: Date, on.open: Text) {
       }
     }
   </data_table.DataTable>
+}
+
+view ExpectedHome(row: BoardRow) {
+  tally = row.tally else return
+
+  if tally.groups is [only] {
+    "{only.home_on.map(short_date) else "Not known"}"
+  } else {
+    <ul class="groups">
+      for i, group in tally.groups key i { <li>{describe_group(group)}</li> }
+      // A visit doesn't say which groups it found, so they no longer add up to the absent.
+      if row.found is not none { <li class="muted">"before the second visit"</li> }
+    </ul>
+  }
 }

@@ -1,7 +1,7 @@
 // The words and the small parts that show how far the census has come.
 import locale
 import time { Date }
-import ../../share/census { Tally }
+import ../../share/census { Group, Tally }
 import ../../share/dispatch { Entry }
 import ../../share/progress { Standing }
 import ../../src/board { BoardRow }
@@ -25,12 +25,21 @@ pub fn describe(entry: Entry) -> Text {
 
 fn describe_tally(tally: Tally) -> Text {
   var wording: Text = "{tally.counted} counted, {tally.absent} absent"
-  if tally.absent > 0 and tally.home_on() is some(day) {
-    wording.add(", home by {short_date(day)}")
+  match tally.groups {
+    [] => {}
+    [only] => if only.home_on is some(day) { wording.add(", home by {short_date(day)}") }
+    else => wording.add(": {describe_groups(tally.groups)}")
   }
 
   if not tally.note.is_blank() { wording.add(" ({tally.note})") }
   wording
+}
+
+pub fn describe_groups(groups: [Group]) -> Text { groups.map(describe_group).join(", ") }
+
+pub fn describe_group(group: Group) -> Text {
+  day = group.home_on else return "{group.households} not known"
+  "{group.households} home by {short_date(day)}"
 }
 
 table tone(standing: Standing) -> Literal {

@@ -4,7 +4,7 @@ import time { Date }
 import ../../share/trip { Mooring, Trip }
 import ../../src/board { Board }
 import ./entry_dialog { EntryButton, is_visit_due }
-import ./figures { days, short_date }
+import ./figures { days, describe_groups, short_date }
 import ./itinerary { Itinerary, Leg }
 
 // `on.tick` gets a settlement's id, and whether to stop there. `on.open` gets the id of one whose
@@ -107,9 +107,13 @@ fn finding(leg: Leg, route: Trip) -> Text {
   tally = leg.row.tally else return "No report"
   if tally.absent == 0 { return "All counted" }
   if leg.row.found is some(found) { return "Counted {found} of the {tally.absent} absent" }
-  home_on = tally.home_on() else return "{tally.absent} absent, and nobody knows until when"
-  away = "{tally.absent} absent, home by {short_date(home_on)}"
+  away = match tally.groups {
+    [only] => "{tally.absent} absent, {only.home_on.map(day => "home by {short_date(day)}") else "and nobody knows until when"}"
+    else => "{tally.absent} absent: {describe_groups(tally.groups)}"
+  }
+
   if leg.candidate is not none or leg.row.is_behind or route.spare_days == 0 { return away }
+  if tally.groups.all(it => it.home_on is none) { return away }
   last_chance = route.day_at(leg.row.place.km, route.spare_days - 1)
   "{away}. A stop here would have to be by {short_date(last_chance)}."
 }
