@@ -1,6 +1,6 @@
 import test_tabs { BrowserTab, css }
 import server/scenarios
-import ../share/census { tally_of }
+import ../share/census { groups_of, tally_of }
 import ../share/trip { march }
 import ./crew { set_up_purus }
 import ./main { play }
@@ -15,6 +15,16 @@ pub fn column(tab: BrowserTab, number: Int) -> List<Text> {
 pub fn type_report(tab: BrowserTab, counted: Int, absent: Int) {
   tab.type("Households counted", "{counted}")
   tab.type("Households absent", "{absent}")
+}
+
+// Splits the absent into these groups, each of which is its households and its date.
+pub fn type_groups(tab: BrowserTab, groups: [(Int, Str)]) {
+  if tab.is_visible("Split into groups") { tab.click("Split into groups") }
+  for i, (households, date) in groups {
+    if tab.count(css(".group-row")) == i { tab.click("Add a group") }
+    tab.type("Households in group {i + 1}", "{households}")
+    tab.type("Group {i + 1} expected home by", date)
+  }
 }
 
 test "the board shows each settlement's figures, and their totals" {
@@ -84,6 +94,90 @@ test "a team reports after a slip, and the supervisor's board follows" {
     tab.click("Send report")
     expect test_tabs.becomes_true(15s, () => column(office, 7)[0] == "Mar 12")
     expect column(office, 6)[0] == "5" and not tab.is_visible("Send report")
+  })
+}
+
+test "with no signal, the form says whether the groups add up, and sends none that don't" {
+  play(() => {
+    crew = set_up_purus()
+    tab = crew.ana.open_tab(crew.address("board"))
+    tab.set_network(:offline)
+    tab.click("Report Cajual")
+    (absent, groups, as_typed, refusal): (Int, List<(Int, Str)>, Str, Str) = each(
+      (
+        10,
+        [(4, "2027-03-11"), (5, "2027-03-13")],
+        "1 of the 10 absent still to put in a group.",
+        "The groups add up to 9, and not to the 10 absent.",
+      ),
+      (
+        10,
+        [(6, "2027-03-11"), (6, "")],
+        "The groups have 2 more than the 10 absent.",
+        "The groups add up to 12, and not to the 10 absent.",
+      ),
+      (
+        10,
+        [(10, "2027-03-11"), (0, "2027-03-13")],
+        "The groups add up to the 10 absent.",
+        "Enter a number from 1 to 9,999.",
+      ),
+    )
+    type_report(tab, 30 - absent, absent)
+    type_groups(tab, groups)
+    expect tab.is_visible(as_typed)
+    tab.click("Send report")
+    expect tab.has_text(css("dialog"), refusal) and tab.count(css(".outbox")) == 0
+  })
+}
+
+test "the form refuses eleven groups, unless two of them have the same date" {
+  play(() => {
+    crew = set_up_purus()
+    tab = crew.ana.open_tab(crew.address("board"))
+    tab.click("Report Cajual")
+    type_report(tab, 19, 11)
+    dates = List.filled_by(11, i => Text("2027-03-{10 + i}"))
+    type_groups(tab, dates.map(date => (1, date[..])))
+    tab.click("Send report")
+    expect tab.has_text(css("dialog"), "up to 10 groups") and crew.row("Cajual").tally is none
+
+    tab.type("Group 11 expected home by", "2027-03-10")
+    tab.click("Send report")
+    expect crew.row("Cajual").tally?.groups.size == 10
+  })
+}
+
+test "a team splits a report, corrects its groups, and goes back to one date" {
+  play(() => {
+    crew = set_up_purus()
+    crew.report("Cajual", 20, 10, march(11))
+    tab = crew.ana.open_tab(crew.address("board"))
+    for button in ["Edit Cajual", "Split into groups"] { tab.click(button) }
+    expect tab.value("Group 1 expected home by") == "2027-03-11"
+    type_groups(tab, [(1, ""), (5, "2027-03-13"), (4, "2027-03-11")])
+    tab.click("Send report")
+    expect crew.row("Cajual").tally?.groups == groups_of([(4, 11), (5, 13), (1, 0)])
+
+    for button in ["Edit Cajual", "Remove group 1"] { tab.click(button) }
+    expect tab.is_visible("4 of the 10 absent still to put in a group.")
+    tab.click("Remove group 2")
+    expect tab.value("All expected home by") == "2027-03-13"
+    tab.click("Send report")
+    expect crew.row("Cajual").tally == tally_of(20, 10, march(13))
+  })
+}
+
+test "a date that was mistyped before the split doesn't block the groups" {
+  play(() => {
+    crew = set_up_purus()
+    tab = crew.ana.open_tab(crew.address("board"))
+    tab.click("Report Cajual")
+    type_report(tab, 20, 10)
+    tab.type("All expected home by", "2207-03-12")
+    type_groups(tab, [(4, "2027-03-11"), (6, "2027-03-13")])
+    tab.click("Send report")
+    expect crew.row("Cajual").tally?.groups == groups_of([(4, 11), (6, 13)])
   })
 }
 

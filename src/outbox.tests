@@ -4,7 +4,7 @@ import test_tabs { BrowserTab, css }
 import server/scenarios { kill, start, wait }
 import ../share/census { Place, tally_of }
 import ../share/trip { march }
-import ./board { column, type_report }
+import ./board { column, type_groups, type_report }
 import ./crew { Crew, report_all, set_up_purus }
 import ./main { play }
 import ./people
@@ -64,6 +64,35 @@ test "on a phone that's scrolled down, a report that's only waiting says so in v
     tab.set_network(:ok)
     wait(1m)
     expect tab.count(css(".unsent")) == 0 and crew.row("Dourado").tally?.absent == 2
+  })
+}
+
+test "groups that are written with no signal are kept whole, whether they wait or are refused" {
+  play(() => {
+    crew = set_up_purus()
+    tab = crew.ana.open_tab(crew.address("board"))
+    tab.set_network(:offline)
+    tab.click("Report Bacuri")
+    type_report(tab, 11, 9)
+    type_groups(tab, [(1, ""), (4, "2027-03-13"), (1, "2027-04-09"), (3, "2027-03-13")])
+    tab.click("Send report")
+    wording = "11 counted, 9 absent: 7 home by Mar 13, 1 home by Apr 9, 1 not known"
+    expect tab.is_visible("1 entry waiting for a connection")
+      and tab.is_visible("Bacuri: {wording}")
+
+    is_overtaken = each(true, false)
+    if is_overtaken { crew.report("Bacuri", 20, 0) }
+    tab.set_network(:ok)
+    wait(1m)
+    tab.reload()
+    if is_overtaken {
+      expect tab.is_visible("Yours: {wording}")
+      tab.click("Send mine anyway")
+    }
+
+    expect tab.texts(css(".groups li")) == ["7 home by Mar 13", "1 home by Apr 9", "1 not known"]
+    tab.click("Logbook")
+    expect tab.texts(css(".logbook span"))[0] == "Bacuri: {wording}"
   })
 }
 

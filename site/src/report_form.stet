@@ -1,27 +1,40 @@
 // The form in which a team reports on a settlement, or corrects its report.
 import editing { Draft }
+import icons { Icon }
 import widgets/dialog
-import ../../share/census { Count, Note, Tally }
+import ../../share/census { Count, Group, Households, Note, Tally }
 import ../../share/dispatch { Entry }
 import ../../share/trip { Day }
 import ../../src/board { BoardRow }
 import ./figures { households, short_date }
 import ./layout { Field }
 
-// A report as the form has it.
-data Typed { counted: Count, absent: Count, home_on: Day? = none, note: Note = "" }
+data GroupRow { key id: Int, households: Households, home_on: Day? = none }
+
+// A report as the form has it. Until the absent are split into rows, `home_on` is for all of them.
+data Typed { counted: Count, absent: Count, home_on: Day? = none, rows: List<GroupRow> = [], note: Note = "" }
 
 fn typed_from(tally: Tally) -> Typed {
-  Typed { counted: tally.counted, absent: tally.absent, home_on: tally.home_on(), note: tally.note }
+  var typed = Typed { counted: tally.counted, absent: tally.absent, note: tally.note }
+  if tally.groups is [only] {
+    typed.home_on = only.home_on
+  } else {
+    for id, group in tally.groups {
+      typed.rows.push(GroupRow { id, households: group.households, home_on: group.home_on })
+    }
+  }
+
+  typed
 }
 
 fn Typed.tally(self) -> Tally {
-  Tally {
-    counted: @counted,
-    absent: @absent,
-    groups: census.one_group(@absent, @home_on),
-    note: @note,
+  groups = if @rows.is_empty() {
+    census.one_group(@absent, @home_on)
+  } else {
+    @rows.map(row => Group { households: row.households, home_on: row.home_on })
   }
+
+  Tally { counted: @counted, absent: @absent, groups, note: @note }
 }
 
 pub view ReportForm(row: BoardRow, on.send: Entry, on.cancel) {
@@ -32,7 +45,7 @@ pub view ReportForm(row: BoardRow, on.send: Entry, on.cancel) {
   fn report(typed: Typed) {
     tally = typed.tally()
     tally.check_adds_up(row.place)
-    await on.send(:report(tally))
+    await on.send(:report(tally.joined()))
   }
 
   fn withdraw() {
@@ -54,12 +67,7 @@ pub view ReportForm(row: BoardRow, on.send: Entry, on.cancel) {
       <Field label="Households absent" inputmode="numeric" value={edit @draft.absent} required/>
     </div>
     <Balance missing={row.place.households - @accounted_for}/>
-    <div>
-      <Field label="All expected home by" type="date" value={edit @draft.home_on}/>
-      <small class="muted">
-        "Leave it blank if nobody is absent, or nobody knows. A second stop needs a date."
-      </small>
-    </div>
+    <WhenHome draft={edit @draft}/>
     <Field label="Note" placeholder="Away at the fishing lakes" value={edit @draft.note}/>
     if row.stop_day is some(day)
         and not row.is_behind
@@ -79,6 +87,81 @@ pub view ReportForm(row: BoardRow, on.send: Entry, on.cancel) {
       <button class="primary">"Send report"</button>
     </footer>
   </form>
+}
+
+// One date for all of the absent, or a row for each group of them. A date moves between the two,
+// since one that's out of sight could block the report.
+view WhenHome(edit draft: Draft<Typed>) {
+  live grouped = @draft.rows.sum(row => Int(row.households.value() else 0))
+
+  fn add_row() { @draft.rows.add().id.set(Random.below(1 << 50)) }
+
+  fn split() {
+    add_row()
+    add_row()
+    @draft.rows[0].home_on.set(@draft.home_on.value())
+    @draft.home_on.set(none)
+  }
+
+  fn remove_row(at: Int) {
+    _ = @draft.rows.remove(at)
+    if @draft.rows.size == 1 {
+      @draft.home_on.set(@draft.rows[0].home_on.value())
+      @draft.rows.clear()
+    }
+  }
+
+  if @draft.rows.is_empty() {
+    <div>
+      <Field label="All expected home by" type="date" value={edit @draft.home_on}/>
+      <small class="muted">
+        "Leave it blank if nobody is absent, or nobody knows. A second stop needs a date."
+      </small>
+    </div>
+    <div>
+      <button type="button" class="small" on.click={split()}>"Split into groups"</button>
+    </div>
+  } else {
+    for i, row in @draft.rows {
+      <div class="group-row">
+        <Field
+          label="Households"
+          aria-label="Households in group {i + 1}"
+          inputmode="numeric"
+          value={edit @draft.rows[i].households}
+          required
+        />
+        <Field
+          label="Expected home by"
+          aria-label="Group {i + 1} expected home by"
+          type="date"
+          value={edit @draft.rows[i].home_on}
+        />
+        <button type="button" class="ghost icon" aria-label="Remove group {i + 1}" on.click={remove_row(i)}>
+          <Icon name={icons.x}/>
+        </button>
+      </div>
+    }
+    <small class="muted">
+      "Leave a date blank if nobody knows it. Groups with the same date are joined, and there can be up to {census.max_groups}."
+    </small>
+    <div class="row">
+      <button type="button" class="small" on.click={add_row()}>"Add a group"</button>
+      <GroupBalance grouped={@grouped} absent={@draft.absent.value() else 0}/>
+    </div>
+  }
+}
+
+view GroupBalance(grouped: Int, absent: Int) {
+  <p role="status" class="status" class.success={grouped == absent} class.danger={grouped > absent}>
+    if grouped == absent {
+      "The groups add up to the {absent} absent."
+    } else if grouped < absent {
+      "{absent - grouped} of the {absent} absent still to put in a group."
+    } else {
+      "The groups have {grouped - absent} more than the {absent} absent."
+    }
+  </p>
 }
 
 // Says how the two numbers compare with the register, as they're typed.
