@@ -116,16 +116,15 @@ spec fn expected_on(groups: [Group], home_on: Day?) -> Int {
   groups.sum(group => if group.home_on == home_on { Int(group.households) } else { 0 })
 }
 
-// The day by which the absent should all be back, or none if nobody knows.
-pub fn Tally.home_on(self) -> Day? {
-  if @groups.any(it => it.home_on is none) { return none }
-  @groups.filter_map(it => it.home_on).max()
+// The households that a stop on that day catches.
+pub fn Tally.home_by(self, day: Date) -> Int {
+  @groups.sum(group => if group.is_home_by(day) { Int(group.households) } else { 0 })
 }
 
+pub fn Group.is_home_by(self, day: Date) -> Bool { @home_on is some(home_on) and home_on <= day }
+
 // Whether a stop on that day would find anyone who was missed.
-pub fn Tally.is_home_by(self, day: Date) -> Bool {
-  @absent > 0 and @home_on() is some(home_on) and home_on <= day
-}
+pub fn Tally.is_home_by(self, day: Date) -> Bool { @groups.any(group => group.is_home_by(day)) }
 
 pub fn Tally.check_could_find(self, found: Count) {
   if found > @absent {

@@ -1,37 +1,60 @@
-// Chooses where to stop on the way back. It counts in spare days, and knows nothing of dates: each
-// stop uses one, and so does each day of waiting for families to come home.
+// Chooses where to stop on the way back, and which group of families to wait for there. It counts
+// in spare days: each stop uses one, and so does each day of waiting for families to come home.
 part planner_proof
 
-import ./census { Households }
+import time { Date }
+import ./census { Count }
 import ./trip { Km, SpareDays }
 
-// A settlement that the boat could stop at. Its families are home once the boat has used
-// `ready_after` spare days, whether on stops further up or by waiting. The planner has no use for
-// `km`, but a stop's date depends on it, so an approval has to notice if it has changed.
-pub data Candidate { key id: Text, km: Km, absent: Households, ready_after: SpareDays }
+// A group that a stop could wait for. It's home once the boat has used `ready_after` spare days,
+// whether on stops further up or by waiting. `households` includes the groups that are home sooner.
+pub data Wait { home_on: Date, households: Count, ready_after: SpareDays }
 
 // The spare days that are gone when the boat leaves, if it had used `days_used` when it came.
-pub fn Candidate.days_after(self, days_used: Int) -> Int { max(days_used, @ready_after) + 1 }
+pub fn Wait.days_after(self, days_used: Int) -> Int { max(days_used, @ready_after) + 1 }
 
-pub fn households(stops: [Candidate]) -> Int { stops.sum(stop => Int(stop.absent)) }
+// A settlement that the boat could stop at, with its earliest group first. The planner has no use
+// for `km` or `absent`, but a supervisor is shown a stop's date and "7 of 9" from them, so an
+// approval has to notice if they've changed.
+pub data Candidate { key id: Text, km: Km, absent: Count, waits: List<Wait> }
+
+// The households that a stop catches on that day, if it's one of the spare days.
+pub fn Candidate.caught_on(self, day: Date) -> Int {
+  @waits.filter(wait => wait.home_on <= day).map(wait => Int(wait.households)).max() else 0
+}
+
+// A stop as a supervisor asks for it: a settlement's id, and the date of the group to wait for.
+pub data Choice { id: Text, waits_for: Date }
+
+// A stop as the planner has it.
+pub data Call { at: Candidate, wait: Wait }
+
+pub fn Call.choice(self) -> Choice { Choice { id: @at.id, waits_for: @wait.home_on } }
+
+pub fn Candidate.call_for(self, choices: [Choice]) -> Call? {
+  choice = try choices.first_where(it => it.id == @id)
+  Call { at: self, wait: try @waits.first_where(it => it.home_on == choice.waits_for) }
+}
 
 // The candidates are in downstream order. `days_used` of the spare days are already gone.
 pub data Outlook { candidates: List<Candidate>, days_used: Size, spare_days: SpareDays }
 
-pub fn Outlook.stops_at(self, ids: [Text]) -> List<Candidate> {
-  @candidates.filter(candidate => ids.has(candidate.id))
+pub fn Outlook.stops_at(self, choices: [Choice]) -> List<Call> {
+  @candidates.filter_map(candidate => candidate.call_for(choices))
 }
 
-// Whether each id is a candidate's, and none comes twice.
-pub fn Outlook.offers(self, ids: [Text]) -> Bool {
-  every i, id in ids {
-    not ids[..i].has(id) and @candidates.any(candidate => candidate.id == id)
+// Whether each choice is a group of a candidate's, and no settlement comes twice.
+pub fn Outlook.offers(self, choices: [Choice]) -> Bool {
+  every i, choice in choices {
+    choices[..i].all(other => other.id != choice.id) and @candidates.any(candidate => {
+      candidate.id == choice.id and candidate.waits.any(wait => wait.home_on == choice.waits_for)
+    })
   }
 }
 
-// Whether stops at `ids` can be approved.
-pub spec fn Outlook.allows(self, ids: [Text]) -> Bool {
-  @offers(ids) and fits(@stops_at(ids), @days_used, @spare_days)
+// Whether these stops can be approved.
+pub spec fn Outlook.allows(self, choices: [Choice]) -> Bool {
+  @offers(choices) and fits(@stops_at(choices), @days_used, @spare_days)
 }
 
 // How good a set of stops is.
@@ -43,19 +66,20 @@ fn Score.beats(self, other: Score) -> Bool {
 
 // Returns the stops that catch the most households within the spare days. A tie goes to fewer
 // stops, and then to fewer days. Taking the largest settlements first wouldn't do, since a long
-// wait at one can cost several others.
-pub fn Outlook.suggestion(self) -> List<Candidate> {
+// wait at one can cost several others. A stop is scored as if no later group than its own were
+// home, which loses nothing: if one is, then waiting for that one is free, and scores more.
+pub fn Outlook.suggestion(self) -> List<Call> {
   claim result == best_stops(@candidates, @days_used, @spare_days)
 
+  var stops = List<Call>(), used: Int = @days_used
   best = best_scores(@candidates, @spare_days)
-  var stops = List<Candidate>(), used: Int = @days_used
   for i, candidate in @candidates {
     invariant stops + best_stops(@candidates[i..], used, @spare_days)
       == best_stops(@candidates, @days_used, @spare_days)
 
-    if used <= @spare_days and best[i][used] != best[i + 1][used] {
-      stops.push(candidate)
-      used = candidate.days_after(used)
+    if used <= @spare_days and best_from(@candidates[i..], used, best[i + 1]).1 is some(wait) {
+      stops.push(Call { at: candidate, wait })
+      used = wait.days_after(used)
     }
   }
 
@@ -89,7 +113,7 @@ fn scores_from(candidates: [Candidate], below: [Score], spare_days: SpareDays) -
     invariant scores.size == used
     invariant every k, score in scores { is_best(score, candidates, k, spare_days) }
 
-    score = best_from(candidates[0], used, below)
+    (score, _) = best_from(candidates, used, below)
     prove is_best(score, candidates, used, spare_days)
     scores.push(score)
   }
@@ -97,14 +121,20 @@ fn scores_from(candidates: [Candidate], below: [Score], spare_days: SpareDays) -
   scores
 }
 
-// The better of stopping and sailing on, given the best that can be done further down.
-fn best_from(candidate: Candidate, used: Int, below: [Score]) -> Score {
-  rest = below.get(candidate.days_after(used)) else return below[used]
-  stopping = Score {
-    households: rest.households + candidate.absent,
-    stops: rest.stops + 1,
-    days: rest.days,
+// The best of sailing past the first candidate and of stopping there for each of its groups, given
+// the best that can be done further down. Returns the group too, if it's best to stop.
+fn best_from(candidates: [Candidate], used: Int, below: [Score]) -> (Score, Wait?) {
+  var best = below[used], awaited: Wait? = none
+  for wait in candidates[0].waits {
+    rest = below.get(wait.days_after(used)) else continue
+    stopping = Score {
+      households: rest.households + wait.households,
+      stops: rest.stops + 1,
+      days: rest.days,
+    }
+
+    if stopping.beats(best) { (best, awaited) = (stopping, wait) }
   }
 
-  if stopping.beats(below[used]) { stopping } else { below[used] }
+  (best, awaited)
 }

@@ -13,11 +13,20 @@ spec fn is_possible(plan: [Date?], ahead: [Settlement], route: Trip, days_used: 
 }
 
 spec fn could_stop(settlement: Settlement, day: Date, route: Trip, days_used: Int) -> Bool {
-  settlement.report is some(report)
-    and report.tally.absent > 0
-    and report.tally.home_on() is some(home_on)
-    and time.days_between(home_on, day) >= 0
+  found_on(settlement, day) > 0
     and days_used <= spare_day(settlement, day, route) < route.spare_days
+}
+
+// The absent households that are expected home by that day.
+spec fn found_on(settlement: Settlement, day: Date) -> Int {
+  report = settlement.report else return 0
+  report.tally.groups.sum(group => {
+    if group.home_on is some(home_on) and time.days_between(home_on, day) >= 0 {
+      Int(group.households)
+    } else {
+      0
+    }
+  })
 }
 
 // Which spare day a stop would take, counting from 0.
@@ -28,27 +37,39 @@ spec fn spare_day(settlement: Settlement, day: Date, route: Trip) -> Int {
 
 spec fn households_caught(plan: [Date?], ahead: [Settlement]) -> Int {
   if plan.is_empty() or ahead.is_empty() { return 0 }
-  here = if plan[0] is none { 0 } else { ahead[0].report?.tally.absent else 0 }
+  here = if plan[0] is some(day) { found_on(ahead[0], day) } else { 0 }
   here + households_caught(plan[1..], ahead[1..])
 }
 
-// Every settlement ahead of the boat that could have a stop is offered, with all of its absent.
+// Every settlement ahead of the boat that could have a stop is offered, with all who are home by
+// that day.
 pub proof fn no_candidate_is_missed(saved: River, today: Date, i: Size, day: Date) {
   require saved.boat(today).next <= i < saved.settlements.size
 
   spec settlement = saved.settlements[i]
   claim if could_stop(settlement, day, saved.route(), 0) {
     any candidate in saved.outlook(today).candidates {
-      candidate.id == settlement.id and candidate.absent == settlement.report?.tally.absent
+      candidate.id == settlement.id and candidate.caught_on(day) == found_on(settlement, day)
     }
   }
+}
+
+// The groups on offer are just those that have a date, and are home by the last spare day.
+pub proof fn groups_are_offered_if_in_time(settlement: Settlement, route: Trip, home_on: Date) {
+  spec is_offered = settlement.candidate(route) is some(candidate)
+    and candidate.waits.any(it => it.home_on == home_on)
+  claim is_offered
+    == (settlement.report is some(report)
+      and report.tally.groups.any(it => it.home_on == home_on)
+      and max(0, spare_day(settlement, home_on, route)) < route.spare_days)
 }
 
 pub proof fn no_plan_beats_the_suggestion(saved: River, today: Date, plan: [Date?]) {
   spec boat = saved.boat(today)
   spec ahead = saved.settlements[boat.next..]
   spec suggested = saved.outlook(today).suggestion()
-  spec suggestion_catches = suggested.sum(stop => Int(stop.absent))
+  spec suggestion_catches =
+    basis.timetable(saved.route(), suggested, boat.days_used).sum(it => it.caught)
   claim if is_possible(plan, ahead, saved.route(), boat.days_used) {
     households_caught(plan, ahead) < suggestion_catches
       or (households_caught(plan, ahead) == suggestion_catches
@@ -61,47 +82,74 @@ pub proof fn no_plan_beats_the_suggestion(saved: River, today: Date, plan: [Date
   }
 }
 
-// The suggestion isn't best just on paper: its ids name just its stops, and they can be approved.
+// The suggestion isn't best just on paper: its choices name just its stops, and can be approved.
 pub proof fn suggestion_is_allowed(saved: River, today: Date) {
   require ids_differ(saved.settlements)
 
   spec outlook = saved.outlook(today)
-  spec ids = outlook.suggestion().map(stop => stop.id)
-  claim outlook.allows(ids) and outlook.stops_at(ids) == outlook.suggestion()
+  spec choices = outlook.suggestion().map(stop => stop.choice())
+  claim outlook.allows(choices) and outlook.stops_at(choices) == outlook.suggestion()
 
   candidates_differ(saved.settlements[saved.boat(today).next..], saved.route())
   planner.suggestion_is_best(outlook, [])
-  planner.choice_is_named(outlook.suggestion(), outlook.candidates, ids)
+  planner.choice_is_named(outlook.suggestion(), outlook.candidates, choices)
 }
 
-// A supervisor may approve the stops of any possible plan, listed in any order.
-pub proof fn possible_stops_are_allowed(saved: River, today: Date, plan: [Date?], ids: [Text]) {
+// A supervisor may approve the stops of any possible plan, listed in any order, with each waiting
+// for any group that's home by its day.
+pub proof fn possible_stops_are_allowed(
+  saved: River,
+  today: Date,
+  plan: [Date?],
+  choices: [Choice],
+) {
   spec boat = saved.boat(today)
   spec ahead = saved.settlements[boat.next..]
 
   require is_possible(plan, ahead, saved.route(), boat.days_used)
-  require plan.size == ahead.size
-    and every i, settlement in ahead { ids.has(settlement.id) == (plan[i] is not none) }
-  require every i, id in ids {
-    not ids[..i].has(id) and ahead.any(settlement => settlement.id == id)
+  require follows_plan(choices, plan, ahead)
+  require every i, choice in choices {
+    choices[..i].all(other => other.id != choice.id)
+      and ahead.any(settlement => settlement.id == choice.id)
   }
 
-  claim saved.outlook(today).allows(ids)
+  claim saved.outlook(today).allows(choices)
+}
 
-  plan_is_a_choice(plan, ahead, saved.route(), boat.days_used, boat.days_used)
-  plan_is_chosen(plan, ahead, saved.route(), ids)
+// Whether each choice is at a stop of the plan, and for a group that's home by then.
+spec fn follows_plan(choices: [Choice], plan: [Date?], ahead: [Settlement]) -> Bool {
+  plan.size == ahead.size and every i, settlement in ahead {
+    every choice in choices {
+      if choice.id == settlement.id {
+        plan[i] is some(day)
+          and choice.waits_for <= day
+          and settlement.report is some(report)
+          and report.tally.groups.any(it => it.home_on == choice.waits_for)
+      }
+    }
+  }
 }
 
 // ## Lemmas
 
-// The plan as the planner would have it.
-spec fn stops_of(plan: [Date?], ahead: [Settlement], route: Trip) -> [Candidate] {
+// The plan as the planner would have it. Each stop waits for the last group that it catches.
+spec fn stops_of(plan: [Date?], ahead: [Settlement], route: Trip) -> [Call] {
   if plan.is_empty() or ahead.is_empty() { return [] }
   lower = stops_of(plan[1..], ahead[1..], route)
-  if plan[0] is not none and ahead[0].candidate(route) is some(stop) {
+  if plan[0] is some(day) and call_on(ahead[0], day, route) is some(stop) {
     [stop] + lower
   } else {
     lower
+  }
+}
+
+spec fn call_on(settlement: Settlement, day: Date, route: Trip) -> Call? {
+  at = try settlement.candidate(route)
+  Call {
+    at,
+    wait: try at.waits.first_where(
+      it => it.home_on <= day and it.households == found_on(settlement, day)
+    ),
   }
 }
 
@@ -118,37 +166,28 @@ proof fn plan_is_a_choice(
   spec stops = stops_of(plan, ahead, route)
   claim planner.is_choice(stops, candidates_in(ahead, route))
   claim planner.fits(stops, used, route.spare_days)
-  claim stops.sum(stop => Int(stop.absent)) == households_caught(plan, ahead)
+  claim planner.awaited(stops) == households_caught(plan, ahead)
   claim stops.size == plan.count(day => day is not none)
-  claim every i, settlement in ahead { plan[i] is none or settlement.candidate(route) is not none }
 
   settlement = ahead.first() else return
-  if plan[0] is some(day) and settlement.candidate(route) is some(stop) {
+  if plan[0] is some(day) and call_on(settlement, day, route) is some(stop) {
     plan_is_a_choice(
       plan[1..],
       ahead[1..],
       route,
       spare_day(settlement, day, route) + 1,
-      max(used, stop.ready_after) + 1,
+      max(used, stop.wait.ready_after) + 1,
     )
   } else {
     plan_is_a_choice(plan[1..], ahead[1..], route, days_used, used)
   }
 }
 
-proof fn plan_is_chosen(plan: [Date?], ahead: [Settlement], route: Trip, ids: [Text]) {
-  require plan.size == ahead.size
-    and every i, settlement in ahead { ids.has(settlement.id) == (plan[i] is not none) }
-  claim chosen(ahead, route, ids) == stops_of(plan, ahead, route)
-
-  if not ahead.is_empty() { plan_is_chosen(plan[1..], ahead[1..], route, ids) }
-}
-
 proof fn candidates_differ(settlements: [Settlement], route: Trip) {
   require ids_differ(settlements)
 
   spec candidates = candidates_in(settlements, route)
-  claim planner.ids_differ(candidates)
+  claim planner.are_distinct(candidates)
   claim every candidate in candidates { settlements.any(it => it.id == candidate.id) }
 
   if not settlements.is_empty() { candidates_differ(settlements[1..], route) }

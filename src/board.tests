@@ -64,7 +64,7 @@ test "a report's groups are joined, and shown by date on each screen" {
 
     groups = "9 absent: 7 home by Mar 13, 1 home by Apr 9, 1 not known"
     tab.click("Return trip")
-    expect tab.texts(css(".finding"))[2].starts_with(groups)
+    expect tab.texts(css(".finding"))[2] == groups
     tab.click("Logbook")
     expect tab.texts(css(".logbook span"))
       == ["Cajual: 20 counted, 10 absent, home by Mar 12", "Bacuri: 11 counted, {groups}"]

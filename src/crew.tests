@@ -3,6 +3,7 @@ import calls { Edit, ExportCall, Seen }
 import server/scenarios { TestClient }
 import ../share/census { Place, Tally, groups_of, tally_of }
 import ../share/dispatch { Dispatch, Entry }
+import ../share/planner { Choice }
 import ../share/trip { Day, Position, Trip, march, purus }
 import ./account { signed_in }
 import ./board { Board, BoardRow }
@@ -85,13 +86,21 @@ pub fn report_all(take crew: Crew) -> Crew {
   crew
 }
 
-// The call that would approve these stops, from a screen that's up to date now.
-pub fn Crew.approval(self, names: [Str]) -> ExportCall<()> {
-  Server.return_trip.approve(
-    @river_id,
-    Seen.of(@board().plan.basis),
-    names.map(name => @row(name).id),
-  )
+// The call that would approve these stops, from a screen that's up to date now. Each waits for its
+// earliest group, unless `waits` gives its name and a day in March.
+pub fn Crew.approval(self, names: [Str], waits: [(Str, Int)] = []) -> ExportCall<()> {
+  choices = names.map(name => {
+    row = @row(name)
+    asked = waits.first_where(it => it.0 == name).map(it => march(it.1))
+    Choice { id: row.id, waits_for: asked else (row.tally?.groups.first()?.home_on else march(1)) }
+  })
+
+  Server.return_trip.approve(@river_id, Seen.of(@board().plan.basis), choices)
+}
+
+pub fn Crew.approve_suggestion(self) {
+  plan = @board().plan
+  @admin.send(Server.return_trip.approve(@river_id, Seen.of(plan.basis), plan.suggested))
 }
 
 // The call that would give this position, once its warning has been read.

@@ -141,7 +141,5 @@ fn Settlement.is_fieldwork_on(self, earlier: Settlement, today: Date) -> Bool {
 // This doesn't call `suits`, or a slip there would change the rule along with the code.
 fn Settlement.has_someone_to_find_on(self, day: Date) -> Bool {
   @report is some(report)
-    and report.tally.absent > 0
-    and report.tally.home_on() is some(home_on)
-    and home_on <= day
+    and report.tally.groups.any(group => { group.home_on is some(home_on) and home_on <= day })
 }

@@ -13,7 +13,7 @@ fn purus_stopping_at(names: [Text]) -> River {
     voyage.report(name, absent, march(home_on))
   }
 
-  voyage.approve(names, on(1))
+  voyage.stop_at(names, on(1))
   voyage
 }
 
@@ -26,7 +26,7 @@ fn River.moor(edit self, km: Int, today: Int) {
 }
 
 fn River.suggested(self, today: Int) -> List<Text> {
-  stops = @basis(march(today)).bookings_at(suggested_ids(self, today))
+  stops = @basis(march(today)).bookings_at(suggestion_for(self, today))
   stops.map(it => "{it.id} {it.day.day}")
 }
 
@@ -208,7 +208,7 @@ test "positions keep the stops, and use the days, that a real boat would" (
       voyage.set_position(position, march(today))
       expect booked(voyage.settlements).map(it => it.id) == kept
       expect voyage.days_used(march(today)) == launch.spent_at.size
-      if order.is_replanned { voyage.approve(suggested_ids(voyage, today), on(today)) }
+      if order.is_replanned { voyage.approve(suggestion_for(voyage, today), on(today)) }
     }
   }
 }

@@ -89,18 +89,38 @@ proof fn count_stops(saved: River, end: Int, days_used: Int) {
   }
 }
 
-// No day is spent at a settlement where nobody was missed, or whose families are still away.
+// No day is spent at a settlement where nobody was missed, or whose families are all still away.
 pub proof fn stops_find_families_home(settlement: Settlement) {
   claim if settlement.stop is some(stop) {
     settlement.report is some(report)
       and report.tally.absent > 0
-      and report.tally.home_on() is some(home_on)
-      and time.days_between(home_on, stop.day) >= 0
+      and any group in report.tally.groups {
+        group.households > 0
+          and group.home_on is some(home_on)
+          and time.days_between(home_on, stop.day) >= 0
+      }
+  }
+}
+
+// A stop is counted as catching someone, and all of the absent but those who are expected home
+// later, or nobody knows when.
+pub proof fn stops_catch_only_those_home(settlement: Settlement) {
+  claim if settlement.stop is some(stop) {
+    settlement.report is some(report)
+      and booked([settlement]) is [booking]
+      and booking.caught > 0
+      and booking.caught
+        == report.tally.absent - report.tally.groups.sum(group => {
+          is_away = group.home_on is none
+            or (group.home_on is some(home_on) and time.days_between(stop.day, home_on) > 0)
+          if is_away { Int(group.households) } else { 0 }
+        })
   }
 }
 
 pub proof fn reports_add_up(settlement: Settlement) {
   claim if settlement.report is some(report) {
     report.tally.counted + report.tally.absent == settlement.place.households
+      and report.tally.groups.sum(group => Int(group.households)) == report.tally.absent
   }
 }

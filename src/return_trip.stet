@@ -3,7 +3,7 @@ import calls { Seen }
 import time { Date }
 import server/backend { Now, Staff, Tx, User }
 import ../share/basis { Basis }
-import ../share/planner
+import ../share/planner { Choice }
 import ../share/trip { Position }
 import ./access
 import ./logbook
@@ -11,20 +11,16 @@ import ./river { River, Stamp }
 import ./state { DatedStop, State }
 
 // A plan awaits approval when there's news since the last one, and the suggestion would catch more.
-pub data Plan { basis: Basis, suggested_ids: List<Text>, awaits_approval: Bool }
+pub data Plan { basis: Basis, suggested: List<Choice>, awaits_approval: Bool }
 
 pub fn plan_for(saved: River, today: Date) -> Plan {
   claim result.basis == saved.basis(today)
-  claim result.suggested_ids == saved.outlook(today).suggestion().map(it => it.id)
+  claim result.suggested == saved.outlook(today).suggestion().map(it => it.choice())
 
-  basis = saved.basis(today)
-  suggested = basis.outlook.suggestion()
-  booked = basis.outlook.stops_at(basis.booked.map(it => it.id))
-  Plan {
-    basis,
-    suggested_ids: suggested.map(it => it.id),
-    awaits_approval: saved.has_news and planner.households(suggested) > planner.households(booked),
-  }
+  seen = saved.basis(today)
+  suggested = seen.outlook.suggestion().map(it => it.choice())
+  is_better = basis.caught(seen.bookings_at(suggested)) > basis.caught(seen.booked)
+  Plan { basis: seen, suggested, awaits_approval: saved.has_news and is_better }
 }
 
 export mutation approve(
@@ -33,22 +29,22 @@ export mutation approve(
   edit tx: Tx,
   river_id: Text,
   seen: Seen<Basis>,
-  stop_ids: List<Text>,
+  choices: List<Choice>,
 ) {
   // It's taken just when the supervisor's screen was up to date, and the stops are allowed.
   claim if access.river_to_change(old db, old tx, river_id) returns earlier {
     succeeds
       == (seen.value == earlier.basis(trip.local_day(tx.now))
-        and seen.value.outlook.allows(stop_ids))
+        and seen.value.outlook.allows(choices))
   }
 
-  // The stops that are saved ahead of the boat have the dates that the supervisor was shown,
-  // whatever has happened since.
+  // The stops that are saved ahead of the boat have the dates and numbers that the supervisor was
+  // shown, whatever has happened since.
   claim if succeeds {
     boat = access.river_to_change(old db, old tx, river_id).boat(trip.local_day(tx.now))
     approved = access.river_to_change(db, tx, river_id)
     boat.next <= approved.settlements.size
-      and river.booked(approved.settlements[boat.next..]) == seen.value.timetable_for(stop_ids)
+      and river.booked(approved.settlements[boat.next..]) == seen.value.timetable_for(choices)
   }
 
   saved = access.river_to_change(db, tx, river_id)
@@ -58,7 +54,7 @@ export mutation approve(
   )
 
   var changed = saved
-  changed.approve(stop_ids, Stamp { user_id: tx.user_id, at: tx.now })
+  changed.approve(choices, Stamp { user_id: tx.user_id, at: tx.now })
   stops =
     changed.settlements.filter_map(it => DatedStop { name: it.place.name, day: try it.stop?.day })
   spec to_save = changed

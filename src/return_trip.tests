@@ -56,7 +56,7 @@ test "the spare day of a stop that's being made isn't given to another" {
     // It's then five in the afternoon at Dourado, on the day of its stop.
     wait(9 * 24h + 12h)
     crew.report("Bacuri", 12, 8, march(4))
-    expect crew.board().plan.suggested_ids.is_empty() and not crew.board().plan.awaits_approval
+    expect crew.board().plan.suggested.is_empty() and not crew.board().plan.awaits_approval
     expect crew.admin.send(crew.approval(["Bacuri"])) fails e and e.message.contains("don't fit")
     crew.admin.send(crew.approval([]))
     crew.enter("Dourado", :second_visit(2))
@@ -71,7 +71,7 @@ test "a change of speed doesn't undo a stop that the boat has made" {
       Server.setup.set_trip(crew.river_id, Edit.of(purus(), Trip { ..purus(), km_per_day: 50 }))
     expect crew.admin.send(slowing) fails e and e.kind is :invalid
     expect crew.row("Cajual").stop_day == march(12)
-    expect not crew.board().plan.suggested_ids.has(crew.row("Cajual").id)
+    expect not crew.board().plan.suggested.any(it => it.id == crew.row("Cajual").id)
   })
 }
 
@@ -248,13 +248,7 @@ test "the dates on a supervisor's screen are those that get approved" (
       crew.report(place.name, place.households - absent, absent, march(9 + i + drawn[i].home_in))
     }
 
-    if was_approved {
-      plan = crew.board().plan
-      crew.admin.send(
-        Server.return_trip.approve(crew.river_id, Seen.of(plan.basis), plan.suggested_ids)
-      )
-    }
-
+    if was_approved { crew.approve_suggestion() }
     wait((8 + days_out) * 24h)
     if moored_at is some(mark) and days_out > 0 {
       crew.admin.send(crew.positioning(150 + 50 * mark, march(10 + days_out)))

@@ -15,9 +15,9 @@ import calls
 import time { Date }
 import unicode
 import ../share/basis { Basis, Booking }
-import ../share/census { Count, Households, Place, Tally }
+import ../share/census { Count, Group, Place, Tally }
 import ../share/dispatch { Dispatch, EntryId }
-import ../share/planner { Candidate, Outlook }
+import ../share/planner { Call, Candidate, Choice, Outlook, Wait }
 import ../share/trip { Km, Mooring, Position, SpareDays, Trip }
 
 // Who did something, and when.

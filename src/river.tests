@@ -28,6 +28,16 @@ fn River.report(edit self, id: Str, absent: Int, home_on: Day?, today: Int = 1) 
   @enter(id, :report(tally_of(counted, absent, home_on)), today)
 }
 
+// Approves stops at those settlements, each of which waits for its earliest group.
+fn River.stop_at(edit self, ids: [Text], stamp: Stamp) {
+  choices = ids.map(id => {
+    earliest = @settlements.first_where(it => it.id == id)?.report?.tally.groups.first()?.home_on
+    Choice { id, waits_for: earliest else march(1) }
+  })
+
+  @approve(choices, stamp)
+}
+
 // `river_with([12])`, once it has a report.
 pub fn reported_river() -> River {
   var reported = river_with([12])
@@ -68,24 +78,24 @@ fn River.candidate_ids(self, today: Int) -> List<Text> {
   @outlook(march(today)).candidates.map(it => it.id)
 }
 
-fn suggested_ids(voyage: River, today: Int) -> List<Text> {
-  voyage.outlook(march(today)).suggestion().map(it => it.id)
+fn suggestion_for(voyage: River, today: Int) -> List<Choice> {
+  voyage.outlook(march(today)).suggestion().map(it => it.choice())
 }
 
 test "each stop is on the first day that the boat is there and the families are home" {
   var made = five_reported()
-  made.approve(["4", "0", "2"], on(1))
+  made.stop_at(["4", "0", "2"], on(1))
   expect made.stop_days() == [10, 0, 12, 0, 14]
-  made.approve(["1"], on(1))
+  made.stop_at(["1"], on(1))
   expect made.stop_days() == [0, 12, 0, 0, 0]
 }
 
 test "stops that need too many days are refused" {
   var made = five_reported()
-  expect made.approve(["1", "2"], on(1)) fails e and e.message.contains("don't fit")
-  expect made.approve(each(["3"], ["nowhere"]), on(1)) fails e
+  expect made.stop_at(["1", "2"], on(1)) fails e and e.message.contains("don't fit")
+  expect made.stop_at(each(["3"], ["nowhere"]), on(1)) fails e
     and e.message.contains("has to be ahead")
-  expect made.approve(["0", each("3", "nowhere", "0")], on(1)) fails e
+  expect made.stop_at(["0", each("3", "nowhere", "0")], on(1)) fails e
     and e.message.contains("has to be ahead")
   expect made == five_reported()
 }
@@ -98,7 +108,7 @@ test "there's no stop for families who are home too late, or nobody knows when" 
 
 test "a report of a later return calls that stop off, and leaves the others" {
   var made = five_reported()
-  made.approve(["0", "2", "4"], on(1))
+  made.stop_at(["0", "2", "4"], on(1))
   made.report("2", 5, march(12))
   expect made.stop_days() == [10, 0, 12, 0, 14]
   made.report("2", 5, march(13))
@@ -109,7 +119,7 @@ test "a report of a later return calls that stop off, and leaves the others" {
 
 test "a changed trip keeps the stops that still fit" {
   var made = five_reported()
-  made.approve(["0", "2", "4"], on(1))
+  made.stop_at(["0", "2", "4"], on(1))
   made.set_trip(purus(spare_days: 2), march(1))
   expect made.stop_days() == [10, 0, 12, 0, 0]
   made.set_trip(Trip { ..made.trip, leaves_on: march(11) }, march(1))
@@ -119,7 +129,7 @@ test "a changed trip keeps the stops that still fit" {
 
 test "once a stop's day has come, only the trip's names and its unused spare days can change" {
   var made = five_reported()
-  made.approve(["0", "2", "4"], on(1))
+  made.stop_at(["0", "2", "4"], on(1))
   redrawn = each(
     Trip { ..purus(), leaves_on: march(9) },
     Trip { ..purus(), km_per_day: 101 },
@@ -135,24 +145,24 @@ test "once a stop's day has come, only the trip's names and its unused spare day
 
 test "once the boat is under way, what's behind it stays as it was" {
   var made = five_reported()
-  made.approve(["0"], on(1))
+  made.stop_at(["0"], on(1))
   expect made.candidate_ids(9) == ["0", "1", "2", "4"]
   expect made.candidate_ids(10) == ["1", "2", "4"]
   expect made.candidate_ids(11) == ["1", "2", "4"]
   expect made.candidate_ids(12) == ["2", "4"]
   expect made.candidate_ids(14) == []
-  expect made.approve(["1"], on(12)) fails _
+  expect made.stop_at(["1"], on(12)) fails _
   expect made.report("0", 0, none, today: 10) fails e and e.message.contains("too late")
-  made.approve(["2"], on(12))
+  made.stop_at(["2"], on(12))
   expect made.stop_days() == [10, 0, 12, 0, 0]
 }
 
 test "days of waiting stay used if the stop is called off" {
   var made = five_reported()
-  made.approve(["1"], on(1))
-  if each(true, false) { made.report("1", 3, none, today: 11) } else { made.approve([], on(11)) }
+  made.stop_at(["1"], on(1))
+  if each(true, false) { made.report("1", 3, none, today: 11) } else { made.stop_at([], on(11)) }
   expect made.outlook(march(12)).days_used == 1
-  made.approve(["2"], on(12))
+  made.stop_at(["2"], on(12))
   expect made.stop_days() == [0, 0, 12, 0, 0]
 }
 
@@ -160,20 +170,20 @@ test "a slower boat keeps no stop that it can't reach after the days that it has
   var made = five_reported()
   made.report("4", 6, march(1))
   made.set_trip(purus(spare_days: 4), march(1))
-  made.approve(["1", "4"], on(1))
-  made.approve(["4"], on(11))
+  made.stop_at(["1", "4"], on(1))
+  made.stop_at(["4"], on(11))
   expect made.stop_days() == [0, 0, 0, 0, 13]
 
   // It waited at km 350 until March 11, and km 200 is now three days further on.
   made.set_trip(Trip { ..made.trip, km_per_day: 60 }, march(11))
   expect made.stop_days() == [0, 0, 0, 0, 0]
-  made.approve(["4"], on(11))
+  made.stop_at(["4"], on(11))
   expect made.stop_days() == [0, 0, 0, 0, 14]
 }
 
 test "days of waiting aren't lost by moving or removing the settlement" {
   var made = five_reported()
-  made.approve(["1"], on(1))
+  made.stop_at(["1"], on(1))
   made.enter("1", :withdrawal, today: 11)
   moved = Place { name: "Vila 1", km: 340, households: 20 }
   expect made.set_place("1", moved) fails e and e.message.contains("waiting at Vila 1")
@@ -184,7 +194,7 @@ test "days of waiting aren't lost by moving or removing the settlement" {
 
 test "a settlement can go if its stop was called off before the boat had waited for it" {
   var made = five_reported()
-  made.approve(["0", "1"], on(1))
+  made.stop_at(["0", "1"], on(1))
   made.enter("1", :withdrawal, today: each(1, 10, 11))
   made.remove_settlement("1")
   expect made.outlook(march(12)).days_used == 1
@@ -192,7 +202,7 @@ test "a settlement can go if its stop was called off before the boat had waited 
 
 test "a second visit needs a stop whose day has come, and finds no more than were missed" {
   var made = five_reported()
-  made.approve(["2"], on(1))
+  made.stop_at(["2"], on(1))
   expect made.enter("0", :second_visit(1), today: 11) fails e and e.message.contains("No stop")
   expect made.enter("2", :second_visit(1), today: 10) fails e and e.message.contains("isn't due")
   expect made.enter("2", :second_visit(5), today: 11) fails e and e.message.contains("more than")
@@ -202,12 +212,12 @@ test "a second visit needs a stop whose day has come, and finds no more than wer
 
 test "a visit that's been made outlasts any change of plan" {
   var made = five_reported()
-  made.approve(["2"], on(1))
+  made.stop_at(["2"], on(1))
   made.enter("2", :second_visit(3), today: 11)
   expect made.report("2", 2, march(11), today: 11) fails e and e.message.contains("doesn't agree")
   expect made.enter("2", :withdrawal, today: 11) fails _
   expect made.set_trip(purus(spare_days: 0), march(11)) fails e
     and e.message.contains("already used 1 spare day")
-  made.approve([], on(11))
+  made.stop_at([], on(11))
   expect made.settlements[2].stop?.found == 3 and made.candidate_ids(11) == ["4"]
 }

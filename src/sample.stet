@@ -65,7 +65,10 @@ export mutation load(_: Staff, edit db: State, edit tx: Tx) {
   )
 
   var under_way = river_of(trip_of("Rio Negro", "Barcelos", 300, 0, 3, stamp), negro, stamp)
-  under_way.approve(under_way.outlook(trip.local_day(tx.now)).suggestion().map(it => it.id), stamp)
+  under_way.approve(
+    under_way.outlook(trip.local_day(tx.now)).suggestion().map(it => it.choice()),
+    stamp,
+  )
   db.put_river(tx.new_id(), under_way)
 }
 

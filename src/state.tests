@@ -1,6 +1,7 @@
 // These tests break each rule in `State.rules` on purpose. The mutations never do, so nothing else
 // would notice if a rule were weakened or removed.
 import ../share/census { tally_of }
+import ../share/planner { Choice }
 import ../share/trip { Mooring, Position, march, purus }
 import ./river { Report, Settlement, Stop, on, reported_river, river_with }
 
@@ -63,7 +64,7 @@ test "a team changes nothing but reports" {
 
 test "a team can't approve a stop, even with no word of who did" {
   var approved = reported_river()
-  approved.approve(["0"], on(1))
+  approved.approve([Choice { id: "0", waits_for: march(10) }], on(1))
   expect is_allowed("sol", :supervisor, db => db.put_river("purus", approved))
   expect not is_allowed("ana", :team, db => db.put_river("purus", approved))
   expect not is_allowed("ana", :team, db => db.put_river("purus", River {

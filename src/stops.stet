@@ -126,36 +126,53 @@ pub fn River.basis(self, today: Date) -> Basis {
 }
 
 pub fn booked(settlements: [Settlement]) -> List<Booking> {
-  settlements.filter_map(it => Booking { id: it.id, day: try it.stop?.day })
+  settlements.filter_map(it => it.booking())
+}
+
+fn Settlement.booking(self) -> Booking? {
+  day = try @stop?.day
+  Booking { id: @id, km: @place.km, day, caught: try @report?.tally.home_by(day) }
 }
 
 fn candidates_in(settlements: [Settlement], route: Trip) -> List<Candidate> {
   settlements.filter_map(it => it.candidate(route))
 }
 
-// Returns none unless someone is absent, and is home while the boat could still be here.
+// Returns none unless some group is home while the boat could still be here.
 fn Settlement.candidate(self, route: Trip) -> Candidate? {
   tally = try @report?.tally
-  ready_after = max(0, route.days_used_by(@place.km, try tally.home_on()))
-  if ready_after >= route.spare_days { return none }
-  Candidate { id: @id, km: @place.km, absent: try Households.of(tally.absent), ready_after }
+  waits = tally.groups.filter_map(group => wait_for(group, tally, @place.km, route))
+  if waits.is_empty() { return none }
+  Candidate { id: @id, km: @place.km, absent: tally.absent, waits }
 }
 
-// Replaces the stops that are still ahead with stops at `ids`, each on the first day that it can
-// be.
-pub fn River.approve(edit self, ids: [Text], stamp: Stamp) {
+fn wait_for(group: Group, tally: Tally, km: Km, route: Trip) -> Wait? {
+  home_on = try group.home_on
+  ready_after = max(0, route.days_used_by(km, home_on))
+  if ready_after >= route.spare_days { return none }
+  Wait { home_on, households: tally.home_by(home_on), ready_after }
+}
+
+// The stop that these choices ask for here, if it's on offer.
+fn Settlement.call_for(self, choices: [Choice], route: Trip) -> Call? {
+  @candidate(route)?.call_for(choices)
+}
+
+// Replaces the stops that are still ahead with these, each on the first day that it can be with its
+// group home.
+pub fn River.approve(edit self, choices: [Choice], stamp: Stamp) {
   spec earlier = old @settlements
   spec approved_on = trip.local_day(stamp.at)
   spec boat = (old self).boat(approved_on)
   claim @settlements.size == earlier.size and @trip == old @trip and @mooring == old @mooring
 
   // It's refused only if the stops aren't candidates or don't fit, and then nothing changes.
-  claim succeeds == (old self).outlook(approved_on).allows(ids)
+  claim succeeds == (old self).outlook(approved_on).allows(choices)
   claim if fails { self == old self }
 
   // It makes every stop that was asked for.
   claim if succeeds {
-    every id in ids { has_stop_at(@settlements, id, boat) }
+    every choice in choices { has_stop_at(@settlements, choice.id, boat) }
   }
 
   // What's behind the boat stays as it was, and each stop ahead is on the first day that it can be.
@@ -165,14 +182,14 @@ pub fn River.approve(edit self, ids: [Text], stamp: Stamp) {
         settlement == earlier[i]
       } else {
         settlement.stop is none
-          or (ids.has(settlement.id) and is_on_first_day(@settlements, i, @route(), boat))
+          or any choice in choices { is_on_first_day(@settlements, i, choice, @route(), boat) }
       }
     }
   }
 
-  // Those are the days that the page works out.
+  // Those are the days and the numbers that the page works out.
   claim if succeeds {
-    booked(@settlements[boat.next..]) == (old self).basis(approved_on).timetable_for(ids)
+    booked(@settlements[boat.next..]) == (old self).basis(approved_on).timetable_for(choices)
   }
 
   // Approving changes no report, and loses no stop or visit that a team has made.
@@ -184,21 +201,21 @@ pub fn River.approve(edit self, ids: [Text], stamp: Stamp) {
   // It makes no stop but those that were asked for, and none on a day that has gone.
   claim every i, settlement in @settlements {
     if settlement.stop is some(stop) and stop != earlier[i].stop {
-      ids.has(settlement.id) and stop.day >= trip.local_day(stamp.at)
+      choices.any(it => it.id == settlement.id) and stop.day >= trip.local_day(stamp.at)
     }
   }
 
   today = trip.local_day(stamp.at)
-  if not @outlook(today).offers(ids) {
+  if not @outlook(today).offers(choices) {
     fail calls.invalid("A stop has to be ahead of the boat, where families will be home in time.")
   }
 
-  planned = @replanned(ids, today)
-  prove @basis(today).outlook.stops_at(ids) == chosen(@settlements[boat.next..], @route(), ids)
-  prove every id in ids { has_stop_at(planned, id, boat) } by {
-    prove @outlook(today).candidates.any(candidate => candidate.id == id)
+  planned = @replanned(choices, today)
+  prove @basis(today).outlook.stops_at(choices)
+    == chosen(@settlements[boat.next..], @route(), choices)
+  prove every choice in choices { has_stop_at(planned, choice.id, boat) } by {
     prove any i in boat.next..@settlements.size {
-      @settlements[i].id == id and @settlements[i].candidate(@route()) is not none
+      @settlements[i].id == choice.id and @settlements[i].call_for(choices, @route()) is not none
     }
   }
 
@@ -211,45 +228,54 @@ spec fn has_stop_at(settlements: [Settlement], id: Text, boat: Boat) -> Bool {
   }
 }
 
-// Whether the stop at `at` couldn't be a day sooner: its families come home that day, or the boat
-// sails straight to it, from where it is now or from a stop further up.
-spec fn is_on_first_day(settlements: [Settlement], at: Int, route: Trip, boat: Boat) -> Bool {
+// Whether the stop at `at` has that choice's group home, and couldn't be a day sooner: they come
+// home that day, or the boat sails straight to it, from where it is now or from a stop further up.
+spec fn is_on_first_day(
+  settlements: [Settlement],
+  at: Int,
+  choice: Choice,
+  route: Trip,
+  boat: Boat,
+) -> Bool {
   require 0 <= at < settlements.size
 
   before = settlements[at].days_before_stop(route) else return false
-  before >= boat.days_used
-    and (settlements[at].stop?.day == settlements[at].report?.tally.home_on()
+  day = settlements[at].stop?.day else return false
+  settlements[at].id == choice.id
+    and before >= boat.days_used
+    and day >= choice.waits_for
+    and (day == choice.waits_for
       or before == boat.days_used
       or any i in 0..at { settlements[i].days_before_stop(route) == before - 1 })
 }
 
-fn River.replanned(self, ids: [Text], today: Date) -> List<Settlement> {
+fn River.replanned(self, choices: [Choice], today: Date) -> List<Settlement> {
   spec start = @boat(today)
-  spec stops = chosen(@settlements[start.next..], @route(), ids)
+  spec stops = chosen(@settlements[start.next..], @route(), choices)
   claim succeeds == planner.fits(stops, start.days_used, @route().spare_days)
   claim if succeeds {
     result.size == @settlements.size
       and stops_fit(@route(), result)
       and booked(result[start.next..]) == basis.timetable(@route(), stops, start.days_used)
-      and every i, planned in result { planned.is_replanned(@settlements[i], ids, today) }
+      and every i, planned in result { planned.is_replanned(@settlements[i], choices, today) }
   }
 
-  claim if succeeds { @has_stops_as_asked(result, ids, start) }
+  claim if succeeds { @has_stops_as_asked(result, choices, start) }
 
   boat = @boat(today)
   var planned = copy @settlements[..boat.next], used: Int = boat.days_used
   for i in boat.next..@settlements.size {
     invariant planned.size == i and used >= boat.days_used
     invariant stops_fit(@route(), planned) and stops_end_by(@route(), planned, used)
-    invariant @has_stops_as_asked(planned, ids, boat)
-    invariant @follows_timetable(planned, ids, boat, used)
+    invariant @has_stops_as_asked(planned, choices, boat)
+    invariant @follows_timetable(planned, choices, boat, used)
     invariant used == boat.days_used
       or any k in 0..i { planned[k].days_before_stop(@route()) == used - 1 }
 
     settlement = @settlements[i]
-    proof @timetable_goes_on(planned, ids, boat, used)
-    if ids.has(settlement.id) and settlement.candidate(@route()) is some(candidate) {
-      used = candidate.days_after(used)
+    proof @timetable_goes_on(planned, choices, boat, used)
+    if settlement.call_for(choices, @route()) is some(call) {
+      used = call.wait.days_after(used)
       if used > @route().spare_days {
         fail calls.invalid("Those stops don't fit within the spare days.")
       }

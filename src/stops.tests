@@ -26,8 +26,8 @@ fn take_step(edit voyage: River, step: Step, today: Int) {
     :report(at, absent, home_in) => voyage.report("{at}", absent, march(10 + home_in), today)
     :withdraw(at) => voyage.enter("{at}", :withdrawal, today)
     :visit(at, found) => voyage.enter("{at}", :second_visit(found), today)
-    :approve(spots) => voyage.approve(spots.map(at => "{at}"), on(today))
-    :approve_suggestion => voyage.approve(suggested_ids(voyage, today), on(today))
+    :approve(spots) => voyage.stop_at(spots.map(at => "{at}"), on(today))
+    :approve_suggestion => voyage.approve(suggestion_for(voyage, today), on(today))
     :next_day => {}
     :change_trip(leaves_in, spare_days) => voyage.set_trip(
       Trip { ..voyage.trip, leaves_on: march(8 + leaves_in), spare_days },
@@ -95,9 +95,9 @@ fn sail(take voyage: River, first_day: Int, steps: [Step]) {
     for settlement in earlier.settlements { expect_kept(settlement, voyage, step, today) }
 
     var approved = copy voyage
-    approved.approve(suggested_ids(voyage, today), on(today))
+    approved.approve(suggestion_for(voyage, today), on(today))
     expect booked(approved.settlements[boat.next..]).map(it => it.id)
-      == suggested_ids(voyage, today)
+      == suggestion_for(voyage, today).map(it => it.id)
   }
 }
 
@@ -132,7 +132,7 @@ test "the suggestion can always be approved, and the boat never goes back" (step
 // Random steps seldom get as far as a boat that's waiting for its families.
 test "so too from part way down" (stops: List<Spot>, days_out: Few, steps: List<Step>) {
   var voyage = setting_out()
-  voyage.approve(stops.map(at => "{at}"), on(9)) catch _ { voyage.approve(["2"], on(9)) }
+  voyage.stop_at(stops.map(at => "{at}"), on(9)) catch _ { voyage.stop_at(["2"], on(9)) }
   sail(voyage, 10 + days_out, steps)
 }
 
@@ -145,7 +145,7 @@ test "so too for any three steps, while the boat waits for a stop or makes it" {
 
   var voyage = setting_out()
   voyage.report("2", 3, march(13), 9)
-  voyage.approve(["2"], on(9))
+  voyage.stop_at(["2"], on(9))
   today = each(12, 13)
   for first in steps {
     for second in steps {
@@ -158,9 +158,9 @@ test "so too for any change of trip, while the boat waits or once it has given u
   var voyage = setting_out()
   voyage.set_trip(Trip { ..voyage.trip, spare_days: 5 }, march(9))
   voyage.report("0", 2, march(13), 9)
-  voyage.approve(["0", "4"], on(9))
+  voyage.stop_at(["0", "4"], on(9))
   today = each(11, 12)
-  if each(true, false) { voyage.approve(["4"], on(today)) }
+  if each(true, false) { voyage.stop_at(["4"], on(today)) }
   for a in 0..=5 {
     for b in 0..=5 {
       sail(voyage, today, [:change_course(a, b), :next_day])
@@ -172,7 +172,7 @@ test "so too for any change of trip, while the boat waits or once it has given u
 test "a trip that's moved earlier doesn't use more days than it has" {
   var voyage = river_with([9])
   voyage.report("0", 1, march(10))
-  voyage.approve(["0"], on(9))
+  voyage.stop_at(["0"], on(9))
   voyage.set_trip(Trip { ..voyage.trip, leaves_on: march(8), spare_days: 0 }, march(9))
   expect voyage.boat(march(9)).days_used == 0
 }

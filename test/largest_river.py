@@ -38,7 +38,7 @@ def wait_for_server():
 
 def approve_suggestion(river):
     plan = call("board/get", id=river)["plan"]
-    call("return_trip/approve", river_id=river, seen=plan["basis"], stop_ids=plan["suggested_ids"])
+    call("return_trip/approve", river_id=river, seen=plan["basis"], choices=plan["suggested"])
     return {row["id"] for row in call("board/get", id=river)["rows"] if row.get("stop_day")}
 
 

@@ -1,7 +1,7 @@
 // Lays the return trip out by date, with the approved stops or with ones that are being tried.
 import time { Date }
-import ../../share/basis
-import ../../share/planner { Candidate }
+import ../../share/basis { Basis, Booking }
+import ../../share/planner { Candidate, Choice }
 import ../../src/board { Board, BoardRow }
 
 // One settlement on the way down. `arrives_on` is none once it's behind the boat. `is_under_way`
@@ -20,39 +20,63 @@ pub fn Leg.days_waited(self) -> Int {
   time.days_between(arrival, stop)
 }
 
+// The households that its stop catches.
+pub fn Leg.caught(self) -> Int {
+  (some(tally), some(day)) = (@row.tally, @stop_day) else return 0
+  tally.home_by(day)
+}
+
 pub type DayUse = stop | wait | free
 
-// `days` has each spare day, and more if the stops run over.
-pub data Itinerary { legs: List<Leg>, days: List<DayUse>, days_used: Int, ends_on: Date }
+// `bookings` are the stops ahead of the boat. `days` has each spare day, and more if they run over.
+pub data Itinerary {
+  legs: List<Leg>,
+  bookings: List<Booking>,
+  days: List<DayUse>,
+  days_used: Int,
+  ends_on: Date,
+}
 
 pub fn Itinerary.stops_ahead(self) -> List<Leg> {
   @legs.filter(leg => leg.stop_day is not none and not leg.row.is_behind)
 }
 
+// A stop that waits for the last group that's home by `day`, or else for the earliest. Returns none
+// if the settlement has no group on offer.
+pub fn choice_by(seen: Basis, id: Str, day: Date?) -> Choice? {
+  waits = try seen.outlook.candidates.first_where(it => it.id == id)?.waits
+  awaited = waits.last_where(it => day is some(by) and it.home_on <= by) else try waits.first()
+  Choice { id, waits_for: awaited.home_on }
+}
+
+// An approved stop waits for the last group that it catches.
+pub fn approved_choices(seen: Basis) -> List<Choice> {
+  seen.booked.filter_map(it => choice_by(seen, it.id, it.day))
+}
+
 // With no `proposal`, the stops are the approved ones.
-pub fn lay_out(shown: Board, proposal: List<Text>?) -> Itinerary {
+pub fn lay_out(shown: Board, proposal: List<Choice>?) -> Itinerary {
   // Each settlement has a leg. Ahead of the boat, a proposal's dates are those that approving it
   // would give, and the other dates are those that were approved.
   claim result.legs.map(leg => leg.row) == shown.rows.reversed()
   claim every leg in result.legs {
     leg.id == leg.row.id
       and leg.stop_day == match proposal {
-        some(ids) if not leg.row.is_behind =>
-          shown.plan.basis.bookings_at(ids).first_where(it => it.id == leg.id)?.day
+        some(choices) if not leg.row.is_behind =>
+          shown.plan.basis.bookings_at(choices).first_where(it => it.id == leg.id)?.day
         else => leg.row.stop_day
       }
   }
 
   (trip, outlook) = (shown.plan.basis.trip, shown.plan.basis.outlook)
-  proposed = proposal.map(ids => shown.plan.basis.bookings_at(ids))
+  proposed = proposal.map(choices => shown.plan.basis.bookings_at(choices))
   var legs = List<Leg>(), used: Int = outlook.days_used
   for row in reverse shown.rows {
-    candidate = outlook.candidates.first_where(it => it.id == row.id)
     is_under_way = row.stop_day == shown.today and row.found is none
     var leg = Leg {
       id: row.id,
       row,
-      candidate,
+      candidate: outlook.candidates.first_where(it => it.id == row.id),
       arrives_on: none,
       stop_day: row.stop_day,
       is_under_way,
@@ -74,6 +98,7 @@ pub fn lay_out(shown: Board, proposal: List<Text>?) -> Itinerary {
   Itinerary {
     days: day_uses(shown, legs, days_used),
     legs,
+    bookings: proposed else shown.plan.basis.booked,
     days_used,
     ends_on: trip.day_at(0, used),
   }

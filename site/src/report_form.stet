@@ -12,7 +12,13 @@ import ./layout { Field }
 data GroupRow { key id: Int, households: Households, home_on: Day? = none }
 
 // A report as the form has it. Until the absent are split into rows, `home_on` is for all of them.
-data Typed { counted: Count, absent: Count, home_on: Day? = none, rows: List<GroupRow> = [], note: Note = "" }
+data Typed {
+  counted: Count,
+  absent: Count,
+  home_on: Day? = none,
+  rows: List<GroupRow> = [],
+  note: Note = "",
+}
 
 fn typed_from(tally: Tally) -> Typed {
   var typed = Typed { counted: tally.counted, absent: tally.absent, note: tally.note }
@@ -137,7 +143,12 @@ view WhenHome(edit draft: Draft<Typed>) {
           type="date"
           value={edit @draft.rows[i].home_on}
         />
-        <button type="button" class="ghost icon" aria-label="Remove group {i + 1}" on.click={remove_row(i)}>
+        <button
+          type="button"
+          class="ghost icon"
+          aria-label="Remove group {i + 1}"
+          on.click={remove_row(i)}
+        >
           <Icon name={icons.x}/>
         </button>
       </div>

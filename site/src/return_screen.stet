@@ -3,6 +3,7 @@ import calls
 import icons { Icon }
 import locale
 import widgets/toasts
+import ../../share/planner { Choice }
 import ../../src/account
 import ../../src/board { Board }
 import ../../src/return_trip
@@ -21,22 +22,28 @@ view ReturnScreen(id: Text) at "/rivers/{id}/downriver" in Shell {
 
   // The stops that the supervisor has ticked. Until they do, a plan that awaits approval opens on
   // the suggestion, and any other on the approved stops.
-  var ticked: List<Text>? = none
+  var ticked: List<Choice>? = none
   live offered = if @may_approve and @shown.plan.awaits_approval {
-    @shown.plan.suggested_ids
+    @shown.plan.suggested
   } else {
     none
   }
 
-  live proposal = if @ticked is none { @offered } else { @ticked }
+  // A report may take away a group that a ticked stop was waiting for.
+  live proposal = (if @ticked is none { @offered } else { @ticked }).map(asked => {
+    asked.filter_map(it => itinerary.choice_by(@shown.plan.basis, it.id, it.waits_for))
+  })
+
+  live choices = @proposal else itinerary.approved_choices(@shown.plan.basis)
   live laid_out = itinerary.lay_out(@shown, @proposal)
   var open_id: Text? = none
   var is_giving_position = false
 
-  fn tick(settlement_id: Text, is_ticked: Bool) {
-    var ids = @laid_out.stops_ahead().map(leg => leg.id).filter(other => other != settlement_id)
-    if is_ticked { ids.push(settlement_id) }
-    @ticked = ids
+  // Changes one settlement's stop, and keeps what the others wait for.
+  fn choose(settlement_id: Text, choice: Choice?) {
+    var changed = @choices.filter(other => other.id != settlement_id)
+    if choice is some(stop) { changed.push(stop) }
+    @ticked = changed
   }
 
   <RiverHeader id={id} trip={@shown.trip} is_sample={@shown.is_sample} current={:downriver}/>
@@ -44,12 +51,7 @@ view ReturnScreen(id: Text) at "/rivers/{id}/downriver" in Shell {
     <aside class="card stack plan" aria-label="The plan">
       <Summary shown={@shown} laid_out={@laid_out} is_proposal={@proposal is not none}/>
       if @may_approve {
-        <Decision
-          shown={@shown}
-          laid_out={@laid_out}
-          is_proposal={@proposal is not none}
-          ticked={edit @ticked}
-        />
+        <Decision shown={@shown} laid_out={@laid_out} proposal={@proposal} ticked={edit @ticked}/>
       } else if @shown.plan.awaits_approval {
         <p class="alert warning">
           "A supervisor has yet to look at the latest reports, so these stops may change."
@@ -73,7 +75,7 @@ view ReturnScreen(id: Text) at "/rivers/{id}/downriver" in Shell {
       shown={@shown}
       laid_out={@laid_out}
       may_tick={@may_approve}
-      on.tick={tick(value.0, value.1)}
+      on.choose={choose(value.0, value.1)}
       on.open={@open_id = value}
     />
   </div>
@@ -99,12 +101,12 @@ view ReturnScreen(id: Text) at "/rivers/{id}/downriver" in Shell {
 }
 
 fn is_suggestion(shown: Board, laid_out: Itinerary) -> Bool {
-  laid_out.stops_ahead().map(leg => leg.id) == shown.plan.suggested_ids
+  laid_out.bookings == shown.plan.basis.bookings_at(shown.plan.suggested)
 }
 
 view Summary(shown: Board, laid_out: Itinerary, is_proposal: Bool) {
   live stops = laid_out.legs.filter(leg => leg.is_under_way) + laid_out.stops_ahead()
-  live caught = @stops.sum(leg => leg.row.progress.absent)
+  live caught = @stops.sum(leg => leg.caught())
   live absent = shown.rows.sum(row => row.progress.absent)
   live spare_days = shown.trip.spare_days
 
@@ -147,40 +149,43 @@ view Summary(shown: Board, laid_out: Itinerary, is_proposal: Bool) {
   </dl>
 }
 
-view Decision(shown: Board, laid_out: Itinerary, is_proposal: Bool, edit ticked: List<Text>?) {
+view Decision(
+  shown: Board,
+  laid_out: Itinerary,
+  proposal: List<Choice>?,
+  edit ticked: List<Choice>?,
+) {
+  live seen = shown.plan.basis
   live decision = calls.deciding_on(shown.plan.basis)
-  live stop_ids = laid_out.stops_ahead().map(leg => leg.id)
-  live booked_ids = shown.plan.basis.booked.map(it => it.id)
   live days_over = laid_out.days_used - shown.trip.spare_days
-  live runs_over = @days_over > 0 and not @stop_ids.is_empty()
+  live runs_over = @days_over > 0 and not laid_out.bookings.is_empty()
 
-  // If there's news, they have to be approved again to say that it has been seen.
-  fn go_back_to_approved() {
-    @ticked = if shown.plan.awaits_approval { @booked_ids } else { none }
-  }
+  // If there's news, the approved stops have to be approved again to say that it has been seen.
+  live kept = if shown.plan.awaits_approval { itinerary.approved_choices(@seen) } else { none }
+  live kept_bookings = @kept.map(choices => @seen.bookings_at(choices)) else @seen.booked
 
   if @runs_over {
     <p role="alert" class="alert danger">
       "That's {days(@days_over)} more than the boat can spare."
     </p>
   }
-  if is_proposal {
+  if proposal is some(choices) {
     <button
       class="primary"
       disabled={@runs_over}
       on.click={
-        await Server.return_trip.approve(shown.id, @decision.seen, @stop_ids)
+        await Server.return_trip.approve(shown.id, @decision.seen, choices)
         @ticked = none
         toasts.show("Approved. The team will see it when they next connect.", kind: :success)
       }
     >
-      if @stop_ids.is_empty() { "Approve with no stops" } else { "Approve these stops" }
+      if choices.is_empty() { "Approve with no stops" } else { "Approve these stops" }
     </button>
   }
   if not is_suggestion(shown, laid_out) {
-    <button on.click={@ticked = shown.plan.suggested_ids}>"Use the suggestion"</button>
+    <button on.click={@ticked = shown.plan.suggested}>"Use the suggestion"</button>
   }
-  if @stop_ids != @booked_ids and not @booked_ids.is_empty() {
-    <button class="ghost" on.click={go_back_to_approved()}>"Keep the approved stops"</button>
+  if laid_out.bookings != @kept_bookings and not @seen.booked.is_empty() {
+    <button class="ghost" on.click={@ticked = @kept}>"Keep the approved stops"</button>
   }
 }

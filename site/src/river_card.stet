@@ -49,7 +49,7 @@ pub view RiverCard(shown: Board) {
 }
 
 view PlanLink(shown: Board) {
-  live suggested = shown.plan.suggested_ids.size.with_noun("suggested stop", "suggested stops")
+  live suggested = shown.plan.suggested.size.with_noun("suggested stop", "suggested stops")
   live ahead = shown.plan.basis.booked.size
 
   <a class="button" class.primary={shown.plan.awaits_approval} href="/rivers/{shown.id}/downriver">

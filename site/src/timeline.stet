@@ -1,19 +1,20 @@
 // The return trip as a list, from where the boat turns down to its port.
 import locale
 import time { Date }
+import ../../share/planner { Choice }
 import ../../share/trip { Mooring, Trip }
 import ../../src/board { Board }
 import ./entry_dialog { EntryButton, is_visit_due }
 import ./figures { days, describe_groups, short_date }
 import ./itinerary { Itinerary, Leg }
 
-// `on.tick` gets a settlement's id, and whether to stop there. `on.open` gets the id of one whose
-// second visit is to be recorded.
+// `on.choose` gets a settlement's id, and the stop to make there, if any. `on.open` gets the id of
+// one whose second visit is to be recorded.
 pub view Timeline(
   shown: Board,
   laid_out: Itinerary,
   may_tick: Bool,
-  on.tick: (Text, Bool),
+  on.choose: (Text, Choice?),
   on.open: Text,
 ) {
   live legs_above = legs_above_mooring(laid_out.legs, shown.plan.basis.trip)
@@ -44,7 +45,10 @@ pub view Timeline(
                 type="checkbox"
                 aria-label="Stop at {leg.row.place.name}"
                 checked={leg.stop_day is not none}
-                on.change={on.tick((leg.id, checked))}
+                on.change={
+                  earliest = itinerary.choice_by(shown.plan.basis, leg.id, none)
+                  on.choose((leg.id, if checked { earliest } else { none }))
+                }
               />
               "Stop"
             </label>

@@ -1,0 +1,173 @@
+// Scenes in which families come home on different days.
+import calls { Seen }
+import time { Date }
+import server/scenarios { wait }
+import ../share/basis { Booking }
+import ../share/planner { Choice }
+import ../share/trip { march, purus }
+import ./crew { Crew, set_up_purus }
+import ./main { play }
+import ./return_trip
+
+with scenarios
+
+// Of the 26 absent, Bacuri has one home on April 9, and one nobody knows when.
+fn in_groups(spare_days: Int = 4) -> Crew {
+  crew = set_up_purus()
+  crew.set_trip(purus(spare_days))
+  crew.report("Dourado", 38, 2, march(4))
+  crew.report_groups("Cajual", 20, 10, [(4, 11), (6, 13)])
+  crew.report_groups("Bacuri", 11, 9, [(7, 13), (1, 40), (1, 0)])
+  crew.report("Ariá", 7, 5, march(15))
+  crew
+}
+
+const all_four: [Str] = ["Dourado", "Cajual", "Bacuri", "Ariá"]
+
+// Each is a stop's settlement, its day in March, and what it catches.
+fn Crew.describe(self, stops: [Booking]) -> List<Text> {
+  rows = @board().rows
+  stops.map(stop => {
+    row = rows.first_where(it => it.id == stop.id) else never
+    "{row.place.name} {stop.day.day}: {stop.caught}"
+  })
+}
+
+fn Crew.suggested(self) -> List<Text> {
+  plan = @board().plan
+  @describe(plan.basis.bookings_at(plan.suggested))
+}
+
+fn Crew.approved(self) -> List<Text> { @describe(@board().plan.basis.booked) }
+
+test "the suggestion waits for a later group only if that catches more" {
+  play(() => {
+    spare_days = each(4, 3)
+    crew = in_groups(spare_days)
+    expected: List<Text> = if spare_days == 4 {
+      ["Dourado 10: 2", "Cajual 13: 10", "Bacuri 15: 7"]
+    } else {
+      ["Cajual 11: 4", "Bacuri 13: 7", "Ariá 15: 5"]
+    }
+
+    expect crew.suggested() == expected
+    crew.approve_suggestion()
+    expect crew.approved() == expected
+  })
+}
+
+test "a supervisor chooses which group a stop waits for, among those that are home in time" {
+  play(() => {
+    crew = in_groups()
+    earlier = crew.board()
+    expect crew.admin.send(crew.approval(all_four, waits: [("Cajual", 13)])) fails e
+      and e.message.contains("don't fit")
+    for waits_for in [march(12), march(14), Date.of(2027, 4, 9) else never] {
+      choice = Choice { id: crew.row("Bacuri").id, waits_for }
+      expect crew.admin.send(
+        Server.return_trip.approve(crew.river_id, Seen.of(earlier.plan.basis), [choice])
+      ) fails e and e.message.contains("home in time")
+    }
+
+    both = [11, 13].map(day => Choice { id: crew.row("Cajual").id, waits_for: march(day) })
+    expect crew.admin.send(
+      Server.return_trip.approve(crew.river_id, Seen.of(earlier.plan.basis), both)
+    ) fails e and e.kind is :invalid
+    expect crew.board() == earlier
+
+    crew.admin.send(crew.approval(all_four))
+    expect crew.approved() == ["Dourado 10: 2", "Cajual 12: 4", "Bacuri 14: 7", "Ariá 16: 5"]
+    expect not crew.board().plan.awaits_approval
+  })
+}
+
+test "a stop catches every group that's home by its day, and not just the one that it waits for" {
+  play(() => {
+    crew = in_groups()
+    crew.report("Dourado", 38, 2, march(11))
+    crew.admin.send(crew.approval(["Dourado", "Cajual"], waits: [("Cajual", 11)]))
+    expect crew.approved() == ["Dourado 11: 2", "Cajual 13: 10"]
+  })
+}
+
+test "a corrected report leaves a stop on its day while it still catches someone" {
+  play(() => {
+    crew = in_groups()
+    crew.approve_suggestion()
+    crew.report_groups("Cajual", 20, 10, [(4, 11), (6, 20)])
+    expect crew.approved() == ["Dourado 10: 2", "Cajual 13: 4", "Bacuri 15: 7"]
+    expect crew.suggested() == ["Dourado 10: 2", "Cajual 12: 4", "Bacuri 14: 7", "Ariá 16: 5"]
+    expect crew.board().plan.awaits_approval
+  })
+}
+
+test "a report that leaves nobody to catch calls the stop off, or is refused from its day" {
+  play(() => {
+    crew = in_groups()
+    crew.approve_suggestion()
+    today = each(1, 12, 13)
+    wait((today - 1) * 24h)
+    earlier = crew.board()
+    if today < 13 {
+      crew.report_groups("Cajual", 20, 10, [(4, 14), (6, 20)])
+      expect crew.row("Cajual").stop_day is none and crew.row("Bacuri").stop_day == march(15)
+    } else {
+      expect crew.report_groups("Cajual", 20, 10, [(4, 14), (6, 20)]) fails e
+        and e.message.contains("too late")
+      expect crew.board() == earlier
+      crew.report_groups("Cajual", 20, 10, [(1, 13), (9, 0)])
+      expect crew.row("Cajual").stop_day == march(13)
+    }
+  })
+}
+
+test "a late boat's suggestion goes by the new timetable" {
+  play(() => {
+    crew = in_groups(spare_days: 3)
+    crew.approve_suggestion()
+    wait(10 * 24h)
+    crew.admin.send(crew.positioning(300, march(13)))
+    expect crew.approved() == ["Ariá 15: 5"] and crew.board().plan.awaits_approval
+    expect crew.suggested() == ["Cajual 13: 10", "Bacuri 15: 7", "Ariá 17: 5"]
+  })
+}
+
+test "a second visit can count families who came home early" {
+  play(() => {
+    crew = in_groups(spare_days: 3)
+    crew.approve_suggestion()
+    wait(10 * 24h)
+    expect crew.enter("Cajual", :second_visit(11)) fails e
+      and e.message.contains("more than the 10")
+    crew.enter("Cajual", :second_visit(6))
+    expect crew.row("Cajual").progress.absent == 4
+  })
+}
+
+test "an approval is refused if a group that could be caught has changed, or the number absent" {
+  play(() => {
+    crew = in_groups()
+    approving = crew.approval(all_four)
+    match each(0..4) {
+      0 => crew.report_groups("Cajual", 20, 10, [(5, 11), (5, 13)])
+      1 => crew.report_groups("Cajual", 20, 10, [(4, 11), (6, 14)])
+      2 => crew.report("Dourado", 38, 2, march(5))
+      else => crew.report_groups("Bacuri", 10, 10, [(7, 13), (1, 40), (2, 0)])
+    }
+
+    earlier = crew.board()
+    expect crew.admin.send(approving) fails e and e.code == "changed_elsewhere"
+    expect crew.board() == earlier
+  })
+}
+
+test "a change among the groups that can't be caught stops no approval, and isn't news" {
+  play(() => {
+    crew = in_groups()
+    approving = crew.approval(all_four)
+    crew.report_groups("Bacuri", 11, 9, [(7, 13), (2, 0)])
+    crew.admin.send(approving)
+    crew.report_groups("Bacuri", 11, 9, [(7, 13), (2, 50)])
+    expect not crew.board().plan.awaits_approval
+  })
+}
