@@ -1,5 +1,6 @@
 // Scenes in which families come home on different days.
 import calls { Seen }
+import test_tabs { BrowserTab, css }
 import time { Date }
 import server/scenarios { wait }
 import ../share/basis { Booking }
@@ -169,5 +170,96 @@ test "a change among the groups that can't be caught stops no approval, and isn'
     crew.admin.send(approving)
     crew.report_groups("Bacuri", 11, 9, [(7, 13), (2, 50)])
     expect not crew.board().plan.awaits_approval
+  })
+}
+
+// ## Through the page
+
+fn stop_dates(tab: BrowserTab) -> List<Text> { tab.texts(css(".stop .when span")) }
+
+test "each stop shows what it catches, also in print, and the total counts only those"
+    with test_tabs {
+  play(() => {
+    crew = in_groups()
+    office = crew.admin.open_tab(crew.address("downriver"))
+    catches: List<Text> = ["Catches 2 of 2", "Catches 10 of 10", "Catches 7 of 9"]
+    expect office.texts(css(".catches")) == catches
+    expect office.texts(css(".remark")) == ["Wait here 1 day first."]
+    expect office.value("Cajual waits for") == "2027-03-13"
+    office.click("Approve these stops")
+
+    boat = crew.ana.open_tab(crew.address("downriver"))
+    expect boat.count(css("select")) == 0
+    for tab in [office, boat] {
+      tab.set_printing(true)
+      expect tab.texts(css(".catches")) == catches
+        and stop_dates(tab) == ["Mar 10", "Mar 13", "Mar 15"]
+      expect tab.texts(css(".catch")) == ["19 of the 26 still absent, in 3 stops"]
+    }
+  })
+}
+
+test "a supervisor ticks all four, and chooses which group Cajual waits for" with test_tabs {
+  play(() => {
+    crew = in_groups()
+    tab = crew.admin.open_tab(crew.address("downriver"))
+    expect tab.texts(css("[aria-label='Bacuri waits for'] option")) == ["the Mar 13 group"]
+    tab.click("Stop at Ariá")
+    expect tab.value("Cajual waits for") == "2027-03-13" and tab.is_disabled("Approve these stops")
+    expect tab.is_visible("That's 1 day more than the boat can spare.")
+
+    // A stop that's ticked anew starts with the earliest.
+    if each(true, false) {
+      tab.type("Cajual waits for", "the Mar 11 group")
+    } else {
+      for _ in 0..2 { tab.click("Stop at Cajual") }
+    }
+
+    expect stop_dates(tab) == ["Mar 10", "Mar 12", "Mar 14", "Mar 16"]
+    expect tab.texts(css(".catch")) == ["18 of the 26 still absent, in 4 stops"]
+    tab.click("Approve these stops")
+    expect crew.approved() == ["Dourado 10: 2", "Cajual 12: 4", "Bacuri 14: 7", "Ariá 16: 5"]
+    expect tab.is_visible("Approved stops") and not crew.board().plan.awaits_approval
+  })
+}
+
+test "changing one stop keeps what the others wait for, whether they're suggested or approved"
+    with test_tabs {
+  play(() => {
+    crew = in_groups()
+    if each(true, false) { crew.approve_suggestion() }
+    tab = crew.admin.open_tab(crew.address("downriver"))
+    tab.click("Stop at Dourado")
+    expect stop_dates(tab) == ["Mar 13", "Mar 15"] and tab.is_visible("Catches 10 of 10")
+    tab.type("Cajual waits for", "the Mar 11 group")
+    expect stop_dates(tab) == ["Mar 11", "Mar 13"] and tab.is_visible("Catches 4 of 10")
+  })
+}
+
+test "a chosen group is kept while another stop holds the boat up past a later one" with test_tabs {
+  play(() => {
+    crew = in_groups()
+    crew.report("Dourado", 38, 2, march(11))
+    tab = crew.admin.open_tab(crew.address("downriver"))
+    tab.type("Cajual waits for", "the Mar 11 group")
+    expect stop_dates(tab) == ["Mar 11", "Mar 13", "Mar 15"] and tab.is_visible("Catches 10 of 10")
+    tab.click("Stop at Dourado")
+    expect stop_dates(tab) == ["Mar 11", "Mar 13"]
+  })
+}
+
+test "if a report takes a chosen group away, the stop stays ticked and the supervisor is told"
+    with test_tabs {
+  play(() => {
+    crew = in_groups()
+    tab = crew.admin.open_tab(crew.address("downriver"))
+    tab.click("Stop at Dourado")
+    crew.report_groups("Cajual", 20, 10, [(4, 11), (6, 20)])
+    wait(15s)
+    expect tab.value("Cajual waits for") == "2027-03-11" and tab.is_visible("Catches 4 of 10")
+    tab.click("Approve these stops")
+    expect tab.has_text(css("body"), "changed since") and crew.approved().is_empty()
+    tab.click("Approve these stops")
+    expect crew.approved() == ["Cajual 11: 4", "Bacuri 13: 7"]
   })
 }

@@ -226,11 +226,12 @@ test "a supervisor tries other stops, and can't approve too many" with test_tabs
 
 type Few = Int where 0 <= it <= 5
 
-// What's reported at a settlement, and whether the supervisor presses its box.
-data Finding { absent: Few, home_in: Few, is_pressed: Bool }
+// What's reported at a settlement, and whether the supervisor presses its box or picks its last
+// group. `later` is a second group, which is home that many days after the first.
+data Finding { absent: Few, home_in: Few, later: Few?, is_pressed: Bool, waits_for_last: Bool }
 
 // The proofs cover the dates that the page works out, but not what it draws or what it sends.
-test "the dates on a supervisor's screen are those that get approved" (
+test "the dates and numbers on a supervisor's screen are those that get approved" (
   findings: (Finding, Finding, Finding, Finding),
   speed: Few,
   spare_days: Few,
@@ -244,8 +245,10 @@ test "the dates on a supervisor's screen are those that get approved" (
     drawn = [findings.0, findings.1, findings.2, findings.3]
     places = crew.board().rows.reversed().map(row => row.place)
     for i, place in places {
-      absent = drawn[i].absent + 1
-      crew.report(place.name, place.households - absent, absent, march(9 + i + drawn[i].home_in))
+      var groups: List<(Int, Int)> = [(drawn[i].absent + 1, 9 + i + drawn[i].home_in)]
+      if drawn[i].later is some(days) { groups.push((2, groups[0].1 + days)) }
+      absent = groups.sum(it => it.0)
+      crew.report_groups(place.name, place.households - absent, absent, groups)
     }
 
     if was_approved { crew.approve_suggestion() }
@@ -258,20 +261,35 @@ test "the dates on a supervisor's screen are those that get approved" (
     for i, place in places {
       box = "Stop at {place.name}"
       if drawn[i].is_pressed and tab.is_visible(box) { tab.click(box) }
+      offered = tab.texts(css("[aria-label='{place.name} waits for'] option"))
+      if drawn[i].waits_for_last and offered.last() is some(last) {
+        tab.type("{place.name} waits for", last)
+      }
     }
 
     (names, dates) = (tab.texts(css(".stop h3")), tab.texts(css(".stop .when span")))
+    catches = tab.texts(css(".catches"))
     if tab.count(css(".alert.danger")) > 0 {
       // The server agrees that they run over.
       ticked = places
         .map(it => it.name[..])
         .filter(name => tab.is_visible("Stop at {name}") and tab.is_checked("Stop at {name}"))
-      expect crew.admin.send(crew.approval(ticked)) fails e and e.message.contains("don't fit")
+      waits = ticked.filter(name => tab.is_visible("{name} waits for")).map(name => {
+        (name, Int(Date.parse(tab.value("{name} waits for"))?.day else 0))
+      })
+
+      expect crew.admin.send(crew.approval(ticked, waits: waits)) fails e
+        and e.message.contains("don't fit")
     } else {
       if tab.count(css(".plan button.primary")) > 0 { tab.click(css(".plan button.primary")) }
       stops = crew.board().rows.reversed().filter(row => row.stop_day is not none)
       expect names == stops.map(row => "{row.place.name} km {row.place.km}")
       expect dates == stops.map(row => "Mar {row.stop_day?.day else 0}")
+      expect catches == stops.map(row => {
+        tally = row.tally else never
+        home = tally.groups.filter(it => (it.home_on?.day else 99) <= (row.stop_day?.day else 0))
+        "Catches {census.households_in(home)} of {tally.absent}"
+      })
     }
   })
 }

@@ -74,6 +74,7 @@ view ReturnScreen(id: Text) at "/rivers/{id}/downriver" in Shell {
     <Timeline
       shown={@shown}
       laid_out={@laid_out}
+      choices={@choices}
       may_tick={@may_approve}
       on.choose={choose(value.0, value.1)}
       on.open={@open_id = value}

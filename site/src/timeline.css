@@ -23,8 +23,11 @@ h3 { margin: 0; font: 600 1rem var(--font-sans) }
 h3 small { color: var(--muted-foreground); font-weight: 400; white-space: nowrap }
 p { margin: 0; font-size: .875rem }
 .finding { color: var(--muted-foreground) }
+.catches { color: var(--primary-text); font-weight: 650 }
+.waits-for { display: flex; flex-wrap: wrap; gap: .25rem .5rem; align-items: center; margin-top: .4rem; font-size: .875rem }
+.waits-for select { width: auto }
 .remark { font-weight: 550 }
 .badge { background: var(--primary); color: var(--primary-foreground) }
 .tick { display: flex; gap: .5rem; align-items: center; padding-block: .5rem; cursor: pointer }
 
-@media print { li { break-inside: avoid } }
+@media print { li { break-inside: avoid } .waits-for { display: none } }

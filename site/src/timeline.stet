@@ -13,6 +13,7 @@ import ./itinerary { Itinerary, Leg }
 pub view Timeline(
   shown: Board,
   laid_out: Itinerary,
+  choices: List<Choice>,
   may_tick: Bool,
   on.choose: (Text, Choice?),
   on.open: Text,
@@ -34,7 +35,11 @@ pub view Timeline(
           <div>
             <h3>"{leg.row.place.name} "<small>"km {leg.row.place.km}"</small></h3>
             <p class="finding">{finding(leg, shown.plan.basis.trip)}</p>
+            if leg.stop_day is not none { <p class="catches">{catches(leg)}</p> }
             if remark(leg, shown.today) is some(text) { <p class="remark">{text}</p> }
+            if may_tick and choices.first_where(it => it.id == leg.id) is some(choice) {
+              <GroupPicker leg={leg} choice={choice} on.choose={on.choose((leg.id, value))}/>
+            }
           </div>
           if is_visit_due(leg.row, shown.today) {
             <EntryButton row={leg.row} today={shown.today} on.click={on.open(leg.id)}/>
@@ -61,6 +66,25 @@ pub view Timeline(
     if laid_out.legs.size == @legs_above { <Moored shown={shown}/> }
     <Terminus day={laid_out.ends_on} name={shown.trip.port} km={0}/>
   </ol>
+}
+
+// Which group a stop waits for. A report with one date leaves nothing to choose.
+view GroupPicker(leg: Leg, choice: Choice, on.choose: Choice) {
+  (some(candidate), some(tally)) = (leg.candidate, leg.row.tally) else return
+  if tally.groups.size < 2 { return }
+
+  <label class="waits-for">
+    "Waits for"
+    <select
+      aria-label="{leg.row.place.name} waits for"
+      value={choice.waits_for}
+      on.change={on.choose(Choice { id: leg.id, waits_for: value })}
+    >
+      for wait in candidate.waits key wait.home_on {
+        <option value="{wait.home_on}">"the {short_date(wait.home_on)} group"</option>
+      }
+    </select>
+  </label>
 }
 
 view Terminus(day: Date, name: Str, km: Int) {
@@ -120,6 +144,11 @@ fn finding(leg: Leg, route: Trip) -> Text {
   if tally.groups.all(it => it.home_on is none) { return away }
   last_chance = route.day_at(leg.row.place.km, route.spare_days - 1)
   "{away}. A stop here would have to be by {short_date(last_chance)}."
+}
+
+fn catches(leg: Leg) -> Text {
+  verb = if leg.row.found is none { "Catches" } else { "Expected" }
+  "{verb} {leg.caught()} of {leg.row.tally?.absent else 0}"
 }
 
 // What the stop costs, and how it differs from what was approved.
