@@ -34,7 +34,17 @@ fn booking(stop: Call, day: Date) -> Booking {
   Booking { id: stop.at.id, km: stop.at.km, day, caught: stop.at.caught_on(day) }
 }
 
-pub fn caught(bookings: [Booking]) -> Int { bookings.sum(it => it.caught) }
+// Whether these stops catch more than the approved ones, or as many in fewer spare days.
+pub fn Basis.would_gain_by(self, stops: [Booking]) -> Bool {
+  (caught(stops), @days_gone_after(@booked)) > (caught(@booked), @days_gone_after(stops))
+}
+
+fn caught(stops: [Booking]) -> Int { stops.sum(it => it.caught) }
+
+fn Basis.days_gone_after(self, stops: [Booking]) -> Int {
+  last = stops.last() else return @outlook.days_used
+  @trip.days_used_by(last.km, last.day) + 1
+}
 
 pub spec fn Basis.timetable_for(self, choices: [Choice]) -> [Booking] {
   timetable(@trip, @outlook.stops_at(choices), @outlook.days_used)

@@ -122,6 +122,44 @@ test "a report that leaves nobody to catch calls the stop off, or is refused fro
   })
 }
 
+test "a stop that now waits for nobody keeps its day, and an earlier one awaits approval" {
+  play(() => {
+    crew = waiting_for_nobody()
+    expect crew.approved() == ["Cajual 13: 10"] and crew.suggested() == ["Cajual 11: 10"]
+    expect crew.board().plan.awaits_approval
+
+    // By March 13 it's too late to gain anything.
+    wait(11 * 24h)
+    expect crew.suggested() == ["Cajual 12: 10"] and crew.board().plan.awaits_approval
+    wait(24h)
+    expect not crew.board().plan.awaits_approval
+  })
+}
+
+// Cajual's stop was approved for March 13, and then all of its families turn out to be home sooner.
+fn waiting_for_nobody() -> Crew {
+  crew = set_up_purus()
+  crew.set_trip(purus(spare_days: 4))
+  crew.report_groups("Cajual", 20, 10, [(4, 11), (6, 13)])
+  crew.approve_suggestion()
+  expect crew.approved() == ["Cajual 13: 10"]
+  crew.report("Cajual", 20, 10, march(11))
+  crew
+}
+
+test "nothing awaits approval if the suggestion catches as many in as many days" {
+  play(() => {
+    crew = set_up_purus()
+    crew.report("Dourado", 38, 2, march(4))
+    crew.report("Cajual", 26, 4, march(11))
+    crew.report_groups("Bacuri", 14, 6, [(6, 14)])
+    crew.admin.send(crew.approval(["Dourado", "Cajual", "Bacuri"]))
+    crew.report_groups("Cajual", 26, 4, [(1, 11), (3, 12)])
+    expect crew.approved() == ["Dourado 10: 2", "Cajual 12: 4", "Bacuri 14: 6"]
+    expect not crew.board().plan.awaits_approval
+  })
+}
+
 test "a late boat's suggestion goes by the new timetable" {
   play(() => {
     crew = in_groups(spare_days: 3)

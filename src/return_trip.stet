@@ -10,7 +10,7 @@ import ./logbook
 import ./river { River, Stamp }
 import ./state { DatedStop, State }
 
-// A plan awaits approval when there's news since the last one, and the suggestion would catch more.
+// A plan awaits approval when there's news since the last one, and the suggestion would do better.
 pub data Plan { basis: Basis, suggested: List<Choice>, awaits_approval: Bool }
 
 pub fn plan_for(saved: River, today: Date) -> Plan {
@@ -19,7 +19,7 @@ pub fn plan_for(saved: River, today: Date) -> Plan {
 
   seen = saved.basis(today)
   suggested = seen.outlook.suggestion().map(it => it.choice())
-  is_better = basis.caught(seen.bookings_at(suggested)) > basis.caught(seen.booked)
+  is_better = seen.would_gain_by(seen.bookings_at(suggested))
   Plan { basis: seen, suggested, awaits_approval: saved.has_news and is_better }
 }
 
