@@ -1,7 +1,7 @@
 # Notes
 
 ## Open questions
-- **Should a supervisor be able to approve a stop again for a later day than it needs?** Here they can't, since a stop falls on the first day that it can with its group home. If Cajual is approved for March 13 and its families turn out to be home on the 11th, any new approval moves it, even after "Keep the approved stops", and the page says so first. Leaving the plan unapproved keeps the 13th, but it goes on awaiting approval.
+- **Should an approved stop remember the group that was chosen for it?** Here only its day is saved, so it then waits for the last group that it catches. Say that Cajual is ticked for its March 11 group, but stops further up put it on the 13th, when its second group is home too. If one of those is unticked after the approval, Cajual stays on the 13th with 10 of 10, until the supervisor picks the earlier group again. The alternative is to save the choice, and have the stop move up and catch fewer.
 
 ## Rules that always hold
 1. Return stops run in downstream order.
@@ -56,6 +56,7 @@ Nobody can join without an invitation. An invitation can be withdrawn until it's
 - A stop is approved for the first day that it can be with its group home, and only at a settlement that has a report and is still ahead of the boat.
 - An approval is refused if the trip, the position, the stops, or a group that could be caught has changed since the supervisor saw them. So it is if that group's settlement has moved, or has another number absent.
 - A plan awaits approval when something has changed since the last one, and the suggestion catches more households than the approved stops do on their days, or as many in fewer spare days.
+- A supervisor can turn a suggestion down by keeping the approved stops. They stay on their days, even if they could now be sooner, and that counts as an approval.
 - A stop can't be called off on its own day, since the team may be making it out of signal. The one exception is a position that says the boat never got there.
 - A corrected report leaves an approved stop on its day while it still catches someone, and the form warns if fewer would be home by then. If nobody would, that stop is called off, and the others keep their days. From the stop's own day, such a report is refused, and the team records the second visit instead.
 - A changed trip calls off the stops that no longer fit, including any that the boat can't now reach in time after the days that it has waited. Of two that now clash, the one further up is kept.

@@ -100,6 +100,7 @@ fn set_up_for_search(name: Str) -> Customer {
   (ana, admin) = (customer.people[0], customer.staff[0])
   team = Crew { admin, ana, river_id: ana.send(Server.rivers.list())[0].id }
   admin.send(team.approval([name]))
+  admin.send(Server.return_trip.keep_stops(team.river_id, Seen.of(team.board().plan.basis)))
   admin.send(Server.people.set_role(awaited("promoted-{name}"), :supervisor))
   customer
 }

@@ -147,6 +147,17 @@ fn waiting_for_nobody() -> Crew {
   crew
 }
 
+test "only a supervisor keeps the approved stops, and not from a screen that's out of date" {
+  play(() => {
+    crew = waiting_for_nobody()
+    keeping = Server.return_trip.keep_stops(crew.river_id, Seen.of(crew.board().plan.basis))
+    expect crew.ana.send(keeping) fails e and e.kind is :forbidden
+    crew.report_groups("Cajual", 20, 10, [(9, 11), (1, 0)])
+    expect crew.admin.send(keeping) fails e and e.code == "changed_elsewhere"
+    expect crew.board().plan.awaits_approval
+  })
+}
+
 test "nothing awaits approval if the suggestion catches as many in as many days" {
   play(() => {
     crew = set_up_purus()
@@ -299,5 +310,41 @@ test "if a report takes a chosen group away, the stop stays ticked and the super
     expect tab.has_text(css("body"), "changed since") and crew.approved().is_empty()
     tab.click("Approve these stops")
     expect crew.approved() == ["Cajual 11: 4", "Bacuri 13: 7"]
+  })
+}
+
+test "a supervisor sees the approved stops on their days, and can keep them there" with test_tabs {
+  play(() => {
+    crew = in_groups()
+    crew.approve_suggestion()
+    crew.report_groups("Cajual", 20, 10, [(4, 11), (6, 20)])
+    tab = crew.admin.open_tab(crew.address("downriver"))
+    expect tab.texts(css(".catch")) == ["18 of the 26 still absent, in 4 stops"]
+    tab.click("Keep the approved stops")
+    expect tab.texts(css(".catch")) == ["13 of the 26 still absent, in 3 stops"]
+    expect stop_dates(tab) == ["Mar 10", "Mar 13", "Mar 15"] and tab.is_visible("Catches 4 of 10")
+    tab.click("Approve these stops")
+    expect crew.approved() == ["Dourado 10: 2", "Cajual 13: 4", "Bacuri 15: 7"]
+    expect not crew.board().plan.awaits_approval and not tab.is_visible("Approve these stops")
+    tab.click("Logbook")
+    expect tab.texts(css(".logbook span"))[0]
+      == "Approved stops: Dourado on Mar 10, Cajual on Mar 13, Bacuri on Mar 15"
+  })
+}
+
+test "a suggestion that only moves a stop can be taken or turned down" with test_tabs {
+  play(() => {
+    crew = waiting_for_nobody()
+    tab = crew.admin.open_tab(crew.address("downriver"))
+    expect tab.is_visible("Suggested stops") and stop_dates(tab) == ["Mar 11"]
+    expect tab.texts(css(".remark")) == ["This would move the stop approved for Mar 13."]
+    expect tab.texts(css(".facts dd"))[..3] == ["1 day", "0 days", "3 days"]
+    tab.click("Keep the approved stops")
+    expect tab.texts(css(".facts dd"))[..3] == ["1 day", "2 days", "1 day"]
+    is_taken = each(true, false)
+    if is_taken { tab.click("Use the suggestion") }
+    tab.click("Approve these stops")
+    expect crew.row("Cajual").stop_day == march(if is_taken { 11 } else { 13 })
+    expect not crew.board().plan.awaits_approval
   })
 }

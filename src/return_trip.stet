@@ -48,18 +48,52 @@ export mutation approve(
   }
 
   saved = access.river_to_change(db, tx, river_id)
-  seen.check_unchanged(
-    saved.basis(trip.local_day(tx.now)),
-    message: "The trip has changed since you saw it. Look at the stops again before you approve them.",
-  )
+  check_is_current(seen, saved, tx.now)
 
   var changed = saved
   changed.approve(choices, Stamp { user_id: tx.user_id, at: tx.now })
-  stops =
-    changed.settlements.filter_map(it => DatedStop { name: it.place.name, day: try it.stop?.day })
   spec to_save = changed
-  logbook.save(edit db, edit tx, river_id, saved, changed, :approved(stops))
+  logbook.save(edit db, edit tx, river_id, saved, changed, :approved(dated_stops(changed)))
   prove access.river_to_change(db, tx, river_id) == to_save
+}
+
+// Turns the suggestion down. Approving the same stops anew wouldn't do, since that moves any that
+// could now be sooner.
+export mutation keep_stops(
+  _: Staff,
+  edit db: State,
+  edit tx: Tx,
+  river_id: Text,
+  seen: Seen<Basis>,
+) {
+  // It's taken just when the supervisor's screen was up to date, and changes no stop or report.
+  claim if access.river_to_change(old db, old tx, river_id) returns earlier {
+    succeeds == (seen.value == earlier.basis(trip.local_day(tx.now)))
+  }
+
+  claim if succeeds {
+    access.river_to_change(db, tx, river_id).settlements
+      == access.river_to_change(old db, old tx, river_id).settlements
+  }
+
+  saved = access.river_to_change(db, tx, river_id)
+  check_is_current(seen, saved, tx.now)
+
+  kept = River { ..saved, approval: Stamp { user_id: tx.user_id, at: tx.now }, has_news: false }
+  spec to_save = kept
+  logbook.save(edit db, edit tx, river_id, saved, kept, :approved(dated_stops(saved)))
+  prove access.river_to_change(db, tx, river_id) == to_save
+}
+
+fn check_is_current(seen: Seen<Basis>, saved: River, now: Moment) {
+  seen.check_unchanged(
+    saved.basis(trip.local_day(now)),
+    message: "The trip has changed since you saw it. Look at the stops again before you approve them.",
+  )
+}
+
+fn dated_stops(saved: River) -> List<DatedStop> {
+  saved.settlements.filter_map(it => DatedStop { name: it.place.name, day: try it.stop?.day })
 }
 
 // The stops that this position would call off. It's refused whenever the position would be.

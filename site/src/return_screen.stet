@@ -15,25 +15,29 @@ import ./position_dialog { PositionDialog }
 import ./river_header { RiverHeader }
 import ./timeline { Timeline }
 
+// Until a supervisor chooses, a plan that awaits approval opens on the suggestion, and any other on
+// the approved stops.
+type Showing = opening | approved | ticked(List<Choice>)
+
+// Returns none for the approved stops.
+fn proposal_for(showing: Showing, shown: Board, may_approve: Bool) -> List<Choice>? {
+  match showing {
+    :opening if may_approve and shown.plan.awaits_approval => shown.plan.suggested
+    :opening | :approved => none
+
+    // A report may take away a group that a ticked stop was waiting for.
+    :ticked(choices) =>
+      choices.filter_map(it => itinerary.choice_by(shown.plan.basis, it.id, it.waits_for))
+  }
+}
+
 view ReturnScreen(id: Text) at "/rivers/{id}/downriver" in Shell {
   live shown = await Server.board.get(id)
   live me = await Server.account.me()
   live may_approve = @me.role is not :team
 
-  // The stops that the supervisor has ticked. Until they do, a plan that awaits approval opens on
-  // the suggestion, and any other on the approved stops.
-  var ticked: List<Choice>? = none
-  live offered = if @may_approve and @shown.plan.awaits_approval {
-    @shown.plan.suggested
-  } else {
-    none
-  }
-
-  // A report may take away a group that a ticked stop was waiting for.
-  live proposal = (if @ticked is none { @offered } else { @ticked }).map(asked => {
-    asked.filter_map(it => itinerary.choice_by(@shown.plan.basis, it.id, it.waits_for))
-  })
-
+  var showing = Showing.opening
+  live proposal = proposal_for(@showing, @shown, @may_approve)
   live choices = @proposal else itinerary.approved_choices(@shown.plan.basis)
   live laid_out = itinerary.lay_out(@shown, @proposal)
   var open_id: Text? = none
@@ -43,7 +47,7 @@ view ReturnScreen(id: Text) at "/rivers/{id}/downriver" in Shell {
   fn choose(settlement_id: Text, choice: Choice?) {
     var changed = @choices.filter(other => other.id != settlement_id)
     if choice is some(stop) { changed.push(stop) }
-    @ticked = changed
+    @showing = :ticked(changed)
   }
 
   <RiverHeader id={id} trip={@shown.trip} is_sample={@shown.is_sample} current={:downriver}/>
@@ -51,7 +55,7 @@ view ReturnScreen(id: Text) at "/rivers/{id}/downriver" in Shell {
     <aside class="card stack plan" aria-label="The plan">
       <Summary shown={@shown} laid_out={@laid_out} is_proposal={@proposal is not none}/>
       if @may_approve {
-        <Decision shown={@shown} laid_out={@laid_out} proposal={@proposal} ticked={edit @ticked}/>
+        <Decision shown={@shown} laid_out={@laid_out} proposal={@proposal} showing={edit @showing}/>
       } else if @shown.plan.awaits_approval {
         <p class="alert warning">
           "A supervisor has yet to look at the latest reports, so these stops may change."
@@ -85,7 +89,7 @@ view ReturnScreen(id: Text) at "/rivers/{id}/downriver" in Shell {
       shown={@shown}
       on.save={
         @is_giving_position = false
-        @ticked = none
+        @showing = :opening
       }
       on.close={@is_giving_position = false}
     />
@@ -150,43 +154,42 @@ view Summary(shown: Board, laid_out: Itinerary, is_proposal: Bool) {
   </dl>
 }
 
-view Decision(
-  shown: Board,
-  laid_out: Itinerary,
-  proposal: List<Choice>?,
-  edit ticked: List<Choice>?,
-) {
-  live seen = shown.plan.basis
+view Decision(shown: Board, laid_out: Itinerary, proposal: List<Choice>?, edit showing: Showing) {
+  live booked = shown.plan.basis.booked
   live decision = calls.deciding_on(shown.plan.basis)
   live days_over = laid_out.days_used - shown.trip.spare_days
   live runs_over = @days_over > 0 and not laid_out.bookings.is_empty()
 
   // If there's news, the approved stops have to be approved again to say that it has been seen.
-  live kept = if shown.plan.awaits_approval { itinerary.approved_choices(@seen) } else { none }
-  live kept_bookings = @kept.map(choices => @seen.bookings_at(choices)) else @seen.booked
+  fn approve() {
+    match proposal {
+      some(choices) => await Server.return_trip.approve(shown.id, @decision.seen, choices)
+      none => await Server.return_trip.keep_stops(shown.id, @decision.seen)
+    }
+
+    @showing = :opening
+    toasts.show("Approved. The team will see it when they next connect.", kind: :success)
+  }
 
   if @runs_over {
     <p role="alert" class="alert danger">
       "That's {days(@days_over)} more than the boat can spare."
     </p>
   }
-  if proposal is some(choices) {
-    <button
-      class="primary"
-      disabled={@runs_over}
-      on.click={
-        await Server.return_trip.approve(shown.id, @decision.seen, choices)
-        @ticked = none
-        toasts.show("Approved. The team will see it when they next connect.", kind: :success)
-      }
-    >
-      if choices.is_empty() { "Approve with no stops" } else { "Approve these stops" }
+  if proposal is not none or shown.plan.awaits_approval {
+    <button class="primary" disabled={@runs_over} on.click={await approve()}>
+      if laid_out.bookings.is_empty() { "Approve with no stops" } else { "Approve these stops" }
     </button>
   }
   if not is_suggestion(shown, laid_out) {
-    <button on.click={@ticked = shown.plan.suggested}>"Use the suggestion"</button>
+    <button on.click={@showing = :ticked(shown.plan.suggested)}>"Use the suggestion"</button>
   }
-  if laid_out.bookings != @kept_bookings and not @seen.booked.is_empty() {
-    <button class="ghost" on.click={@ticked = @kept}>"Keep the approved stops"</button>
+  if laid_out.bookings != @booked and not @booked.is_empty() {
+    <button
+      class="ghost"
+      on.click={@showing = if shown.plan.awaits_approval { :approved } else { :opening }}
+    >
+      "Keep the approved stops"
+    </button>
   }
 }

@@ -71,6 +71,7 @@ pub view Timeline(
 // Which group a stop waits for. A report with one date leaves nothing to choose.
 view GroupPicker(leg: Leg, choice: Choice, on.choose: Choice) {
   (some(candidate), some(tally)) = (leg.candidate, leg.row.tally) else return
+
   if tally.groups.size < 2 { return }
 
   <label class="waits-for">
