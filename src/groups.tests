@@ -6,6 +6,7 @@ import server/scenarios { wait }
 import ../share/basis { Booking }
 import ../share/planner { Choice }
 import ../share/trip { march, purus }
+import ./board { column, type_groups }
 import ./crew { Crew, set_up_purus }
 import ./main { play }
 import ./return_trip
@@ -346,5 +347,49 @@ test "a suggestion that only moves a stop can be taken or turned down" with test
     tab.click("Approve these stops")
     expect crew.row("Cajual").stop_day == march(if is_taken { 11 } else { 13 })
     expect not crew.board().plan.awaits_approval
+  })
+}
+
+test "the form warns if fewer would be home by an approved stop, or nobody" with test_tabs {
+  play(() => {
+    crew = in_groups()
+    crew.approve_suggestion()
+    is_its_day = each(false, true)
+    if is_its_day { wait(12 * 24h) }
+    tab = crew.ana.open_tab(crew.address("board"))
+    tab.click("Open Cajual")
+    if is_its_day { tab.click("Correct the report") }
+    warning = css("dialog .alert")
+    expect tab.count(warning) == 0
+    type_groups(tab, [(5, "2027-03-13"), (5, "2027-03-12")])
+    expect tab.count(warning) == 0
+
+    type_groups(tab, [(4, "2027-03-14"), (6, "2027-03-20")])
+    expect tab.has_text(warning, if is_its_day { "too late to call" } else { "can't go ahead" })
+    type_groups(tab, [(4, "2027-03-11"), (6, "2027-03-20")])
+    expect tab.texts(warning) == [
+      "Only 4 households would be home for the stop that's approved here for Mar 13, down from 10. The stop keeps its day.",
+    ]
+
+    tab.click("Send report")
+    tab.click("Return trip")
+    expect stop_dates(tab) == ["Mar 10", "Mar 13", "Mar 15"] and tab.is_visible("Catches 4 of 10")
+  })
+}
+
+test "after a visit, the screens say what was found beside what was expected" with test_tabs {
+  play(() => {
+    crew = in_groups(spare_days: 3)
+    crew.approve_suggestion()
+    wait(10 * 24h)
+    tab = crew.ana.open_tab(crew.address("downriver"))
+    expect tab.texts(css(".catch")) == ["16 of the 26 still absent, in 3 stops"]
+    tab.click("Record visit Cajual")
+    tab.type("How many of those did you count?", "6")
+    tab.click("Send")
+    expect tab.is_visible("Counted 6 of the 10 absent") and tab.is_visible("Expected 4 of 10")
+    expect tab.texts(css(".catch")) == ["12 of the 20 still absent, in 2 stops"]
+    tab.click("Board")
+    expect column(tab, 6)[2] == "4" and column(tab, 7)[2].ends_with("before the second visit")
   })
 }

@@ -75,13 +75,8 @@ pub view ReportForm(row: BoardRow, on.send: Entry, on.cancel) {
     <Balance missing={row.place.households - @accounted_for}/>
     <WhenHome draft={edit @draft}/>
     <Field label="Note" placeholder="Away at the fishing lakes" value={edit @draft.note}/>
-    if row.stop_day is some(day)
-        and not row.is_behind
-        and @draft.value() is some(typed)
-        and not typed.tally().is_home_by(day) {
-      <p class="alert warning">
-        "The stop that's approved here for {short_date(day)} wouldn't suit this report, and can't go ahead with it."
-      </p>
+    if @draft.value() is some(typed) and stop_warning(row, typed.tally()) is some(warning) {
+      <p class="alert warning">{warning}</p>
     }
     <footer>
       if row.tally is not none {
@@ -93,6 +88,24 @@ pub view ReportForm(row: BoardRow, on.send: Entry, on.cancel) {
       <button class="primary">"Send report"</button>
     </footer>
   </form>
+}
+
+// What a corrected report would cost the settlement's stop, until its visit is recorded.
+fn stop_warning(row: BoardRow, corrected: Tally) -> Text? {
+  day = try row.stop_day
+  if row.found is not none { return none }
+  home = corrected.home_by(day)
+  if home == 0 and row.is_behind {
+    return "Nobody would be home for the stop on {short_date(day)}, and it's too late to call that off. Record the second visit instead."
+  }
+
+  if home == 0 {
+    return "The stop that's approved here for {short_date(day)} wouldn't suit this report, and can't go ahead with it."
+  }
+
+  earlier = try row.tally?.home_by(day)
+  if home >= earlier { return none }
+  "Only {households(home)} would be home for the stop that's approved here for {short_date(day)}, down from {earlier}. The stop keeps its day."
 }
 
 // One date for all of the absent, or a row for each group of them. A date moves between the two,
