@@ -28,6 +28,16 @@ test "a supervisor loads the samples once, and can remove them" {
   })
 }
 
+test "each sample has a report with several groups, and one has a stop that catches only some" {
+  play(() => {
+    admin = signed_in("admin")
+    admin.send(Server.sample.load())
+    boards = admin.send(Server.board.all())
+    expect boards.all(shown => shown.rows.any(row => (row.tally?.groups.size else 0) > 1))
+    expect admin.open_tab("/rivers/{boards[2].id}/downriver").is_visible("Catches 6 of 8")
+  })
+}
+
 test "samples are marked, and count only until there's a real river" {
   play(() => {
     admin = signed_in("admin")
