@@ -1,4 +1,5 @@
 // Plays out random voyages, in which reports, approvals and changes of plan come in any order.
+import ../share/census { groups_of }
 import ../share/trip { march }
 
 // A voyage starts with settlements 0 to 4.
@@ -7,9 +8,11 @@ type Few = Int where 0 <= it <= 5
 
 type Step =
   | report(at: Spot, absent: Few, home_in: Few)
+  | split(at: Spot, first_in: Few, second_in: Few, unknown: Few)
   | withdraw(at: Spot)
   | visit(at: Spot, found: Few)
   | approve(List<Spot>)
+  | wait_for(List<(Spot, Few)>)
   | approve_suggestion
   | next_day
   | change_trip(leaves_in: Few, spare_days: Few)
@@ -24,9 +27,27 @@ fn vila(at: Spot, km: Spot) -> Place { Place { name: "Vila {at}", km: 100 * km, 
 fn take_step(edit voyage: River, step: Step, today: Int) {
   match step {
     :report(at, absent, home_in) => voyage.report("{at}", absent, march(10 + home_in), today)
+    :split(at, first_in, second_in, unknown) => {
+      var groups = groups_of([(2, 10 + first_in), (1, 10 + second_in)])
+      groups.extend(census.one_group(unknown, none))
+      voyage.enter(
+        "{at}",
+        :report(Tally { counted: 6 - unknown, absent: 3 + unknown, groups }),
+        today,
+      )
+    }
     :withdraw(at) => voyage.enter("{at}", :withdrawal, today)
     :visit(at, found) => voyage.enter("{at}", :second_visit(found), today)
     :approve(spots) => voyage.stop_at(spots.map(at => "{at}"), on(today))
+    :wait_for(picks) => {
+      candidates = voyage.outlook(march(today)).candidates
+      choices = picks.filter_map(((at, group)) => {
+        waits = try candidates.first_where(it => it.id == "{at}")?.waits
+        Choice { id: "{at}", waits_for: waits[group % waits.size].home_on }
+      })
+
+      voyage.approve(choices, on(today))
+    }
     :approve_suggestion => voyage.approve(suggestion_for(voyage, today), on(today))
     :next_day => {}
     :change_trip(leaves_in, spare_days) => voyage.set_trip(
@@ -98,7 +119,29 @@ fn sail(take voyage: River, first_day: Int, steps: [Step]) {
     approved.approve(suggestion_for(voyage, today), on(today))
     expect booked(approved.settlements[boat.next..]).map(it => it.id)
       == suggestion_for(voyage, today).map(it => it.id)
+
+    // Once it's approved, it catches as many as any stops could, and there's no more to gain.
+    expect booked(approved.settlements[boat.next..]).sum(it => it.caught)
+      == most_caught(voyage.settlements[boat.next..], voyage.route(), boat.days_used)
+    planned = approved.basis(march(today))
+    expect not planned.would_gain_by(planned.bookings_at(suggestion_for(approved, today)))
   }
+}
+
+// Tries every day, and none, at each settlement.
+fn most_caught(ahead: [Settlement], route: Trip, days_used: Int) -> Int {
+  here = ahead.first() else return 0
+  var most = most_caught(ahead[1..], route, days_used)
+  tally = here.report?.tally else return most
+  for used in days_used..route.spare_days {
+    day = route.day_at(here.place.km, used)
+    home = tally.groups.filter(it => it.home_on is some(home_on) and home_on <= day)
+    if not home.is_empty() {
+      most = max(most, census.households_in(home) + most_caught(ahead[1..], route, used + 1))
+    }
+  }
+
+  most
 }
 
 fn is_due(settlement: Settlement, today: Int) -> Bool {
@@ -110,7 +153,7 @@ fn is_due(settlement: Settlement, today: Int) -> Bool {
 fn expect_kept(earlier: Settlement, voyage: River, step: Step, today: Int) {
   now = voyage.settlements.first_where(it => it.id == earlier.id)
   entered_at = match step {
-    :report(at, _, _) | :withdraw(at) | :visit(at, _) => "{at}"
+    :report(at, _, _) | :split(at, _, _, _) | :withdraw(at) | :visit(at, _) => "{at}"
     else => ""
   }
 
@@ -134,6 +177,16 @@ test "so too from part way down" (stops: List<Spot>, days_out: Few, steps: List<
   var voyage = setting_out()
   voyage.stop_at(stops.map(at => "{at}"), on(9)) catch _ { voyage.stop_at(["2"], on(9)) }
   sail(voyage, 10 + days_out, steps)
+}
+
+test "so too when every report has several groups" (
+  days: [(Few, Few); 5],
+  spare_days: Few,
+  steps: List<Step>,
+) {
+  var start: List<Step> = [:change_trip(2, spare_days)]
+  for at, (first_in, second_in) in days { start.push(:split(at, first_in, second_in, at % 2)) }
+  sail(setting_out(), 9, start + steps)
 }
 
 test "so too for any three steps, while the boat waits for a stop or makes it" {

@@ -10,7 +10,8 @@ import tempfile
 import time
 import urllib.request
 
-SETTLEMENTS, SPARE_DAYS = 500, 60
+SETTLEMENTS, SPARE_DAYS, GROUPS = 500, 60, 10
+TODAY = datetime.date.today()
 LOGIN = {"email": "admin@example.com", "password": "a-long-password"}
 
 address = os.environ["URL"]
@@ -36,6 +37,10 @@ def wait_for_server():
     sys.exit("the server didn't start")
 
 
+def days_from_now(days):
+    return str(TODAY + datetime.timedelta(days=days))
+
+
 def approve_suggestion(river):
     plan = call("board/get", id=river)["plan"]
     call("return_trip/approve", river_id=river, seen=plan["basis"], choices=plan["suggested"])
@@ -51,23 +56,28 @@ def moor(river, km, sails_on):
 
 def run():
     call("account/sign_in", **LOGIN)
-    day = str(datetime.date.today() + datetime.timedelta(days=30))
+    day = days_from_now(30)
     trip = dict(river="Amazonas", port="Belém", turn_km=7000, leaves_on=day, km_per_day=100, spare_days=SPARE_DAYS)
     river = call("rivers/add", trip=trip)
     places = [dict(name=f"Vila {i}", km=14 * i, households=999) for i in range(SETTLEMENTS)]
     call("setup/add_places", river_id=river, places=places)
 
     # Everyone is home already, so the best stops are simply the ones with the most absent.
-    absent = {row["id"]: 1 + i * 37 % SETTLEMENTS for i, row in enumerate(call("board/get", id=river)["rows"])}
+    absent = {row["id"]: GROUPS + i * 37 % SETTLEMENTS for i, row in enumerate(call("board/get", id=river)["rows"])}
     for id, count in absent.items():
-        entry = {"report": dict(counted=999 - count, absent=count, groups=[dict(households=count, home_on=day)])}
+        sizes = [count - GROUPS + 1] + [1] * (GROUPS - 1)
+        groups = [dict(households=size, home_on=days_from_now(30 - i)) for i, size in enumerate(sizes)]
+        entry = {"report": dict(counted=999 - count, absent=count, groups=groups)}
         call("reports/submit", sent=dict(id="1", follows="", river_id=river, settlement_id=id, entry=entry))
 
     best = set(sorted(absent, key=absent.get)[-SPARE_DAYS:])
     assert approve_suggestion(river) == best
+    basis = call("board/get", id=river)["plan"]["basis"]
+    assert {stop["id"]: stop["caught"] for stop in basis["booked"]} == {id: absent[id] for id in best}
+    call("return_trip/keep_stops", river_id=river, seen=basis)
 
     # The boat was due to start back yesterday, but it's held up until that same day.
-    due = str(datetime.date.today() - datetime.timedelta(days=1))
+    due = days_from_now(-1)
     call("setup/set_trip", river_id=river, change=dict(was=trip, now=trip | dict(leaves_on=due)))
     assert moor(river, 7000, day) == []
     assert approve_suggestion(river) == best
