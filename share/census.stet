@@ -118,6 +118,8 @@ spec fn expected_on(groups: [Group], home_on: Day?) -> Int {
 
 // The households that a stop on that day catches.
 pub fn Tally.home_by(self, day: Date) -> Int {
+  claim 0 <= result <= households_in(@groups)
+
   @groups.sum(group => if group.is_home_by(day) { Int(group.households) } else { 0 })
 }
 

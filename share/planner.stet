@@ -20,6 +20,12 @@ pub data Candidate { key id: Text, km: Km, absent: Count, waits: List<Wait> }
 
 // The households that a stop catches on that day, if it's one of the spare days.
 pub fn Candidate.caught_on(self, day: Date) -> Int {
+  claim every wait in @waits {
+    if wait.home_on <= day { wait.households <= result }
+  }
+
+  claim result == 0 or any wait in @waits { wait.home_on <= day and wait.households == result }
+
   @waits.filter(wait => wait.home_on <= day).map(wait => Int(wait.households)).max() else 0
 }
 
@@ -77,7 +83,8 @@ pub fn Outlook.suggestion(self) -> List<Call> {
     invariant stops + best_stops(@candidates[i..], used, @spare_days)
       == best_stops(@candidates, @days_used, @spare_days)
 
-    if used <= @spare_days and best_from(@candidates[i..], used, best[i + 1]).1 is some(wait) {
+    if used <= @spare_days
+        and best_from(@candidates[i..], used, best[i + 1], @spare_days).1 is some(wait) {
       stops.push(Call { at: candidate, wait })
       used = wait.days_after(used)
     }
@@ -113,7 +120,7 @@ fn scores_from(candidates: [Candidate], below: [Score], spare_days: SpareDays) -
     invariant scores.size == used
     invariant every k, score in scores { is_best(score, candidates, k, spare_days) }
 
-    (score, _) = best_from(candidates, used, below)
+    (score, _) = best_from(candidates, used, below, spare_days)
     prove is_best(score, candidates, used, spare_days)
     scores.push(score)
   }
@@ -123,9 +130,23 @@ fn scores_from(candidates: [Candidate], below: [Score], spare_days: SpareDays) -
 
 // The best of sailing past the first candidate and of stopping there for each of its groups, given
 // the best that can be done further down. Returns the group too, if it's best to stop.
-fn best_from(candidates: [Candidate], used: Int, below: [Score]) -> (Score, Wait?) {
-  var best = below[used], awaited: Wait? = none
-  for wait in candidates[0].waits {
+fn best_from(
+  candidates: [Candidate],
+  used: Int,
+  below: [Score],
+  spare_days: SpareDays,
+) -> (Score, Wait?) {
+  proved require candidates.size > 0 and are_best(below, candidates[1..], spare_days)
+  claim is_best(result.0, candidates, used, spare_days)
+  claim best_stops(candidates, used, spare_days) == going_on(candidates, result.1, used, spare_days)
+
+  var best = below[used], chosen: Wait? = none
+  for count, wait in candidates[0].waits {
+    invariant best_among(candidates, count, used, spare_days)
+      == going_on(candidates, chosen, used, spare_days)
+    invariant (best.households, -best.stops, -best.days)
+      == rank(best_among(candidates, count, used, spare_days), used)
+
     rest = below.get(wait.days_after(used)) else continue
     stopping = Score {
       households: rest.households + wait.households,
@@ -133,8 +154,8 @@ fn best_from(candidates: [Candidate], used: Int, below: [Score]) -> (Score, Wait
       days: rest.days,
     }
 
-    if stopping.beats(best) { (best, awaited) = (stopping, wait) }
+    if stopping.beats(best) { (best, chosen) = (stopping, wait) }
   }
 
-  (best, awaited)
+  (best, chosen)
 }

@@ -9,7 +9,7 @@ pub proof fn suggestion_is_best(outlook: Outlook, rival: [Call]) {
     rank(rival, used) <= rank(suggested, used)
   }
 
-  best_stops_are_best(candidates, used, spare_days, rival)
+  best_among_are_best(candidates, groups_at_first(candidates), used, spare_days, rival)
 }
 
 // Whether the stops are at some of the candidates, in the same order and with none used twice, and
@@ -111,6 +111,7 @@ spec fn groups_at_first(candidates: [Candidate]) -> Int { candidates.first()?.wa
 
 // The same, if a stop at the first candidate may only wait for one of its first `count` groups.
 spec fn best_among(candidates: [Candidate], count: Int, used: Int, spare_days: Int) -> [Call] {
+  claim if used > spare_days { result.is_empty() }
   decreases (candidates.size, count)
 
   first = candidates.first() else return []
@@ -128,12 +129,56 @@ spec fn best_among(candidates: [Candidate], count: Int, used: Int, spare_days: I
   if rank(stopping, used) > rank(others, used) { stopping } else { others }
 }
 
-proof fn best_stops_are_best(candidates: [Candidate], used: Int, spare_days: Int, rival: [Call]) {
-  spec best = best_stops(candidates, used, spare_days)
+// The best stops that begin by waiting for that group at the first candidate, or by sailing past.
+spec fn going_on(candidates: [Candidate], chosen: Wait?, used: Int, spare_days: Int) -> [Call] {
+  first = candidates.first() else return []
+  wait = chosen else return best_stops(candidates[1..], used, spare_days)
+  [Call { at: first, wait }]
+    + best_stops(candidates[1..], max(used, wait.ready_after) + 1, spare_days)
+}
+
+proof fn best_among_are_best(
+  candidates: [Candidate],
+  count: Int,
+  used: Int,
+  spare_days: Int,
+  rival: [Call],
+) {
+  require 0 <= count <= groups_at_first(candidates)
+
+  spec best = best_among(candidates, count, used, spare_days)
   claim is_choice(best, candidates) and fits(best, used, spare_days)
-  claim if is_choice(rival, candidates) and fits(rival, used, spare_days) {
+  claim if is_choice_among(rival, candidates, count) and fits(rival, used, spare_days) {
     rank(rival, used) <= rank(best, used)
   }
+
+  decreases (candidates.size, count)
+
+  first = candidates.first() else return
+  lower = candidates[1..]
+  if count == 0 {
+    best_among_are_best(lower, groups_at_first(lower), used, spare_days, rival)
+  } else {
+    best_among_are_best(candidates, count - 1, used, spare_days, rival)
+    after = max(used, first.waits[count - 1].ready_after) + 1
+    best_among_are_best(
+      lower,
+      groups_at_first(lower),
+      after,
+      spare_days,
+      rival[min(1, rival.size)..],
+    )
+  }
+}
+
+// `is_choice`, with only the first `count` of the first candidate's groups.
+spec fn is_choice_among(stops: [Call], candidates: [Candidate], count: Int) -> Bool {
+  if stops.is_empty() { return true }
+  if candidates.is_empty() { return false }
+  is_choice(stops, candidates[1..])
+    or (stops[0].at == candidates[0]
+      and is_choice(stops[1..], candidates[1..])
+      and any k, wait in candidates[0].waits { k < count and wait == stops[0].wait })
 }
 
 // Whether `scores` has the best that these candidates allow, for each number of days gone.

@@ -52,6 +52,11 @@ pub proof fn no_candidate_is_missed(saved: River, today: Date, i: Size, day: Dat
       candidate.id == settlement.id and candidate.caught_on(day) == found_on(settlement, day)
     }
   }
+
+  if could_stop(settlement, day, saved.route(), 0) {
+    found_are_home(settlement, day)
+    settlement.candidate_catches(saved.route(), day)
+  }
 }
 
 // The groups on offer are just those that have a date, and are home by the last spare day.
@@ -79,6 +84,8 @@ pub proof fn no_plan_beats_the_suggestion(saved: River, today: Date, plan: [Date
   if is_possible(plan, ahead, saved.route(), boat.days_used) {
     plan_is_a_choice(plan, ahead, saved.route(), boat.days_used, boat.days_used)
     planner.suggestion_is_best(saved.outlook(today), stops_of(plan, ahead, saved.route()))
+    planner.choice_is_among(suggested, saved.outlook(today).candidates)
+    stops_catch_their_groups(saved.route(), suggested, boat.days_used)
   }
 }
 
@@ -114,6 +121,8 @@ pub proof fn possible_stops_are_allowed(
   }
 
   claim saved.outlook(today).allows(choices)
+
+  choices_fit(choices, plan, ahead, saved.route(), boat.days_used, boat.days_used)
 }
 
 // Whether each choice is at a stop of the plan, and for a group that's home by then.
@@ -170,6 +179,11 @@ proof fn plan_is_a_choice(
   claim stops.size == plan.count(day => day is not none)
 
   settlement = ahead.first() else return
+  if plan[0] is some(day) {
+    found_are_home(settlement, day)
+    settlement.candidate_catches(route, day)
+  }
+
   if plan[0] is some(day) and call_on(settlement, day, route) is some(stop) {
     plan_is_a_choice(
       plan[1..],
@@ -181,6 +195,63 @@ proof fn plan_is_a_choice(
   } else {
     plan_is_a_choice(plan[1..], ahead[1..], route, days_used, used)
   }
+}
+
+// Any group that's home by a stop of the plan is on offer, and waiting for it takes no longer.
+proof fn choices_fit(
+  choices: [Choice],
+  plan: [Date?],
+  ahead: [Settlement],
+  route: Trip,
+  days_used: Int,
+  used: Int,
+) {
+  require is_possible(plan, ahead, route, days_used) and 0 <= used <= days_used
+  require follows_plan(choices, plan, ahead)
+  claim planner.fits(chosen(ahead, route, choices), used, route.spare_days)
+  claim every settlement in ahead {
+    every choice in choices {
+      if choice.id == settlement.id {
+        settlement.candidate(route) is some(candidate)
+          and candidate.waits.any(it => it.home_on == choice.waits_for)
+      }
+    }
+  }
+
+  settlement = ahead.first() else return
+  call = settlement.call_for(choices, route)
+  choices_fit(
+    choices,
+    plan[1..],
+    ahead[1..],
+    route,
+    if plan[0] is some(day) { spare_day(settlement, day, route) + 1 } else { days_used },
+    if call is some(stop) { max(used, stop.wait.ready_after) + 1 } else { used },
+  )
+  chosen_add_up([settlement], ahead[1..], route, choices, used)
+}
+
+proof fn found_are_home(settlement: Settlement, day: Date) {
+  claim found_on(settlement, day) == (settlement.report?.tally.home_by(day) else 0)
+}
+
+// Each stop's day comes once its group is home, so it catches at least those.
+proof fn stops_catch_their_groups(route: Trip, stops: [Call], used: Int) {
+  require used >= 0 and planner.fits(stops, used, route.spare_days)
+  require every stop in stops {
+    stop.at.waits.has(stop.wait)
+      and route.days_used_by(stop.at.km, stop.wait.home_on) <= stop.wait.ready_after
+  }
+
+  claim basis.timetable(route, stops, used).sum(it => it.caught) >= planner.awaited(stops)
+
+  last = stops.last() else return
+  upper = stops[..stops.size - 1]
+  planner.days_gone_add_up(upper, [last], used)
+  stops_catch_their_groups(route, upper, used)
+  day = route.date_at(last.at.km, planner.days_gone(stops, used) - 1)
+  prove last.wait.home_on <= day
+  prove last.at.caught_on(day) >= last.wait.households
 }
 
 proof fn candidates_differ(settlements: [Settlement], route: Trip) {

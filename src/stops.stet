@@ -147,6 +147,8 @@ fn Settlement.candidate(self, route: Trip) -> Candidate? {
 }
 
 fn wait_for(group: Group, tally: Tally, km: Km, route: Trip) -> Wait? {
+  require census.households_in(tally.groups) == tally.absent
+
   home_on = try group.home_on
   ready_after = max(0, route.days_used_by(km, home_on))
   if ready_after >= route.spare_days { return none }

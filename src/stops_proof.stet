@@ -94,6 +94,26 @@ proof fn River.timetable_goes_on(
   prove every next: Settlement {
     booked((planned + [next])[boat.next..]) == booked(planned[boat.next..]) + booked([next])
   }
+
+  call = here.call_for(choices, @route()) else return
+  stops = chosen(upper, @route(), choices)
+  after = max(used, call.wait.ready_after) + 1
+  prove chosen([here], @route(), choices) == [call]
+  prove planner.days_gone(stops + [call], boat.days_used) == after
+  if after > @route().spare_days { return }
+  day = @route().date_at(here.place.km, after - 1)
+  here.candidate_catches(@route(), day)
+  booking = Booking { id: here.id, km: here.place.km, day, caught: call.at.caught_on(day) }
+  prove basis.timetable(@route(), stops + [call], boat.days_used)
+    == basis.timetable(@route(), stops, boat.days_used) + [booking]
+  prove every next: Settlement {
+    if next.id == here.id
+        and next.place == here.place
+        and next.report == here.report
+        and next.stop?.day == day {
+      booked([next]) == [booking]
+    }
+  }
 }
 
 proof fn chosen_add_up(
@@ -111,4 +131,47 @@ proof fn chosen_add_up(
     == planner.days_gone(then, planner.days_gone(first, used))
 
   planner.days_gone_add_up(first, then, used)
+}
+
+// On any of the spare days, a candidate's groups tell what a stop there catches.
+proof fn Settlement.candidate_catches(self, route: Trip, day: Date) {
+  require 0 <= route.days_used_by(@place.km, day) < route.spare_days
+
+  spec home = @report?.tally.home_by(day) else 0
+  claim (@candidate(route)?.caught_on(day) else 0) == home
+  claim if home > 0 {
+    @candidate(route) is some(candidate)
+      and any wait in candidate.waits { wait.home_on <= day and wait.households == home }
+  }
+
+  tally = @report?.tally else return
+  prove every group in tally.groups {
+    if group.home_on is some(home_on) and home_on <= day { tally.home_by(home_on) <= home }
+  } by {
+    more_are_home(tally, group.home_on else day, day)
+  }
+
+  if @candidate(route) is some(candidate) {
+    prove every wait in candidate.waits {
+      if wait.home_on <= day { wait.households <= home }
+    }
+  }
+
+  dates = tally.groups.filter(it => it.is_home_by(day)).map(it => it.home_on else day)
+  if dates.max() is some(last) {
+    more_are_home(tally, day, last)
+    prove any group in tally.groups { group.home_on == last }
+    prove @candidate(route) is some(candidate)
+      and any wait in candidate.waits { wait.home_on == last and wait.households == home }
+  } else {
+    prove every group in tally.groups { not group.is_home_by(day) }
+  }
+}
+
+proof fn more_are_home(tally: Tally, day: Date, other: Date) {
+  require every group in tally.groups {
+    if group.is_home_by(day) { group.is_home_by(other) }
+  }
+
+  claim tally.home_by(day) <= tally.home_by(other)
 }
