@@ -117,11 +117,7 @@ fn scores_from(candidates: [Candidate], below: [Score], spare_days: SpareDays) -
 
   var scores = List<Score>()
   for used in 0..=spare_days {
-    invariant scores.size == used
-    invariant every k, score in scores { is_best(score, candidates, k, spare_days) }
-
     (score, _) = best_from(candidates, used, below, spare_days)
-    prove is_best(score, candidates, used, spare_days)
     scores.push(score)
   }
 

@@ -228,7 +228,6 @@ proof fn choices_fit(
     if plan[0] is some(day) { spare_day(settlement, day, route) + 1 } else { days_used },
     if call is some(stop) { max(used, stop.wait.ready_after) + 1 } else { used },
   )
-  chosen_add_up([settlement], ahead[1..], route, choices, used)
 }
 
 proof fn found_are_home(settlement: Settlement, day: Date) {

@@ -270,6 +270,8 @@ fn River.replanned(self, choices: [Choice], today: Date) -> List<Settlement> {
     invariant planned.size == i and used >= boat.days_used
     invariant stops_fit(@route(), planned) and stops_end_by(@route(), planned, used)
     invariant @has_stops_as_asked(planned, choices, boat)
+
+    // This is what ties the saved stops to the dates and numbers that a supervisor is shown.
     invariant @follows_timetable(planned, choices, boat, used)
     invariant used == boat.days_used
       or any k in 0..i { planned[k].days_before_stop(@route()) == used - 1 }
