@@ -49,7 +49,7 @@ fieldset[name=code] { display: contents }
 .note { display: block; color: var(--muted-foreground); font-weight: 400 }
 .groups { margin: 0; padding: 0; list-style: none }
 .groups li { margin: 0 }
-.group-row { display: grid; grid-template-columns: 6rem minmax(0, 1fr) auto; gap: .75rem; align-items: start }
+.group-row { display: grid; grid-template-columns: 5.5rem minmax(0, 1fr) auto; gap: .5rem; align-items: start }
 .group-row button { margin-top: 1.6rem }
 .fields.pair { grid-template-columns: 1fr 1fr }
 .badge.sample { font-family: var(--font-sans); letter-spacing: normal; vertical-align: middle }

@@ -23,7 +23,7 @@ pub fn type_groups(tab: BrowserTab, groups: [(Int, Str)]) {
   for i, (households, date) in groups {
     if tab.count(css(".group-row")) == i { tab.click("Add a group") }
     tab.type("Households in group {i + 1}", "{households}")
-    tab.type("Group {i + 1} expected home by", date)
+    tab.type("Group {i + 1} home by", date)
   }
 }
 
@@ -142,7 +142,7 @@ test "the form refuses eleven groups, unless two of them have the same date" {
     tab.click("Send report")
     expect tab.has_text(css("dialog"), "up to 10 groups") and crew.row("Cajual").tally is none
 
-    tab.type("Group 11 expected home by", "2027-03-10")
+    tab.type("Group 11 home by", "2027-03-10")
     tab.click("Send report")
     expect crew.row("Cajual").tally?.groups.size == 10
   })
@@ -154,7 +154,7 @@ test "a team splits a report, corrects its groups, and goes back to one date" {
     crew.report("Cajual", 20, 10, march(11))
     tab = crew.ana.open_tab(crew.address("board"))
     for button in ["Edit Cajual", "Split into groups"] { tab.click(button) }
-    expect tab.value("Group 1 expected home by") == "2027-03-11"
+    expect tab.value("Group 1 home by") == "2027-03-11"
     type_groups(tab, [(1, ""), (5, "2027-03-13"), (4, "2027-03-11")])
     tab.click("Send report")
     expect crew.row("Cajual").tally?.groups == groups_of([(4, 11), (5, 13), (1, 0)])

@@ -151,8 +151,8 @@ view WhenHome(edit draft: Draft<Typed>) {
           required
         />
         <Field
-          label="Expected home by"
-          aria-label="Group {i + 1} expected home by"
+          label="Home by"
+          aria-label="Group {i + 1} home by"
           type="date"
           value={edit @draft.rows[i].home_on}
         />
@@ -166,13 +166,11 @@ view WhenHome(edit draft: Draft<Typed>) {
         </button>
       </div>
     }
+    <GroupBalance grouped={@grouped} absent={@draft.absent.value() else 0}/>
+    <div><button type="button" class="small" on.click={add_row()}>"Add a group"</button></div>
     <small class="muted">
       "Leave a date blank if nobody knows it. Groups with the same date are joined, and there can be up to {census.max_groups}."
     </small>
-    <div class="row">
-      <button type="button" class="small" on.click={add_row()}>"Add a group"</button>
-      <GroupBalance grouped={@grouped} absent={@draft.absent.value() else 0}/>
-    </div>
   }
 }
 
