@@ -1,3 +1,5 @@
+import bytes { Bytes }
+import codec
 import ../share/census { tally_of }
 import ../share/dispatch { Entry }
 import ../share/trip { Day, march, purus }
@@ -220,4 +222,29 @@ test "a visit that's been made outlasts any change of plan" {
     and e.message.contains("already used 1 spare day")
   made.stop_at([], on(11))
   expect made.settlements[2].stop?.found == 3 and made.candidate_ids(11) == ["4"]
+}
+
+// ## Older data
+
+data Row { river: River }
+
+Row is Bytes { is_saved = true }
+
+// The last release without groups wrote this.
+const older_row = """
+  8171918725047e4301632a6a2f77a3b148c682ad427d4c1e00f0c2c1a3680643616e61861b104269127f71914fc59ef2
+  19900146426572757269044550757275731997511864e000a307502d442f9c43d85d186fb6e12afa82c60d997d82ad42
+  7d4c1e00f0c2c1a3680643616e6184c95ca79d0ac82ee70c40199851004131004643616a75616ce0e083df30b9b84bcc
+  4643616a75616c18fa0c82c60d997d82ad427d4c1e00f0c2c1a3680643616e6184c95ca79d0ac82ee70340e009413100
+  46426163757269e0e083df30b9b84bcc4642616375726918960c82c60d997d82ad427d4c1e00f0c2c1a3680643616e61
+  84c95ca79d0ac82ee70740199c510541310045417269c3a1e082601fb2c5e0199c5183df30b9b84bcc45417269c3a118
+  320c001e00f0c2c1a36806
+  """
+
+test "a report from before there were groups is one group, and its stop keeps its day" {
+  saved = bytes.try_decode<Row>(codec.from_hex(older_row.replace("\n", "")) else never)?.river
+    else panic("it can't be read")
+  expect saved.settlements.map(it => it.report?.tally)
+    == [some(tally_of(12, 0)), some(tally_of(3, 9)), some(tally_of(7, 5, march(15)))]
+  expect saved.basis(march(1)).booked == [Booking { id: "Ariá", km: 50, day: march(15), caught: 5 }]
 }
