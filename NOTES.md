@@ -1,7 +1,8 @@
 # Notes
 
 ## Open questions
-- **Should an approved stop remember the group that was chosen for it?** Here only its day is saved, so it then waits for the last group that it catches. Say that Cajual is ticked for its March 11 group, but stops further up put it on the 13th, when its second group is home too. If one of those is unticked after the approval, Cajual stays on the 13th with 10 of 10, until the supervisor picks the earlier group again. The alternative is to save the choice, and have the stop move up and catch fewer.
+- **From a stop's day, should a total be allowed to drop until nobody is absent there?** Say that the team reaches Dourado and finds that its 2 absent households never existed. A total of 38 would leave a stop that was made and catches nobody, against rules 3 and 10, so it's refused, and 39 is the lowest. The alternative is to let a stop that has been made catch nobody.
+- **Should a report that has 10 groups, all with dates, take an 11th when its total goes up?** Here the limit of 10 stands, so that's refused until the report has been corrected to have fewer dates. The alternative is to leave the group with no date out of the limit.
 
 ## Rules that always hold
 1. Return stops run in downstream order.
@@ -10,12 +11,13 @@
 4. A report's groups add up to its absent, and those and the counted to the settlement's total.
 5. A team can change only its own river's reports.
 6. A team sees only its own river, since a report says which houses are empty and until when.
-7. Only a supervisor approves stops, gives a position, or changes a river's trip, its settlements or its team.
+7. Only a supervisor approves stops, gives a position, or changes a river's trip, its settlements, their totals or its team.
 8. Stops are approved for the dates and numbers that the supervisor was shown.
 9. A recorded second visit is never lost, unless its river is a sample that's removed.
 10. A stop whose day has come stays made, and its spare day is never spent twice. Only a position upriver of it can say that it wasn't made, and never once its visit is recorded.
 11. From wherever the boat is, it can reach every approved stop ahead on its day, in downstream order, within the spare days left.
 12. No possible choice of stops and days catches more households than the suggestion.
+13. Correcting a total changes nobody who was counted, on the way up or at a second visit, and nothing at another settlement.
 
 ## Who may do what
 | | Team | Supervisor | Admin |
@@ -24,7 +26,7 @@
 | Report, correct or withdraw a report, and record a second visit | Their own | All, as for a report by radio | All |
 | See every river's settlements that have no report | | Yes | Yes |
 | Approve stops, and give the boat's position | | Yes | Yes |
-| Set up rivers and settlements | | Yes | Yes |
+| Set up rivers and settlements, and correct a total | | Yes | Yes |
 | Invite or disable a team member, and put them on a river | | Yes | Yes |
 | Give roles | | | Yes |
 
@@ -37,7 +39,7 @@ Nobody can join without an invitation. An invitation can be withdrawn until it's
 - Groups with the same date, or with none, are joined, and a report can have up to 10 after that. They're shown by date, unknown last.
 - The form asks for one date until the team splits the absent, and then says whether the groups add up as they're typed, even with no signal.
 - A report from before there were groups, whether saved or waiting on a device, is one group.
-- If a team finds more households than the total, its report is refused until a supervisor has corrected that. Any earlier report has to be withdrawn first, so the total can't be corrected once a stop's day has come.
+- If a team finds more households than the total, its report or second visit is refused until a supervisor has corrected that. It can then be sent again, from the form that's still open.
 - An entry counts from when it arrives, and not from when it was written. If it's refused, only its writer sees it.
 - There's no limit on how many entries a person sends.
 - A date is shown with its year unless it's this year's. Any return date from 2000 to 2099 is taken, even one that has gone, since a report may arrive late.
@@ -52,10 +54,10 @@ Nobody can join without an invitation. An invitation can be withdrawn until it's
 - The suggestion chooses where to stop and how long to wait, to catch the most households in all. Of two plans that catch as many, it's the one with fewer stops, and then the one that uses fewer days. Each stop is on the first day that catches as many.
 - The boat passes a settlement on the day that it has sailed that far, plus any spare days that it has used. That timetable runs from the turning point, or from the last position.
 - A supervisor chooses which group a stop waits for, starting with the earliest. A group with no date, or home too late for the spare days, isn't offered.
-- Changing one stop keeps what the others wait for. A suggested or approved stop waits for the last group that it catches. If a report takes a chosen group away, the stop waits for the one before, or else for the earliest.
+- Changing one stop keeps what the others wait for. An approved stop keeps only its day, so it waits for the last group that it catches, as a suggested one does. If a report takes a chosen group away, the stop waits for the one before, or else for the earliest.
 - A stop is approved for the first day that it can be with its group home, and only at a settlement that has a report and is still ahead of the boat.
 - An approval is refused if the trip, the position, the stops, or a group that could be caught has changed since the supervisor saw them. So it is if that group's settlement has moved, or has another number absent.
-- A plan awaits approval when something has changed since the last one, and the suggestion catches more households than the approved stops do on their days, or as many in fewer spare days.
+- A plan awaits approval when something has changed since the last one, and the suggestion catches more households than the approved stops do on their days, or as many in fewer spare days. The team is told that it does, and not what changed.
 - A supervisor can turn a suggestion down by keeping the approved stops. They stay on their days, even if they could now be sooner, and that counts as an approval.
 - A stop can't be called off on its own day, since the team may be making it out of signal. The one exception is a position that says the boat never got there.
 - A corrected report leaves an approved stop on its day while it still catches someone, and the form warns if fewer would be home by then. If nobody would, that stop is called off, and the others keep their days. From the stop's own day, such a report is refused, and the team records the second visit instead.
@@ -77,12 +79,22 @@ Nobody can join without an invitation. An invitation can be withdrawn until it's
 **The page**
 - It's in English.
 - While an entry is waiting to be sent, the page says so in view, however far it's scrolled.
+- Once the day that a boat starts back has gone, its river says that it "was due to start back" then, since it may have left late.
 - In the river's drawing, the number over a bar says that it's the absent.
 - It needs a connection to load, and keeps no board on the device. If a phone closes the tab, waiting entries are kept, but no more can be written until there's a connection.
 
+**Correcting a total where there's a report**
+- If the total goes up, the new households are absent, with no date. If it goes down, they come off the absent: first those with no date, and then those expected home latest. Putting it back up doesn't bring their dates back.
+- The report keeps its counted, its note, and who sent it and when. A recorded visit keeps its count.
+- It counts as a corrected report for the stop there, for an approval from an older screen, and for whether a plan awaits approval. So a total that leaves nobody absent calls the stop off, and is refused from the stop's day.
+- It's also refused if it's less than the households counted, including those of a second visit, or if it would make an 11th group. A name or a km that's changed along with it is then not saved either.
+- Before it's saved, the form shows what the absent and their groups would become, and what the stop would catch or that it would be called off. If the report, the stop or the visit has changed since the supervisor saw that, it's refused.
+- The logbook gets a line with both totals, the absent as they now are, and who changed it. With no report, there's no line.
+- It isn't an entry, so it overtakes none, and doesn't count as hearing from the team. A waiting report that adds up to the old total is refused.
+
 **Setting up**
 - A river has up to 500 settlements and 60 spare days. No settlement is beyond where the boat turns back, and no two have both the same name and the same km.
-- While a settlement has a report, it can't be removed or given another total. While it has a stop, it can't be moved. If the boat has waited there for a stop that was called off, it can't be moved or removed.
+- While a settlement has a report, it can't be removed. While it has a stop, it can't be moved. If the boat has waited there for a stop that was called off, it can't be moved or removed.
 - A river can be removed only if it's a sample or has no settlements. The samples can be loaded only while there are no rivers.
 - A sample is marked as one wherever it's listed, and on its own screens. Removing it deletes its reports and visits, and the page says so first.
 - Once there's a real river, even one with no settlements, samples are left out of the overall totals, the count of trips that await approval, and the list of settlements with no report.
