@@ -1,6 +1,7 @@
 // Helpers for the scenes, which set a river up and call the server as its people would.
 import calls { Edit, ExportCall, Seen }
 import server/scenarios { TestClient }
+import ../share/basis { Booking }
 import ../share/census { Place, Tally, groups_of, tally_of }
 import ../share/dispatch { Dispatch, Entry }
 import ../share/planner { Choice }
@@ -44,6 +45,10 @@ pub fn Crew.listing(self, name: Str) -> Listing {
 pub fn Crew.set_place(self, name: Str, place: Place) {
   saved = @listing(name)
   _ = @admin.send(Server.setup.set_place(@river_id, saved.id, Edit.of(saved.place, place)))
+}
+
+pub fn Crew.set_total(self, name: Str, households: Int) {
+  @set_place(name, Place { ..@listing(name).place, households })
 }
 
 pub fn Crew.set_trip(self, new_trip: Trip) {
@@ -102,6 +107,22 @@ pub fn Crew.approve_suggestion(self) {
   plan = @board().plan
   @admin.send(Server.return_trip.approve(@river_id, Seen.of(plan.basis), plan.suggested))
 }
+
+// Each is a stop's settlement, its day in March, and what it catches.
+fn Crew.describe(self, stops: [Booking]) -> List<Text> {
+  rows = @board().rows
+  stops.map(stop => {
+    row = rows.first_where(it => it.id == stop.id) else never
+    "{row.place.name} {stop.day.day}: {stop.caught}"
+  })
+}
+
+pub fn Crew.suggested(self) -> List<Text> {
+  plan = @board().plan
+  @describe(plan.basis.bookings_at(plan.suggested))
+}
+
+pub fn Crew.approved(self) -> List<Text> { @describe(@board().plan.basis.booked) }
 
 // The call that would give this position, once its warning has been read.
 pub fn Crew.positioning(self, km: Int, sails_on: Day, km_per_day: Int = 100) -> ExportCall<()> {

@@ -3,7 +3,6 @@ import calls { Seen }
 import test_tabs { BrowserTab, css }
 import time { Date }
 import server/scenarios { wait }
-import ../share/basis { Booking }
 import ../share/planner { Choice }
 import ../share/trip { march, purus }
 import ./board { column, type_groups }
@@ -14,7 +13,7 @@ import ./return_trip
 with scenarios
 
 // Of the 26 absent, Bacuri has one home on April 9, and one nobody knows when.
-fn in_groups(spare_days: Int = 4) -> Crew {
+pub fn in_groups(spare_days: Int = 4) -> Crew {
   crew = set_up_purus()
   crew.set_trip(purus(spare_days))
   crew.report("Dourado", 38, 2, march(4))
@@ -25,22 +24,6 @@ fn in_groups(spare_days: Int = 4) -> Crew {
 }
 
 const all_four: [Str] = ["Dourado", "Cajual", "Bacuri", "Ariá"]
-
-// Each is a stop's settlement, its day in March, and what it catches.
-fn Crew.describe(self, stops: [Booking]) -> List<Text> {
-  rows = @board().rows
-  stops.map(stop => {
-    row = rows.first_where(it => it.id == stop.id) else never
-    "{row.place.name} {stop.day.day}: {stop.caught}"
-  })
-}
-
-fn Crew.suggested(self) -> List<Text> {
-  plan = @board().plan
-  @describe(plan.basis.bookings_at(plan.suggested))
-}
-
-fn Crew.approved(self) -> List<Text> { @describe(@board().plan.basis.booked) }
 
 test "the suggestion waits for a later group only if that catches more" {
   play(() => {

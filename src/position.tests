@@ -125,7 +125,11 @@ test "a settlement where the boat waited before its position can't be moved or r
   voyage.moor(100, today: 13)
   voyage.enter("Bacuri", :withdrawal, today: 13)
   expect voyage.remove_settlement("Bacuri") fails e and e.message.contains("waiting at Bacuri")
-  expect voyage.set_place("Bacuri", Place { name: "Bacuri", km: 10, households: 20 }) fails _
+  expect voyage.set_place(
+    "Bacuri",
+    Place { name: "Bacuri", km: 10, households: 20 },
+    march(13),
+  ) fails _
   voyage.moor(50, today: 14)
   expect voyage.days_used(march(14)) == 2
 }

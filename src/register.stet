@@ -25,25 +25,43 @@ pub fn River.add_settlement(edit self, id: Str, take place: Place) {
   @insert(Settlement { id, place })
 }
 
-pub fn River.set_place(edit self, id: Str, take place: Place) {
-  claim keeps_fieldwork(old @settlements, @settlements)
-  claim every today: Date { @keeps_made_stops(old self, today) }
+pub fn River.set_place(edit self, id: Str, take place: Place, today: Date) {
+  claim if every was in old @settlements {
+    was.id != id or was.place.households == place.households
+  } {
+    keeps_fieldwork(old @settlements, @settlements)
+  }
+
+  claim @keeps_made_stops(old self, today)
 
   at = @index_of(id)
   @check_place(id, place)
-  if not adds_up(place, @settlements[at].report) {
-    fail calls.invalid("Its report wouldn't add up to that total. Withdraw the report first.")
-  }
-
-  if place.km == @settlements[at].place.km {
-    @settlements[at].place = place
-  } else if @settlements[at].stop is none {
+  saved = @settlements[at]
+  changed = saved.with_place(place, today)
+  if place.km == saved.place.km {
+    @has_news = @has_news or changed.candidate(@route()) != saved.candidate(@route())
+    @settlements[at] = changed
+  } else if saved.stop is none {
     @check_not_waited_at(at)
-    @insert(Settlement { ..@settlements.remove(at), place, called_off_on: none, days_confirmed: 0 })
+    _ = @settlements.remove(at)
+    @insert(Settlement { ..changed, called_off_on: none, days_confirmed: 0 })
     @has_news = true
   } else {
     fail calls.invalid("A settlement can't be moved while it has a second stop.")
   }
+}
+
+// A corrected total isn't an entry. It leaves `last_entry_id` alone, so that a visit that was
+// refused for finding too many can be sent again.
+fn Settlement.with_place(self, place: Place, today: Date) -> Settlement {
+  (some(report), some(earlier)) = (@report, @findings()) else return Settlement { ..self, place }
+  corrected = earlier.with_total(place.households, today)
+  kept = if corrected.stop_day is none { @without_stop(today) } else { self }
+  Settlement { ..kept, place, report: Report { ..report, tally: corrected.tally } }
+}
+
+pub fn Settlement.findings(self) -> Findings? {
+  Findings { tally: try @report?.tally, stop_day: @stop?.day, found: @stop?.found }
 }
 
 pub fn River.remove_settlement(edit self, id: Str) {

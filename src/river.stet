@@ -17,6 +17,7 @@ import unicode
 import ../share/basis { Basis, Booking }
 import ../share/census { Count, Group, Place, Tally }
 import ../share/dispatch { Dispatch, EntryId }
+import ../share/findings { Findings }
 import ../share/planner { Call, Candidate, Choice, Outlook, Wait }
 import ../share/trip { Km, Mooring, Position, SpareDays, Trip }
 

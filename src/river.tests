@@ -47,16 +47,16 @@ pub fn reported_river() -> River {
   reported
 }
 
-test "a settlement with a report keeps its total, and isn't removed" {
+test "a settlement with a report keeps it as it's renamed and moved, and isn't removed" {
   var reported = reported_river()
   place = copy reported.settlements[0].place
-  expect reported.set_place("0", Place { ..place, households: 13 }) fails _
+  expect reported.set_place("0", Place { ..place, households: 6 }, march(1)) fails _
   expect reported.remove_settlement("0") fails _
-  reported.set_place("0", Place { ..place, name: "Vila Nova", km: 390 })
+  reported.set_place("0", Place { ..place, name: "Vila Nova", km: 390 }, march(1))
   expect reported.settlements[0].report?.tally.absent == 5
 
   reported.enter("0", :withdrawal)
-  reported.set_place("0", Place { ..place, households: 13 })
+  reported.set_place("0", Place { ..place, households: 13 }, march(1))
   reported.remove_settlement("0")
 }
 
@@ -126,7 +126,7 @@ test "a changed trip keeps the stops that still fit" {
   expect made.stop_days() == [10, 0, 12, 0, 0]
   made.set_trip(Trip { ..made.trip, leaves_on: march(11) }, march(1))
   expect made.stop_days() == [0, 0, 12, 0, 0]
-  expect made.set_place("2", Place { name: "Vila 2", km: 10, households: 20 }) fails _
+  expect made.set_place("2", Place { name: "Vila 2", km: 10, households: 20 }, march(1)) fails _
 }
 
 test "once a stop's day has come, only the trip's names and its unused spare days can change" {
@@ -188,9 +188,9 @@ test "days of waiting aren't lost by moving or removing the settlement" {
   made.stop_at(["1"], on(1))
   made.enter("1", :withdrawal, today: 11)
   moved = Place { name: "Vila 1", km: 340, households: 20 }
-  expect made.set_place("1", moved) fails e and e.message.contains("waiting at Vila 1")
+  expect made.set_place("1", moved, march(11)) fails e and e.message.contains("waiting at Vila 1")
   expect made.remove_settlement("1") fails e and e.message.contains("waiting at Vila 1")
-  made.set_place("1", Place { ..moved, name: "Vila Nova", km: 350 })
+  made.set_place("1", Place { ..moved, name: "Vila Nova", km: 350 }, march(11))
   expect made.outlook(march(12)).days_used == 1
 }
 

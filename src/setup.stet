@@ -5,7 +5,7 @@ import ../share/census { Place }
 import ../share/trip { Trip }
 import ./access
 import ./logbook
-import ./state { State }
+import ./state { Correction, State }
 
 pub data Listing { key id: Text, place: Place }
 pub data Setup { trip: Trip, is_sample: Bool, listings: List<Listing>, may_remove: Bool }
@@ -69,10 +69,20 @@ export mutation set_place(
   id: Text,
   change: Edit<Place>,
 ) -> Place {
-  var saved = access.river_to_change(db, tx, river_id)
-  place = change.over(saved.settlements[saved.index_of(id)].place)
-  saved.set_place(id, place)
-  db.put_river(river_id, saved)
+  saved = access.river_to_change(db, tx, river_id)
+  earlier = saved.settlements[saved.index_of(id)]
+  place = change.over(earlier.place)
+  var changed = saved
+  changed.set_place(id, place, trip.local_day(tx.now))
+
+  (was, now) = (earlier.place.households, place.households)
+  if now != was and changed.settlements[changed.index_of(id)].findings() is some(findings) {
+    correction = Correction { name: place.name, was, now, findings }
+    logbook.save(edit db, edit tx, river_id, saved, changed, :total_corrected(correction))
+  } else {
+    db.put_river(river_id, changed)
+  }
+
   place
 }
 

@@ -5,7 +5,9 @@ import server/members
 import server/private_rows { Private }
 import server/saved_state
 import server/store
+import ../share/census { Households }
 import ../share/dispatch { Entry }
+import ../share/findings { Findings }
 import ../share/trip { Position, Trip }
 import ./river { River, Stamp }
 import ./roles { Role }
@@ -16,6 +18,9 @@ pub type UserName = Text
 
 pub data DatedStop { name: Text, day: Date }
 
+// A settlement's old and new totals, and its findings once they've been corrected.
+pub data Correction { name: Text, was: Households, now: Households, findings: Findings }
+
 // An event has its settlement's name, so that it still reads well if the settlement is removed.
 pub type Event =
   | entered(place_name: Text, entry: Entry)
@@ -23,6 +28,7 @@ pub type Event =
   | called_off(DatedStop)
   | trip_changed(Trip)
   | position_given(Position)
+  | total_corrected(Correction)
 
 pub data LogLine { event: Event, stamp: Stamp }
 

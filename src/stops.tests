@@ -66,7 +66,7 @@ fn take_step(edit voyage: River, step: Step, today: Int) {
       },
       march(today),
     )
-    :move(at, km) => voyage.set_place("{at}", vila(at, km))
+    :move(at, km) => voyage.set_place("{at}", vila(at, km), march(today))
     :add(at, km) => if not voyage.settlements.any(it => it.id == "{at}") {
       voyage.add_settlement("{at}", vila(at, km))
     }

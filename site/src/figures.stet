@@ -3,6 +3,7 @@ import locale
 import time { Date }
 import ../../share/census { Group, Tally }
 import ../../share/dispatch { Entry }
+import ../../share/findings { Findings }
 import ../../share/progress { Standing }
 import ../../src/board { BoardRow }
 import ./device_date
@@ -24,14 +25,25 @@ pub fn describe(entry: Entry) -> Text {
 }
 
 fn describe_tally(tally: Tally) -> Text {
-  var wording: Text = "{tally.counted} counted, {tally.absent} absent"
+  wording = "{tally.counted} counted, {describe_absent(tally)}"
+  if tally.note.is_blank() { wording } else { "{wording} ({tally.note})" }
+}
+
+// A visit doesn't say which groups it found, so those stay as they were before it.
+pub fn describe_findings(findings: Findings) -> Text {
+  absent = describe_absent(findings.tally)
+  found = findings.found else return absent
+  "{absent}; {describe(:second_visit(found))}, so {findings.tally.absent - found} still absent"
+}
+
+fn describe_absent(tally: Tally) -> Text {
+  var wording: Text = "{tally.absent} absent"
   match tally.groups {
     [] => {}
     [only] => if only.home_on is some(day) { wording.add(", home by {short_date(day)}") }
     else => wording.add(": {describe_groups(tally.groups)}")
   }
 
-  if not tally.note.is_blank() { wording.add(" ({tally.note})") }
   wording
 }
 

@@ -3,7 +3,7 @@ import icons { Icon }
 import locale
 import ../../src/board
 import ../../src/logbook { Event }
-import ./figures { days, describe, short_date }
+import ./figures { days, describe, describe_findings, short_date }
 import ./layout { Shell }
 import ./river_header { RiverHeader }
 
@@ -46,6 +46,7 @@ view EventIcon(event: Event) {
     :called_off(_) => <Icon name={icons.ban}/>
     :trip_changed(_) => <Icon name={icons.ship}/>
     :position_given(_) => <Icon name={icons.map_pin}/>
+    :total_corrected(_) => <Icon name={icons.pencil}/>
   }
 }
 
@@ -58,5 +59,6 @@ fn wording(event: Event) -> Text {
     :called_off(stop) => "The stop at {stop.name} on {short_date(stop.day)} was called off"
     :trip_changed(trip) => "The boat starts back from km {trip.turn_km} on {short_date(trip.leaves_on)}, at {trip.km_per_day} km a day, with {days(trip.spare_days)} to spare"
     :position_given(position) => "The boat is moored at km {position.km}, and sails on {short_date(position.sails_on)} at {position.km_per_day} km a day"
+    :total_corrected(change) => "{change.name}: total changed from {change.was} to {change.now}, leaving {describe_findings(change.findings)}"
   }
 }

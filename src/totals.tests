@@ -1,0 +1,210 @@
+// Scenes in which a supervisor corrects a total where there's a report.
+import calls { Edit }
+import test_tabs { css }
+import server/scenarios { kill, start, wait }
+import ../share/census { Place, Tally, groups_of, tally_of }
+import ../share/progress { Progress }
+import ../share/trip { march }
+import ./crew { Crew }
+import ./groups { in_groups }
+import ./logbook { Line }
+import ./main { play }
+import ./people { invited }
+import ./setup
+import ./reports
+
+with scenarios, test_tabs
+
+// The stops catch 19 of the 26 absent: Dourado on March 10, Cajual on the 13th and Bacuri on the
+// 15th.
+fn planned() -> Crew {
+  crew = in_groups()
+  crew.approve_suggestion()
+  crew
+}
+
+fn Crew.log(self) -> List<Line> { @admin.send(Server.logbook.page(@river_id, "")).lines }
+
+// The logbook as the team reads it, newest first.
+fn Crew.logged(self) -> List<Text> {
+  @ana.open_tab(@address("logbook")).texts(css(".logbook span"))
+}
+
+// What the return trip says that each stop catches, and then all of them.
+fn Crew.catches(self) -> List<Text> {
+  tab = @ana.open_tab(@address("downriver"))
+  tab.texts(css(".catches")) + tab.texts(css(".catch"))
+}
+
+test "a higher total adds absent households with no date, and keeps the rest of the report" {
+  play(() => {
+    crew = planned()
+    sent = Tally { counted: 20, absent: 10, groups: groups_of([(4, 11), (6, 13)]), note: "Fishing" }
+    crew.enter("Cajual", :report(sent))
+    wait(1h)
+    (earlier, reported) = (crew.board(), crew.row("Cajual").reported)
+    crew.set_total("Cajual", 32)
+    kill()
+    start([])
+
+    (later, row) = (crew.board(), crew.row("Cajual"))
+    expect row.tally == Tally { ..sent, absent: 12, groups: groups_of([(4, 11), (6, 13), (2, 0)]) }
+    expect row.reported == reported and reported?.name == "ana" and row.stop_day == march(13)
+    expect later.rows.filter(it => it.id != row.id) == earlier.rows.filter(it => it.id != row.id)
+    expect later.last_heard_at == earlier.last_heard_at and not later.plan.awaits_approval
+    expect crew.catches()[1..]
+      == ["Catches 10 of 12", "Catches 7 of 9", "19 of the 28 still absent, in 3 stops"]
+    expect crew.log()[0].by.name == "Admin"
+    expect crew.logged()[0]
+      == "Cajual: total changed from 30 to 32, leaving 12 absent: 4 home by Mar 11, 6 home by Mar 13, 2 not known"
+  })
+}
+
+test "new households join those with no date, and an approval from before is refused" {
+  play(() => {
+    crew = planned()
+    approving = crew.approval(["Bacuri"])
+    crew.set_total("Bacuri", 23)
+    expect crew.row("Bacuri").tally
+      == Tally { counted: 11, absent: 12, groups: groups_of([(7, 13), (1, 40), (4, 0)]) }
+    expect crew.admin.send(approving) fails e and e.code == "changed_elsewhere"
+  })
+}
+
+test "a lower total comes off those with no date, and then those home latest" {
+  play(() => {
+    crew = planned()
+    crew.set_total("Bacuri", 19)
+    expect crew.row("Bacuri").tally?.groups == groups_of([(7, 13), (1, 40)])
+    expect crew.catches()[2] == "Catches 7 of 8"
+    crew.set_total("Bacuri", 17)
+    expect crew.row("Bacuri").tally == tally_of(11, 6, march(13))
+    expect crew.catches()[2..] == ["Catches 6 of 6", "18 of the 23 still absent, in 3 stops"]
+    expect crew.row("Bacuri").stop_day == march(15) and not crew.board().plan.awaits_approval
+  })
+}
+
+test "a stop that's no longer worth the wait keeps its day, and a better plan awaits approval" {
+  play(() => {
+    crew = planned()
+    crew.set_total("Cajual", 26)
+    expect crew.row("Cajual").tally?.groups == groups_of([(4, 11), (2, 13)])
+    expect crew.approved() == ["Dourado 10: 2", "Cajual 13: 6", "Bacuri 15: 7"]
+    expect crew.suggested() == ["Dourado 10: 2", "Cajual 12: 4", "Bacuri 14: 7", "Ariá 16: 5"]
+    expect crew.board().plan.awaits_approval
+  })
+}
+
+test "a second visit that found too many is taken once the total is corrected" {
+  play(() => {
+    crew = planned()
+    wait(12 * 24h)
+    visiting = Server.reports.submit(crew.dispatch("Cajual", :second_visit(12)))
+    expect crew.ana.send(visiting) fails e and e.message.contains("more than the 10")
+    crew.set_total("Cajual", 32)
+    crew.ana.send(visiting)
+    expect crew.row("Cajual").progress == Progress { counted: 32 }
+  })
+}
+
+test "where all were counted, new households get no stop, and the team can report on them" {
+  play(() => {
+    crew = planned()
+    crew.report("Ariá", 12, 0)
+    crew.set_total("Ariá", 14)
+    row = crew.row("Ariá")
+    expect row.tally == tally_of(12, 2)
+    expect crew.board().plan.basis.outlook.candidates.all(it => it.id != row.id)
+    crew.report("Ariá", 14, 0)
+    expect crew.row("Ariá").progress == Progress { counted: 14 }
+  })
+}
+
+test "a supervisor corrects a total, and a team can't" {
+  play(() => {
+    crew = planned()
+    (earlier, log, cajual) = (crew.board(), crew.log(), crew.listing("Cajual"))
+    change = Edit.of(cajual.place, Place { ..cajual.place, households: 32 })
+    correcting = Server.setup.set_place(crew.river_id, cajual.id, change)
+    expect crew.ana.send(correcting) fails e and e.kind is :forbidden
+    expect crew.board() == earlier and crew.log() == log
+
+    _ = invited("sol", :supervisor).0.send(correcting)
+    expect crew.row("Cajual").place.households == 32 and crew.log()[0].by.name == "sol"
+  })
+}
+
+test "a total that leaves nobody absent calls that stop off, and the others keep their days" {
+  play(() => {
+    crew = planned()
+    crew.set_total("Cajual", 20)
+    expect crew.approved() == ["Dourado 10: 2", "Bacuri 15: 7"]
+      and crew.row("Cajual").was_called_off
+    expect crew.logged()[..2] == [
+      "The stop at Cajual on Mar 13 was called off",
+      "Cajual: total changed from 30 to 20, leaving 0 absent",
+    ]
+  })
+}
+
+test "a recorded visit keeps its count, whichever way the total goes" {
+  play(() => {
+    crew = planned()
+    wait(12 * 24h)
+    crew.enter("Cajual", :second_visit(7))
+    crew.set_total("Cajual", 27)
+    expect crew.row("Cajual").progress == Progress { counted: 27 }
+    crew.set_total("Cajual", 28)
+    expect crew.row("Cajual").progress == Progress { counted: 27, absent: 1 }
+    expect crew.logged()[0]
+      == "Cajual: total changed from 27 to 28, leaving 8 absent: 4 home by Mar 11, 3 home by Mar 13, 1 not known; 7 counted on the second visit, so 1 still absent"
+  })
+}
+
+test "a correction that can't be made says why, and changes nothing" {
+  play(() => {
+    crew = planned()
+    crew.report_groups("Ariá", 2, 10, List.filled_by(10, i => (1, 15 + i)))
+    wait(12 * 24h)
+    crew.enter("Dourado", :second_visit(2))
+    (earlier, log) = (crew.board(), crew.log())
+    (name, km, households, reason) = each(
+      ("Bacuri", 150, 10, "less than the 11 already counted"),
+      ("Dourado", 380, 39, "less than the 40 already counted"),
+      ("Cajual", 250, 20, "too late to call that off"),
+      ("Ariá", 60, 13, "already has the 10 groups"),
+      ("Bacuri", 140, 11, "can't be moved while it has a second stop"),
+    )
+
+    expect crew.set_place(name, Place { name: "Vila Nova", km, households }) fails e
+      and e.message.contains(reason)
+    expect crew.board() == earlier and crew.log() == log
+  })
+}
+
+test "a correction brings back no suggestion that was turned down, unless it bears on a stop" {
+  play(() => {
+    crew = in_groups()
+    crew.report("Ariá", 7, 5)
+    crew.admin.send(crew.approval(["Dourado"]))
+    crew.set_total("Ariá", 14)
+    expect not crew.board().plan.awaits_approval
+    crew.set_total("Cajual", 31)
+    expect crew.board().plan.awaits_approval
+  })
+}
+
+test "a total is logged only if it changes and there's a report, and can change with a move" {
+  play(() => {
+    crew = planned()
+    crew.enter("Dourado", :withdrawal)
+    log = crew.log()
+    crew.set_total("Dourado", 41)
+    crew.set_place("Cajual", Place { name: "Cajual Novo", km: 250, households: 30 })
+    expect crew.log() == log and crew.row("Dourado").progress == Progress { unreported: 41 }
+
+    crew.set_place("Ariá", Place { name: "Ariá", km: 300, households: 10 })
+    expect crew.board().rows[2].tally == tally_of(7, 3, march(15))
+    expect crew.logged()[0] == "Ariá: total changed from 12 to 10, leaving 3 absent, home by Mar 15"
+  })
+}
