@@ -51,6 +51,8 @@ fieldset[name=code] { display: contents }
 .groups li { margin: 0 }
 .group-row { display: grid; grid-template-columns: 5.5rem minmax(0, 1fr) auto; gap: .5rem; align-items: start }
 .group-row button { margin-top: 1.6rem }
+.preview { --gap: .25rem }
+td dialog { text-align: start }
 .fields.pair { grid-template-columns: 1fr 1fr }
 .badge.sample { font-family: var(--font-sans); letter-spacing: normal; vertical-align: middle }
 .apart { margin-inline-end: auto }

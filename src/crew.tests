@@ -42,9 +42,13 @@ pub fn Crew.listing(self, name: Str) -> Listing {
   listings.first_where(it => it.place.name == name) else panic("it isn't listed")
 }
 
-pub fn Crew.set_place(self, name: Str, place: Place) {
+pub fn Crew.set_place(self, name: Str, place: Place) { _ = @admin.send(@placing(name, place)) }
+
+// The call that would change that settlement, from a form that's up to date now.
+pub fn Crew.placing(self, name: Str, place: Place) -> ExportCall<Place> {
   saved = @listing(name)
-  _ = @admin.send(Server.setup.set_place(@river_id, saved.id, Edit.of(saved.place, place)))
+  seen = Seen.of(@admin.send(Server.setup.get(@river_id)).findings.get(saved.id))
+  Server.setup.set_place(@river_id, saved.id, Edit.of(saved.place, place), seen: seen)
 }
 
 pub fn Crew.set_total(self, name: Str, households: Int) {

@@ -1,23 +1,40 @@
 // What a supervisor does to set a river up.
 import calls { Edit, Seen }
-import server/backend { Staff, Tx, User }
+import time { Date }
+import server/backend { Now, Staff, Tx, User }
 import ../share/census { Place }
+import ../share/findings { Findings }
 import ../share/trip { Trip }
 import ./access
 import ./logbook
 import ./state { Correction, State }
 
 pub data Listing { key id: Text, place: Place }
-pub data Setup { trip: Trip, is_sample: Bool, listings: List<Listing>, may_remove: Bool }
+
+pub data Setup {
+  trip: Trip,
+  is_sample: Bool,
+  today: Date,
+  listings: List<Listing>,
+  findings: Map<Text, Findings>,  // by id, for the settlements that have a report
+  may_remove: Bool,
+}
 
 // The settlements are listed from the port upward.
-export query get(staff: Staff, db: State, river_id: Text) -> Setup {
+export query get(staff: Staff, db: State, now: Now, river_id: Text) -> Setup {
   saved = access.river(db, User.of_staff(staff), river_id)
   listings = saved.settlements.reversed().map(it => Listing { id: it.id, place: it.place })
+  var findings = Map<Text, Findings>()
+  for settlement in saved.settlements {
+    if settlement.findings() is some(reported) { findings[settlement.id] = reported }
+  }
+
   Setup {
     trip: saved.trip,
     is_sample: saved.is_sample,
+    today: trip.local_day(now),
     listings,
+    findings,
     may_remove: saved.may_be_removed(),
   }
 }
@@ -61,6 +78,7 @@ export mutation add_places(
   db.put_river(river_id, saved)
 }
 
+// `seen` has the findings from which the supervisor was shown what a new total would do.
 export mutation set_place(
   _: Staff,
   edit db: State,
@@ -68,14 +86,22 @@ export mutation set_place(
   river_id: Text,
   id: Text,
   change: Edit<Place>,
+  // allow(unchecked-edit): a page from the last release sends none, and was shown none.
+  seen: Seen<Findings?> = Seen.of(none),
 ) -> Place {
   saved = access.river_to_change(db, tx, river_id)
   earlier = saved.settlements[saved.index_of(id)]
   place = change.over(earlier.place)
+  (was, now) = (earlier.place.households, place.households)
+  if now != was {
+    seen.check_unchanged(
+      earlier.findings(),
+      message: "Its report or its stop has changed since you saw it. Look at the absent again before you save.",
+    )
+  }
+
   var changed = saved
   changed.set_place(id, place, trip.local_day(tx.now))
-
-  (was, now) = (earlier.place.households, place.households)
   if now != was and changed.settlements[changed.index_of(id)].findings() is some(findings) {
     correction = Correction { name: place.name, was, now, findings }
     logbook.save(edit db, edit tx, river_id, saved, changed, :total_corrected(correction))

@@ -1,17 +1,18 @@
 // Scenes in which a supervisor corrects a total where there's a report.
 import calls { Edit }
-import test_tabs { css }
+import test_tabs { BrowserTab, css }
 import server/scenarios { kill, start, wait }
 import ../share/census { Place, Tally, groups_of, tally_of }
 import ../share/progress { Progress }
 import ../share/trip { march }
+import ./board { column }
 import ./crew { Crew }
 import ./groups { in_groups }
 import ./logbook { Line }
 import ./main { play }
 import ./people { invited }
-import ./setup
 import ./reports
+import ./setup
 
 with scenarios, test_tabs
 
@@ -123,9 +124,8 @@ test "where all were counted, new households get no stop, and the team can repor
 test "a supervisor corrects a total, and a team can't" {
   play(() => {
     crew = planned()
-    (earlier, log, cajual) = (crew.board(), crew.log(), crew.listing("Cajual"))
-    change = Edit.of(cajual.place, Place { ..cajual.place, households: 32 })
-    correcting = Server.setup.set_place(crew.river_id, cajual.id, change)
+    (earlier, log) = (crew.board(), crew.log())
+    correcting = crew.placing("Cajual", Place { name: "Cajual", km: 250, households: 32 })
     expect crew.ana.send(correcting) fails e and e.kind is :forbidden
     expect crew.board() == earlier and crew.log() == log
 
@@ -206,5 +206,111 @@ test "a total is logged only if it changes and there's a report, and can change 
     crew.set_place("Ariá", Place { name: "Ariá", km: 300, households: 10 })
     expect crew.board().rows[2].tally == tally_of(7, 3, march(15))
     expect crew.logged()[0] == "Ariá: total changed from 12 to 10, leaving 3 absent, home by Mar 15"
+  })
+}
+
+test "a total isn't corrected over a report that the supervisor hasn't seen, but a name is" {
+  play(() => {
+    crew = planned()
+    if each(true, false) { crew.enter("Ariá", :withdrawal) }
+    correcting = crew.placing("Ariá", Place { name: "Ariá", km: 50, households: 10 })
+    renaming = crew.placing("Ariá", Place { name: "Vila Nova", km: 50, households: 12 })
+    crew.report("Ariá", 8, 4, march(14))
+    earlier = crew.board()
+    expect crew.admin.send(correcting) fails e and e.code == "changed_elsewhere"
+    expect crew.board() == earlier
+    _ = crew.admin.send(renaming)
+    expect crew.row("Vila Nova").tally == tally_of(8, 4, march(14))
+  })
+}
+
+test "a page from the last release, which shows no absent, changes a total only with no report" {
+  play(() => {
+    crew = planned()
+    aria = crew.listing("Ariá")
+    change = Edit.of(aria.place, Place { ..aria.place, households: 10 })
+    expect crew.admin.send(Server.setup.set_place(crew.river_id, aria.id, change)) fails e
+      and e.code == "changed_elsewhere"
+    crew.enter("Ariá", :withdrawal)
+    expect crew.admin.send(Server.setup.set_place(crew.river_id, aria.id, change)).households == 10
+  })
+}
+
+// ## Through the page
+
+fn Crew.editing(self, name: Str) -> BrowserTab {
+  tab = @admin.open_tab(@address("setup"))
+  tab.click("Edit {name}")
+  tab
+}
+
+// Types a total, and returns what the form says of it.
+fn preview(tab: BrowserTab, total: Str) -> List<Text> {
+  tab.type("Households on the register", total)
+  tab.texts(css(".preview p"))
+}
+
+test "the form shows what the absent and their stop would become, and then saves that" {
+  play(() => {
+    crew = planned()
+    (earlier, tab) = (crew.board(), crew.editing("Cajual"))
+    for total in ["30", "", "0"] { expect preview(tab, total) == [] }
+
+    expect preview(tab, "20")
+      == ["That would leave 20 counted and 0 absent.", "The stop on Mar 13 would be called off."]
+    expect preview(tab, "26") == [
+      "That would leave 20 counted and 6 absent: 4 home by Mar 11, 2 home by Mar 13.",
+      "The stop on Mar 13 would catch 6 of 6.",
+    ]
+    expect preview(tab, "32") == [
+      "That would leave 20 counted and 12 absent: 4 home by Mar 11, 6 home by Mar 13, 2 not known.",
+      "The stop on Mar 13 would catch 10 of 12.",
+    ]
+    expect crew.board() == earlier
+
+    tab.click("Save the settlement")
+    tab.click("Board")
+    expect [4, 5, 6, 7].map(number => column(tab, number)[2])
+      == ["32", "20", "12", "4 home by Mar 11 6 home by Mar 13 2 not known"]
+  })
+}
+
+test "the form says why a total would be refused, allows for a visit, and needs a report" {
+  play(() => {
+    crew = planned()
+    crew.enter("Ariá", :withdrawal)
+    wait(12 * 24h)
+    expect preview(crew.editing("Ariá"), "13") == []
+
+    crew.enter("Dourado", :second_visit(1))
+    expect preview(crew.editing("Dourado"), "41") == [
+      "That would leave 38 counted and 3 absent: 2 home by Mar 4, 1 not known; 1 counted on the second visit, so 2 still absent.",
+    ]
+
+    (earlier, tab) = (crew.board(), crew.editing("Cajual"))
+    expect preview(tab, "19") == ["The total can't be less than the 20 already counted there."]
+    expect preview(tab, "20")[0].contains("too late to call that off")
+    tab.click("Save the settlement")
+    expect tab.value("Households on the register") == "20" and crew.board() == earlier
+  })
+}
+
+test "if a report comes in while the form is open, the supervisor sees it before a total is saved" {
+  play(() => {
+    crew = planned()
+    tab = crew.editing("Ariá")
+    is_total = each(true, false)
+    if is_total { _ = preview(tab, "10") } else { tab.type("Km from the port", "60") }
+    crew.report("Ariá", 9, 3, march(14))
+    wait(15s)
+    tab.click("Save the settlement")
+    if is_total {
+      expect crew.row("Ariá").place.households == 12
+      expect tab.is_visible("That would leave 9 counted and 1 absent, home by Mar 14.")
+      tab.click("Save the settlement")
+    }
+
+    expect crew.row("Ariá").tally?.absent == if is_total { 1 } else { 3 }
+    expect tab.count(css("dialog")) == 0
   })
 }

@@ -1,15 +1,19 @@
 // Where a supervisor sets a river's trip, and keeps its register of settlements.
-import calls
+import calls { Seen }
 import editing { Draft }
 import fields
 import icons { Icon }
 import router
+import time { Date }
 import extra/data_table
 import widgets/dialog
 import widgets/toasts
+import ../../share/census { Households }
+import ../../share/findings { Findings }
 import ../../share/pasted_places
 import ../../share/trip { Trip }
-import ../../src/setup { Listing }
+import ../../src/setup { Listing, Setup }
+import ./figures { describe_findings, short_date }
 import ./layout { Field, Shell }
 import ./river_header { RiverHeader }
 import ./trip_fields { TripFields }
@@ -21,7 +25,7 @@ view SetupScreen(id: Text) at "/rivers/{id}/setup" in Shell {
   <div class="columns top">
     <div class="wide stack">
       <h2>"Settlements"</h2>
-      <Register river_id={id} listings={@saved.listings}/>
+      <Register river_id={id} saved={@saved}/>
       <AddPlacesForm river_id={id}/>
     </div>
     <div class="stack">
@@ -107,8 +111,8 @@ data RegisterRow { id: Text, name: Text, km: Int, households: Int }
 
 RegisterRow is fields.Fields
 
-view Register(river_id: Text, listings: List<Listing>) {
-  live rows = listings.map(it => RegisterRow {
+view Register(river_id: Text, saved: Setup) {
+  live rows = saved.listings.map(it => RegisterRow {
     id: it.id,
     name: it.place.name,
     km: it.place.km,
@@ -127,15 +131,20 @@ view Register(river_id: Text, listings: List<Listing>) {
     view cell(row, field) {
       if field != "actions" {
         "{@table.cell_text(row, field)}"
-      } else if listings.first_where(it => it.id == row.id) is some(listing) {
-        <PlaceButtons river_id={river_id} listing={listing}/>
+      } else if saved.listings.first_where(it => it.id == row.id) is some(listing) {
+        <PlaceButtons
+          river_id={river_id}
+          listing={listing}
+          findings={copy saved.findings.get(row.id)}
+          today={saved.today}
+        />
       }
     }
   </data_table.Table>
   if @table.page_count > 1 { <data_table.Footer table={@table}/> }
 }
 
-view PlaceButtons(river_id: Text, listing: Listing) {
+view PlaceButtons(river_id: Text, listing: Listing, findings: Findings?, today: Date) {
   live name = listing.place.name
   live decision = calls.deciding_on(listing)
   var is_editing = false
@@ -155,12 +164,25 @@ view PlaceButtons(river_id: Text, listing: Listing) {
     <Icon name={icons.trash}/>
   </button>
   if @is_editing {
-    <PlaceDialog river_id={river_id} listing={listing} on.close={@is_editing = false}/>
+    <PlaceDialog
+      river_id={river_id}
+      listing={listing}
+      findings={findings}
+      today={today}
+      on.close={@is_editing = false}
+    />
   }
 }
 
-view PlaceDialog(river_id: Text, listing: Listing, on.close) {
+view PlaceDialog(river_id: Text, listing: Listing, findings: Findings?, today: Date, on.close) {
   var draft = Draft.of(listing.place)
+  live new_total = if @draft.households.value() != listing.place.households {
+    @draft.households.value()
+  } else {
+    none
+  }
+
+  live decision = calls.deciding_on(findings)
 
   <dialog.Dialog aria-label="Edit a settlement" on.close={on.close()}>
     <h2>{listing.place.name}</h2>
@@ -168,7 +190,9 @@ view PlaceDialog(river_id: Text, listing: Listing, on.close) {
       edits={edit @draft}
       key={listing.id}
       on.submit={
-        await Server.setup.set_place(river_id, listing.id, form)
+        // allow(unchecked-edit): a report that comes in meanwhile has no bearing on a new name or km.
+        seen = if @new_total is none { Seen.of(findings) } else { @decision.seen }
+        await Server.setup.set_place(river_id, listing.id, form, seen: seen)
         on.close()
       }
     >
@@ -180,10 +204,45 @@ view PlaceDialog(river_id: Text, listing: Listing, on.close) {
         value={edit @draft.households}
         required
       />
+      if findings is some(reported) and @new_total is some(total) {
+        <TotalPreview findings={reported} total={total} today={today}/>
+      }
       <footer>
         <button type="button" on.click={on.close()}>"Cancel"</button>
         <button class="primary">"Save the settlement"</button>
       </footer>
     </form>
   </dialog.Dialog>
+}
+
+// What a new total would make of the absent and their stop, or why it would be refused.
+view TotalPreview(findings: Findings, total: Households, today: Date) {
+  live preview = preview_of(findings, total, today)
+
+  <div role="status" class="alert stack preview" class.warning={@preview.is_warning}>
+    for line in @preview.lines { <p>{line}</p> }
+  </div>
+}
+
+data Preview { lines: List<Text>, is_warning: Bool = false }
+
+fn preview_of(findings: Findings, total: Households, today: Date) -> Preview {
+  corrected = findings.with_total(total, today) catch refusal {
+    return Preview { lines: [refusal.message], is_warning: true }
+  }
+
+  tally = corrected.tally
+  absent = "That would leave {tally.counted} counted and {describe_findings(corrected)}."
+  (some(day), none) = (findings.stop_day, findings.found) else return Preview { lines: [absent] }
+  is_called_off = corrected.stop_day is none
+  fate = if is_called_off {
+    "be called off"
+  } else {
+    "catch {tally.home_by(day)} of {tally.absent}"
+  }
+
+  Preview {
+    lines: [absent, "The stop on {short_date(day)} would {fate}."],
+    is_warning: is_called_off,
+  }
 }
