@@ -5,7 +5,7 @@ import server/scenarios { kill, start, wait }
 import ../share/census { Place, Tally, groups_of, tally_of }
 import ../share/progress { Progress }
 import ../share/trip { march }
-import ./board { column }
+import ./board { column, type_report }
 import ./crew { Crew }
 import ./groups { in_groups }
 import ./logbook { Line }
@@ -312,5 +312,61 @@ test "if a report comes in while the form is open, the supervisor sees it before
 
     expect crew.row("Ariá").tally?.absent == if is_total { 1 } else { 3 }
     expect tab.count(css("dialog")) == 0
+  })
+}
+
+test "a visit that found too many is sent from the same form, once the total is corrected" {
+  play(() => {
+    crew = planned()
+    wait(12 * 24h)
+    tab = crew.ana.open_tab(crew.address("board"))
+    tab.click("Record visit Cajual")
+    tab.type("How many of those did you count?", "12")
+    tab.click("Send")
+    expect tab.has_text(css("dialog"), "That's more than the 10 that were missed here.")
+
+    crew.set_total("Cajual", 32)
+    wait(15s)
+    tab.click("Send")
+    expect [4, 5, 6].map(number => column(tab, number)[2]) == ["32", "32", "0"]
+  })
+}
+
+test "so too is a report, which is kept as it was typed" {
+  play(() => {
+    crew = planned()
+    tab = crew.ana.open_tab(crew.address("board"))
+    tab.click("Edit Ariá")
+    type_report(tab, 9, 5)
+    tab.click("Send report")
+    expect tab.has_text(css("dialog"), "but Ariá has 12 households")
+
+    crew.set_total("Ariá", 14)
+    wait(15s)
+    expect tab.is_visible("That's every household.")
+    tab.click("Send report")
+    expect crew.row("Ariá").tally == tally_of(9, 5, march(15))
+  })
+}
+
+test "a correction overtakes no waiting entry, but a report for the old total is refused" {
+  play(() => {
+    crew = planned()
+    wait(12 * 24h)
+    tab = crew.ana.open_tab(crew.address("board"))
+    tab.set_network(:offline)
+    tab.click("Record visit Cajual")
+    tab.type("How many of those did you count?", "10")
+    tab.click("Send")
+    tab.click("Edit Ariá")
+    type_report(tab, 8, 4)
+    tab.click("Send report")
+    crew.set_total("Cajual", 32)
+    crew.set_total("Ariá", 14)
+    tab.set_network(:ok)
+    wait(1m)
+    expect crew.row("Cajual").progress == Progress { counted: 30, absent: 2 }
+    expect tab.texts(css(".outbox")).map(it => it.contains("Ariá has 14 households")) == [true]
+    expect crew.row("Ariá").progress == Progress { counted: 7, absent: 7 }
   })
 }

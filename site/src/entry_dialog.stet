@@ -30,9 +30,18 @@ pub view EntryButton(row: BoardRow, today: Date, ...button) {
 }
 
 pub view EntryDialog(river_id: Text, row: BoardRow, today: Date, on.close) {
-  // This stays as it was when the dialog opened, so an entry that comes in meanwhile isn't undone.
+  // This stays at the last entry from before the dialog opened, so that one that comes in meanwhile
+  // isn't undone.
   var opened = outbox.as_entered(row)
   var is_visit = is_visit_due(row, today)
+
+  // A team that has found too many households leaves the form open while the total is corrected.
+  task follow_the_total {
+    restart on row
+
+    entered = outbox.as_entered(row)
+    if entered.last_entry_id == @opened.last_entry_id { @opened = entered }
+  }
 
   fn send(entry: Entry) {
     sent = Dispatch {
