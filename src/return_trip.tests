@@ -468,6 +468,20 @@ test "a team sees the position on its return trip, and the timetable runs on fro
   })
 }
 
+test "a team is told that a plan awaits approval, and of no reports if only the position is new"
+    with test_tabs {
+  play(() => {
+    crew = under_way(13)
+    crew.admin.send(crew.positioning(200, march(14), km_per_day: 50))
+    tab = crew.ana.open_tab(crew.address("downriver"))
+    expect tab.texts(css(".plan .alert"))
+      == ["A new plan awaits a supervisor's approval, so these stops may change."]
+    crew.approve_suggestion()
+    tab.reload()
+    expect tab.count(css(".plan .alert")) == 0
+  })
+}
+
 test "the return trip counts the days waited before a position, wherever that is" with test_tabs {
   play(() => {
     crew = report_all(set_up_purus())

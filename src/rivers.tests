@@ -65,6 +65,22 @@ test "a supervisor sees every river's progress, and what awaits approval"
   })
 }
 
+test "a river says that it starts back only until that day has gone" with scenarios, test_tabs {
+  play(() => {
+    crew = set_up_purus()
+
+    // It's then a minute to midnight in Manaus on March 10, or just after.
+    (minutes, words) = each((-1, "Starts back"), (1, "Was due to start back"))
+    scenarios.wait(9 * 24h + 19h + minutes * 1m)
+    tab = crew.admin.open_tab("/")
+    expect tab.texts(css(".card .facts div")).last() == "{words} Mar 10"
+    for screen in ["board", "downriver", "logbook", "setup"] {
+      tab.visit(crew.address(screen))
+      expect tab.is_visible("{words} on Mar 10, 2027, from km 400 to Beruri, with 3 spare days")
+    }
+  })
+}
+
 test "a supervisor sees the settlements with no report, passed ones first"
     with scenarios, test_tabs {
   play(() => {

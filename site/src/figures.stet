@@ -16,6 +16,11 @@ pub fn short_date(day: Date) -> Text {
   locale.date(day, if day.year == device_date.today.year { :month_and_day } else { :medium })
 }
 
+// Once the day has gone, this doesn't say that the boat started then, since it may have left late.
+pub fn starts_back(leaves_on: Date) -> Str {
+  if device_date.today > leaves_on { "Was due to start back" } else { "Starts back" }
+}
+
 pub fn describe(entry: Entry) -> Text {
   match entry {
     :report(tally) => describe_tally(tally)

@@ -58,7 +58,7 @@ view ReturnScreen(id: Text) at "/rivers/{id}/downriver" in Shell {
         <Decision shown={@shown} laid_out={@laid_out} proposal={@proposal} showing={edit @showing}/>
       } else if @shown.plan.awaits_approval {
         <p class="alert warning">
-          "A supervisor has yet to look at the latest reports, so these stops may change."
+          "A new plan awaits a supervisor's approval, so these stops may change."
         </p>
       }
       if @may_approve and @shown.today >= @shown.trip.leaves_on {

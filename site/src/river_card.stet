@@ -3,7 +3,7 @@ import locale
 import widgets/relative_time { RelativeTime }
 import ../../share/progress
 import ../../src/board { Board }
-import ./figures { households, short_date }
+import ./figures { households, short_date, starts_back }
 import ./samples { SampleBadge }
 
 pub view RiverCard(shown: Board) {
@@ -42,7 +42,7 @@ pub view RiverCard(shown: Board) {
           }
         </dd>
       </div>
-      <div><dt>"Starts back"</dt><dd>{short_date(shown.trip.leaves_on)}</dd></div>
+      <div><dt>{starts_back(shown.trip.leaves_on)}</dt><dd>{short_date(shown.trip.leaves_on)}</dd></div>
     </dl>
     <PlanLink shown={shown}/>
   </li>

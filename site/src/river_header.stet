@@ -1,6 +1,7 @@
 import locale
 import ../../share/trip { Trip }
 import ../../src/account
+import ./figures { starts_back }
 import ./samples { SampleBadge, river_name }
 
 pub table Section | label: Str {
@@ -21,7 +22,7 @@ pub view RiverHeader(id: Str, trip: Trip, is_sample: Bool, current: Section) {
     <hgroup>
       <h1>{trip.river}<SampleBadge is_sample={is_sample}/></h1>
       <p>
-        "Starts back on {locale.date(trip.leaves_on)}, from km {trip.turn_km} to {trip.port}, with {@spare_days}"
+        "{starts_back(trip.leaves_on)} on {locale.date(trip.leaves_on)}, from km {trip.turn_km} to {trip.port}, with {@spare_days}"
       </p>
     </hgroup>
   </header>
