@@ -19,10 +19,13 @@ type Step =
   | change_course(speed: Few, turns_at: Few)
   | moor(km: Few, lost_days: Few, speed: Few)
   | move(at: Spot, km: Spot)
+  | correct(at: Spot, total: Few)
   | add(at: Spot, km: Spot)
   | remove(at: Spot)
 
 fn vila(at: Spot, km: Spot) -> Place { Place { name: "Vila {at}", km: 100 * km, households: 9 } }
+
+fn River.place_at(self, at: Spot) -> Place { @settlements[@index_of("{at}")].place }
 
 fn take_step(edit voyage: River, step: Step, today: Int) {
   match step {
@@ -30,11 +33,8 @@ fn take_step(edit voyage: River, step: Step, today: Int) {
     :split(at, first_in, second_in, unknown) => {
       var groups = groups_of([(2, 10 + first_in), (1, 10 + second_in)])
       groups.extend(census.one_group(unknown, none))
-      voyage.enter(
-        "{at}",
-        :report(Tally { counted: 6 - unknown, absent: 3 + unknown, groups }),
-        today,
-      )
+      counted = Count.of(voyage.place_at(at).households - 3 - unknown) else return
+      voyage.enter("{at}", :report(Tally { counted, absent: 3 + unknown, groups }), today)
     }
     :withdraw(at) => voyage.enter("{at}", :withdrawal, today)
     :visit(at, found) => voyage.enter("{at}", :second_visit(found), today)
@@ -66,7 +66,10 @@ fn take_step(edit voyage: River, step: Step, today: Int) {
       },
       march(today),
     )
-    :move(at, km) => voyage.set_place("{at}", vila(at, km), march(today))
+    :move(at, km) =>
+      voyage.set_place("{at}", Place { ..voyage.place_at(at), km: 100 * km }, march(today))
+    :correct(at, total) =>
+      voyage.set_place("{at}", Place { ..voyage.place_at(at), households: 5 + total }, march(today))
     :add(at, km) => if not voyage.settlements.any(it => it.id == "{at}") {
       voyage.add_settlement("{at}", vila(at, km))
     }
@@ -148,8 +151,9 @@ fn is_due(settlement: Settlement, today: Int) -> Bool {
   settlement.stop is some(stop) and stop.day <= march(today)
 }
 
-// A report changes only by an entry for its settlement. A stop whose day has come goes only by a
-// position upriver of it, and a recorded visit never does.
+// A report changes only by an entry for its settlement, but for its absent if its total is
+// corrected. A stop whose day has come goes only by a position upriver of it, and a recorded visit
+// never does.
 fn expect_kept(earlier: Settlement, voyage: River, step: Step, today: Int) {
   now = voyage.settlements.first_where(it => it.id == earlier.id)
   entered_at = match step {
@@ -157,7 +161,13 @@ fn expect_kept(earlier: Settlement, voyage: River, step: Step, today: Int) {
     else => ""
   }
 
-  if entered_at != earlier.id {
+  if step is :correct(at, _) and earlier.id == "{at}" {
+    expect now?.report?.tally.counted == earlier.report?.tally.counted
+    expect now?.report?.stamp == earlier.report?.stamp and now?.stop?.found == earlier.stop?.found
+    expect now?.stop == earlier.stop or (now?.stop is none and now?.report?.tally.absent == 0)
+  } else if step is :correct(_, _) {
+    expect now == earlier
+  } else if entered_at != earlier.id {
     expect now?.report == earlier.report and now?.stop?.found == earlier.stop?.found
   }
 
@@ -191,9 +201,24 @@ test "so too when every report has several groups" (
 
 test "so too for any three steps, while the boat waits for a stop or makes it" {
   steps: List<Step> = [
-    :report(2, 1, 4), :withdraw(2), :visit(2, 1), :approve([]), :approve_suggestion, :next_day,
-    :change_trip(3, 2), :change_course(0, 1), :change_course(4, 2), :move(2, 1), :move(0, 0),
-    :add(5, 3), :remove(2), :moor(3, 0, 2), :moor(1, 0, 2), :moor(4, 3, 0),
+    :report(2, 1, 4),
+    :withdraw(2),
+    :visit(2, 1),
+    :approve([]),
+    :approve_suggestion,
+    :next_day,
+    :change_trip(3, 2),
+    :change_course(0, 1),
+    :change_course(4, 2),
+    :move(2, 1),
+    :move(0, 0),
+    :add(5, 3),
+    :remove(2),
+    :moor(3, 0, 2),
+    :moor(1, 0, 2),
+    :moor(4, 3, 0),
+    :correct(2, 1),
+    :correct(2, 5),
   ]
 
   var voyage = setting_out()

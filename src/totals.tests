@@ -1,8 +1,10 @@
 // Scenes in which a supervisor corrects a total where there's a report.
 import calls { Edit }
+import tasks
 import test_tabs { BrowserTab, css }
 import server/scenarios { kill, start, wait }
 import ../share/census { Place, Tally, groups_of, tally_of }
+import ../share/dispatch { Entry }
 import ../share/progress { Progress }
 import ../share/trip { march }
 import ./board { column, type_report }
@@ -233,6 +235,29 @@ test "a page from the last release, which shows no absent, changes a total only 
       and e.code == "changed_elsewhere"
     crew.enter("Ariá", :withdrawal)
     expect crew.admin.send(Server.setup.set_place(crew.river_id, aria.id, change)).households == 10
+  })
+}
+
+test "of a correction and an entry at once that don't agree, just one is taken" {
+  play(() => {
+    crew = planned()
+    wait(12 * 24h)
+    correcting = crew.placing("Cajual", Place { name: "Cajual", km: 250, households: 26 })
+    entry = each(Entry.second_visit(8), Entry.report(tally_of(28, 2, march(13))))
+    entering = Server.reports.submit(crew.dispatch("Cajual", entry))
+    simulate(only: [], () => {
+      replies = tasks.map_index(2, i => {
+        if i == 0 {
+          crew.admin.post_call(correcting).status()
+        } else {
+          crew.ana.post_call(entering).status()
+        }
+      })
+
+      expect replies.count(status => status == 200) == 1
+      (counted, absent) = if replies[0] == 200 { (20, 6) } else { (28, 2) }
+      expect crew.row("Cajual").progress == Progress { counted, absent }
+    })
   })
 }
 

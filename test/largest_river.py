@@ -1,6 +1,6 @@
 #!/usr/bin/env python3
-"""Takes the largest river that the built server allows from set-up to approval and positions, and
-prints how long the slowest calls took."""
+"""Takes the largest river that the built server allows from set-up to approval, corrected totals and
+positions, and prints how long the slowest calls took."""
 import datetime
 import json
 import os
@@ -47,6 +47,15 @@ def approve_suggestion(river):
     return {row["id"] for row in call("board/get", id=river)["rows"] if row.get("stop_day")}
 
 
+def set_total(river, id, households):
+    """Returns the settlement's groups once that's its total."""
+    setup = call("setup/get", river_id=river)
+    place = next(listing["place"] for listing in setup["listings"] if listing["id"] == id)
+    change = dict(was=place, now=place | dict(households=households))
+    call("setup/set_place", river_id=river, id=id, change=change, seen=setup["findings"][id])
+    return call("setup/get", river_id=river)["findings"][id]["tally"]["groups"]
+
+
 def moor(river, km, sails_on):
     position = dict(km=km, sails_on=sails_on, km_per_day=100)
     called_off = call("return_trip/try_position", river_id=river, position=position)
@@ -75,6 +84,14 @@ def run():
     basis = call("board/get", id=river)["plan"]["basis"]
     assert {stop["id"]: stop["caught"] for stop in basis["booked"]} == {id: absent[id] for id in best}
     call("return_trip/keep_stops", river_id=river, seen=basis)
+
+    # The largest group is home last, so it goes first. New households have no date, and earn no stop.
+    fullest = max(absent, key=absent.get)
+    assert set_total(river, fullest, 998)[-1]["households"] == absent[fullest] - GROUPS
+    assert len(set_total(river, fullest, 999 - absent[fullest] + 1)) == 1
+    assert set_total(river, fullest, 9999)[-1]["households"] == 9999 - (999 - absent[fullest] + 1)
+    best = set(sorted(absent, key=absent.get)[-SPARE_DAYS - 1:-1])
+    assert approve_suggestion(river) == best
 
     # The boat was due to start back yesterday, but it's held up until that same day.
     due = days_from_now(-1)

@@ -42,7 +42,9 @@ pub view RiverCard(shown: Board) {
           }
         </dd>
       </div>
-      <div><dt>{starts_back(shown.trip.leaves_on)}</dt><dd>{short_date(shown.trip.leaves_on)}</dd></div>
+      <div>
+        <dt>{starts_back(shown.trip.leaves_on)}</dt><dd>{short_date(shown.trip.leaves_on)}</dd>
+      </div>
     </dl>
     <PlanLink shown={shown}/>
   </li>
