@@ -33,6 +33,29 @@ pub fn River.set_place(edit self, id: Str, take place: Place, today: Date) {
   }
 
   claim @keeps_made_stops(old self, today)
+  claim if fails { self == old self }
+
+  // A new total changes nobody who was counted, and nothing at another settlement.
+  claim @settlements.size == (old @settlements).size and @route() == (old self).route()
+  claim every was in old @settlements {
+    any now in @settlements {
+      if was.id == id { now.has_counted_of(was) } else { now == was }
+    }
+  }
+
+  // What's saved is what the form works out.
+  claim if succeeds {
+    was = (old @settlements)[(old self).index_of(id)]
+    any now in @settlements { now.is_corrected_from(was, place, today) }
+  }
+
+  // A total that the form would take is taken, whatever stop or visit there is.
+  claim if (old self).index_of(id) returns i and (old self).check_place(id, place) returns _ {
+    was = (old @settlements)[i]
+    if place.km == was.place.km and was.findings() is some(earlier) {
+      succeeds == (earlier.with_total(place.households, today) returns _)
+    }
+  }
 
   at = @index_of(id)
   @check_place(id, place)
@@ -48,6 +71,22 @@ pub fn River.set_place(edit self, id: Str, take place: Place, today: Date) {
     @has_news = true
   } else {
     fail calls.invalid("A settlement can't be moved while it has a second stop.")
+  }
+}
+
+spec fn Settlement.has_counted_of(self, was: Settlement) -> Bool {
+  @id == was.id
+    and @report?.tally.counted == was.report?.tally.counted
+    and @report?.tally.note == was.report?.tally.note
+    and @report?.stamp == was.report?.stamp
+    and @stop?.found == was.stop?.found
+}
+
+pub spec fn Settlement.is_corrected_from(self, was: Settlement, place: Place, today: Date) -> Bool {
+  @id == was.id and @place == place and match was.findings() {
+    none => @report is none
+    some(earlier) =>
+      earlier.with_total(place.households, today) returns corrected and @findings() == corrected
   }
 }
 

@@ -89,6 +89,16 @@ export mutation set_place(
   // allow(unchecked-edit): a page from the last release sends none, and was shown none.
   seen: Seen<Findings?> = Seen.of(none),
 ) -> Place {
+  // A new total does to the report and the stop just what the supervisor was shown.
+  claim if succeeds {
+    river_was = access.river_to_change(old db, old tx, river_id)
+    shown = river_was.settlements[river_was.index_of(id)]
+    (result.households == shown.place.households or seen.value == shown.findings())
+      and any settlement in access.river_to_change(db, tx, river_id).settlements {
+        settlement.is_corrected_from(shown, result, trip.local_day(tx.now))
+      }
+  }
+
   saved = access.river_to_change(db, tx, river_id)
   earlier = saved.settlements[saved.index_of(id)]
   place = change.over(earlier.place)
