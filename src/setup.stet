@@ -112,6 +112,7 @@ export mutation set_place(
 
   var changed = saved
   changed.set_place(id, place, trip.local_day(tx.now))
+  spec to_save = changed
   if now != was and changed.settlements[changed.index_of(id)].findings() is some(findings) {
     correction = Correction { name: place.name, was, now, findings }
     logbook.save(edit db, edit tx, river_id, saved, changed, :total_corrected(correction))
@@ -119,6 +120,7 @@ export mutation set_place(
     db.put_river(river_id, changed)
   }
 
+  prove access.river_to_change(db, tx, river_id) == to_save
   place
 }
 
