@@ -15,45 +15,75 @@ Open http://127.0.0.1:8081, sign in, and add a river or load the samples. Invite
 ## What's proved
 `stet prove` shows these for every input. They take the word of Stet's libraries, such as its store and its sign-in, and say nothing of a call that panics.
 
-**Of every saved river.** These follow from conditions on its type, so no mutation can skip them. They're in src/promises.stet.
+### Of every saved river
+These follow from conditions on its type, in src/river.stet, so no change can skip them. See src/promises.stet too.
 - Approved stops run in downstream order, on different days.
-- From the turning point or its last position, the boat can reach each stop ahead on its day and still be home within the spare days left. This leaves out days spent waiting since then for a stop that was called off, which the table below covers for an approval, a changed trip and a position.
-- There are never more stops than spare days, and the days counted as used are at least as many as the stops whose day has come, whatever positions have been given.
-- Each stop catches someone. What it's counted as catching is all of the absent, less those who are expected home later, or nobody knows when.
-- A report's groups add up to its absent, and those and the counted to the settlement's total.
+- From the turning point or its last position, the boat can reach each stop ahead on its day, and still be home within the spare days left. This doesn't count days spent waiting for a stop that was then called off. Approving stops, changing the trip and giving a position, below, do count them.
+- There are never more stops than spare days. Each stop whose day has come counts as a day used, whatever positions have been given.
+- Each stop catches someone. It's counted as catching just the absent who are expected home by its day.
+- A report's groups add up to its absent, and its absent and counted add up to the settlement's total.
 
-**Of every mutation,** including one that's added later. These are in src/state.stet.
-- A team changes only its own river. There it can't change the trip or the register, including a total, give a position, or add or move a stop.
+### Of every change that the server saves
+These hold even for a feature that's added later. They're in src/state.stet.
+- A team changes only its own river. There it can't change the trip, the settlements or their totals, give a position, or add or move a stop.
 - A team drops a stop only before its day, and only if the report then has nobody to find on that day. It records a visit only from the stop's day on, and can correct one but not take it back.
-- Nobody, whatever their role, drops a recorded visit, or a stop whose day has come. The exceptions are removing a sample river, and for a stop with no recorded visit, a new position upriver of it.
+- Nobody drops a recorded visit, or a stop whose day has come, except by removing a sample river. If the stop has no recorded visit, a new position upriver of it can drop it too.
 - Only a supervisor or an admin puts people on a river.
-- No line of a river's logbook is changed or removed while the river is there. That the right lines are added is only tested.
+- No line of a river's logbook is changed or removed while the river is there.
 
-**Of particular functions.** Where a row is about a change to a river, it's only tested that the mutation passes the request on and saves the result, except for approving stops, keeping them and changing a settlement.
+### Of each feature
+These share three gaps.
+- **Most are proved of the function that works the change out.** That the server hands it the request and saves its answer is only tested, unless a line says "what's saved".
+- **The page is only tested,** apart from how it works out a proposal's dates and a corrected total. So a form can refuse what the server would take, and REVIEWS.md has such cases.
+- **The boat is where the timetable puts it.** A stop that was called off counts as a wait there until the day that it was called off, even if the boat didn't wait. Counting those days is only tested.
 
-| What's proved | Where it stops | File |
-|-|-|-|
-| Every settlement ahead of the boat that could have a stop is offered, with just the groups that have a date and are home by the last spare day. No possible choice of stops and days catches more households than the suggestion, or as many in fewer stops | It starts from where the boat is put, below. When a plan awaits approval is only tested | src/best_plan.stet |
-| The stops of any possible plan can be approved, each waiting for any group that's home by its day, and so can the suggestion | For the suggestion, settlements' ids have to differ, which is checked at run time | src/best_plan.stet |
-| An approval is taken just when the supervisor's screen was up to date, and its stops are on offer and fit. It makes all of them and no others, each on the first day that it can be with its group home, and changes nothing behind the boat. Keeping the approved stops is taken just when the screen was up to date, and changes no stop | That a team member gets a polite refusal is only tested | src/return_trip.stet, src/stops.stet |
-| The dates that the page works out for a proposal are those that get approved, and each stop then catches as many as it did by the groups that the supervisor was sent | Drawing the dates and numbers, and sending the ticked stops and their groups, is only tested. Nothing else about the page is proved | site/src/itinerary.stet, share/basis.stet |
-| The boat is put past a settlement only once the timetable, a position or a recorded visit has it there. Since its last position, it has used only the days of its stops and waits | How long it waited for a stop that was called off, and that it never goes back, is only tested | src/stops.stet |
-| A changed trip calls off just the stops that no longer fit, and the boat can reach those still to come, after the days that it has waited. It's refused just if it leaves out a settlement, or if, once a stop's day has come or there's a position, it changes the start, speed or turning point, or has fewer spare days than are used. It loses no report or visit | Of two stops that clash, the one further up is kept. How long the boat waited is only tested | src/trip_change.stet |
-| A position is refused just if it's too early, is beyond the turning point, sails before tomorrow, or is upriver of a recorded visit. A stop whose day has come stays just if it's at or above the position. One still to come stays just if it fits from there, and the boat can reach it. No stop is moved, and no report or visit is lost | When it's taken, and which stops to come are kept, assume that the server's clock hasn't gone back a day. Exactly how many days stay used, and the warning of what's called off, are only tested | src/position.stet |
-| Adding, renaming, moving or removing a settlement loses no report, stop or visit | When those are refused is only tested | src/register.stet |
-| Correcting a total changes nothing at another settlement, and keeps the report's counted, note, sender and time, and a visit's count. New households have no date, and fewer come off those with none and then those home latest. A stop keeps its day while anyone is absent. What's saved is what the page works out from the report, stop and visit that the supervisor was sent | Drawing that in the form, the logbook's line, and whether a plan then awaits approval are only tested | share/findings.stet, src/register.stet, src/setup.stet |
-| A total is refused just if it's less than those counted, with any visit, if it would make an 11th group, or if it leaves nobody absent once the stop's day has come or its visit is recorded. The river is then unchanged | The name has to be one that's allowed, and the km unchanged. That an up-to-date form gets as far as this is only tested | share/findings.stet, src/register.stet |
-| Joining a report's groups moves no household to another date, and leaves up to 10, by date with unknown last. An older report becomes one group, with its date | That more than 10 are taken if they join into 10 is only tested, as is reading an older report from the disk or a device | share/census.stet |
-| An entry is saved as it was sent, with its groups joined, and only over the last one that its writer had seen. A report that adds up and has up to 10 groups is taken, unless it's overtaken or the day of a stop there has come | That a withdrawal or a visit is taken is only tested. Ids have to differ here too | src/fieldwork.stet |
-| An export can open a saved river or logbook line only as its real caller, who has to be on that river's team, a supervisor or an admin | It doesn't cover a row's key, or a count of rows | src/access.stet, src/main.stet |
-| Whatever another river holds, and whether it exists, a team gets the same boards, list of rivers and logbook, and the same refusals of those. A logbook's page has only that river's lines | A new query needs a proof of its own. Replies to mutations, and how a logbook is split into pages, are only tested. How long a reply takes isn't covered | src/privacy.stet, src/logbook.stet |
+**The suggestion** (src/best_plan.stet)
+- Every settlement ahead of the boat that could have a stop is offered, with just the groups that are expected home by the last spare day.
+- No possible choice of stops and days catches more households than the suggestion, or as many in fewer stops.
+- The suggestion can be approved. So can the stops of any other possible plan, each waiting for any group that's home by its day.
+
+**Approving stops** (src/return_trip.stet, src/stops.stet, share/basis.stet, site/src/itinerary.stet)
+- An approval is taken just when the supervisor's screen was up to date, and its stops are on offer and fit.
+- It makes all of those stops and no others, each on the first day that the boat can be there with its group home. It changes nothing behind the boat.
+- What's saved has the dates that the page worked out, and each stop catches as many as the figures sent to the supervisor said.
+- Keeping the approved stops is taken just when the screen was up to date, and what's saved has the same stops.
+
+**Where the boat is** (src/stops.stet, src/position.stet)
+- The boat is put past a settlement only once the timetable, a position or a recorded visit has it there. Since its last position, only its stops and waits have used spare days.
+- A position is refused just if it's too early, is beyond the turning point, sails before tomorrow, or is upriver of a recorded visit.
+- After a position, a stop whose day has come stays just if the boat got that far. One still to come stays just if it fits the new timetable, and the boat can then reach it. No stop is moved, and no report or visit is lost.
+- The two lines above assume that the server's clock hasn't gone back a day. Exactly how many days stay used after a position is only tested.
+
+**Changing the trip** (src/trip_change.stet)
+- It calls off just the stops that no longer fit, keeping the one further up if two clash. The boat can reach those still to come, and no report or visit is lost.
+- It's refused if the boat would turn back short of a settlement. Once a stop's day has come or a position has been given, it's also refused if it changes the start, speed or turning point, or has fewer spare days than are used. Any other change is taken.
+
+**Settlements and their totals** (src/register.stet, share/findings.stet, src/setup.stet)
+- Adding, renaming, moving or removing a settlement loses no report, stop or visit. When those are refused is only tested.
+- Correcting a total changes nothing at another settlement. It keeps the report's counted, note, sender and time, and a visit's count.
+- Added households have no date. Removed ones come first from those with no date, and then from those home latest. A stop keeps its day while anyone is absent.
+- What's saved for that settlement's absent and stop follows from the new total, and from the report, stop and visit that the supervisor was sent.
+- Where there's a report, a new total is refused just if it's less than those counted, including at a visit, if it would make an 11th group, or if it leaves nobody absent once the stop's day has come. A refusal changes nothing. A form that's out of date, a new km or a duplicate name can be refused too.
+
+**A team's entries** (src/fieldwork.stet, share/census.stet)
+- An entry is kept as it was sent, with its groups joined. It replaces only the entry that the page says its writer last saw.
+- A report that adds up and has up to 10 groups is taken, unless another entry has overtaken it, or the day of a stop there has come. That a withdrawal or a visit is taken is only tested, and so is a report whose groups only come to 10 once they're joined.
+- Joining groups moves no household to another date, and leaves up to 10, by date with unknown last.
+- A report from before there were groups becomes one group, with its date. Reading it from the disk or a device is only tested.
+
+**Who sees what** (src/access.stet, src/main.stet, src/privacy.stet, src/logbook.stet)
+- A call can open a saved river or logbook line only if its caller is on that river's team, a supervisor or an admin. This doesn't cover their ids, or how many there are.
+- A team gets the same boards, list of rivers and logbook, or the same refusal, whatever another river holds and whether or not it exists. A logbook's page has only that river's lines.
+- Replies to a change are only tested, and how long a reply takes isn't covered. A new query needs a proof of its own.
 
 ## What's checked at run time
-No two of a river's settlements have the same id. That's checked after every change, and on all the rows when a new release starts.
+No two of a river's settlements have the same id. That's checked after every change, and on all the rows when a new release starts. The proofs that the suggestion can be approved, and that a report is taken, rely on it.
 
 ## What's only tested
 `stet test --thorough --scripts` covers:
 - The figures, lists and drawings on the screens, and that the day changes at midnight in Manaus.
+- When a plan awaits approval, that the logbook gets the right lines and pages, and the warning of what a position calls off.
+- That the boat is never put back upriver, except by a changed trip or a position.
 - The report's form, with its groups and its warning about a stop, and that a waiting entry is in view on a phone.
 - That a team's open form follows a corrected total, that a correction overtakes no waiting entry, and a correction and an entry at once.
 - That the suggestion matches a search of every stop and day in its households, stops and days, and that none of its stops would catch as many a day sooner.
