@@ -1,5 +1,37 @@
 # Reviews
 
+## 2027-01-09, of 73b79e5
+Three more bugs, all in the page. The first can stop a team's work until it has a signal. None loses saved data or breaks a proved rule. The code is the same as in the review below, so that one's findings are still open.
+
+I looked where that review didn't: a signal that fails partway through a send, weeks with no signal, two tabs with one outbox, midnight with a screen open, a team moved to another river, pasted lists, the tables' search, and 360-pixel screens. On the built server I tried plain HTTP on a local name with a Brazilian browser, two admins disabling each other at once (one was left), and 500 settlements with the longest notes, through a restart. I also deployed over the two releases before this one, with a report waiting in an open page. The boards kept their figures, and the report arrived.
+
+The cases start from the Purus of TICKET.md, with its suggested stops approved, unless they say otherwise.
+
+### Bugs
+**1. If the signal fails as an entry is sent, a team can't open its board, return trip or logbook until it's back.**
+- Input: Ana has her board open. The connection stops carrying anything while the phone still thinks that it's online, as on one bar, or a boat's Wi-Fi with no uplink. She sends 8 counted and 4 absent for Ariá, which waits. She presses "Return trip", then her account, and then the app's name. In a scene, set `:lost_request(1)` or `:lost_reply(1)`, send the report, and then set `:offline`.
+- Right answer: each screen opens, as it does with no entry waiting. README.md says that reports can be written with no signal, and that "from any screen, the app's name leads back to their board".
+- What it did: "Return trip" changes the address, but the board stays, so she can't read the timetable. "Logbook" is the same. Her account does open, and then neither the app's name nor Back leaves it, so **she can write no more reports**. If she sent a visit from the return trip, it's the board that won't open. In scenes that lasted the three hours that I waited. In Chromium, against the built server, it lasted the two minutes that I waited, whether connections hung or were closed. It ends when the signal returns, and the waiting entry is then saved.
+- The screen that she asked for opens at that moment, however much later. If she's typing another report by then, its form is closed, and a notice quotes what she had typed.
+- If the phone knew that it was offline before she sent the entry, the screens do open, but each press can take up to 27 seconds.
+
+**2. A report that was saved is said not to have been, and its writer is invited to undo the correction of it.**
+- Input: Ana sends 8 counted and 4 absent for Ariá. It's saved, but the reply is lost, and the boat is then out of signal. An hour later a supervisor sees it on the board, and corrects it to 9 and 3, as after a radio call. Ana's signal returns 25 hours after that.
+- Right answer: her entry stops waiting, with no warning, as it does if the signal returns after one hour. It was taken, and the supervisor wrote theirs on top of it.
+- What it did: it says "Your entry for Ariá wasn't saved. Someone else has reported on Ariá since you wrote this", and offers "Send mine anyway" for her older figures.
+
+**3. The No report screen's search doesn't find the statuses that it shows.**
+- Input: on a Purus where only Bacuri has a report, a supervisor opens "No report". Ariá shows "Passed, no report", and Cajual and Dourado "No report yet". They search for "No report yet".
+- Right answer: Cajual and Dourado. A river's board finds its rows by their status.
+- What it did: it finds nothing, and nor does "Passed, no report" or "No report". "Not reached" and "Passed over" find them, though no row says either.
+
+### For the owner to decide
+These follow NOTES.md or README.md, but could hurt a user.
+1. **Stops can be changed under a boat that can't hear of it.** On March 10 the team loses its signal, and a supervisor unticks Cajual and approves, which moves Bacuri from the 15th to the 13th. The team follows the plan that it has, and counts all 10 at Cajual on the 13th. That visit is refused, with "Correct its report instead". Bacuri's stop now counts as made, though the boat has yet to get there, and the suggestion leaves its 7 out.
+2. **Withdrawing a report calls off its approved stop with no warning.** It asks only "Withdraw the report on Cajual?". A corrected report that would do the same is warned of.
+3. **A slip in the trip calls off stops without asking.** With a stop approved at Cajual, saving the start as March 10, 2026 calls it off, and putting the year right doesn't bring it back. Only the form's small print says that this can happen, where a position names the stops and asks first.
+4. **Households can be counted twice after a visit.** Ana records 4 found at Cajual, and then also corrects its report from 20 and 10 to 24 and 6. The report's form doesn't mention the visit, and the board has 28 counted where 24 were.
+
 ## 2027-01-09, of 8185114
 Three bugs, all in the team's dialog. None loses saved data or breaks a proved rule.
 
