@@ -23,6 +23,14 @@ pub fn in_groups(spare_days: Int = 4) -> Crew {
   crew
 }
 
+// The stops catch 19 of the 26 absent: Dourado on March 10, Cajual on the 13th and Bacuri on the
+// 15th.
+pub fn planned() -> Crew {
+  crew = in_groups()
+  crew.approve_suggestion()
+  crew
+}
+
 const all_four: [Str] = ["Dourado", "Cajual", "Bacuri", "Ariá"]
 
 test "the suggestion waits for a later group only if that catches more" {

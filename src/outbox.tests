@@ -6,6 +6,7 @@ import ../share/census { Place, tally_of }
 import ../share/trip { march }
 import ./board { column, type_groups, type_report }
 import ./crew { Crew, report_all, set_up_purus }
+import ./groups { planned }
 import ./main { play }
 import ./people
 
@@ -351,6 +352,34 @@ test "wherever a team goes with no signal, it can get back to its board and repo
     tab.set_network(:ok)
     wait(1m)
     expect crew.row("Ariá").tally?.absent == 5
+  })
+}
+
+test "if the signal fails as a report is sent, every screen opens, and its return closes no form" {
+  play(() => {
+    crew = planned()
+    tab = crew.ana.open_tab(crew.address("board"))
+    tab.set_network(each(:lost_request(1), :lost_reply(1)))
+    enter(tab, "Edit Ariá", 8, 4)
+    tab.set_network(:offline)
+    for (link, title) in [
+      ("Return trip", "Purus: Return trip"),
+      ("Logbook", "Purus: Logbook"),
+      ("Your account", "Your account"),
+      ("Downriver", "Purus: Board"),
+    ] {
+      tab.click(link)
+      wait(3s)
+      expect tab.title() == title
+    }
+
+    tab.click("Edit Bacuri")
+    type_report(tab, 13, 7)
+    tab.set_network(:ok)
+    wait(1m)
+    expect tab.value("Households counted") == "13" and tab.count(css(".outbox")) == 0
+    for button in ["Cancel", "Logbook"] { tab.click(button) }
+    expect tab.texts(css(".logbook span")).count(it => it.starts_with("Ariá: 8 counted")) == 1
   })
 }
 

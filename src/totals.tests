@@ -9,7 +9,7 @@ import ../share/progress { Progress }
 import ../share/trip { march }
 import ./board { column, type_report }
 import ./crew { Crew }
-import ./groups { in_groups }
+import ./groups { in_groups, planned }
 import ./logbook { Line }
 import ./main { play }
 import ./people { invited }
@@ -17,14 +17,6 @@ import ./reports
 import ./setup
 
 with scenarios, test_tabs
-
-// The stops catch 19 of the 26 absent: Dourado on March 10, Cajual on the 13th and Bacuri on the
-// 15th.
-fn planned() -> Crew {
-  crew = in_groups()
-  crew.approve_suggestion()
-  crew
-}
 
 fn Crew.log(self) -> List<Line> { @admin.send(Server.logbook.page(@river_id, "")).lines }
 
