@@ -1,5 +1,6 @@
 // Scenes of a boat with a poor connection.
 import json
+import test_server
 import test_tabs { BrowserTab, css }
 import server/scenarios { kill, start, wait }
 import ../share/census { Place, tally_of }
@@ -8,7 +9,7 @@ import ./board { column, type_groups, type_report }
 import ./crew { Crew, report_all, set_up_purus }
 import ./groups { planned }
 import ./main { play }
-import ./people
+import ./people { invited }
 
 with scenarios, test_tabs
 
@@ -16,6 +17,12 @@ fn enter(tab: BrowserTab, button: Str, counted: Int, absent: Int) {
   tab.click(button)
   type_report(tab, counted, absent)
   tab.click("Send report")
+}
+
+pub fn record_visit(tab: BrowserTab, name: Str, found: Int) {
+  tab.click("Record visit {name}")
+  tab.type("How many of those did you count?", "{found}")
+  tab.click("Send")
 }
 
 // Puts Ana on the river's team, or takes her off it.
@@ -380,6 +387,66 @@ test "if the signal fails as a report is sent, every screen opens, and its retur
     expect tab.value("Households counted") == "13" and tab.count(css(".outbox")) == 0
     for button in ["Cancel", "Logbook"] { tab.click(button) }
     expect tab.texts(css(".logbook span")).count(it => it.starts_with("Ariá: 8 counted")) == 1
+  })
+}
+
+type Failure = no_signal | no_uplink | request_lost | reply_lost | request_held | reply_held
+
+// Does `work` as the signal fails in that way. Nothing gets through afterward.
+fn lose_signal(tab: BrowserTab, failure: Failure, work: fn()) {
+  match failure {
+    :no_signal => tab.set_network(:offline)
+    :no_uplink => tab.set_network(:lost_request(test_server.every_time), only: "/_calls/")
+    :request_lost => tab.set_network(:lost_request(1))
+    :reply_lost => tab.set_network(:lost_reply(1))
+    :request_held => tab.set_network(:late_request(2m))
+    :reply_held => tab.set_network(:late_reply(2m))
+  }
+
+  work()
+  if failure is not :no_signal | :no_uplink {
+    tab.set_network(:lost_request(test_server.every_time), only: "/_calls/")
+  }
+}
+
+test "however the signal fails, a waiting entry holds up no screen, and its return changes none" {
+  set_time_limit(5m)
+  play(() => {
+    crew = planned()
+    wait(12 * 24h)
+    is_visit = each(false, true)
+    tab = crew.ana.open_tab(crew.address(if is_visit { "downriver" } else { "board" }))
+    lose_signal(tab, Failure.all[each(0..6)], () => {
+      if is_visit { record_visit(tab, "Cajual", 4) } else { enter(tab, "Edit Ariá", 8, 4) }
+    })
+
+    // This phone has nothing waiting.
+    idle = invited("bia", :team, crew.river_id).0.open_tab(tab.address())
+    lose_signal(idle, :no_uplink, () => {})
+    wait(each(0s, 45s))
+    for link in [
+      "Logbook", "Return trip", "Your account", "Back", "Board", "Your account", "Back",
+    ] {
+      from = idle.title()
+      for phone in [idle, tab] {
+        if link == "Back" { phone.back() } else { phone.click(link) }
+      }
+
+      expect test_tabs.becomes_true(10s, () => idle.title() != from)
+      expect test_tabs.becomes_true(1s, () => tab.title() == idle.title())
+    }
+
+    tab.click("Edit Bacuri")
+    type_report(tab, 13, 7)
+    tab.set_network(:ok)
+    wait(2m)
+    expect tab.title() == "Purus: Board" and tab.value("Households counted") == "13"
+    expect tab.count(css(".outbox")) == 0
+    expect if is_visit {
+      crew.row("Cajual").found == 4
+    } else {
+      crew.row("Ariá").tally?.absent == 4
+    }
   })
 }
 
