@@ -18,6 +18,7 @@
 11. From wherever the boat is, it can reach every approved stop ahead on its day, in downstream order, within the spare days left.
 12. No possible choice of stops and days catches more households than the suggestion.
 13. Correcting a total changes nobody who was counted, on the way up or at a second visit, and nothing at another settlement.
+14. With no signal, a team can always get back to its board and write a report, whatever is waiting or open.
 
 ## Who may do what
 | | Team | Supervisor | Admin |
@@ -78,7 +79,8 @@ Nobody can join without an invitation. An invitation can be withdrawn until it's
 
 **The page**
 - It's in English.
-- While an entry is waiting to be sent, the page says so in view, however far it's scrolled.
+- While an entry is waiting to be sent, the page says so in view, however far it's scrolled. It holds up no screen, and the signal's return changes no screen and closes no form.
+- If the signal fails after an entry is taken and before the board shows it, its row says "Sent", and its form goes on from that entry.
 - Once the day that a boat starts back has gone, its river says that it "was due to start back" then, since it may have left late.
 - In the river's drawing, the number over a bar says that it's the absent.
 - It needs a connection to load, and keeps no board on the device. If a phone closes the tab, waiting entries are kept, but no more can be written until there's a connection.

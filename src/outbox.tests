@@ -450,6 +450,28 @@ test "however the signal fails, a waiting entry holds up no screen, and its retu
   })
 }
 
+test "if the signal fails just after a report is taken, its writer can go on from it" {
+  play(() => {
+    crew = set_up_purus()
+    tab = crew.ana.open_tab(crew.address("board"))
+    tab.set_network(:offline)
+    enter(tab, "Report Ariá", 7, 5)
+    wait(5s)
+    tab.set_network(:lost_request(test_server.every_time), only: "board/get")
+    wait(1m)
+    expect crew.row("Ariá").tally?.absent == 5 and column(tab, 3)[0] == "Sent"
+
+    tab.click("Edit Ariá")
+    expect tab.value("Households absent") == "5"
+    type_report(tab, 8, 4)
+    tab.click("Send report")
+    tab.set_network(:ok)
+    wait(1m)
+    expect column(tab, 3)[0] == "Some absent" and column(tab, 6)[0] == "4"
+    expect tab.count(css(".outbox")) == 0
+  })
+}
+
 // Ana's board loses its signal at half past eleven on March 9, the night before Dourado's stop.
 fn on_the_eve_of_a_stop() -> (Crew, BrowserTab) {
   crew = report_all(set_up_purus())

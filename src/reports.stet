@@ -8,6 +8,10 @@ import ./river { Stamp }
 import ./state { State }
 
 export mutation submit(edit db: State, edit tx: Tx, sent: Dispatch) {
+  // An entry may wait days for its reply, and would otherwise hold up every link meanwhile. The
+  // outbox sends one at a time, which keeps them in order.
+  run in background
+
   take_in(edit db, edit tx, sent)
 }
 

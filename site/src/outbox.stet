@@ -23,6 +23,9 @@ live stored = storage.slot("outbox", List<Letter>(), area: :unsent)
 pub live waiting = @stored.value.filter(letter => letter.refusal is none)
 pub live refused = @stored.value.filter(letter => letter.refusal is not none)
 
+// What the server has taken from this tab. The signal may fail before the board hears of it.
+var delivered: List<Dispatch> = []
+
 // A new report takes the place of one that was refused, and so does a new count of a visit.
 pub fn post(sent: Dispatch, place_name: Str) {
   @stored.change(letters => {
@@ -57,19 +60,32 @@ pub fn discard(id: Str) { @stored.change(letters => letters.retain(it => it.id !
 
 pub fn has_waiting(row: BoardRow) -> Bool { @waiting.any(it => it.sent.settlement_id == row.id) }
 
+pub fn has_unshown(row: BoardRow) -> Bool { @delivered.any(it => comes_next(it, row)) }
+
+fn comes_next(sent: Dispatch, row: BoardRow) -> Bool {
+  sent.settlement_id == row.id and sent.follows == row.last_entry_id
+}
+
 // The row with what's been entered for it since, so that a form goes on from there.
 pub fn as_entered(take row: BoardRow) -> BoardRow {
+  for sent in @delivered {
+    if comes_next(sent, row) { enter(edit row, sent) }
+  }
+
   for letter in @waiting {
-    if letter.sent.settlement_id != row.id { continue }
-    row.last_entry_id = letter.id
-    match letter.sent.entry {
-      :report(tally) => row.tally = tally
-      :withdrawal => row.tally = none
-      :second_visit(found) => row.found = found
-    }
+    if letter.sent.settlement_id == row.id { enter(edit row, letter.sent) }
   }
 
   row
+}
+
+fn enter(edit row: BoardRow, sent: Dispatch) {
+  row.last_entry_id = sent.id
+  match sent.entry {
+    :report(tally) => row.tally = tally
+    :withdrawal => row.tally = none
+    :second_visit(found) => row.found = found
+  }
 }
 
 // Runs until nothing is waiting. A letter may be sent twice, which the server allows for.
@@ -91,6 +107,7 @@ fn deliver(sent: Dispatch) {
     return
   }
 
+  @delivered.push(sent)
   discard(sent.id)
 }
 
