@@ -1,11 +1,12 @@
 import calls { Edit }
 import tasks
-import test_tabs { css }
+import test_tabs { BrowserTab, css }
 import server/scenarios { wait }
 import ../share/census { Place, tally_of }
 import ../share/trip { Position, Trip, march, purus }
 import ./board { column }
 import ./crew { Crew, report_all, set_up_purus }
+import ./groups { planned }
 import ./main { play }
 import ./setup
 import ./reports
@@ -412,6 +413,69 @@ test "a supervisor is warned of what a position calls off, gives it, and approve
     tab.type("Moored tonight at km", "210")
     tab.click("Save the position")
     expect tab.is_visible("Moored km 210") and crew.stop_days() == [0, 15, 12, 10]
+  })
+}
+
+// Fills in the position's form, at the same speed, and sends it.
+fn give_position(tab: BrowserTab, km: Int, sails_on: Int) {
+  tab.click("Give the boat's position")
+  tab.type("Moored tonight at km", "{km}")
+  tab.type("Sails on", "{march(sails_on)}")
+  tab.click("Save the position")
+}
+
+test "saying that the boat is on time at its stop calls off nothing" with test_tabs {
+  play(() => {
+    crew = set_up_purus()
+    crew.set_trip(purus(spare_days: 2))
+    crew.set_place("Cajual", Place { name: "Cajual", km: 290, households: 30 })
+    crew.report("Dourado", 38, 2, march(4))
+    crew.report("Cajual", 20, 10, march(12))
+    crew.approve_suggestion()
+    wait(9 * 24h)
+    tab = crew.admin.open_tab(crew.address("downriver"))
+    give_position(tab, 380, sails_on: 11)
+    expect tab.count(css("dialog")) == 0 and crew.stop_days() == [0, 0, 12, 10]
+    expect tab.is_visible("Approved stops") and not crew.board().plan.awaits_approval
+    expect tab.texts(css(".facts dd")) == ["2 days", "0 days", "0 days", "Mar 16"]
+    expect tab.texts(css(".timeline h3"))[1..4]
+      == ["Dourado km 380", "Moored km 380", "Cajual km 290"]
+    expect tab.texts(css(".moored p"))
+      == ["Sails on Mar 11 at 100 km a day, with 1 of 2 spare days used."]
+    tab.click("Logbook")
+    expect tab.texts(css(".logbook span"))[0]
+      == "The boat is moored at km 380, and sails on Mar 11 at 100 km a day"
+  })
+}
+
+test "nor does saying that it's moored where it waits for a stop" with test_tabs {
+  play(() => {
+    crew = planned()
+    wait(11 * 24h)
+    tab = crew.admin.open_tab(crew.address("downriver"))
+    sails_on = each(14, 13)
+    give_position(tab, 250, sails_on)
+    expect tab.count(css("dialog")) == 0 and crew.stop_days() == [0, 15, 13, 10]
+    expect tab.texts(css(".facts dd")) == ["3 days", "1 day", "0 days", "Mar 18"]
+    expect tab.texts(css(".moored p"))
+      == ["Sails on Mar {sails_on} at 100 km a day, with 2 of 4 spare days used."]
+
+    tab.close()
+    wait(24h)
+    crew.enter("Cajual", :second_visit(10))
+    expect crew.row("Cajual").found == 10
+  })
+}
+
+test "a boat that sails later than the day after its stop is late" with test_tabs {
+  play(() => {
+    crew = planned()
+    wait(11 * 24h)
+    tab = crew.admin.open_tab(crew.address("downriver"))
+    give_position(tab, 250, sails_on: 15)
+    expect tab.is_visible("This position calls off Cajual on Mar 13 and Bacuri on Mar 15.")
+    tab.click("Save and call off")
+    expect crew.suggested() == ["Cajual 15: 10", "Bacuri 17: 7"]
   })
 }
 
