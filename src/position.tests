@@ -137,23 +137,44 @@ test "a settlement where the boat waited before its position can't be moved or r
 // ## Against a boat that's sailed a day at a time
 
 // It knows nothing of timetables. `spent_at` has the km of each spare day that it has used.
-type Launch { km: Int = 400, km_per_day: Int = 100, sails_on: Int = 10, spent_at: List<Int> = [] }
+// `here` is the km where it's stopping or waiting today.
+type Launch {
+  km: Int = 400,
+  km_per_day: Int = 100,
+  sails_on: Int = 10,
+  spent_at: List<Int> = [],
+  here: Int? = none,
+}
 
 // April 1 is day 32.
 fn Settlement.stop_day(self) -> Int? { time.days_between(march(1), try @stop?.day) + 1 }
 
 // The day goes on the next stop if the boat gets that far, or else on sailing.
 fn Launch.spend_day(edit self, today: Int, settlements: [Settlement]) {
+  @here = none
   if today < @sails_on { return }
   next = settlements.first_where(it => it.stop_day() is some(day) and day >= today)
   if next is some(ahead) and @km - ahead.place.km < @km_per_day {
     @spent_at.push(ahead.place.km)
+    @here = ahead.place.km
   } else {
     @km -= @km_per_day
   }
 }
 
-fn Launch.moor(edit self, position: Position) {
+fn stop_days_at(km: Int, settlements: [Settlement]) -> List<Int> {
+  settlements.filter(it => it.place.km == km).filter_map(it => it.stop_day())
+}
+
+fn Launch.is_on_time(self, position: Position, settlements: [Settlement]) -> Bool {
+  @here == position.km
+    and position.km_per_day == @km_per_day
+    and stop_days_at(position.km, settlements)
+      .any(day => @sails_on <= position.sails_on.day <= day + 1)
+}
+
+fn Launch.moor(edit self, position: Position, today: Int, settlements: [Settlement]) {
+  @here = if stop_days_at(position.km, settlements).has(today) { position.km } else { none }
   (@km, @km_per_day, @sails_on) = (position.km, position.km_per_day, position.sails_on.day)
   @spent_at.retain(km => km >= position.km)
 }
@@ -180,14 +201,16 @@ fn Launch.keeps(self, settlements: [Settlement], today: Int, spare_days: Int) ->
 type Mark = Int where 0 <= it <= 8
 type Several = Int where 0 <= it <= 3
 
-// A position, and whether the suggestion is approved after it.
-data Order { km: Mark, lost_days: Several, speed: Several, is_replanned: Bool }
+// A position, and whether the suggestion is approved after it. With no km, it's at the next stop,
+// and with no speed, it keeps the one that it had.
+data Order { km: Mark?, lost_days: Several, speed: Several?, is_replanned: Bool }
 
-// There are up to two orders on each evening from March 10, for twelve days.
-test "positions keep the stops, and use the days, that a real boat would" (
-  first_plan: Several,
-  evenings: [(Order?, Order?); 12],
-) {
+fn River.home_on(self) -> Date {
+  @route().day_at(0, max(0, @settlements.map(it => it.days_gone(@route())).max() else 0))
+}
+
+// There are up to two orders on each evening from March 10.
+fn follow_orders(first_plan: Several, evenings: [(Order?, Order?)]) {
   plans: List<List<Text>> = [
     ["Dourado", "Cajual", "Bacuri"],
     ["Bacuri"],
@@ -198,21 +221,65 @@ test "positions keep the stops, and use the days, that a real boat would" (
   voyage.set_trip(purus(spare_days: 6), march(1))
   for i, (first, second) in evenings {
     today = 10 + i
+    var morning: Launch? = copy launch
     launch.spend_day(today, voyage.settlements)
     for given in [first, second] {
       order = given else continue
+      next_stop = voyage.settlements.first_where(it => (it.stop_day() else 0) >= today)
       position = Position {
-        km: 50 * order.km,
+        km: order.km.map(mark => 50 * Int(mark)) else (next_stop?.place.km else 0),
         sails_on: march(today + 1 + order.lost_days),
-        km_per_day: 40 + 30 * order.speed,
+        km_per_day: order.speed.map(speed => 40 + 30 * Int(speed)) else launch.km_per_day,
       }
 
-      launch.moor(position)
-      kept = launch.keeps(voyage.settlements, today, 6)
+      earlier = copy voyage
       voyage.set_position(position, march(today))
-      expect booked(voyage.settlements).map(it => it.id) == kept
-      expect voyage.days_used(march(today)) == launch.spent_at.size
-      if order.is_replanned { voyage.approve(suggestion_for(voyage, today), on(today)) }
+      if launch.is_on_time(position, earlier.settlements) {
+        expect voyage.stop_days() == earlier.stop_days() and voyage.home_on() == earlier.home_on()
+        expect voyage.days_used(march(today)) == earlier.days_used(march(today))
+      } else {
+        morning = none
+        launch.moor(position, today, earlier.settlements)
+        expect booked(voyage.settlements).map(it => it.id)
+          == launch.keeps(earlier.settlements, today, 6)
+        expect voyage.days_used(march(today)) == launch.spent_at.size
+      }
+
+      if not order.is_replanned { continue }
+      voyage.approve(suggestion_for(voyage, today), on(today))
+
+      // A position that's on time uses no day, so new stops can still have today.
+      if morning is some(afresh) {
+        launch = copy afresh
+        launch.spend_day(today, voyage.settlements)
+      }
+    }
+  }
+}
+
+test "positions keep the stops, and use the days, that a real boat would" (
+  first_plan: Several,
+  evenings: [(Order?, Order?); 12],
+) {
+  follow_orders(first_plan, evenings)
+}
+
+test "so too for any two positions at the next stop, on one evening or the next" {
+  var orders = List<Order>()
+  for lost_days in 0..=3 {
+    for speed in [none, Several.of(0)] {
+      for is_replanned in [false, true] {
+        orders.push(Order { km: none, lost_days, speed, is_replanned })
+      }
+    }
+  }
+
+  (plan, days_out) = (each(0..4), each(0..7))
+  quiet: List<(Order?, Order?)> = List.filled(days_out, (none, none))
+  for first in orders {
+    for second in orders {
+      follow_orders(plan, quiet + [(first, second)])
+      follow_orders(plan, quiet + [(first, none), (second, none)])
     }
   }
 }
