@@ -1,8 +1,8 @@
 # Notes
 
 ## Open questions
-- **From a stop's day, should a total be allowed to drop until nobody is absent there?** Say that the team reaches Dourado and finds that its 2 absent households never existed. A total of 38 would leave a stop that was made and catches nobody, against rules 3 and 10, so it's refused, and 39 is the lowest. The alternative is to let a stop that has been made catch nobody.
-- **Should a report that has 10 groups, all with dates, take an 11th when its total goes up?** Here the limit of 10 stands, so that's refused until the report has been corrected to have fewer dates. The alternative is to leave the group with no date out of the limit.
+- **Should a position that confirms the timetable use up that day's wait?** Say that the boat is confirmed at Cajual on March 12, waiting for its stop on the 13th, and the stop is called off that same evening. The position changed no spare day, so the timetable has the boat sail on during the 12th, as it would with no position, and a stop further down can be approved a day too soon. Giving the position again puts that right. The alternative is to count the 12th as used once it's confirmed.
+- **Does a position that sails sooner than the last one confirm the timetable?** Say that on a stop's day a supervisor gives its km, sailing in three days, and then again, sailing tomorrow. Here the second replaces the first, or that slip could never be put right. The alternative is to take it as confirming, since it's at today's stop.
 
 ## Rules that always hold
 1. Return stops run in downstream order.
@@ -19,6 +19,7 @@
 12. No possible choice of stops and days catches more households than the suggestion.
 13. Correcting a total changes nobody who was counted, on the way up or at a second visit, and nothing at another settlement.
 14. With no signal, a team can always get back to its board and write a report, whatever is waiting or open.
+15. A position that confirms the timetable changes no stop and no date.
 
 ## Who may do what
 | | Team | Supervisor | Admin |
@@ -53,7 +54,7 @@ Nobody can join without an invitation. An invitation can be withdrawn until it's
 - A stop catches the households expected home by its day, and has to catch at least one. It shows that, as in "7 of 9", and the plan's total counts only those.
 - A settlement has one stop at most, which takes one spare day, however many households there are. Each day that the boat waits for families takes another.
 - The suggestion chooses where to stop and how long to wait, to catch the most households in all. Of two plans that catch as many, it's the one with fewer stops, and then the one that uses fewer days. Each stop is on the first day that catches as many.
-- The boat passes a settlement on the day that it has sailed that far, plus any spare days that it has used. That timetable runs from the turning point, or from the last position.
+- The boat passes a settlement on the day that it has sailed that far, plus any spare days that it has used. That timetable runs from the turning point, or from the last position that didn't just confirm it.
 - A supervisor chooses which group a stop waits for, starting with the earliest. A group with no date, or home too late for the spare days, isn't offered.
 - Changing one stop keeps what the others wait for. An approved stop keeps only its day, so it waits for the last group that it catches, as a suggested one does. If a report takes a chosen group away, the stop waits for the one before, or else for the earliest.
 - A stop is approved for the first day that it can be with its group home, and only at a settlement that has a report and is still ahead of the boat.
@@ -69,13 +70,15 @@ Nobody can join without an invitation. An invitation can be withdrawn until it's
 
 **The boat's position**
 - From the day that the boat is due to start back, a supervisor can give the km where it's moored tonight, from 0 to the turning point, the day that it sails on, which is tomorrow or later, and its speed from there.
-- The timetable runs on from that km and day. Settlements above that km are behind the boat. Lost days move the arrival, and use no spare day.
+- Settlements above that km are behind the boat.
+- A position confirms the timetable if it's at an approved stop where the timetable has the boat stopping or waiting today, keeps the speed, and sails no later than the day after the last stop at that km. It calls off nothing, and changes no date, the arrival included, nor the spare days used or left. A boat that's moored until an earlier position's day to sail isn't waiting.
+- After any other position, the timetable runs on from that km and day, as the next four lines say. Lost days move the arrival, and use no spare day.
 - At or above that km, a stop whose day has come stays, recorded or not. Its spare day stays used, as do the days that the timetable had the boat waiting there, up to and including today.
 - Below that km, such a stop is called off, and its day and any waiting are spare again. If it has a recorded visit, the position is refused, naming the settlement.
 - A stop still to come is called off if the boat is past it, or if it no longer fits. The others keep their dates.
 - A later position replaces the last from there on, and may be further up. It brings back no stop that was called off, even if it corrects a slip.
 - The page names the stops that a position would call off, and asks first. If they've changed by the time that it's saved, it's refused.
-- A position counts as a change for an approval, whether that's awaited or out of date. The return trip shows the last one, and the logbook all of them.
+- Any position counts as a change for an approval, whether that's awaited or out of date. The return trip shows the last one, with the spare days used by that night, and the logbook all of them.
 
 **The page**
 - It's in English.

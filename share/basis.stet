@@ -9,7 +9,13 @@ pub data Booking { id: Text, km: Km, day: Date, caught: Int }
 
 // All that a supervisor's choice of stops depends on. `trip` runs on from the mooring, if there is
 // one, and `booked` has the approved stops that are still ahead of the boat.
-pub data Basis { trip: Trip, mooring: Mooring?, outlook: Outlook, booked: List<Booking> }
+pub data Basis {
+  trip: Trip,
+  mooring: Mooring?,
+  confirmation: Mooring? = none,  // a position since then that only confirmed the timetable
+  outlook: Outlook,
+  booked: List<Booking>,
+}
 
 // The stops that approving these would make. It goes on past the spare days, so that the page can
 // show how far over they run.

@@ -109,6 +109,7 @@ fn Settlement.with_visit(self, found: Count, today: Date) -> Settlement {
 pub fn River.is_fieldwork_on(self, earlier: River, today: Date) -> Bool {
   @trip == earlier.trip
     and @mooring == earlier.mooring
+    and @confirmation == earlier.confirmation
     and @is_sample == earlier.is_sample
     and @approval == earlier.approval
     and (@has_news or not earlier.has_news)

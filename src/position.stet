@@ -5,6 +5,7 @@ pub fn River.set_position(edit self, position: Position, today: Date) {
   spec earlier = old @settlements
   spec is_valid =
     (old @trip).leaves_on <= today < position.sails_on and position.km <= (old @trip).turn_km
+  spec confirms = (old self).is_confirmed_by(position, today)
 
   // A valid one is taken unless it's upriver of a recorded visit, or the clock has gone back past
   // one.
@@ -23,8 +24,11 @@ pub fn River.set_position(edit self, position: Position, today: Date) {
   claim if fails {
     self == old self
   } else {
-    @mooring?.position == position and @mooring?.day == today and @has_news
+    @last_position()?.position == position and @last_position()?.day == today and @has_news
   }
+
+  // One that confirms the timetable changes no stop, and nothing that a date is worked out from.
+  claim if confirms { @settlements == earlier and @mooring == old @mooring }
 
   // It changes no report or visit, and adds or moves no stop.
   claim @trip == old @trip and @settlements.size == earlier.size
@@ -46,9 +50,10 @@ pub fn River.set_position(edit self, position: Position, today: Date) {
     }
   }
 
-  // One that's still to come stays only if it fits, and then the boat can reach it.
-  claim if succeeds { are_in_reach(@settlements, @route(), today) }
-  claim if succeeds {
+  // After any other, one that's still to come stays only if it fits, and then the boat can reach
+  // it.
+  claim if succeeds and not confirms { are_in_reach(@settlements, @route(), today) }
+  claim if succeeds and not confirms {
     every i, was in earlier {
       if was.has_no_stop_by(today) and every other in earlier {
         if other.called_off_on is some(day) { day <= today }
@@ -63,8 +68,42 @@ pub fn River.set_position(edit self, position: Position, today: Date) {
   sailed = @confirmed_down_to(position.km, today)
   days_used = sailed.map(it => it.days_confirmed).max() else 0
   mooring = Mooring { position, day: today, days_used }
+  if @is_confirmed_by(position, today) {
+    self = River { ..self, confirmation: mooring, has_news: true }
+    return
+  }
+
   settlements = refitted(sailed, @trip.onward_from(mooring), today)
-  self = River { ..self, settlements, mooring, has_news: true }
+  self = River { ..self, settlements, mooring, confirmation: none, has_news: true }
+}
+
+// Whether the position only says that the boat is on time. A timetable that ran on from there would
+// lose the part of a day's sailing that's left over at a stop, and take the stop's own day for a
+// lost one.
+fn River.is_confirmed_by(self, position: Position, today: Date) -> Bool {
+  route = @route()
+  last_day = @settlements.last_where(
+    it => it.place.km == position.km and it.stop is not none
+  )?.stop?.day else return false
+
+  // One that's further up than the last position, or sails sooner, is correcting it.
+  position.km <= route.turn_km
+    and route.leaves_on <= position.sails_on
+    and position.km_per_day == route.km_per_day
+    and time.days_between(last_day, position.sails_on) <= 1
+    and @is_stopping_or_waiting_at(position.km, today)
+}
+
+fn River.is_stopping_or_waiting_at(self, km: Km, today: Date) -> Bool {
+  route = @route()
+  spare_day = route.days_used_by(km, today)
+  has_arrived =
+    spare_day >= 0 and @settlements.all(it => it.place.km <= km or it.days_gone(route) <= spare_day)
+  @settlements.any(it => {
+    it.place.km == km
+      and it.stop is some(stop)
+      and (stop.day == today or (today < stop.day and has_arrived))
+  })
 }
 
 fn River.check_position(self, position: Position, today: Date) {

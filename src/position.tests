@@ -91,7 +91,7 @@ test "a boat that's ahead of time has passed a stop, and keeps the days that it 
 test "days of waiting stay used only if the boat got there" {
   var voyage = purus_stopping_at(["Bacuri"])
   if each(true, false) {
-    voyage.moor(150, today: 13)
+    voyage.set_position(Position { km: 150, sails_on: march(14), km_per_day: 90 }, march(13))
     expect voyage.stop_days() == [0, 0, 14, 0] and voyage.days_used(march(13)) == 2
   }
 
@@ -132,6 +132,50 @@ test "a settlement where the boat waited before its position can't be moved or r
   ) fails _
   voyage.moor(50, today: 14)
   expect voyage.days_used(march(14)) == 2
+}
+
+// ## Positions that confirm the timetable
+
+fn River.moor_until(edit self, km: Int, sails_on: Int, today: Int) {
+  @set_position(Position { km, sails_on: march(sails_on), km_per_day: 100 }, march(today))
+}
+
+test "a boat that's on time may stay for the last of the stops at its km" {
+  var voyage = purus_stopping_at([])
+  voyage.add_settlement("Curuçá", Place { name: "Curuçá", km: 250, households: 20 })
+  voyage.report("Curuçá", 3, march(13))
+  voyage.stop_at(["Cajual", "Curuçá"], on(1))
+  (today, sails_on) = (each(11, 12, 13), each(14, 15))
+  voyage.moor_until(250, sails_on, today)
+  expect (voyage.route() == purus()) == (sails_on == 14)
+  if sails_on == 14 { expect voyage.stop_days() == [0, 12, 13, 0, 0] }
+}
+
+test "a position at a stop that the boat isn't due at yet starts a new timetable" {
+  var voyage = three_stops()
+  voyage.moor_until(250, sails_on: 13, today: 10)
+  expect voyage.stop_days() == [10, 0, 14, 0]
+}
+
+test "a position that sails sooner than the last one puts it right, even at today's stop" {
+  var voyage = three_stops()
+  voyage.moor_until(250, sails_on: 15, today: 12)
+  voyage.moor_until(250, sails_on: 13, today: 12)
+  expect voyage.suggested(12) == ["Bacuri 14"]
+}
+
+test "a boat that's confirmed at its stop doesn't go back up, nor is its trip redrawn" {
+  var voyage = purus_stopping_at(["Cajual"])
+  voyage.add_settlement("Curuçá", Place { name: "Curuçá", km: 260, households: 20 })
+  voyage.report("Curuçá", 3, march(4))
+  expect voyage.candidate_ids(11).has("Curuçá")
+  voyage.moor(250, today: 11)
+  expect voyage.candidate_ids(11) == ["Cajual", "Bacuri", "Ariá"]
+  expect voyage.set_trip(Trip { ..purus(), km_per_day: 50 }, march(11)) fails e
+    and e.message.contains("Give its position")
+
+  voyage.moor(300, today: 11)
+  expect voyage.candidate_ids(11).has("Curuçá")
 }
 
 // ## Against a boat that's sailed a day at a time

@@ -135,9 +135,10 @@ test "only a supervisor gives a position, or tries one" {
 
 test "an approval from before a position is refused, even if the boat is on time" {
   play(() => {
-    crew = under_way(13)
+    (today, km, km_per_day) = each((13, 200, 50), (13, 200, 100), (12, 250, 100))
+    crew = under_way(today)
     approving = crew.approval(["Bacuri"])
-    crew.admin.send(crew.positioning(200, march(14), km_per_day: each(50, 100)))
+    crew.admin.send(crew.positioning(km, march(today + 1), km_per_day: km_per_day))
     earlier = crew.board()
     expect crew.admin.send(approving) fails e and e.code == "changed_elsewhere"
     expect crew.board() == earlier

@@ -51,7 +51,8 @@ pub data River {
   // Something that bears on the stops has changed since they were approved.
   has_news: Bool = false,
   is_sample: Bool = false,
-  mooring: Mooring? = none,  // the last position that a supervisor gave
+  mooring: Mooring? = none,       // the last position that the timetable runs on from
+  confirmation: Mooring? = none,  // a position since then that only confirmed the timetable
 }
   where is_downstream(trip, settlements)
     and (mooring?.days_used else 0) <= trip.spare_days
@@ -60,6 +61,8 @@ pub data River {
 
 // The trip that the timetable now follows.
 pub fn River.route(self) -> Trip { @trip.onward_from(@mooring) }
+
+fn River.last_position(self) -> Mooring? { @confirmation else @mooring }
 
 fn adds_up(place: Place, report: Report?) -> Bool {
   tally = report?.tally else return true

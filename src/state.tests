@@ -161,7 +161,8 @@ test "only a new position upriver of a stop says that it wasn't made, and not on
 }
 
 test "only a supervisor gives a position" {
-  (saved, moored) = (reported_river(), moored_at(300))
+  saved = reported_river()
+  moored = each(moored_at(300), River { ..saved, confirmation: moored_at(300).mooring })
   expect is_allowed_from(saved, 10, "sol", :supervisor, db => db.put_river("purus", moored))
   expect not is_allowed_from(saved, 10, "ana", :team, db => db.put_river("purus", moored))
 }

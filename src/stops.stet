@@ -16,8 +16,10 @@ pub fn River.boat(self, today: Date) -> Boat {
   }
 
   // It's never put further down than it can be, which would hide a candidate.
-  claim result.next == 0 or has_left(@settlements, result.next - 1, @route(), today)
-  claim if @mooring is none
+  claim result.next == 0
+    or @settlements[result.next - 1].place.km > @highest_km()
+    or has_left(@settlements, result.next - 1, @route(), today)
+  claim if @last_position() is none
       and today < @trip.leaves_on
       and @settlements.all(it => it.stop?.found is none) {
     result == Boat { next: 0, days_used: 0 }
@@ -39,7 +41,9 @@ pub fn River.boat(self, today: Date) -> Boat {
       @settlements[k].has_no_stop_by(today) and @settlements[k].place.km <= @route().turn_km
     }
 
-    invariant boat.next == 0 or has_left(@settlements, boat.next - 1, @route(), today)
+    invariant boat.next == 0
+      or @settlements[boat.next - 1].place.km > @highest_km()
+      or has_left(@settlements, boat.next - 1, @route(), today)
     invariant boat.days_used <= used <= @route().spare_days
     invariant boat.next == i
       or @route().days_used_by(@settlements[boat.next].place.km, today) <= used
@@ -50,7 +54,7 @@ pub fn River.boat(self, today: Date) -> Boat {
       or any k in 0..boat.next { @settlements[k].days_gone(@route()) == boat.days_used }
 
     used = max(used, settlement.days_gone(@route()))
-    if settlement.is_left_behind(@route(), used, today) {
+    if settlement.place.km > @highest_km() or settlement.is_left_behind(@route(), used, today) {
       boat = Boat { next: i + 1, days_used: used }
     }
   }
@@ -58,6 +62,11 @@ pub fn River.boat(self, today: Date) -> Boat {
   // If it's waiting at the next one, the days that it has waited are gone too.
   upcoming = @settlements.get(boat.next) else return boat
   Boat { ..boat, days_used: max(boat.days_used, @route().days_used_by(upcoming.place.km, today)) }
+}
+
+// The boat doesn't go back above its last position.
+fn River.highest_km(self) -> Km {
+  min(@route().turn_km, @confirmation?.position.km else @route().turn_km)
 }
 
 // The spare days that are gone on the whole trip.
@@ -93,7 +102,6 @@ fn Settlement.days_gone(self, route: Trip) -> Int {
 
 // A stop uses its spare day as soon as that day begins, since the team may be out of signal.
 fn Settlement.is_left_behind(self, route: Trip, days_used: Int, today: Date) -> Bool {
-  if @place.km > route.turn_km { return true }
   match @stop {
     some(stop) => stop.day <= today or stop.found is not none
     none => route.days_used_by(@place.km, today) > days_used
@@ -120,6 +128,7 @@ pub fn River.basis(self, today: Date) -> Basis {
   Basis {
     trip: @route(),
     mooring: @mooring,
+    confirmation: @confirmation,
     outlook: @outlook(today),
     booked: booked(@settlements[@boat(today).next..]),
   }

@@ -4,7 +4,7 @@ part of river
 pub fn River.set_trip(edit self, take new_trip: Trip, today: Date) {
   spec earlier = old @settlements
   spec asked = old new_trip
-  spec is_too_late = (old self).mooring is not none or any was in earlier {
+  spec is_too_late = (old self).last_position() is not none or any was in earlier {
     was.stop is some(stop) and (stop.day <= today or stop.found is not none)
   }
 
@@ -24,7 +24,7 @@ pub fn River.set_trip(edit self, take new_trip: Trip, today: Date) {
   claim if fails {
     self == old self
   } else {
-    @trip == asked and @mooring == old @mooring and @has_news
+    @trip == asked and @mooring == old @mooring and @confirmation == old @confirmation and @has_news
   }
 
   // It calls off just the stops that no longer fit.
@@ -61,7 +61,7 @@ pub fn River.set_trip(edit self, take new_trip: Trip, today: Date) {
 // A changed trip redraws the timetable from the turning point, which would undo a stop that's made,
 // or a position.
 fn River.is_past_redrawing(self, today: Date) -> Bool {
-  @mooring is not none or @settlements.any(it => not it.has_no_stop_by(today))
+  @last_position() is not none or @settlements.any(it => not it.has_no_stop_by(today))
 }
 
 fn River.check_keeps_what_is_sailed(self, new_trip: Trip, today: Date) {

@@ -18,12 +18,13 @@ pub view Timeline(
   on.choose: (Text, Choice?),
   on.open: Text,
 ) {
-  live legs_above = legs_above_mooring(laid_out.legs, shown.plan.basis.trip)
+  live moored = shown.plan.basis.confirmation else shown.plan.basis.mooring
+  live legs_above = @moored.map(last => legs_above_mooring(laid_out.legs, last))
 
   <ol class="timeline" aria-label="The way down">
     <Terminus day={shown.trip.leaves_on} name="Turn back" km={shown.trip.turn_km}/>
     for i, leg in laid_out.legs {
-      if i == @legs_above { <Moored shown={shown}/> }
+      if i == @legs_above { <Moored mooring={@moored} trip={shown.trip}/> }
       <li
         class="leg"
         class.stop={leg.stop_day is not none}
@@ -63,7 +64,7 @@ pub view Timeline(
         </div>
       </li>
     }
-    if laid_out.legs.size == @legs_above { <Moored shown={shown}/> }
+    if laid_out.legs.size == @legs_above { <Moored mooring={@moored} trip={shown.trip}/> }
     <Terminus day={laid_out.ends_on} name={shown.trip.port} km={0}/>
   </ol>
 }
@@ -97,16 +98,16 @@ view Terminus(day: Date, name: Str, km: Int) {
 }
 
 // A stop that was made at the mooring's own km comes before it.
-fn legs_above_mooring(legs: [Leg], onward: Trip) -> Int {
+fn legs_above_mooring(legs: [Leg], mooring: Mooring) -> Int {
   last = legs.find_last_where(leg => {
-    leg.row.place.km > onward.turn_km or (leg.stop_day is some(day) and day < onward.leaves_on)
+    leg.row.place.km > mooring.position.km or (leg.stop_day is some(day) and day <= mooring.day)
   })
 
   last.map(at => at + 1) else 0
 }
 
-view Moored(shown: Board) {
-  Mooring { position, day, days_used } = shown.plan.basis.mooring else return
+view Moored(mooring: Mooring?, trip: Trip) {
+  Mooring { position, day, days_used } = mooring else return
 
   <li class="terminus moored">
     <When day={day}/>
@@ -115,7 +116,7 @@ view Moored(shown: Board) {
       <div>
         <h3>"Moored "<small>"km {position.km}"</small></h3>
         <p>
-          "Sails on {short_date(position.sails_on)} at {position.km_per_day} km a day, with {days_used} of {shown.trip.spare_days.with_noun("spare day", "spare days")} used."
+          "Sails on {short_date(position.sails_on)} at {position.km_per_day} km a day, with {days_used} of {trip.spare_days.with_noun("spare day", "spare days")} used."
         </p>
       </div>
     </div>
