@@ -1,4 +1,5 @@
 // Scenes in which a settlement changes while a team has its dialog open.
+import calls { Seen }
 import test_tabs { BrowserTab, css }
 import server/scenarios { wait }
 import ../share/census { tally_of }
@@ -7,6 +8,7 @@ import ./board { type_report }
 import ./crew { Crew }
 import ./groups { planned }
 import ./main { play }
+import ./setup
 
 with scenarios, test_tabs
 
@@ -73,5 +75,93 @@ test "a visit isn't blamed on someone else when the report before it is refused 
     wait(1m)
     tab.click("Send")
     expect crew.row("Cajual").found == 0 and not tab.has_text(css("main"), "Someone else")
+  })
+}
+
+table Change  | has_entry: Bool {
+  nothing     | false
+  call_off    | false
+  put_off     | false
+  raise_total | false
+  lower_total | false
+  report      | true
+  visit       | true
+  withdraw    | true
+  remove      | true
+}
+
+// Someone else does that to Cajual.
+fn Crew.make(self, change: Change) {
+  if change is :call_off | :put_off | :withdraw | :remove {
+    @admin.send(@positioning(300, march(14)))
+  }
+
+  match change {
+    :nothing | :call_off => {}
+    :put_off => @approve_suggestion()
+    :raise_total => @set_total("Cajual", 32)
+    :lower_total => @set_total("Cajual", 26)
+    :report => @report("Cajual", 18, 12, march(13))
+    :visit => {
+      @enter("Cajual", :second_visit(3))
+      @set_total("Cajual", 32)
+    }
+    :withdraw | :remove => @enter("Cajual", :withdrawal)
+  }
+
+  if change is :remove {
+    @admin.send(Server.setup.remove_place(@river_id, Seen.of(@listing("Cajual"))))
+  }
+}
+
+test "whatever changes, a dialog has a way out, accounts for its typing, and takes what's now right" {
+  set_time_limit(5m)
+  play(() => {
+    (crew, tab) = at_cajual()
+    crew.report("Cajual", 20, 10, march(13))
+    wait(15s)
+    tab.set_network(:offline)
+    if each(false, true) {
+      for button in ["Record visit Cajual", "Correct the report"] { tab.click(button) }
+      tab.type("Note", "This one waits")
+      tab.click("Send report")
+    }
+
+    tab.click("Record visit Cajual")
+    field = each(found_field, "Note")
+    if field == "Note" { tab.click("Correct the report") }
+    tab.type(field, "777")
+    change = Change.all[each(0..9)]
+    crew.make(change)
+    tab.set_network(:ok)
+    wait(1m)
+
+    is_kept = tab.is_visible(field) and tab.value(field) == "777"
+    expect is_kept or tab.has_text(css("body"), "777")
+    expect if change is :remove { tab.count(css("dialog")) == 0 } else { tab.is_visible("Cancel") }
+    if change is :remove { return }
+
+    // It offers a visit just if the server would take one, and takes figures up to the new limits.
+    now = crew.row("Cajual")
+    is_visit = field == found_field and now.stop_day == march(13)
+    expect tab.is_visible("Send") == is_visit
+    if is_visit {
+      tab.type(found_field, "{now.progress.absent + (now.found else 0)}")
+      tab.click("Send")
+    } else {
+      if not is_kept { tab.click("Correct the report") }
+      type_report(tab, 10, now.place.households - 10)
+      tab.click("Send report")
+    }
+
+    // Only an entry that came in behind the form makes its writer choose.
+    wait(5s)
+    if change.has_entry and is_kept {
+      expect crew.row("Cajual") == now
+      tab.click(css(".outbox:last-of-type button", text: "Send mine anyway"))
+    }
+
+    saved = crew.row("Cajual")
+    expect if is_visit { saved.progress.absent == 0 } else { saved.tally?.counted == 10 }
   })
 }
