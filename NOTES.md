@@ -20,6 +20,7 @@
 13. Correcting a total changes nobody who was counted, on the way up or at a second visit, and nothing at another settlement.
 14. With no signal, a team can always get back to its board and write a report, whatever is waiting or open.
 15. A position that confirms the timetable changes no stop and no date.
+16. An entry that its writer hadn't seen is never replaced without their choosing.
 
 ## Who may do what
 | | Team | Supervisor | Admin |
@@ -46,6 +47,7 @@ Nobody can join without an invitation. An invitation can be withdrawn until it's
 - There's no limit on how many entries a person sends.
 - A date is shown with its year unless it's this year's. Any return date from 2000 to 2099 is taken, even one that has gone, since a report may arrive late.
 - An entry is refused if another for that settlement has come in that its writer hadn't seen. They're shown both, and choose.
+- Whatever changes while a settlement's dialog is open, it keeps its Cancel, and goes by the settlement as it now is. If the stop is called off or put off, a visit's form says so, quotes the count that was typed, and offers the report. If the settlement is removed, the dialog closes and a notice quotes the typing.
 - A refused entry stays on its writer's device until they send it again, discard it, or write that settlement's report or visit anew.
 - A settlement with no report is marked as passed once one further up has a report, or the boat has started back.
 

@@ -1,6 +1,6 @@
 // Scenes in which a settlement changes while a team has its dialog open.
 import calls { Seen }
-import test_tabs { BrowserTab, css }
+import test_tabs { BrowserTab, css, role }
 import server/scenarios { wait }
 import ../share/census { tally_of }
 import ../share/trip { march }
@@ -36,7 +36,7 @@ test "a visit's dialog says that its stop was called off, and offers the report 
     if each(true, false) {
       tab.click("Cancel")
     } else {
-      tab.click("Correct the report")
+      for button in ["Correct the report", "Remove group 1"] { tab.click(button) }
       type_report(tab, 30, 0)
       tab.click("Send report")
       expect crew.row("Cajual").tally == tally_of(30, 0)
@@ -144,7 +144,7 @@ test "whatever changes, a dialog has a way out, accounts for its typing, and tak
     // It offers a visit just if the server would take one, and takes figures up to the new limits.
     now = crew.row("Cajual")
     is_visit = field == found_field and now.stop_day == march(13)
-    expect tab.is_visible("Send") == is_visit
+    expect tab.is_visible(role(:button, "Send")) == is_visit
     if is_visit {
       tab.type(found_field, "{now.progress.absent + (now.found else 0)}")
       tab.click("Send")
@@ -158,7 +158,8 @@ test "whatever changes, a dialog has a way out, accounts for its typing, and tak
     wait(5s)
     if change.has_entry and is_kept {
       expect crew.row("Cajual") == now
-      tab.click(css(".outbox:last-of-type button", text: "Send mine anyway"))
+      last = tab.count(css(".outbox"))
+      tab.click(css(".outbox:nth-of-type({last}) button", text: "Send mine anyway"))
     }
 
     saved = crew.row("Cajual")

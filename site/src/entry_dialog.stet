@@ -30,28 +30,21 @@ pub view EntryButton(row: BoardRow, today: Date, ...button) {
 }
 
 pub view EntryDialog(river_id: Text, row: BoardRow, today: Date, on.close) {
-  // This stays at the last entry from before the dialog opened, so that one that comes in meanwhile
-  // isn't undone.
-  var opened = outbox.as_entered(row)
+  live entered = outbox.as_entered(row)
   var is_visit = is_visit_due(row, today)
 
-  // A team that has found too many households leaves the form open while the total is corrected.
-  task follow_the_total {
-    restart on row
+  // The entries that the form went on from when it opened.
+  var seen = outbox.entries_behind(row)
 
-    entered = outbox.as_entered(row)
-    if entered.last_entry_id == @opened.last_entry_id { @opened = entered }
+  fn switch_to_report() {
+    @is_visit = false
+    @seen = outbox.entries_behind(row)
   }
 
   fn send(entry: Entry) {
-    sent = Dispatch {
-      id: page.uuid(),
-      follows: @opened.last_entry_id,
-      river_id,
-      settlement_id: row.id,
-      entry,
-    }
-
+    // If another entry has come in since, the server refuses this one, and its writer chooses.
+    follows = if @seen.has(@entered.last_entry_id) { @entered.last_entry_id } else { @seen[0] }
+    sent = Dispatch { id: page.uuid(), follows, river_id, settlement_id: row.id, entry }
     outbox.post(sent, row.place.name)
     on.close()
   }
@@ -63,20 +56,22 @@ pub view EntryDialog(river_id: Text, row: BoardRow, today: Date, on.close) {
     </hgroup>
     if @is_visit {
       <VisitForm
-        row={@opened}
+        row={@entered}
+        is_due={is_visit_due(row, today)}
         on.send={send(value)}
-        on.switch={@is_visit = false}
+        on.switch={switch_to_report()}
         on.cancel={on.close()}
       />
     } else {
-      <ReportForm row={@opened} on.send={send(value)} on.cancel={on.close()}/>
+      <ReportForm row={@entered} on.send={send(value)} on.cancel={on.close()}/>
     }
   </dialog.AlertDialog>
 }
 
-view VisitForm(row: BoardRow, on.send: Entry, on.switch, on.cancel) {
-  tally = row.tally else return
-  day = row.stop_day else return
+// If the visit stops being due, the form stays to say why, and keeps its count in case it's due
+// again.
+view VisitForm(row: BoardRow, is_due: Bool, on.send: Entry, on.switch, on.cancel) {
+  var typed = ""
 
   fn record(found: Count) {
     row.tally?.check_could_find(found)
@@ -85,21 +80,37 @@ view VisitForm(row: BoardRow, on.send: Entry, on.switch, on.cancel) {
 
   // allow(unchecked-edit): the server refuses a dispatch if another entry has come in meanwhile.
   <form key={row.id} on.submit={await record(form)}>
-    <p>
-      "Second visit, on {short_date(day)}. On the way up, the team missed {households(tally.absent)} here."
-    </p>
-    <Field
-      label="How many of those did you count?"
-      name="found"
-      inputmode="numeric"
-      value={row.found}
-      required
-      autofocus
-    />
+    if is_due and (row.stop_day, row.tally) is (some(day), some(tally)) {
+      <p>
+        "Second visit, on {short_date(day)}. On the way up, the team missed {households(tally.absent)} here."
+      </p>
+    } else {
+      <p class="alert warning" role="alert">
+        "{why_no_visit(row)} If you counted anyone, correct the report instead."
+        if not @typed.is_blank() { " The {@typed} that you typed hasn't been sent." }
+      </p>
+    }
+    <div hidden={not is_due}>
+      <Field
+        label="How many of those did you count?"
+        name="found"
+        inputmode="numeric"
+        value={row.found.map(found => "{found}") else ""}
+        on.input={@typed = value}
+        required
+        autofocus
+      />
+    </div>
     <footer>
       <button type="button" class="ghost apart" on.click={on.switch()}>"Correct the report"</button>
       <button type="button" on.click={on.cancel()}>"Cancel"</button>
-      <button class="primary">"Send"</button>
+      if is_due { <button class="primary">"Send"</button> }
     </footer>
   </form>
+}
+
+fn why_no_visit(row: BoardRow) -> Text {
+  day = row.stop_day else return "The stop here was called off."
+  if row.tally is none { return "The report here is being withdrawn." }
+  "The stop here has moved to {short_date(day)}."
 }

@@ -79,6 +79,17 @@ pub fn as_entered(take row: BoardRow) -> BoardRow {
   row
 }
 
+// The entry that `as_entered` ends with, and then those that it falls back to if waiting ones are
+// refused. It leaves out an entry on the board that's hidden behind a waiting one.
+pub fn entries_behind(row: BoardRow) -> List<EntryId> {
+  var ids: List<EntryId> = [as_entered(row).last_entry_id]
+  for letter in @waiting {
+    if letter.sent.settlement_id == row.id { ids.push(letter.sent.follows) }
+  }
+
+  ids
+}
+
 fn enter(edit row: BoardRow, sent: Dispatch) {
   row.last_entry_id = sent.id
   match sent.entry {

@@ -30,7 +30,9 @@ pub view PositionDialog(shown: Board, on.save, on.close) {
   <dialog.AlertDialog aria-label="The boat's position" on.close={on.close()}>
     <hgroup>
       <h2>"The boat's position"</h2>
-      <p>"If it's on time at a stop, nothing changes. Otherwise the timetable runs on from here. Lost days move the arrival, and use no spare day."</p>
+      <p>
+        "If it's on time at a stop, nothing changes. Otherwise the timetable runs on from here. Lost days move the arrival, and use no spare day."
+      </p>
     </hgroup>
     // allow(unchecked-edit): a position is a new sighting, which replaces the last one whole.
     <form key={shown.id} on.submit={await save(form)}>
