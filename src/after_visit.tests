@@ -1,0 +1,47 @@
+// Scenes in which a report is corrected after a second visit, which may count a household twice.
+import test_tabs { BrowserTab, css }
+import server/scenarios { wait }
+import ../share/census { tally_of }
+import ../share/trip { march }
+import ./board { type_report }
+import ./main { play }
+import ./open_dialog { at_cajual }
+import ./outbox { record_visit }
+
+with scenarios, test_tabs
+
+fn open_report(tab: BrowserTab) {
+  for button in ["Open Cajual", "Correct the report"] { tab.click(button) }
+}
+
+// The question that's being asked, if there is one.
+fn question(tab: BrowserTab) -> Text? {
+  tab.texts(css("dialog")).first_where(it => it.contains("The board would then count"))
+}
+
+test "a correction that raises the counted after a visit asks first, and one of the note doesn't" {
+  play(() => {
+    (crew, tab) = at_cajual()
+    record_visit(tab, "Cajual", 4)
+    open_report(tab)
+    expect tab.is_visible(
+      "These figures are from the way up. The second visit adds 4 to the counted, so leave those out here."
+    )
+    tab.type("Note", "Fishing")
+    tab.click("Send report")
+    expect crew.row("Cajual").tally?.note == "Fishing"
+
+    open_report(tab)
+    type_report(tab, 24, 6)
+    tab.click("Remove group 1")
+    tab.click("Send report")
+    expect question(tab)?.contains("The board would then count 28") == true
+    tab.click("Go back")
+    wait(15s)
+    expect crew.row("Cajual").progress.counted == 24 and tab.value("Households counted") == "24"
+
+    for button in ["Send report", "Count 28"] { tab.click(button) }
+    expect crew.row("Cajual").tally == tally_of(24, 6, march(13), "Fishing")
+    expect crew.row("Cajual").progress.counted == 28 and tab.count(css("dialog")) == 0
+  })
+}
