@@ -45,3 +45,45 @@ test "a correction that raises the counted after a visit asks first, and one of 
     expect crew.row("Cajual").progress.counted == 28 and tab.count(css("dialog")) == 0
   })
 }
+
+// Where the visit has got to when the correction is written. Someone else records one that's
+// unseen.
+type Visit = saved | saved_before_the_signal_went | waiting | unseen
+
+test "after a visit has found anyone, the board counts more only if the team agreed to that figure" {
+  set_time_limit(5m)
+  play(() => {
+    (crew, tab) = at_cajual()
+    (visit, found, counted) = (Visit.all[each(0..4)], each(0, 4), each(19, 20, 26, 27))
+    if visit is :waiting | :unseen { tab.set_network(:offline) }
+    if visit is :unseen {
+      crew.enter("Cajual", :second_visit(found))
+    } else {
+      record_visit(tab, "Cajual", found)
+    }
+
+    if visit is :saved_before_the_signal_went { tab.set_network(:offline) }
+    open_report(tab)
+    expect tab.has_text(css("dialog"), "The second visit adds")
+      == (found > 0 and visit is not :unseen)
+    type_report(tab, counted, 30 - counted)
+    for button in ["Remove group 1", "Send report"] { tab.click(button) }
+    if visit is :unseen {
+      tab.set_network(:ok)
+      wait(1m)
+      tab.click("Send mine anyway")
+    }
+
+    // It isn't asked about a figure that the board could never have.
+    is_possible = counted + found <= 30
+    expect (question(tab) is not none) == (found > 0 and counted > 20 and is_possible)
+    if question(tab) is some(asked) {
+      expect asked.contains("would then count {counted + found} ")
+      tab.click("Count {counted + found}")
+    }
+
+    tab.set_network(:ok)
+    wait(1m)
+    expect crew.row("Cajual").progress.counted == found + if is_possible { counted } else { 20 }
+  })
+}
