@@ -41,6 +41,7 @@ Nobody can join without an invitation. An invitation can be withdrawn until it's
 - A report splits its absent into groups. Each has at least one household, and the date that they're expected home, or none if nobody knows. With nobody absent there are no groups, so no date is kept.
 - Groups with the same date, or with none, are joined, and a report can have up to 10 after that. They're shown by date, unknown last.
 - The form asks for one date until the team splits the absent, and then says whether the groups add up as they're typed, even with no signal.
+- A report's figures are from the way up, and a second visit adds to them. Once a visit has found anyone, even one that's still waiting, the report's form says so, and refuses fewer absent than were found. A correction that raises the counted asks first, giving what the board would then count. So does sending a refused one again.
 - A report from before there were groups, whether saved or waiting on a device, is one group.
 - If a team finds more households than the total, its report or second visit is refused until a supervisor has corrected that. It can then be sent again, from the form that's still open.
 - An entry counts from when it arrives, and not from when it was written. If it's refused, only its writer sees it.

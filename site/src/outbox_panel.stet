@@ -1,8 +1,10 @@
 // Sends what's in the outbox, and shows whatever hasn't reached the server.
 import icons { Icon }
+import ../../share/dispatch { EntryId }
 import ../../src/board { BoardRow }
 import ./figures { describe }
 import ./outbox { Letter }
+import ./recount
 
 pub view OutboxPanel() {
   task deliver {
@@ -41,7 +43,20 @@ view WaitingNotice() {
   </div>
 }
 
+// One that was overtaken is shown beside the entry that got there first, and can take its place.
 view RefusedLetter(letter: Letter) {
+  live shown = Server.board.get(letter.sent.river_id)
+  live row = @shown?.rows.first_where(it => it.id == letter.sent.settlement_id)
+
+  // A report may have been written before its writer knew of a visit.
+  fn send_again(follows: EntryId) {
+    if letter.sent.entry is :report(tally) and @row is some(row) {
+      if not await recount.confirm(outbox.as_entered(row), tally) { return }
+    }
+
+    outbox.send_again(letter.id, follows)
+  }
+
   refusal = letter.refusal else return
 
   <div class="alert danger outbox" role="alert">
@@ -50,33 +65,20 @@ view RefusedLetter(letter: Letter) {
       <strong>"Your entry for {letter.place_name} wasn't saved"</strong>
       <p>{refusal.message}</p>
       <p>"Yours: {describe(letter.sent.entry)}"</p>
-      if refusal.is_overtaken {
-        <Overrule letter={letter}/>
-      } else {
-        <div class="row">
-          <button class="small" on.click={outbox.send_again(letter.id, letter.sent.follows)}>
+      if refusal.is_overtaken and @row is some(row) { <p>"On the board: {describe_row(row)}"</p> }
+      <div class="row">
+        if not refusal.is_overtaken {
+          <button class="small" on.click={await send_again(letter.sent.follows)}>
             "Try again"
           </button>
-          <button class="small" on.click={outbox.discard(letter.id)}>"Discard mine"</button>
-        </div>
-      }
+        } else if @row is some(row) {
+          <button class="small" on.click={await send_again(row.last_entry_id)}>
+            "Send mine anyway"
+          </button>
+        }
+        <button class="small" on.click={outbox.discard(letter.id)}>"Discard mine"</button>
+      </div>
     </div>
-  </div>
-}
-
-// Shows the entry that got there first, and lets the person put theirs in its place.
-view Overrule(letter: Letter) {
-  live shown = Server.board.get(letter.sent.river_id)
-  live row = @shown?.rows.first_where(it => it.id == letter.sent.settlement_id)
-
-  if @row is some(row) { <p>"On the board: {describe_row(row)}"</p> }
-  <div class="row">
-    if @row is some(row) {
-      <button class="small" on.click={outbox.send_again(letter.id, row.last_entry_id)}>
-        "Send mine anyway"
-      </button>
-    }
-    <button class="small" on.click={outbox.discard(letter.id)}>"Discard mine"</button>
   </div>
 }
 

@@ -1,4 +1,5 @@
 // The form in which a team reports on a settlement, or corrects its report.
+import calls
 import editing { Draft }
 import icons { Icon }
 import widgets/dialog
@@ -8,6 +9,7 @@ import ../../share/trip { Day }
 import ../../src/board { BoardRow }
 import ./figures { households, short_date }
 import ./layout { Field }
+import ./recount
 
 data GroupRow { key id: Int, households: Households, home_on: Day? = none }
 
@@ -51,7 +53,12 @@ pub view ReportForm(row: BoardRow, on.send: Entry, on.cancel) {
   fn report(typed: Typed) {
     tally = typed.tally()
     tally.check_adds_up(row.place)
-    await on.send(:report(tally.joined()))
+    joined = tally.joined()
+    if row.found is some(found) and joined.absent < found {
+      fail calls.invalid("The second visit found {found} of the absent, so there can't be fewer.")
+    }
+
+    if await recount.confirm(row, joined) { await on.send(:report(joined)) }
   }
 
   fn withdraw() {
@@ -62,6 +69,11 @@ pub view ReportForm(row: BoardRow, on.send: Entry, on.cancel) {
   }
 
   <form edits={edit @draft} key={row.id} on.submit={await report(form)}>
+    if row.found is some(found) and found > 0 {
+      <p class="alert">
+        "These figures are from the way up. The second visit adds {found} to the counted, so leave those out here."
+      </p>
+    }
     <div class="fields pair">
       <Field
         label="Households counted"
