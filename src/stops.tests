@@ -254,3 +254,47 @@ test "a trip that's moved earlier doesn't use more days than it has" {
   voyage.set_trip(Trip { ..voyage.trip, leaves_on: march(8), spare_days: 0 }, march(9))
   expect voyage.boat(march(9)).days_used == 0
 }
+
+// ## Settlements at one km
+
+// Each settlement is at km 400 or 250, and its first group is home a day after the one before.
+// They are listed in `order`.
+fn sharing_kms(drawn: [(Bool, Few, Few)], order: [Int]) -> River {
+  var voyage = River { trip: Trip { ..river_with([]).trip, spare_days: 5 } }
+  for at in order {
+    (is_upper, _, _) = drawn[at]
+    km = if is_upper { 400 } else { 250 }
+    voyage.add_settlement("{at}", Place { name: "Vila {at}", km, households: 9 })
+  }
+
+  for at, (_, absent, later) in drawn {
+    groups = groups_of([(1 + absent, 10 + at), (2, 11 + at + later)])
+    voyage.enter("{at}", :report(Tally { counted: 6 - absent, absent: 3 + absent, groups }), 9)
+  }
+
+  voyage
+}
+
+fn River.timetable(self, today: Int) -> List<Booking> {
+  @basis(march(today)).bookings_at(suggestion_for(self, today))
+}
+
+test "the order of the list changes no suggestion, before the boat starts or on any day after" (
+  drawn: [(Bool, Few, Few); 4],
+  places_in_list: [Few; 4],
+  stops: List<Spot>,
+) {
+  by_date: List<Int> = [0, 1, 2, 3]
+  var sorted = sharing_kms(drawn, by_date)
+  var shuffled = sharing_kms(drawn, by_date.sorted_by(at => places_in_list[at]))
+  expect shuffled.timetable(9).sum(it => it.caught)
+    == most_caught(sorted.settlements, sorted.route(), 0)
+
+  // Any stops that can be approved for one can be for the other.
+  ids = stops[..min(stops.size, 2)].map(at => Text("{at % 4}"))
+  _ = sorted.stop_at(ids, on(9)) catch _ {}
+  _ = shuffled.stop_at(ids, on(9)) catch _ {}
+  for today in 9..18 {
+    expect shuffled.basis(march(today)) == sorted.basis(march(today))
+  }
+}
