@@ -16,7 +16,7 @@
 9. A recorded second visit is never lost, unless its river is a sample that's removed.
 10. A stop whose day has come stays made, and its spare day is never spent twice. Only a position upriver of it can say that it wasn't made, and never once its visit is recorded.
 11. From wherever the boat is, it can reach every approved stop ahead on its day, in downstream order, within the spare days left.
-12. No possible choice of stops and days catches more households than the suggestion.
+12. No possible choice of stops and days catches more households than the suggestion, with settlements at one km taken in the order below.
 13. Correcting a total changes nobody who was counted, on the way up or at a second visit, and nothing at another settlement.
 14. With no signal, a team can always get back to its board and write a report, whatever is waiting or open.
 15. A position that confirms the timetable changes no stop and no date.
@@ -57,6 +57,8 @@ Nobody can join without an invitation. An invitation can be withdrawn until it's
 - A stop catches the households expected home by its day, and has to catch at least one. It shows that, as in "7 of 9", and the plan's total counts only those.
 - A settlement has one stop at most, which takes one spare day, however many households there are. Each day that the boat waits for families takes another.
 - The suggestion chooses where to stop and how long to wait, to catch the most households in all. Of two plans that catch as many, it's the one with fewer stops, and then the one that uses fewer days. Each stop is on the first day that catches as many.
+- At one km, new stops go first to the settlement whose first group is home sooner. A tie goes to the one that was listed there first. Approved stops keep their days, whatever that order becomes, and the return trip has them by their days.
+- A settlement with no stop stays ahead of the boat for as long as the boat is at its km, so it can have one after a stop that's made there.
 - The boat passes a settlement on the day that it has sailed that far, plus any spare days that it has used. That timetable runs from the turning point, or from the last position that didn't just confirm it.
 - A supervisor chooses which group a stop waits for, starting with the earliest. A group with no date, or home too late for the spare days, isn't offered.
 - Changing one stop keeps what the others wait for. An approved stop keeps only its day, so it waits for the last group that it catches, as a suggested one does. If a report takes a chosen group away, the stop waits for the one before, or else for the earliest.

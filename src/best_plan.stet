@@ -3,7 +3,7 @@
 part of river
 
 // A plan has a day, or none, for each of the settlements ahead. This says whether a boat that has
-// used that many spare days could make all of its stops, and find someone at each.
+// used that many spare days could make all of its stops in that order, and find someone at each.
 spec fn is_possible(plan: [Date?], ahead: [Settlement], route: Trip, days_used: Int) -> Bool {
   if plan.size != ahead.size { return false }
   settlement = ahead.first() else return true
@@ -44,9 +44,9 @@ spec fn households_caught(plan: [Date?], ahead: [Settlement]) -> Int {
 // Every settlement ahead of the boat that could have a stop is offered, with all who are home by
 // that day.
 pub proof fn no_candidate_is_missed(saved: River, today: Date, i: Size, day: Date) {
-  require saved.boat(today).next <= i < saved.settlements.size
+  require i < saved.boat(today).ahead.size
 
-  spec settlement = saved.settlements[i]
+  spec settlement = saved.boat(today).ahead[i]
   claim if could_stop(settlement, day, saved.route(), 0) {
     any candidate in saved.outlook(today).candidates {
       candidate.id == settlement.id and candidate.caught_on(day) == found_on(settlement, day)
@@ -71,7 +71,7 @@ pub proof fn groups_are_offered_if_in_time(settlement: Settlement, route: Trip, 
 
 pub proof fn no_plan_beats_the_suggestion(saved: River, today: Date, plan: [Date?]) {
   spec boat = saved.boat(today)
-  spec ahead = saved.settlements[boat.next..]
+  spec ahead = boat.ahead
   spec suggested = saved.outlook(today).suggestion()
   spec suggestion_catches =
     basis.timetable(saved.route(), suggested, boat.days_used).sum(it => it.caught)
@@ -97,7 +97,7 @@ pub proof fn suggestion_is_allowed(saved: River, today: Date) {
   spec choices = outlook.suggestion().map(stop => stop.choice())
   claim outlook.allows(choices) and outlook.stops_at(choices) == outlook.suggestion()
 
-  candidates_differ(saved.settlements[saved.boat(today).next..], saved.route())
+  candidates_differ(saved.boat(today).ahead, saved.route())
   planner.suggestion_is_best(outlook, [])
   planner.choice_is_named(outlook.suggestion(), outlook.candidates, choices)
 }
@@ -111,7 +111,7 @@ pub proof fn possible_stops_are_allowed(
   choices: [Choice],
 ) {
   spec boat = saved.boat(today)
-  spec ahead = saved.settlements[boat.next..]
+  spec ahead = boat.ahead
 
   require is_possible(plan, ahead, saved.route(), boat.days_used)
   require follows_plan(choices, plan, ahead)

@@ -70,9 +70,9 @@ fn team_names(db: State, river_id: Str) -> List<Text> {
 
 fn rows_for(db: State, saved: River, today: Date) -> List<BoardRow> {
   highest_report = saved.settlements.first_where(it => it.report is not none)?.place.km else 0
-  boat = saved.boat(today)
+  behind = Set.of(saved.boat(today).behind.map(it => it.id))
   var rows = List<BoardRow>()
-  for i, settlement in reverse saved.settlements {
+  for settlement in reverse saved.as_listed(saved.settlements) {
     is_passed = settlement.place.km < highest_report or today >= saved.trip.leaves_on
     rows.push(BoardRow {
       id: settlement.id,
@@ -85,7 +85,7 @@ fn rows_for(db: State, saved: River, today: Date) -> List<BoardRow> {
       found: settlement.stop?.found,
       was_called_off: settlement.called_off_on is not none,
       days_confirmed: settlement.days_confirmed,
-      is_behind: i < boat.next,
+      is_behind: behind.has(settlement.id),
       last_entry_id: settlement.last_entry_id,
     })
   }

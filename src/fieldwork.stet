@@ -110,6 +110,7 @@ pub fn River.is_fieldwork_on(self, earlier: River, today: Date) -> Bool {
   @trip == earlier.trip
     and @mooring == earlier.mooring
     and @confirmation == earlier.confirmation
+    and @listed == earlier.listed
     and @is_sample == earlier.is_sample
     and @approval == earlier.approval
     and (@has_news or not earlier.has_news)

@@ -46,17 +46,15 @@ pub proof fn stops_fit_the_spare_days(saved: River, i: Size) {
 pub proof fn stops_are_no_more_than_the_spare_days(saved: River) {
   claim saved.settlements.count(it => it.stop is not none) <= saved.trip.spare_days
 
-  count_stops(saved, saved.settlements.size, saved.trip.spare_days)
+  count_stops(saved, saved.settlements.size, saved.trip.spare_days, none)
 }
 
 // Each stop that the boat has made is among the days that it has used.
 pub proof fn made_stops_have_used_their_days(saved: River, today: Date) {
-  spec boat = saved.boat(today)
   claim saved.settlements.count(it => it.stop is some(stop) and stop.day <= today)
     <= saved.days_used(today)
 
-  count_stops(saved, boat.next, saved.days_used(today))
-  prove saved.settlements == saved.settlements[..boat.next] + saved.settlements[boat.next..]
+  count_stops(saved, saved.settlements.size, saved.days_used(today), today)
 }
 
 // How many of the whole trip's spare days are gone after the stop at `at`, or 0 if it has none.
@@ -71,20 +69,26 @@ spec fn days_after_stop(saved: River, at: Int) -> Int {
   }
 }
 
-proof fn count_stops(saved: River, end: Int, days_used: Int) {
+spec fn stops_by(settlement: Settlement, last_day: Date?) -> Bool {
+  settlement.stop is some(stop) and stop.day <= (last_day else stop.day)
+}
+
+// Counts the stops up to `last_day`, or else all of them.
+proof fn count_stops(saved: River, end: Int, days_used: Int, last_day: Date?) {
   require 0 <= end <= saved.settlements.size and days_used >= 0
-  require every i in 0..end { days_after_stop(saved, i) <= days_used }
-  claim saved.settlements[..end].count(it => it.stop is not none) <= days_used
+  require every i in 0..end {
+    if stops_by(saved.settlements[i], last_day) { days_after_stop(saved, i) <= days_used }
+  }
+
+  claim saved.settlements[..end].count(it => stops_by(it, last_day)) <= days_used
 
   if end > 0 {
+    is_counted = stops_by(saved.settlements[end - 1], last_day)
     count_stops(
       saved,
       end - 1,
-      if saved.settlements[end - 1].stop is none {
-        days_used
-      } else {
-        days_after_stop(saved, end - 1) - 1
-      },
+      if is_counted { days_after_stop(saved, end - 1) - 1 } else { days_used },
+      last_day,
     )
   }
 }

@@ -67,6 +67,7 @@ pub fn River.set_place(edit self, id: Str, take place: Place, today: Date) {
   } else if saved.stop is none {
     @check_not_waited_at(at)
     _ = @settlements.remove(at)
+    @listed.retain(it => it != id)
     @insert(Settlement { ..changed, called_off_on: none, days_confirmed: 0 })
     @has_news = true
   } else {

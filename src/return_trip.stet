@@ -43,8 +43,9 @@ export mutation approve(
   claim if succeeds {
     boat = access.river_to_change(old db, old tx, river_id).boat(trip.local_day(tx.now))
     approved = access.river_to_change(db, tx, river_id)
-    boat.next <= approved.settlements.size
-      and river.booked(approved.settlements[boat.next..]) == seen.value.timetable_for(choices)
+    boat.behind.size <= approved.settlements.size
+      and river.booked(approved.settlements[boat.behind.size..])
+        == seen.value.timetable_for(choices)
   }
 
   saved = access.river_to_change(db, tx, river_id)

@@ -42,7 +42,8 @@ pub data Settlement {
   days_confirmed: SpareDays = 0,
 } where adds_up(place, report) and suits(stop, report)
 
-// The settlements are in the order that the boat passes them on its way back.
+// The settlements are in the order that the boat passes them on its way back. An approval puts
+// those at one km in the order of their stops.
 pub data River {
   trip: Trip,
   settlements: List<Settlement> = [],
@@ -51,8 +52,9 @@ pub data River {
   // Something that bears on the stops has changed since they were approved.
   has_news: Bool = false,
   is_sample: Bool = false,
-  mooring: Mooring? = none,       // the last position that the timetable runs on from
+  mooring: Mooring? = none,  // the last position that the timetable runs on from
   confirmation: Mooring? = none,  // a position since then that only confirmed the timetable
+  listed: List<Text> = [],  // the settlements' ids as they were listed, as of the last approval
 }
   where is_downstream(trip, settlements)
     and (mooring?.days_used else 0) <= trip.spare_days
@@ -63,6 +65,17 @@ pub data River {
 pub fn River.route(self) -> Trip { @trip.onward_from(@mooring) }
 
 fn River.last_position(self) -> Mooring? { @confirmation else @mooring }
+
+// Some of its settlements, downstream, with those at one km in the order that they were listed
+// there.
+pub fn River.as_listed(self, settlements: [Settlement]) -> List<Settlement> {
+  claim is_permutation(result, settlements)
+
+  var places = Map<Text, Int>()
+  for i, id in @listed { places[id] = i }
+
+  settlements.sorted_by(it => (-it.place.km, places.get(it.id) else @listed.size))
+}
 
 fn adds_up(place: Place, report: Report?) -> Bool {
   tally = report?.tally else return true

@@ -23,7 +23,8 @@ pub data Setup {
 // The settlements are listed from the port upward.
 export query get(staff: Staff, db: State, now: Now, river_id: Text) -> Setup {
   saved = access.river(db, User.of_staff(staff), river_id)
-  listings = saved.settlements.reversed().map(it => Listing { id: it.id, place: it.place })
+  listings =
+    saved.as_listed(saved.settlements).reversed().map(it => Listing { id: it.id, place: it.place })
   var findings = Map<Text, Findings>()
   for settlement in saved.settlements {
     if settlement.findings() is some(reported) { findings[settlement.id] = reported }

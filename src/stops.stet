@@ -1,67 +1,93 @@
 // The second stops on a river's return trip: where there could be one, and approving them.
 part of river
 
-// Where the timetable puts the boat on a given day. The settlements before `next` are past planning
-// for: it has left them, or is making its stop at the last of them. `days_used` counts from the
-// start of the river's route.
-pub data Boat { next: Size, days_used: Size }
+// Where the timetable puts the boat on a given day. The settlements `behind` are past planning for:
+// it has left them, or has begun its stop there. Those `ahead` are in the order that new stops
+// would take. `days_used` counts from the start of the river's route.
+pub data Boat { behind: List<Settlement>, ahead: List<Settlement>, days_used: Size }
 
 pub fn River.boat(self, today: Date) -> Boat {
-  claim result.next <= @settlements.size
-  claim stops_end_by(@route(), @settlements[..result.next], result.days_used)
-  claim every i in result.next..@settlements.size {
-    @settlements[i].has_no_stop_by(today)
-      and @settlements[i].place.km <= @route().turn_km
-      and @route().days_used_by(@settlements[i].place.km, today) <= result.days_used
-  }
-
-  // It's never put further down than it can be, which would hide a candidate.
-  claim result.next == 0
-    or @settlements[result.next - 1].place.km > @highest_km()
-    or has_left(@settlements, result.next - 1, @route(), today)
-  claim if @last_position() is none
-      and today < @trip.leaves_on
-      and @settlements.all(it => it.stop?.found is none) {
-    result == Boat { next: 0, days_used: 0 }
-  }
+  spec km = @km_reached(today)
+  claim result.behind == @settlements.filter(it => not it.is_ahead_of(km, today))
+  claim is_permutation(result.ahead, @settlements.filter(it => it.is_ahead_of(km, today)))
+  claim is_in_stopping_order(result.ahead)
+  claim stops_end_by(@route(), result.behind, result.days_used)
+  claim result.can_reach_all_ahead(@route(), today)
 
   // The days used are just those of the stops and waits behind it, and of any wait where it is.
   claim result.days_used <= @route().spare_days
-  claim every i in 0..result.next { @settlements[i].days_gone(@route()) <= result.days_used }
+  claim every left in result.behind { left.days_gone(@route()) <= result.days_used }
   claim result.days_used == 0
-    or (any i in 0..result.next { @settlements[i].days_gone(@route()) == result.days_used })
-    or (@settlements.get(result.next) is some(here)
+    or (any left in result.behind { left.days_gone(@route()) == result.days_used })
+    or (result.ahead.first() is some(here)
       and @route().days_used_by(here.place.km, today) == result.days_used)
 
-  var boat = Boat { next: 0, days_used: 0 }, used: Size = 0
-  for i, settlement in @settlements {
-    invariant boat.next <= i and stops_end_by(@route(), @settlements[..i], used)
-    invariant stops_end_by(@route(), @settlements[..boat.next], boat.days_used)
-    invariant every k in boat.next..i {
-      @settlements[k].has_no_stop_by(today) and @settlements[k].place.km <= @route().turn_km
-    }
-
-    invariant boat.next == 0
-      or @settlements[boat.next - 1].place.km > @highest_km()
-      or has_left(@settlements, boat.next - 1, @route(), today)
-    invariant boat.days_used <= used <= @route().spare_days
-    invariant boat.next == i
-      or @route().days_used_by(@settlements[boat.next].place.km, today) <= used
-    invariant every k in 0..i { @settlements[k].days_gone(@route()) <= used }
-    invariant every k in 0..boat.next { @settlements[k].days_gone(@route()) <= boat.days_used }
-    invariant used == 0 or any k in 0..i { @settlements[k].days_gone(@route()) == used }
-    invariant boat.days_used == 0
-      or any k in 0..boat.next { @settlements[k].days_gone(@route()) == boat.days_used }
-
-    used = max(used, settlement.days_gone(@route()))
-    if settlement.place.km > @highest_km() or settlement.is_left_behind(@route(), used, today) {
-      boat = Boat { next: i + 1, days_used: used }
-    }
-  }
+  (route, reached) = (@route(), @km_reached(today))
+  behind = @settlements.filter(it => not it.is_ahead_of(reached, today))
+  ahead = @as_listed(@settlements.filter(it => it.is_ahead_of(reached, today)))
+    .sorted_by(it => (-it.place.km, it.first_home() is none, it.first_home() else today))
 
   // If it's waiting at the next one, the days that it has waited are gone too.
-  upcoming = @settlements.get(boat.next) else return boat
-  Boat { ..boat, days_used: max(boat.days_used, @route().days_used_by(upcoming.place.km, today)) }
+  gone = behind.map(it => it.days_gone(route)).max() else 0
+  waited = ahead.first().map(it => route.days_used_by(it.place.km, today)) else 0
+  Boat { behind, ahead, days_used: max(0, max(gone, waited)) }
+}
+
+// The highest km that the boat has yet to leave.
+fn River.km_reached(self, today: Date) -> Int {
+  claim result <= @highest_km()
+  claim every settlement in @settlements {
+    (settlement.has_no_stop_by(today) or result <= settlement.place.km)
+      and (settlement.place.km > result
+        or @route().days_used_by(settlement.place.km, today) <= @route().spare_days)
+  }
+
+  // It's never put further down than it can be, which would hide a candidate.
+  claim result == @highest_km() or any settlement in @settlements {
+    (result == settlement.place.km and not settlement.has_no_stop_by(today))
+      or (result == settlement.place.km - 1
+        and has_left(@settlements, settlement.place.km, @route(), today))
+  }
+
+  route = @route()
+  var reached: Int = @highest_km(), used = 0
+  for i, settlement in @settlements {
+    km = settlement.place.km
+    used = max(used, settlement.days_gone(route))
+    if not settlement.has_no_stop_by(today) { reached = min(reached, km) }
+    is_last_here = @settlements.get(i + 1)?.place.km != km
+    if is_last_here and route.days_used_by(km, today) > used { reached = min(reached, km - 1) }
+  }
+
+  reached
+}
+
+// A stop uses its spare day as soon as that day begins, since the team may be out of signal.
+fn Settlement.is_ahead_of(self, km_reached: Int, today: Date) -> Bool {
+  @place.km <= km_reached and @has_no_stop_by(today)
+}
+
+fn Settlement.first_home(self) -> Date? { @report?.tally.groups.first()?.home_on }
+
+// Downstream, and at one km, with the settlement whose first group is home sooner first.
+spec fn is_in_stopping_order(settlements: [Settlement]) -> Bool {
+  every i, first in settlements {
+    every j in i + 1..settlements.size {
+      settlements[j].place.km <= first.place.km
+        and if settlements[j].place.km == first.place.km
+            and settlements[j].first_home() is some(later) {
+              first.first_home() is some(sooner) and sooner <= later
+            }
+    }
+  }
+}
+
+spec fn Boat.can_reach_all_ahead(self, route: Trip, today: Date) -> Bool {
+  every settlement in @ahead {
+    settlement.has_no_stop_by(today)
+      and settlement.place.km <= route.turn_km
+      and route.days_used_by(settlement.place.km, today) <= @days_used
+  }
 }
 
 // The boat doesn't go back above its last position.
@@ -80,15 +106,12 @@ fn Settlement.has_no_stop_by(self, today: Date) -> Bool {
   today < stop.day and stop.found is none
 }
 
-// Whether it's above the boat's last position, its stop's day has come, or the boat has had time to
-// sail past it after every stop and wait.
-spec fn has_left(settlements: [Settlement], at: Int, route: Trip, today: Date) -> Bool {
-  require 0 <= at < settlements.size
-
-  if settlements[at].place.km > route.turn_km { return true }
-  if settlements[at].stop is some(stop) { return stop.day <= today or stop.found is not none }
-  days_over = route.days_used_by(settlements[at].place.km, today)
-  days_over > 0 and every i in 0..=at { settlements[i].days_gone(route) < days_over }
+// Whether the boat has had time to sail past that km, after every stop and wait there or above.
+spec fn has_left(settlements: [Settlement], km: Km, route: Trip, today: Date) -> Bool {
+  days_over = route.days_used_by(km, today)
+  days_over > 0 and every settlement in settlements {
+    settlement.place.km < km or settlement.days_gone(route) < days_over
+  }
 }
 
 // The spare days that are sure to be gone when the boat leaves here.
@@ -100,25 +123,17 @@ fn Settlement.days_gone(self, route: Trip) -> Int {
   min(route.days_used_by(@place.km, day), route.spare_days)
 }
 
-// A stop uses its spare day as soon as that day begins, since the team may be out of signal.
-fn Settlement.is_left_behind(self, route: Trip, days_used: Int, today: Date) -> Bool {
-  match @stop {
-    some(stop) => stop.day <= today or stop.found is not none
-    none => route.days_used_by(@place.km, today) > days_used
-  }
-}
-
 pub fn River.outlook(self, today: Date) -> Outlook {
   // Each candidate is a settlement that's still ahead of the boat.
   claim every candidate in result.candidates {
-    any i in @boat(today).next..@settlements.size {
-      @settlements[i].id == candidate.id and @settlements[i].candidate(@route()) == candidate
+    any settlement in @boat(today).ahead {
+      settlement.id == candidate.id and settlement.candidate(@route()) == candidate
     }
   }
 
   boat = @boat(today)
   Outlook {
-    candidates: candidates_in(@settlements[boat.next..], @route()),
+    candidates: candidates_in(boat.ahead, @route()),
     days_used: boat.days_used,
     spare_days: @route().spare_days,
   }
@@ -130,7 +145,7 @@ pub fn River.basis(self, today: Date) -> Basis {
     mooring: @mooring,
     confirmation: @confirmation,
     outlook: @outlook(today),
-    booked: booked(@settlements[@boat(today).next..]),
+    booked: booked(@boat(today).ahead).sorted_by(it => it.day),
   }
 }
 
@@ -172,48 +187,42 @@ fn Settlement.call_for(self, choices: [Choice], route: Trip) -> Call? {
 // Replaces the stops that are still ahead with these, each on the first day that it can be with its
 // group home.
 pub fn River.approve(edit self, choices: [Choice], stamp: Stamp) {
-  spec earlier = old @settlements
   spec approved_on = trip.local_day(stamp.at)
-  spec boat = (old self).boat(approved_on)
-  claim @settlements.size == earlier.size and @trip == old @trip and @mooring == old @mooring
+  spec start = (old self).boat(approved_on)
+  spec next = start.behind.size
+  claim @settlements.size == (old @settlements).size and next <= @settlements.size
+  claim @trip == old @trip and @mooring == old @mooring
 
   // It's refused only if the stops aren't candidates or don't fit, and then nothing changes.
   claim succeeds == (old self).outlook(approved_on).allows(choices)
   claim if fails { self == old self }
 
-  // It makes every stop that was asked for.
-  claim if succeeds {
-    every choice in choices { has_stop_at(@settlements, choice.id, boat) }
-  }
-
   // What's behind the boat stays as it was, and each stop ahead is on the first day that it can be.
+  claim if succeeds { @settlements[..next] == start.behind }
   claim if succeeds {
-    every i, settlement in @settlements {
-      if i < boat.next {
-        settlement == earlier[i]
-      } else {
-        settlement.stop is none
-          or any choice in choices { is_on_first_day(@settlements, i, choice, @route(), boat) }
+    approved = @settlements[next..]
+    every i, settlement in approved {
+      settlement.stop is none or any choice in choices {
+        is_on_first_day(approved, i, choice, @route(), start.days_used)
       }
     }
   }
 
+  // It makes every stop that was asked for.
+  claim if succeeds {
+    every choice in choices { has_stop_at(@settlements[next..], choice.id) }
+  }
+
   // Those are the days and the numbers that the page works out.
   claim if succeeds {
-    booked(@settlements[boat.next..]) == (old self).basis(approved_on).timetable_for(choices)
+    booked(@settlements[next..]) == (old self).basis(approved_on).timetable_for(choices)
   }
 
-  // Approving changes no report, and loses no stop or visit that a team has made.
+  // Approving changes no report, and loses no stop or visit that a team has made. It makes no stop
+  // but those that were asked for, and none on a day that has gone.
   claim @keeps_made_stops(old self, approved_on)
-  claim every i, settlement in @settlements {
-    settlement.report == earlier[i].report and settlement.stop?.found == earlier[i].stop?.found
-  }
-
-  // It makes no stop but those that were asked for, and none on a day that has gone.
-  claim every i, settlement in @settlements {
-    if settlement.stop is some(stop) and stop != earlier[i].stop {
-      choices.any(it => it.id == settlement.id) and stop.day >= trip.local_day(stamp.at)
-    }
+  claim if succeeds {
+    are_replanned(@settlements[next..], start.ahead, choices, approved_on)
   }
 
   today = trip.local_day(stamp.at)
@@ -221,79 +230,75 @@ pub fn River.approve(edit self, choices: [Choice], stamp: Stamp) {
     fail calls.invalid("A stop has to be ahead of the boat, where families will be home in time.")
   }
 
-  planned = @replanned(choices, today)
-  prove @basis(today).outlook.stops_at(choices)
-    == chosen(@settlements[boat.next..], @route(), choices)
-  prove every choice in choices { has_stop_at(planned, choice.id, boat) } by {
-    prove any i in boat.next..@settlements.size {
-      @settlements[i].id == choice.id and @settlements[i].call_for(choices, @route()) is not none
-    }
+  boat = @boat(today)
+  planned = boat.replanned(@route(), choices, today)
+  listed = @as_listed(@settlements).map(it => it.id)
+  self = River {
+    ..self,
+    settlements: boat.behind + planned,
+    listed,
+    approval: stamp,
+    has_news: false,
   }
-
-  self = River { ..self, settlements: planned, approval: stamp, has_news: false }
 }
 
-spec fn has_stop_at(settlements: [Settlement], id: Text, boat: Boat) -> Bool {
-  any i in boat.next..settlements.size {
-    settlements[i].id == id and settlements[i].stop is not none
-  }
+spec fn has_stop_at(settlements: [Settlement], id: Text) -> Bool {
+  any settlement in settlements { settlement.id == id and settlement.stop is not none }
 }
 
 // Whether the stop at `at` has that choice's group home, and couldn't be a day sooner: they come
-// home that day, or the boat sails straight to it, from where it is now or from a stop further up.
+// home that day, or the boat sails straight to it, from where it is now or from the stop before.
 spec fn is_on_first_day(
-  settlements: [Settlement],
+  ahead: [Settlement],
   at: Int,
   choice: Choice,
   route: Trip,
-  boat: Boat,
+  days_used: Int,
 ) -> Bool {
-  require 0 <= at < settlements.size
+  require 0 <= at < ahead.size
 
-  before = settlements[at].days_before_stop(route) else return false
-  day = settlements[at].stop?.day else return false
-  settlements[at].id == choice.id
-    and before >= boat.days_used
+  before = ahead[at].days_before_stop(route) else return false
+  day = ahead[at].stop?.day else return false
+  ahead[at].id == choice.id
+    and before >= days_used
     and day >= choice.waits_for
     and (day == choice.waits_for
-      or before == boat.days_used
-      or any i in 0..at { settlements[i].days_before_stop(route) == before - 1 })
+      or before == days_used
+      or any i in 0..at { ahead[i].days_before_stop(route) == before - 1 })
 }
 
-fn River.replanned(self, choices: [Choice], today: Date) -> List<Settlement> {
-  spec start = @boat(today)
-  spec stops = chosen(@settlements[start.next..], @route(), choices)
-  claim succeeds == planner.fits(stops, start.days_used, @route().spare_days)
+// The settlements ahead, with just those stops.
+fn Boat.replanned(self, route: Trip, choices: [Choice], today: Date) -> List<Settlement> {
+  proved require @can_reach_all_ahead(route, today)
+
+  spec stops = chosen(@ahead, route, choices)
+  claim succeeds == planner.fits(stops, @days_used, route.spare_days)
   claim if succeeds {
-    result.size == @settlements.size
-      and stops_fit(@route(), result)
-      and booked(result[start.next..]) == basis.timetable(@route(), stops, start.days_used)
-      and every i, planned in result { planned.is_replanned(@settlements[i], choices, today) }
+    are_replanned(result, @ahead, choices, today)
+      and stops_fit(route, result)
+      and booked(result) == basis.timetable(route, stops, @days_used)
   }
 
-  claim if succeeds { @has_stops_as_asked(result, choices, start) }
+  claim if succeeds { @has_stops_as_asked(result, route, choices) }
 
-  boat = @boat(today)
-  var planned = copy @settlements[..boat.next], used: Int = boat.days_used
-  for i in boat.next..@settlements.size {
-    invariant planned.size == i and used >= boat.days_used
-    invariant stops_fit(@route(), planned) and stops_end_by(@route(), planned, used)
-    invariant @has_stops_as_asked(planned, choices, boat)
+  var planned = List<Settlement>(), used: Int = @days_used
+  for i, settlement in @ahead {
+    invariant planned.size == i and used >= @days_used
+    invariant stops_fit(route, planned) and stops_end_by(route, planned, used)
+    invariant @has_stops_as_asked(planned, route, choices)
 
     // This is what ties the saved stops to the dates and numbers that a supervisor is shown.
-    invariant @follows_timetable(planned, choices, boat, used)
-    invariant used == boat.days_used
-      or any k in 0..i { planned[k].days_before_stop(@route()) == used - 1 }
+    invariant @follows_timetable(planned, route, choices, used)
+    invariant used == @days_used or any k in 0..i { planned[k].days_before_stop(route) == used - 1 }
 
-    settlement = @settlements[i]
-    proof @timetable_goes_on(planned, choices, boat, used)
-    if settlement.call_for(choices, @route()) is some(call) {
+    proof @timetable_goes_on(planned, route, choices, used)
+    if settlement.call_for(choices, route) is some(call) {
       used = call.wait.days_after(used)
-      if used > @route().spare_days {
+      if used > route.spare_days {
         fail calls.invalid("Those stops don't fit within the spare days.")
       }
 
-      stop = Stop { day: @route().day_at(settlement.place.km, used - 1) }
+      stop = Stop { day: route.day_at(settlement.place.km, used - 1) }
       planned.push(Settlement { ..settlement, stop, called_off_on: none })
     } else {
       planned.push(settlement.without_stop(today))

@@ -99,7 +99,7 @@ fn sail(take voyage: River, first_day: Int, steps: [Step]) {
     expect voyage.settlements.count(it => is_due(it, today)) <= used <= voyage.trip.spare_days
 
     // Sailing on from where it is, the boat is in time for each stop ahead.
-    for settlement in voyage.settlements[boat.next..] {
+    for settlement in boat.ahead {
       stop = settlement.stop else continue
       expect voyage.route().day_at(settlement.place.km, boat.days_used) <= stop.day
     }
@@ -109,10 +109,8 @@ fn sail(take voyage: River, first_day: Int, steps: [Step]) {
     is_under_way = earlier.mooring is not none or earlier.settlements.any(it => is_due(it, today))
     if step is not :moor(_, _, _) and (voyage.trip == earlier.trip or is_under_way) {
       expect used >= used_was
-      for left in earlier.settlements[..boat_was.next] {
-        expect not voyage.settlements[boat.next..].any(
-          it => it.id == left.id and it.place == left.place
-        )
+      for left in boat_was.behind {
+        expect not boat.ahead.any(it => it.id == left.id and it.place == left.place)
       }
     }
 
@@ -120,12 +118,22 @@ fn sail(take voyage: River, first_day: Int, steps: [Step]) {
 
     var approved = copy voyage
     approved.approve(suggestion_for(voyage, today), on(today))
-    expect booked(approved.settlements[boat.next..]).map(it => it.id)
+    expect booked(approved.settlements[boat.behind.size..]).map(it => it.id)
       == suggestion_for(voyage, today).map(it => it.id)
 
     // Once it's approved, it catches as many as any stops could, and there's no more to gain.
-    expect booked(approved.settlements[boat.next..]).sum(it => it.caught)
-      == most_caught(voyage.settlements[boat.next..], voyage.route(), boat.days_used)
+    expect booked(approved.settlements[boat.behind.size..]).sum(it => it.caught)
+      == most_caught(boat.ahead, voyage.route(), boat.days_used)
+
+    // But a stop that begins today lets one that was to go before it, at its km, go after instead.
+    begun = boat.ahead.find_where(it => {
+      approved.settlements.any(now => now.id == it.id and is_due(now, today))
+    })
+
+    if begun is some(at) and at > 0 and boat.ahead[at - 1].place.km == boat.ahead[at].place.km {
+      continue
+    }
+
     planned = approved.basis(march(today))
     expect not planned.would_gain_by(planned.bookings_at(suggestion_for(approved, today)))
   }
@@ -297,4 +305,16 @@ test "the order of the list changes no suggestion, before the boat starts or on 
   for today in 9..18 {
     expect shuffled.basis(march(today)) == sorted.basis(march(today))
   }
+}
+
+test "voyages go as well when settlements share a km" (
+  drawn: [(Bool, Few, Few); 4],
+  places_in_list: [Few; 4],
+  days_out: Few,
+  steps: List<Step>,
+) {
+  by_date: List<Int> = [0, 1, 2, 3]
+  var voyage = sharing_kms(drawn, by_date.sorted_by(at => places_in_list[at]))
+  voyage.approve(suggestion_for(voyage, 9), on(9))
+  sail(voyage, 9 + days_out, steps)
 }

@@ -1,8 +1,18 @@
-// What the proof of `River.replanned` keeps track of. `planned` is the part that it has done.
+// What the proof of `Boat.replanned` keeps track of. `planned` is the part that it has done.
 part of river
 
 spec fn chosen(settlements: [Settlement], route: Trip, choices: [Choice]) -> [Call] {
   candidates_in(settlements, route).filter_map(candidate => candidate.call_for(choices))
+}
+
+spec fn are_replanned(
+  planned: [Settlement],
+  ahead: [Settlement],
+  choices: [Choice],
+  today: Date,
+) -> Bool {
+  planned.size == ahead.size
+    and every i, settlement in planned { settlement.is_replanned(ahead[i], choices, today) }
 }
 
 spec fn Settlement.is_replanned(self, earlier: Settlement, choices: [Choice], today: Date) -> Bool {
@@ -11,22 +21,19 @@ spec fn Settlement.is_replanned(self, earlier: Settlement, choices: [Choice], to
     and @report == earlier.report
     and @days_confirmed == earlier.days_confirmed
     and @stop?.found == earlier.stop?.found
-    and (@stop == earlier.stop
-      or @stop is none
+    and (@stop is none
       or (choices.any(it => it.id == @id) and @stop is some(stop) and stop.day >= today))
 }
 
-spec fn River.has_stops_as_asked(
+spec fn Boat.has_stops_as_asked(
   self,
   planned: [Settlement],
+  route: Trip,
   choices: [Choice],
-  boat: Boat,
 ) -> Bool {
-  planned.size <= @settlements.size and every i, settlement in planned {
-    if i < boat.next {
-      settlement == @settlements[i]
-    } else if @settlements[i].call_for(choices, @route()) is some(call) {
-      is_on_first_day(planned, i, call.choice(), @route(), boat)
+  planned.size <= @ahead.size and every i, settlement in planned {
+    if @ahead[i].call_for(choices, route) is some(call) {
+      is_on_first_day(planned, i, call.choice(), route, @days_used)
     } else {
       settlement.stop is none
     }
@@ -34,78 +41,71 @@ spec fn River.has_stops_as_asked(
 }
 
 // Whether the stops so far fit, have the timetable's days, and leave `used` spare days gone.
-spec fn River.follows_timetable(
+spec fn Boat.follows_timetable(
   self,
   planned: [Settlement],
+  route: Trip,
   choices: [Choice],
-  boat: Boat,
   used: Int,
 ) -> Bool {
   opaque
 
-  if not (boat.next <= planned.size <= @settlements.size) { return false }
-  stops = chosen(@settlements[boat.next..planned.size], @route(), choices)
-  used == planner.days_gone(stops, boat.days_used)
-    and planner.fits(stops, boat.days_used, @route().spare_days)
-    and booked(planned[boat.next..]) == basis.timetable(@route(), stops, boat.days_used)
+  if planned.size > @ahead.size { return false }
+  stops = chosen(@ahead[..planned.size], route, choices)
+  used == planner.days_gone(stops, @days_used)
+    and planner.fits(stops, @days_used, route.spare_days)
+    and booked(planned) == basis.timetable(route, stops, @days_used)
 }
 
 // What the next settlement has to be for that to stay true, and when no plan can fit.
-proof fn River.timetable_goes_on(
+proof fn Boat.timetable_goes_on(
   self,
   planned: [Settlement],
+  route: Trip,
   choices: [Choice],
-  boat: Boat,
   used: Int,
 ) {
-  require boat.next <= planned.size < @settlements.size
-    and @follows_timetable(planned, choices, boat, used)
+  require planned.size < @ahead.size and @follows_timetable(planned, route, choices, used)
 
-  spec here = @settlements[planned.size]
-  claim if here.call_for(choices, @route()) is some(call) {
+  spec here = @ahead[planned.size]
+  claim if here.call_for(choices, route) is some(call) {
     after = max(used, call.wait.ready_after) + 1
-    if after > @route().spare_days {
-      not planner.fits(
-        chosen(@settlements[boat.next..], @route(), choices),
-        boat.days_used,
-        @route().spare_days,
-      )
+    if after > route.spare_days {
+      not planner.fits(chosen(@ahead, route, choices), @days_used, route.spare_days)
     } else {
       every next: Settlement {
         if next.id == here.id
             and next.place == here.place
             and next.report == here.report
-            and next.stop?.day == @route().date_at(here.place.km, after - 1) {
-          @follows_timetable(planned + [next], choices, boat, after)
+            and next.stop?.day == route.date_at(here.place.km, after - 1) {
+          @follows_timetable(planned + [next], route, choices, after)
         }
       }
     }
   } else {
     every next: Settlement {
-      if next.stop is none { @follows_timetable(planned + [next], choices, boat, used) }
+      if next.stop is none { @follows_timetable(planned + [next], route, choices, used) }
     }
   }
 
-  (upper, lower) = (@settlements[boat.next..planned.size], @settlements[planned.size + 1..])
-  chosen_add_up(upper, [here], @route(), choices, boat.days_used)
-  chosen_add_up(upper + [here], lower, @route(), choices, boat.days_used)
-  prove @settlements[boat.next..] == upper + [here] + lower
-  prove @settlements[boat.next..planned.size + 1] == upper + [here]
-  prove every next: Settlement {
-    booked((planned + [next])[boat.next..]) == booked(planned[boat.next..]) + booked([next])
-  }
+  (upper, lower) = (@ahead[..planned.size], @ahead[planned.size + 1..])
+  chosen_add_up(upper, [here], route, choices, @days_used)
+  chosen_add_up(upper + [here], lower, route, choices, @days_used)
+  prove @ahead == upper + [here] + lower
+  prove @ahead[..planned.size + 1] == upper + [here]
+  prove every next: Settlement { booked(planned + [next]) == booked(planned) + booked([next]) }
 
-  call = here.call_for(choices, @route()) else return
-  stops = chosen(upper, @route(), choices)
+  call = here.call_for(choices, route) else return
+  stops = chosen(upper, route, choices)
   after = max(used, call.wait.ready_after) + 1
-  prove chosen([here], @route(), choices) == [call]
-  prove planner.days_gone(stops + [call], boat.days_used) == after
-  if after > @route().spare_days { return }
-  day = @route().date_at(here.place.km, after - 1)
-  here.candidate_catches(@route(), day)
+  prove chosen([here], route, choices) == [call]
+  prove planner.days_gone(stops + [call], @days_used) == after
+  if after > route.spare_days { return }
+  day = route.date_at(here.place.km, after - 1)
+  here.candidate_catches(route, day)
   booking = Booking { id: here.id, km: here.place.km, day, caught: call.at.caught_on(day) }
-  prove basis.timetable(@route(), stops + [call], boat.days_used)
-    == basis.timetable(@route(), stops, boat.days_used) + [booking]
+  prove basis.timetable(route, stops + [call], @days_used)
+    == basis.timetable(route, stops, @days_used) + [booking]
   prove every next: Settlement {
     if next.id == here.id
         and next.place == here.place

@@ -58,7 +58,7 @@ pub fn approved_choices(seen: Basis) -> List<Choice> {
 pub fn lay_out(shown: Board, proposal: List<Choice>?) -> Itinerary {
   // Each settlement has a leg. Ahead of the boat, a proposal's dates are those that approving it
   // would give, and the other dates are those that were approved.
-  claim result.legs.map(leg => leg.row) == shown.rows.reversed()
+  claim is_permutation(result.legs.map(leg => leg.row), shown.rows)
   claim every leg in result.legs {
     leg.id == leg.row.id
       and leg.stop_day == match proposal {
@@ -71,7 +71,7 @@ pub fn lay_out(shown: Board, proposal: List<Choice>?) -> Itinerary {
   (trip, outlook) = (shown.plan.basis.trip, shown.plan.basis.outlook)
   proposed = proposal.map(choices => shown.plan.basis.bookings_at(choices))
   var legs = List<Leg>(), used: Int = outlook.days_used
-  for row in reverse shown.rows {
+  for row in way_down(shown, is_proposal: proposal is not none) {
     is_under_way = row.stop_day == shown.today and row.found is none
     var leg = Leg {
       id: row.id,
@@ -102,6 +102,21 @@ pub fn lay_out(shown: Board, proposal: List<Choice>?) -> Itinerary {
     days_used,
     ends_on: trip.day_at(0, used),
   }
+}
+
+// The rows in the order that the boat comes to them. At one km, the stops that are made or approved
+// go by their days, and any that are being tried go as an approval would take them.
+fn way_down(shown: Board, is_proposal: Bool) -> List<BoardRow> {
+  claim is_permutation(result, shown.rows)
+
+  var turns = Map<Text, Int>()
+  for i, candidate in shown.plan.basis.outlook.candidates { turns[candidate.id] = i }
+
+  shown.rows.reversed().sorted_by(row => {
+    day = if is_proposal and not row.is_behind { none } else { row.stop_day }
+    turn = turns.get(row.id) else turns.size
+    (-row.place.km, not row.is_behind, day is none, day else shown.today, turn)
+  })
 }
 
 fn days_before_mooring(shown: Board) -> Int { shown.plan.basis.mooring?.days_used else 0 }
