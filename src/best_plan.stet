@@ -56,6 +56,7 @@ pub proof fn no_candidate_is_missed(saved: River, today: Date, i: Size, day: Dat
   if could_stop(settlement, day, saved.route(), 0) {
     found_are_home(settlement, day)
     settlement.candidate_catches(saved.route(), day)
+    candidate_is_among(saved.boat(today).ahead, i, saved.route())
   }
 }
 
@@ -97,6 +98,7 @@ pub proof fn suggestion_is_allowed(saved: River, today: Date) {
   spec choices = outlook.suggestion().map(stop => stop.choice())
   claim outlook.allows(choices) and outlook.stops_at(choices) == outlook.suggestion()
 
+  ids_differ_ahead(saved, today)
   candidates_differ(saved.boat(today).ahead, saved.route())
   planner.suggestion_is_best(outlook, [])
   planner.choice_is_named(outlook.suggestion(), outlook.candidates, choices)
@@ -228,6 +230,23 @@ proof fn choices_fit(
     if plan[0] is some(day) { spare_day(settlement, day, route) + 1 } else { days_used },
     if call is some(stop) { max(used, stop.wait.ready_after) + 1 } else { used },
   )
+}
+
+proof fn candidate_is_among(settlements: [Settlement], at: Int, route: Trip) {
+  require 0 <= at < settlements.size
+  claim if settlements[at].candidate(route) is some(candidate) {
+    candidates_in(settlements, route).has(candidate)
+  }
+}
+
+proof fn ids_differ_ahead(saved: River, today: Date) {
+  require ids_differ(saved.settlements)
+  claim ids_differ(saved.boat(today).ahead)
+
+  km = saved.km_reached(today)
+  unsorted = saved.settlements.filter(it => it.is_ahead_of(km, today))
+  prove ids_differ(unsorted)
+  permutation_distinct(saved.boat(today).ahead, unsorted, it => it.id)
 }
 
 proof fn found_are_home(settlement: Settlement, day: Date) {

@@ -31,6 +31,26 @@ export mutation approve(
   seen: Seen<Basis>,
   choices: List<Choice>,
 ) {
+  saved = access.river_to_change(db, tx, river_id)
+  check_is_current(seen, saved, tx.now)
+
+  var changed = saved
+  changed.approve(choices, Stamp { user_id: tx.user_id, at: tx.now })
+  spec to_save = changed
+  logbook.save(edit db, edit tx, river_id, saved, changed, :approved(dated_stops(changed)))
+  prove access.river_to_change(db, tx, river_id) == to_save
+}
+
+// Nothing calls this. It has the claims of `approve`, which would swamp the proof of the store's
+// rules if they stood there.
+pub fn approve_saves_what_was_shown(
+  staff: Staff,
+  edit db: State,
+  edit tx: Tx,
+  river_id: Text,
+  seen: Seen<Basis>,
+  choices: List<Choice>,
+) {
   // It's taken just when the supervisor's screen was up to date, and the stops are allowed.
   claim if access.river_to_change(old db, old tx, river_id) returns earlier {
     succeeds
@@ -48,14 +68,7 @@ export mutation approve(
         == seen.value.timetable_for(choices)
   }
 
-  saved = access.river_to_change(db, tx, river_id)
-  check_is_current(seen, saved, tx.now)
-
-  var changed = saved
-  changed.approve(choices, Stamp { user_id: tx.user_id, at: tx.now })
-  spec to_save = changed
-  logbook.save(edit db, edit tx, river_id, saved, changed, :approved(dated_stops(changed)))
-  prove access.river_to_change(db, tx, river_id) == to_save
+  approve(staff, edit db, edit tx, river_id, seen, choices)
 }
 
 // Turns the suggestion down. Approving the same stops anew wouldn't do, since that moves any that
@@ -82,6 +95,7 @@ export mutation keep_stops(
 
   kept = River { ..saved, approval: Stamp { user_id: tx.user_id, at: tx.now }, has_news: false }
   spec to_save = kept
+  prove kept.keeps_made_stops(saved, trip.local_day(tx.now))
   logbook.save(edit db, edit tx, river_id, saved, kept, :approved(dated_stops(saved)))
   prove access.river_to_change(db, tx, river_id) == to_save
 }

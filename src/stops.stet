@@ -10,56 +10,109 @@ pub fn River.boat(self, today: Date) -> Boat {
   spec km = @km_reached(today)
   claim result.behind == @settlements.filter(it => not it.is_ahead_of(km, today))
   claim is_permutation(result.ahead, @settlements.filter(it => it.is_ahead_of(km, today)))
+  claim result.behind.size + result.ahead.size == @settlements.size
   claim is_in_stopping_order(result.ahead)
+  claim result.days_used == @days_used_on_route(today)
   claim stops_end_by(@route(), result.behind, result.days_used)
   claim result.can_reach_all_ahead(@route(), today)
+  claim if @last_position() is none
+      and today < @trip.leaves_on
+      and @settlements.all(it => it.stop?.found is none) {
+    result.behind.is_empty() and result.days_used == 0
+  }
 
-  // The days used are just those of the stops and waits behind it, and of any wait where it is.
-  claim result.days_used <= @route().spare_days
-  claim every left in result.behind { left.days_gone(@route()) <= result.days_used }
-  claim result.days_used == 0
-    or (any left in result.behind { left.days_gone(@route()) == result.days_used })
-    or (result.ahead.first() is some(here)
-      and @route().days_used_by(here.place.km, today) == result.days_used)
+  reached = @km_reached(today)
+  var behind = List<Settlement>(), ahead = List<Settlement>()
+  for settlement in @settlements {
+    if settlement.is_ahead_of(reached, today) {
+      ahead.push(settlement)
+    } else {
+      behind.push(settlement)
+    }
+  }
+
+  ahead = @as_listed(ahead)
+  ahead.sort_by(it => (-it.place.km, it.first_home() is none, it.first_home() else today))
+  Boat { behind, ahead, days_used: @days_used_on_route(today) }
+}
+
+// The days used are just those of the stops and waits behind the boat, and of any wait where it is.
+fn River.days_used_on_route(self, today: Date) -> Size {
+  spec km = @km_reached(today)
+  claim result <= @route().spare_days
+  claim every settlement in @settlements { settlement.days_so_far(@route(), km, today) <= result }
+  claim result == 0
+    or any settlement in @settlements { settlement.days_so_far(@route(), km, today) == result }
 
   (route, reached) = (@route(), @km_reached(today))
-  behind = @settlements.filter(it => not it.is_ahead_of(reached, today))
-  ahead = @as_listed(@settlements.filter(it => it.is_ahead_of(reached, today)))
-    .sorted_by(it => (-it.place.km, it.first_home() is none, it.first_home() else today))
+  var used: Size = 0
+  for settlement in @settlements {
+    used = max(used, settlement.days_so_far(route, reached, today))
+  }
 
-  // If it's waiting at the next one, the days that it has waited are gone too.
-  gone = behind.map(it => it.days_gone(route)).max() else 0
-  waited = ahead.first().map(it => route.days_used_by(it.place.km, today)) else 0
-  Boat { behind, ahead, days_used: max(0, max(gone, waited)) }
+  used
+}
+
+fn Settlement.days_so_far(self, route: Trip, km_reached: Int, today: Date) -> Int {
+  if @is_ahead_of(km_reached, today) {
+    route.days_used_by(@place.km, today)
+  } else {
+    @days_gone(route)
+  }
 }
 
 // The highest km that the boat has yet to leave.
 fn River.km_reached(self, today: Date) -> Int {
   claim result <= @highest_km()
   claim every settlement in @settlements {
-    (settlement.has_no_stop_by(today) or result <= settlement.place.km)
-      and (settlement.place.km > result
-        or @route().days_used_by(settlement.place.km, today) <= @route().spare_days)
+    settlement.has_no_stop_by(today) or result <= settlement.place.km
+  }
+
+  claim every settlement in @settlements {
+    settlement.place.km > result
+      or @route().days_used_by(settlement.place.km, today) <= @route().spare_days
   }
 
   // It's never put further down than it can be, which would hide a candidate.
-  claim result == @highest_km() or any settlement in @settlements {
-    (result == settlement.place.km and not settlement.has_no_stop_by(today))
-      or (result == settlement.place.km - 1
-        and has_left(@settlements, settlement.place.km, @route(), today))
-  }
+  claim @has_come_down_to(result, today)
 
   route = @route()
   var reached: Int = @highest_km(), used = 0
   for i, settlement in @settlements {
+    invariant reached <= @highest_km() and @has_come_down_to(reached, today)
+    invariant 0 <= used <= route.spare_days
+    invariant every k in 0..i { @settlements[k].days_gone(route) <= used }
+    invariant every k in 0..i {
+      @settlements[k].has_no_stop_by(today) or reached <= @settlements[k].place.km
+    }
+
+    invariant every k in 0..i {
+      @settlements[k].place.km > reached
+        or @settlements.get(i)?.place.km == @settlements[k].place.km
+        or route.days_used_by(@settlements[k].place.km, today) <= route.spare_days
+    }
+
     km = settlement.place.km
     used = max(used, settlement.days_gone(route))
     if not settlement.has_no_stop_by(today) { reached = min(reached, km) }
     is_last_here = @settlements.get(i + 1)?.place.km != km
-    if is_last_here and route.days_used_by(km, today) > used { reached = min(reached, km - 1) }
+    if is_last_here and route.days_used_by(km, today) > used {
+      prove has_left(@settlements, km, route, today)
+      reached = min(reached, km - 1)
+    }
   }
 
   reached
+}
+
+// Whether that's its last position, or a stop whose day has come, or just below a settlement that
+// it has had time to leave.
+spec fn River.has_come_down_to(self, km: Int, today: Date) -> Bool {
+  km == @highest_km() or any settlement in @settlements {
+    (km == settlement.place.km and not settlement.has_no_stop_by(today))
+      or (km == settlement.place.km - 1
+        and has_left(@settlements, settlement.place.km, @route(), today))
+  }
 }
 
 // A stop uses its spare day as soon as that day begins, since the team may be out of signal.
@@ -71,6 +124,8 @@ fn Settlement.first_home(self) -> Date? { @report?.tally.groups.first()?.home_on
 
 // Downstream, and at one km, with the settlement whose first group is home sooner first.
 spec fn is_in_stopping_order(settlements: [Settlement]) -> Bool {
+  opaque
+
   every i, first in settlements {
     every j in i + 1..settlements.size {
       settlements[j].place.km <= first.place.km
@@ -97,7 +152,7 @@ fn River.highest_km(self) -> Km {
 
 // The spare days that are gone on the whole trip.
 pub fn River.days_used(self, today: Date) -> Int {
-  (@mooring?.days_used else 0) + @boat(today).days_used
+  (@mooring?.days_used else 0) + @days_used_on_route(today)
 }
 
 // Whether its stop, if it has one, is still to come.
@@ -188,42 +243,18 @@ fn Settlement.call_for(self, choices: [Choice], route: Trip) -> Call? {
 // group home.
 pub fn River.approve(edit self, choices: [Choice], stamp: Stamp) {
   spec approved_on = trip.local_day(stamp.at)
-  spec start = (old self).boat(approved_on)
-  spec next = start.behind.size
-  claim @settlements.size == (old @settlements).size and next <= @settlements.size
+  claim @settlements.size == (old @settlements).size
   claim @trip == old @trip and @mooring == old @mooring
 
   // It's refused only if the stops aren't candidates or don't fit, and then nothing changes.
-  claim succeeds == (old self).outlook(approved_on).allows(choices)
+  claim succeeds == (old self).allows(choices, approved_on)
   claim if fails { self == old self }
 
-  // What's behind the boat stays as it was, and each stop ahead is on the first day that it can be.
-  claim if succeeds { @settlements[..next] == start.behind }
-  claim if succeeds {
-    approved = @settlements[next..]
-    every i, settlement in approved {
-      settlement.stop is none or any choice in choices {
-        is_on_first_day(approved, i, choice, @route(), start.days_used)
-      }
-    }
-  }
+  claim if succeeds { @is_approved_from(old self, choices, approved_on) }
 
-  // It makes every stop that was asked for.
-  claim if succeeds {
-    every choice in choices { has_stop_at(@settlements[next..], choice.id) }
-  }
-
-  // Those are the days and the numbers that the page works out.
-  claim if succeeds {
-    booked(@settlements[next..]) == (old self).basis(approved_on).timetable_for(choices)
-  }
-
-  // Approving changes no report, and loses no stop or visit that a team has made. It makes no stop
-  // but those that were asked for, and none on a day that has gone.
+  // Approving changes no report, and loses no stop or visit that a team has made.
   claim @keeps_made_stops(old self, approved_on)
-  claim if succeeds {
-    are_replanned(@settlements[next..], start.ahead, choices, approved_on)
-  }
+  claim has_all_fieldwork(@settlements, old @settlements)
 
   today = trip.local_day(stamp.at)
   if not @outlook(today).offers(choices) {
@@ -232,6 +263,12 @@ pub fn River.approve(edit self, choices: [Choice], stamp: Stamp) {
 
   boat = @boat(today)
   planned = boat.replanned(@route(), choices, today)
+  proof @can_go_on_with(boat, planned, choices, today)
+  prove (boat.behind + planned)[boat.behind.size..] == planned
+  proof boat.makes_stops_as_asked(planned, @outlook(today), @route(), choices)
+  prove @basis(today).timetable_for(choices)
+    == basis.timetable(@route(), chosen(boat.ahead, @route(), choices), boat.days_used)
+
   listed = @as_listed(@settlements).map(it => it.id)
   self = River {
     ..self,
@@ -239,6 +276,49 @@ pub fn River.approve(edit self, choices: [Choice], stamp: Stamp) {
     listed,
     approval: stamp,
     has_news: false,
+  }
+}
+
+spec fn River.allows(self, choices: [Choice], today: Date) -> Bool {
+  opaque
+
+  @outlook(today).allows(choices)
+}
+
+// What's behind the boat stays as it was. Ahead of it there are just the stops that were asked for,
+// none on a day that has gone, with the days and the numbers that the page works out.
+spec fn River.is_approved_from(self, earlier: River, choices: [Choice], today: Date) -> Bool {
+  opaque
+
+  boat = earlier.boat(today)
+  if boat.behind.size > @settlements.size { return false }
+  ahead = @settlements[boat.behind.size..]
+  @settlements[..boat.behind.size] == boat.behind
+    and are_replanned(ahead, boat.ahead, choices, today)
+    and are_as_chosen(ahead, choices, earlier.route(), boat.days_used)
+    and booked(ahead) == earlier.basis(today).timetable_for(choices)
+}
+
+spec fn has_all_fieldwork(later: [Settlement], earlier: [Settlement]) -> Bool {
+  opaque
+
+  every was in earlier {
+    any now in later {
+      now.id == was.id
+        and now.place == was.place
+        and now.report == was.report
+        and now.stop?.found == was.stop?.found
+    }
+  }
+}
+
+// Whether each choice has a stop, and each stop is on the first day that it can be for one of them.
+spec fn are_as_chosen(ahead: [Settlement], choices: [Choice], route: Trip, days_used: Int) -> Bool {
+  opaque
+
+  (every choice in choices { has_stop_at(ahead, choice.id) }) and every i, settlement in ahead {
+    settlement.stop is none
+      or any choice in choices { is_on_first_day(ahead, i, choice, route, days_used) }
   }
 }
 
@@ -280,6 +360,7 @@ fn Boat.replanned(self, route: Trip, choices: [Choice], today: Date) -> List<Set
   }
 
   claim if succeeds { @has_stops_as_asked(result, route, choices) }
+  claim if succeeds { result.all(it => it.stops_after(route, @days_used - 1)) }
 
   var planned = List<Settlement>(), used: Int = @days_used
   for i, settlement in @ahead {

@@ -71,7 +71,10 @@ pub fn lay_out(shown: Board, proposal: List<Choice>?) -> Itinerary {
   (trip, outlook) = (shown.plan.basis.trip, shown.plan.basis.outlook)
   proposed = proposal.map(choices => shown.plan.basis.bookings_at(choices))
   var legs = List<Leg>(), used: Int = outlook.days_used
-  for row in way_down(shown, is_proposal: proposal is not none) {
+  rows = way_down(shown, is_proposal: proposal is not none)
+  for i, row in rows {
+    invariant legs.map(leg => leg.row) == rows[..i]
+
     is_under_way = row.stop_day == shown.today and row.found is none
     var leg = Leg {
       id: row.id,
