@@ -246,7 +246,6 @@ proof fn ids_differ_ahead(saved: River, today: Date) {
   km = saved.km_reached(today)
   unsorted = saved.settlements.filter(it => it.is_ahead_of(km, today))
   prove ids_differ(unsorted)
-  permutation_distinct(saved.boat(today).ahead, unsorted, it => it.id)
 }
 
 proof fn found_are_home(settlement: Settlement, day: Date) {

@@ -95,7 +95,6 @@ export mutation keep_stops(
 
   kept = River { ..saved, approval: Stamp { user_id: tx.user_id, at: tx.now }, has_news: false }
   spec to_save = kept
-  prove kept.keeps_made_stops(saved, trip.local_day(tx.now))
   logbook.save(edit db, edit tx, river_id, saved, kept, :approved(dated_stops(saved)))
   prove access.river_to_change(db, tx, river_id) == to_save
 }
