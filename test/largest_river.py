@@ -1,6 +1,6 @@
 #!/usr/bin/env python3
 """Takes the largest river that the built server allows from set-up to approval, corrected totals and
-positions, and prints how long the slowest calls took."""
+positions, then one with every settlement at one km, and prints how long the slowest calls took."""
 import datetime
 import json
 import os
@@ -101,12 +101,36 @@ def run():
     assert len(moor(river, 0, day)) == SPARE_DAYS
 
 
+def run_at_one_km():
+    """Every settlement is where the boat turns back, and the last to be listed is home first."""
+    trip = dict(river="Içá", port="Belém", turn_km=7000, leaves_on=days_from_now(30), km_per_day=100, spare_days=SPARE_DAYS)
+    river = call("rivers/add", trip=trip)
+    call("setup/add_places", river_id=river, places=[dict(name=f"Vila {i}", km=7000, households=999) for i in range(SETTLEMENTS)])
+    listed = [row["id"] for row in call("board/get", id=river)["rows"]]
+    for i, id in enumerate(listed):
+        groups = [dict(households=1, home_on=days_from_now(i - 600 + later)) for later in range(GROUPS)]
+        entry = {"report": dict(counted=999 - GROUPS, absent=GROUPS, groups=groups)}
+        call("reports/submit", sent=dict(id="1", follows="", river_id=river, settlement_id=id, entry=entry))
+
+    today = call("board/get", id=river)["today"]
+    call("setup/set_trip", river_id=river, change=dict(was=trip, now=trip | dict(leaves_on=today)))
+    assert len(approve_suggestion(river)) == SPARE_DAYS
+    rows = call("board/get", id=river)["rows"]
+    days = [row["stop_day"] for row in rows if row.get("stop_day")]
+    assert [row["id"] for row in rows] == listed and days == sorted(days)
+
+    # The boat is at its first stop, and stays for them all.
+    assert moor(river, 7000, days[-1]) == []
+    assert call("board/get", id=river)["rows"] == rows
+
+
 with tempfile.TemporaryDirectory() as folder:
     settings = dict(DATA=f"{folder}/data", ADMIN_EMAIL=LOGIN["email"], ADMIN_PASSWORD=LOGIN["password"])
     server = subprocess.Popen([os.environ["PROGRAM"]], env=os.environ | settings, stderr=subprocess.DEVNULL)
     try:
         wait_for_server()
         run()
+        run_at_one_km()
     finally:
         server.terminate()
         server.wait()
