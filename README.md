@@ -2,11 +2,17 @@
 
 A progress board for census boats. On the way upriver, a team reports each settlement's counted and absent households, and when the absent should be home, in groups if they come home on different days. The app lays out the return trip, and suggests where to stop again in the spare days and how long to wait. A stop catches the households that are home by its day. A supervisor approves the stops, choosing which group each waits for, and sees the settlements that have no report. The team then records what each second visit found.
 
+At one km, the settlement whose first group is home sooner goes first, and a tie goes by the list. A supervisor can't choose the other order, and it can sometimes catch more, as when the first settlement has a large group that's home after everyone at the second. Stops that are already approved keep their days.
+
+A report's figures are from the way up, and a second visit adds to them. The app can't tell whether a household is in both. It asks before a correction raises the counted after a visit has found anyone, and counts them twice if the team goes on by mistake. It doesn't ask if the report is raised first and the visit recorded afterward.
+
 If the register is out, a supervisor corrects a settlement's total on the Setup screen, even once it has a report, a stop or a second visit. The difference goes to the absent, and the form shows what they'd become before it's saved.
 
-If the boat starts back late, or is slower or faster than planned, a supervisor gives its position on the Return trip screen, and the timetable runs on from there. Changing the trip's start, speed or turning point redraws the whole timetable from the start, including any days already sailed or waited. So that's allowed only until a stop's day has come or a position has been given.
+If the boat starts back late, or is slower or faster than planned, a supervisor gives its position on the Return trip screen, and the timetable runs on from there. A position that only says that the boat is on time at a stop changes no stop and no date. Changing the trip's start, speed or turning point redraws the whole timetable from the start, including any days already sailed or waited. So that's allowed only until a stop's day has come or a position has been given.
 
-Reports can be written with no signal. They wait on the device, and are sent when there's a connection. The page itself needs a connection to load, so a team should leave it open. From any screen, the app's name leads back to their board.
+**Supervisors: a boat with no signal can't hear of changed stops.** Its team follows the plan that it last saw. A visit to a stop that you've called off is refused, and a stop that you've moved counts as made on its new day, even if the boat wasn't there. So reach the team, as by radio, before you change the stops ahead of it.
+
+Reports can be written with no signal. They wait on the device, and are sent when there's a connection. The page itself needs a connection to load, so a team should leave it open. From any screen, the app's name leads back to their board, whatever is waiting.
 
     ADMIN_EMAIL=you@example.com ADMIN_PASSWORD=a-long-password stet run --watch
 
@@ -18,7 +24,7 @@ Open http://127.0.0.1:8081, sign in, and add a river or load the samples. Invite
 ### Of every saved river
 These follow from conditions on its type, in src/river.stet, so no change can skip them. See src/promises.stet too.
 - Approved stops run in downstream order, on different days.
-- From the turning point or its last position, the boat can reach each stop ahead on its day, and still be home within the spare days left. This doesn't count days spent waiting for a stop that was then called off. Approving stops, changing the trip and giving a position, below, do count them.
+- From the turning point, or its last position that didn't just confirm the timetable, the boat can reach each stop ahead on its day, and still be home within the spare days left. This doesn't count days spent waiting for a stop that was then called off. Approving stops, changing the trip and giving a position, below, do count them.
 - There are never more stops than spare days. Each stop whose day has come counts as a day used, whatever positions have been given.
 - Each stop catches someone. It's counted as catching just the absent who are expected home by its day.
 - A report's groups add up to its absent, and its absent and counted add up to the settlement's total.
@@ -34,25 +40,27 @@ These hold even for a feature that's added later. They're in src/state.stet.
 ### Of each feature
 These share three gaps.
 - **Most are proved of the function that works the change out.** That the server hands it the request and saves its answer is only tested, unless a line says "what's saved".
-- **The page is only tested,** apart from how it works out a proposal's dates and a corrected total. So a form can refuse what the server would take, and REVIEWS.md has such cases.
-- **The boat is where the timetable puts it.** A stop that was called off counts as a wait there until the day that it was called off, even if the boat didn't wait. Counting those days is only tested.
+- **The page is only tested,** apart from how it works out a proposal's dates and a corrected total. So a form could refuse what the server would take.
+- **The boat is where the timetable puts it.** A stop that was called off counts as a wait there until the day that it was called off, even if the boat didn't wait. A position that confirms the timetable doesn't alter that, so if the boat's stop is called off later that same day, give the position again. Counting those days is only tested.
 
 **The suggestion** (src/best_plan.stet)
 - Every settlement ahead of the boat that could have a stop is offered, with just the groups that are expected home by the last spare day.
-- No possible choice of stops and days catches more households than the suggestion, or as many in fewer stops.
-- The suggestion can be approved. So can the stops of any other possible plan, each waiting for any group that's home by its day.
+- The settlements ahead are taken downstream, and at one km by when their first group is home. How a tie goes is only tested.
+- No possible choice of stops and days in that order catches more households than the suggestion, or as many in fewer stops.
+- The suggestion can be approved. So can the stops of any other possible plan in that order, each waiting for any group that's home by its day.
 
 **Approving stops** (src/return_trip.stet, src/stops.stet, share/basis.stet, site/src/itinerary.stet)
 - An approval is taken just when the supervisor's screen was up to date, and its stops are on offer and fit.
-- It makes all of those stops and no others, each on the first day that the boat can be there with its group home. It changes nothing behind the boat.
+- It makes all of those stops and no others, each on the first day that the boat can be there with its group home. It changes nothing behind the boat, and loses no report or visit.
 - What's saved has the dates that the page worked out, and each stop catches as many as the figures sent to the supervisor said.
 - Keeping the approved stops is taken just when the screen was up to date, and what's saved has the same stops.
 
 **Where the boat is** (src/stops.stet, src/position.stet)
 - The boat is put past a settlement only once the timetable, a position or a recorded visit has it there. Since its last position, only its stops and waits have used spare days.
 - A position is refused just if it's too early, is beyond the turning point, sails before tomorrow, or is upriver of a recorded visit.
-- After a position, a stop whose day has come stays just if the boat got that far. One still to come stays just if it fits the new timetable, and the boat can then reach it. No stop is moved, and no report or visit is lost.
-- The two lines above assume that the server's clock hasn't gone back a day. Exactly how many days stay used after a position is only tested.
+- A position that's taken to confirm the timetable changes no stop, and nothing that the timetable's dates are worked out from. Which positions confirm it is only tested.
+- After a position, a stop whose day has come stays just if the boat got that far. Unless it confirms the timetable, one still to come stays just if it fits the new one, and the boat can then reach it. No stop is moved, and no report or visit is lost.
+- What's refused, and which stops stay, assume that the server's clock hasn't gone back a day. Exactly how many days stay used after a position is only tested.
 
 **Changing the trip** (src/trip_change.stet)
 - It calls off just the stops that no longer fit, keeping the one further up if two clash. The boat can reach those still to come, and no report or visit is lost.
@@ -89,10 +97,13 @@ No two of a river's settlements have the same id. That's checked after every cha
 - That the suggestion matches a search of every stop and day in its households, stops and days, and that none of its stops would catch as many a day sooner.
 - That a page left open from before there were groups can still send its entries.
 - The outbox, through lost replies, refusals and restarts, and people acting at once.
-- That a team with no signal can get back to its board and write a report.
+- That a team with no signal can get back to its board and write a report, and that a waiting entry holds up no screen, however the signal failed.
+- That a settlement's open dialog keeps a way out and accounts for its typing, whatever happens to the settlement, and replaces no entry that its writer hadn't seen.
+- That a correction which raises the counted after a visit asks first, with the right figure.
+- That the order of the list changes no plan, except in a tie, and that stops at one km are shown in their order.
 - Invitations, withdrawing them, roles, disabling people, and whose river a supervisor may change.
 - Random voyages, in which the trip's dates, speed and turning point change, positions are given, totals are corrected, and settlements are added, moved and removed. After each step, the boat is in time for every stop ahead.
-- That positions keep the stops, and use the days, of a model boat that's sailed a day at a time.
+- That positions keep the stops, and use the days, of a model boat that's sailed a day at a time, and that one which is on time changes no date and no spare day.
 - That samples are marked, and change no overall figure once there's a real river.
 - That no route tells one river's team of another's reports, stops or second visits.
 - That no request in a generated search breaks a rule. The search never gets a join, a new password or the samples to save. Joining is switched off, and scenes cover the other two.
@@ -108,7 +119,7 @@ The page uses Stet's look, data table, dialogs, menus, toasts and icons. It leav
 ## Putting it online
 Stet's pages are experimental.
 
-Back up before you deploy over a release from before there were groups, or before a total could be corrected under a report, since that one may not open the data again.
+Back up before you deploy over an earlier release, since that one may not open the data again.
 
 For a hosting service, run `stet release --verify --target x86_64-linux-gnu` and then `stet deploy docker`, which adds a Dockerfile and out/backup. Ship everything in out/, and give it these settings. `stet doc DEPLOY BACKUPS` has the rest.
 - HOST=0.0.0.0 serves other machines, and PORT is 8080 by default. HOSTS lists the names that people call it by, separated by commas, such as notes.example.com or a router's nas.lan or nas.fritz.box. The server refuses any other, apart from an address or a local name such as localhost.

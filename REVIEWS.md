@@ -1,5 +1,7 @@
 # Reviews
 
+Of the bugs below, only the second and third of the latest review are still open. Of the points for the owner, the on-time position, the moored boat and the double count have been changed, and the rest stand as built.
+
 ## 2027-01-09, of 73b79e5
 Three more bugs, all in the page. The first can stop a team's work until it has a signal. None loses saved data or breaks a proved rule. The code is the same as in the review below, so that one's findings are still open.
 
