@@ -56,9 +56,10 @@ pub fn approved_choices(seen: Basis) -> List<Choice> {
 
 // With no `proposal`, the stops are the approved ones.
 pub fn lay_out(shown: Board, proposal: List<Choice>?) -> Itinerary {
-  // Each settlement has a leg. Ahead of the boat, a proposal's dates are those that approving it
-  // would give, and the other dates are those that were approved.
+  // Each settlement has a leg, downstream. Ahead of the boat, a proposal's dates are those that
+  // approving it would give, and the other dates are those that were approved.
   claim is_permutation(result.legs.map(leg => leg.row), shown.rows)
+  claim are_downstream(result.legs.map(leg => leg.row))
   claim every leg in result.legs {
     leg.id == leg.row.id
       and leg.stop_day == match proposal {
@@ -107,10 +108,14 @@ pub fn lay_out(shown: Board, proposal: List<Choice>?) -> Itinerary {
   }
 }
 
+spec fn are_downstream(rows: [BoardRow]) -> Bool {
+  every i in 1..rows.size { rows[i].place.km <= rows[i - 1].place.km }
+}
+
 // The rows in the order that the boat comes to them. At one km, the stops that are made or approved
 // go by their days, and any that are being tried go as an approval would take them.
 fn way_down(shown: Board, is_proposal: Bool) -> List<BoardRow> {
-  claim is_permutation(result, shown.rows)
+  claim is_permutation(result, shown.rows) and are_downstream(result)
 
   var turns = Map<Text, Int>()
   for i, candidate in shown.plan.basis.outlook.candidates { turns[candidate.id] = i }
