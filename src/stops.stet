@@ -279,6 +279,7 @@ pub fn River.approve(edit self, choices: [Choice], stamp: Stamp) {
   }
 }
 
+// This and the next three are opaque, which keeps them out of the proof of the store's rules.
 spec fn River.allows(self, choices: [Choice], today: Date) -> Bool {
   opaque
 
