@@ -249,6 +249,13 @@ type Few = Int where 0 <= it <= 2
 type Kind = report | visit
 type Move = write(Kind) | send_again(Few) | discard(Few)
 
+// A report that raises the counted after a visit asks first.
+fn go_on_if_asked(tab: BrowserTab) {
+  if tab.has_text(css("body"), "The board would then count") {
+    tab.click(css("dialog button", showing: "Count "))
+  }
+}
+
 // Writes an entry for Dourado that has `number` in its figures, and returns how the page words it.
 fn write(tab: BrowserTab, kind: Kind, number: Int) -> Text {
   tab.click("Open Dourado")
@@ -259,6 +266,7 @@ fn write(tab: BrowserTab, kind: Kind, number: Int) -> Text {
   }
 
   enter(tab, "Correct the report", number, 40 - number)
+  go_on_if_asked(tab)
   "{number} counted, {40 - number} absent, home by Mar 4"
 }
 
@@ -292,8 +300,10 @@ test "an entry is saved or stays on the screen, until its writer discards it or 
           owed.retain(it => it.0 != kind)
           owed.push((kind, write(tab, kind, 3 + i)))
         }
-        :send_again(at) if at < shown.size =>
+        :send_again(at) if at < shown.size => {
           tab.click(css(".outbox:nth-of-type({at + 1}) button:first-child"))
+          go_on_if_asked(tab)
+        }
         :discard(at) if at < shown.size => {
           owed.retain(it => not shown[at].contains("Yours: {it.1}"))
           tab.click(css(".outbox:nth-of-type({at + 1}) button:last-child"))
