@@ -1,22 +1,52 @@
 # Catch Them Going Downriver
 
-A progress board for census boats. On the way upriver, a team reports each settlement's counted and absent households, and when the absent should be home, in groups if they come home on different days. The app lays out the return trip, and suggests where to stop again in the spare days and how long to wait. A stop catches the households that are home by its day. A supervisor approves the stops, choosing which group each waits for, and sees the settlements that have no report. The team then records what each second visit found.
+This is a progress board for census boats. On the way upriver, a team reports how many households it counted at each settlement, how many were absent, and when those should be home. The app lays out the return trip, and suggests where to stop again so as to catch the most households in the boat's spare days. A supervisor approves the stops, and the team records what each second visit found.
 
-At one km, the settlement whose first group is home sooner goes first, and a tie goes by the list. A supervisor can't choose the other order, and it can sometimes catch more, as when the first settlement has a large group that's home after everyone at the second. Stops that are already approved keep their days.
-
-A report's figures are from the way up, and a second visit adds to them. The app can't tell whether a household is in both. It asks before a correction raises the counted after a visit has found anyone, and counts them twice if the team goes on by mistake. It doesn't ask if the report is raised first and the visit recorded afterward.
-
-If the register is out, a supervisor corrects a settlement's total on the Setup screen, even once it has a report, a stop or a second visit. The difference goes to the absent, and the form shows what they'd become before it's saved.
-
-If the boat starts back late, or is slower or faster than planned, a supervisor gives its position on the Return trip screen, and the timetable runs on from there. A position that only says that the boat is on time at a stop changes no stop and no date. Changing the trip's start, speed or turning point redraws the whole timetable from the start, including any days already sailed or waited. So that's allowed only until a stop's day has come or a position has been given.
-
-**Supervisors: a boat with no signal can't hear of changed stops.** Its team follows the plan that it last saw. A visit to a stop that you've called off is refused, and a stop that you've moved counts as made on its new day, even if the boat wasn't there. So reach the team, as by radio, before you change the stops ahead of it.
-
-Reports can be written with no signal. They wait on the device, and are sent when there's a connection. The page itself needs a connection to load, so a team should leave it open. From any screen, the app's name leads back to their board, whatever is waiting.
-
+## Trying it
     ADMIN_EMAIL=you@example.com ADMIN_PASSWORD=a-long-password stet run --watch
 
-Open http://127.0.0.1:8081, sign in, and add a river or load the samples. Invite teams and supervisors on the People screen. `stet run` prints their mail, and needs Node 22.15 or later. NOTES.md has the rules, and who may do what.
+Open http://127.0.0.1:8081, sign in, and add a river or load the samples. `stet run` needs Node 22.15 or later.
+
+## Running a census
+1. A supervisor adds a river, and lists its settlements on its Setup screen. They invite its team on the People screen. `stet run` prints the invitations in place of mailing them.
+2. The team reports from the river's Board, and splits the absent into groups if they come home on different days. A report that's written with no signal waits on the device, and is sent when there's a connection. From any screen, the app's name leads back to the board.
+3. The No report screen shows a supervisor the settlements that nobody has reported on. If a settlement's total is wrong, they correct it on the Setup screen, even once it has a report, a stop or a second visit.
+4. On the Return trip screen, a supervisor approves the suggested stops, or chooses others and the group that each waits for.
+5. If the boat starts back late, or is slower or faster than planned, a supervisor gives its position on the same screen, and the timetable runs on from there.
+6. At each stop, the team records how many of the absent it found. The Logbook keeps every entry and decision.
+
+Nobody can join without an invitation. A team member is on one river at a time, or on none.
+
+| Who may | Team | Supervisor | Admin |
+|-|-|-|-|
+| See a river's board, return trip and logbook | Their own | All | All |
+| Report, correct or withdraw a report, and record a second visit | Their own | All, as for a report by radio | All |
+| See every river's settlements that have no report | | Yes | Yes |
+| Approve stops, and give the boat's position | | Yes | Yes |
+| Set up rivers and settlements, and correct a total | | Yes | Yes |
+| Invite or disable a team member, and put them on a river | | Yes | Yes |
+| Give roles | | | Yes |
+
+NOTES.md has the finer rules.
+
+## Limits
+**Supervisors: a boat with no signal can't hear of changed stops.** Its team follows the plan that it last saw. A visit to a stop that you've called off is refused, and a stop that you've moved counts as made on its new day, even if the boat wasn't there. So reach the team, as by radio, before you change the stops ahead of it.
+
+**With no signal**
+- The page needs a connection to load, and keeps no board on the device, so a team should leave it open. If a phone closes the tab, waiting entries are kept, but no more can be written until there's a connection.
+
+**The return trip**
+- The app takes the boat to be where the timetable puts it. A stop that was called off counts as a wait there until the day that it was called off, even if the boat didn't wait.
+- A position that confirms the timetable uses no spare day. So if the stop that the boat is waiting for is called off later that same day, a stop further down can be approved a day too soon. Giving the position again puts that right.
+- At one km, the settlement whose first group is home sooner goes first, and a supervisor can't choose the other order. That order can sometimes catch more, as when the first settlement has a large group that's home after everyone at the second.
+
+**Reports and totals**
+- A report's figures are from the way up, and a second visit adds to them. The app can't tell whether a household is in both. It asks before a correction raises the counted after a visit has found anyone, and counts them twice if the team goes on by mistake. It doesn't ask if the report is raised first and the visit recorded afterward.
+- Lowering a total takes households off the absent, and putting it back up doesn't bring their dates back.
+
+**The app as a whole**
+- A river has up to 500 settlements and 60 spare days. A report has up to 10 groups, once those with the same date are joined.
+- The page is in English, and days change at midnight in Manaus.
 
 ## What's proved
 `stet prove` shows these for every input. They take the word of Stet's libraries, such as its store and its sign-in, and say nothing of a call that panics.
@@ -41,7 +71,7 @@ These hold even for a feature that's added later. They're in src/state.stet.
 These share three gaps.
 - **Most are proved of the function that works the change out.** That the server hands it the request and saves its answer is only tested, unless a line says "what's saved".
 - **The page is only tested,** apart from how it works out a proposal's dates and a corrected total. So a form could refuse what the server would take.
-- **The boat is where the timetable puts it.** A stop that was called off counts as a wait there until the day that it was called off, even if the boat didn't wait. A position that confirms the timetable doesn't alter that, so if the boat's stop is called off later that same day, give the position again. Counting those days is only tested.
+- **The boat is where the timetable puts it,** as Limits says above. Counting the days that it waited for a stop that was called off is only tested.
 
 **The suggestion** (src/best_plan.stet)
 - Every settlement ahead of the boat that could have a stop is offered, with just the groups that are expected home by the last spare day.
