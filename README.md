@@ -34,10 +34,14 @@ NOTES.md has the finer rules.
 
 **With no signal**
 - The page needs a connection to load, and keeps no board on the device, so a team should leave it open. If a phone closes the tab, waiting entries are kept, but no more can be written until there's a connection.
+- Signing out with no signal stops the team's work until there is one.
+- If a report's reply is lost, someone corrects it, and the boat has no signal for over a day, its writer is told that it wasn't saved.
 
 **The return trip**
 - The app takes the boat to be where the timetable puts it. A stop that was called off counts as a wait there until the day that it was called off, even if the boat didn't wait.
+- A boat that started early can be charged for days that it never waited.
 - A position that confirms the timetable uses no spare day. So if the stop that the boat is waiting for is called off later that same day, a stop further down can be approved a day too soon. Giving the position again puts that right.
+- Withdrawing a report or changing the trip can call off stops without naming them.
 - At one km, the settlement whose first group is home sooner goes first, and a supervisor can't choose the other order. That order can sometimes catch more, as when the first settlement has a large group that's home after everyone at the second.
 
 **Reports and totals**
@@ -47,6 +51,8 @@ NOTES.md has the finer rules.
 **The app as a whole**
 - A river has up to 500 settlements and 60 spare days. A report has up to 10 groups, once those with the same date are joined.
 - The page is in English, and days change at midnight in Manaus.
+- The No report screen's search doesn't find the statuses that it shows.
+- A team member who's made a supervisor stays listed on that river.
 
 ## What's proved
 `stet prove` shows these for every input. They take the word of Stet's libraries, such as its store and its sign-in, and say nothing of a call that panics.
