@@ -6,7 +6,7 @@ import server/two_worlds
 import ../share/census { Place, TallyV1, tally_of }
 import ../share/trip { Position, Trip, march, purus }
 import ./account { joined, signed_in }
-import ./crew { Crew, report_all, set_up_purus, set_up_river }
+import ./crew { Crew, set_up_purus, set_up_river }
 import ./main { play }
 import ./people { awaited, invited }
 import ./reports
@@ -14,6 +14,7 @@ import ./return_trip
 import ./rivers
 import ./sample
 import ./setup
+import ./stages { report_all, wait_until }
 
 const moored = Position { km: 300, sails_on: march(20), km_per_day: 100 }
 
@@ -68,7 +69,7 @@ test "another river's team can't tell where the boat stops, or what it finds" wi
     (purus_team, jurua_team) =
       (report_all(set_up_purus()), report_all(set_up_river("Juruá", "bia")))
     jurua_team.admin.send(jurua_team.approval(["Dourado", "Cajual"]))
-    wait(9 * 24h)  // until the boats start back, past Dourado
+    wait_until(march(10))  // when the boats start back, past Dourado
 
     (bia, caio) = (jurua_team.ana, invited("caio").0)
     visit = purus_team.dispatch("Dourado", :second_visit(1))

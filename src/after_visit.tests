@@ -5,8 +5,8 @@ import ../share/census { tally_of }
 import ../share/trip { march }
 import ./board { type_report }
 import ./main { play }
-import ./open_dialog { at_cajual }
 import ./outbox { record_visit }
+import ./stages { at_cajual }
 
 with scenarios, test_tabs
 

@@ -4,6 +4,7 @@ import ../share/census { groups_of, tally_of }
 import ../share/trip { march }
 import ./crew { set_up_purus }
 import ./main { play }
+import ./stages { wait_until }
 
 with scenarios, test_tabs
 
@@ -262,9 +263,9 @@ fn size_of(tab: BrowserTab, name: Str, part: Str) -> Text {
 test "once the boat starts back, it has passed every settlement that has no report" {
   play(() => {
     crew = set_up_purus()
-    scenarios.wait(8 * 24h)
+    wait_until(march(9))
     expect crew.row("Dourado").standing is :not_reached
-    scenarios.wait(24h)
+    wait_until(march(10))
     expect crew.row("Dourado").standing is :passed_over
   })
 }

@@ -85,16 +85,6 @@ pub fn Crew.report_groups(self, name: Str, counted: Int, absent: Int, groups: [(
   @enter(name, :report(Tally { counted, absent, groups: groups_of(groups) }))
 }
 
-// The best use of three days catches 17: Dourado on March 10, Cajual on the 12th and Bacuri on the
-// 14th. That leaves no day for Ariá.
-pub fn report_all(take crew: Crew) -> Crew {
-  crew.report("Ariá", 7, 5, march(15))
-  crew.report("Bacuri", 12, 8, march(14))
-  crew.report("Cajual", 23, 7, march(12))
-  crew.report("Dourado", 38, 2, march(4))
-  crew
-}
-
 // The call that would approve these stops, from a screen that's up to date now. Each waits for its
 // earliest group, unless `waits` gives its name and a day in March.
 pub fn Crew.approval(self, names: [Str], waits: [(Str, Int)] = []) -> ExportCall<()> {

@@ -9,27 +9,9 @@ import ./board { column, type_groups }
 import ./crew { Crew, set_up_purus }
 import ./main { play }
 import ./return_trip
+import ./stages { in_groups, wait_until }
 
 with scenarios
-
-// Of the 26 absent, Bacuri has one home on April 9, and one nobody knows when.
-pub fn in_groups(spare_days: Int = 4) -> Crew {
-  crew = set_up_purus()
-  crew.set_trip(purus(spare_days))
-  crew.report("Dourado", 38, 2, march(4))
-  crew.report_groups("Cajual", 20, 10, [(4, 11), (6, 13)])
-  crew.report_groups("Bacuri", 11, 9, [(7, 13), (1, 40), (1, 0)])
-  crew.report("Ariá", 7, 5, march(15))
-  crew
-}
-
-// The stops catch 19 of the 26 absent: Dourado on March 10, Cajual on the 13th and Bacuri on the
-// 15th.
-pub fn planned() -> Crew {
-  crew = in_groups()
-  crew.approve_suggestion()
-  crew
-}
 
 const all_four: [Str] = ["Dourado", "Cajual", "Bacuri", "Ariá"]
 
@@ -99,7 +81,7 @@ test "a report that leaves nobody to catch calls the stop off, or is refused fro
     crew = in_groups()
     crew.approve_suggestion()
     today = each(1, 12, 13)
-    wait((today - 1) * 24h)
+    wait_until(march(today))
     earlier = crew.board()
     if today < 13 {
       crew.report_groups("Cajual", 20, 10, [(4, 14), (6, 20)])
@@ -121,9 +103,9 @@ test "a stop that now waits for nobody keeps its day, and an earlier one awaits 
     expect crew.board().plan.awaits_approval
 
     // By March 13 it's too late to gain anything.
-    wait(11 * 24h)
+    wait_until(march(12))
     expect crew.suggested() == ["Cajual 12: 10"] and crew.board().plan.awaits_approval
-    wait(24h)
+    wait_until(march(13))
     expect not crew.board().plan.awaits_approval
   })
 }
@@ -167,7 +149,7 @@ test "a late boat's suggestion goes by the new timetable" {
   play(() => {
     crew = in_groups(spare_days: 3)
     crew.approve_suggestion()
-    wait(10 * 24h)
+    wait_until(march(11))
     crew.admin.send(crew.positioning(300, march(13)))
     expect crew.approved() == ["Ariá 15: 5"] and crew.board().plan.awaits_approval
     expect crew.suggested() == ["Cajual 13: 10", "Bacuri 15: 7", "Ariá 17: 5"]
@@ -178,7 +160,7 @@ test "a second visit can count families who came home early" {
   play(() => {
     crew = in_groups(spare_days: 3)
     crew.approve_suggestion()
-    wait(10 * 24h)
+    wait_until(march(11))
     expect crew.enter("Cajual", :second_visit(11)) fails e
       and e.message.contains("more than the 10")
     crew.enter("Cajual", :second_visit(6))
@@ -346,7 +328,7 @@ test "the form warns if fewer would be home by an approved stop, or nobody" with
     crew = in_groups()
     crew.approve_suggestion()
     is_its_day = each(false, true)
-    if is_its_day { wait(12 * 24h) }
+    if is_its_day { wait_until(march(13)) }
     tab = crew.ana.open_tab(crew.address("board"))
     tab.click("Open Cajual")
     if is_its_day { tab.click("Correct the report") }
@@ -372,7 +354,7 @@ test "after a visit, the screens say what was found beside what was expected" wi
   play(() => {
     crew = in_groups(spare_days: 3)
     crew.approve_suggestion()
-    wait(10 * 24h)
+    wait_until(march(11))
     tab = crew.ana.open_tab(crew.address("downriver"))
     expect tab.texts(css(".catch")) == ["16 of the 26 still absent, in 3 stops"]
     tab.click("Record visit Cajual")

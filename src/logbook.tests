@@ -6,7 +6,7 @@ import ../share/trip { march, purus }
 import ./account { joined }
 import ./crew { set_up_purus }
 import ./main { play }
-import ./return_trip { under_way }
+import ./stages { under_way }
 
 with scenarios, test_tabs
 

@@ -9,6 +9,7 @@ import ./main { play }
 import ./people { invited }
 import ./rivers
 import ./setup
+import ./stages { wait_until }
 
 with scenarios, test_tabs
 
@@ -85,7 +86,7 @@ test "while the boat is still at their km, the other can have a stop after one t
   play(() => {
     crew = listed_as(each(["Early", "Late"], ["Late", "Early"]), spare_days: 3)
     crew.admin.send(crew.approval(["Late"]))
-    wait(10 * 24h)
+    wait_until(march(11))
     crew.enter("Late", :second_visit(9))
     expect crew.suggested() == ["Early 12: 8"]
 
@@ -95,7 +96,7 @@ test "while the boat is still at their km, the other can have a stop after one t
       expect tab.texts(css(".stop h3")) == ["Late km 400", "Early km 400"]
       expect tab.texts(css(".facts dd")) == ["2 days", "1 day", "0 days", "Mar 17"]
     } else {
-      wait(48h)
+      wait_until(march(13))
       expect crew.suggested().is_empty()
     }
   })

@@ -6,21 +6,13 @@ import ../share/census { tally_of }
 import ../share/trip { march }
 import ./board { type_report }
 import ./crew { Crew }
-import ./groups { planned }
 import ./main { play }
 import ./setup
+import ./stages { at_cajual }
 
 with scenarios, test_tabs
 
 const found_field = "How many of those did you count?"
-
-// It's March 13, the day of Cajual's stop, and Ana has her board open.
-pub fn at_cajual() -> (Crew, BrowserTab) {
-  crew = planned()
-  wait(12 * 24h)
-  tab = crew.ana.open_tab(crew.address("board"))
-  (crew, tab)
-}
 
 test "a visit's dialog says that its stop was called off, and offers the report and Cancel" {
   play(() => {

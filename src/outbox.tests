@@ -6,10 +6,10 @@ import server/scenarios { kill, start, wait }
 import ../share/census { Place, tally_of }
 import ../share/trip { march }
 import ./board { column, type_groups, type_report }
-import ./crew { Crew, report_all, set_up_purus }
-import ./groups { planned }
+import ./crew { Crew, set_up_purus }
 import ./main { play }
 import ./people { invited }
+import ./stages { planned, report_all, wait_until }
 
 with scenarios, test_tabs
 
@@ -280,7 +280,7 @@ test "an entry is saved or stays on the screen, until its writer discards it or 
     crew = set_up_purus()
     crew.report("Dourado", 20, 20, march(4))
     crew.admin.send(crew.approval(["Dourado"]))
-    wait(9 * 24h)
+    wait_until(march(10))
     tab = crew.ana.open_tab(crew.address("board"))
     tab.set_network(:offline)
     var owed = List<(Kind, Text)>()
@@ -423,7 +423,7 @@ test "however the signal fails, a waiting entry holds up no screen, and its retu
   set_time_limit(5m)
   play(() => {
     crew = planned()
-    wait(12 * 24h)
+    wait_until(march(13))
     is_visit = each(false, true)
     tab = crew.ana.open_tab(crew.address(if is_visit { "downriver" } else { "board" }))
     lose_signal(tab, Failure.all[each(0..6)], () => {
@@ -486,7 +486,7 @@ test "if the signal fails just after a report is taken, its writer can go on fro
 fn on_the_eve_of_a_stop() -> (Crew, BrowserTab) {
   crew = report_all(set_up_purus())
   crew.admin.send(crew.approval(["Dourado"]))
-  wait(8 * 24h + 18h + 30m)
+  wait_until(march(9), at: 23h + 30m)
   tab = crew.ana.open_tab(crew.address("board"))
   tab.set_network(:offline)
   (crew, tab)
@@ -512,7 +512,7 @@ test "whatever is waiting to be sent, a settlement's dialog has a form and a way
   play(() => {
     crew = report_all(set_up_purus())
     crew.admin.send(crew.approval(["Dourado"]))
-    wait(each(8, 9) * 24h)  // until the eve of its stop, or the day
+    wait_until(march(each(9, 10)))  // the eve of its stop, or the day
     tab = crew.ana.open_tab(crew.address("board"))
     tab.set_network(:offline)
     for act in [Act.all[each(0..4)], Act.all[each(0..4)], Act.cancel] {

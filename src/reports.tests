@@ -8,6 +8,7 @@ import ./crew { set_up_purus }
 import ./main { play }
 import ./people { invited }
 import ./rivers
+import ./stages { wait_until }
 
 with scenarios
 
@@ -117,7 +118,7 @@ test "a page that has been open since before there were groups can still send it
       expect crew.row("Ariá").tally is none
     } else {
       crew.admin.send(crew.approval(["Ariá"]))
-      wait(14 * 24h)
+      wait_until(march(15))
       crew.ana.send(Server.reports.file(DispatchV1 { ..next, entry: :second_visit(3) }))
       expect crew.row("Ariá").found == 3
     }

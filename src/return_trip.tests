@@ -5,11 +5,11 @@ import server/scenarios { wait }
 import ../share/census { Place, tally_of }
 import ../share/trip { Position, Trip, march, purus }
 import ./board { column }
-import ./crew { Crew, report_all, set_up_purus }
-import ./groups { planned }
+import ./crew { Crew, set_up_purus }
 import ./main { play }
 import ./setup
 import ./reports
+import ./stages { planned, report_all, under_way, wait_until }
 
 with scenarios
 
@@ -30,7 +30,7 @@ test "stops aren't approved on a report that has changed, or after the boat has 
   play(() => {
     crew = report_all(set_up_purus())
     approving = crew.approval(["Dourado"])
-    if each(true, false) { crew.report("Dourado", 38, 2, march(12)) } else { wait(240h) }
+    if each(true, false) { crew.report("Dourado", 38, 2, march(12)) } else { wait_until(march(11)) }
     expect crew.admin.send(approving) fails e and e.code == "changed_elsewhere"
     expect crew.stop_days() == [0, 0, 0, 0]
   })
@@ -55,7 +55,7 @@ test "the spare day of a stop that's being made isn't given to another" {
     crew.admin.send(crew.approval(["Dourado"]))
 
     // It's then five in the afternoon at Dourado, on the day of its stop.
-    wait(9 * 24h + 12h)
+    wait_until(march(10), at: 17h)
     crew.report("Bacuri", 12, 8, march(4))
     expect crew.board().plan.suggested.is_empty() and not crew.board().plan.awaits_approval
     expect crew.admin.send(crew.approval(["Bacuri"])) fails e and e.message.contains("don't fit")
@@ -108,14 +108,6 @@ test "of two approvals at once, one is told of the other" {
 }
 
 // ## The boat's position
-
-// The stops are approved for March 10, 12 and 14, and it's now that day in March.
-pub fn under_way(today: Int) -> Crew {
-  crew = report_all(set_up_purus())
-  crew.admin.send(crew.approval(["Dourado", "Cajual", "Bacuri"]))
-  wait((today - 1) * 24h)
-  crew
-}
 
 test "only a supervisor gives a position, or tries one" {
   play(() => {
@@ -254,7 +246,7 @@ test "the dates and numbers on a supervisor's screen are those that get approved
     }
 
     if was_approved { crew.approve_suggestion() }
-    wait((8 + days_out) * 24h)
+    wait_until(march(9 + days_out))
     if moored_at is some(mark) and days_out > 0 {
       crew.admin.send(crew.positioning(150 + 50 * mark, march(10 + days_out)))
     }
@@ -319,7 +311,7 @@ test "a team records its second visit on the day, and the totals follow" with te
   play(() => {
     crew = report_all(set_up_purus())
     crew.admin.send(crew.approval(["Dourado", "Cajual"]))
-    wait(11 * 24h)
+    wait_until(march(12))
     tab = crew.ana.open_tab(crew.address("downriver"))
     tab.click("Record visit Cajual")
     tab.type("How many of those did you count?", "8")
@@ -355,7 +347,7 @@ test "part way down, a supervisor replans only what's ahead of the boat" with te
   play(() => {
     crew = report_all(set_up_purus())
     crew.admin.send(crew.approval(["Dourado", "Cajual", "Bacuri"]))
-    wait(10 * 24h)
+    wait_until(march(11))
     tab = crew.admin.open_tab(crew.address("downriver"))
     expect tab.texts(css(".behind h3")) == ["Dourado km 380"] and tab.count(css(".tick")) == 3
     expect tab.texts(css(".catch")) == ["15 of the 22 still absent, in 2 stops"]
@@ -376,7 +368,7 @@ test "a stop for today is shown as today's, and can't be unticked once it's appr
     with test_tabs {
   play(() => {
     crew = report_all(set_up_purus())
-    wait(9 * 24h)
+    wait_until(march(10))
     tab = crew.admin.open_tab(crew.address("downriver"))
     expect tab.texts(css(".remark"))
       == ["That's today, so once it's approved it can't be called off."]
@@ -433,7 +425,7 @@ test "saying that the boat is on time at its stop calls off nothing" with test_t
     crew.report("Dourado", 38, 2, march(4))
     crew.report("Cajual", 20, 10, march(12))
     crew.approve_suggestion()
-    wait(9 * 24h)
+    wait_until(march(10))
     tab = crew.admin.open_tab(crew.address("downriver"))
     give_position(tab, 380, sails_on: 11)
     expect tab.count(css("dialog")) == 0 and crew.stop_days() == [0, 0, 12, 10]
@@ -452,7 +444,7 @@ test "saying that the boat is on time at its stop calls off nothing" with test_t
 test "nor does saying that it's moored where it waits for a stop" with test_tabs {
   play(() => {
     crew = planned()
-    wait(11 * 24h)
+    wait_until(march(12))
     tab = crew.admin.open_tab(crew.address("downriver"))
     sails_on = each(14, 13)
     give_position(tab, 250, sails_on)
@@ -462,7 +454,7 @@ test "nor does saying that it's moored where it waits for a stop" with test_tabs
       == ["Sails on Mar {sails_on} at 100 km a day, with 2 of 4 spare days used."]
 
     tab.close()
-    wait(24h)
+    wait_until(march(13))
     crew.enter("Cajual", :second_visit(10))
     expect crew.row("Cajual").found == 10
   })
@@ -471,7 +463,7 @@ test "nor does saying that it's moored where it waits for a stop" with test_tabs
 test "a boat that sails later than the day after its stop is late" with test_tabs {
   play(() => {
     crew = planned()
-    wait(11 * 24h)
+    wait_until(march(12))
     tab = crew.admin.open_tab(crew.address("downriver"))
     give_position(tab, 250, sails_on: 15)
     expect tab.is_visible("This position calls off Cajual on Mar 13 and Bacuri on Mar 15.")
@@ -551,7 +543,7 @@ test "the return trip counts the days waited before a position, wherever that is
   play(() => {
     crew = report_all(set_up_purus())
     crew.admin.send(crew.approval(["Bacuri"]))
-    wait(13 * 24h)
+    wait_until(march(14))
     (km, place) = each((150, 4), (0, 5))
     crew.admin.send(crew.positioning(km, march(16)))
     tab = crew.ana.open_tab(crew.address("downriver"))

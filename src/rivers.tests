@@ -7,6 +7,7 @@ import ./board { column }
 import ./crew { Crew, set_up_purus }
 import ./main { play }
 import ./setup
+import ./stages { wait_until }
 
 test "a supervisor adds a river, and is told of a mistake first" with scenarios, test_tabs {
   play(() => {
@@ -71,7 +72,7 @@ test "a river says that it starts back only until that day has gone" with scenar
 
     // It's then a minute to midnight in Manaus on March 10, or just after.
     (minutes, words) = each((-1, "Starts back"), (1, "Was due to start back"))
-    scenarios.wait(9 * 24h + 19h + minutes * 1m)
+    wait_until(march(11), at: minutes * 1m)
     tab = crew.admin.open_tab("/")
     expect tab.texts(css(".card .facts div")).last() == "{words} Mar 10"
     for screen in ["board", "downriver", "logbook", "setup"] {

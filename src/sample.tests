@@ -3,11 +3,12 @@ import server/scenarios
 import ../share/census { Place }
 import ./account { joined, signed_in }
 import ./board { column }
-import ./crew { report_all, set_up_purus }
+import ./crew { set_up_purus }
 import ./main { play }
 import ./people { invited }
 import ./rivers
 import ./setup
+import ./stages { report_all }
 
 with scenarios, test_tabs
 

@@ -9,12 +9,12 @@ import ../share/progress { Progress }
 import ../share/trip { march }
 import ./board { column, type_report }
 import ./crew { Crew }
-import ./groups { in_groups, planned }
 import ./logbook { Line }
 import ./main { play }
 import ./people { invited }
 import ./reports
 import ./setup
+import ./stages { in_groups, planned, wait_until }
 
 with scenarios, test_tabs
 
@@ -93,7 +93,7 @@ test "a stop that's no longer worth the wait keeps its day, and a better plan aw
 test "a second visit that found too many is taken once the total is corrected" {
   play(() => {
     crew = planned()
-    wait(12 * 24h)
+    wait_until(march(13))
     visiting = Server.reports.submit(crew.dispatch("Cajual", :second_visit(12)))
     expect crew.ana.send(visiting) fails e and e.message.contains("more than the 10")
     crew.set_total("Cajual", 32)
@@ -144,7 +144,7 @@ test "a total that leaves nobody absent calls that stop off, and the others keep
 test "a recorded visit keeps its count, whichever way the total goes" {
   play(() => {
     crew = planned()
-    wait(12 * 24h)
+    wait_until(march(13))
     crew.enter("Cajual", :second_visit(7))
     crew.set_total("Cajual", 27)
     expect crew.row("Cajual").progress == Progress { counted: 27 }
@@ -159,7 +159,7 @@ test "a correction that can't be made says why, and changes nothing" {
   play(() => {
     crew = planned()
     crew.report_groups("Ariá", 2, 10, List.filled_by(10, i => (1, 15 + i)))
-    wait(12 * 24h)
+    wait_until(march(13))
     crew.enter("Dourado", :second_visit(2))
     (earlier, log) = (crew.board(), crew.log())
     (name, km, households, reason) = each(
@@ -233,7 +233,7 @@ test "a page from the last release, which shows no absent, changes a total only 
 test "of a correction and an entry at once that don't agree, just one is taken" {
   play(() => {
     crew = planned()
-    wait(12 * 24h)
+    wait_until(march(13))
     correcting = crew.placing("Cajual", Place { name: "Cajual", km: 250, households: 26 })
     entry = each(Entry.second_visit(8), Entry.report(tally_of(28, 2, march(13))))
     entering = Server.reports.submit(crew.dispatch("Cajual", entry))
@@ -296,7 +296,7 @@ test "the form says why a total would be refused, allows for a visit, and needs 
   play(() => {
     crew = planned()
     crew.enter("Ariá", :withdrawal)
-    wait(12 * 24h)
+    wait_until(march(13))
     expect preview(crew.editing("Ariá"), "13") == []
 
     crew.enter("Dourado", :second_visit(1))
@@ -335,7 +335,7 @@ test "if a report comes in while the form is open, the supervisor sees it before
 test "a visit that found too many is sent from the same form, once the total is corrected" {
   play(() => {
     crew = planned()
-    wait(12 * 24h)
+    wait_until(march(13))
     tab = crew.ana.open_tab(crew.address("board"))
     tab.click("Record visit Cajual")
     tab.type("How many of those did you count?", "12")
@@ -369,7 +369,7 @@ test "so too is a report, which is kept as it was typed" {
 test "a correction overtakes no waiting entry, but a report for the old total is refused" {
   play(() => {
     crew = planned()
-    wait(12 * 24h)
+    wait_until(march(13))
     tab = crew.ana.open_tab(crew.address("board"))
     tab.set_network(:offline)
     tab.click("Record visit Cajual")
