@@ -3,9 +3,8 @@ import test_tabs { BrowserTab, css }
 import server/scenarios { wait }
 import ../share/census { tally_of }
 import ../share/trip { march }
-import ./board { type_report }
 import ./main { play }
-import ./outbox { record_visit }
+import ./screens { record_visit, type_report }
 import ./stages { at_cajual }
 
 with scenarios, test_tabs

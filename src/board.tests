@@ -4,29 +4,10 @@ import ../share/census { groups_of, tally_of }
 import ../share/trip { march }
 import ./crew { set_up_purus }
 import ./main { play }
+import ./screens { column, type_groups, type_report }
 import ./stages { wait_until }
 
 with scenarios, test_tabs
-
-// What the table has in one column, from the top down. The first column is 1.
-pub fn column(tab: BrowserTab, number: Int) -> List<Text> {
-  tab.texts(css("tbody tr > :nth-child({number})"))
-}
-
-pub fn type_report(tab: BrowserTab, counted: Int, absent: Int) {
-  tab.type("Households counted", "{counted}")
-  tab.type("Households absent", "{absent}")
-}
-
-// Splits the absent into these groups, each of which is its households and its date.
-pub fn type_groups(tab: BrowserTab, groups: [(Int, Str)]) {
-  if tab.is_visible("Split into groups") { tab.click("Split into groups") }
-  for i, (households, date) in groups {
-    if tab.count(css(".group-row")) == i { tab.click("Add a group") }
-    tab.type("Households in group {i + 1}", "{households}")
-    tab.type("Group {i + 1} home by", date)
-  }
-}
 
 test "the board shows each settlement's figures, and their totals" {
   play(() => {

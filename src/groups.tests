@@ -5,10 +5,10 @@ import time { Date }
 import server/scenarios { wait }
 import ../share/planner { Choice }
 import ../share/trip { march, purus }
-import ./board { column, type_groups }
 import ./crew { Crew, set_up_purus }
 import ./main { play }
 import ./return_trip
+import ./screens { column, record_visit, type_groups }
 import ./stages { in_groups, wait_until }
 
 with scenarios
@@ -357,9 +357,7 @@ test "after a visit, the screens say what was found beside what was expected" wi
     wait_until(march(11))
     tab = crew.ana.open_tab(crew.address("downriver"))
     expect tab.texts(css(".catch")) == ["16 of the 26 still absent, in 3 stops"]
-    tab.click("Record visit Cajual")
-    tab.type("How many of those did you count?", "6")
-    tab.click("Send")
+    record_visit(tab, "Cajual", 6)
     expect tab.is_visible("Counted 6 of the 10 absent") and tab.is_visible("Expected 4 of 10")
     expect tab.texts(css(".catch")) == ["12 of the 20 still absent, in 2 stops"]
     tab.click("Board")

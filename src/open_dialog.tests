@@ -4,15 +4,13 @@ import test_tabs { BrowserTab, css, role }
 import server/scenarios { wait }
 import ../share/census { tally_of }
 import ../share/trip { march }
-import ./board { type_report }
 import ./crew { Crew }
 import ./main { play }
+import ./screens { found_field, send_report, type_report }
 import ./setup
 import ./stages { at_cajual }
 
 with scenarios, test_tabs
-
-const found_field = "How many of those did you count?"
 
 test "a visit's dialog says that its stop was called off, and offers the report and Cancel" {
   play(() => {
@@ -42,9 +40,7 @@ test "a form follows a corrected total, though the report that it went on from i
   play(() => {
     (crew, tab) = at_cajual()
     tab.set_network(:offline)
-    tab.click("Edit Ariá")
-    type_report(tab, 8, 4)
-    tab.click("Send report")
+    send_report(tab, "Edit Ariá", 8, 4)
     tab.click("Edit Ariá")
     type_report(tab, 9, 5)
     crew.set_total("Ariá", 14)

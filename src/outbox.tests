@@ -5,25 +5,13 @@ import test_tabs { BrowserTab, css }
 import server/scenarios { kill, start, wait }
 import ../share/census { Place, tally_of }
 import ../share/trip { march }
-import ./board { column, type_groups, type_report }
 import ./crew { Crew, set_up_purus }
 import ./main { play }
 import ./people { invited }
+import ./screens { column, found_field, record_visit, send_report, type_groups, type_report }
 import ./stages { planned, report_all, wait_until }
 
 with scenarios, test_tabs
-
-fn enter(tab: BrowserTab, button: Str, counted: Int, absent: Int) {
-  tab.click(button)
-  type_report(tab, counted, absent)
-  tab.click("Send report")
-}
-
-pub fn record_visit(tab: BrowserTab, name: Str, found: Int) {
-  tab.click("Record visit {name}")
-  tab.type("How many of those did you count?", "{found}")
-  tab.click("Send")
-}
 
 // Puts Ana on the river's team, or takes her off it.
 fn Crew.set_ana_aboard(self, is_aboard: Bool) {
@@ -36,9 +24,9 @@ test "reports that are written with no signal are sent when there's one" {
     crew = set_up_purus()
     tab = crew.ana.open_tab(crew.address("board"))
     tab.set_network(:offline)
-    enter(tab, "Report Ariá", 7, 5)
+    send_report(tab, "Report Ariá", 7, 5)
     wait(5m)
-    enter(tab, "Report Bacuri", 20, 0)
+    send_report(tab, "Report Bacuri", 20, 0)
     tab.click("Edit Ariá")
     expect tab.value("Households absent") == "5"
     type_report(tab, 8, 4)
@@ -59,7 +47,7 @@ test "on a phone that's scrolled down, a report that's only waiting says so in v
     tab = crew.ana.open_tab(crew.address("board"))
     tab.resize(390, 700)
     tab.set_network(:offline)
-    enter(tab, "Report Dourado", 38, 2)
+    send_report(tab, "Report Dourado", 38, 2)
     expect tab.is_visible("1 entry waiting for a connection")
     (tabs, bar, notice) = (
       tab.bounding_box(css(".river-nav")),
@@ -109,7 +97,7 @@ test "a waiting report outlasts its tab, and a restart of the server" {
     crew = set_up_purus()
     tab = crew.ana.open_tab(crew.address("board"))
     kill()
-    enter(tab, "Report Ariá", 7, 5)
+    send_report(tab, "Report Ariá", 7, 5)
     tab.close()
     start([])
     _ = crew.ana.open_tab("/account")
@@ -148,8 +136,8 @@ test "a report whose reply is lost isn't taken for someone else's" {
     crew = set_up_purus()
     (tab, other) = (crew.ana.open_tab(crew.address("board")), crew.ana.open_tab("/account"))
     tab.set_network(each(:lost_request(1), :lost_reply(1), :lost_reply(30), :repeat(5s)))
-    enter(tab, "Report Ariá", 7, 5)
-    enter(tab, "Edit Ariá", 8, 4)
+    send_report(tab, "Report Ariá", 7, 5)
+    send_report(tab, "Edit Ariá", 8, 4)
     wait(10m)
     expect crew.row("Ariá").tally?.absent == 4
     expect tab.count(css(".outbox")) == 0 and other.count(css(".outbox")) == 0
@@ -195,7 +183,7 @@ test "someone who was taken off the river meanwhile is told, and keeps their fig
     crew = set_up_purus()
     tab = crew.ana.open_tab(crew.address("board"))
     tab.set_network(:offline)
-    enter(tab, "Report Ariá", 7, 5)
+    send_report(tab, "Report Ariá", 7, 5)
     crew.set_ana_aboard(false)
     tab.set_network(:ok)
     wait(1m)
@@ -213,15 +201,15 @@ test "a correction isn't blamed on someone else when the report before it is ref
     crew = set_up_purus()
     tab = crew.ana.open_tab(crew.address("board"))
     tab.set_network(:offline)
-    enter(tab, "Report Ariá", 7, 5)
-    enter(tab, "Edit Ariá", 8, 4)
+    send_report(tab, "Report Ariá", 7, 5)
+    send_report(tab, "Edit Ariá", 8, 4)
     crew.set_place("Ariá", Place { name: "Ariá", km: 50, households: 13 })
     tab.set_network(:ok)
     wait(1m)
     expect tab.texts(css(".outbox")).map(it => it.contains("Ariá has 13 households"))
       == [true, true]
 
-    enter(tab, "Report Ariá", 9, 4)
+    send_report(tab, "Report Ariá", 9, 4)
     expect crew.row("Ariá").tally?.counted == 9 and tab.count(css(".outbox")) == 0
   })
 }
@@ -231,8 +219,8 @@ test "sending a refused report again doesn't throw away its correction" {
     crew = set_up_purus()
     tab = crew.ana.open_tab(crew.address("board"))
     tab.set_network(:offline)
-    enter(tab, "Report Ariá", 7, 5)
-    enter(tab, "Edit Ariá", 8, 4)
+    send_report(tab, "Report Ariá", 7, 5)
+    send_report(tab, "Edit Ariá", 8, 4)
     crew.set_ana_aboard(false)
     tab.set_network(:ok)
     wait(1m)
@@ -260,12 +248,12 @@ fn go_on_if_asked(tab: BrowserTab) {
 fn write(tab: BrowserTab, kind: Kind, number: Int) -> Text {
   tab.click("Open Dourado")
   if kind is :visit {
-    tab.type("How many of those did you count?", "{number}")
+    tab.type(found_field, "{number}")
     tab.click("Send")
     return "{number} counted on the second visit"
   }
 
-  enter(tab, "Correct the report", number, 40 - number)
+  send_report(tab, "Correct the report", number, 40 - number)
   go_on_if_asked(tab)
   "{number} counted, {40 - number} absent, home by Mar 4"
 }
@@ -365,7 +353,7 @@ test "wherever a team goes with no signal, it can get back to its board and repo
 
     tab.click("Downriver")
     wait(10s)
-    enter(tab, "Report Ariá", 7, 5)
+    send_report(tab, "Report Ariá", 7, 5)
     tab.set_network(:ok)
     wait(1m)
     expect crew.row("Ariá").tally?.absent == 5
@@ -377,7 +365,7 @@ test "if the signal fails as a report is sent, every screen opens, and its retur
     crew = planned()
     tab = crew.ana.open_tab(crew.address("board"))
     tab.set_network(each(:lost_request(1), :lost_reply(1)))
-    enter(tab, "Edit Ariá", 8, 4)
+    send_report(tab, "Edit Ariá", 8, 4)
     tab.set_network(:offline)
     for (link, title) in [
       ("Return trip", "Purus: Return trip"),
@@ -427,7 +415,7 @@ test "however the signal fails, a waiting entry holds up no screen, and its retu
     is_visit = each(false, true)
     tab = crew.ana.open_tab(crew.address(if is_visit { "downriver" } else { "board" }))
     lose_signal(tab, Failure.all[each(0..6)], () => {
-      if is_visit { record_visit(tab, "Cajual", 4) } else { enter(tab, "Edit Ariá", 8, 4) }
+      if is_visit { record_visit(tab, "Cajual", 4) } else { send_report(tab, "Edit Ariá", 8, 4) }
     })
 
     // This phone has nothing waiting.
@@ -465,7 +453,7 @@ test "if the signal fails just after a report is taken, its writer can go on fro
     crew = set_up_purus()
     tab = crew.ana.open_tab(crew.address("board"))
     tab.set_network(:offline)
-    enter(tab, "Report Ariá", 7, 5)
+    send_report(tab, "Report Ariá", 7, 5)
     wait(5s)
     tab.set_network(:lost_request(test_server.every_time), only: "board/get")
     wait(1m)
@@ -532,7 +520,7 @@ test "whatever is waiting to be sent, a settlement's dialog has a form and a way
           tab.click("Withdraw it")
         }
         :record_visit if is_visit => {
-          tab.type("How many of those did you count?", "0")
+          tab.type(found_field, "0")
           tab.click("Send")
         }
         else => tab.click("Cancel")
@@ -549,9 +537,7 @@ test "a team that lost its signal yesterday can record today's visit" {
     (crew, tab) = on_the_eve_of_a_stop()
     expect tab.is_enabled("Edit Dourado")
     wait(45m)
-    tab.click("Record visit Dourado")
-    tab.type("How many of those did you count?", "2")
-    tab.click("Send")
+    record_visit(tab, "Dourado", 2)
     tab.set_network(:ok)
     wait(1m)
     expect crew.row("Dourado").found == 2

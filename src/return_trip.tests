@@ -4,9 +4,9 @@ import test_tabs { BrowserTab, css }
 import server/scenarios { wait }
 import ../share/census { Place, tally_of }
 import ../share/trip { Position, Trip, march, purus }
-import ./board { column }
 import ./crew { Crew, set_up_purus }
 import ./main { play }
+import ./screens { column, found_field, give_position, record_visit }
 import ./setup
 import ./reports
 import ./stages { planned, report_all, under_way, wait_until }
@@ -313,11 +313,9 @@ test "a team records its second visit on the day, and the totals follow" with te
     crew.admin.send(crew.approval(["Dourado", "Cajual"]))
     wait_until(march(12))
     tab = crew.ana.open_tab(crew.address("downriver"))
-    tab.click("Record visit Cajual")
-    tab.type("How many of those did you count?", "8")
-    tab.click("Send")
+    record_visit(tab, "Cajual", 8)
     expect tab.is_visible("That's more than the 7 that were missed here.")
-    tab.type("How many of those did you count?", "6")
+    tab.type(found_field, "6")
     tab.click("Send")
     expect tab.is_visible("Counted 6 of the 7 absent")
 
@@ -407,14 +405,6 @@ test "a supervisor is warned of what a position calls off, gives it, and approve
     tab.click("Save the position")
     expect tab.is_visible("Moored km 210") and crew.stop_days() == [0, 15, 12, 10]
   })
-}
-
-// Fills in the position's form, at the same speed, and sends it.
-fn give_position(tab: BrowserTab, km: Int, sails_on: Int) {
-  tab.click("Give the boat's position")
-  tab.type("Moored tonight at km", "{km}")
-  tab.type("Sails on", "{march(sails_on)}")
-  tab.click("Save the position")
 }
 
 test "saying that the boat is on time at its stop calls off nothing" with test_tabs {

@@ -3,9 +3,9 @@ import server/scenarios
 import ../share/census { Place }
 import ../share/trip { Trip, march, purus }
 import ./account { joined, signed_in }
-import ./board { column }
 import ./crew { Crew, set_up_purus }
 import ./main { play }
+import ./screens { column }
 import ./setup
 import ./stages { wait_until }
 

@@ -2,13 +2,14 @@ import test_tabs { BrowserTab, css }
 import server/scenarios
 import ../share/census { Place }
 import ./account { joined, signed_in }
-import ./board { column }
 import ./crew { set_up_purus }
 import ./main { play }
 import ./people { invited }
 import ./rivers
+import ./screens { column }
 import ./setup
 import ./stages { report_all }
+import ./board
 
 with scenarios, test_tabs
 

@@ -7,12 +7,12 @@ import ../share/census { Place, Tally, groups_of, tally_of }
 import ../share/dispatch { Entry }
 import ../share/progress { Progress }
 import ../share/trip { march }
-import ./board { column, type_report }
 import ./crew { Crew }
 import ./logbook { Line }
 import ./main { play }
 import ./people { invited }
 import ./reports
+import ./screens { column, record_visit, send_report }
 import ./setup
 import ./stages { in_groups, planned, wait_until }
 
@@ -337,9 +337,7 @@ test "a visit that found too many is sent from the same form, once the total is 
     crew = planned()
     wait_until(march(13))
     tab = crew.ana.open_tab(crew.address("board"))
-    tab.click("Record visit Cajual")
-    tab.type("How many of those did you count?", "12")
-    tab.click("Send")
+    record_visit(tab, "Cajual", 12)
     expect tab.has_text(css("dialog"), "That's more than the 10 that were missed here.")
 
     crew.set_total("Cajual", 32)
@@ -353,9 +351,7 @@ test "so too is a report, which is kept as it was typed" {
   play(() => {
     crew = planned()
     tab = crew.ana.open_tab(crew.address("board"))
-    tab.click("Edit Ariá")
-    type_report(tab, 9, 5)
-    tab.click("Send report")
+    send_report(tab, "Edit Ariá", 9, 5)
     expect tab.has_text(css("dialog"), "but Ariá has 12 households")
 
     crew.set_total("Ariá", 14)
@@ -372,12 +368,8 @@ test "a correction overtakes no waiting entry, but a report for the old total is
     wait_until(march(13))
     tab = crew.ana.open_tab(crew.address("board"))
     tab.set_network(:offline)
-    tab.click("Record visit Cajual")
-    tab.type("How many of those did you count?", "10")
-    tab.click("Send")
-    tab.click("Edit Ariá")
-    type_report(tab, 8, 4)
-    tab.click("Send report")
+    record_visit(tab, "Cajual", 10)
+    send_report(tab, "Edit Ariá", 8, 4)
     crew.set_total("Cajual", 32)
     crew.set_total("Ariá", 14)
     tab.set_network(:ok)
