@@ -1,5 +1,6 @@
 // Helpers for the scenes, which set a river up and call the server as its people would.
 import calls { Edit, ExportCall, Seen }
+import uuid
 import server/scenarios { TestClient }
 import ../share/basis { Booking }
 import ../share/census { Place, Tally, groups_of, tally_of }
@@ -67,9 +68,10 @@ pub fn Crew.row(self, name: Str) -> BoardRow {
   rows.first_where(it => it.place.name == name) else panic("it isn't on the board")
 }
 
+// Its id is random, as the page's are, so that it can't pass for an earlier entry.
 pub fn Crew.dispatch(self, name: Str, entry: Entry) -> Dispatch {
   row = @row(name)
-  id = "{(row.last_entry_id.to_int() else 0) + 1}"
+  id = "{uuid.v4(Random.bytes(16))}"
   Dispatch { id, follows: row.last_entry_id, river_id: @river_id, settlement_id: row.id, entry }
 }
 

@@ -164,6 +164,21 @@ test "a report that's overtaken is shown beside the other, for its writer to cho
   })
 }
 
+test "a waiting report is overtaken even if the later ones end with the figures that it went on from" {
+  play(() => {
+    crew = set_up_purus()
+    crew.report("Ariá", 7, 5)
+    tab = crew.ana.open_tab(crew.address("board"))
+    tab.set_network(:offline)
+    send_report(tab, "Edit Ariá", 8, 4)
+    send_report(crew.admin.open_tab(crew.address("board")), "Edit Ariá", 9, 3)
+    crew.report("Ariá", 7, 5)
+    tab.set_network(:ok)
+    wait(1m)
+    expect tab.is_visible("Yours: 8 counted, 4 absent") and crew.row("Ariá").tally?.absent == 5
+  })
+}
+
 test "the writer of an overtaken report is shown the note that theirs would replace" {
   play(() => {
     crew = set_up_purus()

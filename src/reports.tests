@@ -76,7 +76,7 @@ test "only a river's own team and supervisors can see or change its reports" {
 test "a report that arrives late doesn't undo a newer one" {
   play(() => {
     crew = set_up_purus()
-    late = Dispatch { ..crew.dispatch("Ariá", all_home), id: "late" }
+    late = crew.dispatch("Ariá", all_home)
     crew.report("Ariá", 7, 5)
     expect crew.ana.send(Server.reports.submit(late)) fails e and e.code == "overtaken"
     expect crew.row("Ariá").tally?.absent == 5
