@@ -66,8 +66,8 @@ test "another river's team can't tell who is away, or until when" with scenarios
 test "another river's team can't tell where the boat stops, or what it finds" with scenarios {
   set_time_limit(5m)
   two_worlds.run(play, worlds => {
-    (purus_team, jurua_team) =
-      (report_all(set_up_purus()), report_all(set_up_river("Juruá", "bia")))
+    purus_team = report_all(set_up_purus())
+    jurua_team = report_all(set_up_river(Trip { ..purus(), river: "Juruá" }, member: "bia"))
     jurua_team.admin.send(jurua_team.approval(["Dourado", "Cajual"]))
     wait_until(march(10))  // when the boats start back, past Dourado
 

@@ -15,23 +15,23 @@ import ./return_trip
 import ./rivers
 import ./setup { Listing }
 
-// The Purus of `purus()`, with an admin and with Ana on its team.
+// A river, with an admin and with Ana on its team.
 pub data Crew { admin: TestClient, ana: TestClient, river_id: Text }
 
 // With no stops, the boat passes these on March 13, 12, 11 and 10.
-const places: List<Place> = [
+const four_places: List<Place> = [
   Place { name: "Ariá", km: 50, households: 12 },
   Place { name: "Bacuri", km: 150, households: 20 },
   Place { name: "Cajual", km: 250, households: 30 },
   Place { name: "Dourado", km: 380, households: 40 },
 ]
 
-pub fn set_up_purus() -> Crew { set_up_river("Purus", "ana") }
+pub fn set_up_purus() -> Crew { set_up_river(purus()) }
 
-// The same trip and settlements under another name, with someone else as its `ana`.
-pub fn set_up_river(river: Str, member: Str) -> Crew {
+// `member` is the name of the crew's `ana`.
+pub fn set_up_river(trip: Trip, places: List<Place> = four_places, member: Str = "ana") -> Crew {
   admin = signed_in("admin")
-  river_id = admin.send(Server.rivers.add(Trip { ..purus(), river }))
+  river_id = admin.send(Server.rivers.add(trip))
   admin.send(Server.setup.add_places(river_id, places))
   Crew { ana: invited(member, :team, river_id).0, admin, river_id }
 }
@@ -119,6 +119,11 @@ pub fn Crew.suggested(self) -> List<Text> {
 }
 
 pub fn Crew.approved(self) -> List<Text> { @describe(@board().plan.basis.booked) }
+
+// The day in March of each settlement's stop, or 0. Like `River.stop_days`, it goes downstream.
+pub fn Crew.stop_days(self) -> List<Int> {
+  @board().rows.reversed().map(it => Int(it.stop_day?.day else 0))
+}
 
 // The call that would give this position, once its warning has been read.
 pub fn Crew.positioning(self, km: Int, sails_on: Day, km_per_day: Int = 100) -> ExportCall<()> {

@@ -3,11 +3,8 @@ import test_tabs { css }
 import server/scenarios { wait }
 import ../share/census { Place }
 import ../share/trip { march, purus }
-import ./account { signed_in }
-import ./crew { Crew }
+import ./crew { Crew, set_up_river }
 import ./main { play }
-import ./people { invited }
-import ./rivers
 import ./setup
 import ./stages { wait_until }
 
@@ -16,11 +13,8 @@ with scenarios, test_tabs
 // Both are where the boat turns back on March 10. Late has 9 home on the 11th, and Early 8 on the
 // 10th.
 fn listed_as(names: [Str], spare_days: Int = 2) -> Crew {
-  admin = signed_in("admin")
-  river_id = admin.send(Server.rivers.add(purus(spare_days)))
   places = names.map(name => Place { name, km: 400, households: 20 })
-  admin.send(Server.setup.add_places(river_id, places))
-  crew = Crew { ana: invited("ana", :team, river_id).0, admin, river_id }
+  crew = set_up_river(purus(spare_days), places: places)
   crew.report("Late", 11, 9, march(11))
   crew.report("Early", 12, 8, march(10))
   crew

@@ -20,9 +20,10 @@ fn purus_stopping_at(names: [Text]) -> River {
 // These are on March 10, 12 and 14.
 fn three_stops() -> River { purus_stopping_at(["Dourado", "Cajual", "Bacuri"]) }
 
-// The boat sails on the next day, at the same speed.
-fn River.moor(edit self, km: Int, today: Int) {
-  @set_position(Position { km, sails_on: march(today + 1), km_per_day: 100 }, march(today))
+// Unless it's told otherwise, the boat sails on the next day, at the trip's speed.
+fn River.moor(edit self, km: Int, today: Int, sails_on: Int? = none, km_per_day: Int = 100) {
+  position = Position { km, sails_on: march(sails_on else (today + 1)), km_per_day }
+  @set_position(position, march(today))
 }
 
 fn River.suggested(self, today: Int) -> List<Text> {
@@ -33,7 +34,7 @@ fn River.suggested(self, today: Int) -> List<Text> {
 test "a slowed boat keeps the stops that it has made, recorded or not" {
   var voyage = three_stops()
   if each(true, false) { voyage.enter("Cajual", :second_visit(5), today: 12) }
-  voyage.set_position(Position { km: 200, sails_on: march(14), km_per_day: 50 }, march(13))
+  voyage.moor(200, today: 13, km_per_day: 50)
   expect voyage.stop_days() == [10, 12, 0, 0] and voyage.days_used(march(13)) == 2
   expect voyage.suggested(13) == ["Bacuri 15"]
   voyage.enter("Cajual", :second_visit(6), today: 13)
@@ -65,7 +66,7 @@ test "a position upriver of a recorded visit is refused" {
 
 test "a late start uses no spare day" {
   var voyage = three_stops()
-  voyage.set_position(Position { km: 400, sails_on: march(12), km_per_day: 100 }, march(10))
+  voyage.moor(400, today: 10, sails_on: 12)
   today = each(10, 11, 12)
   expect voyage.stop_days() == [0, 0, 14, 0] and voyage.days_used(march(today)) == 0
   expect voyage.suggested(today) == ["Cajual 13", "Bacuri 15", "Ariá 17"]
@@ -91,7 +92,7 @@ test "a boat that's ahead of time has passed a stop, and keeps the days that it 
 test "days of waiting stay used only if the boat got there" {
   var voyage = purus_stopping_at(["Bacuri"])
   if each(true, false) {
-    voyage.set_position(Position { km: 150, sails_on: march(14), km_per_day: 90 }, march(13))
+    voyage.moor(150, today: 13, km_per_day: 90)
     expect voyage.stop_days() == [0, 0, 14, 0] and voyage.days_used(march(13)) == 2
   }
 
@@ -136,31 +137,27 @@ test "a settlement where the boat waited before its position can't be moved or r
 
 // ## Positions that confirm the timetable
 
-fn River.moor_until(edit self, km: Int, sails_on: Int, today: Int) {
-  @set_position(Position { km, sails_on: march(sails_on), km_per_day: 100 }, march(today))
-}
-
 test "a boat that's on time may stay for the last of the stops at its km" {
   var voyage = purus_stopping_at([])
   voyage.add_settlement("Curuçá", Place { name: "Curuçá", km: 250, households: 20 })
   voyage.report("Curuçá", 3, march(13))
   voyage.stop_at(["Cajual", "Curuçá"], on(1))
   (today, sails_on) = (each(11, 12, 13), each(14, 15))
-  voyage.moor_until(250, sails_on, today)
+  voyage.moor(250, today, sails_on: sails_on)
   expect (voyage.route() == purus()) == (sails_on == 14)
   if sails_on == 14 { expect voyage.stop_days() == [0, 12, 13, 0, 0] }
 }
 
 test "a position at a stop that the boat isn't due at yet starts a new timetable" {
   var voyage = three_stops()
-  voyage.moor_until(250, sails_on: 13, today: 10)
+  voyage.moor(250, today: 10, sails_on: 13)
   expect voyage.stop_days() == [10, 0, 14, 0]
 }
 
 test "a position that sails sooner than the last one puts it right, even at today's stop" {
   var voyage = three_stops()
-  voyage.moor_until(250, sails_on: 15, today: 12)
-  voyage.moor_until(250, sails_on: 13, today: 12)
+  voyage.moor(250, today: 12, sails_on: 15)
+  voyage.moor(250, today: 12, sails_on: 13)
   expect voyage.suggested(12) == ["Bacuri 14"]
 }
 

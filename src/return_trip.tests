@@ -13,8 +13,6 @@ import ./stages { planned, report_all, under_way, wait_until }
 
 with scenarios
 
-fn Crew.stop_days(self) -> List<Int> { @board().rows.map(it => Int(it.stop_day?.day else 0)) }
-
 test "only a supervisor approves stops" {
   play(() => {
     crew = report_all(set_up_purus())
@@ -22,7 +20,7 @@ test "only a supervisor approves stops" {
     expect crew.ana.send(approving) fails e and e.kind is :forbidden
     expect crew.board().plan.awaits_approval
     crew.admin.send(approving)
-    expect crew.stop_days() == [0, 0, 12, 0] and not crew.board().plan.awaits_approval
+    expect crew.stop_days() == [0, 12, 0, 0] and not crew.board().plan.awaits_approval
   })
 }
 
@@ -43,7 +41,7 @@ test "a stop isn't approved for another day than was shown, if its settlement ha
     crew.set_place("Dourado", Place { name: "Dourado", km: 290, households: 40 })
     expect crew.admin.send(approving) fails e and e.code == "changed_elsewhere"
     crew.admin.send(crew.approval(["Dourado"]))
-    expect crew.stop_days() == [0, 0, 0, 11]
+    expect crew.stop_days() == [11, 0, 0, 0]
   })
 }
 
@@ -61,7 +59,7 @@ test "the spare day of a stop that's being made isn't given to another" {
     expect crew.admin.send(crew.approval(["Bacuri"])) fails e and e.message.contains("don't fit")
     crew.admin.send(crew.approval([]))
     crew.enter("Dourado", :second_visit(2))
-    expect crew.stop_days() == [0, 0, 0, 10]
+    expect crew.stop_days() == [10, 0, 0, 0]
   })
 }
 
@@ -102,7 +100,7 @@ test "of two approvals at once, one is told of the other" {
     simulate(only: [], () => {
       replies = tasks.map_index(2, i => crew.admin.post_call(choices[i]).status())
       expect replies.count(status => status == 200) == 1
-      expect crew.stop_days() == if replies[0] == 200 { [0, 0, 12, 0] } else { [0, 0, 0, 10] }
+      expect crew.stop_days() == if replies[0] == 200 { [0, 12, 0, 0] } else { [10, 0, 0, 0] }
     })
   })
 }
@@ -120,7 +118,7 @@ test "only a supervisor gives a position, or tries one" {
     expect crew.board() == earlier
 
     crew.admin.send(slowing)
-    expect crew.stop_days() == [0, 0, 12, 10]
+    expect crew.stop_days() == [10, 12, 0, 0]
     crew.enter("Cajual", :second_visit(6))
   })
 }
@@ -141,11 +139,11 @@ test "after a position, a plan awaits approval if the suggestion would catch mor
   play(() => {
     crew = under_way(12)
     crew.admin.send(crew.positioning(250, march(13)))
-    expect crew.stop_days() == [0, 14, 12, 10] and not crew.board().plan.awaits_approval
+    expect crew.stop_days() == [10, 12, 14, 0] and not crew.board().plan.awaits_approval
     crew.admin.send(crew.positioning(300, march(13)))
-    expect crew.stop_days() == [0, 14, 0, 10] and crew.board().plan.awaits_approval
+    expect crew.stop_days() == [10, 0, 14, 0] and crew.board().plan.awaits_approval
     crew.admin.send(crew.approval(["Cajual", "Bacuri"]))
-    expect crew.stop_days() == [0, 15, 13, 10]
+    expect crew.stop_days() == [10, 13, 15, 0]
   })
 }
 
@@ -155,7 +153,7 @@ test "a position calls off no stop that the supervisor wasn't warned of" {
     passing = crew.positioning(40, march(14))
     crew.admin.send(crew.approval(["Ariá"]))
     expect crew.admin.send(passing) fails e and e.message.contains("changed meanwhile")
-    expect crew.stop_days() == [15, 0, 12, 10] and crew.board().plan.basis.mooring is none
+    expect crew.stop_days() == [10, 12, 0, 15] and crew.board().plan.basis.mooring is none
   })
 }
 
@@ -169,7 +167,7 @@ test "of a visit and a position upriver of it at once, just one is taken" {
     simulate(only: [], () => {
       replies = tasks.map_index(2, i => crew.admin.post_call(racing[i]).status())
       expect replies.count(status => status == 200) == 1
-      expect crew.stop_days() == [0, 14, if replies[0] == 200 { 0 } else { 12 }, 10]
+      expect crew.stop_days() == [10, if replies[0] == 200 { 0 } else { 12 }, 14, 0]
       expect (crew.row("Cajual").found == 6) == (replies[1] == 200)
     })
   })
@@ -191,7 +189,7 @@ test "a supervisor reads the suggestion and approves it, and the team sees it" w
     expect office.texts(css(".facts dd")) == ["3 days", "0 days", "0 days", "Mar 17"]
 
     office.click("Approve these stops")
-    expect office.is_visible("Approved stops") and crew.stop_days() == [0, 14, 12, 10]
+    expect office.is_visible("Approved stops") and crew.stop_days() == [10, 12, 14, 0]
     wait(15s)
     expect boat.texts(css(".stop h3")) == ["Dourado km 380", "Cajual km 250", "Bacuri km 150"]
     expect boat.texts(css(".stop .when span")) == ["Mar 10", "Mar 12", "Mar 14"]
@@ -214,7 +212,7 @@ test "a supervisor tries other stops, and can't approve too many" with test_tabs
     expect tab.texts(css(".remark")) == ["Wait here 1 day first."]
     expect tab.texts(css(".stop .when span")) == ["Mar 12", "Mar 15"]
     tab.click("Approve these stops")
-    expect crew.stop_days() == [15, 0, 12, 0] and tab.is_visible("Approved stops")
+    expect crew.stop_days() == [0, 12, 0, 15] and tab.is_visible("Approved stops")
   })
 }
 
@@ -301,9 +299,9 @@ test "a supervisor is stopped once if a report changes the suggestion under them
     crew.report("Ariá", 8, 4, march(15))
     wait(15s)
     tab.click("Approve these stops")
-    expect tab.has_text(css("body"), "changed since") and crew.stop_days() == [0, 0, 12, 10]
+    expect tab.has_text(css("body"), "changed since") and crew.stop_days() == [10, 12, 0, 0]
     tab.click("Approve these stops")
-    expect crew.stop_days() == [15, 0, 12, 10]
+    expect crew.stop_days() == [10, 12, 0, 15]
   })
 }
 
@@ -358,7 +356,7 @@ test "part way down, a supervisor replans only what's ahead of the boat" with te
 
     tab.click("Stop at Cajual")
     tab.click("Approve these stops")
-    expect crew.stop_days() == [0, 14, 0, 10]
+    expect crew.stop_days() == [10, 0, 14, 0]
   })
 }
 
@@ -373,7 +371,7 @@ test "a stop for today is shown as today's, and can't be unticked once it's appr
     tab.click("Approve these stops")
     expect tab.texts(css(".remark")) == ["This is today's stop."] and tab.count(css(".behind")) == 0
     expect tab.texts(css(".catch")) == ["17 of the 22 still absent, in 3 stops"]
-    expect not tab.is_visible("Stop at Dourado") and crew.stop_days() == [0, 14, 12, 10]
+    expect not tab.is_visible("Stop at Dourado") and crew.stop_days() == [10, 12, 14, 0]
   })
 }
 
@@ -389,21 +387,21 @@ test "a supervisor is warned of what a position calls off, gives it, and approve
     tab.click("Save the position")
     expect tab.is_visible("This position calls off Bacuri on Mar 14.")
     tab.click("Go back")
-    expect crew.stop_days() == [0, 14, 12, 10] and tab.value("Moored tonight at km") == "200"
+    expect crew.stop_days() == [10, 12, 14, 0] and tab.value("Moored tonight at km") == "200"
 
     tab.click("Save the position")
     tab.click("Save and call off")
-    expect crew.stop_days() == [0, 0, 12, 10] and tab.is_visible("Suggested stops")
+    expect crew.stop_days() == [10, 12, 0, 0] and tab.is_visible("Suggested stops")
     expect tab.texts(css(".stop .when span")) == ["Mar 10", "Mar 12", "Mar 15"]
     tab.click("Approve these stops")
-    expect crew.stop_days() == [0, 15, 12, 10]
+    expect crew.stop_days() == [10, 12, 15, 0]
 
     // The next one starts from the new speed, and needs no warning.
     tab.click("Give the boat's position")
     expect tab.value("Km a day from there") == "50" and tab.value("Moored tonight at km") == ""
     tab.type("Moored tonight at km", "210")
     tab.click("Save the position")
-    expect tab.is_visible("Moored km 210") and crew.stop_days() == [0, 15, 12, 10]
+    expect tab.is_visible("Moored km 210") and crew.stop_days() == [10, 12, 15, 0]
   })
 }
 
@@ -418,7 +416,7 @@ test "saying that the boat is on time at its stop calls off nothing" with test_t
     wait_until(march(10))
     tab = crew.admin.open_tab(crew.address("downriver"))
     give_position(tab, 380, sails_on: 11)
-    expect tab.count(css("dialog")) == 0 and crew.stop_days() == [0, 0, 12, 10]
+    expect tab.count(css("dialog")) == 0 and crew.stop_days() == [10, 12, 0, 0]
     expect tab.is_visible("Approved stops") and not crew.board().plan.awaits_approval
     expect tab.texts(css(".facts dd")) == ["2 days", "0 days", "0 days", "Mar 16"]
     expect tab.texts(css(".timeline h3"))[1..4]
@@ -438,7 +436,7 @@ test "nor does saying that it's moored where it waits for a stop" with test_tabs
     tab = crew.admin.open_tab(crew.address("downriver"))
     sails_on = each(14, 13)
     give_position(tab, 250, sails_on)
-    expect tab.count(css("dialog")) == 0 and crew.stop_days() == [0, 15, 13, 10]
+    expect tab.count(css("dialog")) == 0 and crew.stop_days() == [10, 13, 15, 0]
     expect tab.texts(css(".facts dd")) == ["3 days", "1 day", "0 days", "Mar 18"]
     expect tab.texts(css(".moored p"))
       == ["Sails on Mar {sails_on} at 100 km a day, with 2 of 4 spare days used."]
@@ -576,6 +574,6 @@ test "a supervisor can turn a new suggestion down" with test_tabs {
     tab = crew.admin.open_tab(crew.address("downriver"))
     tab.click("Keep the approved stops")
     tab.click("Approve these stops")
-    expect crew.stop_days() == [0, 0, 12, 0] and not crew.board().plan.awaits_approval
+    expect crew.stop_days() == [0, 12, 0, 0] and not crew.board().plan.awaits_approval
   })
 }
