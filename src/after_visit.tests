@@ -2,6 +2,7 @@
 import test_tabs { BrowserTab, css }
 import server/scenarios { wait }
 import ../share/census { tally_of }
+import ../share/progress { Progress }
 import ../share/trip { march }
 import ./main { play }
 import ./screens { record_visit, type_report }
@@ -42,6 +43,26 @@ test "a correction that raises the counted after a visit asks first, and one of 
     for button in ["Send report", "Count 28"] { tab.click(button) }
     expect crew.row("Cajual").tally == tally_of(24, 6, march(13), "Fishing")
     expect crew.row("Cajual").progress.counted == 28 and tab.count(css("dialog")) == 0
+  })
+}
+
+test "with no signal, the form refuses fewer absent than the visit found, and nothing waits" {
+  play(() => {
+    (crew, tab) = at_cajual()
+    record_visit(tab, "Cajual", 4)
+    tab.set_network(:offline)
+    open_report(tab)
+    type_report(tab, 27, 3)
+    tab.click("Remove group 1")
+    expect tab.value("All expected home by") == "2027-03-13"
+    tab.click("Send report")
+    expect tab.is_visible("The second visit found 4 of the absent, so there can't be fewer.")
+    wait(15s)
+    expect tab.count(css(".outbox")) == 0
+
+    tab.set_network(:ok)
+    wait(1m)
+    expect crew.row("Cajual").progress == Progress { counted: 24, absent: 6 }
   })
 }
 

@@ -8,7 +8,7 @@ import ./crew { Crew }
 import ./main { play }
 import ./screens { found_field, send_report, type_report }
 import ./setup
-import ./stages { at_cajual }
+import ./stages { at_cajual, wait_until }
 
 with scenarios, test_tabs
 
@@ -33,6 +33,25 @@ test "a visit's dialog says that its stop was called off, and offers the report 
     }
 
     expect tab.count(css("dialog")) == 0 and tab.is_enabled("Edit Cajual")
+  })
+}
+
+test "a visit's dialog says that its stop was put off, and has its count again on the new day" {
+  set_time_limit(3m)
+  play(() => {
+    (crew, tab) = at_cajual()
+    tab.click("Record visit Cajual")
+    tab.type(found_field, "10")
+    crew.admin.send(crew.positioning(300, march(14)))
+    crew.approve_suggestion()
+    wait(15s)
+    expect tab.has_text(css("dialog"), "The stop here has moved to Mar 14")
+    expect not tab.is_visible(role(:button, "Send")) and not tab.is_visible(found_field)
+
+    wait_until(march(14))
+    expect tab.is_visible(found_field) and tab.value(found_field) == "10"
+    tab.click("Send")
+    expect crew.row("Cajual").progress.counted == 30
   })
 }
 

@@ -216,6 +216,25 @@ test "a supervisor tries other stops, and can't approve too many" with test_tabs
   })
 }
 
+test "a supervisor approves the trip with no stops, which calls each of them off" with test_tabs {
+  play(() => {
+    crew = planned()
+    tab = crew.admin.open_tab(crew.address("downriver"))
+    for name in ["Dourado", "Cajual", "Bacuri"] { tab.click("Stop at {name}") }
+    tab.click("Approve with no stops")
+    expect tab.is_visible("No stops ahead") and not crew.board().plan.awaits_approval
+    expect tab.texts(css(".facts dd")) == ["0 days", "0 days", "4 days", "Mar 14"]
+
+    tab.click("Logbook")
+    expect tab.texts(css(".logbook span"))[..4] == [
+      "The stop at Bacuri on Mar 15 was called off",
+      "The stop at Cajual on Mar 13 was called off",
+      "The stop at Dourado on Mar 10 was called off",
+      "Approved the trip with no stops",
+    ]
+  })
+}
+
 type Few = Int where 0 <= it <= 5
 
 // What's reported at a settlement, and whether the supervisor presses its box or picks its last
@@ -457,6 +476,55 @@ test "a boat that sails later than the day after its stop is late" with test_tab
     expect tab.is_visible("This position calls off Cajual on Mar 13 and Bacuri on Mar 15.")
     tab.click("Save and call off")
     expect crew.suggested() == ["Cajual 15: 10", "Bacuri 17: 7"]
+  })
+}
+
+test "a boat that's on time all the way changes no stop, and uses just the days that were planned"
+    with test_tabs {
+  play(() => {
+    crew = planned()
+    for (today, km) in [(10, 380), (12, 250), (13, 250), (15, 150)] {
+      wait_until(march(today))
+      crew.admin.send(crew.positioning(km, march(today + 1)))
+      expect crew.stop_days() == [10, 13, 15, 0]
+    }
+
+    tab = crew.admin.open_tab(crew.address("downriver"))
+    expect tab.is_visible("Approved stops") and not crew.board().plan.awaits_approval
+    expect tab.texts(css(".facts dd")) == ["3 days", "1 day", "0 days", "Mar 18"]
+    expect tab.texts(css(".moored p"))
+      == ["Sails on Mar 16 at 100 km a day, with 4 of 4 spare days used."]
+  })
+}
+
+test "a boat that's on time and then late keeps the stop that it made, and the days that it used"
+    with test_tabs {
+  play(() => {
+    crew = planned()
+    for (today, sails_on) in [(12, 14), (14, 15)] {
+      wait_until(march(today))
+      crew.admin.send(crew.positioning(250, march(sails_on)))
+    }
+
+    expect crew.stop_days() == [10, 13, 0, 0] and crew.row("Bacuri").was_called_off
+    expect crew.suggested() == ["Bacuri 16: 7"]
+    expect crew.ana.open_tab(crew.address("downriver")).texts(css(".moored p"))
+      == ["Sails on Mar 15 at 100 km a day, with 3 of 4 spare days used."]
+  })
+}
+
+test "if the stop that the boat is waiting for is called off, its position can be given again" {
+  play(() => {
+    crew = planned()
+    wait_until(march(12))
+    crew.admin.send(crew.positioning(250, march(14)))
+    wait_until(march(12), at: 20h)
+    crew.report("Cajual", 30, 0)
+    expect crew.stop_days() == [10, 0, 15, 0]
+
+    crew.admin.send(crew.positioning(250, march(13)))
+    expect crew.approved() == ["Bacuri 15: 7"]
+    expect crew.suggested() == ["Bacuri 14: 7", "Ariá 16: 5"]
   })
 }
 
