@@ -5,7 +5,7 @@ import server/scenarios { anonymous, wait }
 import server/two_worlds
 import ../share/census { Place, TallyV1, tally_of }
 import ../share/trip { Position, Trip, march, purus }
-import ./account { joined, signed_in }
+import ./account { signed_in }
 import ./crew { Crew, set_up_purus, set_up_river }
 import ./main { play }
 import ./people { awaited, invited }
@@ -115,7 +115,7 @@ const only_for_admins = """
 // This is called for each of two users, on one server. If the test can't make an export work, it
 // prints a line to add here, and a release waits for that.
 fn set_up_users(name: Str) -> Customer {
-  (signed_out, admin) = (joined("old-{name}"), signed_in("admin"))
+  (signed_out, admin) = (invited("old-{name}").0, signed_in("admin"))
   river_id = admin.send(Server.rivers.add(Trip { ..purus(), river: name }))
   admin.send(Server.setup.add_places(river_id, [Place { name, km: 50, households: 12 }]))
   (user, _) = invited(name, :team, river_id)

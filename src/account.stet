@@ -1,8 +1,6 @@
-// Joining, signing in, and a user's own account.
+// Signing in, and a user's own account.
 import calls
 import server/backend { Password, Session, User }
-import ../share/joining { anyone_may_join }
-import ./account_mail
 import ./roles { Role }
 import ./state { database, State }
 
@@ -22,10 +20,8 @@ export query me(user: User, db: State) -> Me {
   }
 }
 
-// The page calls this twice: the first call mails a code, and the second brings it. Without that, a
-// stranger could take someone's address, and be given their records by staff who go by it. The
-// function that's passed last runs in the transaction that adds the user. It can refuse them or
-// save rows.
+// The page never calls this. It's here so that whoever asks to join is told why they can't.
+// allow(unread): without these parameters, the request would be refused as a malformed one.
 export mutation join(
   edit session: Session,
   name: UserName,
@@ -35,11 +31,7 @@ export mutation join(
 ) by anyone {
   safe to repeat
 
-  if not anyone_may_join { fail calls.forbidden("You need an invitation to join.") }
-  account_mail.check_can_send()
-  backend.sign_up_with_code(edit session, email, password, code, database, (draft, user) => {
-    draft.state.names.insert(user.id, name)
-  })
+  fail calls.forbidden("You need an invitation to join.")
 }
 
 export mutation sign_in(edit session: Session, email: Text, password: Password) by anyone {

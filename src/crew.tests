@@ -1,4 +1,6 @@
 // Helpers for the scenes, which set a river up and call the server as its people would.
+// `Server.FILE.NAME(…)` makes the call that the page would. A client's `send` sends it and returns
+// the result, or fails as it would on the page. `post_call` returns the whole reply.
 import calls { Edit, ExportCall, Seen }
 import uuid
 import server/scenarios { TestClient }

@@ -3,9 +3,9 @@ import time { Date }
 import server/scenarios
 import ../share/census { tally_of }
 import ../share/trip { march, purus }
-import ./account { joined }
 import ./crew { set_up_purus }
 import ./main { play }
+import ./people { invited }
 import ./stages { under_way }
 
 with scenarios, test_tabs
@@ -32,7 +32,7 @@ test "the logbook has each entry and decision, and the stops that they called of
       "Cajual: 23 counted, 7 absent, home by Mar 11",
     ]
     expect tab.texts(css(".logbook small")).map(it => Text(it.cut(',').0))[1..3] == ["ana", "Admin"]
-    expect joined("caio").send(Server.logbook.page(crew.river_id, "")) fails e
+    expect invited("caio").0.send(Server.logbook.page(crew.river_id, "")) fails e
       and e.kind is :not_found
   })
 }

@@ -2,9 +2,10 @@ import test_tabs { css }
 import server/scenarios
 import ../share/census { Place }
 import ../share/trip { Trip, march, purus }
-import ./account { joined, signed_in }
+import ./account { signed_in }
 import ./crew { Crew, set_up_purus }
 import ./main { play }
+import ./people { invited }
 import ./screens { column }
 import ./setup
 import ./stages { wait_until }
@@ -29,7 +30,7 @@ test "a supervisor adds a river, and is told of a mistake first" with scenarios,
 
 test "a team member can't add a river" with scenarios {
   play(() => {
-    expect joined("ana").send(Server.rivers.add(purus())) fails e and e.kind is :forbidden
+    expect invited("ana").0.send(Server.rivers.add(purus())) fails e and e.kind is :forbidden
   })
 }
 
@@ -98,6 +99,6 @@ test "a team member lands on their river's board, if they have one" with scenari
     crew = set_up_two_rivers()
     expect crew.ana.open_tab("/").address() == crew.address("board")
     expect column(crew.ana.open_tab("/no-report"), 1) == ["Ariá", "Dourado"]
-    expect joined("caio").open_tab("/").has_text(css("main"), "You aren't on a river yet.")
+    expect invited("caio").0.open_tab("/").has_text(css("main"), "You aren't on a river yet.")
   })
 }

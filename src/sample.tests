@@ -1,7 +1,7 @@
 import test_tabs { BrowserTab, css }
 import server/scenarios
 import ../share/census { Place }
-import ./account { joined, signed_in }
+import ./account { signed_in }
 import ./crew { set_up_purus }
 import ./main { play }
 import ./people { invited }
@@ -16,7 +16,7 @@ with scenarios, test_tabs
 test "a supervisor loads the samples once, and can remove them" {
   play(() => {
     admin = signed_in("admin")
-    expect joined("ana").send(Server.sample.load()) fails e and e.kind is :forbidden
+    expect invited("ana").0.send(Server.sample.load()) fails e and e.kind is :forbidden
     tab = admin.open_tab("/")
     tab.click("Load sample rivers")
     expect tab.texts(css(".card h2 a")) == ["Rio Purus", "Rio Juruá", "Rio Negro"]
