@@ -230,7 +230,7 @@ data Row { river: River }
 
 Row is Bytes { is_saved = true }
 
-// The last release without groups wrote this.
+// A release from before there were groups wrote this.
 const older_row = """
   8171918725047e4301632a6a2f77a3b148c682ad427d4c1e00f0c2c1a3680643616e61861b104269127f71914fc59ef2
   19900146426572757269044550757275731997511864e000a307502d442f9c43d85d186fb6e12afa82c60d997d82ad42

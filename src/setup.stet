@@ -87,7 +87,7 @@ export mutation set_place(
   river_id: Text,
   id: Text,
   change: Edit<Place>,
-  // allow(unchecked-edit): a page from the last release sends none, and was shown none.
+  // allow(unchecked-edit): a page from before the form showed the findings sends none.
   seen: Seen<Findings?> = Seen.of(none),
 ) -> Place {
   // A new total does to the report and the stop just what the supervisor was shown.

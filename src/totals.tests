@@ -218,7 +218,7 @@ test "a total isn't corrected over a report that the supervisor hasn't seen, but
   })
 }
 
-test "a page from the last release, which shows no absent, changes a total only with no report" {
+test "a page from before the form showed the absent changes a total only with no report" {
   play(() => {
     crew = planned()
     aria = crew.listing("Ariá")
