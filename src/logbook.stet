@@ -1,4 +1,5 @@
-// A river's logbook, which keeps what each entry and each decision replaced.
+// A river's logbook, which keeps what each entry and each decision replaced. A change that's logged
+// is saved here too, so that the river and its logbook agree.
 import server/backend { Tx, User }
 import server/private_rows { Private }
 import ./access
@@ -8,8 +9,8 @@ import ./state { DatedStop, LogLine, State }
 
 pub type Event = state.Event
 
-// Saves the river, and logs the event along with any stop that it has called off.
-pub fn save(
+// Saves `changed` as the river, and logs the event along with any stop that it has called off.
+pub fn save_river(
   edit db: State,
   edit tx: Tx,
   river_id: Str,
@@ -20,6 +21,12 @@ pub fn save(
   claim db.rivers.row(river_id) == Private(river_id, old changed)
   claim identical(db.postings, (old db).postings)
   claim tx.user_id == (old tx).user_id and tx.role == (old tx).role and tx.now == (old tx).now
+
+  // This follows from the claims above, but the prover doesn't work out by itself what's inside a
+  // private row. Without it, `State.rules` isn't proved of the mutations that call this.
+  claim if access.may_see(db, tx.user_id, tx.role, river_id) {
+    access.river_to_change(db, tx, river_id) == old changed
+  }
 
   write(edit db, edit tx, river_id, event)
   for stop in called_off(earlier, changed) { write(edit db, edit tx, river_id, :called_off(stop)) }

@@ -46,7 +46,5 @@ fn take_in(edit db: State, edit tx: Tx, sent: Dispatch) {
 
   name = saved.settlements[saved.index_of(sent.settlement_id)].place.name
   entry = if sent.entry is :report(tally) { Entry.report(tally.joined()) } else { sent.entry }
-  spec to_save = changed
-  logbook.save(edit db, edit tx, sent.river_id, saved, changed, :entered(name, entry))
-  prove access.river_to_change(db, tx, sent.river_id) == to_save
+  logbook.save_river(edit db, edit tx, sent.river_id, saved, changed, :entered(name, entry))
 }

@@ -36,9 +36,7 @@ export mutation approve(
 
   var changed = saved
   changed.approve(choices, Stamp { user_id: tx.user_id, at: tx.now })
-  spec to_save = changed
-  logbook.save(edit db, edit tx, river_id, saved, changed, :approved(dated_stops(changed)))
-  prove access.river_to_change(db, tx, river_id) == to_save
+  logbook.save_river(edit db, edit tx, river_id, saved, changed, :approved(dated_stops(changed)))
 }
 
 // Nothing calls this. It has the claims of `approve`, which would swamp the proof of the store's
@@ -94,9 +92,7 @@ export mutation keep_stops(
   check_is_current(seen, saved, tx.now)
 
   kept = River { ..saved, approval: Stamp { user_id: tx.user_id, at: tx.now }, has_news: false }
-  spec to_save = kept
-  logbook.save(edit db, edit tx, river_id, saved, kept, :approved(dated_stops(saved)))
-  prove access.river_to_change(db, tx, river_id) == to_save
+  logbook.save_river(edit db, edit tx, river_id, saved, kept, :approved(dated_stops(saved)))
 }
 
 fn check_is_current(seen: Seen<Basis>, saved: River, now: Moment) {
@@ -142,7 +138,5 @@ export mutation set_position(
     )
   }
 
-  spec to_save = changed
-  logbook.save(edit db, edit tx, river_id, saved, changed, :position_given(position))
-  prove access.river_to_change(db, tx, river_id) == to_save
+  logbook.save_river(edit db, edit tx, river_id, saved, changed, :position_given(position))
 }

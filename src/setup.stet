@@ -52,9 +52,7 @@ export mutation set_trip(
   if new_trip != saved.trip {
     var changed = saved
     changed.set_trip(new_trip, trip.local_day(tx.now))
-    spec to_save = changed
-    logbook.save(edit db, edit tx, river_id, saved, changed, :trip_changed(new_trip))
-    prove access.river_to_change(db, tx, river_id) == to_save
+    logbook.save_river(edit db, edit tx, river_id, saved, changed, :trip_changed(new_trip))
   }
 
   new_trip
@@ -113,15 +111,13 @@ export mutation set_place(
 
   var changed = saved
   changed.set_place(id, place, trip.local_day(tx.now))
-  spec to_save = changed
   if now != was and changed.settlements[changed.index_of(id)].findings() is some(findings) {
     correction = Correction { name: place.name, was, now, findings }
-    logbook.save(edit db, edit tx, river_id, saved, changed, :total_corrected(correction))
+    logbook.save_river(edit db, edit tx, river_id, saved, changed, :total_corrected(correction))
   } else {
     db.put_river(river_id, changed)
   }
 
-  prove access.river_to_change(db, tx, river_id) == to_save
   place
 }
 
