@@ -3,7 +3,9 @@
 must only panic explicitly
 
 part best_plan
+part boat
 part fieldwork
+part offer
 part position
 part promises
 part register

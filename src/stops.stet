@@ -1,172 +1,10 @@
 // The second stops on a river's return trip: where there could be one, and approving them.
 part of river
 
-// Where the timetable puts the boat on a given day. The settlements `behind` are past planning for:
-// it has left them, or has begun its stop there. Those `ahead` are in the order that new stops
-// would take. `days_used` counts from the start of the river's route.
-pub data Boat { behind: List<Settlement>, ahead: List<Settlement>, days_used: Size }
-
-pub fn River.boat(self, today: Date) -> Boat {
-  spec km = @km_reached(today)
-  claim result.behind == @settlements.filter(it => not it.is_ahead_of(km, today))
-  claim is_permutation(result.ahead, @settlements.filter(it => it.is_ahead_of(km, today)))
-  claim result.behind.size + result.ahead.size == @settlements.size
-  claim is_in_stopping_order(result.ahead)
-  claim result.days_used == @days_used_on_route(today)
-  claim stops_end_by(@route(), result.behind, result.days_used)
-  claim result.can_reach_all_ahead(@route(), today)
-  claim if @last_position() is none
-      and today < @trip.leaves_on
-      and @settlements.all(it => it.stop?.found is none) {
-    result.behind.is_empty() and result.days_used == 0
-  }
-
-  reached = @km_reached(today)
-  var behind = List<Settlement>(), ahead = List<Settlement>()
-  for settlement in @settlements {
-    if settlement.is_ahead_of(reached, today) {
-      ahead.push(settlement)
-    } else {
-      behind.push(settlement)
-    }
-  }
-
-  ahead = @as_listed(ahead)
-  ahead.sort_by(it => (-it.place.km, it.first_home() is none, it.first_home() else today))
-  Boat { behind, ahead, days_used: @days_used_on_route(today) }
-}
-
-// The days used are just those of the stops and waits behind the boat, and of any wait where it is.
-fn River.days_used_on_route(self, today: Date) -> Size {
-  spec km = @km_reached(today)
-  claim result <= @route().spare_days
-  claim every settlement in @settlements { settlement.days_so_far(@route(), km, today) <= result }
-  claim result == 0
-    or any settlement in @settlements { settlement.days_so_far(@route(), km, today) == result }
-
-  (route, reached) = (@route(), @km_reached(today))
-  var used: Size = 0
-  for settlement in @settlements {
-    used = max(used, settlement.days_so_far(route, reached, today))
-  }
-
-  used
-}
-
-fn Settlement.days_so_far(self, route: Trip, km_reached: Int, today: Date) -> Int {
-  if @is_ahead_of(km_reached, today) {
-    route.days_used_by(@place.km, today)
-  } else {
-    @days_gone(route)
-  }
-}
-
-// The highest km that the boat has yet to leave.
-fn River.km_reached(self, today: Date) -> Int {
-  claim result <= @highest_km()
-  claim every settlement in @settlements {
-    settlement.has_no_stop_by(today) or result <= settlement.place.km
-  }
-
-  claim every settlement in @settlements {
-    settlement.place.km > result
-      or @route().days_used_by(settlement.place.km, today) <= @route().spare_days
-  }
-
-  // It's never put further down than it can be, which would hide a candidate.
-  claim @has_come_down_to(result, today)
-
-  route = @route()
-  var reached: Int = @highest_km(), used = 0
-  for i, settlement in @settlements {
-    invariant reached <= @highest_km() and @has_come_down_to(reached, today)
-    invariant 0 <= used <= route.spare_days
-    invariant every k in 0..i { @settlements[k].days_gone(route) <= used }
-    invariant every k in 0..i {
-      @settlements[k].has_no_stop_by(today) or reached <= @settlements[k].place.km
-    }
-
-    invariant every k in 0..i {
-      @settlements[k].place.km > reached
-        or @settlements.get(i)?.place.km == @settlements[k].place.km
-        or route.days_used_by(@settlements[k].place.km, today) <= route.spare_days
-    }
-
-    km = settlement.place.km
-    used = max(used, settlement.days_gone(route))
-    if not settlement.has_no_stop_by(today) { reached = min(reached, km) }
-    is_last_here = @settlements.get(i + 1)?.place.km != km
-    if is_last_here and route.days_used_by(km, today) > used {
-      prove has_left(@settlements, km, route, today)
-      reached = min(reached, km - 1)
-    }
-  }
-
-  reached
-}
-
-// Whether that's its last position, or a stop whose day has come, or just below a settlement that
-// it has had time to leave.
-spec fn River.has_come_down_to(self, km: Int, today: Date) -> Bool {
-  km == @highest_km() or any settlement in @settlements {
-    (km == settlement.place.km and not settlement.has_no_stop_by(today))
-      or (km == settlement.place.km - 1
-        and has_left(@settlements, settlement.place.km, @route(), today))
-  }
-}
-
-// A stop uses its spare day as soon as that day begins, since the team may be out of signal.
-fn Settlement.is_ahead_of(self, km_reached: Int, today: Date) -> Bool {
-  @place.km <= km_reached and @has_no_stop_by(today)
-}
-
-fn Settlement.first_home(self) -> Date? { @report?.tally.groups.first()?.home_on }
-
-// Downstream, and at one km, with the settlement whose first group is home sooner first.
-spec fn is_in_stopping_order(settlements: [Settlement]) -> Bool {
-  opaque
-
-  every i, first in settlements {
-    every j in i + 1..settlements.size {
-      settlements[j].place.km <= first.place.km
-        and if settlements[j].place.km == first.place.km
-            and settlements[j].first_home() is some(later) {
-              first.first_home() is some(sooner) and sooner <= later
-            }
-    }
-  }
-}
-
-spec fn Boat.can_reach_all_ahead(self, route: Trip, today: Date) -> Bool {
-  every settlement in @ahead {
-    settlement.has_no_stop_by(today)
-      and settlement.place.km <= route.turn_km
-      and route.days_used_by(settlement.place.km, today) <= @days_used
-  }
-}
-
-// The boat doesn't go back above its last position.
-fn River.highest_km(self) -> Km {
-  min(@route().turn_km, @confirmation?.position.km else @route().turn_km)
-}
-
-// The spare days that are gone on the whole trip.
-pub fn River.days_used(self, today: Date) -> Int {
-  (@mooring?.days_used else 0) + @days_used_on_route(today)
-}
-
 // Whether its stop, if it has one, is still to come.
 fn Settlement.has_no_stop_by(self, today: Date) -> Bool {
   stop = @stop else return true
   today < stop.day and stop.found is none
-}
-
-// Whether the boat has had time to sail past that km, after every stop and wait there or above.
-spec fn has_left(settlements: [Settlement], km: Km, route: Trip, today: Date) -> Bool {
-  days_over = route.days_used_by(km, today)
-  days_over > 0 and every settlement in settlements {
-    settlement.place.km < km or settlement.days_gone(route) < days_over
-  }
 }
 
 // The spare days that are sure to be gone when the boat leaves here.
@@ -176,67 +14,6 @@ fn Settlement.days_gone(self, route: Trip) -> Int {
 
   // The trip may have been changed since, but the boat never waits longer than it can spare.
   min(route.days_used_by(@place.km, day), route.spare_days)
-}
-
-pub fn River.outlook(self, today: Date) -> Outlook {
-  // Each candidate is a settlement that's still ahead of the boat.
-  claim every candidate in result.candidates {
-    any settlement in @boat(today).ahead {
-      settlement.id == candidate.id and settlement.candidate(@route()) == candidate
-    }
-  }
-
-  boat = @boat(today)
-  Outlook {
-    candidates: candidates_in(boat.ahead, @route()),
-    days_used: boat.days_used,
-    spare_days: @route().spare_days,
-  }
-}
-
-pub fn River.basis(self, today: Date) -> Basis {
-  Basis {
-    trip: @route(),
-    mooring: @mooring,
-    confirmation: @confirmation,
-    outlook: @outlook(today),
-    booked: booked(@boat(today).ahead).sorted_by(it => it.day),
-  }
-}
-
-pub fn booked(settlements: [Settlement]) -> List<Booking> {
-  settlements.filter_map(it => it.booking())
-}
-
-fn Settlement.booking(self) -> Booking? {
-  day = try @stop?.day
-  Booking { id: @id, km: @place.km, day, caught: try @report?.tally.home_by(day) }
-}
-
-fn candidates_in(settlements: [Settlement], route: Trip) -> List<Candidate> {
-  settlements.filter_map(it => it.candidate(route))
-}
-
-// Returns none unless some group is home while the boat could still be here.
-fn Settlement.candidate(self, route: Trip) -> Candidate? {
-  tally = try @report?.tally
-  waits = tally.groups.filter_map(group => wait_for(group, tally, @place.km, route))
-  if waits.is_empty() { return none }
-  Candidate { id: @id, km: @place.km, absent: tally.absent, waits }
-}
-
-fn wait_for(group: Group, tally: Tally, km: Km, route: Trip) -> Wait? {
-  require census.households_in(tally.groups) == tally.absent
-
-  home_on = try group.home_on
-  ready_after = max(0, route.days_used_by(km, home_on))
-  if ready_after >= route.spare_days { return none }
-  Wait { home_on, households: tally.home_by(home_on), ready_after }
-}
-
-// The stop that these choices ask for here, if it's on offer.
-fn Settlement.call_for(self, choices: [Choice], route: Trip) -> Call? {
-  @candidate(route)?.call_for(choices)
 }
 
 // Replaces the stops that are still ahead with these, each on the first day that it can be with its

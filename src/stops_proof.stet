@@ -1,10 +1,6 @@
 // What the proof of `Boat.replanned` keeps track of. `planned` is the part that it has done.
 part of river
 
-spec fn chosen(settlements: [Settlement], route: Trip, choices: [Choice]) -> [Call] {
-  candidates_in(settlements, route).filter_map(candidate => candidate.call_for(choices))
-}
-
 spec fn are_replanned(
   planned: [Settlement],
   ahead: [Settlement],
@@ -219,47 +215,4 @@ proof fn chosen_add_up(
     == planner.days_gone(then, planner.days_gone(first, used))
 
   planner.days_gone_add_up(first, then, used)
-}
-
-// On any of the spare days, a candidate's groups tell what a stop there catches.
-proof fn Settlement.candidate_catches(self, route: Trip, day: Date) {
-  require 0 <= route.days_used_by(@place.km, day) < route.spare_days
-
-  spec home = @report?.tally.home_by(day) else 0
-  claim (@candidate(route)?.caught_on(day) else 0) == home
-  claim if home > 0 {
-    @candidate(route) is some(candidate)
-      and any wait in candidate.waits { wait.home_on <= day and wait.households == home }
-  }
-
-  tally = @report?.tally else return
-  prove every group in tally.groups {
-    if group.home_on is some(home_on) and home_on <= day { tally.home_by(home_on) <= home }
-  } by {
-    more_are_home(tally, group.home_on else day, day)
-  }
-
-  if @candidate(route) is some(candidate) {
-    prove every wait in candidate.waits {
-      if wait.home_on <= day { wait.households <= home }
-    }
-  }
-
-  dates = tally.groups.filter(it => it.is_home_by(day)).map(it => it.home_on else day)
-  if dates.max() is some(last) {
-    more_are_home(tally, day, last)
-    prove any group in tally.groups { group.home_on == last }
-    prove @candidate(route) is some(candidate)
-      and any wait in candidate.waits { wait.home_on == last and wait.households == home }
-  } else {
-    prove every group in tally.groups { not group.is_home_by(day) }
-  }
-}
-
-proof fn more_are_home(tally: Tally, day: Date, other: Date) {
-  require every group in tally.groups {
-    if group.is_home_by(day) { group.is_home_by(other) }
-  }
-
-  claim tally.home_by(day) <= tally.home_by(other)
 }
