@@ -2,6 +2,8 @@
 // on its type, which no mutation can skip.
 must only panic explicitly
 
+part approval
+part approval_proof
 part best_plan
 part boat
 part fieldwork
@@ -10,7 +12,6 @@ part position
 part promises
 part register
 part stops
-part stops_proof
 part trip_change
 
 import calls

@@ -1,10 +1,17 @@
-// The second stops on a river's return trip: where there could be one, and approving them.
+// What every feature needs of a stop: whether it's made, calling it off, and the days that it
+// takes.
 part of river
 
 // Whether its stop, if it has one, is still to come.
 fn Settlement.has_no_stop_by(self, today: Date) -> Bool {
   stop = @stop else return true
   today < stop.day and stop.found is none
+}
+
+// Calls its stop off, and notes until when the boat may have waited for it.
+fn Settlement.without_stop(self, today: Date) -> Settlement {
+  stop = @stop else return self
+  Settlement { ..self, stop: none, called_off_on: if stop.day < today { stop.day } else { today } }
 }
 
 // The spare days that are sure to be gone when the boat leaves here.
@@ -14,157 +21,6 @@ fn Settlement.days_gone(self, route: Trip) -> Int {
 
   // The trip may have been changed since, but the boat never waits longer than it can spare.
   min(route.days_used_by(@place.km, day), route.spare_days)
-}
-
-// Replaces the stops that are still ahead with these, each on the first day that it can be with its
-// group home.
-pub fn River.approve(edit self, choices: [Choice], stamp: Stamp) {
-  spec approved_on = trip.local_day(stamp.at)
-  claim @settlements.size == (old @settlements).size
-  claim @trip == old @trip and @mooring == old @mooring
-
-  // It's refused only if the stops aren't candidates or don't fit, and then nothing changes.
-  claim succeeds == (old self).allows(choices, approved_on)
-  claim if fails { self == old self }
-
-  claim if succeeds { @is_approved_from(old self, choices, approved_on) }
-
-  // Approving changes no report, and loses no stop or visit that a team has made.
-  claim @keeps_made_stops(old self, approved_on)
-  claim has_all_fieldwork(@settlements, old @settlements)
-
-  today = trip.local_day(stamp.at)
-  if not @outlook(today).offers(choices) {
-    fail calls.invalid("A stop has to be ahead of the boat, where families will be home in time.")
-  }
-
-  boat = @boat(today)
-  planned = boat.replanned(@route(), choices, today)
-  proof @can_go_on_with(boat, planned, choices, today)
-  prove (boat.behind + planned)[boat.behind.size..] == planned
-  proof boat.makes_stops_as_asked(planned, @outlook(today), @route(), choices)
-  prove @basis(today).timetable_for(choices)
-    == basis.timetable(@route(), chosen(boat.ahead, @route(), choices), boat.days_used)
-
-  listed = @as_listed(@settlements).map(it => it.id)
-  self = River {
-    ..self,
-    settlements: boat.behind + planned,
-    listed,
-    approval: stamp,
-    has_news: false,
-  }
-}
-
-// This and the next three are opaque, which keeps them out of the proof of the store's rules.
-spec fn River.allows(self, choices: [Choice], today: Date) -> Bool {
-  opaque
-
-  @outlook(today).allows(choices)
-}
-
-// What's behind the boat stays as it was. Ahead of it there are just the stops that were asked for,
-// none on a day that has gone, with the days and the numbers that the page works out.
-spec fn River.is_approved_from(self, earlier: River, choices: [Choice], today: Date) -> Bool {
-  opaque
-
-  boat = earlier.boat(today)
-  if boat.behind.size > @settlements.size { return false }
-  ahead = @settlements[boat.behind.size..]
-  @settlements[..boat.behind.size] == boat.behind
-    and are_replanned(ahead, boat.ahead, choices, today)
-    and are_as_chosen(ahead, choices, earlier.route(), boat.days_used)
-    and booked(ahead) == earlier.basis(today).timetable_for(choices)
-}
-
-spec fn has_all_fieldwork(later: [Settlement], earlier: [Settlement]) -> Bool {
-  opaque
-
-  every was in earlier {
-    any now in later {
-      now.id == was.id
-        and now.place == was.place
-        and now.report == was.report
-        and now.stop?.found == was.stop?.found
-    }
-  }
-}
-
-// Whether each choice has a stop, and each stop is on the first day that it can be for one of them.
-spec fn are_as_chosen(ahead: [Settlement], choices: [Choice], route: Trip, days_used: Int) -> Bool {
-  opaque
-
-  (every choice in choices { has_stop_at(ahead, choice.id) }) and every i, settlement in ahead {
-    settlement.stop is none
-      or any choice in choices { is_on_first_day(ahead, i, choice, route, days_used) }
-  }
-}
-
-spec fn has_stop_at(settlements: [Settlement], id: Text) -> Bool {
-  any settlement in settlements { settlement.id == id and settlement.stop is not none }
-}
-
-// Whether the stop at `at` has that choice's group home, and couldn't be a day sooner: they come
-// home that day, or the boat sails straight to it, from where it is now or from the stop before.
-spec fn is_on_first_day(
-  ahead: [Settlement],
-  at: Int,
-  choice: Choice,
-  route: Trip,
-  days_used: Int,
-) -> Bool {
-  require 0 <= at < ahead.size
-
-  before = ahead[at].days_before_stop(route) else return false
-  day = ahead[at].stop?.day else return false
-  ahead[at].id == choice.id
-    and before >= days_used
-    and day >= choice.waits_for
-    and (day == choice.waits_for
-      or before == days_used
-      or any i in 0..at { ahead[i].days_before_stop(route) == before - 1 })
-}
-
-// The settlements ahead, with just those stops.
-fn Boat.replanned(self, route: Trip, choices: [Choice], today: Date) -> List<Settlement> {
-  proved require @can_reach_all_ahead(route, today)
-
-  spec stops = chosen(@ahead, route, choices)
-  claim succeeds == planner.fits(stops, @days_used, route.spare_days)
-  claim if succeeds {
-    are_replanned(result, @ahead, choices, today)
-      and stops_fit(route, result)
-      and booked(result) == basis.timetable(route, stops, @days_used)
-  }
-
-  claim if succeeds { @has_stops_as_asked(result, route, choices) }
-  claim if succeeds { result.all(it => it.stops_after(route, @days_used - 1)) }
-
-  var planned = List<Settlement>(), used: Int = @days_used
-  for i, settlement in @ahead {
-    invariant planned.size == i and used >= @days_used
-    invariant stops_fit(route, planned) and stops_end_by(route, planned, used)
-    invariant @has_stops_as_asked(planned, route, choices)
-
-    // This is what ties the saved stops to the dates and numbers that a supervisor is shown.
-    invariant @follows_timetable(planned, route, choices, used)
-    invariant used == @days_used or any k in 0..i { planned[k].days_before_stop(route) == used - 1 }
-
-    proof @timetable_goes_on(planned, route, choices, used)
-    if settlement.call_for(choices, route) is some(call) {
-      used = call.wait.days_after(used)
-      if used > route.spare_days {
-        fail calls.invalid("Those stops don't fit within the spare days.")
-      }
-
-      stop = Stop { day: route.day_at(settlement.place.km, used - 1) }
-      planned.push(Settlement { ..settlement, stop, called_off_on: none })
-    } else {
-      planned.push(settlement.without_stop(today))
-    }
-  }
-
-  planned
 }
 
 // Whether the `earlier` river's recorded visits are still here, and so are its stops whose day has
@@ -188,9 +44,4 @@ spec fn stops_end_by(route: Trip, settlements: [Settlement], days_used: Int) -> 
   every settlement in settlements {
     if settlement.days_before_stop(route) is some(before) { before < days_used }
   }
-}
-
-fn Settlement.without_stop(self, today: Date) -> Settlement {
-  stop = @stop else return self
-  Settlement { ..self, stop: none, called_off_on: if stop.day < today { stop.day } else { today } }
 }

@@ -1,27 +1,95 @@
-// What the proof of `Boat.replanned` keeps track of. `planned` is the part that it has done.
+// The lemmas that approval.stet is proved with.
 part of river
 
-spec fn are_replanned(
+// ## For `River.approve`
+
+// The settlements behind the boat, and then those ahead with their new stops, make a sound river.
+proof fn River.can_go_on_with(
+  self,
+  boat: Boat,
   planned: [Settlement],
-  ahead: [Settlement],
   choices: [Choice],
   today: Date,
-) -> Bool {
-  opaque
+) {
+  require boat == @boat(today) and are_replanned(planned, boat.ahead, choices, today)
+  require stops_fit(@route(), planned)
+  require planned.all(it => it.stops_after(@route(), boat.days_used - 1))
 
-  planned.size == ahead.size
-    and every i, settlement in planned { settlement.is_replanned(ahead[i], choices, today) }
+  spec whole = boat.behind + planned
+  claim whole.size == @settlements.size
+  claim is_downstream(@trip, whole)
+  claim stops_fit(@route(), whole)
+  claim days_stay_used(@trip, @mooring, whole)
+
+  km = @km_reached(today)
+  permutation_partition(
+    @settlements,
+    it => not it.is_ahead_of(km, today),
+    it => it.is_ahead_of(km, today),
+  )
+  prove every left in boat.behind { left.place.km >= km }
+  prove every next in boat.ahead { next.place.km <= km and @settlements.has(next) }
+  prove every next in planned {
+    next.place.km <= km
+      and next.days_confirmed <= (@mooring?.days_used else 0)
+      and not next.stops_before(@route().leaves_on)
+  }
+
+  prove is_downstream(@trip, planned)
+  behind_is_downstream(@trip, @settlements, km, today)
+  stops_behind_fit(@route(), @settlements, km, today)
+  days_behind_stay_used(@trip, @mooring, @settlements, km, today)
 }
 
-spec fn Settlement.is_replanned(self, earlier: Settlement, choices: [Choice], today: Date) -> Bool {
-  @id == earlier.id
-    and @place == earlier.place
-    and @report == earlier.report
-    and @days_confirmed == earlier.days_confirmed
-    and @stop?.found == earlier.stop?.found
-    and (@stop is none
-      or (choices.any(it => it.id == @id) and @stop is some(stop) and stop.day >= today))
+proof fn behind_is_downstream(whole: Trip, settlements: [Settlement], km: Int, today: Date) {
+  require is_downstream(whole, settlements)
+  claim is_downstream(whole, settlements.filter(it => not it.is_ahead_of(km, today)))
+
+  if not settlements.is_empty() { behind_is_downstream(whole, settlements[1..], km, today) }
 }
+
+proof fn stops_behind_fit(route: Trip, settlements: [Settlement], km: Int, today: Date) {
+  require stops_fit(route, settlements)
+  claim stops_fit(route, settlements.filter(it => not it.is_ahead_of(km, today)))
+
+  if not settlements.is_empty() { stops_behind_fit(route, settlements[1..], km, today) }
+}
+
+proof fn days_behind_stay_used(
+  whole: Trip,
+  mooring: Mooring?,
+  settlements: [Settlement],
+  km: Int,
+  today: Date,
+) {
+  require days_stay_used(whole, mooring, settlements)
+  claim days_stay_used(whole, mooring, settlements.filter(it => not it.is_ahead_of(km, today)))
+
+  if not settlements.is_empty() {
+    days_behind_stay_used(whole, mooring, settlements[1..], km, today)
+  }
+}
+
+// If the choices are on offer, each has a stop, and each stop is one of theirs.
+proof fn Boat.makes_stops_as_asked(
+  self,
+  planned: [Settlement],
+  outlook: Outlook,
+  route: Trip,
+  choices: [Choice],
+) {
+  require outlook.candidates == candidates_in(@ahead, route) and outlook.offers(choices)
+  require planned.size == @ahead.size and @has_stops_as_asked(planned, route, choices)
+  claim are_as_chosen(planned, choices, route, @days_used)
+
+  prove every choice in choices { has_stop_at(planned, choice.id) } by {
+    prove any i in 0..@ahead.size {
+      @ahead[i].id == choice.id and @ahead[i].call_for(choices, route) is not none
+    }
+  }
+}
+
+// ## For the loop in `Boat.replanned`, where `planned` is the part that it has done
 
 spec fn Boat.has_stops_as_asked(
   self,
@@ -110,92 +178,6 @@ proof fn Boat.timetable_goes_on(
         and next.report == here.report
         and next.stop?.day == day {
       booked([next]) == [booking]
-    }
-  }
-}
-
-// The settlements behind the boat, and then those ahead with their new stops, make a sound river.
-proof fn River.can_go_on_with(
-  self,
-  boat: Boat,
-  planned: [Settlement],
-  choices: [Choice],
-  today: Date,
-) {
-  require boat == @boat(today) and are_replanned(planned, boat.ahead, choices, today)
-  require stops_fit(@route(), planned)
-  require planned.all(it => it.stops_after(@route(), boat.days_used - 1))
-
-  spec whole = boat.behind + planned
-  claim whole.size == @settlements.size
-  claim is_downstream(@trip, whole)
-  claim stops_fit(@route(), whole)
-  claim days_stay_used(@trip, @mooring, whole)
-
-  km = @km_reached(today)
-  permutation_partition(
-    @settlements,
-    it => not it.is_ahead_of(km, today),
-    it => it.is_ahead_of(km, today),
-  )
-  prove every left in boat.behind { left.place.km >= km }
-  prove every next in boat.ahead { next.place.km <= km and @settlements.has(next) }
-  prove every next in planned {
-    next.place.km <= km
-      and next.days_confirmed <= (@mooring?.days_used else 0)
-      and not next.stops_before(@route().leaves_on)
-  }
-
-  prove is_downstream(@trip, planned)
-  behind_is_downstream(@trip, @settlements, km, today)
-  stops_behind_fit(@route(), @settlements, km, today)
-  days_behind_stay_used(@trip, @mooring, @settlements, km, today)
-}
-
-proof fn behind_is_downstream(whole: Trip, settlements: [Settlement], km: Int, today: Date) {
-  require is_downstream(whole, settlements)
-  claim is_downstream(whole, settlements.filter(it => not it.is_ahead_of(km, today)))
-
-  if not settlements.is_empty() { behind_is_downstream(whole, settlements[1..], km, today) }
-}
-
-proof fn stops_behind_fit(route: Trip, settlements: [Settlement], km: Int, today: Date) {
-  require stops_fit(route, settlements)
-  claim stops_fit(route, settlements.filter(it => not it.is_ahead_of(km, today)))
-
-  if not settlements.is_empty() { stops_behind_fit(route, settlements[1..], km, today) }
-}
-
-proof fn days_behind_stay_used(
-  whole: Trip,
-  mooring: Mooring?,
-  settlements: [Settlement],
-  km: Int,
-  today: Date,
-) {
-  require days_stay_used(whole, mooring, settlements)
-  claim days_stay_used(whole, mooring, settlements.filter(it => not it.is_ahead_of(km, today)))
-
-  if not settlements.is_empty() {
-    days_behind_stay_used(whole, mooring, settlements[1..], km, today)
-  }
-}
-
-// If the choices are on offer, each has a stop, and each stop is one of theirs.
-proof fn Boat.makes_stops_as_asked(
-  self,
-  planned: [Settlement],
-  outlook: Outlook,
-  route: Trip,
-  choices: [Choice],
-) {
-  require outlook.candidates == candidates_in(@ahead, route) and outlook.offers(choices)
-  require planned.size == @ahead.size and @has_stops_as_asked(planned, route, choices)
-  claim are_as_chosen(planned, choices, route, @days_used)
-
-  prove every choice in choices { has_stop_at(planned, choice.id) } by {
-    prove any i in 0..@ahead.size {
-      @ahead[i].id == choice.id and @ahead[i].call_for(choices, route) is not none
     }
   }
 }
