@@ -10,6 +10,7 @@ part fieldwork
 part offer
 part position
 part promises
+part refit
 part register
 part stops
 part trip_change
