@@ -25,11 +25,11 @@ pub fn Basis.bookings_at(self, choices: [Choice]) -> List<Booking> {
   stops = @outlook.stops_at(choices)
   var bookings = List<Booking>(), used: Int = @outlook.days_used
   for i, stop in stops {
-    invariant used == planner.days_gone(stops[..i], @outlook.days_used)
+    invariant used == planner.route_days_after(stops[..i], @outlook.days_used)
     invariant bookings == timetable(@trip, stops[..i], @outlook.days_used)
 
-    proof planner.days_gone_add_up(stops[..i], [stop], @outlook.days_used)
-    used = stop.wait.days_after(used)
+    proof planner.route_days_add_up(stops[..i], [stop], @outlook.days_used)
+    used = stop.wait.route_days_after(used)
     bookings.push(booking(stop, @trip.day_at(stop.at.km, used - 1)))
   }
 
@@ -42,12 +42,12 @@ fn booking(stop: Call, day: Date) -> Booking {
 
 // Whether these stops catch more than the approved ones, or as many in fewer spare days.
 pub fn Basis.would_gain_by(self, stops: [Booking]) -> Bool {
-  (caught(stops), @days_gone_after(@booked)) > (caught(@booked), @days_gone_after(stops))
+  (caught(stops), @route_days_after(@booked)) > (caught(@booked), @route_days_after(stops))
 }
 
 fn caught(stops: [Booking]) -> Int { stops.sum(it => it.caught) }
 
-fn Basis.days_gone_after(self, stops: [Booking]) -> Int {
+fn Basis.route_days_after(self, stops: [Booking]) -> Int {
   last = stops.last() else return @outlook.days_used
   @trip.days_used_by(last.km, last.day) + 1
 }
@@ -57,8 +57,8 @@ pub spec fn Basis.timetable_for(self, choices: [Choice]) -> [Booking] {
 }
 
 // Each stop is on the last of the spare days that are gone when the boat leaves it.
-pub spec fn timetable(route: Trip, stops: [Call], days_used: Int) -> [Booking] {
+pub spec fn timetable(route: Trip, stops: [Call], route_days_used: Int) -> [Booking] {
   last = stops.last() else return []
-  day = route.date_at(last.at.km, planner.days_gone(stops, days_used) - 1)
-  timetable(route, stops[..stops.size - 1], days_used) + [booking(last, day)]
+  day = route.date_at(last.at.km, planner.route_days_after(stops, route_days_used) - 1)
+  timetable(route, stops[..stops.size - 1], route_days_used) + [booking(last, day)]
 }

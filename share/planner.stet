@@ -1,5 +1,6 @@
 // Chooses where to stop on the way back, and which group of families to wait for there. It counts
 // in spare days: each stop uses one, and so does each day of waiting for families to come home.
+// They are all route days, as trip.stet has it.
 part planner_proof
 
 import time { Date }
@@ -10,8 +11,8 @@ import ./trip { Km, SpareDays }
 // whether on stops further up or by waiting. `households` includes the groups that are home sooner.
 pub data Wait { home_on: Date, households: Count, ready_after: SpareDays }
 
-// The spare days that are gone when the boat leaves, if it had used `days_used` when it came.
-pub fn Wait.days_after(self, days_used: Int) -> Int { max(days_used, @ready_after) + 1 }
+// The spare days that are gone when the boat leaves, if `used` were gone when it came.
+pub fn Wait.route_days_after(self, used: Int) -> Int { max(used, @ready_after) + 1 }
 
 // A settlement that the boat could stop at, with its earliest group first. The planner has no use
 // for `km` or `absent`, but a supervisor is shown a stop's date and "7 of 9" from them, so an
@@ -86,7 +87,7 @@ pub fn Outlook.suggestion(self) -> List<Call> {
     if used <= @spare_days
         and best_from(@candidates[i..], used, best[i + 1], @spare_days).1 is some(wait) {
       stops.push(Call { at: candidate, wait })
-      used = wait.days_after(used)
+      used = wait.route_days_after(used)
     }
   }
 
@@ -143,7 +144,7 @@ fn best_from(
     invariant (best.households, -best.stops, -best.days)
       == rank(best_among(candidates, count, used, spare_days), used)
 
-    rest = below.get(wait.days_after(used)) else continue
+    rest = below.get(wait.route_days_after(used)) else continue
     stopping = Score {
       households: rest.households + wait.households,
       stops: rest.stops + 1,

@@ -74,23 +74,24 @@ pub proof fn choice_is_among(stops: [Call], candidates: [Candidate]) {
 }
 
 pub spec fn fits(stops: [Call], used: Int, spare_days: Int) -> Bool {
-  stops.is_empty() or days_gone(stops, used) <= spare_days
+  stops.is_empty() or route_days_after(stops, used) <= spare_days
 }
 
 // The spare days that are gone after the last stop. The boat waits at each until its group is home,
 // and then spends a day there.
-pub spec fn days_gone(stops: [Call], used: Int) -> Int {
+pub spec fn route_days_after(stops: [Call], used: Int) -> Int {
   claim result >= used
 
   stop = stops.first() else return used
-  days_gone(stops[1..], max(used, stop.wait.ready_after) + 1)
+  route_days_after(stops[1..], max(used, stop.wait.ready_after) + 1)
 }
 
-pub proof fn days_gone_add_up(upper: [Call], lower: [Call], used: Int) {
-  claim days_gone(upper + lower, used) == days_gone(lower, days_gone(upper, used))
+pub proof fn route_days_add_up(upper: [Call], lower: [Call], used: Int) {
+  claim route_days_after(upper + lower, used)
+    == route_days_after(lower, route_days_after(upper, used))
 
   if upper.first() is some(stop) {
-    days_gone_add_up(upper[1..], lower, max(used, stop.wait.ready_after) + 1)
+    route_days_add_up(upper[1..], lower, max(used, stop.wait.ready_after) + 1)
   }
 }
 
@@ -99,7 +100,7 @@ pub spec fn awaited(stops: [Call]) -> Int { stops.sum(stop => Int(stop.wait.hous
 
 // More households rank higher, then fewer stops, and then fewer days.
 spec fn rank(stops: [Call], used: Int) -> (Int, Int, Int) {
-  (awaited(stops), -stops.size, -days_gone(stops, used))
+  (awaited(stops), -stops.size, -route_days_after(stops, used))
 }
 
 // Tries every way at each settlement, which would take far too long to run.

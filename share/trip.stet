@@ -1,4 +1,10 @@
 // A river's trip. Places on it are measured in kilometers from the port, so downstream is less.
+//
+// The *route* is the part of the trip that the timetable now follows. It runs from the last position
+// that didn't just confirm the timetable, or else from the turning point. So spare days are counted
+// in two ways, and a count's name says which:
+// - *trip days* are the spare days used since the turning point
+// - *route days* are those used since the route began
 import time { Date }
 
 // A form shows the message that follows each `where`.
@@ -28,8 +34,8 @@ pub data Position { km: Km, sails_on: Day, km_per_day: Speed }
 // A position, with the day that it was given and the spare days that were used by that night.
 pub data Mooring { position: Position, day: Date, days_used: SpareDays }
 
-// The rest of the trip, as if the boat turned back at its mooring with the spare days that it had
-// left. Whatever is counted in spare days of this trip leaves out those that were used before it.
+// The route, which is a Trip too: it's as if the boat turned back at its mooring, with the spare days
+// that it had left. The methods below count from a Trip's own start, so a route's give route days.
 pub fn Trip.onward_from(self, mooring: Mooring?) -> Trip {
   require (mooring?.days_used else 0) <= @spare_days
 

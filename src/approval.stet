@@ -29,7 +29,7 @@ pub fn River.approve(edit self, choices: [Choice], stamp: Stamp) {
   prove (boat.behind + planned)[boat.behind.size..] == planned
   proof boat.makes_stops_as_asked(planned, @outlook(today), @route(), choices)
   prove @basis(today).timetable_for(choices)
-    == basis.timetable(@route(), chosen(boat.ahead, @route(), choices), boat.days_used)
+    == basis.timetable(@route(), chosen(boat.ahead, @route(), choices), boat.route_days_used)
 
   listed = @as_listed(@settlements).map(it => it.id)
   self = River {
@@ -46,29 +46,32 @@ fn Boat.replanned(self, route: Trip, choices: [Choice], today: Date) -> List<Set
   proved require @can_reach_all_ahead(route, today)
 
   spec stops = chosen(@ahead, route, choices)
-  claim succeeds == planner.fits(stops, @days_used, route.spare_days)
+  claim succeeds == planner.fits(stops, @route_days_used, route.spare_days)
   claim if succeeds {
     are_replanned(result, @ahead, choices, today)
       and stops_fit(route, result)
-      and booked(result) == basis.timetable(route, stops, @days_used)
+      and booked(result) == basis.timetable(route, stops, @route_days_used)
   }
 
   claim if succeeds { @has_stops_as_asked(result, route, choices) }
-  claim if succeeds { result.all(it => it.stops_after(route, @days_used - 1)) }
+  claim if succeeds {
+    result.all(it => it.stops_after(route, @route_days_used - 1))
+  }
 
-  var planned = List<Settlement>(), used: Int = @days_used
+  var planned = List<Settlement>(), used: Int = @route_days_used
   for i, settlement in @ahead {
-    invariant planned.size == i and used >= @days_used
+    invariant planned.size == i and used >= @route_days_used
     invariant stops_fit(route, planned) and stops_end_by(route, planned, used)
     invariant @has_stops_as_asked(planned, route, choices)
 
     // This is what ties the saved stops to the dates and numbers that a supervisor is shown.
     invariant @follows_timetable(planned, route, choices, used)
-    invariant used == @days_used or any k in 0..i { planned[k].days_before_stop(route) == used - 1 }
+    invariant used == @route_days_used
+      or any k in 0..i { planned[k].route_days_before_stop(route) == used - 1 }
 
     proof @timetable_goes_on(planned, route, choices, used)
     if settlement.call_for(choices, route) is some(call) {
-      used = call.wait.days_after(used)
+      used = call.wait.route_days_after(used)
       if used > route.spare_days {
         fail calls.invalid("Those stops don't fit within the spare days.")
       }
@@ -102,7 +105,7 @@ spec fn River.is_approved_from(self, earlier: River, choices: [Choice], today: D
   ahead = @settlements[boat.behind.size..]
   @settlements[..boat.behind.size] == boat.behind
     and are_replanned(ahead, boat.ahead, choices, today)
-    and are_as_chosen(ahead, choices, earlier.route(), boat.days_used)
+    and are_as_chosen(ahead, choices, earlier.route(), boat.route_days_used)
     and booked(ahead) == earlier.basis(today).timetable_for(choices)
 }
 
@@ -120,12 +123,17 @@ spec fn has_all_fieldwork(later: [Settlement], earlier: [Settlement]) -> Bool {
 }
 
 // Whether each choice has a stop, and each stop is on the first day that it can be for one of them.
-spec fn are_as_chosen(ahead: [Settlement], choices: [Choice], route: Trip, days_used: Int) -> Bool {
+spec fn are_as_chosen(
+  ahead: [Settlement],
+  choices: [Choice],
+  route: Trip,
+  route_days_used: Int,
+) -> Bool {
   opaque
 
   (every choice in choices { has_stop_at(ahead, choice.id) }) and every i, settlement in ahead {
     settlement.stop is none
-      or any choice in choices { is_on_first_day(ahead, i, choice, route, days_used) }
+      or any choice in choices { is_on_first_day(ahead, i, choice, route, route_days_used) }
   }
 }
 
@@ -140,18 +148,18 @@ spec fn is_on_first_day(
   at: Int,
   choice: Choice,
   route: Trip,
-  days_used: Int,
+  route_days_used: Int,
 ) -> Bool {
   require 0 <= at < ahead.size
 
-  before = ahead[at].days_before_stop(route) else return false
+  before = ahead[at].route_days_before_stop(route) else return false
   day = ahead[at].stop?.day else return false
   ahead[at].id == choice.id
-    and before >= days_used
+    and before >= route_days_used
     and day >= choice.waits_for
     and (day == choice.waits_for
-      or before == days_used
-      or any i in 0..at { ahead[i].days_before_stop(route) == before - 1 })
+      or before == route_days_used
+      or any i in 0..at { ahead[i].route_days_before_stop(route) == before - 1 })
 }
 
 // Whether only the stops have changed, with each one asked for and none on a day that has gone.

@@ -13,7 +13,7 @@ proof fn River.can_go_on_with(
 ) {
   require boat == @boat(today) and are_replanned(planned, boat.ahead, choices, today)
   require stops_fit(@route(), planned)
-  require planned.all(it => it.stops_after(@route(), boat.days_used - 1))
+  require planned.all(it => it.stops_after(@route(), boat.route_days_used - 1))
 
   spec whole = boat.behind + planned
   claim whole.size == @settlements.size
@@ -80,7 +80,7 @@ proof fn Boat.makes_stops_as_asked(
 ) {
   require outlook.candidates == candidates_in(@ahead, route) and outlook.offers(choices)
   require planned.size == @ahead.size and @has_stops_as_asked(planned, route, choices)
-  claim are_as_chosen(planned, choices, route, @days_used)
+  claim are_as_chosen(planned, choices, route, @route_days_used)
 
   prove every choice in choices { has_stop_at(planned, choice.id) } by {
     prove any i in 0..@ahead.size {
@@ -99,7 +99,7 @@ spec fn Boat.has_stops_as_asked(
 ) -> Bool {
   planned.size <= @ahead.size and every i, settlement in planned {
     if @ahead[i].call_for(choices, route) is some(call) {
-      is_on_first_day(planned, i, call.choice(), route, @days_used)
+      is_on_first_day(planned, i, call.choice(), route, @route_days_used)
     } else {
       settlement.stop is none
     }
@@ -118,9 +118,9 @@ spec fn Boat.follows_timetable(
 
   if planned.size > @ahead.size { return false }
   stops = chosen(@ahead[..planned.size], route, choices)
-  used == planner.days_gone(stops, @days_used)
-    and planner.fits(stops, @days_used, route.spare_days)
-    and booked(planned) == basis.timetable(route, stops, @days_used)
+  used == planner.route_days_after(stops, @route_days_used)
+    and planner.fits(stops, @route_days_used, route.spare_days)
+    and booked(planned) == basis.timetable(route, stops, @route_days_used)
 }
 
 // What the next settlement has to be for that to stay true, and when no plan can fit.
@@ -137,7 +137,7 @@ proof fn Boat.timetable_goes_on(
   claim if here.call_for(choices, route) is some(call) {
     after = max(used, call.wait.ready_after) + 1
     if after > route.spare_days {
-      not planner.fits(chosen(@ahead, route, choices), @days_used, route.spare_days)
+      not planner.fits(chosen(@ahead, route, choices), @route_days_used, route.spare_days)
     } else {
       every next: Settlement {
         if next.id == here.id
@@ -155,8 +155,8 @@ proof fn Boat.timetable_goes_on(
   }
 
   (upper, lower) = (@ahead[..planned.size], @ahead[planned.size + 1..])
-  chosen_add_up(upper, [here], route, choices, @days_used)
-  chosen_add_up(upper + [here], lower, route, choices, @days_used)
+  chosen_add_up(upper, [here], route, choices, @route_days_used)
+  chosen_add_up(upper + [here], lower, route, choices, @route_days_used)
   prove @ahead == upper + [here] + lower
   prove @ahead[..planned.size + 1] == upper + [here]
   prove every next: Settlement { booked(planned + [next]) == booked(planned) + booked([next]) }
@@ -165,13 +165,13 @@ proof fn Boat.timetable_goes_on(
   stops = chosen(upper, route, choices)
   after = max(used, call.wait.ready_after) + 1
   prove chosen([here], route, choices) == [call]
-  prove planner.days_gone(stops + [call], @days_used) == after
+  prove planner.route_days_after(stops + [call], @route_days_used) == after
   if after > route.spare_days { return }
   day = route.date_at(here.place.km, after - 1)
   here.candidate_catches(route, day)
   booking = Booking { id: here.id, km: here.place.km, day, caught: call.at.caught_on(day) }
-  prove basis.timetable(route, stops + [call], @days_used)
-    == basis.timetable(route, stops, @days_used) + [booking]
+  prove basis.timetable(route, stops + [call], @route_days_used)
+    == basis.timetable(route, stops, @route_days_used) + [booking]
   prove every next: Settlement {
     if next.id == here.id
         and next.place == here.place
@@ -193,8 +193,8 @@ proof fn chosen_add_up(
 
   spec (first, then) = (chosen(upper, route, choices), chosen(lower, route, choices))
   claim chosen(upper + lower, route, choices) == first + then
-  claim planner.days_gone(first + then, used)
-    == planner.days_gone(then, planner.days_gone(first, used))
+  claim planner.route_days_after(first + then, used)
+    == planner.route_days_after(then, planner.route_days_after(first, used))
 
-  planner.days_gone_add_up(first, then, used)
+  planner.route_days_add_up(first, then, used)
 }

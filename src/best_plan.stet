@@ -4,17 +4,17 @@ part of river
 
 // A plan has a day, or none, for each of the settlements ahead. This says whether a boat that has
 // used that many spare days could make all of its stops in that order, and find someone at each.
-spec fn is_possible(plan: [Date?], ahead: [Settlement], route: Trip, days_used: Int) -> Bool {
+spec fn is_possible(plan: [Date?], ahead: [Settlement], route: Trip, route_days_used: Int) -> Bool {
   if plan.size != ahead.size { return false }
   settlement = ahead.first() else return true
-  day = plan[0] else return is_possible(plan[1..], ahead[1..], route, days_used)
-  could_stop(settlement, day, route, days_used)
-    and is_possible(plan[1..], ahead[1..], route, spare_day(settlement, day, route) + 1)
+  day = plan[0] else return is_possible(plan[1..], ahead[1..], route, route_days_used)
+  could_stop(settlement, day, route, route_days_used)
+    and is_possible(plan[1..], ahead[1..], route, route_days_before(settlement, day, route) + 1)
 }
 
-spec fn could_stop(settlement: Settlement, day: Date, route: Trip, days_used: Int) -> Bool {
+spec fn could_stop(settlement: Settlement, day: Date, route: Trip, route_days_used: Int) -> Bool {
   found_on(settlement, day) > 0
-    and days_used <= spare_day(settlement, day, route) < route.spare_days
+    and route_days_used <= route_days_before(settlement, day, route) < route.spare_days
 }
 
 // The absent households that are expected home by that day.
@@ -29,8 +29,8 @@ spec fn found_on(settlement: Settlement, day: Date) -> Int {
   })
 }
 
-// Which spare day a stop would take, counting from 0.
-spec fn spare_day(settlement: Settlement, day: Date, route: Trip) -> Int {
+// Which of the route's spare days a stop would take, counting from 0.
+spec fn route_days_before(settlement: Settlement, day: Date, route: Trip) -> Int {
   sailed = max(0, route.turn_km - settlement.place.km) / route.km_per_day
   time.days_between(route.leaves_on, day) - sailed
 }
@@ -67,7 +67,7 @@ pub proof fn groups_are_offered_if_in_time(settlement: Settlement, route: Trip, 
   claim is_offered
     == (settlement.report is some(report)
       and report.tally.groups.any(it => it.home_on == home_on)
-      and max(0, spare_day(settlement, home_on, route)) < route.spare_days)
+      and max(0, route_days_before(settlement, home_on, route)) < route.spare_days)
 }
 
 pub proof fn no_plan_beats_the_suggestion(saved: River, today: Date, plan: [Date?]) {
@@ -75,18 +75,18 @@ pub proof fn no_plan_beats_the_suggestion(saved: River, today: Date, plan: [Date
   spec ahead = boat.ahead
   spec suggested = saved.outlook(today).suggestion()
   spec suggestion_catches =
-    basis.timetable(saved.route(), suggested, boat.days_used).sum(it => it.caught)
-  claim if is_possible(plan, ahead, saved.route(), boat.days_used) {
+    basis.timetable(saved.route(), suggested, boat.route_days_used).sum(it => it.caught)
+  claim if is_possible(plan, ahead, saved.route(), boat.route_days_used) {
     households_caught(plan, ahead) < suggestion_catches
       or (households_caught(plan, ahead) == suggestion_catches
         and plan.count(day => day is not none) >= suggested.size)
   }
 
-  if is_possible(plan, ahead, saved.route(), boat.days_used) {
-    plan_is_a_choice(plan, ahead, saved.route(), boat.days_used, boat.days_used)
+  if is_possible(plan, ahead, saved.route(), boat.route_days_used) {
+    plan_is_a_choice(plan, ahead, saved.route(), boat.route_days_used, boat.route_days_used)
     planner.suggestion_is_best(saved.outlook(today), stops_of(plan, ahead, saved.route()))
     planner.choice_is_among(suggested, saved.outlook(today).candidates)
-    stops_catch_their_groups(saved.route(), suggested, boat.days_used)
+    stops_catch_their_groups(saved.route(), suggested, boat.route_days_used)
   }
 }
 
@@ -115,7 +115,7 @@ pub proof fn possible_stops_are_allowed(
   spec boat = saved.boat(today)
   spec ahead = boat.ahead
 
-  require is_possible(plan, ahead, saved.route(), boat.days_used)
+  require is_possible(plan, ahead, saved.route(), boat.route_days_used)
   require follows_plan(choices, plan, ahead)
   require every i, choice in choices {
     choices[..i].all(other => other.id != choice.id)
@@ -124,7 +124,7 @@ pub proof fn possible_stops_are_allowed(
 
   claim saved.outlook(today).allows(choices)
 
-  choices_fit(choices, plan, ahead, saved.route(), boat.days_used, boat.days_used)
+  choices_fit(choices, plan, ahead, saved.route(), boat.route_days_used, boat.route_days_used)
 }
 
 // Whether each choice is at a stop of the plan, and for a group that's home by then.
@@ -169,10 +169,10 @@ proof fn plan_is_a_choice(
   plan: [Date?],
   ahead: [Settlement],
   route: Trip,
-  days_used: Int,
+  route_days_used: Int,
   used: Int,
 ) {
-  require is_possible(plan, ahead, route, days_used) and 0 <= used <= days_used
+  require is_possible(plan, ahead, route, route_days_used) and 0 <= used <= route_days_used
 
   spec stops = stops_of(plan, ahead, route)
   claim planner.is_choice(stops, candidates_in(ahead, route))
@@ -191,11 +191,11 @@ proof fn plan_is_a_choice(
       plan[1..],
       ahead[1..],
       route,
-      spare_day(settlement, day, route) + 1,
+      route_days_before(settlement, day, route) + 1,
       max(used, stop.wait.ready_after) + 1,
     )
   } else {
-    plan_is_a_choice(plan[1..], ahead[1..], route, days_used, used)
+    plan_is_a_choice(plan[1..], ahead[1..], route, route_days_used, used)
   }
 }
 
@@ -205,10 +205,10 @@ proof fn choices_fit(
   plan: [Date?],
   ahead: [Settlement],
   route: Trip,
-  days_used: Int,
+  route_days_used: Int,
   used: Int,
 ) {
-  require is_possible(plan, ahead, route, days_used) and 0 <= used <= days_used
+  require is_possible(plan, ahead, route, route_days_used) and 0 <= used <= route_days_used
   require follows_plan(choices, plan, ahead)
   claim planner.fits(chosen(ahead, route, choices), used, route.spare_days)
   claim every settlement in ahead {
@@ -227,7 +227,11 @@ proof fn choices_fit(
     plan[1..],
     ahead[1..],
     route,
-    if plan[0] is some(day) { spare_day(settlement, day, route) + 1 } else { days_used },
+    if plan[0] is some(day) {
+      route_days_before(settlement, day, route) + 1
+    } else {
+      route_days_used
+    },
     if call is some(stop) { max(used, stop.wait.ready_after) + 1 } else { used },
   )
 }
@@ -264,9 +268,9 @@ proof fn stops_catch_their_groups(route: Trip, stops: [Call], used: Int) {
 
   last = stops.last() else return
   upper = stops[..stops.size - 1]
-  planner.days_gone_add_up(upper, [last], used)
+  planner.route_days_add_up(upper, [last], used)
   stops_catch_their_groups(route, upper, used)
-  day = route.date_at(last.at.km, planner.days_gone(stops, used) - 1)
+  day = route.date_at(last.at.km, planner.route_days_after(stops, used) - 1)
   prove last.wait.home_on <= day
   prove last.at.caught_on(day) >= last.wait.households
 }

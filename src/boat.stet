@@ -3,8 +3,8 @@ part of river
 
 // Where the timetable puts the boat on a given day. The settlements `behind` are past planning for:
 // it has left them, or has begun its stop there. Those `ahead` are in the order that new stops
-// would take. `days_used` counts from the start of the river's route.
-pub data Boat { behind: List<Settlement>, ahead: List<Settlement>, days_used: Size }
+// would take.
+pub data Boat { behind: List<Settlement>, ahead: List<Settlement>, route_days_used: Size }
 
 pub fn River.boat(self, today: Date) -> Boat {
   spec km = @km_reached(today)
@@ -12,13 +12,13 @@ pub fn River.boat(self, today: Date) -> Boat {
   claim is_permutation(result.ahead, @settlements.filter(it => it.is_ahead_of(km, today)))
   claim result.behind.size + result.ahead.size == @settlements.size
   claim is_in_stopping_order(result.ahead)
-  claim result.days_used == @days_used_on_route(today)
-  claim stops_end_by(@route(), result.behind, result.days_used)
+  claim result.route_days_used == @route_days_used(today)
+  claim stops_end_by(@route(), result.behind, result.route_days_used)
   claim result.can_reach_all_ahead(@route(), today)
   claim if @last_position() is none
       and today < @trip.leaves_on
       and @settlements.all(it => it.stop?.found is none) {
-    result.behind.is_empty() and result.days_used == 0
+    result.behind.is_empty() and result.route_days_used == 0
   }
 
   reached = @km_reached(today)
@@ -33,7 +33,7 @@ pub fn River.boat(self, today: Date) -> Boat {
 
   ahead = @as_listed(ahead)
   ahead.sort_by(it => (-it.place.km, it.first_home() is none, it.first_home() else today))
-  Boat { behind, ahead, days_used: @days_used_on_route(today) }
+  Boat { behind, ahead, route_days_used: @route_days_used(today) }
 }
 
 // The highest km that the boat has yet to leave.
@@ -56,7 +56,7 @@ fn River.km_reached(self, today: Date) -> Int {
   for i, settlement in @settlements {
     invariant reached <= @highest_km() and @has_come_down_to(reached, today)
     invariant 0 <= used <= route.spare_days
-    invariant every k in 0..i { @settlements[k].days_gone(route) <= used }
+    invariant every k in 0..i { @settlements[k].route_days_on_leaving(route) <= used }
     invariant every k in 0..i {
       @settlements[k].has_no_stop_by(today) or reached <= @settlements[k].place.km
     }
@@ -68,7 +68,7 @@ fn River.km_reached(self, today: Date) -> Int {
     }
 
     km = settlement.place.km
-    used = max(used, settlement.days_gone(route))
+    used = max(used, settlement.route_days_on_leaving(route))
     if not settlement.has_no_stop_by(today) { reached = min(reached, km) }
     is_last_here = @settlements.get(i + 1)?.place.km != km
     if is_last_here and route.days_used_by(km, today) > used {
@@ -92,33 +92,38 @@ fn Settlement.is_ahead_of(self, km_reached: Int, today: Date) -> Bool {
 
 fn Settlement.first_home(self) -> Date? { @report?.tally.groups.first()?.home_on }
 
-// The spare days that are gone on the whole trip.
-pub fn River.days_used(self, today: Date) -> Int {
-  (@mooring?.days_used else 0) + @days_used_on_route(today)
+pub fn River.trip_days_used(self, today: Date) -> Int {
+  (@mooring?.days_used else 0) + @route_days_used(today)
 }
 
 // The days used are just those of the stops and waits behind the boat, and of any wait where it is.
-fn River.days_used_on_route(self, today: Date) -> Size {
+fn River.route_days_used(self, today: Date) -> Size {
   spec km = @km_reached(today)
   claim result <= @route().spare_days
-  claim every settlement in @settlements { settlement.days_so_far(@route(), km, today) <= result }
-  claim result == 0
-    or any settlement in @settlements { settlement.days_so_far(@route(), km, today) == result }
+  claim every settlement in @settlements {
+    settlement.route_days_by_today(@route(), km, today) <= result
+  }
+
+  claim result == 0 or any settlement in @settlements {
+    settlement.route_days_by_today(@route(), km, today) == result
+  }
 
   (route, reached) = (@route(), @km_reached(today))
   var used: Size = 0
   for settlement in @settlements {
-    used = max(used, settlement.days_so_far(route, reached, today))
+    used = max(used, settlement.route_days_by_today(route, reached, today))
   }
 
   used
 }
 
-fn Settlement.days_so_far(self, route: Trip, km_reached: Int, today: Date) -> Int {
+// Behind the boat, these are the days gone when it left. Ahead of it, they're those that would be
+// gone if it were there today.
+fn Settlement.route_days_by_today(self, route: Trip, km_reached: Int, today: Date) -> Int {
   if @is_ahead_of(km_reached, today) {
     route.days_used_by(@place.km, today)
   } else {
-    @days_gone(route)
+    @route_days_on_leaving(route)
   }
 }
 
@@ -138,7 +143,7 @@ spec fn River.has_come_down_to(self, km: Int, today: Date) -> Bool {
 spec fn has_left(settlements: [Settlement], km: Km, route: Trip, today: Date) -> Bool {
   days_over = route.days_used_by(km, today)
   days_over > 0 and every settlement in settlements {
-    settlement.place.km < km or settlement.days_gone(route) < days_over
+    settlement.place.km < km or settlement.route_days_on_leaving(route) < days_over
   }
 }
 
@@ -161,6 +166,6 @@ spec fn Boat.can_reach_all_ahead(self, route: Trip, today: Date) -> Bool {
   every settlement in @ahead {
     settlement.has_no_stop_by(today)
       and settlement.place.km <= route.turn_km
-      and route.days_used_by(settlement.place.km, today) <= @days_used
+      and route.days_used_by(settlement.place.km, today) <= @route_days_used
   }
 }

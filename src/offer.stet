@@ -12,7 +12,7 @@ pub fn River.outlook(self, today: Date) -> Outlook {
   boat = @boat(today)
   Outlook {
     candidates: candidates_in(boat.ahead, @route()),
-    days_used: boat.days_used,
+    days_used: boat.route_days_used,
     spare_days: @route().spare_days,
   }
 }

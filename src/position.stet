@@ -65,7 +65,7 @@ pub fn River.set_position(edit self, position: Position, today: Date) {
 
   @check_position(position, today)
 
-  sailed = @confirmed_down_to(position.km, today)
+  sailed = @sailed_down_to(position.km, today)
   days_used = sailed.map(it => it.days_confirmed).max() else 0
   mooring = Mooring { position, day: today, days_used }
   if @is_confirmed_by(position, today) {
@@ -97,8 +97,8 @@ fn River.is_confirmed_by(self, position: Position, today: Date) -> Bool {
 fn River.is_stopping_or_waiting_at(self, km: Km, today: Date) -> Bool {
   route = @route()
   spare_day = route.days_used_by(km, today)
-  has_arrived =
-    spare_day >= 0 and @settlements.all(it => it.place.km <= km or it.days_gone(route) <= spare_day)
+  has_arrived = spare_day >= 0
+    and @settlements.all(it => it.place.km <= km or it.route_days_on_leaving(route) <= spare_day)
   @settlements.any(it => {
     it.place.km == km
       and it.stop is some(stop)
@@ -129,8 +129,9 @@ fn River.check_position(self, position: Position, today: Date) {
   }
 }
 
-// The settlements, with the boat's stops and waits confirmed at or above `km`, and undone below it.
-fn River.confirmed_down_to(self, km: Km, today: Date) -> List<Settlement> {
+// The settlements, with the days of the boat's stops and waits noted at or above `km`, and undone
+// below it.
+fn River.sailed_down_to(self, km: Km, today: Date) -> List<Settlement> {
   claim result.size == @settlements.size
   claim every i, settlement in result {
     settlement == Settlement { ..@settlements[i], days_confirmed: settlement.days_confirmed }
@@ -148,27 +149,32 @@ fn River.confirmed_down_to(self, km: Km, today: Date) -> List<Settlement> {
     }
   }
 
-  var confirmed = List<Settlement>()
+  var sailed = List<Settlement>()
   for i, settlement in @settlements {
-    invariant every k, done in confirmed {
-      done.place.km < km or done.days_confirmed == @days_by_tonight(@settlements[k], today)
+    invariant every k, done in sailed {
+      done.place.km < km or done.days_confirmed == @trip_days_by_tonight(@settlements[k], today)
     }
 
-    days_confirmed = if settlement.place.km >= km { @days_by_tonight(settlement, today) } else { 0 }
-    confirmed.push(Settlement { ..settlement, days_confirmed })
+    days_confirmed = if settlement.place.km >= km {
+      @trip_days_by_tonight(settlement, today)
+    } else {
+      0
+    }
+
+    sailed.push(Settlement { ..settlement, days_confirmed })
   }
 
-  confirmed
+  sailed
 }
 
 // The spare days of the whole trip that are gone by tonight, after the boat's stop or wait there.
-fn River.days_by_tonight(self, settlement: Settlement, today: Date) -> Int {
+fn River.trip_days_by_tonight(self, settlement: Settlement, today: Date) -> Int {
   route = @route()
   is_to_come = settlement.stop is not none and settlement.has_no_stop_by(today)
   gone = if is_to_come {
     route.days_used_by(settlement.place.km, today) + 1
   } else {
-    settlement.days_gone(route)
+    settlement.route_days_on_leaving(route)
   }
 
   if gone > 0 { (@mooring?.days_used else 0) + gone } else { settlement.days_confirmed }

@@ -35,7 +35,7 @@ test "a slowed boat keeps the stops that it has made, recorded or not" {
   var voyage = three_stops()
   if each(true, false) { voyage.enter("Cajual", :second_visit(5), today: 12) }
   voyage.moor(200, today: 13, km_per_day: 50)
-  expect voyage.stop_days() == [10, 12, 0, 0] and voyage.days_used(march(13)) == 2
+  expect voyage.stop_days() == [10, 12, 0, 0] and voyage.trip_days_used(march(13)) == 2
   expect voyage.suggested(13) == ["Bacuri 15"]
   voyage.enter("Cajual", :second_visit(6), today: 13)
   expect voyage.settlements[1].stop?.found == 6
@@ -44,14 +44,14 @@ test "a slowed boat keeps the stops that it has made, recorded or not" {
 test "a boat that's on time keeps all of its stops" {
   var voyage = three_stops()
   voyage.moor(250, today: 12)
-  expect voyage.stop_days() == [10, 12, 14, 0] and voyage.days_used(march(12)) == 2
+  expect voyage.stop_days() == [10, 12, 14, 0] and voyage.trip_days_used(march(12)) == 2
   expect voyage.suggested(12) == ["Bacuri 14"]
 }
 
 test "a stop that the boat never got to is called off, and its day is spare again" {
   var voyage = three_stops()
   voyage.moor(300, today: 12)
-  expect voyage.stop_days() == [10, 0, 14, 0] and voyage.days_used(march(12)) == 1
+  expect voyage.stop_days() == [10, 0, 14, 0] and voyage.trip_days_used(march(12)) == 1
   expect voyage.suggested(12) == ["Cajual 13", "Bacuri 15"]
 }
 
@@ -68,14 +68,14 @@ test "a late start uses no spare day" {
   var voyage = three_stops()
   voyage.moor(400, today: 10, sails_on: 12)
   today = each(10, 11, 12)
-  expect voyage.stop_days() == [0, 0, 14, 0] and voyage.days_used(march(today)) == 0
+  expect voyage.stop_days() == [0, 0, 14, 0] and voyage.trip_days_used(march(today)) == 0
   expect voyage.suggested(today) == ["Cajual 13", "Bacuri 15", "Ariá 17"]
 }
 
 test "a boat that's ahead of time has passed a stop, and keeps the days that it has used" {
   var voyage = three_stops()
   voyage.moor(100, today: 13)
-  expect voyage.stop_days() == [10, 12, 0, 0] and voyage.days_used(march(13)) == 2
+  expect voyage.stop_days() == [10, 12, 0, 0] and voyage.trip_days_used(march(13)) == 2
   expect voyage.suggested(13).is_empty()
   expect voyage.set_trip(purus(spare_days: 1), march(13)) fails e
     and e.message == "The boat has already used 2 spare days."
@@ -93,11 +93,11 @@ test "days of waiting stay used only if the boat got there" {
   var voyage = purus_stopping_at(["Bacuri"])
   if each(true, false) {
     voyage.moor(150, today: 13, km_per_day: 90)
-    expect voyage.stop_days() == [0, 0, 14, 0] and voyage.days_used(march(13)) == 2
+    expect voyage.stop_days() == [0, 0, 14, 0] and voyage.trip_days_used(march(13)) == 2
   }
 
   voyage.moor(200, today: 13)
-  expect voyage.stop_days() == [0, 0, 14, 0] and voyage.days_used(march(13)) == 0
+  expect voyage.stop_days() == [0, 0, 14, 0] and voyage.trip_days_used(march(13)) == 0
   expect voyage.suggested(13) == ["Bacuri 14", "Ariá 16"]
 }
 
@@ -132,7 +132,7 @@ test "a settlement where the boat waited before its position can't be moved or r
     march(13),
   ) fails _
   voyage.moor(50, today: 14)
-  expect voyage.days_used(march(14)) == 2
+  expect voyage.trip_days_used(march(14)) == 2
 }
 
 // ## Positions that confirm the timetable
@@ -247,7 +247,8 @@ type Several = Int where 0 <= it <= 3
 data Order { km: Mark?, lost_days: Several, speed: Several?, is_replanned: Bool }
 
 fn River.home_on(self) -> Date {
-  @route().day_at(0, max(0, @settlements.map(it => it.days_gone(@route())).max() else 0))
+  @route()
+    .day_at(0, max(0, @settlements.map(it => it.route_days_on_leaving(@route())).max() else 0))
 }
 
 // There are up to two orders on each evening from March 10.
@@ -277,13 +278,13 @@ fn follow_orders(first_plan: Several, evenings: [(Order?, Order?)]) {
       voyage.set_position(position, march(today))
       if launch.is_on_time(position, earlier.settlements) {
         expect voyage.stop_days() == earlier.stop_days() and voyage.home_on() == earlier.home_on()
-        expect voyage.days_used(march(today)) == earlier.days_used(march(today))
+        expect voyage.trip_days_used(march(today)) == earlier.trip_days_used(march(today))
       } else {
         morning = none
         launch.moor(position, today, earlier.settlements)
         expect booked(voyage.settlements).map(it => it.id)
           == launch.keeps(earlier.settlements, today, 6)
-        expect voyage.days_used(march(today)) == launch.spent_at.size
+        expect voyage.trip_days_used(march(today)) == launch.spent_at.size
       }
 
       if not order.is_replanned { continue }

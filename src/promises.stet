@@ -52,16 +52,16 @@ pub proof fn stops_are_no_more_than_the_spare_days(saved: River) {
 // Each stop that the boat has made is among the days that it has used.
 pub proof fn made_stops_have_used_their_days(saved: River, today: Date) {
   claim saved.settlements.count(it => it.stop is some(stop) and stop.day <= today)
-    <= saved.days_used(today)
+    <= saved.trip_days_used(today)
 
-  count_stops(saved, saved.settlements.size, saved.days_used(today), today)
+  count_stops(saved, saved.settlements.size, saved.trip_days_used(today), today)
 }
 
 // How many of the whole trip's spare days are gone after the stop at `at`, or 0 if it has none.
-spec fn days_after_stop(saved: River, at: Int) -> Int {
+spec fn trip_days_after_stop(saved: River, at: Int) -> Int {
   require 0 <= at < saved.settlements.size
 
-  before = saved.settlements[at].days_before_stop(saved.route()) else return 0
+  before = saved.settlements[at].route_days_before_stop(saved.route()) else return 0
   if before < 0 {
     saved.settlements[at].days_confirmed
   } else {
@@ -74,20 +74,20 @@ spec fn stops_by(settlement: Settlement, last_day: Date?) -> Bool {
 }
 
 // Counts the stops up to `last_day`, or else all of them.
-proof fn count_stops(saved: River, end: Int, days_used: Int, last_day: Date?) {
-  require 0 <= end <= saved.settlements.size and days_used >= 0
+proof fn count_stops(saved: River, end: Int, trip_days_used: Int, last_day: Date?) {
+  require 0 <= end <= saved.settlements.size and trip_days_used >= 0
   require every i in 0..end {
-    if stops_by(saved.settlements[i], last_day) { days_after_stop(saved, i) <= days_used }
+    if stops_by(saved.settlements[i], last_day) { trip_days_after_stop(saved, i) <= trip_days_used }
   }
 
-  claim saved.settlements[..end].count(it => stops_by(it, last_day)) <= days_used
+  claim saved.settlements[..end].count(it => stops_by(it, last_day)) <= trip_days_used
 
   if end > 0 {
     is_counted = stops_by(saved.settlements[end - 1], last_day)
     count_stops(
       saved,
       end - 1,
-      if is_counted { days_after_stop(saved, end - 1) - 1 } else { days_used },
+      if is_counted { trip_days_after_stop(saved, end - 1) - 1 } else { trip_days_used },
       last_day,
     )
   }

@@ -23,22 +23,28 @@ fn refitted(settlements: [Settlement], route: Trip, today: Date) -> List<Settlem
     // `used` is the day after the latest of the stops so far that are on a spare day.
     invariant every k in 0..i {
       if settlements[k].is_on_a_spare_day(route)
-          and settlements[k].days_before_stop(route) is some(before) {
+          and settlements[k].route_days_before_stop(route) is some(before) {
         before < used
       }
     }
 
     invariant used == 0 or any k in 0..i {
-      settlements[k].is_on_a_spare_day(route) and settlements[k].days_before_stop(route) == used - 1
+      settlements[k].is_on_a_spare_day(route)
+        and settlements[k].route_days_before_stop(route) == used - 1
     }
 
-    invariant every k in 0..i { settlements[k].days_waited(route, today) <= waited }
-    invariant waited == 0 or any k in 0..i { settlements[k].days_waited(route, today) == waited }
+    invariant every k in 0..i {
+      settlements[k].route_days_if_called_off(route, today) <= waited
+    }
+
+    invariant waited == 0 or any k in 0..i {
+      settlements[k].route_days_if_called_off(route, today) == waited
+    }
 
     if settlement.was_made_before(route, today) {
       kept.push(settlement)
     } else if settlement.place.km <= route.turn_km
-        and settlement.days_before_stop(route) is some(before)
+        and settlement.route_days_before_stop(route) is some(before)
         and used <= before < route.spare_days {
       used = before + 1
       is_out_of_reach = before < waited and settlement.has_no_stop_by(today)
@@ -51,7 +57,7 @@ fn refitted(settlements: [Settlement], route: Trip, today: Date) -> List<Settlem
       )
     }
 
-    waited = max(waited, settlement.days_waited(route, today))
+    waited = max(waited, settlement.route_days_if_called_off(route, today))
   }
 
   kept
@@ -63,8 +69,8 @@ fn Settlement.was_made_before(self, route: Trip, today: Date) -> Bool {
 }
 
 // The spare days that are gone by waiting here, which stay gone even if its stop is called off.
-fn Settlement.days_waited(self, route: Trip, today: Date) -> Int {
-  @without_stop(today).days_gone(route)
+fn Settlement.route_days_if_called_off(self, route: Trip, today: Date) -> Int {
+  @without_stop(today).route_days_on_leaving(route)
 }
 
 // ## What the claims above mean, and those of `set_trip` and `set_position`
@@ -84,8 +90,9 @@ spec fn are_in_order(settlements: [Settlement]) -> Bool {
 // up.
 spec fn are_in_reach(settlements: [Settlement], route: Trip, today: Date) -> Bool {
   every i, settlement in settlements {
-    if settlement.has_no_stop_by(today) and settlement.days_before_stop(route) is some(before) {
-      every k in 0..i { settlements[k].days_gone(route) <= before }
+    if settlement.has_no_stop_by(today)
+        and settlement.route_days_before_stop(route) is some(before) {
+      every k in 0..i { settlements[k].route_days_on_leaving(route) <= before }
     }
   }
 }
@@ -93,7 +100,7 @@ spec fn are_in_reach(settlements: [Settlement], route: Trip, today: Date) -> Boo
 // Whether that route has the stop on one of its spare days.
 spec fn Settlement.is_on_a_spare_day(self, route: Trip) -> Bool {
   @place.km <= route.turn_km
-    and @days_before_stop(route) is some(before)
+    and @route_days_before_stop(route) is some(before)
     and 0 <= before < route.spare_days
 }
 
@@ -103,7 +110,7 @@ spec fn still_fits(settlements: [Settlement], at: Int, route: Trip) -> Bool {
 
   settlements[at].is_on_a_spare_day(route) and every i in 0..at {
     if settlements[i].is_on_a_spare_day(route)
-        and settlements[i].days_before_stop(route) is some(before) {
+        and settlements[i].route_days_before_stop(route) is some(before) {
       settlements[at].stops_after(route, before)
     }
   }
@@ -124,7 +131,8 @@ spec fn is_refitted(
   stop = earlier.stop else return kept == earlier
   if earlier.was_made_before(route, today) { return kept == earlier }
   is_in_time = stop.day <= today or stop.found is not none or every i in 0..at {
-    settlements[i].days_waited(route, today) <= route.days_used_by(earlier.place.km, stop.day)
+    settlements[i].route_days_if_called_off(route, today)
+      <= route.days_used_by(earlier.place.km, stop.day)
   }
 
   if still_fits(settlements, at, route) and is_in_time { return kept == earlier }

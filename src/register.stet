@@ -123,8 +123,9 @@ fn River.check_not_waited_at(self, at: Size) {
   require at < @settlements.size
 
   (route, above) = (@route(), @settlements[..at])
-  (gone, confirmed) = (@settlements[at].days_gone(route), @settlements[at].days_confirmed)
-  if (gone > 0 and above.all(upper => upper.days_gone(route) < gone))
+  (gone, confirmed) =
+    (@settlements[at].route_days_on_leaving(route), @settlements[at].days_confirmed)
+  if (gone > 0 and above.all(upper => upper.route_days_on_leaving(route) < gone))
       or (confirmed > 0 and above.all(upper => upper.days_confirmed < confirmed)) {
     fail calls.invalid(
       "The boat's timetable has it waiting at {@settlements[at].place.name}, so that can't be moved or removed."

@@ -65,7 +65,7 @@ pub data River {
     and stops_fit(trip.onward_from(mooring), settlements)
     and days_stay_used(trip, mooring, settlements)
 
-// The trip that the timetable now follows.
+// The part of the trip that the timetable now follows.
 pub fn River.route(self) -> Trip { @trip.onward_from(@mooring) }
 
 fn River.last_position(self) -> Mooring? { @confirmation else @mooring }
@@ -103,7 +103,7 @@ fn is_downstream(route: Trip, settlements: [Settlement]) -> Bool {
 // route began is at or above its start, and `days_stay_used` has its spare day.
 fn stops_fit(route: Trip, settlements: [Settlement]) -> Bool {
   every i, upper in settlements {
-    match upper.days_before_stop(route) {
+    match upper.route_days_before_stop(route) {
       none => true
       some(before) => before < route.spare_days
         and (if before < 0 {
@@ -136,13 +136,13 @@ fn days_stay_used(whole: Trip, mooring: Mooring?, settlements: [Settlement]) -> 
 
 fn Settlement.stops_before(self, day: Date) -> Bool { @stop is some(stop) and stop.day < day }
 
-fn Settlement.stops_after(self, route: Trip, days_used: Int) -> Bool {
-  before = @days_before_stop(route) else return true
-  before > days_used
+fn Settlement.stops_after(self, route: Trip, route_days_used: Int) -> Bool {
+  before = @route_days_before_stop(route) else return true
+  before > route_days_used
 }
 
 // The spare days that are gone when the stop here begins, or none if there's no stop.
-fn Settlement.days_before_stop(self, route: Trip) -> Int? {
+fn Settlement.route_days_before_stop(self, route: Trip) -> Int? {
   route.days_used_by(@place.km, try @stop?.day)
 }
 

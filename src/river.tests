@@ -161,18 +161,18 @@ fn sail(take voyage: River, first_day: Int, steps: [Step]) {
   var today = first_day
   for step in steps {
     earlier = copy voyage
-    (boat_was, used_was) = (earlier.boat(march(today)), earlier.days_used(march(today)))
+    (boat_was, used_was) = (earlier.boat(march(today)), earlier.trip_days_used(march(today)))
     if step is :next_day { today = min(today + 1, 31) }
     take_step(edit voyage, step, today) catch _ { expect voyage == earlier }
 
     boat = voyage.boat(march(today))
-    used = voyage.days_used(march(today))
+    used = voyage.trip_days_used(march(today))
     expect voyage.settlements.count(it => is_due(it, today)) <= used <= voyage.trip.spare_days
 
     // Sailing on from where it is, the boat is in time for each stop ahead.
     for settlement in boat.ahead {
       stop = settlement.stop else continue
-      expect voyage.route().day_at(settlement.place.km, boat.days_used) <= stop.day
+      expect voyage.route().day_at(settlement.place.km, boat.route_days_used) <= stop.day
     }
 
     // Only a position, or a trip that's changed before the first stop or position, gives days back
@@ -194,7 +194,7 @@ fn sail(take voyage: River, first_day: Int, steps: [Step]) {
 
     // Once it's approved, it catches as many as any stops could, and there's no more to gain.
     expect booked(approved.settlements[boat.behind.size..]).sum(it => it.caught)
-      == most_caught(boat.ahead, voyage.route(), boat.days_used)
+      == most_caught(boat.ahead, voyage.route(), boat.route_days_used)
 
     // But a stop that begins today lets one that was to go before it, at its km, go after instead.
     begun = boat.ahead.find_where(it => {
@@ -211,11 +211,11 @@ fn sail(take voyage: River, first_day: Int, steps: [Step]) {
 }
 
 // Tries every day, and none, at each settlement.
-fn most_caught(ahead: [Settlement], route: Trip, days_used: Int) -> Int {
+fn most_caught(ahead: [Settlement], route: Trip, route_days_used: Int) -> Int {
   here = ahead.first() else return 0
-  var most = most_caught(ahead[1..], route, days_used)
+  var most = most_caught(ahead[1..], route, route_days_used)
   tally = here.report?.tally else return most
-  for used in days_used..route.spare_days {
+  for used in route_days_used..route.spare_days {
     day = route.day_at(here.place.km, used)
     home = tally.groups.filter(it => it.home_on is some(home_on) and home_on <= day)
     if not home.is_empty() {

@@ -15,7 +15,7 @@ fn Settlement.without_stop(self, today: Date) -> Settlement {
 }
 
 // The spare days that are sure to be gone when the boat leaves here.
-fn Settlement.days_gone(self, route: Trip) -> Int {
+fn Settlement.route_days_on_leaving(self, route: Trip) -> Int {
   if @stop is some(stop) { return route.days_used_by(@place.km, stop.day) + 1 }
   day = @called_off_on else return 0
 
@@ -40,8 +40,8 @@ fn Settlement.still_has(self, made: Stop) -> Bool {
 }
 
 // Whether all of these stops are over once that many spare days are gone.
-spec fn stops_end_by(route: Trip, settlements: [Settlement], days_used: Int) -> Bool {
+spec fn stops_end_by(route: Trip, settlements: [Settlement], route_days_used: Int) -> Bool {
   every settlement in settlements {
-    if settlement.days_before_stop(route) is some(before) { before < days_used }
+    if settlement.route_days_before_stop(route) is some(before) { before < route_days_used }
   }
 }

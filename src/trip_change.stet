@@ -18,7 +18,7 @@ pub fn River.set_trip(edit self, take new_trip: Trip, today: Date) {
           river: asked.river,
           port: asked.port,
           spare_days: asked.spare_days,
-        } and asked.spare_days >= (old self).days_used(today)
+        } and asked.spare_days >= (old self).trip_days_used(today)
       })
 
   claim if fails {
@@ -73,7 +73,7 @@ fn River.check_keeps_what_is_sailed(self, new_trip: Trip, today: Date) {
     )
   }
 
-  used = @days_used(today)
+  used = @trip_days_used(today)
   if new_trip.spare_days < used {
     fail calls.invalid("The boat has already used {used.with_noun("spare day", "spare days")}.")
   }

@@ -46,5 +46,5 @@ test "a trip that's moved earlier doesn't use more days than it has" {
   voyage.report("0", 1, march(10))
   voyage.stop_at(["0"], on(9))
   voyage.set_trip(Trip { ..voyage.trip, leaves_on: march(8), spare_days: 0 }, march(9))
-  expect voyage.boat(march(9)).days_used == 0
+  expect voyage.boat(march(9)).route_days_used == 0
 }

@@ -15,7 +15,8 @@ pub data Leg {
   is_under_way: Bool,
 }
 
-pub fn Leg.days_waited(self) -> Int {
+// The days from the boat's arrival here to its stop.
+pub fn Leg.length_of_wait(self) -> Int {
   (some(arrival), some(stop)) = (@arrives_on, @stop_day) else return 0
   time.days_between(arrival, stop)
 }
@@ -33,7 +34,7 @@ pub data Itinerary {
   legs: List<Leg>,
   bookings: List<Booking>,
   days: List<DayUse>,
-  days_used: Int,
+  trip_days_used: Int,
   ends_on: Date,
 }
 
@@ -69,7 +70,7 @@ pub fn lay_out(shown: Board, proposal: List<Choice>?) -> Itinerary {
       }
   }
 
-  (trip, outlook) = (shown.plan.basis.trip, shown.plan.basis.outlook)
+  (route, outlook) = (shown.plan.basis.trip, shown.plan.basis.outlook)
   proposed = proposal.map(choices => shown.plan.basis.bookings_at(choices))
   var legs = List<Leg>(), used: Int = outlook.days_used
   rows = way_down(shown, is_proposal: proposal is not none)
@@ -87,24 +88,24 @@ pub fn lay_out(shown: Board, proposal: List<Choice>?) -> Itinerary {
     }
 
     if not row.is_behind {
-      leg.arrives_on = trip.day_at(row.place.km, used)
+      leg.arrives_on = route.day_at(row.place.km, used)
       if proposed is some(bookings) {
         leg.stop_day = bookings.first_where(it => it.id == row.id)?.day
       }
 
-      if leg.stop_day is some(day) { used = trip.days_used_by(row.place.km, day) + 1 }
+      if leg.stop_day is some(day) { used = route.days_used_by(row.place.km, day) + 1 }
     }
 
     legs.push(leg)
   }
 
-  days_used = days_before_mooring(shown) + used
+  trip_days_used = trip_days_before_route(shown) + used
   Itinerary {
-    days: day_uses(shown, legs, days_used),
+    days: day_uses(shown, legs, trip_days_used),
     legs,
     bookings: proposed else shown.plan.basis.booked,
-    days_used,
-    ends_on: trip.day_at(0, used),
+    trip_days_used,
+    ends_on: route.day_at(0, used),
   }
 }
 
@@ -127,20 +128,20 @@ fn way_down(shown: Board, is_proposal: Bool) -> List<BoardRow> {
   })
 }
 
-fn days_before_mooring(shown: Board) -> Int { shown.plan.basis.mooring?.days_used else 0 }
+fn trip_days_before_route(shown: Board) -> Int { shown.plan.basis.mooring?.days_used else 0 }
 
 // Which of the whole trip's spare days its stop takes, counting from 0.
-fn Leg.spare_day(self, shown: Board) -> Int? {
+fn Leg.trip_days_before_stop(self, shown: Board) -> Int? {
   onward = shown.plan.basis.trip.days_used_by(@row.place.km, try @stop_day)
-  if onward < 0 { @row.days_confirmed - 1 } else { days_before_mooring(shown) + onward }
+  if onward < 0 { @row.days_confirmed - 1 } else { trip_days_before_route(shown) + onward }
 }
 
-fn day_uses(shown: Board, legs: [Leg], days_used: Int) -> List<DayUse> {
-  stop_days = legs.filter_map(leg => leg.spare_day(shown))
-  List.filled_by(max(days_used, shown.trip.spare_days), day => {
+fn day_uses(shown: Board, legs: [Leg], trip_days_used: Int) -> List<DayUse> {
+  stop_days = legs.filter_map(leg => leg.trip_days_before_stop(shown))
+  List.filled_by(max(trip_days_used, shown.trip.spare_days), day => {
     if stop_days.has(day) {
       DayUse.stop
-    } else if day < days_used {
+    } else if day < trip_days_used {
       DayUse.wait
     } else {
       DayUse.free

@@ -157,7 +157,7 @@ view Summary(shown: Board, laid_out: Itinerary, is_proposal: Bool) {
 view Decision(shown: Board, laid_out: Itinerary, proposal: List<Choice>?, edit showing: Showing) {
   live booked = shown.plan.basis.booked
   live decision = calls.deciding_on(shown.plan.basis)
-  live days_over = laid_out.days_used - shown.trip.spare_days
+  live days_over = laid_out.trip_days_used - shown.trip.spare_days
   live runs_over = @days_over > 0 and not laid_out.bookings.is_empty()
 
   // If there's news, the approved stops have to be approved again to say that it has been seen.

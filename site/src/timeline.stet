@@ -156,7 +156,7 @@ fn catches(leg: Leg) -> Text {
 // What the stop costs, and how it differs from what was approved.
 fn remark(leg: Leg, today: Date) -> Text? {
   var parts = List<Text>()
-  if leg.days_waited() > 0 { parts.push("Wait here {days(leg.days_waited())} first.") }
+  if leg.length_of_wait() > 0 { parts.push("Wait here {days(leg.length_of_wait())} first.") }
   if leg.row.stop_day is some(approved) and leg.stop_day != approved {
     change = if leg.stop_day is none { "call off" } else { "move" }
     parts.push("This would {change} the stop approved for {short_date(approved)}.")
