@@ -1,5 +1,6 @@
 // What a supervisor decides from, and the dates and numbers that a choice of stops would get. The
 // page shows those, and the server is proved to approve the same ones.
+import json { Json }
 import time { Date }
 import ./planner { Call, Choice, Outlook }
 import ./trip { Km, Mooring, Trip }
@@ -7,15 +8,18 @@ import ./trip { Km, Mooring, Trip }
 // A stop with its date, and the households that it catches.
 pub data Booking { id: Text, km: Km, day: Date, caught: Int }
 
-// All that a supervisor's choice of stops depends on. `trip` runs on from the mooring, if there is
-// one, and `booked` has the approved stops that are still ahead of the boat.
+// All that a supervisor's choice of stops depends on. `booked` has the approved stops that are still
+// ahead of the boat.
 pub data Basis {
-  trip: Trip,
+  route: Trip,
   mooring: Mooring?,
   confirmation: Mooring? = none,  // a position since then that only confirmed the timetable
   outlook: Outlook,
   booked: List<Booking>,
 }
+
+// A page that was left open has the older name.
+pub Basis is Json { route as "trip" }
 
 // The stops that approving these would make. It goes on past the spare days, so that the page can
 // show how far over they run.
@@ -23,14 +27,14 @@ pub fn Basis.bookings_at(self, choices: [Choice]) -> List<Booking> {
   claim result == @timetable_for(choices)
 
   stops = @outlook.stops_at(choices)
-  var bookings = List<Booking>(), used: Int = @outlook.days_used
+  var bookings = List<Booking>(), used: Int = @outlook.route_days_used
   for i, stop in stops {
-    invariant used == planner.route_days_after(stops[..i], @outlook.days_used)
-    invariant bookings == timetable(@trip, stops[..i], @outlook.days_used)
+    invariant used == planner.route_days_after(stops[..i], @outlook.route_days_used)
+    invariant bookings == timetable(@route, stops[..i], @outlook.route_days_used)
 
-    proof planner.route_days_add_up(stops[..i], [stop], @outlook.days_used)
+    proof planner.route_days_add_up(stops[..i], [stop], @outlook.route_days_used)
     used = stop.wait.route_days_after(used)
-    bookings.push(booking(stop, @trip.day_at(stop.at.km, used - 1)))
+    bookings.push(booking(stop, @route.day_at(stop.at.km, used - 1)))
   }
 
   bookings
@@ -48,12 +52,12 @@ pub fn Basis.would_gain_by(self, stops: [Booking]) -> Bool {
 fn caught(stops: [Booking]) -> Int { stops.sum(it => it.caught) }
 
 fn Basis.route_days_after(self, stops: [Booking]) -> Int {
-  last = stops.last() else return @outlook.days_used
-  @trip.days_used_by(last.km, last.day) + 1
+  last = stops.last() else return @outlook.route_days_used
+  @route.days_used_by(last.km, last.day) + 1
 }
 
 pub spec fn Basis.timetable_for(self, choices: [Choice]) -> [Booking] {
-  timetable(@trip, @outlook.stops_at(choices), @outlook.days_used)
+  timetable(@route, @outlook.stops_at(choices), @outlook.route_days_used)
 }
 
 // Each stop is on the last of the spare days that are gone when the boat leaves it.

@@ -3,6 +3,7 @@
 // They are all route days, as trip.stet has it.
 part planner_proof
 
+import json { Json }
 import time { Date }
 import ./census { Count }
 import ./trip { Km, SpareDays }
@@ -43,8 +44,11 @@ pub fn Candidate.call_for(self, choices: [Choice]) -> Call? {
   Call { at: self, wait: try @waits.first_where(it => it.home_on == choice.waits_for) }
 }
 
-// The candidates are in downstream order. `days_used` of the spare days are already gone.
-pub data Outlook { candidates: List<Candidate>, days_used: Size, spare_days: SpareDays }
+// The candidates are in downstream order. `spare_days` are the route's, used or not.
+pub data Outlook { candidates: List<Candidate>, route_days_used: Size, spare_days: SpareDays }
+
+// A page that was left open has the older name.
+pub Outlook is Json { route_days_used as "days_used" }
 
 pub fn Outlook.stops_at(self, choices: [Choice]) -> List<Call> {
   @candidates.filter_map(candidate => candidate.call_for(choices))
@@ -61,7 +65,7 @@ pub fn Outlook.offers(self, choices: [Choice]) -> Bool {
 
 // Whether these stops can be approved.
 pub spec fn Outlook.allows(self, choices: [Choice]) -> Bool {
-  @offers(choices) and fits(@stops_at(choices), @days_used, @spare_days)
+  @offers(choices) and fits(@stops_at(choices), @route_days_used, @spare_days)
 }
 
 // How good a set of stops is.
@@ -76,13 +80,13 @@ fn Score.beats(self, other: Score) -> Bool {
 // wait at one can cost several others. A stop is scored as if no later group than its own were
 // home, which loses nothing: if one is, then waiting for that one is free, and scores more.
 pub fn Outlook.suggestion(self) -> List<Call> {
-  claim result == best_stops(@candidates, @days_used, @spare_days)
+  claim result == best_stops(@candidates, @route_days_used, @spare_days)
 
-  var stops = List<Call>(), used: Int = @days_used
+  var stops = List<Call>(), used: Int = @route_days_used
   best = best_scores(@candidates, @spare_days)
   for i, candidate in @candidates {
     invariant stops + best_stops(@candidates[i..], used, @spare_days)
-      == best_stops(@candidates, @days_used, @spare_days)
+      == best_stops(@candidates, @route_days_used, @spare_days)
 
     if used <= @spare_days
         and best_from(@candidates[i..], used, best[i + 1], @spare_days).1 is some(wait) {

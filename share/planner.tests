@@ -4,7 +4,7 @@ import ./trip { march }
 data Away { households: Int, days: Int }
 
 // The boat would pass every settlement on March 10, and each one's groups are by date.
-fn outlook_for(settlements: [List<Away>], spare_days: Int, days_used: Int = 0) -> Outlook {
+fn outlook_for(settlements: [List<Away>], spare_days: Int, route_days_used: Int = 0) -> Outlook {
   var candidates = List<Candidate>()
   for i, groups in settlements {
     waits = groups.map(group => Wait {
@@ -16,7 +16,7 @@ fn outlook_for(settlements: [List<Away>], spare_days: Int, days_used: Int = 0) -
     candidates.push(Candidate { id: "{i}", km: 0, absent: groups.sum(it => it.households), waits })
   }
 
-  Outlook { candidates, days_used, spare_days }
+  Outlook { candidates, route_days_used, spare_days }
 }
 
 fn home_after(groups: [Away], days: Int) -> Int {
@@ -83,7 +83,7 @@ fn best_rank(settlements: [List<Away>], today: Int, spare_days: Int) -> Rank {
 test "no choice of stops and days is better than the suggestion, and no stop could be sooner" (
   drawn: List<(Few, Few, List<(Few, Few)>)>,
   spare_days: Few,
-  days_used: Few,
+  route_days_used: Few,
 ) {
   settlements = drawn[..min(drawn.size, 8)].map(((first, first_days, more)) => {
     var groups: List<Away> = [Away { households: first + 1, days: first_days }]
@@ -97,8 +97,8 @@ test "no choice of stops and days is better than the suggestion, and no stop cou
     groups
   })
 
-  stops = outlook_for(settlements, spare_days, days_used).suggestion()
-  var day: Int = days_used, caught = 0
+  stops = outlook_for(settlements, spare_days, route_days_used).suggestion()
+  var day: Int = route_days_used, caught = 0
   for stop in stops {
     groups = settlements[stop.at.id.to_int() else never]
     arrival = day
@@ -109,5 +109,5 @@ test "no choice of stops and days is better than the suggestion, and no stop cou
     day += 1
   }
 
-  expect (caught, -stops.size, -day) == best_rank(settlements, days_used, spare_days)
+  expect (caught, -stops.size, -day) == best_rank(settlements, route_days_used, spare_days)
 }

@@ -2,7 +2,8 @@
 part of planner
 
 pub proof fn suggestion_is_best(outlook: Outlook, rival: [Call]) {
-  spec (candidates, used, spare_days) = (outlook.candidates, outlook.days_used, outlook.spare_days)
+  spec (candidates, used, spare_days) =
+    (outlook.candidates, outlook.route_days_used, outlook.spare_days)
   spec suggested = outlook.suggestion()
   claim is_choice(suggested, candidates) and fits(suggested, used, spare_days)
   claim if is_choice(rival, candidates) and fits(rival, used, spare_days) {

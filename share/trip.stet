@@ -5,6 +5,8 @@
 // in two ways, and a count's name says which:
 // - *trip days* are the spare days used since the turning point
 // - *route days* are those used since the route began
+import bytes { Bytes }
+import json { Json }
 import time { Date }
 
 // A form shows the message that follows each `where`.
@@ -32,12 +34,15 @@ pub data Trip {
 pub data Position { km: Km, sails_on: Day, km_per_day: Speed }
 
 // A position, with the day that it was given and the spare days that were used by that night.
-pub data Mooring { position: Position, day: Date, days_used: SpareDays }
+pub data Mooring { position: Position, day: Date, trip_days_used: SpareDays }
+
+// Saved rivers, and a page that was left open, have the older name.
+pub Mooring is Json, Bytes { trip_days_used as "days_used" }
 
 // The route, which is a Trip too: it's as if the boat turned back at its mooring, with the spare days
 // that it had left. The methods below count from a Trip's own start, so a route's give route days.
 pub fn Trip.onward_from(self, mooring: Mooring?) -> Trip {
-  require (mooring?.days_used else 0) <= @spare_days
+  require (mooring?.trip_days_used else 0) <= @spare_days
 
   last = mooring else return self
   Trip {
@@ -45,7 +50,7 @@ pub fn Trip.onward_from(self, mooring: Mooring?) -> Trip {
     turn_km: last.position.km,
     leaves_on: last.position.sails_on,
     km_per_day: last.position.km_per_day,
-    spare_days: @spare_days - last.days_used,
+    spare_days: @spare_days - last.trip_days_used,
   }
 }
 

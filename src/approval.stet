@@ -179,7 +179,7 @@ spec fn Settlement.is_replanned(self, earlier: Settlement, choices: [Choice], to
   @id == earlier.id
     and @place == earlier.place
     and @report == earlier.report
-    and @days_confirmed == earlier.days_confirmed
+    and @trip_days_as_of_mooring == earlier.trip_days_as_of_mooring
     and @stop?.found == earlier.stop?.found
     and (@stop is none
       or (choices.any(it => it.id == @id) and @stop is some(stop) and stop.day >= today))

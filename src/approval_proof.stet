@@ -31,7 +31,7 @@ proof fn River.can_go_on_with(
   prove every next in boat.ahead { next.place.km <= km and @settlements.has(next) }
   prove every next in planned {
     next.place.km <= km
-      and next.days_confirmed <= (@mooring?.days_used else 0)
+      and next.trip_days_as_of_mooring <= (@mooring?.trip_days_used else 0)
       and not next.stops_before(@route().leaves_on)
   }
 

@@ -1,4 +1,5 @@
 // A river's progress board.
+import json { Json }
 import time { Date }
 import server/backend { Now, User }
 import ../share/census { Count, Place, Tally }
@@ -23,10 +24,13 @@ pub data BoardRow {
   stop_day: Date?,
   found: Count?,
   was_called_off: Bool,
-  days_confirmed: Int,  // the spare days that were gone after its stop, as of the last position
-  is_behind: Bool,      // The boat has left it on the way back, or is making its stop there today.
+  trip_days_as_of_mooring: Int,  // as in Settlement
+  is_behind: Bool,  // The boat has left it on the way back, or is making its stop there today.
   last_entry_id: EntryId,
 }
+
+// A page that was left open has the older name.
+pub BoardRow is Json { trip_days_as_of_mooring as "days_confirmed" }
 
 pub data Board {
   key id: Text,
@@ -84,7 +88,7 @@ fn rows_for(db: State, saved: River, today: Date) -> List<BoardRow> {
       stop_day: settlement.stop?.day,
       found: settlement.stop?.found,
       was_called_off: settlement.called_off_on is not none,
-      days_confirmed: settlement.days_confirmed,
+      trip_days_as_of_mooring: settlement.trip_days_as_of_mooring,
       is_behind: behind.has(settlement.id),
       last_entry_id: settlement.last_entry_id,
     })

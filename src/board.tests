@@ -5,7 +5,7 @@ import ../share/trip { march }
 import ./crew { set_up_purus }
 import ./main { play }
 import ./screens { column, type_groups, type_report }
-import ./stages { wait_until }
+import ./stages { under_way, wait_until }
 
 with scenarios, test_tabs
 
@@ -248,5 +248,17 @@ test "once the boat starts back, it has passed every settlement that has no repo
     expect crew.row("Dourado").standing is :not_reached
     wait_until(march(10))
     expect crew.row("Dourado").standing is :passed_over
+  })
+}
+
+test "a page that was left open is sent the spare days under the names that it knows" {
+  play(() => {
+    crew = under_way(13)
+    crew.admin.send(crew.positioning(200, march(14)))
+    reply = crew.ana.post_call(Server.board.get(crew.river_id))
+    expect reply.int_at("plan.basis.trip.spare_days") == 1
+    expect reply.int_at("plan.basis.mooring.days_used") == 2
+    expect reply.int_at("plan.basis.outlook.days_used") == 0
+    expect reply.int_at("rows.3.days_confirmed") == 1
   })
 }

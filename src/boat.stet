@@ -93,7 +93,7 @@ fn Settlement.is_ahead_of(self, km_reached: Int, today: Date) -> Bool {
 fn Settlement.first_home(self) -> Date? { @report?.tally.groups.first()?.home_on }
 
 pub fn River.trip_days_used(self, today: Date) -> Int {
-  (@mooring?.days_used else 0) + @route_days_used(today)
+  (@mooring?.trip_days_used else 0) + @route_days_used(today)
 }
 
 // The days used are just those of the stops and waits behind the boat, and of any wait where it is.

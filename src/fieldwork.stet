@@ -122,7 +122,7 @@ pub fn River.is_fieldwork_on(self, earlier: River, today: Date) -> Bool {
 
 fn Settlement.is_fieldwork_on(self, earlier: Settlement, today: Date) -> Bool {
   if @id != earlier.id or @place != earlier.place { return false }
-  if @days_confirmed != earlier.days_confirmed { return false }
+  if @trip_days_as_of_mooring != earlier.trip_days_as_of_mooring { return false }
   match (earlier.stop, @stop) {
     (none, none) => @called_off_on == earlier.called_off_on
     (none, some(_)) => false

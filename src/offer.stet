@@ -12,14 +12,14 @@ pub fn River.outlook(self, today: Date) -> Outlook {
   boat = @boat(today)
   Outlook {
     candidates: candidates_in(boat.ahead, @route()),
-    days_used: boat.route_days_used,
+    route_days_used: boat.route_days_used,
     spare_days: @route().spare_days,
   }
 }
 
 pub fn River.basis(self, today: Date) -> Basis {
   Basis {
-    trip: @route(),
+    route: @route(),
     mooring: @mooring,
     confirmation: @confirmation,
     outlook: @outlook(today),

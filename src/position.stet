@@ -66,8 +66,8 @@ pub fn River.set_position(edit self, position: Position, today: Date) {
   @check_position(position, today)
 
   sailed = @sailed_down_to(position.km, today)
-  days_used = sailed.map(it => it.days_confirmed).max() else 0
-  mooring = Mooring { position, day: today, days_used }
+  trip_days_used = sailed.map(it => it.trip_days_as_of_mooring).max() else 0
+  mooring = Mooring { position, day: today, trip_days_used }
   if @is_confirmed_by(position, today) {
     self = River { ..self, confirmation: mooring, has_news: true }
     return
@@ -134,16 +134,18 @@ fn River.check_position(self, position: Position, today: Date) {
 fn River.sailed_down_to(self, km: Km, today: Date) -> List<Settlement> {
   claim result.size == @settlements.size
   claim every i, settlement in result {
-    settlement == Settlement { ..@settlements[i], days_confirmed: settlement.days_confirmed }
-      and settlement.days_confirmed <= @trip.spare_days
+    settlement == Settlement {
+      ..@settlements[i],
+      trip_days_as_of_mooring: settlement.trip_days_as_of_mooring,
+    } and settlement.trip_days_as_of_mooring <= @trip.spare_days
   }
 
   // Each stop that was made there has a day of its own.
   claim every i, upper in result {
     if upper.place.km >= km and not upper.has_no_stop_by(today) {
-      upper.days_confirmed > 0 and every j in i + 1..result.size {
+      upper.trip_days_as_of_mooring > 0 and every j in i + 1..result.size {
         if result[j].place.km >= km and not result[j].has_no_stop_by(today) {
-          result[j].days_confirmed > upper.days_confirmed
+          result[j].trip_days_as_of_mooring > upper.trip_days_as_of_mooring
         }
       }
     }
@@ -152,30 +154,30 @@ fn River.sailed_down_to(self, km: Km, today: Date) -> List<Settlement> {
   var sailed = List<Settlement>()
   for i, settlement in @settlements {
     invariant every k, done in sailed {
-      done.place.km < km or done.days_confirmed == @trip_days_by_tonight(@settlements[k], today)
+      done.place.km < km
+        or done.trip_days_as_of_mooring == @trip_days_by_tonight(@settlements[k], today)
     }
 
-    days_confirmed = if settlement.place.km >= km {
-      @trip_days_by_tonight(settlement, today)
-    } else {
-      0
-    }
-
-    sailed.push(Settlement { ..settlement, days_confirmed })
+    used = if settlement.place.km >= km { @trip_days_by_tonight(settlement, today) } else { 0 }
+    sailed.push(Settlement { ..settlement, trip_days_as_of_mooring: used })
   }
 
   sailed
 }
 
-// The spare days of the whole trip that are gone by tonight, after the boat's stop or wait there.
+// The spare days that are gone by tonight, after the boat's stop or wait there.
 fn River.trip_days_by_tonight(self, settlement: Settlement, today: Date) -> Int {
   route = @route()
   is_to_come = settlement.stop is not none and settlement.has_no_stop_by(today)
-  gone = if is_to_come {
+  route_days = if is_to_come {
     route.days_used_by(settlement.place.km, today) + 1
   } else {
     settlement.route_days_on_leaving(route)
   }
 
-  if gone > 0 { (@mooring?.days_used else 0) + gone } else { settlement.days_confirmed }
+  if route_days > 0 {
+    (@mooring?.trip_days_used else 0) + route_days
+  } else {
+    settlement.trip_days_as_of_mooring
+  }
 }

@@ -28,7 +28,7 @@ pub proof fn stops_fit_the_spare_days(saved: River, i: Size) {
     }
   }
 
-  spec days_left = saved.trip.spare_days - (saved.mooring?.days_used else 0)
+  spec days_left = saved.trip.spare_days - (saved.mooring?.trip_days_used else 0)
   spec sailed = (start.km - km) / start.km_per_day
   spec whole_way = start.km / start.km_per_day
   claim if saved.settlements[i].stop is some(stop) {
@@ -63,9 +63,9 @@ spec fn trip_days_after_stop(saved: River, at: Int) -> Int {
 
   before = saved.settlements[at].route_days_before_stop(saved.route()) else return 0
   if before < 0 {
-    saved.settlements[at].days_confirmed
+    saved.settlements[at].trip_days_as_of_mooring
   } else {
-    (saved.mooring?.days_used else 0) + before + 1
+    (saved.mooring?.trip_days_used else 0) + before + 1
   }
 }
 

@@ -68,7 +68,7 @@ pub fn River.set_place(edit self, id: Str, take place: Place, today: Date) {
     @check_not_waited_at(at)
     _ = @settlements.remove(at)
     @listed.retain(it => it != id)
-    @insert(Settlement { ..changed, called_off_on: none, days_confirmed: 0 })
+    @insert(Settlement { ..changed, called_off_on: none, trip_days_as_of_mooring: 0 })
     @has_news = true
   } else {
     fail calls.invalid("A settlement can't be moved while it has a second stop.")
@@ -123,10 +123,10 @@ fn River.check_not_waited_at(self, at: Size) {
   require at < @settlements.size
 
   (route, above) = (@route(), @settlements[..at])
-  (gone, confirmed) =
-    (@settlements[at].route_days_on_leaving(route), @settlements[at].days_confirmed)
-  if (gone > 0 and above.all(upper => upper.route_days_on_leaving(route) < gone))
-      or (confirmed > 0 and above.all(upper => upper.days_confirmed < confirmed)) {
+  route_days = @settlements[at].route_days_on_leaving(route)
+  trip_days = @settlements[at].trip_days_as_of_mooring
+  if (route_days > 0 and above.all(upper => upper.route_days_on_leaving(route) < route_days))
+      or (trip_days > 0 and above.all(upper => upper.trip_days_as_of_mooring < trip_days)) {
     fail calls.invalid(
       "The boat's timetable has it waiting at {@settlements[at].place.name}, so that can't be moved or removed."
     )
@@ -152,7 +152,7 @@ fn River.check_place(self, id: Str, place: Place) {
 
 fn River.insert(edit self, take settlement: Settlement) {
   require settlement.stop is none
-    and settlement.days_confirmed == 0
+    and settlement.trip_days_as_of_mooring == 0
     and settlement.place.km <= @trip.turn_km
 
   at = @settlements.find_where(it => it.place.km < settlement.place.km) else @settlements.size

@@ -21,7 +21,7 @@ test "days of waiting aren't lost by moving or removing the settlement" {
   expect made.set_place("1", moved, march(11)) fails e and e.message.contains("waiting at Vila 1")
   expect made.remove_settlement("1") fails e and e.message.contains("waiting at Vila 1")
   made.set_place("1", Place { ..moved, name: "Vila Nova", km: 350 }, march(11))
-  expect made.outlook(march(12)).days_used == 1
+  expect made.outlook(march(12)).route_days_used == 1
 }
 
 test "a settlement can go if its stop was called off before the boat had waited for it" {
@@ -29,5 +29,5 @@ test "a settlement can go if its stop was called off before the boat had waited 
   made.stop_at(["0", "1"], on(1))
   made.enter("1", :withdrawal, today: each(1, 10, 11))
   made.remove_settlement("1")
-  expect made.outlook(march(12)).days_used == 1
+  expect made.outlook(march(12)).route_days_used == 1
 }

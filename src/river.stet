@@ -15,6 +15,7 @@ part register
 part stops
 part trip_change
 
+import bytes { Bytes }
 import calls
 import time { Date }
 import unicode
@@ -41,10 +42,13 @@ pub data Settlement {
   stop: Stop? = none,
   called_off_on: Date? = none,  // The boat may have been waiting here for a stop until then.
   last_entry_id: EntryId = "",
-  // The spare days that were gone after the boat's stop or wait here, as of its last position. A
-  // position replaces the timetable, which can then no longer tell.
-  days_confirmed: SpareDays = 0,
+  // The spare days that were gone after the boat's stop or wait here, as of the river's `mooring`.
+  // The route starts there, so it can't tell.
+  trip_days_as_of_mooring: SpareDays = 0,
 } where adds_up(place, report) and suits(stop, report)
+
+// Saved rivers have the older name.
+pub Settlement is Bytes { trip_days_as_of_mooring as "days_confirmed" }
 
 // The settlements are in the order that the boat passes them on its way back. An approval puts
 // those at one km in the order of their stops.
@@ -61,7 +65,7 @@ pub data River {
   listed: List<Text> = [],  // the settlements' ids as they were listed, as of the last approval
 }
   where is_downstream(trip, settlements)
-    and (mooring?.days_used else 0) <= trip.spare_days
+    and (mooring?.trip_days_used else 0) <= trip.spare_days
     and stops_fit(trip.onward_from(mooring), settlements)
     and days_stay_used(trip, mooring, settlements)
 
@@ -119,17 +123,17 @@ fn stops_fit(route: Trip, settlements: [Settlement]) -> Bool {
 // Each stop from before the mooring was made, on a day of its own among those that it has as used.
 fn days_stay_used(whole: Trip, mooring: Mooring?, settlements: [Settlement]) -> Bool {
   last = mooring else return settlements.all(
-    it => it.days_confirmed == 0 and not it.stops_before(whole.leaves_on)
+    it => it.trip_days_as_of_mooring == 0 and not it.stops_before(whole.leaves_on)
   )
   sails_on = last.position.sails_on
   every i, upper in settlements {
-    upper.days_confirmed <= last.days_used
+    upper.trip_days_as_of_mooring <= last.trip_days_used
       and (not upper.stops_before(sails_on)
         or (not upper.has_no_stop_by(last.day)
-          and upper.days_confirmed > 0
+          and upper.trip_days_as_of_mooring > 0
           and every j in i + 1..settlements.size {
             not settlements[j].stops_before(sails_on)
-              or settlements[j].days_confirmed > upper.days_confirmed
+              or settlements[j].trip_days_as_of_mooring > upper.trip_days_as_of_mooring
           }))
   }
 }

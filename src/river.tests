@@ -1,6 +1,5 @@
 // Tests of a whole River, with no server. Each part has its own tests beside it, which share the
 // helpers at the top of this file.
-import bytes { Bytes }
 import codec
 import ../share/census { groups_of, tally_of }
 import ../share/dispatch { Entry }

@@ -150,7 +150,7 @@ test "not even an admin drops a stop whose day has come, or a recorded visit" {
 // The boat is moored at `km` on March 10, with its stop at km 400 gone.
 fn moored_at(km: Int) -> River {
   position = Position { km, sails_on: march(11), km_per_day: 100 }
-  River { ..reported_river(), mooring: Mooring { position, day: march(10), days_used: 0 } }
+  River { ..reported_river(), mooring: Mooring { position, day: march(10), trip_days_used: 0 } }
 }
 
 test "only a new position upriver of a stop says that it wasn't made, and not once it's recorded" {

@@ -4,7 +4,7 @@ test "days of waiting stay used if the stop is called off" {
   var made = five_reported()
   made.stop_at(["1"], on(1))
   if each(true, false) { made.report("1", 3, none, today: 11) } else { made.stop_at([], on(11)) }
-  expect made.outlook(march(12)).days_used == 1
+  expect made.outlook(march(12)).route_days_used == 1
   made.stop_at(["2"], on(12))
   expect made.stop_days() == [0, 0, 12, 0, 0]
 }

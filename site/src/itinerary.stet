@@ -70,9 +70,9 @@ pub fn lay_out(shown: Board, proposal: List<Choice>?) -> Itinerary {
       }
   }
 
-  (route, outlook) = (shown.plan.basis.trip, shown.plan.basis.outlook)
+  (route, outlook) = (shown.plan.basis.route, shown.plan.basis.outlook)
   proposed = proposal.map(choices => shown.plan.basis.bookings_at(choices))
-  var legs = List<Leg>(), used: Int = outlook.days_used
+  var legs = List<Leg>(), used: Int = outlook.route_days_used
   rows = way_down(shown, is_proposal: proposal is not none)
   for i, row in rows {
     invariant legs.map(leg => leg.row) == rows[..i]
@@ -128,12 +128,12 @@ fn way_down(shown: Board, is_proposal: Bool) -> List<BoardRow> {
   })
 }
 
-fn trip_days_before_route(shown: Board) -> Int { shown.plan.basis.mooring?.days_used else 0 }
+fn trip_days_before_route(shown: Board) -> Int { shown.plan.basis.mooring?.trip_days_used else 0 }
 
 // Which of the whole trip's spare days its stop takes, counting from 0.
 fn Leg.trip_days_before_stop(self, shown: Board) -> Int? {
-  onward = shown.plan.basis.trip.days_used_by(@row.place.km, try @stop_day)
-  if onward < 0 { @row.days_confirmed - 1 } else { trip_days_before_route(shown) + onward }
+  onward = shown.plan.basis.route.days_used_by(@row.place.km, try @stop_day)
+  if onward < 0 { @row.trip_days_as_of_mooring - 1 } else { trip_days_before_route(shown) + onward }
 }
 
 fn day_uses(shown: Board, legs: [Leg], trip_days_used: Int) -> List<DayUse> {

@@ -49,7 +49,7 @@ pub view PositionDialog(shown: Board, on.save, on.close) {
           label="Km a day from there"
           name="km_per_day"
           inputmode="numeric"
-          value={shown.plan.basis.trip.km_per_day}
+          value={shown.plan.basis.route.km_per_day}
           required
         />
       </div>

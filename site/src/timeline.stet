@@ -35,7 +35,7 @@ pub view Timeline(
         <div class="what">
           <div>
             <h3>"{leg.row.place.name} "<small>"km {leg.row.place.km}"</small></h3>
-            <p class="finding">{finding(leg, shown.plan.basis.trip)}</p>
+            <p class="finding">{finding(leg, shown.plan.basis.route)}</p>
             if leg.stop_day is not none { <p class="catches">{catches(leg)}</p> }
             if remark(leg, shown.today) is some(text) { <p class="remark">{text}</p> }
             if may_tick and choices.first_where(it => it.id == leg.id) is some(choice) {
@@ -107,7 +107,7 @@ fn legs_above_mooring(legs: [Leg], mooring: Mooring) -> Int {
 }
 
 view Moored(mooring: Mooring?, trip: Trip) {
-  Mooring { position, day, days_used } = mooring else return
+  Mooring { position, day, trip_days_used } = mooring else return
 
   <li class="terminus moored">
     <When day={day}/>
@@ -116,7 +116,7 @@ view Moored(mooring: Mooring?, trip: Trip) {
       <div>
         <h3>"Moored "<small>"km {position.km}"</small></h3>
         <p>
-          "Sails on {short_date(position.sails_on)} at {position.km_per_day} km a day, with {days_used} of {trip.spare_days.with_noun("spare day", "spare days")} used."
+          "Sails on {short_date(position.sails_on)} at {position.km_per_day} km a day, with {trip_days_used} of {trip.spare_days.with_noun("spare day", "spare days")} used."
         </p>
       </div>
     </div>
