@@ -21,6 +21,8 @@ pub data Basis {
 // A page that was left open has the older name.
 pub Basis is Json { route as "trip" }
 
+pub fn Basis.last_position(self) -> Mooring? { trip.last_position(@mooring, @confirmation) }
+
 // The stops that approving these would make. It goes on past the spare days, so that the page can
 // show how far over they run.
 pub fn Basis.bookings_at(self, choices: [Choice]) -> List<Booking> {

@@ -39,6 +39,12 @@ pub data Mooring { position: Position, day: Date, trip_days_used: SpareDays }
 // Saved rivers, and a page that was left open, have the older name.
 pub Mooring is Json, Bytes { trip_days_used as "days_used" }
 
+// The last position that was given. A `confirmation` is always the later of the two, since a new
+// `mooring` clears it.
+pub fn last_position(mooring: Mooring?, confirmation: Mooring?) -> Mooring? {
+  confirmation else mooring
+}
+
 // The route, which is a Trip too: it's as if the boat turned back at its mooring, with the spare days
 // that it had left. The methods below count from a Trip's own start, so a route's give route days.
 pub fn Trip.onward_from(self, mooring: Mooring?) -> Trip {

@@ -72,7 +72,7 @@ pub data River {
 // The part of the trip that the timetable now follows.
 pub fn River.route(self) -> Trip { @trip.onward_from(@mooring) }
 
-fn River.last_position(self) -> Mooring? { @confirmation else @mooring }
+fn River.last_position(self) -> Mooring? { trip.last_position(@mooring, @confirmation) }
 
 // Some of its settlements, downstream, with those at one km in the order that they were listed
 // there.

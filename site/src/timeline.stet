@@ -18,7 +18,7 @@ pub view Timeline(
   on.choose: (Text, Choice?),
   on.open: Text,
 ) {
-  live moored = shown.plan.basis.confirmation else shown.plan.basis.mooring
+  live moored = shown.plan.basis.last_position()
   live legs_above = @moored.map(last => legs_above_mooring(laid_out.legs, last))
 
   <ol class="timeline" aria-label="The way down">
