@@ -8,8 +8,8 @@ import ./trip { Km, Mooring, Trip }
 // A stop with its date, and the households that it catches.
 pub data Booking { id: Text, km: Km, day: Date, caught: Int }
 
-// All that a supervisor's choice of stops depends on. `booked` has the approved stops that are still
-// ahead of the boat.
+// All that a supervisor's choice of stops depends on. `booked` has the approved stops that are
+// still ahead of the boat.
 pub data Basis {
   route: Trip,
   mooring: Mooring?,

@@ -1,8 +1,8 @@
 // A river's trip. Places on it are measured in kilometers from the port, so downstream is less.
 //
-// The *route* is the part of the trip that the timetable now follows. It runs from the last position
-// that didn't just confirm the timetable, or else from the turning point. So spare days are counted
-// in two ways, and a count's name says which:
+// The *route* is the part of the trip that the timetable now follows. It runs from the last
+// position that didn't just confirm the timetable, or else from the turning point. So spare days
+// are counted in two ways, and a count's name says which:
 // - *trip days* are the spare days used since the turning point
 // - *route days* are those used since the route began
 import bytes { Bytes }
@@ -45,8 +45,9 @@ pub fn last_position(mooring: Mooring?, confirmation: Mooring?) -> Mooring? {
   confirmation else mooring
 }
 
-// The route, which is a Trip too: it's as if the boat turned back at its mooring, with the spare days
-// that it had left. The methods below count from a Trip's own start, so a route's give route days.
+// The route, which is a Trip too: it's as if the boat turned back at its mooring, with the spare
+// days that it had left. The methods below count from a Trip's own start, so a route's give route
+// days.
 pub fn Trip.onward_from(self, mooring: Mooring?) -> Trip {
   require (mooring?.trip_days_used else 0) <= @spare_days
 

@@ -91,7 +91,7 @@ view SettlementTable(rows: List<BoardRow>, today: Date, on.open: Text) {
           if not line.note.is_blank() { <small class="note">{line.note}</small> }
         }
         "status" if outbox.has_waiting(row) => <span class="badge">"Waiting to send"</span>
-        "status" if outbox.has_unshown(row) => <span class="badge">"Sent"</span>
+        "status" if outbox.is_sent_but_not_on_board(row) => <span class="badge">"Sent"</span>
         "status" => <StandingBadge standing={row.standing}/>
         "home_on" => if row.progress.absent > 0 { <ExpectedHome row={row}/> }
         "reported_at" => if row.reported is some(reported) {

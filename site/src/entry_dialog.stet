@@ -1,9 +1,8 @@
 // The dialog in which a team reports on a settlement, or records its second visit there.
-import page
 import time { Date }
 import widgets/dialog
 import ../../share/census { Count }
-import ../../share/dispatch { Dispatch, Entry }
+import ../../share/dispatch { Entry }
 import ../../src/board { BoardRow }
 import ./device_date
 import ./figures { households, short_date }
@@ -32,20 +31,15 @@ pub view EntryButton(row: BoardRow, today: Date, ...button) {
 pub view EntryDialog(river_id: Text, row: BoardRow, today: Date, on.close) {
   live entered = outbox.as_entered(row)
   var is_visit = is_visit_due(row, today)
-
-  // The entries that the form went on from when it opened.
-  var seen = outbox.entries_behind(row)
+  var footing = outbox.footing_on(row)
 
   fn switch_to_report() {
     @is_visit = false
-    @seen = outbox.entries_behind(row)
+    @footing = outbox.footing_on(row)
   }
 
   fn send(entry: Entry) {
-    // If another entry has come in since, the server refuses this one, and its writer chooses.
-    follows = if @seen.has(@entered.last_entry_id) { @entered.last_entry_id } else { @seen[0] }
-    sent = Dispatch { id: page.uuid(), follows, river_id, settlement_id: row.id, entry }
-    outbox.post(sent, row.place.name)
+    outbox.post(river_id, @entered, entry, @footing)
     on.close()
   }
 
