@@ -1,8 +1,8 @@
 // How a team's entries change a river.
 part of river
 
-// Returns false if the river already has this entry.
-pub fn River.file(edit self, sent: Dispatch, stamp: Stamp) -> Bool {
+// Every entry comes in here. Returns false if the river already has this one.
+pub fn River.take_entry(edit self, sent: Dispatch, stamp: Stamp) -> Bool {
   claim @is_fieldwork_on(old self, trip.local_day(stamp.at))
   claim every i, settlement in @settlements {
     settlement.id == sent.settlement_id or settlement == (old @settlements)[i]

@@ -15,6 +15,21 @@ export mutation submit(edit db: State, edit tx: Tx, sent: Dispatch) {
   take_in(edit db, edit tx, sent)
 }
 
+fn take_in(edit db: State, edit tx: Tx, sent: Dispatch) {
+  saved = access.river_to_change(db, tx, sent.river_id)
+  var changed = saved
+  is_new = changed.take_entry(sent, Stamp { user_id: tx.user_id, at: tx.now })
+  if not is_new { return }
+
+  name = saved.settlements[saved.index_of(sent.settlement_id)].place.name
+  entry = if sent.entry is :report(tally) { Entry.report(tally.joined()) } else { sent.entry }
+  logbook.save_river(edit db, edit tx, sent.river_id, saved, changed, :entered(name, entry))
+}
+
+// ## Only for pages from before there were groups
+// A boat leaves its page open, and it would set a waiting entry aside as refused if any name below
+// changed. Today's page calls `submit`.
+
 pub type EntryV1 = report(TallyV1) | withdrawal | second_visit(Count)
 
 pub data DispatchV1 {
@@ -25,8 +40,6 @@ pub data DispatchV1 {
   entry: EntryV1,
 }
 
-// A page from before there were groups calls this. A boat leaves its page open, and it would set a
-// waiting entry aside as refused if any name here changed.
 export mutation file(edit db: State, edit tx: Tx, sent: DispatchV1) {
   DispatchV1 { id, follows, river_id, settlement_id, entry } = sent
   upgraded: Entry = match entry {
@@ -36,15 +49,4 @@ export mutation file(edit db: State, edit tx: Tx, sent: DispatchV1) {
   }
 
   take_in(edit db, edit tx, Dispatch { id, follows, river_id, settlement_id, entry: upgraded })
-}
-
-fn take_in(edit db: State, edit tx: Tx, sent: Dispatch) {
-  saved = access.river_to_change(db, tx, sent.river_id)
-  var changed = saved
-  is_new = changed.file(sent, Stamp { user_id: tx.user_id, at: tx.now })
-  if not is_new { return }
-
-  name = saved.settlements[saved.index_of(sent.settlement_id)].place.name
-  entry = if sent.entry is :report(tally) { Entry.report(tally.joined()) } else { sent.entry }
-  logbook.save_river(edit db, edit tx, sent.river_id, saved, changed, :entered(name, entry))
 }

@@ -23,7 +23,10 @@ pub fn river_with(totals: [Int]) -> River {
 fn River.enter(edit self, id: Str, entry: Entry, today: Int = 1) {
   follows = @settlements[@index_of(id)].last_entry_id
   next_id = "{(follows.to_int() else 0) + 1}"
-  _ = @file(Dispatch { id: next_id, follows, river_id: "", settlement_id: id, entry }, on(today))
+  _ = @take_entry(
+    Dispatch { id: next_id, follows, river_id: "", settlement_id: id, entry },
+    on(today),
+  )
 }
 
 fn River.report(edit self, id: Str, absent: Int, home_on: Day?, today: Int = 1) {
