@@ -3,9 +3,24 @@
 This is a progress board for census boats. On the way upriver, a team reports how many households it counted at each settlement, how many were absent, and when those should be home. The app lays out the return trip, and suggests where to stop again so as to catch the most households in the boat's spare days. A supervisor approves the stops, and the team records what each second visit found.
 
 ## Trying it
+You need Stet, and Node 22.15 or later. Start the server from this folder:
+
     ADMIN_EMAIL=you@example.com ADMIN_PASSWORD=a-long-password stet run --watch
 
-Open http://127.0.0.1:8081, sign in, and add a river or load the samples. `stet run` needs Node 22.15 or later.
+1. Open http://127.0.0.1:8081, and sign in with that email and password.
+2. Press **Load sample rivers**, which is offered while there are no rivers. Three made-up rivers appear, and the page says "2 return trips await approval."
+3. On the Rio Purus, press **Review 4 suggested stops**. Its boat starts back in two days, with 5 days to spare. The plan says "32 of the 54 still absent, in 4 stops", which take 4 days of stopping and 1 of waiting. These are the stops:
+
+   | Stop | Days from today | What it says |
+   |-|-|-|
+   | Foz do Tapauá | 3 | Catches 9 of 9. Wait here 1 day first. |
+   | Bela Rosa | 5 | Catches 3 of 3 |
+   | Jatuarana | 6 | Catches 12 of 12 |
+   | Arumã | 10 | Catches 8 of 11 |
+
+4. Press **Approve these stops**. The plan's heading changes from "Suggested stops" to "Approved stops", and the **Logbook** lists the four with their dates.
+
+Ctrl-C stops the server.
 
 ## Running a census
 1. A supervisor adds a river, and lists its settlements on its Setup screen. They invite its team on the People screen. `stet run` prints the invitations in place of mailing them.

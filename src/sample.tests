@@ -30,6 +30,29 @@ test "a supervisor loads the samples once, and can remove them" {
   })
 }
 
+test "the example in README.md goes as it says, on March 1" {
+  play(() => {
+    tab = signed_in("admin").open_tab("/")
+    tab.click("Load sample rivers")
+    expect tab.is_visible("2 return trips await approval.")
+    tab.click("Review 4 suggested stops")
+    expect tab.is_visible("Starts back on Mar 3, 2027, from km 640 to Beruri, with 5 spare days")
+    expect tab.is_visible("Suggested stops")
+    expect tab.texts(css(".catch")) == ["32 of the 54 still absent, in 4 stops"]
+    expect tab.texts(css(".facts dd"))[..2] == ["4 days", "1 day"]
+    expect tab.texts(css(".catches"))
+      == ["Catches 9 of 9", "Catches 3 of 3", "Catches 12 of 12", "Catches 8 of 11"]
+    expect tab.texts(css(".remark")) == ["Wait here 1 day first."]
+
+    tab.click("Approve these stops")
+    expect tab.is_visible("Approved stops")
+    tab.click("Logbook")
+    expect tab.texts(css(".logbook span")) == [
+      "Approved stops: Foz do Tapauá on Mar 4, Bela Rosa on Mar 6, Jatuarana on Mar 7, Arumã on Mar 11",
+    ]
+  })
+}
+
 test "each sample has a report with several groups, and one has a stop that catches only some" {
   play(() => {
     admin = signed_in("admin")
