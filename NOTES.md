@@ -37,7 +37,7 @@ README.md has who may do what, the limits, and the rules that are proved of each
 - Days that the boat has spent waiting stay used if the stop is called off. Only a redrawn timetable, or a position further up, can alter them.
 - A stop shows what it catches, as in "7 of 9", and the plan's total counts only those.
 - Of two plans that catch as many, the suggestion is the one with fewer stops, and then the one that uses fewer days. Each stop is on the first day that catches as many.
-- At one km, new stops go first to the settlement whose first group is home sooner, and a tie goes to the one that was listed there first. The return trip has approved stops by their days, whatever that order becomes.
+- At one km, new stops go first to the settlement whose first group is home sooner, and a tie goes to the one that was listed there first. Approved stops keep their days whatever that order becomes, and the return trip has them by their days.
 - A settlement with no stop stays ahead of the boat for as long as the boat is at its km, so it can have one after a stop that's made there.
 - A supervisor chooses which group a stop waits for, starting with the earliest. Changing one stop keeps what the others wait for. An approved stop keeps only its day, so it waits for the last group that it catches, as a suggested one does. If a report takes a chosen group away, the stop waits for the one before, or else for the earliest.
 - A plan awaits approval when something has changed since the last one, and the suggestion catches more households than the approved stops do on their days, or as many in fewer spare days. The team is told that it does, and not what changed.

@@ -7,7 +7,7 @@ You need Stet, and Node 22.15 or later. Start the server from this folder:
 
     ADMIN_EMAIL=you@example.com ADMIN_PASSWORD=a-long-password stet run --watch
 
-1. Open http://127.0.0.1:8081, and sign in with that email and password.
+1. Once it prints "Open http://127.0.0.1:8081", open that address, and sign in with that email and password.
 2. Press **Load sample rivers**, which is offered while there are no rivers. Three made-up rivers appear, and the page says "2 return trips await approval."
 3. On the Rio Purus, press **Review 4 suggested stops**. Its boat starts back in two days, with 5 days to spare. The plan says "32 of the 54 still absent, in 4 stops", which take 4 days of stopping and 1 of waiting. These are the stops:
 
@@ -20,7 +20,7 @@ You need Stet, and Node 22.15 or later. Start the server from this folder:
 
 4. Press **Approve these stops**. The plan's heading changes from "Suggested stops" to "Approved stops", and the **Logbook** lists the four with their dates.
 
-Ctrl-C stops the server.
+Ctrl-C stops the server. It keeps what you did in the folder data/, so remove that to start afresh.
 
 ## Running a census
 1. A supervisor adds a river, and lists its settlements on its Setup screen. They invite its team on the People screen. `stet run` prints the invitations in place of mailing them.
@@ -70,7 +70,9 @@ NOTES.md has the finer rules.
 - A team member who's made a supervisor stays listed on that river.
 
 ## What's proved
-`stet prove` shows these for every input. They take the word of Stet's libraries, such as its store and its sign-in, and say nothing of a call that panics.
+The brief's rules are proved: stops run downstream and fit the spare days, nobody is counted as caught before they're home, reports add up, and a team changes only its own river. It's also proved that no plan catches more households than the suggestion, given the order of stops at one km. The screens, and sending entries over a poor signal, are only tested.
+
+`stet prove --thorough` shows what follows for every input. The proofs take the word of Stet's libraries, such as its store and its sign-in, and say nothing of a call that panics.
 
 ### Of every saved river
 These follow from conditions on its type, in src/river.stet, so no change can skip them. See src/promises.stet too.
@@ -94,26 +96,26 @@ These share three gaps.
 - **The page is only tested,** apart from how it works out a proposal's dates and a corrected total. So a form could refuse what the server would take.
 - **The boat is where the timetable puts it,** as Limits says above. Counting the days that it waited for a stop that was called off is only tested.
 
-**The suggestion** (src/best_plan.stet)
+**The suggestion** (src/best_plan.stet, src/boat.stet)
 - Every settlement ahead of the boat that could have a stop is offered, with just the groups that are expected home by the last spare day.
 - The settlements ahead are taken downstream, and at one km by when their first group is home. How a tie goes is only tested.
 - No possible choice of stops and days in that order catches more households than the suggestion, or as many in fewer stops.
 - The suggestion can be approved. So can the stops of any other possible plan in that order, each waiting for any group that's home by its day.
 
-**Approving stops** (src/return_trip.stet, src/stops.stet, share/basis.stet, site/src/itinerary.stet)
+**Approving stops** (src/return_trip.stet, src/approval.stet, share/basis.stet, site/src/itinerary.stet)
 - An approval is taken just when the supervisor's screen was up to date, and its stops are on offer and fit.
 - It makes all of those stops and no others, each on the first day that the boat can be there with its group home. It changes nothing behind the boat, and loses no report or visit.
 - What's saved has the dates that the page worked out, and each stop catches as many as the figures sent to the supervisor said.
 - Keeping the approved stops is taken just when the screen was up to date, and what's saved has the same stops.
 
-**Where the boat is** (src/stops.stet, src/position.stet)
+**Where the boat is** (src/boat.stet, src/position.stet, src/refit.stet)
 - The boat is put past a settlement only once the timetable, a position or a recorded visit has it there. Since its last position, only its stops and waits have used spare days.
 - A position is refused just if it's too early, is beyond the turning point, sails before tomorrow, or is upriver of a recorded visit.
 - A position that's taken to confirm the timetable changes no stop, and nothing that the timetable's dates are worked out from. Which positions confirm it is only tested.
 - After a position, a stop whose day has come stays just if the boat got that far. Unless it confirms the timetable, one still to come stays just if it fits the new one, and the boat can then reach it. No stop is moved, and no report or visit is lost.
 - What's refused, and which stops stay, assume that the server's clock hasn't gone back a day. Exactly how many days stay used after a position is only tested.
 
-**Changing the trip** (src/trip_change.stet)
+**Changing the trip** (src/trip_change.stet, src/refit.stet)
 - It calls off just the stops that no longer fit, keeping the one further up if two clash. The boat can reach those still to come, and no report or visit is lost.
 - It's refused if the boat would turn back short of a settlement. Once a stop's day has come or a position has been given, it's also refused if it changes the start, speed or turning point, or has fewer spare days than are used. Any other change is taken.
 
@@ -139,31 +141,40 @@ These share three gaps.
 No two of a river's settlements have the same id. That's checked after every change, and on all the rows when a new release starts. The proofs that the suggestion can be approved, and that a report is taken, rely on it.
 
 ## What's only tested
-`stet test --thorough --scripts` covers:
-- The figures, lists and drawings on the screens, and that the day changes at midnight in Manaus.
-- When a plan awaits approval, that the logbook gets the right lines and pages, and the warning of what a position calls off.
-- That the boat is never put back upriver, except by a changed trip or a position.
-- The report's form, with its groups and its warning about a stop, and that a waiting entry is in view on a phone.
-- That a team's open form follows a corrected total, that a correction overtakes no waiting entry, and a correction and an entry at once.
-- That the suggestion matches a search of every stop and day in its households, stops and days, and that none of its stops would catch as many a day sooner.
-- That a page left open from before there were groups can still send its entries.
-- The outbox, through lost replies, refusals and restarts, and people acting at once.
-- That a team with no signal can get back to its board and write a report, and that a waiting entry holds up no screen, however the signal failed.
-- That a settlement's open dialog keeps a way out and accounts for its typing, whatever happens to the settlement, and replaces no entry that its writer hadn't seen.
-- That a correction which raises the counted after a visit asks first, with the right figure.
-- That the order of the list changes no plan, except in a tie, and that stops at one km are shown in their order.
-- Invitations, withdrawing them, roles, disabling people, and whose river a supervisor may change.
-- Random voyages, in which the trip's dates, speed and turning point change, positions are given, totals are corrected, and settlements are added, moved and removed. After each step, the boat is in time for every stop ahead.
-- That positions keep the stops, and use the days, of a model boat that's sailed a day at a time, and that one which is on time changes no date and no spare day.
-- That samples are marked, and change no overall figure once there's a real river.
-- That no route tells one river's team of another's reports, stops or second visits.
-- That no request in a generated search breaks a rule. The search never gets a join, a new password or the samples to save. Joining is switched off, and scenes cover the other two.
-- The largest river, which test/largest_river.py runs through the built server.
+`stet test --thorough --scripts` runs these tests. Most are scenes, which run the real page against the real server on a simulated network and clock.
+
+**The screens**
+- Scenes read back the figures, lists and drawings, and follow the example above. The day changes at midnight in Manaus.
+- The report's form takes groups, and warns of what a report would do to a stop. A correction that raises the counted after a visit asks first, with the right figure.
+- A settlement's open dialog keeps a way out and accounts for its typing, whatever happens to the settlement. It follows a corrected total, and replaces no entry that its writer hadn't seen.
+- The logbook gets the right lines and pages.
+- Samples are marked, and change no overall figure once there's a real river.
+
+**A poor signal**
+- Entries get through lost replies, refusals and restarts, and a waiting one is in view on a phone.
+- A team with no signal can get back to its board and write a report. A waiting entry holds up no screen, however the signal failed, and a corrected total doesn't overtake it.
+- A page left open from before there were groups can still send its entries.
+
+**The return trip**
+- The suggestion matches a search of every stop and day in its households, stops and days, and none of its stops would catch as many a day sooner.
+- The order of the list changes no plan, except in a tie, and stops at one km are shown in their order.
+- A plan awaits approval when it should, and a supervisor is warned of what a position calls off.
+- Positions keep the stops, and use the days, of a model boat that's sailed a day at a time. One that's on time changes no date and no spare day.
+- In random voyages, the trip's dates, speed and turning point change, positions are given, totals are corrected, and settlements are added, moved and removed. After each step, the boat is in time for every stop ahead. It's never put back upriver, except by a changed trip or a position.
+
+**People and the server**
+- Scenes invite people, withdraw invitations, give roles, disable people and change their rivers. Asking to join is refused.
+- In some scenes people act at once, as when a total is corrected just as an entry arrives.
+- No route tells one river's team of another's reports, stops or second visits.
+- No request in a generated search breaks a rule. The search never gets a new password or the samples to save, so scenes cover those.
+- test/largest_river.py runs the largest river through the built server.
 
 ## The code
-- src/ is the server. Start at river.stet, which has the saved river and its rules, and then state.stet and access.stet.
+- src/ is the server. Start at river.stet, which has the saved river and its rules, and then read state.stet and access.stet.
 - share/ has what the page uses too, such as the planner and a proposal's dates.
 - site/ is the page, which starts in site/src/app.stet.
+
+AGENTS.md says what to know before you change any of it.
 
 The page uses Stet's look, data table, dialogs, menus, toasts and icons. It leaves out extra/sortable, since the river sets the order of the stops, and widgets/tabs, since a river's tabs are links to screens. The river's drawing scrolls, which keeps its names readable, so it doesn't use extra/zoomable. A plain select picks among the few rivers, or a stop's groups, in place of a combobox. The return trip is a timeline, and the logbook a list of sentences, so neither is a data table.
 
