@@ -70,7 +70,7 @@ NOTES.md has the finer rules.
 - A team member who's made a supervisor stays listed on that river.
 
 ## What's proved
-The brief's rules are proved: stops run downstream and fit the spare days, nobody is counted as caught before they're home, reports add up, and a team changes only its own river. It's also proved that no plan catches more households than the suggestion, given the order of stops at one km. The screens, and sending entries over a poor signal, are only tested.
+The brief's rules are proved: stops run downstream and fit the spare days, nobody is counted as caught before they're expected home, reports add up, and a team changes only its own river. It's also proved that no plan catches more households than the suggestion, given the order of stops at one km. The screens, and sending entries over a poor signal, are only tested.
 
 `stet prove --thorough` shows what follows for every input. The proofs take the word of Stet's libraries, such as its store and its sign-in, and say nothing of a call that panics.
 
