@@ -103,6 +103,13 @@ fn set_up_for_search(name: Str) -> Customer {
   admin.send(team.approval([name]))
   admin.send(Server.return_trip.keep_stops(team.river_id, Seen.of(team.board().plan.basis)))
   admin.send(Server.people.set_role(awaited("promoted-{name}"), :supervisor))
+
+  // It can only withdraw an invitation whose id it happens to pick, so it's given several.
+  for i in 0..6 {
+    admin.send(Server.people.invite("Guest", "guest{i}-{name}@example.com", :team))
+  }
+
+  _ = admin.send(Server.people.list())
   customer
 }
 
